@@ -1,0 +1,23 @@
+// The rows that the server saves. A form shows the message that follows each `where`.
+import time
+import ../share/stage { Stage }
+
+pub type UserName = Text
+  where not it.is_blank() and it.char_count() <= 100, "Enter a name of up to 100 characters."
+
+pub type Title = Text
+  where not it.is_blank() and it.char_count() <= 100, "Enter a title of up to 100 characters."
+
+pub type Paragraph = Text where it.char_count() <= 1_000, "Keep this to 1,000 characters."
+pub type Maximum = Int where 1 <= it <= 1_000, "Choose a whole number from 1 to 1,000."
+
+pub data Contest {
+  title: Title,
+  date: time.Date,
+  about: Paragraph,
+  maximum: Maximum,  // What the demonstration and each station are marked out of.
+  stage: Stage,
+}
+
+// What someone does in one contest.
+pub type Part = chief | examiner

@@ -1,0 +1,57 @@
+// These tests break each rule on purpose. The mutations never do, so nothing else would notice if a
+// rule were weakened or removed.
+import time
+import ../share/stage { Stage }
+import ./rows { Contest }
+
+// Cleo runs the contest "cup".
+fn sample(stage: Stage) -> State {
+  var db = State {}
+  db.contests.insert("cup", contest_at(stage))
+  db.parts.insert(("cup", "cleo"), :chief)
+  db
+}
+
+fn contest_at(stage: Stage) -> Contest {
+  Contest { title: "Cup", date: time.date(Moment.epoch()), about: "", maximum: 50, stage }
+}
+
+// Carl is a chief examiner who has no part in the contest.
+table role_of(user_id: Str) -> Role {
+  "cleo" or "carl" => :chief
+  "eve" or "ed"    => :examiner
+  else             => :student
+}
+
+fn is_allowed(stage: Stage, user_id: Str, make_edit: fn(edit State)) -> Bool {
+  before = sample(stage)
+  var after = copy before, tx = saved_state.fake_tx(user_id, Moment.epoch(), role_of(user_id).rank)
+  make_edit(edit after)
+  saved_state.run_rules(before, after, edit tx)
+  tx.broken_rule is none
+}
+
+test "only a chief examiner can set someone else's name" {
+  expect is_allowed(:preparing, each("ann", "carl"), db => db.names.put("ann", "Ann"))
+  expect not is_allowed(:preparing, each("bo", "eve"), db => db.names.put("ann", "Ann"))
+}
+
+test "only its chief changes a contest" {
+  renamed = Contest { ..contest_at(:preparing), title: "Shield" }
+  expect is_allowed(:preparing, "cleo", db => db.contests.put("cup", renamed))
+  expect not is_allowed(
+    :preparing,
+    each("carl", "eve", "ann"),
+    db => db.contests.put("cup", renamed),
+  )
+}
+
+test "only a chief examiner starts a contest" {
+  user_id = each("carl", "eve")
+  is_started = is_allowed(:preparing, user_id, db => {
+    db.contests.insert("new", contest_at(:preparing))
+    db.parts.insert(("new", user_id), :chief)
+  })
+
+  expect is_started == (user_id == "carl")
+}
