@@ -10,6 +10,7 @@ pub type Title = Text
 
 pub type Paragraph = Text where it.char_count() <= 1_000, "Keep this to 1,000 characters."
 pub type Maximum = Int where 1 <= it <= 1_000, "Choose a whole number from 1 to 1,000."
+pub type Mark = Int where 0 <= it <= 1_000, "Enter a whole number from 0 to the maximum."
 
 pub data Contest {
   title: Title,

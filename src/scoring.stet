@@ -1,0 +1,60 @@
+// How marks are adjusted, and how students are ranked.
+import ./rows { Mark, Maximum }
+
+// An examiner's gap is above zero if they're generous, and below it if they're strict.
+pub type Gap = Int where -1_000 <= it <= 1_000
+
+pub fn gap(demonstration_mark: Mark, true_mark: Mark) -> Gap {
+  claim true_mark + result == demonstration_mark
+
+  demonstration_mark - true_mark
+}
+
+pub fn adjust(raw: Mark, examiner_gap: Gap, maximum: Maximum) -> Mark {
+  claim 0 <= result <= maximum
+  claim if 0 <= raw - examiner_gap <= maximum { result == raw - examiner_gap }
+  claim if raw - examiner_gap < 0 { result == 0 }
+  claim if raw - examiner_gap > maximum { result == maximum }
+
+  (raw - examiner_gap).clamp(0, maximum)
+}
+
+// A student who does just as well as the demonstration gets its true mark, whoever examines them.
+pub proof fn examiners_agree(demonstration_mark: Mark, true_mark: Mark, maximum: Maximum) {
+  require true_mark <= maximum
+  claim adjust(demonstration_mark, gap(demonstration_mark, true_mark), maximum) == true_mark
+}
+
+// Adjusting never reverses an examiner's own order of two students.
+pub proof fn keeps_order(low: Mark, high: Mark, examiner_gap: Gap, maximum: Maximum) {
+  require low <= high
+  claim adjust(low, examiner_gap, maximum) <= adjust(high, examiner_gap, maximum)
+}
+
+// All that a student's place depends on. They're safe if they missed no safety step.
+pub data Score { is_safe: Bool, points: Int }
+
+fn Score.beats(self, other: Score) -> Bool {
+  if @is_safe == other.is_safe { @points > other.points } else { @is_safe }
+}
+
+// Gives each score's place. Tied scores share one, as in 1, 2, 2, 4.
+pub fn places(scores: [Score]) -> List<Int> {
+  claim result.size == scores.size
+  claim every place in result { 1 <= place <= scores.size }
+  claim every i, a in scores {
+    every j, b in scores { are_in_order(a, result[i], b, result[j]) }
+  }
+
+  scores.map(score => place_among(scores, score))
+}
+
+spec fn are_in_order(a: Score, a_place: Int, b: Score, b_place: Int) -> Bool {
+  (if a.is_safe and not b.is_safe { a_place < b_place })
+    and (if a.is_safe == b.is_safe and a.points > b.points { a_place < b_place })
+    and (if a == b { a_place == b_place })
+}
+
+fn place_among(scores: [Score], score: Score) -> Int {
+  1 + scores.count(other => other.beats(score))
+}

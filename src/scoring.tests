@@ -1,0 +1,26 @@
+test "a generous examiner's marks go down, and a strict one's go up" {
+  expect adjust(40, gap(34, 30), 50) == 36
+  expect adjust(40, gap(25, 30), 50) == 45
+  expect adjust(40, gap(30, 30), 50) == 40
+}
+
+test "an adjusted mark stops at zero and at the maximum" {
+  expect adjust(2, gap(34, 30), 50) == 0
+  expect adjust(48, gap(25, 30), 50) == 50
+}
+
+fn safe(points: Int) -> Score { Score { is_safe: true, points } }
+fn lapsed(points: Int) -> Score { Score { is_safe: false, points } }
+
+test "full marks with a missed safety step rank below no points at all" {
+  expect places([lapsed(100), safe(0), lapsed(90), safe(60)]) == [3, 2, 4, 1]
+}
+
+test "tied students share a place, and the next is skipped" {
+  expect places([safe(70), safe(90), safe(70), safe(10), lapsed(70)]) == [2, 1, 2, 4, 5]
+}
+
+test "someone comes first even if everyone missed a step, unless there's nobody" {
+  expect places([lapsed(5), lapsed(6)]) == [2, 1]
+  expect places([]).is_empty()
+}
