@@ -6,3 +6,6 @@ pub table Stage | label: Str {
   stations      | "Stations open"
   released      | "Results released"
 }
+
+// This stays true once the results are released.
+pub fn Stage.has_opened_stations(self) -> Bool { self is :stations | :released }

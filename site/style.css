@@ -30,3 +30,18 @@ h1, h2, h3, .card { overflow-wrap: anywhere }
 .contest-card:hover { border-color: var(--primary) }
 .contest-card a { color: inherit; text-decoration: none }
 .contest-card a::after { content: ""; position: absolute; inset: 0 }
+
+/* A contest's frame */
+.sections { display: flex; gap: .25rem; border-bottom: 1px solid var(--border); overflow-x: auto }
+.sections a { padding: .6rem .85rem; border-bottom: 2px solid transparent; border-radius: 0; color: var(--muted-foreground); font-weight: 500; text-decoration: none; white-space: nowrap }
+.sections a:hover { color: var(--foreground) }
+.sections a[aria-current] { border-color: var(--primary); color: var(--primary-text) }
+.prose { max-width: 46rem; white-space: pre-line }
+
+.stages { display: grid; grid-template-columns: repeat(4, 1fr); gap: .5rem; padding: 0; list-style: none }
+.stages li { margin: 0; padding-top: .5rem; border-top: 5px solid var(--border); color: var(--muted-foreground); font-size: clamp(.7rem, 2.8vw, .9rem) }
+.stages li.reached { border-color: var(--primary) }
+.stages li[aria-current] { color: var(--foreground); font-weight: 600 }
+
+.notice { display: flex; flex-wrap: wrap; align-items: center; gap: 1rem }
+.notice > hgroup { flex: 1 1 14rem }

@@ -1,17 +1,60 @@
 // Who may see and do what. Queries and mutations ask these functions, and don't test the user
 // themselves.
-import server/backend { User }
+import calls
+import server/backend { Tx, User }
 import ../share/roles { Role }
-import ./rows { Part }
+import ./rows { Contest, Part }
 import ./state { State }
 
-// A part only counts while the account still has the role that it needs.
-pub fn part_of(db: State, user: User, contest_id: Str) -> Part? {
-  part = try db.parts.get((contest_id, user.id))
-  if user.role >= role_for(part).rank { part } else { none }
+// Someone who has opened a contest. Only this module can make one, so nobody can ask as another.
+pub check Viewer {
+  pub readonly id: Text,
+  pub readonly contest_id: Text,
+  pub readonly contest: Contest,
+  pub readonly part: Part?,
+  role: Role,
+}
+
+// The caller of a query.
+pub fn viewer(db: State, user: User, contest_id: Str) -> Viewer {
+  look_up(db, user.id, roles.with_rank(user.role), contest_id)
+}
+
+// The caller of a mutation. They come from `tx`, since that's who `State.rules` is about.
+pub fn writer(db: State, tx: Tx, contest_id: Str) -> Viewer {
+  look_up(db, tx.user_id, roles.with_rank(tx.role), contest_id)
+}
+
+// The caller of a mutation that's only for this contest's chiefs.
+pub fn chief(db: State, tx: Tx, contest_id: Str) -> Viewer {
+  caller = writer(db, tx, contest_id)
+  caller.check_is_chief()
+  caller
+}
+
+fn look_up(db: State, id: Str, role: Role, contest_id: Str) -> Viewer {
+  contest = db.contests.get(contest_id) else fail calls.not_found("There's no such contest.")
+
+  // A part only counts while the account still has the role that it needs.
+  var part = db.parts.get((contest_id, id))
+  if part is some(saved) and role.rank < role_for(saved).rank { part = none }
+  Viewer { id, contest_id, contest, part, role }
 }
 
 table role_for(part: Part) -> Role {
   :chief    => :chief
   :examiner => :examiner
+}
+
+pub fn Viewer.is_chief(self) -> Bool { @part is some(:chief) }
+
+pub fn Viewer.check_is_chief(self) {
+  if not @is_chief() {
+    fail calls.forbidden("That's only for this contest's chief examiner.")
+  }
+}
+
+// Any chief examiner can step in, so that a contest isn't stuck if its own chief is away.
+pub fn Viewer.may_join_as_chief(self, db: State) -> Bool {
+  @role is :chief and not db.parts.has((@contest_id, @id))
 }

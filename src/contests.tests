@@ -61,3 +61,40 @@ test "a contest is started once, even if the call is sent again after a restart"
     expect chief.send(Server.contests.list()).size == 1
   })
 }
+
+test "a chief edits a contest, and then deletes it" with test_tabs {
+  play(() => {
+    chief = signed_in("chief")
+    tab = chief.open_tab("/contests/{chief.send(Server.contests.start(details_of("Spring")))}")
+    tab.click("Contest menu")
+    tab.click("Edit details")
+    tab.type("Maximum mark", "20")
+    tab.click("Save")
+    expect tab.is_visible("Friday, March 12, 2027 · Marked out of 20")
+    tab.click("Contest menu")
+    tab.click("Delete contest")
+    tab.click("Delete")
+    expect tab.address() == "/" and tab.count(css(".contest-card")) == 0
+  })
+}
+
+test "another chief examiner has to join a contest to change it" with test_tabs {
+  play(() => {
+    (chief, carl, ann) = (signed_in("chief"), invited("carl", :chief).0, joined("ann"))
+    id = chief.send(Server.contests.start(details_of("Spring")))
+    renaming = Server.contests.update(id, Edit.of(details_of("Spring"), details_of("Summer")))
+    for person in [copy carl, copy ann] {
+      seen = Seen.of(person.send(Server.contests.one(id)))
+      expect person.send(renaming) fails e and e.kind is :forbidden
+      expect person.send(Server.contests.delete(seen)) fails e and e.kind is :forbidden
+    }
+
+    expect ann.send(Server.contests.join_as_chief(id)) fails e and e.kind is :forbidden
+    carl.open_tab("/contests/{id}").click("Join as a chief")
+    _ = carl.send(renaming)
+
+    // The first chief's form still has the old title.
+    stale = Edit.of(details_of("Spring"), details_of("Winter"))
+    expect chief.send(Server.contests.update(id, stale)) fails e and e.code == "changed_elsewhere"
+  })
+}

@@ -15,3 +15,17 @@ pub fn only_chiefs_run_contests(before: State, after: State, tx: Tx) -> Bool {
     if previous is none { is_by_chief(after, tx, id) } else { is_by_chief(before, tx, id) }
   })
 }
+
+pub fn maximum_is_fixed(before: State, after: State) -> Bool {
+  after.contests.all_changes(before.contests, (_, previous, next) => {
+    contest = previous else return true
+    contest.stage is :preparing or next?.maximum == contest.maximum
+  })
+}
+
+// A chief knows the true mark, so they must never be free to take another part.
+pub fn chiefs_stay_chiefs(before: State, after: State) -> Bool {
+  after.parts.all_changes(before.parts, ((contest_id, _), previous, _) => {
+    previous is not some(:chief) or not after.contests.has(contest_id)
+  })
+}

@@ -55,3 +55,17 @@ test "only a chief examiner starts a contest" {
 
   expect is_started == (user_id == "carl")
 }
+
+test "the maximum is fixed once marking begins" {
+  stage = each(Stage.all)
+  is_changed = is_allowed(stage, "cleo", db => {
+    db.contests.put("cup", Contest { ..contest_at(stage), maximum: 10 })
+  })
+
+  expect is_changed == (stage is :preparing)
+}
+
+test "a chief never takes another part" {
+  expect not is_allowed(:demonstration, "cleo", db => db.parts.put(("cup", "cleo"), :examiner))
+  expect not is_allowed(:demonstration, "cleo", db => db.parts.remove(("cup", "cleo")))
+}

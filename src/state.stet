@@ -52,5 +52,15 @@ pub State is saved_state.Stored {
       rules.only_chiefs_run_contests(before, after, tx),
     )
     proved require is_run_by_chief
+
+    keeps_maximum = tx.keeps_rule(
+      "the maximum is fixed once marking begins",
+      rules.maximum_is_fixed(before, after),
+    )
+    proved require keeps_maximum
+
+    keeps_chiefs =
+      tx.keeps_rule("a chief never takes another part", rules.chiefs_stay_chiefs(before, after))
+    proved require keeps_chiefs
   }
 }

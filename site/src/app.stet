@@ -5,6 +5,7 @@ import site
 import ./account_screen
 import ./contests_screen
 import ./layout { Layout }
+import ./overview_screen
 import ./people_screen
 import ./reset_screens
 import ./sign_in { SignInForm }

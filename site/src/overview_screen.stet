@@ -1,0 +1,66 @@
+// A contest's first screen, which tells each person where it stands and what they can do next.
+import icons
+import ../../share/stage { Stage }
+import ../../src/account
+import ../../src/contests
+import ./contest_frame { ContestFrame }
+import ./notice { Notice }
+
+view OverviewScreen(id: Text) at "/contests/{id}" in ContestFrame {
+  live contest = await Server.contests.one(id)
+  live me = await Server.account.me()
+
+  <Stages current={@contest.stage}/>
+  if not @contest.details.about.is_blank() { <p class="prose">{@contest.details.about}</p> }
+  match @contest.my_part {
+    none if @me.role is :chief => <JoinAsChief id={id}/>
+    else => {}
+  }
+  <HowItWorks/>
+}
+
+view Stages(current: Stage) {
+  <ol class="stages" aria-label="Stages">
+    for stage in Stage.all {
+      <li class.reached={Int(stage) <= Int(current)} aria-current={if stage == current { "step" }}>
+        {stage.label}
+      </li>
+    }
+  </ol>
+}
+
+view JoinAsChief(id: Str) {
+  <Notice
+    icon={icons.user_cog}
+    title="Another chief examiner runs this contest"
+    text="Join them to see its marks and help run it. You then can't be one of its examiners."
+  >
+    <button on.click={await Server.contests.join_as_chief(id)}>"Join as a chief"</button>
+  </Notice>
+}
+
+view HowItWorks() {
+  <section>
+    <h2>"How the marking works"</h2>
+    <ol class="cards">
+      <li>
+        <h3>"One demonstration"</h3>
+        <p class="muted">
+          "Every examiner marks the same performance on a training dummy. Their gap is how far they are from its true mark."
+        </p>
+      </li>
+      <li>
+        <h3>"Every mark is adjusted"</h3>
+        <p class="muted">
+          "An examiner who was 4 too generous has 4 taken off each mark, and a strict one has theirs raised. No mark goes below zero or above the maximum."
+        </p>
+      </li>
+      <li>
+        <h3>"Safety comes first"</h3>
+        <p class="muted">
+          "Anyone who misses a safety step ranks below everyone who misses none, whatever their points."
+        </p>
+      </li>
+    </ol>
+  </section>
+}
