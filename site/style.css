@@ -45,3 +45,9 @@ h1, h2, h3, .card { overflow-wrap: anywhere }
 
 .notice { display: flex; flex-wrap: wrap; align-items: center; gap: 1rem }
 .notice > hgroup { flex: 1 1 14rem }
+
+/* Stations */
+.eyebrow { color: var(--primary-text); font-size: .8rem; font-weight: 600; letter-spacing: .05em; text-transform: uppercase }
+.safety-steps { display: grid; gap: .4rem; padding: 0; list-style: none }
+.safety-steps li { display: flex; gap: .5rem; margin: 0 }
+.safety-steps svg { flex: none; width: 1.1rem; height: 1lh; color: var(--success) }

@@ -65,6 +65,7 @@ export mutation delete(edit db: State, edit tx: Tx, seen: Seen<ContestView>) {
   seen.check_unchanged(shown(chief))
   db.contests.remove(id)
   _ = db.parts.remove_range(:under(id))
+  _ = db.stations.remove_range(:under(id))
 }
 
 export mutation join_as_chief(edit db: State, edit tx: Tx, id: Text) {

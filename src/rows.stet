@@ -22,3 +22,5 @@ pub data Contest {
 
 // What someone does in one contest.
 pub type Part = chief | examiner
+
+pub data Station { title: Title, task: Paragraph, safety_steps: List<Text> }

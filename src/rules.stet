@@ -2,10 +2,17 @@
 // after it, and `State.rules` gives each its name.
 import server/saved_state { Tx }
 import ../share/roles { Role }
+import ../share/stage { Stage }
 import ./state { State }
 
 fn is_by_chief(db: State, tx: Tx, contest_id: Str) -> Bool {
   tx.role >= Role.chief.rank and db.parts.get((contest_id, tx.user_id)) is some(:chief)
+}
+
+fn stage_of(db: State, contest_id: Str) -> Stage? { db.contests.get(contest_id)?.stage }
+
+fn is_before_stations(db: State, contest_id: Str) -> Bool {
+  stage_of(db, contest_id) is some(:preparing | :demonstration)
 }
 
 // ## Running a contest
@@ -27,5 +34,11 @@ pub fn maximum_is_fixed(before: State, after: State) -> Bool {
 pub fn chiefs_stay_chiefs(before: State, after: State) -> Bool {
   after.parts.all_changes(before.parts, ((contest_id, _), previous, _) => {
     previous is not some(:chief) or not after.contests.has(contest_id)
+  })
+}
+
+pub fn stations_are_fixed(before: State, after: State, tx: Tx) -> Bool {
+  after.stations.all_changes(before.stations, ((contest_id, _), _, _) => {
+    is_by_chief(before, tx, contest_id) and is_before_stations(before, contest_id)
   })
 }

@@ -2,15 +2,18 @@
 // rule were weakened or removed.
 import time
 import ../share/stage { Stage }
-import ./rows { Contest }
+import ./rows { Contest, Station }
 
 // Cleo runs the contest "cup".
 fn sample(stage: Stage) -> State {
   var db = State {}
   db.contests.insert("cup", contest_at(stage))
   db.parts.insert(("cup", "cleo"), :chief)
+  db.stations.insert(("cup", "drip"), drip(["Washes hands"]))
   db
 }
+
+fn drip(safety_steps: List<Text>) -> Station { Station { title: "Drip", task: "", safety_steps } }
 
 fn contest_at(stage: Stage) -> Contest {
   Contest { title: "Cup", date: time.date(Moment.epoch()), about: "", maximum: 50, stage }
@@ -68,4 +71,10 @@ test "the maximum is fixed once marking begins" {
 test "a chief never takes another part" {
   expect not is_allowed(:demonstration, "cleo", db => db.parts.put(("cup", "cleo"), :examiner))
   expect not is_allowed(:demonstration, "cleo", db => db.parts.remove(("cup", "cleo")))
+}
+
+test "only a chief changes stations, before they open" {
+  (stage, user_id) = (each(Stage.demonstration, Stage.stations), each("cleo", "eve"))
+  is_changed = is_allowed(stage, user_id, db => db.stations.put(("cup", "drip"), drip([])))
+  expect is_changed == (stage is :demonstration and user_id == "cleo")
 }

@@ -4,7 +4,7 @@ import server/members
 import server/saved_state
 import server/store
 import ../share/roles { Role }
-import ./rows { Contest, Part, UserName }
+import ./rows { Contest, Part, Station, UserName }
 import ./rules
 
 // The comment above each table gives its key.
@@ -17,6 +17,9 @@ pub type State {
 
   // By contest and user, so that nobody has two parts in one contest.
   pub parts: store.Table<(Text, Text), Part> = store.Table(),
+
+  // By contest and station.
+  pub stations: store.Table<(Text, Text), Station> = store.Table(),
 }
 
 pub State is store.Tables
@@ -62,5 +65,11 @@ pub State is saved_state.Stored {
     keeps_chiefs =
       tx.keeps_rule("a chief never takes another part", rules.chiefs_stay_chiefs(before, after))
     proved require keeps_chiefs
+
+    keeps_stations = tx.keeps_rule(
+      "only a chief changes stations, before they open",
+      rules.stations_are_fixed(before, after, tx),
+    )
+    proved require keeps_stations
   }
 }

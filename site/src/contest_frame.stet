@@ -26,6 +26,7 @@ pub view ContestFrame(id: Text, children: view()) at "/contests/{id}" in Shell {
   </header>
   <nav class="sections" aria-label="Contest">
     <a href="/contests/{id}" aria-current={current("")}>"Overview"</a>
+    <a href="/contests/{id}/stations" aria-current={current("stations")}>"Stations"</a>
   </nav>
   children()
 }
