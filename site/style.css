@@ -51,3 +51,10 @@ h1, h2, h3, .card { overflow-wrap: anywhere }
 .safety-steps { display: grid; gap: .4rem; padding: 0; list-style: none }
 .safety-steps li { display: flex; gap: .5rem; margin: 0 }
 .safety-steps svg { flex: none; width: 1.1rem; height: 1lh; color: var(--success) }
+
+/* People in a contest */
+.picker { display: grid; grid-template-columns: minmax(0, 1fr) auto; align-items: start; gap: .5rem }
+.person { display: inline-flex; align-items: center; gap: .6rem }
+.person b { font-weight: 500 }
+.tick { display: flex; align-items: center; gap: .5rem; padding: .3rem .7rem; border: 1px solid var(--border); border-radius: var(--radius); cursor: pointer }
+.tick:has(:checked) { border-color: var(--primary); background: var(--selected) }

@@ -3,6 +3,7 @@
 import calls
 import server/backend { Tx, User }
 import ../share/roles { Role }
+import ./account
 import ./rows { Contest, Part }
 import ./state { State }
 
@@ -57,4 +58,16 @@ pub fn Viewer.check_is_chief(self) {
 // Any chief examiner can step in, so that a contest isn't stuck if its own chief is away.
 pub fn Viewer.may_join_as_chief(self, db: State) -> Bool {
   @role is :chief and not db.parts.has((@contest_id, @id))
+}
+
+pub fn Viewer.check_not_released(self) {
+  if @contest.stage is :released {
+    fail calls.invalid("The results have been released, so that can't change now.")
+  }
+}
+
+pub fn check_has_no_part(db: State, contest_id: Str, user_id: Str) {
+  if db.parts.has((contest_id, user_id)) {
+    fail calls.invalid("{account.name_of(db, user_id)} is already in this contest.")
+  }
 }

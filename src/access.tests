@@ -38,7 +38,7 @@ fn set_up_users(name: Str) -> Customer {
   (user, signed_out, chief) = (joined(name), joined("old-{name}"), signed_in("chief"))
   expect signed_out.post("/_calls/sign_out", "").status() == 204
   ((examiner, _), (leaver, leaver_id)) =
-    (invited("examiner-{name}", :examiner), invited("left-{name}", :chief))
+    (invited("examiner-{name}", :examiner), invited("left-{name}", :examiner))
   Customer {
     people: [examiner, user],
     staff: [copy chief],  // They may see every user's data.

@@ -66,6 +66,7 @@ export mutation delete(edit db: State, edit tx: Tx, seen: Seen<ContestView>) {
   db.contests.remove(id)
   _ = db.parts.remove_range(:under(id))
   _ = db.stations.remove_range(:under(id))
+  _ = db.posts.remove_range(:under(id))
 }
 
 export mutation join_as_chief(edit db: State, edit tx: Tx, id: Text) {

@@ -3,6 +3,7 @@
 //
 // Nothing here sets a password or an address, since whoever can do that can sign in as anyone, and
 // read what's private to them. People choose their own passwords, by a link that's mailed to them.
+import calls
 import server/backend { After, Staff, Tx }
 import server/members
 import server/password_reset
@@ -33,7 +34,21 @@ pub data Person {
   may_change: Bool,
 }
 
-export query list(staff: Staff) -> List<Person> {
+export query list(staff: Staff) -> List<Person> { everyone(staff) }
+
+// The people who could be added to a contest.
+export query outside(staff: Staff, contest_id: Text) -> List<Person> {
+  everyone(staff).filter(person => {
+    not person.is_disabled and not database.state().parts.has((contest_id, person.id))
+  })
+}
+
+pub fn role_of_account(tx: Tx, id: Str) -> Role {
+  member = tx.members.get(id) else fail calls.not_found("There's no such account.")
+  roles.with_rank(member.role)
+}
+
+fn everyone(staff: Staff) -> List<Person> {
   database.members().list().items.map(member => Person {
     id: member.id,
     name: account.name_of(database.state(), member.id),
@@ -63,10 +78,10 @@ Invitation is backend.Change {
   }
 }
 
-// Removes someone who hasn't accepted, which ends their link and frees their address.
-export mutation withdraw(staff: Staff, edit db: State, edit tx: Tx, id: Text) {
+// Removes someone who hasn't accepted, which ends their link and frees their address. Their name
+// stays, since a contest may already list them.
+export mutation withdraw(staff: Staff, edit _db: State, edit tx: Tx, id: Text) {
   members.withdraw_invitation(edit tx, id, members.as_staff(staff), database)
-  db.names.remove(id)
 }
 
 export mutation set_role(staff: Staff, edit _db: State, edit tx: Tx, id: Text, role: Role) {

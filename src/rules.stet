@@ -42,3 +42,10 @@ pub fn stations_are_fixed(before: State, after: State, tx: Tx) -> Bool {
     is_by_chief(before, tx, contest_id) and is_before_stations(before, contest_id)
   })
 }
+
+pub fn only_chiefs_post_examiners(before: State, after: State, tx: Tx) -> Bool {
+  after.posts.all_changes(
+    before.posts,
+    ((contest_id, _, _), _, _) => is_by_chief(before, tx, contest_id),
+  )
+}

@@ -78,3 +78,8 @@ test "only a chief changes stations, before they open" {
   is_changed = is_allowed(stage, user_id, db => db.stations.put(("cup", "drip"), drip([])))
   expect is_changed == (stage is :demonstration and user_id == "cleo")
 }
+
+test "only a chief posts examiners" {
+  expect is_allowed(:stations, "cleo", db => db.posts.put(("cup", "ed", "drip"), ()))
+  expect not is_allowed(:stations, "ed", db => db.posts.put(("cup", "ed", "drip"), ()))
+}

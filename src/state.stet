@@ -20,6 +20,9 @@ pub type State {
 
   // By contest and station.
   pub stations: store.Table<(Text, Text), Station> = store.Table(),
+
+  // By contest, examiner and station.
+  pub posts: store.Table<(Text, Text, Text), ()> = store.Table(),
 }
 
 pub State is store.Tables
@@ -71,5 +74,11 @@ pub State is saved_state.Stored {
       rules.stations_are_fixed(before, after, tx),
     )
     proved require keeps_stations
+
+    keeps_posts = tx.keeps_rule(
+      "only a chief posts examiners",
+      rules.only_chiefs_post_examiners(before, after, tx),
+    )
+    proved require keeps_posts
   }
 }

@@ -59,6 +59,9 @@ export mutation remove(edit db: State, edit tx: Tx, contest_id: Text, seen: Seen
   id = seen.value.id
   seen.check_unchanged(StationView { id, form: StationForm(find(db, contest_id, id)) })
   db.stations.remove((contest_id, id))
+  for key in db.posts.all().under(contest_id).keys() {
+    if key.2 == id { db.posts.remove(key) }
+  }
 }
 
 fn check_not_fixed(contest: Contest) {

@@ -6,6 +6,7 @@ import ./account_screen
 import ./contests_screen
 import ./layout { Layout }
 import ./overview_screen
+import ./panel_screen
 import ./people_screen
 import ./reset_screens
 import ./sign_in { SignInForm }

@@ -27,6 +27,9 @@ pub view ContestFrame(id: Text, children: view()) at "/contests/{id}" in Shell {
   <nav class="sections" aria-label="Contest">
     <a href="/contests/{id}" aria-current={current("")}>"Overview"</a>
     <a href="/contests/{id}/stations" aria-current={current("stations")}>"Stations"</a>
+    if @is_chief {
+      <a href="/contests/{id}/panel" aria-current={current("panel")}>"Panel"</a>
+    }
   </nav>
   children()
 }

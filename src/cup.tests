@@ -1,0 +1,56 @@
+// The contest that most scenes share. It's marked out of 50, and has two stations.
+import test_tabs { BrowserTab }
+import server/scenarios { TestClient }
+import ../share/roles { Role }
+import ./account { signed_in }
+import ./contests { details_of }
+import ./panel { Post }
+import ./people { invited }
+import ./stations { StationForm }
+
+pub data Actor { client: TestClient, id: Text }
+
+pub fn Actor.new(name: Str, role: Role = :student) -> Actor {
+  (client, id) = invited(name, role)
+  Actor { client, id }
+}
+
+// Eve examines at both stations, and Sam at the injection alone.
+pub data Cup {
+  id: Text,
+  chief: TestClient,
+  injection: Text,
+  dressing: Text,
+  eve: Actor,
+  sam: Actor,
+}
+
+pub fn prepared() -> Cup {
+  chief = signed_in("chief")
+  id = chief.send(Server.contests.start(details_of("Spring Cup")))
+  injection = StationForm { title: "Injection", safety_steps: "Checks identity\nBins the needle" }
+  dressing = StationForm { title: "Dressing", safety_steps: "Washes hands" }
+  cup = Cup {
+    id,
+    chief,
+    injection: chief.send(Server.stations.add(id, injection)),
+    dressing: chief.send(Server.stations.add(id, dressing)),
+    eve: Actor("eve", :examiner),
+    sam: Actor("sam", :examiner),
+  }
+
+  chief.send(Server.panel.add(id, [cup.eve.id, cup.sam.id]))
+  cup.post(cup.eve, cup.injection)
+  cup.post(cup.eve, cup.dressing)
+  cup.post(cup.sam, cup.injection)
+  cup
+}
+
+pub fn Cup.post(self, examiner: Actor, station_id: Str, is_posted: Bool = true) {
+  post = Post { contest_id: @id, examiner_id: examiner.id, station_id }
+  @chief.send(Server.panel.set_posted(post, is_posted))
+}
+
+pub fn Cup.open(self, client: TestClient, path: Str = "") -> BrowserTab {
+  client.open_tab("/contests/{@id}{path}")
+}

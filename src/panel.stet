@@ -1,0 +1,79 @@
+// A contest's examiners, and the stations that each is posted at.
+import calls
+import fields
+import server/backend { Tx, User }
+import ./access
+import ./account
+import ./people
+import ./rows { Contest }
+import ./state { State }
+import ./stations
+
+pub data Examiner { key id: Text, name: Text, station_ids: List<Text> }
+pub Examiner is fields.Fields
+
+pub fn examiner_ids(db: State, contest_id: Str) -> List<Text> {
+  db.parts.all().under(contest_id).to_list().filter_map(((key, part)) => {
+    if part is :examiner { some(copy key.1) } else { none }
+  })
+}
+
+pub fn posts_of(db: State, contest_id: Str, examiner_id: Str) -> List<Text> {
+  db.posts.all().under((contest_id, examiner_id)).keys().map(key => copy key.2)
+}
+
+export query list(user: User, db: State, contest_id: Text) -> List<Examiner> {
+  access.viewer(db, user, contest_id).check_is_chief()
+  examiner_ids(db, contest_id).map(id => Examiner {
+    id,
+    name: account.name_of(db, id),
+    station_ids: posts_of(db, contest_id, id),
+  })
+}
+
+export mutation add(edit db: State, edit tx: Tx, contest_id: Text, ids: List<Text>) {
+  check_is_open(access.chief(db, tx, contest_id).contest)
+  for id in ids {
+    if people.role_of_account(tx, id) is :student {
+      fail calls.invalid("{account.name_of(db, id)} isn't an examiner.")
+    }
+
+    access.check_has_no_part(db, contest_id, id)
+    db.parts.insert((contest_id, id), :examiner)
+  }
+}
+
+export mutation remove(edit db: State, edit tx: Tx, contest_id: Text, id: Text) {
+  check_is_open(access.chief(db, tx, contest_id).contest)
+  check_is_examiner(db, contest_id, id)
+  db.parts.remove((contest_id, id))
+  _ = db.posts.remove_range(:under((contest_id, id)))
+}
+
+pub data Post { contest_id: Text, examiner_id: Text, station_id: Text }
+
+// This still works once the stations are open, so that one examiner can cover for another.
+export mutation set_posted(edit db: State, edit tx: Tx, post: Post, is_posted: Bool) {
+  Post { contest_id, examiner_id, station_id } = post
+  access.chief(db, tx, contest_id).check_not_released()
+  check_is_examiner(db, contest_id, examiner_id)
+  _ = stations.find(db, contest_id, station_id)
+  if is_posted {
+    db.posts.put((contest_id, examiner_id, station_id), ())
+  } else {
+    db.posts.remove((contest_id, examiner_id, station_id))
+  }
+}
+
+// An examiner who joined any later wouldn't have seen the demonstration.
+fn check_is_open(contest: Contest) {
+  if contest.stage.has_opened_stations() {
+    fail calls.invalid("The panel can't change once the stations have opened.")
+  }
+}
+
+fn check_is_examiner(db: State, contest_id: Str, id: Str) {
+  if db.parts.get((contest_id, id)) is not some(:examiner) {
+    fail calls.not_found("That examiner isn't on the panel.")
+  }
+}
