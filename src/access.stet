@@ -43,8 +43,9 @@ fn look_up(db: State, id: Str, role: Role, contest_id: Str) -> Viewer {
 }
 
 table role_for(part: Part) -> Role {
-  :chief    => :chief
-  :examiner => :examiner
+  :chief      => :chief
+  :examiner   => :examiner
+  :student(_) => :student
 }
 
 pub fn Viewer.is_chief(self) -> Bool { @part is some(:chief) }
@@ -53,6 +54,10 @@ pub fn Viewer.check_is_chief(self) {
   if not @is_chief() {
     fail calls.forbidden("That's only for this contest's chief examiner.")
   }
+}
+
+pub fn Viewer.check_has_student_role(self) {
+  if @role is not :student { fail calls.forbidden("Only students can enter a contest.") }
 }
 
 // Any chief examiner can step in, so that a contest isn't stuck if its own chief is away.

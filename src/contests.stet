@@ -55,14 +55,13 @@ export mutation update(edit db: State, edit tx: Tx, id: Text, change: Edit<Detai
   Details(edited)
 }
 
-export mutation delete(edit db: State, edit tx: Tx, seen: Seen<ContestView>) {
-  id = seen.value.id
+export mutation delete(edit db: State, edit tx: Tx, id: Text, seen: Seen<Details>) {
   chief = access.chief(db, tx, id)
   if chief.contest.stage is not :preparing {
     fail calls.invalid("A contest can't be deleted once its demonstration has opened.")
   }
 
-  seen.check_unchanged(shown(chief))
+  seen.check_unchanged(Details(chief.contest))
   db.contests.remove(id)
   _ = db.parts.remove_range(:under(id))
   _ = db.stations.remove_range(:under(id))

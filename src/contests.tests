@@ -84,9 +84,9 @@ test "another chief examiner has to join a contest to change it" with test_tabs 
     id = chief.send(Server.contests.start(details_of("Spring")))
     renaming = Server.contests.update(id, Edit.of(details_of("Spring"), details_of("Summer")))
     for person in [copy carl, copy ann] {
-      seen = Seen.of(person.send(Server.contests.one(id)))
+      seen = Seen.of(person.send(Server.contests.one(id)).details)
       expect person.send(renaming) fails e and e.kind is :forbidden
-      expect person.send(Server.contests.delete(seen)) fails e and e.kind is :forbidden
+      expect person.send(Server.contests.delete(id, seen)) fails e and e.kind is :forbidden
     }
 
     expect ann.send(Server.contests.join_as_chief(id)) fails e and e.kind is :forbidden

@@ -7,6 +7,7 @@ import ./contests { details_of }
 import ./panel { Post }
 import ./people { invited }
 import ./stations { StationForm }
+import ./students
 
 pub data Actor { client: TestClient, id: Text }
 
@@ -15,7 +16,7 @@ pub fn Actor.new(name: Str, role: Role = :student) -> Actor {
   Actor { client, id }
 }
 
-// Eve examines at both stations, and Sam at the injection alone.
+// Eve examines at both stations, and Sam at the injection alone. Ann, Bo and Cy are the students.
 pub data Cup {
   id: Text,
   chief: TestClient,
@@ -23,6 +24,9 @@ pub data Cup {
   dressing: Text,
   eve: Actor,
   sam: Actor,
+  ann: Actor,
+  bo: Actor,
+  cy: Actor,
 }
 
 pub fn prepared() -> Cup {
@@ -37,8 +41,12 @@ pub fn prepared() -> Cup {
     dressing: chief.send(Server.stations.add(id, dressing)),
     eve: Actor("eve", :examiner),
     sam: Actor("sam", :examiner),
+    ann: Actor("ann"),
+    bo: Actor("bo"),
+    cy: Actor("cy"),
   }
 
+  chief.send(Server.students.add(id, [cup.ann.id, cup.bo.id, cup.cy.id]))
   chief.send(Server.panel.add(id, [cup.eve.id, cup.sam.id]))
   cup.post(cup.eve, cup.injection)
   cup.post(cup.eve, cup.dressing)

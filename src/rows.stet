@@ -1,4 +1,5 @@
 // The rows that the server saves. A form shows the message that follows each `where`.
+import json { Json }
 import time
 import ../share/stage { Stage }
 
@@ -21,6 +22,10 @@ pub data Contest {
 }
 
 // What someone does in one contest.
-pub type Part = chief | examiner
+pub type Part = chief | examiner | student(Entry)
+
+// A student gives their number at each station, since two of them may share a name.
+pub data Entry { number: Int, is_withdrawn: Bool }
+pub Entry is Json  // A student is sent the whole of their own.
 
 pub data Station { title: Title, task: Paragraph, safety_steps: List<Text> }

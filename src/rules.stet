@@ -49,3 +49,17 @@ pub fn only_chiefs_post_examiners(before: State, after: State, tx: Tx) -> Bool {
     ((contest_id, _, _), _, _) => is_by_chief(before, tx, contest_id),
   )
 }
+
+pub fn nobody_appoints_themselves(before: State, after: State, tx: Tx) -> Bool {
+  after.parts.all_changes(before.parts, ((contest_id, user_id), previous, next) => {
+    is_own_choice = match (previous, next) {
+      (none, some(:chief)) => tx.role >= Role.chief.rank
+      (none, some(:student(_))) => is_before_stations(before, contest_id)
+      (some(:student(entry)), none) =>
+        is_before_stations(before, contest_id) and not entry.is_withdrawn
+      else => false
+    }
+
+    is_by_chief(before, tx, contest_id) or (user_id == tx.user_id and is_own_choice)
+  })
+}

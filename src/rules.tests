@@ -2,15 +2,23 @@
 // rule were weakened or removed.
 import time
 import ../share/stage { Stage }
-import ./rows { Contest, Station }
+import ./rows { Contest, Entry, Part, Station }
 
-// Cleo runs the contest "cup".
+// Cleo runs the contest "cup". Eve and Ed are its examiners. Ann competes, and Bo is withdrawn.
 fn sample(stage: Stage) -> State {
   var db = State {}
   db.contests.insert("cup", contest_at(stage))
   db.parts.insert(("cup", "cleo"), :chief)
+  db.parts.insert(("cup", "eve"), :examiner)
+  db.parts.insert(("cup", "ed"), :examiner)
+  db.parts.insert(("cup", "ann"), entered(1))
+  db.parts.insert(("cup", "bo"), entered(2, is_withdrawn: true))
   db.stations.insert(("cup", "drip"), drip(["Washes hands"]))
   db
+}
+
+fn entered(number: Int, is_withdrawn: Bool = false) -> Part {
+  :student(Entry { number, is_withdrawn })
 }
 
 fn drip(safety_steps: List<Text>) -> Station { Station { title: "Drip", task: "", safety_steps } }
@@ -82,4 +90,14 @@ test "only a chief changes stations, before they open" {
 test "only a chief posts examiners" {
   expect is_allowed(:stations, "cleo", db => db.posts.put(("cup", "ed", "drip"), ()))
   expect not is_allowed(:stations, "ed", db => db.posts.put(("cup", "ed", "drip"), ()))
+}
+
+test "only a chief appoints examiners or withdraws students" {
+  expect is_allowed(:preparing, each("cleo", "cy"), db => db.parts.put(("cup", "cy"), entered(3)))
+  expect not is_allowed(:stations, "cy", db => db.parts.put(("cup", "cy"), entered(3)))
+  expect not is_allowed(:preparing, "cy", db => db.parts.put(("cup", "cy"), :examiner))
+  expect not is_allowed(:preparing, "cy", db => db.parts.put(("cup", "cy"), :chief))
+  expect not is_allowed(:preparing, "cy", db => db.parts.remove(("cup", "ann")))
+  expect not is_allowed(:preparing, "bo", db => db.parts.put(("cup", "bo"), entered(2)))
+  expect not is_allowed(:preparing, "bo", db => db.parts.remove(("cup", "bo")))
 }

@@ -80,5 +80,11 @@ pub State is saved_state.Stored {
       rules.only_chiefs_post_examiners(before, after, tx),
     )
     proved require keeps_posts
+
+    keeps_parts = tx.keeps_rule(
+      "only a chief appoints examiners or withdraws students",
+      rules.nobody_appoints_themselves(before, after, tx),
+    )
+    proved require keeps_parts
   }
 }

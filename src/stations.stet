@@ -3,6 +3,7 @@ import calls { Edit, Seen }
 import unicode
 import server/backend { Tx, User }
 import ./access
+import ./panel
 import ./rows { Contest, Paragraph, Station, Title }
 import ./state { State }
 
@@ -59,8 +60,8 @@ export mutation remove(edit db: State, edit tx: Tx, contest_id: Text, seen: Seen
   id = seen.value.id
   seen.check_unchanged(StationView { id, form: StationForm(find(db, contest_id, id)) })
   db.stations.remove((contest_id, id))
-  for key in db.posts.all().under(contest_id).keys() {
-    if key.2 == id { db.posts.remove(key) }
+  for examiner_id in panel.examiner_ids(db, contest_id) {
+    db.posts.remove((contest_id, examiner_id, id))
   }
 }
 

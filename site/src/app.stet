@@ -11,6 +11,7 @@ import ./people_screen
 import ./reset_screens
 import ./sign_in { SignInForm }
 import ./stations_screen
+import ./students_screen
 
 // The page's settings.
 const config = site.Config {}

@@ -29,6 +29,7 @@ pub view ContestFrame(id: Text, children: view()) at "/contests/{id}" in Shell {
     <a href="/contests/{id}/stations" aria-current={current("stations")}>"Stations"</a>
     if @is_chief {
       <a href="/contests/{id}/panel" aria-current={current("panel")}>"Panel"</a>
+      <a href="/contests/{id}/students" aria-current={current("students")}>"Students"</a>
     }
   </nav>
   children()
@@ -39,14 +40,14 @@ fn current(section: Str) -> Literal? {
 }
 
 view ContestMenu(contest: ContestView) {
-  live decision = calls.deciding_on(contest)
+  live decision = calls.deciding_on(contest.details)
   var is_editing = false
 
   fn delete() {
     question = "Delete {contest.details.title}?"
     detail = "Its stations, panel and entries go with it."
     if await dialog.confirm(question, detail, accept: "Delete", is_destructive: true) {
-      await Server.contests.delete(@decision.seen)
+      await Server.contests.delete(contest.id, @decision.seen)
       router.push("/")
     }
   }

@@ -46,6 +46,9 @@ view ContestCard(contest: ContestView) {
       match contest.my_part {
         some(:chief) => "You're a chief examiner."
         some(:examiner) => "You're on the panel."
+        some(:student(entry)) if entry.is_withdrawn => "You've been withdrawn."
+        some(:student(entry)) => "You're entered as number {entry.number}."
+        none if not contest.stage.has_opened_stations() => "Entries are open to students."
         none => "You aren't taking part."
       }
     </p>

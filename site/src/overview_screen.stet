@@ -5,6 +5,7 @@ import ../../src/account
 import ../../src/contests
 import ./contest_frame { ContestFrame }
 import ./notice { Notice }
+import ./student_overview { Invitation, StudentOverview }
 
 view OverviewScreen(id: Text) at "/contests/{id}" in ContestFrame {
   live contest = await Server.contests.one(id)
@@ -13,6 +14,8 @@ view OverviewScreen(id: Text) at "/contests/{id}" in ContestFrame {
   <Stages current={@contest.stage}/>
   if not @contest.details.about.is_blank() { <p class="prose">{@contest.details.about}</p> }
   match @contest.my_part {
+    some(:student(entry)) => <StudentOverview contest={@contest} entry={entry}/>
+    none if @me.role is :student => <Invitation contest={@contest}/>
     none if @me.role is :chief => <JoinAsChief id={id}/>
     else => {}
   }

@@ -1,5 +1,4 @@
 // Where a chief chooses the examiners, and posts each at their stations.
-import avatar { Avatar }
 import icons { Icon }
 import extra/data_table
 import widgets/dialog
@@ -8,6 +7,7 @@ import ../../src/panel { Examiner, Post }
 import ../../src/people
 import ../../src/stations { StationView }
 import ./contest_frame { ContestFrame }
+import ./layout { PersonName }
 import ./people_picker { PeoplePicker }
 
 view PanelScreen(id: Text) at "/contests/{id}/panel" in ContestFrame {
@@ -44,7 +44,7 @@ view PanelScreen(id: Text) at "/contests/{id}/panel" in ContestFrame {
   <data_table.Table table={@table} label="Examiners" empty="Nobody is on the panel yet.">
     view cell(examiner, field) {
       match field {
-        "name" => <span class="person"><Avatar name={examiner.name}/><b>{examiner.name}</b></span>
+        "name" => <PersonName name={examiner.name}/>
         "posts" => <Posts
           contest_id={id}
           examiner={examiner}

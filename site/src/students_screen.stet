@@ -1,0 +1,64 @@
+// Where a chief enters students, and withdraws those who can't take part.
+import extra/data_table { DataTable }
+import ../../src/contests
+import ../../src/people
+import ../../src/students { Student }
+import ./contest_frame { ContestFrame }
+import ./layout { PersonName }
+import ./people_picker { PeoplePicker }
+
+view StudentsScreen(id: Text) at "/contests/{id}/students" in ContestFrame {
+  live students = await Server.students.list(id)
+  live contest = await Server.contests.one(id)
+  live others = await Server.people.outside(id)
+  live withdrawn = @students.count(student => student.is_withdrawn)
+  live columns = [
+    data_table.column("name", "Student"),
+    data_table.column("number", "Number"),
+    data_table.column("is_withdrawn", "Status"),
+    data_table.actions_column("Withdraw or reinstate", width: 130),
+  ]
+  live table = data_table.table(@students, student => student.id, @columns, default_sort: "number")
+
+  <hgroup>
+    <h2>"Students"</h2>
+    <p>"{@students.size - @withdrawn} competing, {@withdrawn} withdrawn"</p>
+  </hgroup>
+  if not @contest.stage.has_opened_stations() {
+    <PeoplePicker
+      label="Find students"
+      button="Enter students"
+      people={@others.filter(person => person.role is :student)}
+      on.add={await Server.students.add(id, value)}
+    />
+  }
+  <DataTable
+    table={@table}
+    label="Entries"
+    empty="Nobody has entered yet. Students can also enter by themselves."
+  >
+    view cell(student, field) {
+      match field {
+        "name" => <PersonName name={student.name}/>
+        "number" => "{student.number}"
+        "is_withdrawn" if student.is_withdrawn => <span class="status">"Withdrawn"</span>
+        "is_withdrawn" => <span class="status success">"Competing"</span>
+        else => if @contest.stage is not :released {
+          <WithdrawButton contest_id={id} student={student}/>
+        }
+      }
+    }
+  </DataTable>
+}
+
+view WithdrawButton(contest_id: Str, student: Student) {
+  live verb = if student.is_withdrawn { "Reinstate" } else { "Withdraw" }
+
+  <button
+    class="ghost small"
+    aria-label="{@verb} {student.name}"
+    on.click={await Server.students.set_withdrawn(contest_id, student.id, not student.is_withdrawn)}
+  >
+    {@verb}
+  </button>
+}

@@ -1,0 +1,104 @@
+// The students who have entered a contest.
+import calls
+import fields
+import server/backend { Tx, User }
+import ./access
+import ./account
+import ./people
+import ./rows { Contest, Entry }
+import ./state { State }
+
+pub data Student { key id: Text, name: Text, number: Int, is_withdrawn: Bool }
+pub Student is fields.Fields
+
+fn shown(db: State, id: Str, entry: Entry) -> Student {
+  Student {
+    id,
+    name: account.name_of(db, id),
+    number: entry.number,
+    is_withdrawn: entry.is_withdrawn,
+  }
+}
+
+pub fn find(db: State, contest_id: Str, id: Str) -> Student {
+  some(:student(entry)) =
+    db.parts.get((contest_id, id)) else fail calls.not_found("That student hasn't entered.")
+  shown(db, id, entry)
+}
+
+// A contest's students in the order of their numbers, with those who are withdrawn.
+pub fn of_contest(db: State, contest_id: Str) -> List<Student> {
+  var entered = List<Student>()
+  for row in db.parts.all().under(contest_id) {
+    if row.value() is :student(entry) { entered.push(shown(db, row.key().1, entry)) }
+  }
+
+  entered.sorted_by(student => student.number)
+}
+
+pub fn competing(db: State, contest_id: Str) -> List<Student> {
+  of_contest(db, contest_id).filter(student => not student.is_withdrawn)
+}
+
+export query list(user: User, db: State, contest_id: Text) -> List<Student> {
+  access.viewer(db, user, contest_id).check_is_chief()
+  of_contest(db, contest_id)
+}
+
+// ## What a student does
+
+export mutation enter(edit db: State, edit tx: Tx, contest_id: Text) {
+  caller = access.writer(db, tx, contest_id)
+  caller.check_has_student_role()
+  check_entries_are_open(caller.contest)
+  add_entry(edit db, contest_id, caller.id)
+}
+
+export mutation leave(edit db: State, edit tx: Tx, contest_id: Text) {
+  caller = access.writer(db, tx, contest_id)
+  check_entries_are_open(caller.contest)
+
+  // Otherwise they could undo the chief's decision by leaving and entering again.
+  if find(db, contest_id, caller.id).is_withdrawn {
+    fail calls.invalid("The chief examiner has already withdrawn you.")
+  }
+
+  db.parts.remove((contest_id, caller.id))
+}
+
+// ## What a chief does
+
+export mutation add(edit db: State, edit tx: Tx, contest_id: Text, ids: List<Text>) {
+  check_entries_are_open(access.chief(db, tx, contest_id).contest)
+  for id in ids {
+    if people.role_of_account(tx, id) is not :student {
+      fail calls.invalid("{account.name_of(db, id)} isn't a student.")
+    }
+
+    add_entry(edit db, contest_id, id)
+  }
+}
+
+export mutation set_withdrawn(
+  edit db: State,
+  edit tx: Tx,
+  contest_id: Text,
+  id: Text,
+  is_withdrawn: Bool,
+) {
+  access.chief(db, tx, contest_id).check_not_released()
+  number = find(db, contest_id, id).number
+  db.parts.put((contest_id, id), :student(Entry { number, is_withdrawn }))
+}
+
+fn add_entry(edit db: State, contest_id: Str, id: Str) {
+  access.check_has_no_part(db, contest_id, id)
+  number = (of_contest(db, contest_id).last()?.number else 0) + 1
+  db.parts.insert((contest_id, id), :student(Entry { number, is_withdrawn: false }))
+}
+
+fn check_entries_are_open(contest: Contest) {
+  if contest.stage.has_opened_stations() {
+    fail calls.invalid("Entries closed when the stations opened.")
+  }
+}

@@ -1,0 +1,63 @@
+import tasks
+import test_tabs { css }
+import server/scenarios
+import ./cup { Actor, prepared }
+import ./main { play }
+
+with scenarios
+
+test "a student enters, is given the next number, and leaves" with test_tabs {
+  play(() => {
+    cup = prepared()
+    tab = cup.open(Actor("dee").client)
+    tab.click("Enter this contest")
+    expect tab.is_visible("You're number 4")
+    tab.click("Leave")
+    expect tab.is_visible("Entries are open")
+    expect cup.chief.send(Server.students.list(cup.id)).size == 3
+  })
+}
+
+test "a chief enters one student and withdraws another, who can't undo that" with test_tabs {
+  play(() => {
+    (cup, _) = (prepared(), Actor("dee"))
+    tab = cup.open(cup.chief, "/students")
+    tab.type("Find students", "de")
+    tab.click("dee (dee@example.com)")
+    tab.click("Enter students")
+    tab.click("Withdraw bo")
+    expect tab.texts(css(".person b")) == ["ann", "bo", "cy", "dee"]
+    expect tab.texts(css("td .status")) == ["Competing", "Withdrawn", "Competing", "Competing"]
+    expect tab.is_visible("3 competing, 1 withdrawn")
+
+    bo = cup.bo.client
+    expect bo.send(Server.students.leave(cup.id)) fails e and e.message.contains("withdrawn you")
+    expect bo.send(Server.students.enter(cup.id)) fails e and e.message.contains("already in")
+    expect bo.send(Server.students.set_withdrawn(cup.id, cup.bo.id, false)) fails e
+      and e.kind is :forbidden
+  })
+}
+
+test "an examiner can't be entered, or enter a student" {
+  play(() => {
+    (cup, ida, dee) = (prepared(), Actor("ida", :examiner), Actor("dee"))
+    expect ida.client.send(Server.students.enter(cup.id)) fails e and e.kind is :forbidden
+    expect cup.chief.send(Server.students.add(cup.id, [ida.id])) fails e
+      and e.message == "ida isn't a student."
+    expect cup.eve.client.send(Server.students.add(cup.id, [dee.id])) fails e
+      and e.kind is :forbidden
+  })
+}
+
+test "students who enter at the same moment get different numbers" {
+  play(() => {
+    cup = prepared()
+    late = ["dee", "fay", "gus"].map(name => Actor(name).client)
+    simulate(only: [], () => {
+      _ = tasks.map_index(late.size, i => late[i].post_call(Server.students.enter(cup.id)))
+    })
+
+    entered = cup.chief.send(Server.students.list(cup.id))
+    expect entered.map(student => student.number) == [1, 2, 3, 4, 5, 6]
+  })
+}
