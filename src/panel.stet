@@ -34,6 +34,8 @@ export query list(user: User, db: State, contest_id: Text) -> List<Examiner> {
 export mutation add(edit db: State, edit tx: Tx, contest_id: Text, ids: List<Text>) {
   check_is_open(access.chief(db, tx, contest_id).contest)
   for id in ids {
+    invariant db.has_same_parts_outside(old db, contest_id)
+
     if people.role_of_account(tx, id) is :student {
       fail calls.invalid("{account.name_of(db, id)} isn't an examiner.")
     }

@@ -27,6 +27,13 @@ pub type State {
 
 pub State is store.Tables
 
+// A loop that adds people to one contest says this, so that the rules can be proved of it.
+pub spec fn State.has_same_parts_outside(self, before: State, contest_id: Str) -> Bool {
+  every key: (Text, Text) {
+    key.0 == contest_id or identical(@parts.row(key), before.parts.row(key))
+  }
+}
+
 pub const database = saved_state.Database<State>.new()
 
 // Users sign in with an email address that they've shown is theirs. Their session is in a cookie.

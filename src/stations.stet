@@ -61,6 +61,10 @@ export mutation remove(edit db: State, edit tx: Tx, contest_id: Text, seen: Seen
   seen.check_unchanged(StationView { id, form: StationForm(find(db, contest_id, id)) })
   db.stations.remove((contest_id, id))
   for examiner_id in panel.examiner_ids(db, contest_id) {
+    invariant every key: (Text, Text, Text) {
+      key.0 == contest_id or db.posts.row(key) == (old db).posts.row(key)
+    }
+
     db.posts.remove((contest_id, examiner_id, id))
   }
 }

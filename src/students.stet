@@ -71,6 +71,8 @@ export mutation leave(edit db: State, edit tx: Tx, contest_id: Text) {
 export mutation add(edit db: State, edit tx: Tx, contest_id: Text, ids: List<Text>) {
   check_entries_are_open(access.chief(db, tx, contest_id).contest)
   for id in ids {
+    invariant db.has_same_parts_outside(old db, contest_id)
+
     if people.role_of_account(tx, id) is not :student {
       fail calls.invalid("{account.name_of(db, id)} isn't a student.")
     }
