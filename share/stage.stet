@@ -9,3 +9,10 @@ pub table Stage | label: Str {
 
 // This stays true once the results are released.
 pub fn Stage.has_opened_stations(self) -> Bool { self is :stations | :released }
+
+pub table Stage.next(self) -> Stage? {
+  :preparing     => :demonstration
+  :demonstration => :stations
+  :stations      => :released
+  :released      => none
+}

@@ -58,3 +58,10 @@ h1, h2, h3, .card { overflow-wrap: anywhere }
 .person b { font-weight: 500 }
 .tick { display: flex; align-items: center; gap: .5rem; padding: .3rem .7rem; border: 1px solid var(--border); border-radius: var(--radius); cursor: pointer }
 .tick:has(:checked) { border-color: var(--primary); background: var(--selected) }
+
+/* Things to do, and things that are done */
+.checklist { display: grid; gap: .75rem; padding: 0; list-style: none }
+.checklist li { display: flex; gap: .65rem; margin: 0 }
+.checklist svg { flex: none; width: 1.3rem; height: 1lh; color: var(--muted-foreground) }
+.checklist .done svg { color: var(--success) }
+.checklist .done p { color: var(--muted-foreground) }

@@ -1,4 +1,5 @@
 // The contest that most scenes share. It's marked out of 50, and has two stations.
+import calls { Seen }
 import test_tabs { BrowserTab }
 import server/scenarios { TestClient }
 import ../share/roles { Role }
@@ -6,6 +7,7 @@ import ./account { signed_in }
 import ./contests { details_of }
 import ./panel { Post }
 import ./people { invited }
+import ./progress { Decision }
 import ./stations { StationForm }
 import ./students
 
@@ -53,6 +55,24 @@ pub fn prepared() -> Cup {
   cup.post(cup.sam, cup.injection)
   cup
 }
+
+pub fn at_demonstration() -> Cup {
+  cup = prepared()
+  cup.advance()
+  cup
+}
+
+pub fn at_stations() -> Cup {
+  cup = at_demonstration()
+  cup.advance()
+  cup
+}
+
+pub fn Cup.decision(self) -> Seen<Decision> {
+  Seen.of(@chief.send(Server.progress.of_contest(@id)).decision)
+}
+
+pub fn Cup.advance(self) { @chief.send(Server.progress.advance(@id, @decision())) }
 
 pub fn Cup.post(self, examiner: Actor, station_id: Str, is_posted: Bool = true) {
   post = Post { contest_id: @id, examiner_id: examiner.id, station_id }

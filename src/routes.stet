@@ -6,6 +6,7 @@ import ./account_mail
 import ./contests
 import ./panel
 import ./people
+import ./progress
 import ./reset
 import ./state { database }
 import ./stations
@@ -24,6 +25,7 @@ pub fn add(edit router: backend.Router) {
   contests.add_routes(edit router)
   panel.add_routes(edit router)
   people.add_routes(edit router)
+  progress.add_routes(edit router)
   reset.add_routes(edit router)
   stations.add_routes(edit router)
   students.add_routes(edit router)

@@ -63,3 +63,13 @@ pub fn nobody_appoints_themselves(before: State, after: State, tx: Tx) -> Bool {
     is_by_chief(before, tx, contest_id) or (user_id == tx.user_id and is_own_choice)
   })
 }
+
+pub fn stages_go_in_order(before: State, after: State) -> Bool {
+  after.contests.all_changes(
+    before.contests,
+    (_, previous, next) => match (previous?.stage, next?.stage) {
+      (some(from), some(to)) => to == from or from.next() == to
+      (none, stage) | (stage, none) => stage is some(:preparing)
+    },
+  )
+}

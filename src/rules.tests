@@ -101,3 +101,10 @@ test "only a chief appoints examiners or withdraws students" {
   expect not is_allowed(:preparing, "bo", db => db.parts.put(("cup", "bo"), entered(2)))
   expect not is_allowed(:preparing, "bo", db => db.parts.remove(("cup", "bo")))
 }
+
+test "a contest only moves forward" {
+  (from, to) = (each(Stage.all), each(Stage.all))
+  is_moved = is_allowed(from, "cleo", db => db.contests.put("cup", contest_at(to)))
+  expect is_moved == (0 <= Int(to) - Int(from) <= 1)
+  expect is_allowed(from, "cleo", db => db.contests.remove("cup")) == (from is :preparing)
+}

@@ -93,5 +93,9 @@ pub State is saved_state.Stored {
       rules.nobody_appoints_themselves(before, after, tx),
     )
     proved require keeps_parts
+
+    keeps_order =
+      tx.keeps_rule("a contest only moves forward", rules.stages_go_in_order(before, after))
+    proved require keeps_order
   }
 }

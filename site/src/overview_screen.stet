@@ -3,6 +3,7 @@ import icons
 import ../../share/stage { Stage }
 import ../../src/account
 import ../../src/contests
+import ./chief_overview { ChiefOverview }
 import ./contest_frame { ContestFrame }
 import ./notice { Notice }
 import ./student_overview { Invitation, StudentOverview }
@@ -14,6 +15,7 @@ view OverviewScreen(id: Text) at "/contests/{id}" in ContestFrame {
   <Stages current={@contest.stage}/>
   if not @contest.details.about.is_blank() { <p class="prose">{@contest.details.about}</p> }
   match @contest.my_part {
+    some(:chief) => <ChiefOverview id={id}/>
     some(:student(entry)) => <StudentOverview contest={@contest} entry={entry}/>
     none if @me.role is :student => <Invitation contest={@contest}/>
     none if @me.role is :chief => <JoinAsChief id={id}/>

@@ -1,0 +1,80 @@
+// A chief's checklist for the next stage, and the button that moves the contest on.
+import calls
+import icons { Icon }
+import widgets/dialog
+import ../../share/stage { Stage }
+import ../../src/progress { Progress, Todo }
+
+data Step { button: Text, effect: Text }
+
+fn step_from(stage: Stage) -> Step? {
+  match stage {
+    :preparing => Step {
+      button: "Open the demonstration",
+      effect: "Examiners can then mark it, and the maximum is fixed.",
+    }
+    :demonstration => Step {
+      button: "Open the stations",
+      effect: "Entries close, and the true mark, the panel and the stations are fixed.",
+    }
+    :stations => Step {
+      button: "Release the results",
+      effect: "Students then see their marks and places, and no mark can change.",
+    }
+    :released => none
+  }
+}
+
+pub view ChiefOverview(id: Text) {
+  live progress = Server.progress.of_contest(id)
+
+  if @progress is some(progress) and step_from(progress.decision.stage) is some(step) {
+    <Checklist id={id} progress={progress} step={step}/>
+  }
+}
+
+view Checklist(id: Str, progress: Progress, step: Step) {
+  live decision = calls.deciding_on(progress.decision)
+
+  fn advance() {
+    if await dialog.confirm(
+      "{step.button}?",
+      "{step.effect} This can't be undone.",
+      accept: "Go ahead",
+    ) {
+      await Server.progress.advance(id, @decision.seen)
+    }
+  }
+
+  <div class="card stack">
+    <hgroup><h2>"Next: {step.button.lower_ascii()}"</h2><p>{step.effect}</p></hgroup>
+    <ul class="checklist">
+      for todo in progress.todos { <TodoItem todo={todo}/> }
+    </ul>
+    if progress.todos.all(todo => todo.is_done) {
+      <div><button class="primary" on.click={await advance()}>{step.button}</button></div>
+    }
+  </div>
+}
+
+const max_names_shown = 8
+
+view TodoItem(todo: Todo) {
+  live shown = min(todo.waiting_for.size, max_names_shown)
+
+  <li class.done={todo.is_done}>
+    <Icon name={if todo.is_done { icons.circle_check } else { icons.circle_dashed }}/>
+    <div>
+      <span class="sr-only">
+        if todo.is_done { "Done:" } else { "To do:" }
+      </span>
+      <p>{todo.text}</p>
+      if @shown > 0 {
+        <small class="muted">
+          "Waiting for {todo.waiting_for[..@shown].join(", ")}"
+          if todo.waiting_for.size > @shown { " and {todo.waiting_for.size - @shown} more" }
+        </small>
+      }
+    </div>
+  </li>
+}

@@ -1,0 +1,69 @@
+// Moving a contest from one stage to the next, and what has to be done first.
+import calls { Seen }
+import server/backend { Tx, User }
+import ../share/stage { Stage }
+import ./access { Viewer }
+import ./panel
+import ./rows { Contest }
+import ./state { State }
+import ./stations
+import ./students
+
+// Something to do before the next stage. `waiting_for` names who or what is holding it up.
+pub data Todo { key text: Text, is_done: Bool, waiting_for: List<Text> = [] }
+
+// What a chief makes final by moving on. If it has changed since they looked, they're refused.
+pub data Decision { stage: Stage, maximum: Int }
+
+pub data Progress { todos: List<Todo>, decision: Decision }
+
+export query of_contest(user: User, db: State, contest_id: Text) -> Progress {
+  chief = access.viewer(db, user, contest_id)
+  chief.check_is_chief()
+  Progress { todos: todos(db, chief), decision: decision(db, chief) }
+}
+
+export mutation advance(edit db: State, edit tx: Tx, contest_id: Text, seen: Seen<Decision>) {
+  chief = access.chief(db, tx, contest_id)
+  seen.check_unchanged(decision(db, chief))
+  next = chief.contest.stage.next() else fail calls.invalid("The results are already released.")
+  if todos(db, chief).first_where(todo => not todo.is_done) is some(todo) {
+    fail calls.invalid("There's still this to do: {todo.text}.")
+  }
+
+  db.contests.put(contest_id, Contest { ..chief.contest, stage: next })
+}
+
+fn decision(_db: State, chief: Viewer) -> Decision {
+  Decision { stage: chief.contest.stage, maximum: chief.contest.maximum }
+}
+
+fn todos(db: State, chief: Viewer) -> List<Todo> {
+  id = chief.contest_id
+  match chief.contest.stage {
+    :preparing => [add_stations(db, id), post_examiners(db, id)]
+    :demonstration => [add_stations(db, id), post_examiners(db, id), enter_students(db, id)]
+    :stations => [enter_students(db, id)]
+    :released => []
+  }
+}
+
+fn add_stations(db: State, contest_id: Str) -> Todo {
+  Todo { text: "Add the stations", is_done: db.stations.count_under(contest_id) > 0 }
+}
+
+fn post_examiners(db: State, contest_id: Str) -> Todo {
+  staffed = panel.examiner_ids(db, contest_id).flat_map(id => panel.posts_of(db, contest_id, id))
+  var waiting_for = List<Text>()
+  for id, station in stations.of_contest(db, contest_id) {
+    if not staffed.has(id) { waiting_for.push(station.title) }
+  }
+
+  is_done = waiting_for.is_empty() and not staffed.is_empty()
+  Todo { text: "Post an examiner at every station", is_done, waiting_for }
+}
+
+fn enter_students(db: State, contest_id: Str) -> Todo {
+  is_done = not students.competing(db, contest_id).is_empty()
+  Todo { text: "Have at least one student competing", is_done }
+}
