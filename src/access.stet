@@ -2,9 +2,10 @@
 // themselves.
 import calls
 import server/backend { Tx, User }
+import server/private_rows { Private }
 import ../share/roles { Role }
 import ./account
-import ./rows { Contest, Part }
+import ./rows { Contest, Mark, Part }
 import ./state { State }
 
 // Someone who has opened a contest. Only this module can make one, so nobody can ask as another.
@@ -56,6 +57,14 @@ pub fn Viewer.check_is_chief(self) {
   }
 }
 
+pub fn Viewer.is_examiner(self) -> Bool { @part is some(:examiner) }
+
+pub fn Viewer.check_is_examiner(self) {
+  if not @is_examiner() {
+    fail calls.forbidden("That's only for this contest's examiners.")
+  }
+}
+
 pub fn Viewer.check_has_student_role(self) {
   if @role is not :student { fail calls.forbidden("Only students can enter a contest.") }
 }
@@ -75,4 +84,30 @@ pub fn check_has_no_part(db: State, contest_id: Str, user_id: Str) {
   if db.parts.has((contest_id, user_id)) {
     fail calls.invalid("{account.name_of(db, user_id)} is already in this contest.")
   }
+}
+
+// ## Private rows
+// These are the only ways to read one, as main.stet claims. Each gives none for a row that the
+// viewer may not see, just as it does for one that isn't there.
+
+pub fn true_mark(db: State, asker: Viewer) -> Mark? {
+  claim if result is not none and not asker.is_chief() {
+    db.demonstration_marks.has((asker.contest_id, asker.id))
+      and asker.contest.stage is :stations | :released
+  }
+
+  has_marked = asker.is_examiner() and db.demonstration_marks.has((asker.contest_id, asker.id))
+  may_see = asker.is_chief() or (has_marked and asker.contest.stage.has_opened_stations())
+  if may_see { unseal(try db.true_marks.get(asker.contest_id)) } else { none }
+}
+
+pub fn demonstration_mark(db: State, asker: Viewer, examiner_id: Str) -> Mark? {
+  claim if result is not none { asker.is_chief() or asker.id == examiner_id }
+
+  if not asker.is_chief() and asker.id != examiner_id { return none }
+  unseal(try db.demonstration_marks.get((asker.contest_id, examiner_id)))
+}
+
+fn unseal<T: Copy + Owned>(stored: Private<T>) -> T? {
+  stored.read(private_rows.read_as(stored.owner))
 }

@@ -1,5 +1,5 @@
 // The contest that most scenes share. It's marked out of 50, and has two stations.
-import calls { Seen }
+import calls { Edit, Seen }
 import test_tabs { BrowserTab }
 import server/scenarios { TestClient }
 import ../share/roles { Role }
@@ -8,8 +8,10 @@ import ./contests { details_of }
 import ./panel { Post }
 import ./people { invited }
 import ./progress { Decision }
+import ./rows { Mark }
 import ./stations { StationForm }
 import ./students
+import ./demonstration
 
 pub data Actor { client: TestClient, id: Text }
 
@@ -62,8 +64,12 @@ pub fn at_demonstration() -> Cup {
   cup
 }
 
+// Eve is generous by 4, and Sam is strict by 5.
 pub fn at_stations() -> Cup {
   cup = at_demonstration()
+  cup.set_true_mark(30)
+  cup.mark_demonstration(cup.eve, 34)
+  cup.mark_demonstration(cup.sam, 25)
   cup.advance()
   cup
 }
@@ -77,6 +83,14 @@ pub fn Cup.advance(self) { @chief.send(Server.progress.advance(@id, @decision())
 pub fn Cup.post(self, examiner: Actor, station_id: Str, is_posted: Bool = true) {
   post = Post { contest_id: @id, examiner_id: examiner.id, station_id }
   @chief.send(Server.panel.set_posted(post, is_posted))
+}
+
+pub fn Cup.set_true_mark(self, mark: Mark) {
+  _ = @chief.send(Server.demonstration.set_true_mark(@id, Edit.of<Mark?>(none, mark)))
+}
+
+pub fn Cup.mark_demonstration(self, examiner: Actor, mark: Mark) {
+  examiner.client.send(Server.demonstration.enter_mark(@id, mark))
 }
 
 pub fn Cup.open(self, client: TestClient, path: Str = "") -> BrowserTab {

@@ -3,6 +3,7 @@ import calls { Seen }
 import server/backend { Tx, User }
 import ../share/stage { Stage }
 import ./access { Viewer }
+import ./account
 import ./panel
 import ./rows { Contest }
 import ./state { State }
@@ -13,7 +14,7 @@ import ./students
 pub data Todo { key text: Text, is_done: Bool, waiting_for: List<Text> = [] }
 
 // What a chief makes final by moving on. If it has changed since they looked, they're refused.
-pub data Decision { stage: Stage, maximum: Int }
+pub data Decision { stage: Stage, maximum: Int, true_mark: Int? }
 
 pub data Progress { todos: List<Todo>, decision: Decision }
 
@@ -34,15 +35,25 @@ export mutation advance(edit db: State, edit tx: Tx, contest_id: Text, seen: See
   db.contests.put(contest_id, Contest { ..chief.contest, stage: next })
 }
 
-fn decision(_db: State, chief: Viewer) -> Decision {
-  Decision { stage: chief.contest.stage, maximum: chief.contest.maximum }
+fn decision(db: State, chief: Viewer) -> Decision {
+  Decision {
+    stage: chief.contest.stage,
+    maximum: chief.contest.maximum,
+    true_mark: access.true_mark(db, chief),
+  }
 }
 
 fn todos(db: State, chief: Viewer) -> List<Todo> {
   id = chief.contest_id
   match chief.contest.stage {
     :preparing => [add_stations(db, id), post_examiners(db, id)]
-    :demonstration => [add_stations(db, id), post_examiners(db, id), enter_students(db, id)]
+    :demonstration => [
+      add_stations(db, id),
+      post_examiners(db, id),
+      enter_students(db, id),
+      set_true_mark(db, id),
+      mark_demonstration(db, id),
+    ]
     :stations => [enter_students(db, id)]
     :released => []
   }
@@ -66,4 +77,20 @@ fn post_examiners(db: State, contest_id: Str) -> Todo {
 fn enter_students(db: State, contest_id: Str) -> Todo {
   is_done = not students.competing(db, contest_id).is_empty()
   Todo { text: "Have at least one student competing", is_done }
+}
+
+fn set_true_mark(db: State, contest_id: Str) -> Todo {
+  Todo { text: "Set the true mark", is_done: db.true_marks.has(contest_id) }
+}
+
+fn mark_demonstration(db: State, contest_id: Str) -> Todo {
+  waiting_for = panel.examiner_ids(db, contest_id)
+    .filter(id => not db.demonstration_marks.has((contest_id, id)))
+    .map(id => account.name_of(db, id))
+
+  Todo {
+    text: "Have every examiner mark the demonstration",
+    is_done: waiting_for.is_empty(),
+    waiting_for,
+  }
 }

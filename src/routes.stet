@@ -4,6 +4,7 @@ import server/http
 import ./account
 import ./account_mail
 import ./contests
+import ./demonstration
 import ./panel
 import ./people
 import ./progress
@@ -23,6 +24,7 @@ pub fn config() -> http.Config {
 pub fn add(edit router: backend.Router) {
   account.add_routes(edit router)
   contests.add_routes(edit router)
+  demonstration.add_routes(edit router)
   panel.add_routes(edit router)
   people.add_routes(edit router)
   progress.add_routes(edit router)

@@ -1,4 +1,5 @@
 // The rows that the server saves. A form shows the message that follows each `where`.
+import calls
 import json { Json }
 import time
 import ../share/stage { Stage }
@@ -19,6 +20,12 @@ pub data Contest {
   about: Paragraph,
   maximum: Maximum,  // What the demonstration and each station are marked out of.
   stage: Stage,
+}
+
+pub fn Contest.check_mark(self, mark: Mark) {
+  if mark > @maximum {
+    fail calls.invalid("The maximum is {@maximum}.", field: "mark")
+  }
 }
 
 // What someone does in one contest.

@@ -1,8 +1,10 @@
 // The rules that every change has to follow. Each compares the State before a change with the State
 // after it, and `State.rules` gives each its name.
+import server/private_rows { Private }
 import server/saved_state { Tx }
 import ../share/roles { Role }
 import ../share/stage { Stage }
+import ./rows { Mark }
 import ./state { State }
 
 fn is_by_chief(db: State, tx: Tx, contest_id: Str) -> Bool {
@@ -13,6 +15,15 @@ fn stage_of(db: State, contest_id: Str) -> Stage? { db.contests.get(contest_id)?
 
 fn is_before_stations(db: State, contest_id: Str) -> Bool {
   stage_of(db, contest_id) is some(:preparing | :demonstration)
+}
+
+fn unseal<T: Copy + Owned>(row: Private<T>?) -> T? {
+  stored = try row
+  stored.read(private_rows.read_as(stored.owner))
+}
+
+fn is_within_maximum(db: State, contest_id: Str, mark: Mark?) -> Bool {
+  mark is some(given) and db.contests.get(contest_id) is some(contest) and given <= contest.maximum
 }
 
 // ## Running a contest
@@ -72,4 +83,27 @@ pub fn stages_go_in_order(before: State, after: State) -> Bool {
       (none, stage) | (stage, none) => stage is some(:preparing)
     },
   )
+}
+
+// ## The demonstration
+
+pub fn demonstration_marks_are_final(before: State, after: State) -> Bool {
+  after.demonstration_marks.all_old_rows(before.demonstration_marks, _ => false)
+}
+
+pub fn examiners_mark_for_themselves(before: State, after: State, tx: Tx) -> Bool {
+  after.demonstration_marks.all_changes(before.demonstration_marks, ((contest_id, id), _, mark) => {
+    id == tx.user_id
+      and before.parts.get((contest_id, id)) is some(:examiner)
+      and stage_of(before, contest_id) is some(:demonstration)
+      and is_within_maximum(before, contest_id, unseal(mark))
+  })
+}
+
+pub fn true_mark_is_fixed(before: State, after: State, tx: Tx) -> Bool {
+  after.true_marks.all_changes(before.true_marks, (contest_id, _, mark) => {
+    is_by_chief(before, tx, contest_id)
+      and stage_of(before, contest_id) is some(:demonstration)
+      and is_within_maximum(before, contest_id, unseal(mark))
+  })
 }

@@ -4,7 +4,8 @@ import time
 import ../share/stage { Stage }
 import ./rows { Contest, Entry, Part, Station }
 
-// Cleo runs the contest "cup". Eve and Ed are its examiners. Ann competes, and Bo is withdrawn.
+// Cleo runs the contest "cup". Eve and Ed are its examiners, and only Eve has marked the
+// demonstration. Ann competes, and Bo is withdrawn.
 fn sample(stage: Stage) -> State {
   var db = State {}
   db.contests.insert("cup", contest_at(stage))
@@ -14,6 +15,7 @@ fn sample(stage: Stage) -> State {
   db.parts.insert(("cup", "ann"), entered(1))
   db.parts.insert(("cup", "bo"), entered(2, is_withdrawn: true))
   db.stations.insert(("cup", "drip"), drip(["Washes hands"]))
+  db.demonstration_marks.insert(("cup", "eve"), Private("eve", 34))
   db
 }
 
@@ -107,4 +109,33 @@ test "a contest only moves forward" {
   is_moved = is_allowed(from, "cleo", db => db.contests.put("cup", contest_at(to)))
   expect is_moved == (0 <= Int(to) - Int(from) <= 1)
   expect is_allowed(from, "cleo", db => db.contests.remove("cup")) == (from is :preparing)
+}
+
+test "a demonstration mark never changes" {
+  key: (Text, Text) = ("cup", "eve")
+  user_id = each("eve", "cleo")
+  expect not is_allowed(
+    :demonstration,
+    user_id,
+    db => db.demonstration_marks.put(key, Private("eve", 30)),
+  )
+  expect not is_allowed(:demonstration, user_id, db => db.demonstration_marks.remove(key))
+}
+
+fn may_mark_demonstration(stage: Stage, user_id: Str, as_id: Str, mark: Mark) -> Bool {
+  is_allowed(stage, user_id, db => db.demonstration_marks.put(("cup", as_id), Private(as_id, mark)))
+}
+
+test "examiners mark the demonstration for themselves" {
+  expect may_mark_demonstration(:demonstration, "ed", "ed", 50)
+  expect not may_mark_demonstration(:demonstration, "ed", "ed", 51)
+  expect not may_mark_demonstration(:demonstration, each("cleo", "eve"), "ed", 30)
+  expect not may_mark_demonstration(:demonstration, "cleo", "cleo", 30)
+  expect not may_mark_demonstration(:stations, "ed", "ed", 30)
+}
+
+test "only a chief sets the true mark, during the demonstration" {
+  (stage, user_id, mark) = (each(Stage.all), each("cleo", "eve"), each(50, 51))
+  is_set = is_allowed(stage, user_id, db => db.true_marks.put("cup", Private("cup", mark)))
+  expect is_set == (stage is :demonstration and user_id == "cleo" and mark == 50)
 }

@@ -1,10 +1,11 @@
 // What the server saves, and the rules that it follows. Rows are held in memory, and each change is
 // synced to a log on disk before the reply is sent.
 import server/members
+import server/private_rows { Private }
 import server/saved_state
 import server/store
 import ../share/roles { Role }
-import ./rows { Contest, Part, Station, UserName }
+import ./rows { Contest, Mark, Part, Station, UserName }
 import ./rules
 
 // The comment above each table gives its key.
@@ -23,6 +24,12 @@ pub type State {
 
   // By contest, examiner and station.
   pub posts: store.Table<(Text, Text, Text), ()> = store.Table(),
+
+  // By contest. A Private row can only be read through access.stet.
+  pub true_marks: store.Table<Text, Private<Mark>> = store.Table(),
+
+  // By contest and examiner.
+  pub demonstration_marks: store.Table<(Text, Text), Private<Mark>> = store.Table(),
 }
 
 pub State is store.Tables
@@ -97,5 +104,23 @@ pub State is saved_state.Stored {
     keeps_order =
       tx.keeps_rule("a contest only moves forward", rules.stages_go_in_order(before, after))
     proved require keeps_order
+
+    keeps_final = tx.keeps_rule(
+      "a demonstration mark never changes",
+      rules.demonstration_marks_are_final(before, after),
+    )
+    proved require keeps_final
+
+    is_own_mark = tx.keeps_rule(
+      "examiners mark the demonstration for themselves",
+      rules.examiners_mark_for_themselves(before, after, tx),
+    )
+    proved require is_own_mark
+
+    keeps_true_mark = tx.keeps_rule(
+      "only a chief sets the true mark, during the demonstration",
+      rules.true_mark_is_fixed(before, after, tx),
+    )
+    proved require keeps_true_mark
   }
 }

@@ -1,0 +1,73 @@
+// The staged demonstration that every examiner marks, and its true mark.
+import calls { Edit }
+import fields
+import server/backend { Tx, User }
+import server/private_rows { Private }
+import ./access { Viewer }
+import ./account
+import ./panel
+import ./rows { Contest, Mark }
+import ./scoring { Gap }
+import ./state { State }
+
+// One examiner's mark for the demonstration, and their gap if the true mark is known too.
+pub data Calibration { key id: Text, name: Text, mark: Mark?, gap: Gap? }
+pub Calibration is fields.Fields
+
+// A chief gets the whole panel, and an examiner just themselves.
+pub data Demonstration { true_mark: Mark?, examiners: List<Calibration> }
+
+pub fn calibration(db: State, viewer: Viewer, id: Str) -> Calibration {
+  mark = access.demonstration_mark(db, viewer, id)
+  gap = match (mark, access.true_mark(db, viewer)) {
+    (some(given), some(true_mark)) => some(scoring.gap(given, true_mark))
+    else => none
+  }
+
+  Calibration { id, name: account.name_of(db, id), mark, gap }
+}
+
+export query of_contest(user: User, db: State, contest_id: Text) -> Demonstration {
+  viewer = access.viewer(db, user, contest_id)
+  true_mark = access.true_mark(db, viewer)
+  if viewer.is_chief() {
+    examiners = panel.examiner_ids(db, contest_id).map(id => calibration(db, viewer, id))
+    return Demonstration { true_mark, examiners }
+  }
+
+  viewer.check_is_examiner()
+  Demonstration { true_mark, examiners: [calibration(db, viewer, viewer.id)] }
+}
+
+export mutation enter_mark(edit db: State, edit tx: Tx, contest_id: Text, mark: Mark) {
+  examiner = access.writer(db, tx, contest_id)
+  examiner.check_is_examiner()
+  if db.demonstration_marks.has((contest_id, examiner.id)) {
+    fail calls.invalid("You've already marked the demonstration, and that mark is final.")
+  }
+
+  check_may_save(examiner.contest, mark)
+  db.demonstration_marks.insert((contest_id, examiner.id), Private(examiner.id, mark))
+}
+
+export mutation set_true_mark(
+  edit db: State,
+  edit tx: Tx,
+  contest_id: Text,
+  change: Edit<Mark?>,
+) -> Mark? {
+  chief = access.chief(db, tx, contest_id)
+  mark = change.over(access.true_mark(db, chief)) else fail calls.invalid("Enter the true mark.")
+  check_may_save(chief.contest, mark)
+  db.true_marks.put(contest_id, Private(contest_id, mark))
+  mark
+}
+
+fn check_may_save(contest: Contest, mark: Mark) {
+  match contest.stage {
+    :preparing => fail calls.invalid("The demonstration hasn't opened yet.")
+    :demonstration => contest.check_mark(mark)
+    :stations | :released =>
+      fail calls.invalid("The demonstration closed when the stations opened.")
+  }
+}

@@ -1,0 +1,92 @@
+import tasks
+import server/scenarios
+import ./cup { Actor, Cup, at_demonstration, at_stations, prepared }
+import ./main { play }
+
+with scenarios
+
+fn seen_by(cup: Cup, examiner: Actor) -> (Mark?, List<(Mark?, Gap?)>) {
+  seen = examiner.client.send(Server.demonstration.of_contest(cup.id))
+  (seen.true_mark, seen.examiners.map(it => (it.mark, it.gap)))
+}
+
+test "an examiner sees the true mark only once they've marked and the stations are open" {
+  play(() => {
+    cup = at_demonstration()
+    cup.set_true_mark(30)
+    cup.mark_demonstration(cup.sam, 25)
+    expect seen_by(cup, cup.eve) == (none, [(none, none)])
+    cup.mark_demonstration(cup.eve, 34)
+    expect seen_by(cup, cup.eve) == (none, [(34, none)])
+    cup.advance()
+    expect seen_by(cup, cup.eve) == (30, [(34, 4)])
+    expect cup.ann.client.send(Server.demonstration.of_contest(cup.id)) fails e
+      and e.kind is :forbidden
+  })
+}
+
+test "an examiner's mark is final, even if they leave the panel and come back" {
+  play(() => {
+    cup = at_demonstration()
+    cup.mark_demonstration(cup.eve, 34)
+    expect cup.mark_demonstration(cup.eve, 30) fails e and e.message.contains("final")
+    cup.chief.send(Server.panel.remove(cup.id, cup.eve.id))
+    cup.chief.send(Server.panel.add(cup.id, [cup.eve.id]))
+    expect cup.mark_demonstration(cup.eve, 30) fails e and e.message.contains("final")
+    expect seen_by(cup, cup.eve) == (none, [(34, none)])
+  })
+}
+
+test "of three marks that an examiner sends at once, one is kept" {
+  play(() => {
+    cup = at_demonstration()
+    marks: List<Mark> = [10, 20, 30]
+    replies = simulate(only: [], () => {
+      tasks.map_index(
+        marks.size,
+        i => cup.eve.client.post_call(Server.demonstration.enter_mark(cup.id, marks[i])),
+      )
+    })
+
+    expect replies.count(reply => reply.status() == 200) == 1
+    kept = replies.find_where(reply => reply.status() == 200) else panic("one was kept")
+    expect seen_by(cup, cup.eve) == (none, [(marks[kept], none)])
+  })
+}
+
+test "only the panel marks the demonstration, once it's open, and within the maximum" {
+  play(() => {
+    cup = prepared()
+    expect cup.mark_demonstration(cup.eve, 30) fails e and e.message.contains("hasn't opened")
+    cup.advance()
+    for outsider in [cup.ann.client, cup.chief, Actor("ida", :examiner).client] {
+      expect outsider.send(Server.demonstration.enter_mark(cup.id, 30)) fails e
+        and e.kind is :forbidden
+    }
+
+    expect cup.mark_demonstration(cup.eve, 51) fails e and e.message == "The maximum is 50."
+    expect cup.set_true_mark(51) fails e and e.message == "The maximum is 50."
+    cup.mark_demonstration(cup.eve, 50)
+  })
+}
+
+test "the stations wait for the true mark, and for every examiner" {
+  play(() => {
+    cup = at_demonstration()
+    cup.mark_demonstration(cup.eve, 34)
+    expect cup.advance() fails e and e.message.contains("Set the true mark")
+    cup.set_true_mark(30)
+    expect cup.advance() fails e and e.message.contains("Have every examiner mark")
+    cup.chief.send(Server.panel.remove(cup.id, cup.sam.id))
+    cup.advance()
+  })
+}
+
+test "only a chief sets the true mark, and not once the stations are open" {
+  play(() => {
+    cup = at_stations()
+    changing = Server.demonstration.set_true_mark(cup.id, Edit.of<Mark?>(30, 34))
+    expect cup.eve.client.send(changing) fails e and e.kind is :forbidden
+    expect cup.chief.send(changing) fails e and e.message.contains("closed")
+  })
+}
