@@ -65,3 +65,13 @@ h1, h2, h3, .card { overflow-wrap: anywhere }
 .checklist svg { flex: none; width: 1.3rem; height: 1lh; color: var(--muted-foreground) }
 .checklist .done svg { color: var(--success) }
 .checklist .done p { color: var(--muted-foreground) }
+
+/* Marks and gaps */
+.mark-form { display: flex; flex-flow: row wrap; align-items: end; gap: 1rem }
+.mark-form > button { min-height: 3.25rem }
+input.mark { width: 9rem; height: 3.25rem; font-size: 1.6rem; font-weight: 600; text-align: center }
+.gap-track { position: relative; min-width: 14rem; height: 1.5rem }
+.gap-track::after { content: ""; position: absolute; inset: 0 auto 0 calc(50% - 1px); width: 2px; background: var(--foreground) }
+.gap-track > div { position: absolute; inset-block: .3rem }
+.gap-track .strict { right: 50%; border-radius: 4px 0 0 4px; background: var(--chart-1) }
+.gap-track .generous { left: 50%; border-radius: 0 4px 4px 0; background: var(--warning-mark) }

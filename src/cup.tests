@@ -1,6 +1,6 @@
 // The contest that most scenes share. It's marked out of 50, and has two stations.
 import calls { Edit, Seen }
-import test_tabs { BrowserTab }
+import test_tabs { BrowserTab, css }
 import server/scenarios { TestClient }
 import ../share/roles { Role }
 import ./account { signed_in }
@@ -95,4 +95,9 @@ pub fn Cup.mark_demonstration(self, examiner: Actor, mark: Mark) {
 
 pub fn Cup.open(self, client: TestClient, path: Str = "") -> BrowserTab {
   client.open_tab("/contests/{@id}{path}")
+}
+
+// The cells of a table's column, which is counted from 1.
+pub fn column(tab: BrowserTab, number: Int) -> List<Text> {
+  tab.texts(css("tbody td:nth-child({number})"))
 }

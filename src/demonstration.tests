@@ -1,6 +1,7 @@
 import tasks
-import server/scenarios
-import ./cup { Actor, Cup, at_demonstration, at_stations, prepared }
+import test_tabs { css }
+import server/scenarios { wait }
+import ./cup { Actor, Cup, at_demonstration, at_stations, column, prepared }
 import ./main { play }
 
 with scenarios
@@ -88,5 +89,51 @@ test "only a chief sets the true mark, and not once the stations are open" {
     changing = Server.demonstration.set_true_mark(cup.id, Edit.of<Mark?>(30, 34))
     expect cup.eve.client.send(changing) fails e and e.kind is :forbidden
     expect cup.chief.send(changing) fails e and e.message.contains("closed")
+  })
+}
+
+// ## Through the page
+
+test "an examiner confirms their mark, and later sees their gap" with test_tabs {
+  play(() => {
+    cup = at_demonstration()
+    cup.set_true_mark(30)
+    cup.mark_demonstration(cup.eve, 34)
+    tab = cup.open(cup.sam.client)
+    tab.type("Your mark, out of 50", "2")
+    tab.click("Enter my mark")
+    expect tab.is_visible("Lock in 2 out of 50?")
+    tab.click("Cancel")
+    tab.type("Your mark, out of 50", "25")
+    tab.click("Enter my mark")
+    tab.set_network(each(:ok, :lost_reply(1)))
+    tab.click("Lock it in")
+    wait(45s)
+    expect tab.is_visible("Your mark of 25 is locked in") and not tab.screen().contains("final")
+    expect not tab.is_visible("Enter my mark") and not tab.is_visible("True mark")
+
+    cup.advance()
+    wait(2s)
+    expect tab.is_visible("On the demonstration, you were strict by 5")
+    expect tab.texts(css(".stats dd")) == ["25", "30", "+5"]
+  })
+}
+
+test "a chief sets the true mark, and sees each examiner's gap" with test_tabs {
+  play(() => {
+    cup = at_demonstration()
+    cup.mark_demonstration(cup.eve, 34)
+    tab = cup.open(cup.chief, "/demonstration")
+    expect column(tab, 2) == ["34", "Waiting"]
+    cup.mark_demonstration(cup.sam, 25)
+    tab.type("True mark, out of 50", "34")
+    tab.click("Save true mark")
+    expect column(tab, 3) == ["Strict by 9", "Spot on"]
+    tab.type("True mark, out of 50", "30")
+    tab.click("Save true mark")
+    expect tab.texts(css(".person b")) == ["sam", "eve"]
+    expect column(tab, 3) == ["Strict by 5", "Generous by 4"] and column(tab, 5) == ["+5", "−4"]
+    expect tab.attribute(css(".strict"), "style") is some(sams) and sams.contains("50%")
+    expect tab.attribute(css(".generous"), "style") is some(eves) and eves.contains("40%")
   })
 }

@@ -4,6 +4,7 @@ import calls { CallError }
 import site
 import ./account_screen
 import ./contests_screen
+import ./demonstration_screen
 import ./layout { Layout }
 import ./overview_screen
 import ./panel_screen

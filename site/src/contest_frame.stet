@@ -30,6 +30,9 @@ pub view ContestFrame(id: Text, children: view()) at "/contests/{id}" in Shell {
     if @is_chief {
       <a href="/contests/{id}/panel" aria-current={current("panel")}>"Panel"</a>
       <a href="/contests/{id}/students" aria-current={current("students")}>"Students"</a>
+      <a href="/contests/{id}/demonstration" aria-current={current("demonstration")}>
+        "Demonstration"
+      </a>
     }
   </nav>
   children()

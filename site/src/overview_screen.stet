@@ -5,6 +5,7 @@ import ../../src/account
 import ../../src/contests
 import ./chief_overview { ChiefOverview }
 import ./contest_frame { ContestFrame }
+import ./examiner_overview { ExaminerOverview }
 import ./notice { Notice }
 import ./student_overview { Invitation, StudentOverview }
 
@@ -16,10 +17,15 @@ view OverviewScreen(id: Text) at "/contests/{id}" in ContestFrame {
   if not @contest.details.about.is_blank() { <p class="prose">{@contest.details.about}</p> }
   match @contest.my_part {
     some(:chief) => <ChiefOverview id={id}/>
+    some(:examiner) => <ExaminerOverview contest={@contest}/>
     some(:student(entry)) => <StudentOverview contest={@contest} entry={entry}/>
     none if @me.role is :student => <Invitation contest={@contest}/>
     none if @me.role is :chief => <JoinAsChief id={id}/>
-    else => {}
+    none => <Notice
+      icon={icons.users}
+      title="You aren't on this panel"
+      text="The chief examiner chooses each contest's examiners."
+    />
   }
   <HowItWorks/>
 }
