@@ -5,7 +5,7 @@ import server/backend { Tx, User }
 import server/private_rows { Private }
 import ../share/roles { Role }
 import ./account
-import ./rows { Contest, Mark, Part }
+import ./rows { Contest, Mark, Part, Sheet }
 import ./state { State }
 
 // Someone who has opened a contest. Only this module can make one, so nobody can ask as another.
@@ -65,6 +65,17 @@ pub fn Viewer.check_is_examiner(self) {
   }
 }
 
+pub fn Viewer.check_is_posted(self, db: State, station_id: Str) {
+  @check_is_examiner()
+  if not db.posts.has((@contest_id, @id, station_id)) {
+    fail calls.forbidden("You aren't posted at that station.")
+  }
+
+  if not db.demonstration_marks.has((@contest_id, @id)) {
+    fail calls.forbidden("You have to mark the demonstration first.")
+  }
+}
+
 pub fn Viewer.check_has_student_role(self) {
   if @role is not :student { fail calls.forbidden("Only students can enter a contest.") }
 }
@@ -78,6 +89,11 @@ pub fn Viewer.check_not_released(self) {
   if @contest.stage is :released {
     fail calls.invalid("The results have been released, so that can't change now.")
   }
+}
+
+pub fn Viewer.check_stations_are_open(self) {
+  @check_not_released()
+  if @contest.stage is not :stations { fail calls.invalid("The stations haven't opened yet.") }
 }
 
 pub fn check_has_no_part(db: State, contest_id: Str, user_id: Str) {
@@ -106,6 +122,15 @@ pub fn demonstration_mark(db: State, asker: Viewer, examiner_id: Str) -> Mark? {
 
   if not asker.is_chief() and asker.id != examiner_id { return none }
   unseal(try db.demonstration_marks.get((asker.contest_id, examiner_id)))
+}
+
+pub fn sheet(db: State, asker: Viewer, student_id: Str, station_id: Str) -> Sheet? {
+  claim if result is not none and not asker.is_chief() {
+    db.sheets.row((asker.contest_id, student_id, station_id))?.owner == asker.id
+  }
+
+  stored = try db.sheets.get((asker.contest_id, student_id, station_id))
+  if asker.is_chief() or stored.owner == asker.id { unseal(stored) } else { none }
 }
 
 fn unseal<T: Copy + Owned>(stored: Private<T>) -> T? {

@@ -1,10 +1,11 @@
 // The contest that most scenes share. It's marked out of 50, and has two stations.
-import calls { Edit, Seen }
+import calls { Edit, ExportCall, Seen }
 import test_tabs { BrowserTab, css }
 import server/scenarios { TestClient }
 import ../share/roles { Role }
 import ./account { signed_in }
 import ./contests { details_of }
+import ./marking { SheetForm, Turn }
 import ./panel { Post }
 import ./people { invited }
 import ./progress { Decision }
@@ -91,6 +92,32 @@ pub fn Cup.set_true_mark(self, mark: Mark) {
 
 pub fn Cup.mark_demonstration(self, examiner: Actor, mark: Mark) {
   examiner.client.send(Server.demonstration.enter_mark(@id, mark))
+}
+
+pub fn Cup.turn(self, student: Actor, station_id: Str) -> Turn {
+  Turn { contest_id: @id, student_id: student.id, station_id }
+}
+
+pub fn Cup.marking(
+  self,
+  student: Actor,
+  station_id: Str,
+  mark: Mark,
+  missed: List<Text> = [],
+) -> ExportCall<SheetForm?> {
+  sheet = SheetForm { mark, missed_steps: missed }
+  Server.marking.save(@turn(student, station_id), Edit.of<SheetForm?>(none, sheet))
+}
+
+pub fn Cup.mark(
+  self,
+  examiner: Actor,
+  student: Actor,
+  station_id: Str,
+  mark: Mark,
+  missed: List<Text> = [],
+) {
+  _ = examiner.client.send(@marking(student, station_id, mark, missed))
 }
 
 pub fn Cup.open(self, client: TestClient, path: Str = "") -> BrowserTab {

@@ -21,6 +21,7 @@ import ./state { database }
 claim never uses private_rows.read_as except [
   access.true_mark,
   access.demonstration_mark,
+  access.sheet,
   state.State.rules,
 ]
 

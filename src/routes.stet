@@ -5,6 +5,7 @@ import ./account
 import ./account_mail
 import ./contests
 import ./demonstration
+import ./marking
 import ./panel
 import ./people
 import ./progress
@@ -25,6 +26,7 @@ pub fn add(edit router: backend.Router) {
   account.add_routes(edit router)
   contests.add_routes(edit router)
   demonstration.add_routes(edit router)
+  marking.add_routes(edit router)
   panel.add_routes(edit router)
   people.add_routes(edit router)
   progress.add_routes(edit router)

@@ -36,3 +36,6 @@ pub data Entry { number: Int, is_withdrawn: Bool }
 pub Entry is Json  // A student is sent the whole of their own.
 
 pub data Station { title: Title, task: Paragraph, safety_steps: List<Text> }
+
+// What an examiner enters for one student at one station. The mark is raw.
+pub data Sheet { mark: Mark, missed_steps: List<Text>, feedback: Paragraph }

@@ -107,3 +107,29 @@ pub fn true_mark_is_fixed(before: State, after: State, tx: Tx) -> Bool {
       and is_within_maximum(before, contest_id, unseal(mark))
   })
 }
+
+// ## The stations
+
+pub fn marks_change_only_while_open(before: State, after: State) -> Bool {
+  after.sheets.all_changes(
+    before.sheets,
+    ((contest_id, _, _), _, _) => stage_of(before, contest_id) is some(:stations),
+  )
+}
+
+pub fn posted_examiners_give_marks(before: State, after: State, tx: Tx) -> Bool {
+  after.sheets.all_changes(before.sheets, ((contest_id, _, station_id), _, sheet) => {
+    stored = sheet else return true
+    stored.owner == tx.user_id
+      and before.posts.has((contest_id, tx.user_id, station_id))
+      and before.demonstration_marks.has((contest_id, tx.user_id))
+      and is_within_maximum(before, contest_id, unseal(sheet)?.mark)
+  })
+}
+
+pub fn marks_stay_their_examiners(before: State, after: State, tx: Tx) -> Bool {
+  after.sheets.all_changes(before.sheets, ((contest_id, _, _), previous, next) => {
+    stored = previous else return true
+    stored.owner == tx.user_id or (next is none and is_by_chief(before, tx, contest_id))
+  })
+}

@@ -2,10 +2,10 @@
 // rule were weakened or removed.
 import time
 import ../share/stage { Stage }
-import ./rows { Contest, Entry, Part, Station }
+import ./rows { Contest, Entry, Part, Sheet, Station }
 
 // Cleo runs the contest "cup". Eve and Ed are its examiners, and only Eve has marked the
-// demonstration. Ann competes, and Bo is withdrawn.
+// demonstration. Ann competes, and Bo is withdrawn after being marked by Sam.
 fn sample(stage: Stage) -> State {
   var db = State {}
   db.contests.insert("cup", contest_at(stage))
@@ -16,7 +16,14 @@ fn sample(stage: Stage) -> State {
   db.parts.insert(("cup", "bo"), entered(2, is_withdrawn: true))
   db.stations.insert(("cup", "drip"), drip(["Washes hands"]))
   db.demonstration_marks.insert(("cup", "eve"), Private("eve", 34))
+  db.posts.insert(("cup", "eve", "drip"), ())
+  db.posts.insert(("cup", "ed", "cast"), ())
+  db.sheets.insert(("cup", "bo", "drip"), sheet_by("sam", 20))
   db
+}
+
+fn sheet_by(examiner_id: Str, mark: Mark) -> Private<Sheet> {
+  Private(examiner_id, Sheet { mark, missed_steps: [], feedback: "" })
 }
 
 fn entered(number: Int, is_withdrawn: Bool = false) -> Part {
@@ -31,9 +38,9 @@ fn contest_at(stage: Stage) -> Contest {
 
 // Carl is a chief examiner who has no part in the contest.
 table role_of(user_id: Str) -> Role {
-  "cleo" or "carl" => :chief
-  "eve" or "ed"    => :examiner
-  else             => :student
+  "cleo" or "carl"       => :chief
+  "eve" or "ed" or "sam" => :examiner
+  else                   => :student
 }
 
 fn is_allowed(stage: Stage, user_id: Str, make_edit: fn(edit State)) -> Bool {
@@ -138,4 +145,31 @@ test "only a chief sets the true mark, during the demonstration" {
   (stage, user_id, mark) = (each(Stage.all), each("cleo", "eve"), each(50, 51))
   is_set = is_allowed(stage, user_id, db => db.true_marks.put("cup", Private("cup", mark)))
   expect is_set == (stage is :demonstration and user_id == "cleo" and mark == 50)
+}
+
+fn may_mark(stage: Stage, user_id: Str, station_id: Str, sheet: Private<Sheet>) -> Bool {
+  is_allowed(stage, user_id, db => db.sheets.put(("cup", "ann", station_id), sheet))
+}
+
+test "marks change only while the stations are open" {
+  stage = each(Stage.all)
+  expect may_mark(stage, "eve", "drip", sheet_by("eve", 50)) == (stage is :stations)
+}
+
+test "a mark is within the maximum, from a posted examiner who has a gap" {
+  expect not may_mark(:stations, "eve", "drip", sheet_by("eve", 51))
+  expect not may_mark(:stations, "eve", "drip", sheet_by("sam", 40))
+  expect not may_mark(:stations, "eve", "cast", sheet_by("eve", 40))
+  expect not may_mark(:stations, "ed", "cast", sheet_by("ed", 40))
+}
+
+fn change_sheet(edit db: State, sheet: Private<Sheet>?) {
+  db.sheets.remove(("cup", "bo", "drip"))
+  if sheet is some(row) { db.sheets.put(("cup", "bo", "drip"), row) }
+}
+
+test "only its examiner changes a mark, though a chief may strike it out" {
+  expect is_allowed(:stations, each("sam", "cleo"), db => change_sheet(edit db, none))
+  expect not is_allowed(:stations, each("eve", "bo", "carl"), db => change_sheet(edit db, none))
+  expect not is_allowed(:stations, "eve", db => change_sheet(edit db, sheet_by("eve", 40)))
 }

@@ -5,7 +5,7 @@ import server/private_rows { Private }
 import server/saved_state
 import server/store
 import ../share/roles { Role }
-import ./rows { Contest, Mark, Part, Station, UserName }
+import ./rows { Contest, Mark, Part, Sheet, Station, UserName }
 import ./rules
 
 // The comment above each table gives its key.
@@ -30,6 +30,9 @@ pub type State {
 
   // By contest and examiner.
   pub demonstration_marks: store.Table<(Text, Text), Private<Mark>> = store.Table(),
+
+  // By contest, student and station. A sheet's owner is the examiner who filled it in.
+  pub sheets: store.Table<(Text, Text, Text), Private<Sheet>> = store.Table(),
 }
 
 pub State is store.Tables
@@ -122,5 +125,23 @@ pub State is saved_state.Stored {
       rules.true_mark_is_fixed(before, after, tx),
     )
     proved require keeps_true_mark
+
+    is_open = tx.keeps_rule(
+      "marks change only while the stations are open",
+      rules.marks_change_only_while_open(before, after),
+    )
+    proved require is_open
+
+    is_posted = tx.keeps_rule(
+      "a mark is within the maximum, from a posted examiner who has a gap",
+      rules.posted_examiners_give_marks(before, after, tx),
+    )
+    proved require is_posted
+
+    is_own_sheet = tx.keeps_rule(
+      "only its examiner changes a mark, though a chief may strike it out",
+      rules.marks_stay_their_examiners(before, after, tx),
+    )
+    proved require is_own_sheet
   }
 }

@@ -1,0 +1,104 @@
+// Marking students at the stations.
+import calls { Edit }
+import server/backend { Tx, User }
+import server/private_rows { Private }
+import ./access { Viewer }
+import ./panel
+import ./rows { Mark, Paragraph, Sheet, Station }
+import ./state { State }
+import ./stations
+import ./students { Student }
+
+// One student's go at one station.
+pub data Turn { contest_id: Text, student_id: Text, station_id: Text }
+
+pub data SheetForm { mark: Mark, missed_steps: List<Text> = [], feedback: Paragraph = "" }
+
+pub fn SheetForm.new(sheet: Sheet) -> SheetForm {
+  Sheet { mark, missed_steps, feedback } = sheet
+  SheetForm { mark, missed_steps, feedback }
+}
+
+// An examiner learns that a colleague has marked a student, but not what they gave.
+pub data Candidate { student: Student, is_marked: Bool, my_sheet: SheetForm? }
+
+pub data Queue {
+  key station_id: Text,
+  title: Text,
+  task: Text,
+  safety_steps: List<Text>,
+  candidates: List<Candidate>,
+}
+
+// The queue at each station where the examiner is posted.
+export query my_queues(user: User, db: State, contest_id: Text) -> List<Queue> {
+  examiner = access.viewer(db, user, contest_id)
+  examiner.check_is_examiner()
+  panel.posts_of(db, contest_id, examiner.id).map(id => queue_at(db, examiner, id))
+}
+
+export query queue(user: User, db: State, contest_id: Text, station_id: Text) -> Queue {
+  examiner = access.viewer(db, user, contest_id)
+  examiner.check_is_posted(db, station_id)
+  queue_at(db, examiner, station_id)
+}
+
+fn queue_at(db: State, examiner: Viewer, station_id: Str) -> Queue {
+  contest_id = examiner.contest_id
+  Station { title, task, safety_steps } = stations.find(db, contest_id, station_id)
+  candidates = students.competing(db, contest_id).map(student => Candidate {
+    student,
+    is_marked: db.sheets.has((contest_id, student.id, station_id)),
+    my_sheet: access.sheet(db, examiner, student.id, station_id).map(sheet => SheetForm(sheet)),
+  })
+
+  Queue { station_id, title, task, safety_steps, candidates }
+}
+
+// Enters a mark if the form began empty, and otherwise corrects one.
+export mutation save(
+  edit db: State,
+  edit tx: Tx,
+  turn: Turn,
+  change: Edit<SheetForm?>,
+) -> SheetForm? {
+  Turn { contest_id, student_id, station_id } = turn
+  examiner = access.writer(db, tx, contest_id)
+  examiner.check_is_posted(db, station_id)
+  examiner.check_stations_are_open()
+  student = students.find(db, contest_id, student_id)
+  if student.is_withdrawn { fail calls.invalid("{student.name} has been withdrawn.") }
+
+  saved = access.sheet(db, examiner, student_id, station_id)
+  if saved is none and db.sheets.has((contest_id, student_id, station_id)) {
+    fail calls.invalid("Another examiner has already marked {student.name} here.")
+  }
+
+  typed = change.over(saved.map(it => SheetForm(it)))
+    else fail calls.invalid("Enter a mark.", field: "mark")
+  examiner.contest.check_mark(typed.mark)
+  sheet = read_sheet(typed, stations.find(db, contest_id, station_id))
+  db.sheets.put((contest_id, student_id, station_id), Private(examiner.id, sheet))
+  SheetForm(sheet)
+}
+
+// The missed steps are saved once each, in the station's order.
+fn read_sheet(typed: SheetForm, station: Station) -> Sheet {
+  if not typed.missed_steps.all(step => station.safety_steps.has(step)) {
+    fail calls.invalid("That isn't one of this station's safety steps.")
+  }
+
+  missed_steps = station.safety_steps.filter(step => typed.missed_steps.has(step))
+  Sheet { mark: typed.mark, missed_steps, feedback: typed.feedback }
+}
+
+pub data Visit { key station: Text, is_done: Bool }
+
+// Tells a student which stations they still have to go to.
+export query my_round(user: User, db: State, contest_id: Text) -> List<Visit> {
+  student = access.viewer(db, user, contest_id)
+  stations.of_contest(db, contest_id).map((id, station) => Visit {
+    station: station.title,
+    is_done: db.sheets.has((contest_id, student.id, id)),
+  })
+}

@@ -1,0 +1,96 @@
+import tasks
+import server/scenarios
+import ./cup { Actor, Cup, at_demonstration, at_stations }
+import ./main { play }
+import ./people
+
+with scenarios
+
+fn own_sheet(cup: Cup, examiner: Actor) -> SheetForm? {
+  copy examiner.client.send(Server.marking.queue(cup.id, cup.injection)).candidates[0].my_sheet
+}
+
+test "only an examiner who is posted at a station marks there, or sees its queue" {
+  play(() => {
+    cup = at_stations()
+    marking = cup.marking(cup.ann, cup.dressing, 50)
+    for outsider in [cup.sam.client, cup.ann.client, cup.chief, Actor("ida", :examiner).client] {
+      expect outsider.send(marking) fails e and e.kind is :forbidden
+      expect outsider.send(Server.marking.queue(cup.id, cup.dressing)) fails e
+        and e.kind is :forbidden
+    }
+
+    cup.post(cup.sam, cup.dressing)
+    _ = cup.sam.client.send(marking)
+  })
+}
+
+test "an examiner whose role is taken away can't go on marking" {
+  play(() => {
+    cup = at_stations()
+    cup.chief.send(Server.people.set_role(cup.eve.id, :student))
+    expect cup.mark(cup.eve, cup.ann, cup.injection, 40) fails e and e.kind is :forbidden
+  })
+}
+
+test "nobody is marked before the stations open" {
+  play(() => {
+    cup = at_demonstration()
+    cup.mark_demonstration(cup.eve, 34)
+    expect cup.mark(cup.eve, cup.ann, cup.injection, 40) fails e
+      and e.message == "The stations haven't opened yet."
+  })
+}
+
+test "a mark needs a competing student, the station's own steps, and to be within the maximum" {
+  play(() => {
+    cup = at_stations()
+    (eve, station) = (cup.eve, cup.injection)
+    cup.chief.send(Server.students.set_withdrawn(cup.id, cup.bo.id, true))
+    expect cup.mark(eve, cup.bo, station, 40) fails e and e.message == "bo has been withdrawn."
+    expect cup.mark(eve, cup.sam, station, 40) fails e and e.kind is :not_found
+    expect cup.mark(eve, cup.ann, station, 51) fails e and e.message == "The maximum is 50."
+    expect cup.mark(eve, cup.ann, station, 40, missed: ["Washes hands"]) fails e
+      and e.message.contains("safety steps")
+    expect own_sheet(cup, eve) is none
+  })
+}
+
+test "of two examiners who mark a student at once, one is told that the other has" {
+  play(() => {
+    cup = at_stations()
+    examiners = [cup.eve, cup.sam]
+    marking = cup.marking(cup.ann, cup.injection, 40)
+    replies =
+      simulate(only: [], () => tasks.map_index(2, i => examiners[i].client.post_call(marking)))
+    expect replies.count(reply => reply.contains("Another examiner has already marked ann")) == 1
+    for i, examiner in examiners {
+      expect (own_sheet(cup, examiner) is not none) == (replies[i].status() == 200)
+    }
+  })
+}
+
+test "a mark isn't overwritten by a colleague, or from a screen that's out of date" {
+  play(() => {
+    cup = at_stations()
+    cup.mark(cup.eve, cup.ann, cup.injection, 40)
+    expect cup.mark(cup.eve, cup.ann, cup.injection, 10) fails e and e.code == "changed_elsewhere"
+    change = Edit.of<SheetForm?>(SheetForm { mark: 40 }, SheetForm { mark: 10 })
+    expect cup.sam.client.send(
+      Server.marking.save(cup.turn(cup.ann, cup.injection), change)
+    ) fails e and e.message.contains("Another examiner")
+    expect own_sheet(cup, cup.eve)?.mark == 40
+  })
+}
+
+test "a mark that's sent again is saved, even if the server crashes or its disk fails" {
+  set_time_limit(5m)
+  play(() => {
+    cup = at_stations()
+    same_call = cup.eve.client.with_header("idempotency-key", "first-mark")
+    marking = cup.marking(cup.ann, cup.injection, 40)
+    _ = simulate(() => same_call.post_call(marking))
+    _ = same_call.send(marking)
+    expect own_sheet(cup, cup.eve)?.mark == 40
+  })
+}
