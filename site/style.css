@@ -25,11 +25,11 @@ h1, h2, h3, .card { overflow-wrap: anywhere }
 .cards { display: grid; grid-template-columns: repeat(auto-fill, minmax(min(19rem, 100%), 1fr)); gap: 1rem; padding: 0; list-style: none }
 .cards > li { margin: 0; align-content: start }
 
-/* The list of contests. Each card's link covers the whole card. */
-.contest-card { position: relative }
-.contest-card:hover { border-color: var(--primary) }
-.contest-card a { color: inherit; text-decoration: none }
-.contest-card a::after { content: ""; position: absolute; inset: 0 }
+/* A card whose link covers all of it */
+.link-card { position: relative }
+.link-card:hover { border-color: var(--primary) }
+.link-card a { color: inherit; text-decoration: none }
+.link-card a::after { content: ""; position: absolute; inset: 0 }
 
 /* A contest's frame */
 .sections { display: flex; gap: .25rem; border-bottom: 1px solid var(--border); overflow-x: auto }
@@ -75,3 +75,19 @@ input.mark { width: 9rem; height: 3.25rem; font-size: 1.6rem; font-weight: 600; 
 .gap-track > div { position: absolute; inset-block: .3rem }
 .gap-track .strict { right: 50%; border-radius: 4px 0 0 4px; background: var(--chart-1) }
 .gap-track .generous { left: 50%; border-radius: 0 4px 4px 0; background: var(--warning-mark) }
+
+/* An examiner's queue and mark sheet, sized for a thumb */
+.clipboard { width: min(100%, 36rem); margin-inline: auto }
+.clipboard form > .primary { min-height: 3rem }
+.back { display: inline-flex; align-items: center; gap: .4rem; width: fit-content; text-decoration: none }
+.back svg, .queue a > svg { flex: none; width: 1.1rem }
+.queue { display: grid; gap: .5rem; padding: 0; list-style: none }
+.queue li { margin: 0 }
+.queue a { display: flex; align-items: center; gap: .75rem; padding: .65rem .8rem; border: 1px solid var(--border); border-radius: var(--radius); background: var(--card); color: inherit; text-decoration: none }
+.queue a:hover { border-color: var(--primary) }
+.queue b { flex: 1; font-weight: 500; overflow-wrap: anywhere }
+.bib { display: inline-grid; place-items: center; min-width: 2.2rem; height: 2.2rem; border-radius: 8px; background: var(--selected); color: var(--primary-text); font-weight: 600 }
+.missed-steps { display: grid; gap: .5rem }
+.missed-steps .tick { width: 100%; min-height: 3rem }
+.missed-steps .tick:has(:checked) { border-color: var(--destructive); background: var(--destructive-soft) }
+.missed-steps .tick:has(:checked)::after { content: "Missed" / ""; flex: none; margin-inline-start: auto; color: var(--destructive); font-weight: 600 }

@@ -36,7 +36,7 @@ test "a student sees each contest as it's added, with the latest first" with tes
     _ = chief.send(Server.contests.start(details_of("Autumn", day: "2027-10-01")))
     _ = chief.send(Server.contests.start(details_of("Winter", day: "2026-12-01")))
     wait(2s)
-    expect tab.texts(css(".contest-card h2")) == ["Autumn", "Spring", "Winter"]
+    expect tab.texts(css(".link-card h2")) == ["Autumn", "Spring", "Winter"]
   })
 }
 
@@ -74,7 +74,7 @@ test "a chief edits a contest, and then deletes it" with test_tabs {
     tab.click("Contest menu")
     tab.click("Delete contest")
     tab.click("Delete")
-    expect tab.address() == "/" and tab.count(css(".contest-card")) == 0
+    expect tab.address() == "/" and tab.count(css(".link-card")) == 0
   })
 }
 

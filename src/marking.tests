@@ -1,5 +1,6 @@
 import tasks
-import server/scenarios
+import test_tabs { css }
+import server/scenarios { wait }
 import ./cup { Actor, Cup, at_demonstration, at_stations }
 import ./main { play }
 import ./people
@@ -92,5 +93,57 @@ test "a mark that's sent again is saved, even if the server crashes or its disk 
     _ = simulate(() => same_call.post_call(marking))
     _ = same_call.send(marking)
     expect own_sheet(cup, cup.eve)?.mark == 40
+  })
+}
+
+// ## Through the page
+
+test "an examiner finds a student by number, marks them, and corrects the mark" with test_tabs {
+  play(() => {
+    cup = at_stations()
+    cup.mark(cup.sam, cup.cy, cup.injection, 12)
+    tab = cup.open(cup.eve.client)
+    expect tab.texts(css(".link-card p")) == ["1 of 3 marked", "0 of 3 marked"]
+    tab.click("Injection")
+    expect tab.texts(css(".queue b")) == ["ann", "bo"]
+    tab.type("Name or number", "1")
+    tab.click(css(".queue a"))
+    tab.click("Bins the needle")
+    tab.type("Mark, out of 50", "60")
+    tab.click("Save mark")
+    expect tab.is_visible("The maximum is 50.")
+    tab.type("Mark, out of 50", "40")
+    tab.click("Save mark")
+    expect own_sheet(cup, cup.eve) == SheetForm { mark: 40, missed_steps: ["Bins the needle"] }
+    expect tab.texts(css(".queue b")) == ["bo"] and tab.is_visible("Waiting (1)")
+
+    tab.click("Marked (2)")
+    expect tab.texts(css(".queue .badge, .queue strong, .queue small"))
+      == ["Missed 1", "40", "By a colleague"]
+    tab.click(css(".queue li:first-child a"))
+    tab.click("Bins the needle")
+    tab.click("Save mark")
+    expect own_sheet(cup, cup.eve) == SheetForm { mark: 40 }
+  })
+}
+
+test "an examiner is told if a colleague marks the student whose sheet they have open"
+    with test_tabs {
+  play(() => {
+    cup = at_stations()
+    tab = cup.open(cup.eve.client, "/marking/{cup.injection}/{cup.ann.id}")
+    cup.mark(cup.sam, cup.ann, cup.injection, 12)
+    wait(2s)
+    expect tab.is_visible("Already marked") and not tab.is_visible("Save mark")
+  })
+}
+
+test "a student sees which of their own stations are done" with test_tabs {
+  play(() => {
+    cup = at_stations()
+    cup.mark(cup.eve, cup.ann, cup.dressing, 40)
+    cup.mark(cup.eve, cup.bo, cup.injection, 40)
+    tab = cup.open(cup.ann.client)
+    expect tab.is_visible("Stations done: 1 of 2") and tab.texts(css(".done p")) == ["Dressing"]
   })
 }

@@ -9,7 +9,9 @@ import ./layout { Layout }
 import ./overview_screen
 import ./panel_screen
 import ./people_screen
+import ./queue_screen
 import ./reset_screens
+import ./sheet_screen
 import ./sign_in { SignInForm }
 import ./stations_screen
 import ./students_screen

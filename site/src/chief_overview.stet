@@ -1,9 +1,9 @@
 // A chief's checklist for the next stage, and the button that moves the contest on.
 import calls
-import icons { Icon }
 import widgets/dialog
 import ../../share/stage { Stage }
 import ../../src/progress { Progress, Todo }
+import ./notice { ChecklistItem }
 
 data Step { button: Text, effect: Text }
 
@@ -62,19 +62,12 @@ const max_names_shown = 8
 view TodoItem(todo: Todo) {
   live shown = min(todo.waiting_for.size, max_names_shown)
 
-  <li class.done={todo.is_done}>
-    <Icon name={if todo.is_done { icons.circle_check } else { icons.circle_dashed }}/>
-    <div>
-      <span class="sr-only">
-        if todo.is_done { "Done:" } else { "To do:" }
-      </span>
-      <p>{todo.text}</p>
-      if @shown > 0 {
-        <small class="muted">
-          "Waiting for {todo.waiting_for[..@shown].join(", ")}"
-          if todo.waiting_for.size > @shown { " and {todo.waiting_for.size - @shown} more" }
-        </small>
-      }
-    </div>
-  </li>
+  <ChecklistItem text={todo.text} is_done={todo.is_done}>
+    if @shown > 0 {
+      <small class="muted">
+        "Waiting for {todo.waiting_for[..@shown].join(", ")}"
+        if todo.waiting_for.size > @shown { " and {todo.waiting_for.size - @shown} more" }
+      </small>
+    }
+  </ChecklistItem>
 }

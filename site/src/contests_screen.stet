@@ -36,7 +36,7 @@ view ContestsScreen() at "/" in Shell {
 }
 
 view ContestCard(contest: ContestView) {
-  <li class="card stack contest-card">
+  <li class="card stack link-card">
     <div class="row">
       <StageBadge stage={contest.stage}/>
       <small class="muted end">{locale.date(contest.details.date)}</small>

@@ -3,6 +3,7 @@ import icons
 import widgets/dialog
 import ../../src/contests { ContestView }
 import ../../src/demonstration
+import ../../src/marking
 import ../../src/rows { Mark }
 import ./gaps { leaning, signed }
 import ./layout { Field }
@@ -11,6 +12,7 @@ import ./notice { Notice }
 pub view ExaminerOverview(contest: ContestView) {
   live marks = Server.demonstration.of_contest(contest.id)
 
+  if contest.stage.has_opened_stations() { <MyStations id={contest.id}/> }
   if contest.stage is :preparing {
     <Notice
       icon={icons.hourglass}
@@ -31,6 +33,27 @@ pub view ExaminerOverview(contest: ContestView) {
         text="You'll see the true mark when the stations open."
       />
     }
+  }
+}
+
+view MyStations(id: Text) {
+  live queues = Server.marking.my_queues(id)
+
+  if @queues is some(queues) {
+    if queues.is_empty() {
+      <p class="empty">"The chief examiner hasn't posted you at a station."</p>
+    }
+    <ul class="cards">
+      for queue in queues {
+        marked = queue.candidates.count(it => it.is_marked)
+        <li class="card stack link-card">
+          <span class="eyebrow">"Your station"</span>
+          <h2><a href="/contests/{id}/marking/{queue.station_id}">{queue.title}</a></h2>
+          <progress aria-label="Marked" value={marked} max={queue.candidates.size}></progress>
+          <p class="muted">"{marked} of {queue.candidates.size} marked"</p>
+        </li>
+      }
+    </ul>
   }
 }
 

@@ -69,3 +69,7 @@ pub view Field(label: Str, ...input) {<div><label>{label} <input .../></label></
 pub view PersonName(name: Str) {
   <span class="person"><Avatar name={name}/><b>{name}</b></span>
 }
+
+pub view BackLink(children: view(), ...a) {
+  <a class="back" ...><Icon name={icons.arrow_left}/>children()</a>
+}

@@ -1,9 +1,10 @@
 // What a contest's overview tells a student.
 import icons
 import ../../src/contests { ContestView }
+import ../../src/marking
 import ../../src/rows { Entry }
 import ../../src/students
-import ./notice { Notice }
+import ./notice { ChecklistItem, Notice }
 
 pub view Invitation(contest: ContestView) {
   if contest.stage.has_opened_stations() {
@@ -39,5 +40,27 @@ pub view StudentOverview(contest: ContestView, entry: Entry) {
       <a class="button primary" href="/contests/{contest.id}/stations">"See the stations"</a>
       <button class="ghost" on.click={await Server.students.leave(contest.id)}>"Leave"</button>
     </Notice>
+  } else if contest.stage is :stations {
+    <Notice
+      icon={icons.id_card}
+      title={@title}
+      text="Give that number at each station. You'll see your marks when the results are released."
+    />
+    <MyRound id={contest.id}/>
+  }
+}
+
+view MyRound(id: Text) {
+  live visits = Server.marking.my_round(id)
+
+  if @visits is some(visits) {
+    <div class="card stack">
+      <h2>"Stations done: {visits.count(it => it.is_done)} of {visits.size}"</h2>
+      <ul class="checklist">
+        for visit in visits {
+          <ChecklistItem text={visit.station} is_done={visit.is_done}/>
+        }
+      </ul>
+    </div>
   }
 }
