@@ -91,3 +91,11 @@ input.mark { width: 9rem; height: 3.25rem; font-size: 1.6rem; font-weight: 600; 
 .missed-steps .tick { width: 100%; min-height: 3rem }
 .missed-steps .tick:has(:checked) { border-color: var(--destructive); background: var(--destructive-soft) }
 .missed-steps .tick:has(:checked)::after { content: "Missed" / ""; flex: none; margin-inline-start: auto; color: var(--destructive); font-weight: 600 }
+
+/* Places */
+.placing { display: flex; align-items: center; gap: .4rem }
+.place { display: inline-grid; place-items: center; flex: none; min-width: 1.9rem; height: 1.9rem; border-radius: 1rem; background: var(--secondary); font-weight: 600 }
+.place-1 { background: #f5cf5b; color: #42300a }
+.place-2 { background: #cdd5de; color: #26303b }
+.place-3 { background: #e8b48a; color: #47230a }
+.standings tr:has(.badge.danger) { --row-background: color-mix(in srgb, var(--destructive-soft) 45%, var(--background)) }

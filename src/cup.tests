@@ -75,6 +75,19 @@ pub fn at_stations() -> Cup {
   cup
 }
 
+// Ann's raw marks beat Bo's, but his adjusted marks beat hers. Cy has the most points, with one
+// mark that stops at the maximum, but missed a safety step.
+pub fn fully_marked() -> Cup {
+  cup = at_stations()
+  cup.mark(cup.eve, cup.ann, cup.injection, 42)
+  cup.mark(cup.eve, cup.ann, cup.dressing, 33)
+  cup.mark(cup.sam, cup.bo, cup.injection, 37)
+  cup.mark(cup.eve, cup.bo, cup.dressing, 31)
+  cup.mark(cup.sam, cup.cy, cup.injection, 48)
+  cup.mark(cup.eve, cup.cy, cup.dressing, 49, missed: ["Washes hands"])
+  cup
+}
+
 pub fn Cup.decision(self) -> Seen<Decision> {
   Seen.of(@chief.send(Server.progress.of_contest(@id)).decision)
 }

@@ -10,6 +10,7 @@ import ./panel
 import ./people
 import ./progress
 import ./reset
+import ./standings
 import ./state { database }
 import ./stations
 import ./students
@@ -31,6 +32,7 @@ pub fn add(edit router: backend.Router) {
   people.add_routes(edit router)
   progress.add_routes(edit router)
   reset.add_routes(edit router)
+  standings.add_routes(edit router)
   stations.add_routes(edit router)
   students.add_routes(edit router)
   backend.add_sign_out(edit router, database)

@@ -39,3 +39,15 @@ pub data Station { title: Title, task: Paragraph, safety_steps: List<Text> }
 
 // What an examiner enters for one student at one station. The mark is raw.
 pub data Sheet { mark: Mark, missed_steps: List<Text>, feedback: Paragraph }
+
+// A sheet with its adjustment, which is all that its student is shown. `gap` is the examiner's.
+pub data StationScore {
+  station: Text,
+  raw: Int,
+  gap: Int,
+  adjusted: Int,
+  missed_steps: List<Text>,
+  feedback: Text,
+}
+
+pub StationScore is Json

@@ -13,6 +13,7 @@ import ./queue_screen
 import ./reset_screens
 import ./sheet_screen
 import ./sign_in { SignInForm }
+import ./standings_screen
 import ./stations_screen
 import ./students_screen
 

@@ -10,10 +10,19 @@ import ../../src/contests { ContestView }
 import ./contest_parts { ContestFields, StageBadge }
 import ./layout { Shell }
 
+table Section   | label: Str      | is_for_chiefs: Bool {
+  stations      | "Stations"      | false
+  panel         | "Panel"         | true
+  students      | "Students"      | true
+  demonstration | "Demonstration" | true
+  standings     | "Standings"     | true
+}
+
 pub view ContestFrame(id: Text, children: view()) at "/contests/{id}" in Shell {
   live contest = await Server.contests.one(id)
   live details = @contest.details
   live is_chief = @contest.my_part is some(:chief)
+  live current = Section.from_name(router.segments().get(2) else "")
 
   <title>{@details.title}</title>
   <header>
@@ -25,21 +34,16 @@ pub view ContestFrame(id: Text, children: view()) at "/contests/{id}" in Shell {
     if @is_chief { <ContestMenu contest={@contest}/> }
   </header>
   <nav class="sections" aria-label="Contest">
-    <a href="/contests/{id}" aria-current={current("")}>"Overview"</a>
-    <a href="/contests/{id}/stations" aria-current={current("stations")}>"Stations"</a>
-    if @is_chief {
-      <a href="/contests/{id}/panel" aria-current={current("panel")}>"Panel"</a>
-      <a href="/contests/{id}/students" aria-current={current("students")}>"Students"</a>
-      <a href="/contests/{id}/demonstration" aria-current={current("demonstration")}>
-        "Demonstration"
+    <a href="/contests/{id}" aria-current={if @current is none { "page" }}>
+      "Overview"
+    </a>
+    for section in Section.all if @is_chief or not section.is_for_chiefs {
+      <a href="/contests/{id}/{section.name}" aria-current={if @current == section { "page" }}>
+        {section.label}
       </a>
     }
   </nav>
   children()
-}
-
-fn current(section: Str) -> Literal? {
-  if (router.segments().get(2) else "") == section { "page" } else { none }
 }
 
 view ContestMenu(contest: ContestView) {

@@ -1,0 +1,96 @@
+// The chief's table of every student's marks and place, which follows the marking as it happens.
+import fields
+import extra/data_table { Column, DataTable }
+import ../../src/contests
+import ../../src/standings { Heading, Standing }
+import ./contest_frame { ContestFrame }
+import ./safety { SafetyBadge }
+
+// What the table sorts and searches by.
+data Row { id: Text, place: Int?, name: Text, number: Int, raw: Int, adjusted: Int, missed: Int }
+Row is fields.Fields
+
+fn Row.new(standing: Standing) -> Row {
+  Standing { student, lines, place, .. } = standing
+  Row {
+    id: student.id,
+    place,
+    name: student.name,
+    number: student.number,
+    raw: lines.sum(line => line.score.raw),
+    adjusted: lines.sum(line => line.score.adjusted),
+    missed: lines.sum(line => line.score.missed_steps.size),
+  }
+}
+
+fn columns_for(stations: [Heading]) -> List<Column> {
+  var columns: List<Column> = [
+    data_table.column("place", "Place", searchable: false),
+    data_table.column("name", "Student", cell_class: "card-top", also_shows: ["number"]),
+    data_table.column("missed", "Safety", searchable: false),
+  ]
+
+  for station in stations {
+    columns.push(
+      data_table.column(
+        station.id,
+        station.title,
+        numeric: true,
+        cell_class: "wide-only",
+        has_data: false,
+      )
+    )
+  }
+
+  columns.push(data_table.column("raw", "Raw", searchable: false))
+  columns.push(data_table.column("adjusted", "Adjusted", searchable: false))
+  columns
+}
+
+view StandingsScreen(id: Text) at "/contests/{id}/standings" in ContestFrame {
+  live standings = await Server.standings.list(id)
+  live contest = await Server.contests.one(id)
+  live by_id = Map.of(@standings.students, it => (it.student.id, it))
+  live rows = @standings.students.map(it => Row(it))
+  live columns = columns_for(@standings.stations)
+  live table = data_table.table(@rows, row => row.id, @columns, default_sort: "place")
+
+  <hgroup>
+    <h2>
+      if @contest.stage is :released { "Final standings" } else { "Provisional standings" }
+    </h2>
+    <p>
+      "Each station shows the raw mark, and then the adjusted one. A triangle shows how many places adjusting has moved a student."
+    </p>
+  </hgroup>
+  <DataTable table={@table} label="Standings" class="standings" empty="Nobody has entered yet.">
+    view cell(row, field) {
+      standing = @by_id.get(row.id) else return
+      match field {
+        "place" => <Place standing={standing}/>
+        "name" => <b>{row.name}</b>
+        "missed" => if not standing.lines.is_empty() { <SafetyBadge missed={row.missed}/> }
+        "raw" => "{row.raw}"
+        "adjusted" => <strong>"{row.adjusted}"</strong>
+        else => if standing.lines.first_where(it => it.station_id == field) is some(line) {
+          <span><small class="muted">"{line.score.raw} → "</small>"{line.score.adjusted}"</span>
+        }
+      }
+    }
+  </DataTable>
+}
+
+view Place(standing: Standing) {
+  if standing.place is some(place) {
+    gained = (standing.raw_place else place) - place
+    <span class="placing">
+      <span class="place place-{place}">"{place}"</span>
+      if gained > 0 { <small class="success">"▲{gained}"</small> }
+      if gained < 0 { <small class="muted">"▼{gained.abs()}"</small> }
+    </span>
+  } else {
+    <small class="muted">
+      if standing.student.is_withdrawn { "Withdrawn" } else { "Not finished" }
+    </small>
+  }
+}
