@@ -99,3 +99,12 @@ input.mark { width: 9rem; height: 3.25rem; font-size: 1.6rem; font-weight: 600; 
 .place-2 { background: #cdd5de; color: #26303b }
 .place-3 { background: #e8b48a; color: #47230a }
 .standings tr:has(.badge.danger) { --row-background: color-mix(in srgb, var(--destructive-soft) 45%, var(--background)) }
+
+/* One station's score */
+.spread { display: flex; align-items: center; justify-content: space-between; gap: .75rem }
+.sum { display: grid; grid-template-columns: repeat(3, 1fr); gap: .5rem; text-align: center }
+.sum > div { display: block; padding: .5rem; border-radius: var(--radius); background: var(--muted) }
+.sum > div:last-child { background: var(--selected); color: var(--primary-text) }
+.sum dt { color: var(--muted-foreground); font-size: .8rem }
+.sum dd { margin: 0; font-size: 1.5rem; font-weight: 600 }
+.safety-steps.missed, .safety-steps.missed svg { color: var(--destructive) }

@@ -5,7 +5,7 @@ import server/backend { Tx, User }
 import server/private_rows { Private }
 import ../share/roles { Role }
 import ./account
-import ./rows { Contest, Mark, Part, Sheet }
+import ./rows { Contest, Correction, Mark, Part, Sheet }
 import ./state { State }
 
 // Someone who has opened a contest. Only this module can make one, so nobody can ask as another.
@@ -131,6 +131,12 @@ pub fn sheet(db: State, asker: Viewer, student_id: Str, station_id: Str) -> Shee
 
   stored = try db.sheets.get((asker.contest_id, student_id, station_id))
   if asker.is_chief() or stored.owner == asker.id { unseal(stored) } else { none }
+}
+
+pub fn correction(db: State, asker: Viewer, id: Str) -> Correction? {
+  claim if result is not none { asker.is_chief() }
+
+  if asker.is_chief() { unseal(try db.corrections.get((asker.contest_id, id))) } else { none }
 }
 
 fn unseal<T: Copy + Owned>(stored: Private<T>) -> T? {

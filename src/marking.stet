@@ -3,6 +3,7 @@ import calls { Edit }
 import server/backend { Tx, User }
 import server/private_rows { Private }
 import ./access { Viewer }
+import ./corrections
 import ./panel
 import ./rows { Mark, Paragraph, Sheet, Station }
 import ./state { State }
@@ -79,6 +80,10 @@ export mutation save(
   examiner.contest.check_mark(typed.mark)
   sheet = read_sheet(typed, stations.find(db, contest_id, station_id))
   db.sheets.put((contest_id, student_id, station_id), Private(examiner.id, sheet))
+  if saved is some(was) and was != sheet {
+    corrections.record(edit db, edit tx, turn, was, :changed_to(sheet))
+  }
+
   SheetForm(sheet)
 }
 

@@ -4,6 +4,7 @@ import server/http
 import ./account
 import ./account_mail
 import ./contests
+import ./corrections
 import ./demonstration
 import ./marking
 import ./panel
@@ -26,6 +27,7 @@ pub fn config() -> http.Config {
 pub fn add(edit router: backend.Router) {
   account.add_routes(edit router)
   contests.add_routes(edit router)
+  corrections.add_routes(edit router)
   demonstration.add_routes(edit router)
   marking.add_routes(edit router)
   panel.add_routes(edit router)

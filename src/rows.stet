@@ -11,6 +11,10 @@ pub type Title = Text
   where not it.is_blank() and it.char_count() <= 100, "Enter a title of up to 100 characters."
 
 pub type Paragraph = Text where it.char_count() <= 1_000, "Keep this to 1,000 characters."
+
+pub type Reason = Text
+  where not it.is_blank() and it.char_count() <= 200, "Give a reason, in up to 200 characters."
+
 pub type Maximum = Int where 1 <= it <= 1_000, "Choose a whole number from 1 to 1,000."
 pub type Mark = Int where 0 <= it <= 1_000, "Enter a whole number from 0 to the maximum."
 
@@ -40,14 +44,25 @@ pub data Station { title: Title, task: Paragraph, safety_steps: List<Text> }
 // What an examiner enters for one student at one station. The mark is raw.
 pub data Sheet { mark: Mark, missed_steps: List<Text>, feedback: Paragraph }
 
+pub type Outcome = changed_to(Sheet) | struck_out(Reason)
+
+pub data Correction {
+  at: Moment,
+  author_id: Text,
+  student_id: Text,
+  station_id: Text,
+  was: Sheet,
+  outcome: Outcome,
+}
+
 // A sheet with its adjustment, which is all that its student is shown. `gap` is the examiner's.
 pub data StationScore {
   station: Text,
-  raw: Int,
+  raw: Mark,
   gap: Int,
-  adjusted: Int,
+  adjusted: Mark,
   missed_steps: List<Text>,
-  feedback: Text,
+  feedback: Paragraph,
 }
 
 pub StationScore is Json

@@ -133,3 +133,14 @@ pub fn marks_stay_their_examiners(before: State, after: State, tx: Tx) -> Bool {
     stored.owner == tx.user_id or (next is none and is_by_chief(before, tx, contest_id))
   })
 }
+
+pub fn corrections_are_logged(before: State, after: State) -> Bool {
+  after.sheets.all_changes(before.sheets, ((contest_id, _, _), previous, _) => {
+    previous is none
+      or after.corrections.count_under(contest_id) > before.corrections.count_under(contest_id)
+  })
+}
+
+pub fn log_is_fixed(before: State, after: State) -> Bool {
+  after.corrections.all_old_rows(before.corrections, _ => false)
+}

@@ -2,7 +2,7 @@
 // rule were weakened or removed.
 import time
 import ../share/stage { Stage }
-import ./rows { Contest, Entry, Part, Sheet, Station }
+import ./rows { Contest, Correction, Entry, Part, Sheet, Station }
 
 // Cleo runs the contest "cup". Eve and Ed are its examiners, and only Eve has marked the
 // demonstration. Ann competes, and Bo is withdrawn after being marked by Sam.
@@ -19,7 +19,22 @@ fn sample(stage: Stage) -> State {
   db.posts.insert(("cup", "eve", "drip"), ())
   db.posts.insert(("cup", "ed", "cast"), ())
   db.sheets.insert(("cup", "bo", "drip"), sheet_by("sam", 20))
+  db.corrections.insert(("cup", "1"), log_entry())
   db
+}
+
+fn log_entry() -> Private<Correction> {
+  was = Sheet { mark: 20, missed_steps: [], feedback: "" }
+  correction = Correction {
+    at: Moment.epoch(),
+    author_id: "sam",
+    student_id: "bo",
+    station_id: "drip",
+    was,
+    outcome: :struck_out("Wrong student"),
+  }
+
+  Private("cup", correction)
 }
 
 fn sheet_by(examiner_id: Str, mark: Mark) -> Private<Sheet> {
@@ -164,6 +179,7 @@ test "a mark is within the maximum, from a posted examiner who has a gap" {
 }
 
 fn change_sheet(edit db: State, sheet: Private<Sheet>?) {
+  db.corrections.insert(("cup", "2"), log_entry())
   db.sheets.remove(("cup", "bo", "drip"))
   if sheet is some(row) { db.sheets.put(("cup", "bo", "drip"), row) }
 }
@@ -172,4 +188,9 @@ test "only its examiner changes a mark, though a chief may strike it out" {
   expect is_allowed(:stations, each("sam", "cleo"), db => change_sheet(edit db, none))
   expect not is_allowed(:stations, each("eve", "bo", "carl"), db => change_sheet(edit db, none))
   expect not is_allowed(:stations, "eve", db => change_sheet(edit db, sheet_by("eve", 40)))
+}
+
+test "every correction is logged, and the log never changes" {
+  expect not is_allowed(:stations, "cleo", db => db.sheets.remove(("cup", "bo", "drip")))
+  expect not is_allowed(:stations, "cleo", db => db.corrections.remove(("cup", "1")))
 }

@@ -5,7 +5,7 @@ import server/private_rows { Private }
 import server/saved_state
 import server/store
 import ../share/roles { Role }
-import ./rows { Contest, Mark, Part, Sheet, Station, UserName }
+import ./rows { Contest, Correction, Mark, Part, Sheet, Station, UserName }
 import ./rules
 
 // The comment above each table gives its key.
@@ -33,6 +33,9 @@ pub type State {
 
   // By contest, student and station. A sheet's owner is the examiner who filled it in.
   pub sheets: store.Table<(Text, Text, Text), Private<Sheet>> = store.Table(),
+
+  // By contest and id.
+  pub corrections: store.Table<(Text, Text), Private<Correction>> = store.Table(),
 }
 
 pub State is store.Tables
@@ -143,5 +146,12 @@ pub State is saved_state.Stored {
       rules.marks_stay_their_examiners(before, after, tx),
     )
     proved require is_own_sheet
+
+    is_logged =
+      tx.keeps_rule("every correction is logged", rules.corrections_are_logged(before, after))
+    proved require is_logged
+
+    keeps_log = tx.keeps_rule("the log never changes", rules.log_is_fixed(before, after))
+    proved require keeps_log
   }
 }

@@ -15,6 +15,7 @@ import ./sheet_screen
 import ./sign_in { SignInForm }
 import ./standings_screen
 import ./stations_screen
+import ./student_marks_screen
 import ./students_screen
 
 // The page's settings.

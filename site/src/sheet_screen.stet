@@ -5,6 +5,7 @@ import router
 import widgets/toasts
 import ../../src/contests
 import ../../src/marking { Candidate, Turn }
+import ./correcting { StrikeOut }
 import ./layout { BackLink, Field, Shell }
 import ./notice { Notice }
 
@@ -40,6 +41,9 @@ view SheetScreen(
           maximum={@contest.details.maximum}
           is_open={@contest.stage is :stations}
         />
+        if candidate.my_sheet is some(sheet) and @contest.stage is :stations {
+          <StrikeOut turn={@turn} sheet={sheet}/>
+        }
       }
     } else {
       <p class="empty">"That student isn't competing."</p>

@@ -2,8 +2,10 @@
 import fields
 import extra/data_table { Column, DataTable }
 import ../../src/contests
+import ../../src/corrections
 import ../../src/standings { Heading, Standing }
 import ./contest_frame { ContestFrame }
+import ./correcting { CorrectionLog }
 import ./safety { SafetyBadge }
 
 // What the table sorts and searches by.
@@ -50,6 +52,7 @@ fn columns_for(stations: [Heading]) -> List<Column> {
 view StandingsScreen(id: Text) at "/contests/{id}/standings" in ContestFrame {
   live standings = await Server.standings.list(id)
   live contest = await Server.contests.one(id)
+  live log = await Server.corrections.log(id)
   live by_id = Map.of(@standings.students, it => (it.student.id, it))
   live rows = @standings.students.map(it => Row(it))
   live columns = columns_for(@standings.stations)
@@ -68,7 +71,7 @@ view StandingsScreen(id: Text) at "/contests/{id}/standings" in ContestFrame {
       standing = @by_id.get(row.id) else return
       match field {
         "place" => <Place standing={standing}/>
-        "name" => <b>{row.name}</b>
+        "name" => <a class="row-link" href="/contests/{id}/standings/{row.id}"><b>{row.name}</b></a>
         "missed" => if not standing.lines.is_empty() { <SafetyBadge missed={row.missed}/> }
         "raw" => "{row.raw}"
         "adjusted" => <strong>"{row.adjusted}"</strong>
@@ -78,6 +81,7 @@ view StandingsScreen(id: Text) at "/contests/{id}/standings" in ContestFrame {
       }
     }
   </DataTable>
+  <CorrectionLog entries={@log}/>
 }
 
 view Place(standing: Standing) {

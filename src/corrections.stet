@@ -1,0 +1,76 @@
+// Striking out a mark, and the log of every mark that was changed or struck out.
+import calls { Seen }
+import server/backend { Tx, User }
+import server/private_rows { Private }
+import ./access
+import ./account
+import ./marking { SheetForm, Turn }
+import ./rows { Correction, Outcome, Reason, Sheet }
+import ./state { State }
+import ./stations
+
+pub data LogEntry {
+  key id: Text,
+  at: Moment,
+  author: Text,
+  student: Text,
+  station: Text,
+  was: SheetForm,
+  now: SheetForm?,
+  reason: Text?,
+}
+
+// The newest comes first.
+export query log(user: User, db: State, contest_id: Text) -> List<LogEntry> {
+  chief = access.viewer(db, user, contest_id)
+  chief.check_is_chief()
+  db.corrections.all().under(contest_id).reversed().keys().filter_map(key => {
+    access.correction(db, chief, key.1).map(it => shown(db, contest_id, key.1, it))
+  })
+}
+
+fn shown(db: State, contest_id: Str, id: Str, correction: Correction) -> LogEntry {
+  LogEntry {
+    id,
+    at: correction.at,
+    author: account.name_of(db, correction.author_id),
+    student: account.name_of(db, correction.student_id),
+    station: stations.find(db, contest_id, correction.station_id).title,
+    was: SheetForm(correction.was),
+    now: if correction.outcome is :changed_to(sheet) { SheetForm(sheet) } else { none },
+    reason: if correction.outcome is :struck_out(reason) { reason } else { none },
+  }
+}
+
+// For a mark that was given to the wrong student, or a turn that has to be taken again.
+export mutation strike_out(
+  edit db: State,
+  edit tx: Tx,
+  turn: Turn,
+  seen: Seen<SheetForm>,
+  reason: Reason,
+) {
+  Turn { contest_id, student_id, station_id } = turn
+  caller = access.writer(db, tx, contest_id)
+  if not caller.is_chief() { caller.check_is_examiner() }
+  caller.check_stations_are_open()
+  sheet = access.sheet(db, caller, student_id, station_id)
+    else fail calls.not_found("There's no mark here that you can strike out.")
+  seen.check_unchanged(SheetForm(sheet))
+  db.sheets.remove((contest_id, student_id, station_id))
+  record(edit db, edit tx, turn, sheet, :struck_out(reason))
+}
+
+pub fn record(edit db: State, edit tx: Tx, turn: Turn, was: Sheet, outcome: Outcome) {
+  Turn { contest_id, student_id, station_id } = turn
+  correction = Correction {
+    at: tx.now,
+    author_id: tx.user_id,
+    student_id,
+    station_id,
+    was,
+    outcome,
+  }
+
+  db.corrections.insert((contest_id, tx.new_id()), Private(contest_id, correction))
+}

@@ -1,0 +1,58 @@
+import calls { Edit }
+import test_tabs { css, in_row }
+import server/scenarios
+import ./cup { column, fully_marked }
+import ./main { play }
+
+with scenarios
+
+test "a chief reads a student's marks, strikes one out, and sees each correction" with test_tabs {
+  play(() => {
+    cup = fully_marked()
+    lapse = SheetForm { mark: 49, missed_steps: ["Washes hands"] }
+    change = Edit.of<SheetForm?>(lapse, SheetForm { mark: 44 })
+    _ = cup.eve.client.send(Server.marking.save(cup.turn(cup.cy, cup.dressing), change))
+
+    tab = cup.open(cup.chief, "/standings")
+    tab.click("bo")
+    expect tab.texts(css(".stats dd")) == ["69 of 100", "68 of 100", "0"]
+    expect tab.texts(css(".sum dd")) == ["37", "+5", "42", "31", "−4", "27"]
+    tab.click(in_row("Marked by sam", "Strike out this mark"))
+    tab.type("Reason", "The dummy broke")
+    tab.click("Strike out")
+    expect tab.texts(css("h3")) == ["Dressing"]
+
+    tab.click("Standings")
+    expect column(tab, 7) == ["90", "67", "27"]
+    expect tab.texts(css(".corrections li p")) == [
+      "bo at Injection: 37 → struck out (The dummy broke)",
+      "cy at Dressing: 49 (missed: Washes hands) → 44",
+    ]
+  })
+}
+
+test "an examiner strikes out their own mark, and a colleague can then give one" with test_tabs {
+  play(() => {
+    cup = fully_marked()
+    tab = cup.open(cup.eve.client, "/marking/{cup.injection}/{cup.ann.id}")
+    tab.click("Strike out this mark")
+    tab.type("Reason", "Wrong student")
+    tab.click("Strike out")
+    expect tab.value("Mark, out of 50") == ""
+    cup.mark(cup.sam, cup.ann, cup.injection, 20)
+  })
+}
+
+test "a mark isn't struck out by its student, by a colleague, or unseen" {
+  play(() => {
+    cup = fully_marked()
+    turn = cup.turn(cup.ann, cup.injection)
+    striking = Server.corrections.strike_out(turn, Seen.of(SheetForm { mark: 42 }), "Unfair")
+    expect cup.ann.client.send(striking) fails e and e.kind is :forbidden
+    expect cup.sam.client.send(striking) fails e and e.kind is :not_found
+    stale = Server.corrections.strike_out(turn, Seen.of(SheetForm { mark: 4 }), "Too low")
+    expect cup.chief.send(stale) fails e and e.code == "changed_elsewhere"
+    expect cup.chief.send(Server.corrections.log(cup.id)).is_empty()
+    expect cup.eve.client.send(Server.corrections.log(cup.id)) fails e and e.kind is :forbidden
+  })
+}
