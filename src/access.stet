@@ -5,7 +5,7 @@ import server/backend { Tx, User }
 import server/private_rows { Private }
 import ../share/roles { Role }
 import ./account
-import ./rows { Contest, Correction, Mark, Part, Sheet }
+import ./rows { Contest, Correction, Mark, Part, Report, Sheet, Winner }
 import ./state { State }
 
 // Someone who has opened a contest. Only this module can make one, so nobody can ask as another.
@@ -102,6 +102,12 @@ pub fn check_has_no_part(db: State, contest_id: Str, user_id: Str) {
   }
 }
 
+// Anyone can make an account, so students' names are only for those who are in the contest.
+pub fn podium(db: State, asker: Viewer) -> List<Winner> {
+  if asker.part is none { return [] }
+  db.podiums.get(asker.contest_id) else []
+}
+
 // ## Private rows
 // These are the only ways to read one, as main.stet claims. Each gives none for a row that the
 // viewer may not see, just as it does for one that isn't there.
@@ -137,6 +143,17 @@ pub fn correction(db: State, asker: Viewer, id: Str) -> Correction? {
   claim if result is not none { asker.is_chief() }
 
   if asker.is_chief() { unseal(try db.corrections.get((asker.contest_id, id))) } else { none }
+}
+
+pub fn own_report(db: State, asker: Viewer) -> Report? {
+  claim if result is not none {
+    asker.contest.stage is :released
+      and db.reports.row((asker.contest_id, asker.id))?.owner == asker.id
+  }
+
+  if asker.contest.stage is not :released { return none }
+  stored = try db.reports.get((asker.contest_id, asker.id))
+  stored.read(private_rows.read_as(asker.id))
 }
 
 fn unseal<T: Copy + Owned>(stored: Private<T>) -> T? {

@@ -22,6 +22,7 @@ claim never uses private_rows.read_as except [
   access.true_mark,
   access.demonstration_mark,
   access.sheet,
+  access.own_report,
   access.correction,
   state.State.rules,
 ]

@@ -5,6 +5,7 @@ import ../share/stage { Stage }
 import ./access { Viewer }
 import ./account
 import ./panel
+import ./results
 import ./rows { Contest }
 import ./state { State }
 import ./stations
@@ -14,7 +15,13 @@ import ./students
 pub data Todo { key text: Text, is_done: Bool, waiting_for: List<Text> = [] }
 
 // What a chief makes final by moving on. If it has changed since they looked, they're refused.
-pub data Decision { stage: Stage, maximum: Int, true_mark: Int? }
+pub data Decision {
+  stage: Stage,
+  maximum: Int,
+  true_mark: Int?,
+  correction_count: Int,
+  ranked_numbers: List<Int>,
+}
 
 pub data Progress { todos: List<Todo>, decision: Decision }
 
@@ -32,14 +39,24 @@ export mutation advance(edit db: State, edit tx: Tx, contest_id: Text, seen: See
     fail calls.invalid("There's still this to do: {todo.text}.")
   }
 
+  if next is :released { results.release(edit db, chief) }
   db.contests.put(contest_id, Contest { ..chief.contest, stage: next })
 }
 
 fn decision(db: State, chief: Viewer) -> Decision {
+  Contest { stage, maximum, .. } = chief.contest
+  id = chief.contest_id
   Decision {
-    stage: chief.contest.stage,
-    maximum: chief.contest.maximum,
+    stage,
+    maximum,
     true_mark: access.true_mark(db, chief),
+    correction_count: db.corrections.count_under(id),
+    // Until the stations open, students come and go harmlessly.
+    ranked_numbers: if stage is :stations {
+      students.competing(db, id).map(it => it.number)
+    } else {
+      []
+    },
   }
 }
 
@@ -54,7 +71,7 @@ fn todos(db: State, chief: Viewer) -> List<Todo> {
       set_true_mark(db, id),
       mark_demonstration(db, id),
     ]
-    :stations => [enter_students(db, id)]
+    :stations => [enter_students(db, id)] + finish_marking(db, id)
     :released => []
   }
 }
@@ -93,4 +110,17 @@ fn mark_demonstration(db: State, contest_id: Str) -> Todo {
     is_done: waiting_for.is_empty(),
     waiting_for,
   }
+}
+
+fn finish_marking(db: State, contest_id: Str) -> List<Todo> {
+  competing = students.competing(db, contest_id)
+  stations.of_contest(db, contest_id).map((id, station) => {
+    waiting = competing.filter(student => not db.sheets.has((contest_id, student.id, id)))
+    marked = competing.size - waiting.size
+    Todo {
+      text: "Finish marking at {station.title} ({marked} of {competing.size})",
+      is_done: waiting.is_empty(),
+      waiting_for: waiting.map(student => copy student.name),
+    }
+  })
 }

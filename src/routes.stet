@@ -11,6 +11,7 @@ import ./panel
 import ./people
 import ./progress
 import ./reset
+import ./results
 import ./standings
 import ./state { database }
 import ./stations
@@ -34,6 +35,7 @@ pub fn add(edit router: backend.Router) {
   people.add_routes(edit router)
   progress.add_routes(edit router)
   reset.add_routes(edit router)
+  results.add_routes(edit router)
   standings.add_routes(edit router)
   stations.add_routes(edit router)
   students.add_routes(edit router)

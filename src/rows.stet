@@ -66,3 +66,12 @@ pub data StationScore {
 }
 
 pub StationScore is Json
+
+pub data Placing { place: Int, out_of: Int, is_tied: Bool }
+pub Placing is Json
+
+// A student's released result. One who was withdrawn has no placing.
+pub data Report { placing: Placing?, scores: List<StationScore> }
+pub Report is Json
+
+pub data Winner { place: Int, student_id: Text }

@@ -144,3 +144,14 @@ pub fn corrections_are_logged(before: State, after: State) -> Bool {
 pub fn log_is_fixed(before: State, after: State) -> Bool {
   after.corrections.all_old_rows(before.corrections, _ => false)
 }
+
+// ## The results
+
+pub fn results_are_written_once(before: State, after: State) -> Bool {
+  after.reports.all_changes(before.reports, ((id, _), _, _) => is_release(before, after, id))
+    and after.podiums.all_changes(before.podiums, (id, _, _) => is_release(before, after, id))
+}
+
+fn is_release(before: State, after: State, contest_id: Str) -> Bool {
+  stage_of(before, contest_id) is some(:stations) and stage_of(after, contest_id) is some(:released)
+}

@@ -2,7 +2,7 @@
 // rule were weakened or removed.
 import time
 import ../share/stage { Stage }
-import ./rows { Contest, Correction, Entry, Part, Sheet, Station }
+import ./rows { Contest, Correction, Entry, Part, Report, Sheet, Station }
 
 // Cleo runs the contest "cup". Eve and Ed are its examiners, and only Eve has marked the
 // demonstration. Ann competes, and Bo is withdrawn after being marked by Sam.
@@ -193,4 +193,19 @@ test "only its examiner changes a mark, though a chief may strike it out" {
 test "every correction is logged, and the log never changes" {
   expect not is_allowed(:stations, "cleo", db => db.sheets.remove(("cup", "bo", "drip")))
   expect not is_allowed(:stations, "cleo", db => db.corrections.remove(("cup", "1")))
+}
+
+test "results are written once, at their release" {
+  (from, to) = (each(Stage.stations, Stage.released), each(Stage.stations, Stage.released))
+  is_report = each(true, false)
+  is_written = is_allowed(from, "cleo", db => {
+    db.contests.put("cup", contest_at(to))
+    if is_report {
+      db.reports.put(("cup", "ann"), Private("ann", Report { placing: none, scores: [] }))
+    } else {
+      db.podiums.put("cup", [])
+    }
+  })
+
+  expect is_written == (from is :stations and to is :released)
 }

@@ -5,7 +5,7 @@ import server/private_rows { Private }
 import server/saved_state
 import server/store
 import ../share/roles { Role }
-import ./rows { Contest, Correction, Mark, Part, Sheet, Station, UserName }
+import ./rows { Contest, Correction, Mark, Part, Report, Sheet, Station, UserName, Winner }
 import ./rules
 
 // The comment above each table gives its key.
@@ -36,6 +36,12 @@ pub type State {
 
   // By contest and id.
   pub corrections: store.Table<(Text, Text), Private<Correction>> = store.Table(),
+
+  // By contest and student. These two are written once, when the results are released.
+  pub reports: store.Table<(Text, Text), Private<Report>> = store.Table(),
+
+  // By contest.
+  pub podiums: store.Table<Text, List<Winner>> = store.Table(),
 }
 
 pub State is store.Tables
@@ -153,5 +159,11 @@ pub State is saved_state.Stored {
 
     keeps_log = tx.keeps_rule("the log never changes", rules.log_is_fixed(before, after))
     proved require keeps_log
+
+    keeps_results = tx.keeps_rule(
+      "results are written once, at their release",
+      rules.results_are_written_once(before, after),
+    )
+    proved require keeps_results
   }
 }

@@ -7,6 +7,7 @@ import ./chief_overview { ChiefOverview }
 import ./contest_frame { ContestFrame }
 import ./examiner_overview { ExaminerOverview }
 import ./notice { Notice }
+import ./results_overview { ResultsOverview }
 import ./student_overview { Invitation, StudentOverview }
 
 view OverviewScreen(id: Text) at "/contests/{id}" in ContestFrame {
@@ -16,6 +17,7 @@ view OverviewScreen(id: Text) at "/contests/{id}" in ContestFrame {
   <Stages current={@contest.stage}/>
   if not @contest.details.about.is_blank() { <p class="prose">{@contest.details.about}</p> }
   match @contest.my_part {
+    some(:chief) if @contest.stage is :released => <Released id={id}/>
     some(:chief) => <ChiefOverview id={id}/>
     some(:examiner) => <ExaminerOverview contest={@contest}/>
     some(:student(entry)) => <StudentOverview contest={@contest} entry={entry}/>
@@ -26,6 +28,9 @@ view OverviewScreen(id: Text) at "/contests/{id}" in ContestFrame {
       title="You aren't on this panel"
       text="The chief examiner chooses each contest's examiners."
     />
+  }
+  if @contest.stage is :released {
+    <ResultsOverview id={id} maximum={@contest.details.maximum}/>
   }
   <HowItWorks/>
 }
@@ -38,6 +43,16 @@ view Stages(current: Stage) {
       </li>
     }
   </ol>
+}
+
+view Released(id: Str) {
+  <Notice
+    icon={icons.party_popper}
+    title="The results are out"
+    text="Each student can now see their own marks and place."
+  >
+    <a class="button primary" href="/contests/{id}/standings">"See the final standings"</a>
+  </Notice>
 }
 
 view JoinAsChief(id: Str) {

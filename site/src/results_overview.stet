@@ -1,0 +1,69 @@
+// What everyone in a contest sees once its results are released.
+import icons
+import ../../src/results { PodiumPlace }
+import ../../src/rows { Placing, Report }
+import ./notice { Notice }
+import ./score_card { ScoreCard, Totals }
+
+pub view ResultsOverview(id: Text, maximum: Int) {
+  live results = Server.results.of_contest(id)
+
+  if @results is some(results) {
+    if results.mine is some(report) { <MyReport report={report} maximum={maximum}/> }
+    if not results.podium.is_empty() { <Podium places={results.podium}/> }
+  }
+}
+
+view MyReport(report: Report, maximum: Int) {
+  live is_safe = report.scores.all(score => score.missed_steps.is_empty())
+
+  if report.placing is some(placing) {
+    if @is_safe {
+      <Notice icon={icons.award} title={headline(placing)} text="You missed no safety step."/>
+    } else {
+      <Notice
+        icon={icons.shield_alert}
+        title={headline(placing)}
+        text="You missed a safety step, so you rank below everyone who missed none."
+      />
+    }
+  }
+  if not report.scores.is_empty() {
+    <Totals scores={report.scores} maximum={maximum}/>
+    <ul class="cards">
+      for score in report.scores key score.station { <ScoreCard score={score}/> }
+    </ul>
+  }
+}
+
+fn headline(placing: Placing) -> Text {
+  verb = if placing.is_tied { "tied for" } else { "came" }
+  "You {verb} {ordinal(placing.place)} of {placing.out_of}"
+}
+
+fn ordinal(number: Int) -> Text {
+  if 11 <= number % 100 <= 13 { return "{number}th" }
+  match number % 10 {
+    1 => "{number}st"
+    2 => "{number}nd"
+    3 => "{number}rd"
+    else => "{number}th"
+  }
+}
+
+expect [1, 2, 3, 4, 11, 13, 22, 112].map(ordinal).join(" ")
+  == "1st 2nd 3rd 4th 11th 13th 22nd 112th"
+
+view Podium(places: [PodiumPlace]) {
+  <section>
+    <h2>"The first three places"</h2>
+    <ul class="cards podium">
+      for i, winner in places key i {
+        <li class="card">
+          <span class="place place-{winner.place}">{ordinal(winner.place)}</span>
+          <b>{winner.name}</b>
+        </li>
+      }
+    </ul>
+  </section>
+}
