@@ -46,3 +46,22 @@ test "only the contest's chief sees the standings" {
     }
   })
 }
+
+test "the standings download as a spreadsheet" with test_tabs {
+  play(() => {
+    cup = at_stations()
+    cup.mark(cup.eve, cup.ann, cup.dressing, 33)
+    cup.mark(cup.sam, cup.cy, cup.injection, 48, missed: ["Checks identity", "Bins the needle"])
+    cup.mark(cup.eve, cup.cy, cup.dressing, 49)
+    cup.chief.send(Server.students.set_withdrawn(cup.id, cup.bo.id, true))
+    tab = cup.open(cup.chief, "/standings")
+    tab.click("Download")
+    text = tab.downloads()[0].text().replace("\u{feff}", "").replace("\"", "")
+    expect text.lines() == [
+      "Place,Number,Student,Missed steps,Raw total,Adjusted total,Injection raw,Injection adjusted,Dressing raw,Dressing adjusted",
+      "1,3,cy,2,97,95,48,50,49,45",
+      ",1,ann,0,33,29,,,33,29",
+      "Withdrawn,2,bo,0,0,0,,,,",
+    ]
+  })
+}

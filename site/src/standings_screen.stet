@@ -1,5 +1,7 @@
 // The chief's table of every student's marks and place, which follows the marking as it happens.
+import browser
 import fields
+import icons { Icon }
 import extra/data_table { Column, DataTable }
 import ../../src/contests
 import ../../src/corrections
@@ -7,6 +9,7 @@ import ../../src/standings { Heading, Standing }
 import ./contest_frame { ContestFrame }
 import ./correcting { CorrectionLog }
 import ./safety { SafetyBadge }
+import ./spreadsheet
 
 // What the table sorts and searches by.
 data Row { id: Text, place: Int?, name: Text, number: Int, raw: Int, adjusted: Int, missed: Int }
@@ -67,6 +70,13 @@ view StandingsScreen(id: Text) at "/contests/{id}/standings" in ContestFrame {
     </p>
   </hgroup>
   <DataTable table={@table} label="Standings" class="standings" empty="Nobody has entered yet.">
+    view buttons() {
+      <button
+        on.click={Files.download(File([spreadsheet.of_standings(@standings)], "standings.csv"))}
+      >
+        <Icon name={icons.download}/>"Download"
+      </button>
+    }
     view cell(row, field) {
       standing = @by_id.get(row.id) else return
       match field {
