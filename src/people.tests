@@ -1,6 +1,7 @@
 import test_tabs { open_tab }
 import server/scenarios { TestClient, anonymous, checkpoint }
 import ./account { mailed_code, signed_in }
+import ./cup { column }
 import ./main { play }
 import ./people
 import ./reset
@@ -23,6 +24,7 @@ test "a chief invites another, demotes them, and disables them" with scenarios, 
   play(() => {
     (office, since) = (signed_in("chief").open_tab("/account"), checkpoint())
     office.click("People")
+    office.click("Invite someone")
     office.type("Their name", "ann")
     office.type("Their email", "ann@example.com")
     office.type("Their role", "chief")
@@ -31,9 +33,13 @@ test "a chief invites another, demotes them, and disables them" with scenarios, 
 
     ann = signed_in("ann")
     expect ann.send(Server.people.list()).size == 2
-    office.click("Make ann@example.com examiner")
+    office.click("Change ann@example.com")
+    office.click("Make examiner")
     expect ann.send(Server.people.list()) fails e and e.kind is :forbidden
-    office.click("Disable ann@example.com")
+    office.click("Change ann@example.com")
+    office.click("Disable")
+    expect column(office, 3) == ["Examiner", "Chief examiner"]
+    expect column(office, 4) == ["Disabled", "Active"]
     expect ann.send(Server.people.list()) fails e and e.kind is :signed_out
   })
 }
