@@ -1,5 +1,5 @@
 // Joining, signing in, and a user's own account.
-import calls
+import calls { Edit }
 import server/backend { Password, Session, User }
 import ../share/joining { anyone_may_join }
 import ../share/roles { Role }
@@ -15,6 +15,13 @@ pub data Me { name: Text, role: Role }
 
 export query me(user: User, db: State) -> Me {
   Me { name: name_of(db, user.id), role: roles.with_rank(user.role) }
+}
+
+export mutation rename(user: User, edit db: State, change: Edit<UserName>) -> UserName {
+  saved = db.names.get(user.id) else panic("every account is given a name")
+  name = change.over(saved)
+  db.names.put(user.id, name)
+  name
 }
 
 // The page calls this twice: the first call mails a code, and the second brings it. Without that, a

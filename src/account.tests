@@ -91,3 +91,13 @@ test "a sign-out clears every tab" with scenarios, test_tabs {
     expect tab.is_visible("Sign in") and not tab.is_visible("Account menu")
   })
 }
+
+test "the first chief examiner gives themselves a name" with scenarios, test_tabs {
+  play(() => {
+    chief = signed_in("chief")
+    tab = chief.open_tab("/account")
+    tab.type("Name", "Cleo Adeyemi")
+    tab.click("Save name")
+    expect chief.send(Server.account.me()).name == "Cleo Adeyemi"
+  })
+}
