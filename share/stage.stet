@@ -4,7 +4,7 @@ pub table Stage | label: Str {
   preparing     | "Preparing"
   demonstration | "Demonstration"
   stations      | "Stations open"
-  released      | "Results released"
+  released      | "Results out"
 }
 
 // This stays true once the results are released.

@@ -100,6 +100,9 @@ test "an examiner confirms their mark, and later sees their gap" with test_tabs 
     cup.set_true_mark(30)
     cup.mark_demonstration(cup.eve, 34)
     tab = cup.open(cup.sam.client)
+    tab.type("Your mark, out of 50", "52")
+    tab.click("Enter my mark")
+    expect tab.is_visible("The maximum is 50.")
     tab.type("Your mark, out of 50", "2")
     tab.click("Enter my mark")
     expect tab.is_visible("Lock in 2 out of 50?")
@@ -115,7 +118,7 @@ test "an examiner confirms their mark, and later sees their gap" with test_tabs 
     cup.advance()
     wait(2s)
     expect tab.is_visible("On the demonstration, you were strict by 5")
-    expect tab.texts(css(".stats dd")) == ["25", "30", "+5"]
+    expect tab.texts(css(".sum dd")) == ["25", "30", "+5"]
   })
 }
 

@@ -11,7 +11,7 @@ test "a chief adds an examiner, posts them at a station, and takes another off" 
   play(() => {
     (cup, _) = (prepared(), Actor("ida", :examiner))
     tab = cup.open(cup.chief, "/panel")
-    tab.type("Find examiners", "id")
+    tab.type("Choose examiners", "id")
     tab.click("ida (ida@example.com)")
     tab.click("Add to panel")
     tab.click("ida marks at Dressing")

@@ -1,6 +1,7 @@
 // Moving a contest from one stage to the next, and what has to be done first.
 import calls { Seen }
 import server/backend { Tx, User }
+import ../share/section { Section }
 import ../share/stage { Stage }
 import ./access { Viewer }
 import ./account
@@ -12,7 +13,7 @@ import ./stations
 import ./students
 
 // Something to do before the next stage. `waiting_for` names who or what is holding it up.
-pub data Todo { key text: Text, is_done: Bool, waiting_for: List<Text> = [] }
+pub data Todo { key text: Text, section: Section, is_done: Bool, waiting_for: List<Text> = [] }
 
 // What a chief makes final by moving on. If it has changed since they looked, they're refused.
 pub data Decision {
@@ -77,7 +78,11 @@ fn todos(db: State, chief: Viewer) -> List<Todo> {
 }
 
 fn add_stations(db: State, contest_id: Str) -> Todo {
-  Todo { text: "Add the stations", is_done: db.stations.count_under(contest_id) > 0 }
+  Todo {
+    text: "Add the stations",
+    section: :stations,
+    is_done: db.stations.count_under(contest_id) > 0,
+  }
 }
 
 fn post_examiners(db: State, contest_id: Str) -> Todo {
@@ -88,16 +93,20 @@ fn post_examiners(db: State, contest_id: Str) -> Todo {
   }
 
   is_done = waiting_for.is_empty() and not staffed.is_empty()
-  Todo { text: "Post an examiner at every station", is_done, waiting_for }
+  Todo { text: "Post an examiner at every station", section: :panel, is_done, waiting_for }
 }
 
 fn enter_students(db: State, contest_id: Str) -> Todo {
   is_done = not students.competing(db, contest_id).is_empty()
-  Todo { text: "Have at least one student competing", is_done }
+  Todo { text: "Have at least one student competing", section: :students, is_done }
 }
 
 fn set_true_mark(db: State, contest_id: Str) -> Todo {
-  Todo { text: "Set the true mark", is_done: db.true_marks.has(contest_id) }
+  Todo {
+    text: "Set the true mark",
+    section: :demonstration,
+    is_done: db.true_marks.has(contest_id),
+  }
 }
 
 fn mark_demonstration(db: State, contest_id: Str) -> Todo {
@@ -107,6 +116,7 @@ fn mark_demonstration(db: State, contest_id: Str) -> Todo {
 
   Todo {
     text: "Have every examiner mark the demonstration",
+    section: :demonstration,
     is_done: waiting_for.is_empty(),
     waiting_for,
   }
@@ -119,6 +129,7 @@ fn finish_marking(db: State, contest_id: Str) -> List<Todo> {
     marked = competing.size - waiting.size
     Todo {
       text: "Finish marking at {station.title} ({marked} of {competing.size})",
+      section: :standings,
       is_done: waiting.is_empty(),
       waiting_for: waiting.map(student => copy student.name),
     }

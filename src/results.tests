@@ -33,8 +33,8 @@ test "a student sees their raw and adjusted marks as soon as they're released" w
     expect tab.texts(css(".stats dd")) == ["95 of 100", "97 of 100", "1"]
     expect tab.texts(css(".sum dd")) == ["48", "+2", "50", "49", "−4", "45"]
     expect tab.texts(css(".why")) == [
-      "The examiner was strict by 5 on the demonstration. A mark stops at the maximum.",
-      "The examiner was generous by 4 on the demonstration.",
+      "On the demonstration, this examiner was strict by 5. A mark stops at the maximum.",
+      "On the demonstration, this examiner was generous by 4.",
     ]
     expect tab.texts(css(".podium .place, .podium b")) == ["1st", "bo", "2nd", "ann", "3rd", "cy"]
   })

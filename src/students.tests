@@ -22,7 +22,7 @@ test "a chief enters one student and withdraws another, who can't undo that" wit
   play(() => {
     (cup, _) = (prepared(), Actor("dee"))
     tab = cup.open(cup.chief, "/students")
-    tab.type("Find students", "de")
+    tab.type("Choose students to enter", "de")
     tab.click("dee (dee@example.com)")
     tab.click("Enter students")
     tab.click("Withdraw bo")

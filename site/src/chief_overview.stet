@@ -49,7 +49,7 @@ view Checklist(id: Str, progress: Progress, step: Step) {
   <div class="card stack">
     <hgroup><h2>"Next: {step.button.lower_ascii()}"</h2><p>{step.effect}</p></hgroup>
     <ul class="checklist">
-      for todo in progress.todos { <TodoItem todo={todo}/> }
+      for todo in progress.todos { <TodoItem id={id} todo={todo}/> }
     </ul>
     if progress.todos.all(todo => todo.is_done) {
       <div><button class="primary" on.click={await advance()}>{step.button}</button></div>
@@ -59,7 +59,7 @@ view Checklist(id: Str, progress: Progress, step: Step) {
 
 const max_names_shown = 8
 
-view TodoItem(todo: Todo) {
+view TodoItem(id: Str, todo: Todo) {
   live shown = min(todo.waiting_for.size, max_names_shown)
 
   <ChecklistItem text={todo.text} is_done={todo.is_done}>
@@ -68,6 +68,9 @@ view TodoItem(todo: Todo) {
         "Waiting for {todo.waiting_for[..@shown].join(", ")}"
         if todo.waiting_for.size > @shown { " and {todo.waiting_for.size - @shown} more" }
       </small>
+    }
+    if not todo.is_done {
+      <a href="/contests/{id}/{todo.section.name}">"Go to {todo.section.label}"</a>
     }
   </ChecklistItem>
 }

@@ -6,17 +6,11 @@ import locale
 import router
 import widgets/dialog
 import widgets/menus
+import ../../share/section { Section }
+import ../../share/stage { Stage }
 import ../../src/contests { ContestView }
-import ./contest_parts { ContestFields, StageBadge }
+import ./contest_fields { ContestFields }
 import ./layout { Shell }
-
-table Section   | label: Str      | is_for_chiefs: Bool {
-  stations      | "Stations"      | false
-  panel         | "Panel"         | true
-  students      | "Students"      | true
-  demonstration | "Demonstration" | true
-  standings     | "Standings"     | true
-}
 
 pub view ContestFrame(id: Text, children: view()) at "/contests/{id}" in Shell {
   live contest = await Server.contests.one(id)
@@ -25,13 +19,13 @@ pub view ContestFrame(id: Text, children: view()) at "/contests/{id}" in Shell {
   live current = Section.from_name(router.segments().get(2) else "")
 
   <title>{@details.title}</title>
-  <header>
+  <header class="banner">
     <hgroup>
       <h1>{@details.title}</h1>
       <p>"{locale.date(@details.date, :full)} · Marked out of {@details.maximum}"</p>
     </hgroup>
-    <StageBadge stage={@contest.stage}/>
     if @is_chief { <ContestMenu contest={@contest}/> }
+    <Stages current={@contest.stage}/>
   </header>
   <nav class="sections" aria-label="Contest">
     <a href="/contests/{id}" aria-current={if @current is none { "page" }}>
@@ -44,6 +38,16 @@ pub view ContestFrame(id: Text, children: view()) at "/contests/{id}" in Shell {
     }
   </nav>
   children()
+}
+
+view Stages(current: Stage) {
+  <ol class="stages" aria-label="Stages">
+    for stage in Stage.all {
+      <li class.reached={Int(stage) <= Int(current)} aria-current={if stage == current { "step" }}>
+        {stage.label}
+      </li>
+    }
+  </ol>
 }
 
 view ContestMenu(contest: ContestView) {

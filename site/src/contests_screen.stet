@@ -4,8 +4,9 @@ import icons { Icon }
 import locale
 import router
 import widgets/dialog
+import ../../share/stage { Stage }
 import ../../src/contests { ContestView, Details }
-import ./contest_parts { ContestFields, StageBadge }
+import ./contest_fields { ContestFields }
 import ./layout { Shell }
 import ../../src/account
 
@@ -18,7 +19,7 @@ view ContestsScreen() at "/" in Shell {
   <header>
     <hgroup>
       <h1>"Contests"</h1>
-      <p>"Every examiner marks the same demonstration, so it doesn't matter who marks you."</p>
+      <p>"Practical skills, with every mark corrected for strict and generous examiners."</p>
     </hgroup>
     if @me.role is :chief {
       <button class="primary" on.click={@is_adding = true}>
@@ -54,6 +55,15 @@ view ContestCard(contest: ContestView) {
     </p>
   </li>
 }
+
+table tone(stage: Stage) -> Literal {
+  :preparing     => ""
+  :demonstration => "warning"
+  :stations      => "primary"
+  :released      => "success"
+}
+
+view StageBadge(stage: Stage) { <span class="badge {tone(stage)}">{stage.label}</span> }
 
 view NewContestDialog(on.close) {
   var draft = Draft<Details>.blank()

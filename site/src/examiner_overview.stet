@@ -1,5 +1,6 @@
 // What a contest's overview tells an examiner, and where they mark the demonstration.
-import icons
+import calls
+import icons { Icon }
 import widgets/dialog
 import ../../src/contests { ContestView }
 import ../../src/demonstration
@@ -47,7 +48,7 @@ view MyStations(id: Text) {
       for queue in queues {
         marked = queue.candidates.count(it => it.is_marked)
         <li class="card stack link-card">
-          <span class="eyebrow">"Your station"</span>
+          <span class="eyebrow spread">"Your station"<Icon name={icons.arrow_right}/></span>
           <h2><a href="/contests/{id}/marking/{queue.station_id}">{queue.title}</a></h2>
           <progress aria-label="Marked" value={marked} max={queue.candidates.size}></progress>
           <p class="muted">"{marked} of {queue.candidates.size} marked"</p>
@@ -60,6 +61,10 @@ view MyStations(id: Text) {
 view DemonstrationForm(id: Str, maximum: Int) {
   action lock_in(mark: Mark) {
     skip if running
+
+    if mark > maximum {
+      fail calls.invalid("The maximum is {maximum}.", field: "mark")
+    }
 
     detail = "You can't change it afterward. It decides how all your marks are adjusted."
     if await dialog.confirm("Lock in {mark} out of {maximum}?", detail, accept: "Lock it in") {
@@ -92,7 +97,7 @@ view MyGap(mark: Int, true_mark: Int, gap: Int) {
       <h2>"On the demonstration, you were {leaning(gap).lower_ascii()}"</h2>
       <p>"Keep marking just as you did then. The app makes the correction, so you mustn't."</p>
     </hgroup>
-    <dl class="stats">
+    <dl class="sum">
       <div><dt>"Your mark"</dt><dd>"{mark}"</dd></div>
       <div><dt>"True mark"</dt><dd>"{true_mark}"</dd></div>
       <div><dt>"Adjustment"</dt><dd>{signed(-gap)}</dd></div>

@@ -1,6 +1,5 @@
 // A contest's first screen, which tells each person where it stands and what they can do next.
 import icons
-import ../../share/stage { Stage }
 import ../../src/account
 import ../../src/contests
 import ./chief_overview { ChiefOverview }
@@ -14,8 +13,9 @@ view OverviewScreen(id: Text) at "/contests/{id}" in ContestFrame {
   live contest = await Server.contests.one(id)
   live me = await Server.account.me()
 
-  <Stages current={@contest.stage}/>
-  if not @contest.details.about.is_blank() { <p class="prose">{@contest.details.about}</p> }
+  if @contest.stage is not :released and not @contest.details.about.is_blank() {
+    <p class="prose">{@contest.details.about}</p>
+  }
   match @contest.my_part {
     some(:chief) if @contest.stage is :released => <Released id={id}/>
     some(:chief) => <ChiefOverview id={id}/>
@@ -33,16 +33,6 @@ view OverviewScreen(id: Text) at "/contests/{id}" in ContestFrame {
     <ResultsOverview id={id} maximum={@contest.details.maximum}/>
   }
   <HowItWorks/>
-}
-
-view Stages(current: Stage) {
-  <ol class="stages" aria-label="Stages">
-    for stage in Stage.all {
-      <li class.reached={Int(stage) <= Int(current)} aria-current={if stage == current { "step" }}>
-        {stage.label}
-      </li>
-    }
-  </ol>
 }
 
 view Released(id: Str) {

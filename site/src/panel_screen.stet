@@ -17,7 +17,7 @@ view PanelScreen(id: Text) at "/contests/{id}/panel" in ContestFrame {
   live others = await Server.people.outside(id)
   live is_open = not @contest.stage.has_opened_stations()
   live columns = [
-    data_table.column("name", "Examiner"),
+    data_table.column("name", "Examiner", width: 260),
     data_table.column("posts", "Marks at", cell_class: "wrap", has_data: false),
     data_table.actions_column("Remove"),
   ]
@@ -35,7 +35,7 @@ view PanelScreen(id: Text) at "/contests/{id}/panel" in ContestFrame {
   </hgroup>
   if @is_open {
     <PeoplePicker
-      label="Find examiners"
+      label="Choose examiners"
       button="Add to panel"
       people={@others.filter(person => person.role is not :student)}
       on.add={await Server.panel.add(id, value)}

@@ -38,7 +38,7 @@ pub view ScoreCard(score: StationScore, children: view()) {
 }
 
 fn explain(score: StationScore) -> Text {
-  cause = "The examiner was {leaning(score.gap).lower_ascii()} on the demonstration."
+  cause = "On the demonstration, this examiner was {leaning(score.gap).lower_ascii()}."
   if score.adjusted == score.raw - score.gap { return cause }
   if score.gap > 0 {
     "{cause} A mark stops at zero."

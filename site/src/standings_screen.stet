@@ -86,7 +86,7 @@ view StandingsScreen(id: Text) at "/contests/{id}/standings" in ContestFrame {
         "raw" => "{row.raw}"
         "adjusted" => <strong>"{row.adjusted}"</strong>
         else => if standing.lines.first_where(it => it.station_id == field) is some(line) {
-          <span><small class="muted">"{line.score.raw} → "</small>"{line.score.adjusted}"</span>
+          <span><span class="muted">"{line.score.raw} → "</span>"{line.score.adjusted}"</span>
         }
       }
     }

@@ -26,7 +26,7 @@ view StudentsScreen(id: Text) at "/contests/{id}/students" in ContestFrame {
   </hgroup>
   if not @contest.stage.has_opened_stations() {
     <PeoplePicker
-      label="Find students"
+      label="Choose students to enter"
       button="Enter students"
       people={@others.filter(person => person.role is :student)}
       on.add={await Server.students.add(id, value)}

@@ -1,17 +1,7 @@
-// What the list of contests and a contest's own screens both draw.
+// The fields for starting a contest, and for editing one.
 import editing { Draft }
-import ../../share/stage { Stage }
 import ../../src/contests { Details }
 import ./layout { Field }
-
-table tone(stage: Stage) -> Literal {
-  :preparing     => ""
-  :demonstration => "warning"
-  :stations      => "primary"
-  :released      => "success"
-}
-
-pub view StageBadge(stage: Stage) { <span class="badge {tone(stage)}">{stage.label}</span> }
 
 pub view ContestFields(edit details: Draft<Details>) {
   <Field label="Title" value={edit @details.title} required autofocus/>
