@@ -108,6 +108,15 @@ pub fn true_mark_is_fixed(before: State, after: State, tx: Tx) -> Bool {
   })
 }
 
+pub fn stations_wait_for_demonstration(before: State, after: State) -> Bool {
+  after.contests.all_changes(before.contests, (id, previous, next) => {
+    if previous?.stage != :demonstration or next?.stage != :stations { return true }
+    after.true_marks.has(id) and after.parts.all().under(id).all(row => {
+      row.value() is not :examiner or after.demonstration_marks.has(row.key())
+    })
+  })
+}
+
 // ## The stations
 
 pub fn marks_change_only_while_open(before: State, after: State) -> Bool {
@@ -146,6 +155,13 @@ pub fn log_is_fixed(before: State, after: State) -> Bool {
 }
 
 // ## The results
+
+pub fn entries_are_final(before: State, after: State) -> Bool {
+  after.parts.all_changes(before.parts, ((contest_id, _), previous, next) => {
+    stage_of(before, contest_id) is not some(:released)
+      or (previous is none and next is some(:chief))
+  })
+}
 
 pub fn results_are_written_once(before: State, after: State) -> Bool {
   after.reports.all_changes(before.reports, ((id, _), _, _) => is_release(before, after, id))

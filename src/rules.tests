@@ -126,9 +126,28 @@ test "only a chief appoints examiners or withdraws students" {
   expect not is_allowed(:preparing, "bo", db => db.parts.remove(("cup", "bo")))
 }
 
+fn finish_demonstration(edit db: State, sets_true_mark: Bool = true, drops_ed: Bool = true) {
+  if sets_true_mark { db.true_marks.put("cup", Private("cup", 30)) }
+  if drops_ed { db.parts.remove(("cup", "ed")) }
+}
+
+test "the stations wait for the demonstration" {
+  (sets_true_mark, drops_ed) = (each(true, false), each(true, false))
+  is_opened = is_allowed(:demonstration, "cleo", db => {
+    finish_demonstration(edit db, sets_true_mark, drops_ed)
+    db.contests.put("cup", contest_at(:stations))
+  })
+
+  expect is_opened == (sets_true_mark and drops_ed)
+}
+
 test "a contest only moves forward" {
   (from, to) = (each(Stage.all), each(Stage.all))
-  is_moved = is_allowed(from, "cleo", db => db.contests.put("cup", contest_at(to)))
+  is_moved = is_allowed(from, "cleo", db => {
+    if from is :demonstration { finish_demonstration(edit db) }
+    db.contests.put("cup", contest_at(to))
+  })
+
   expect is_moved == (0 <= Int(to) - Int(from) <= 1)
   expect is_allowed(from, "cleo", db => db.contests.remove("cup")) == (from is :preparing)
 }
@@ -208,4 +227,14 @@ test "results are written once, at their release" {
   })
 
   expect is_written == (from is :stations and to is :released)
+}
+
+test "nobody enters or is withdrawn after the release" {
+  withdrawn = entered(1, is_withdrawn: true)
+  expect is_allowed(:stations, "cleo", db => db.parts.put(("cup", "ann"), withdrawn))
+  expect not is_allowed(
+    :released,
+    "cleo",
+    db => db.parts.put(("cup", each("ann", "cy")), withdrawn),
+  )
 }

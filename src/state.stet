@@ -79,6 +79,11 @@ pub State is saved_state.Stored {
       only_own_name or tx.role >= Role.chief.rank,
     )
 
+    tx.guard_rule(
+      "the stations wait for the demonstration",
+      rules.stations_wait_for_demonstration(before, after),
+    )
+
     is_run_by_chief = tx.keeps_rule(
       "only its chief runs a contest",
       rules.only_chiefs_run_contests(before, after, tx),
@@ -165,5 +170,11 @@ pub State is saved_state.Stored {
       rules.results_are_written_once(before, after),
     )
     proved require keeps_results
+
+    keeps_entries = tx.keeps_rule(
+      "nobody enters or is withdrawn after the release",
+      rules.entries_are_final(before, after),
+    )
+    proved require keeps_entries
   }
 }
