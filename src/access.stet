@@ -49,6 +49,10 @@ table role_for(part: Part) -> Role {
   :student(_) => :student
 }
 
+pub fn Viewer.check_has_part(self) {
+  if @part is none { fail calls.forbidden("You aren't in this contest.") }
+}
+
 pub fn Viewer.is_chief(self) -> Bool { @part is some(:chief) }
 
 pub fn Viewer.check_is_chief(self) {
@@ -104,7 +108,7 @@ pub fn check_has_no_part(db: State, contest_id: Str, user_id: Str) {
 
 // Anyone can make an account, so students' names are only for those who are in the contest.
 pub fn podium(db: State, asker: Viewer) -> List<Winner> {
-  if asker.part is none { return [] }
+  asker.check_has_part()
   db.podiums.get(asker.contest_id) else []
 }
 

@@ -1,9 +1,19 @@
+import calls { Edit, Seen }
 import server/access_test { Customer }
-import server/scenarios { anonymous }
+import server/scenarios { TestClient, anonymous }
 import server/two_worlds
 import ./account { joined, signed_in }
+import ./contests { details_of }
+import ./cup { Actor, at_demonstration, at_stations }
 import ./main { play }
+import ./marking { SheetForm, Turn }
+import ./panel { Post }
 import ./people { invited }
+import ./rows { Mark }
+import ./stations { StationForm }
+import ./demonstration
+import ./students
+import ./progress
 
 // This fails if a user can see or change what's another's, or use what's only for chiefs. It finds
 // each export by itself, and the list has what the app is meant to share.
@@ -12,7 +22,8 @@ test "each route keeps users apart" with scenarios {
   access_test.run(play, set_up_users, [
     :shared("/_calls/account/join"),
     :shared("/_calls/reset/*"),
-    :shared("/_calls/contests/list"),
+    :shared("/_calls/contests/list /_calls/contests/one /_calls/stations/list"),
+    :shared("/_calls/students/enter"),
   ])
 }
 
@@ -32,18 +43,120 @@ test "only a chief can tell what someone's email address is" with scenarios {
   })
 }
 
-// This is called for each of two users, on one server. If the test can't make an export work, it
-// prints a line to add here, and a release waits for that.
+test "nothing tells an examiner the true mark during the demonstration" with scenarios {
+  set_time_limit(5m)
+  two_worlds.run(play, worlds => {
+    cup = at_demonstration()
+    cup.mark_demonstration(cup.sam, 25)
+    _ = worlds.secretly_either(
+      owner: cup.chief,
+      outsiders: [cup.eve.client, cup.sam.client, cup.ann.client],
+      () => cup.chief.post_call(
+        Server.demonstration.set_true_mark(cup.id, Edit.of<Mark?>(none, 25))
+      ),
+      () => cup.chief.post_call(
+        Server.demonstration.set_true_mark(cup.id, Edit.of<Mark?>(none, 40))
+      ),
+    )
+
+    // An edit says what it began from, which could be used as a guess.
+    _ = cup.eve.client.post_call(Server.demonstration.set_true_mark(cup.id, Edit.of<Mark?>(25, 26)))
+  })
+}
+
+test "nothing tells a student or a colleague a mark before the release" with scenarios {
+  set_time_limit(5m)
+  two_worlds.run(play, worlds => {
+    cup = at_stations()
+    _ = worlds.secretly_either(
+      owner: cup.eve.client,
+      outsiders: [cup.ann.client, cup.sam.client],
+      () => cup.eve.client.post_call(cup.marking(cup.ann, cup.injection, 45)),
+      () => cup.eve.client.post_call(cup.marking(cup.ann, cup.injection, 10, ["Checks identity"])),
+    )
+  })
+}
+
+test "nothing tells a student another's marks after the release" with scenarios {
+  set_time_limit(5m)
+  two_worlds.run(play, worlds => {
+    cup = at_stations()
+    cup.chief.send(Server.students.set_withdrawn(cup.id, cup.cy.id, true))
+    for student in [cup.ann, cup.bo] { cup.mark(cup.eve, student, cup.dressing, 30) }
+    cup.mark(cup.eve, cup.ann, cup.injection, 45)
+
+    // Bo comes second either way.
+    _ = worlds.secretly_either(
+      owner: cup.eve.client,
+      outsiders: [cup.ann.client],
+      () => cup.eve.client.post_call(cup.marking(cup.bo, cup.injection, 20)),
+      () => cup.eve.client.post_call(cup.marking(cup.bo, cup.injection, 50, ["Checks identity"])),
+    )
+
+    cup.advance()
+  })
+}
+
+// This is called for each of two examiners, who have a contest and a student each.
 fn set_up_users(name: Str) -> Customer {
-  (user, signed_out, chief) = (joined(name), joined("old-{name}"), signed_in("chief"))
+  (signed_out, chief) = (joined("old-{name}"), signed_in("chief"))
   expect signed_out.post("/_calls/sign_out", "").status() == 204
-  ((examiner, _), (leaver, leaver_id)) =
-    (invited("examiner-{name}", :examiner), invited("left-{name}", :examiner))
+  (student, examiner) = (Actor(name), Actor("examiner-{name}", :examiner))
+  leaver = Actor("left-{name}", :examiner)
+  run_contest(chief, student, [examiner, leaver], feedback: "Well done, {name}")
+  _ = Actor("deputy-{name}", :chief).client.send(Server.contests.start(details_of("Plate")))
   Customer {
-    people: [examiner, user],
+    people: [examiner.client, student.client],
     staff: [copy chief],  // They may see every user's data.
-    staff_only: ["/_calls/people/*", "/_calls/contests/start"],
-    refused: [(signed_out, "/_calls/account/me")],
-    leavers: [(leaver, chief.new_call(Server.people.set_disabled(leaver_id, true)))],
+    staff_only: [only_for_chiefs],
+    refused: [(signed_out, "/_calls/account/me"), (student.client, only_for_examiners)],
+    leavers: [(leaver.client, chief.new_call(Server.people.set_disabled(leaver.id, true)))],
   }
+}
+
+// What others may use comes after `except`, so that a route that's added later is refused too.
+const only_for_chiefs = """
+  /_calls/people/* /_calls/contests/* /_calls/stations/* /_calls/panel/* /_calls/students/*
+  /_calls/progress/* /_calls/standings/* /_calls/corrections/log /_calls/demonstration/set_true_mark
+  except /_calls/contests/list /_calls/contests/one /_calls/stations/list
+  /_calls/students/enter /_calls/students/leave
+  """
+
+const only_for_examiners = """
+  /_calls/demonstration/* /_calls/corrections/* /_calls/marking/* except /_calls/marking/my_round
+  """
+
+// Takes a contest as far as its first mark, and leaves the student entered in a second.
+fn run_contest(chief: TestClient, student: Actor, examiners: [Actor], feedback: Str) {
+  contest_id = chief.send(Server.contests.start(details_of("Cup")))
+  station_id = chief.send(Server.stations.add(contest_id, StationForm { title: "Drip" }))
+  chief.send(Server.students.add(contest_id, [student.id]))
+  chief.send(Server.panel.add(contest_id, examiners.map(it => copy it.id)))
+  for examiner in examiners {
+    chief.send(
+      Server.panel.set_posted(Post { contest_id, examiner_id: examiner.id, station_id }, true)
+    )
+  }
+
+  advance(chief, contest_id)
+  _ = chief.send(Server.demonstration.set_true_mark(contest_id, Edit.of<Mark?>(none, 30)))
+  for examiner in examiners {
+    examiner.client.send(Server.demonstration.enter_mark(contest_id, 34))
+  }
+
+  advance(chief, contest_id)
+  turn = Turn { contest_id, student_id: student.id, station_id }
+  _ = examiners[0].client.send(Server.marking.save(turn, Edit.of<SheetForm?>(none, SheetForm {
+    mark: 40,
+    feedback,
+  })))
+
+  student.client.send(
+    Server.students.enter(chief.send(Server.contests.start(details_of("Shield"))))
+  )
+}
+
+fn advance(chief: TestClient, contest_id: Str) {
+  decision = chief.send(Server.progress.of_contest(contest_id)).decision
+  chief.send(Server.progress.advance(contest_id, Seen.of(decision)))
 }

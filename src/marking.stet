@@ -102,6 +102,7 @@ pub data Visit { key station: Text, is_done: Bool }
 // Tells a student which stations they still have to go to.
 export query my_round(user: User, db: State, contest_id: Text) -> List<Visit> {
   student = access.viewer(db, user, contest_id)
+  student.check_has_part()
   stations.of_contest(db, contest_id).map((id, station) => Visit {
     station: station.title,
     is_done: db.sheets.has((contest_id, student.id, id)),

@@ -121,7 +121,7 @@ test "a student reads their feedback, an examiner the podium, and a stranger not
     tab = cup.open(cup.ann.client)
     expect tab.is_visible("You came 1st of 3") and tab.is_visible("Gentle")
     expect cup.open(cup.sam.client).texts(css(".podium b")) == ["ann", "bo", "cy"]
-    expect seen_by(cup, Actor("dee")) == Results { mine: none, podium: [] }
+    expect seen_by(cup, Actor("dee")) fails e and e.kind is :forbidden
   })
 }
 

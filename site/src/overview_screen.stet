@@ -29,7 +29,7 @@ view OverviewScreen(id: Text) at "/contests/{id}" in ContestFrame {
       text="The chief examiner chooses each contest's examiners."
     />
   }
-  if @contest.stage is :released {
+  if @contest.stage is :released and @contest.my_part is not none {
     <ResultsOverview id={id} maximum={@contest.details.maximum}/>
   }
   <HowItWorks/>
