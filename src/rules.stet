@@ -75,11 +75,12 @@ pub fn nobody_appoints_themselves(before: State, after: State, tx: Tx) -> Bool {
   })
 }
 
+// This doesn't use `Stage.next`, so that it would notice a mistake there.
 pub fn stages_go_in_order(before: State, after: State) -> Bool {
   after.contests.all_changes(
     before.contests,
     (_, previous, next) => match (previous?.stage, next?.stage) {
-      (some(from), some(to)) => to == from or from.next() == to
+      (some(from), some(to)) => 0 <= Int(to) - Int(from) <= 1
       (none, stage) | (stage, none) => stage is some(:preparing)
     },
   )
