@@ -10,6 +10,7 @@ test "the standings show each adjusted mark, and rank the safe students first" w
     cup = fully_marked()
     tab = cup.open(cup.chief, "/standings")
     expect tab.texts(css("td b")) == ["bo", "ann", "cy"]
+    expect tab.texts(css(".person .muted")) == ["#2", "#1", "#3"]
     expect tab.texts(css(".place")) == ["1", "2", "3"]
     expect tab.texts(css(".placing small")) == ["▲1", "▼1"]
     expect column(tab, 3) == ["Safe", "Safe", "Missed 1"]

@@ -81,7 +81,7 @@ view StandingsScreen(id: Text) at "/contests/{id}/standings" in ContestFrame {
       standing = @by_id.get(row.id) else return
       match field {
         "place" => <Place standing={standing}/>
-        "name" => <a class="row-link" href="/contests/{id}/standings/{row.id}"><b>{row.name}</b></a>
+        "name" => <StudentLink contest_id={id} row={row}/>
         "missed" => if not standing.lines.is_empty() { <SafetyBadge missed={row.missed}/> }
         "raw" => "{row.raw}"
         "adjusted" => <strong>"{row.adjusted}"</strong>
@@ -92,6 +92,13 @@ view StandingsScreen(id: Text) at "/contests/{id}/standings" in ContestFrame {
     }
   </DataTable>
   <CorrectionLog entries={@log}/>
+}
+
+view StudentLink(contest_id: Str, row: Row) {
+  <span class="person">
+    <a class="row-link" href="/contests/{contest_id}/standings/{row.id}"><b>{row.name}</b></a>
+    <span class="muted">"#{row.number}"</span>
+  </span>
 }
 
 view Place(standing: Standing) {
