@@ -42,11 +42,17 @@ fn Score.beats(self, other: Score) -> Bool {
 pub fn places(scores: [Score]) -> List<Int> {
   claim result.size == scores.size
   claim every place in result { 1 <= place <= scores.size }
+  claim every i, score in scores { result[i] == 1 + scores.count(it => is_ahead(it, score)) }
   claim every i, a in scores {
     every j, b in scores { are_in_order(a, result[i], b, result[j]) }
   }
 
   scores.map(score => place_among(scores, score))
+}
+
+// This doesn't use `beats`, so that it would notice a mistake there.
+spec fn is_ahead(a: Score, b: Score) -> Bool {
+  (a.is_safe and not b.is_safe) or (a.is_safe == b.is_safe and a.points > b.points)
 }
 
 spec fn are_in_order(a: Score, a_place: Int, b: Score, b_place: Int) -> Bool {
