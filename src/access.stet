@@ -19,16 +19,25 @@ pub check Viewer {
 
 // The caller of a query.
 pub fn viewer(db: State, user: User, contest_id: Str) -> Viewer {
+  claim succeeds == db.contests.has(contest_id)
+  claim if succeeds { result.describes(db, user.id, user.role, contest_id) }
+
   look_up(db, user.id, roles.with_rank(user.role), contest_id)
 }
 
 // The caller of a mutation. They come from `tx`, since that's who `State.rules` is about.
 pub fn writer(db: State, tx: Tx, contest_id: Str) -> Viewer {
+  claim succeeds == db.contests.has(contest_id)
+  claim if succeeds { result.describes(db, tx.user_id, tx.role, contest_id) }
+
   look_up(db, tx.user_id, roles.with_rank(tx.role), contest_id)
 }
 
 // The caller of a mutation that's only for this contest's chiefs.
 pub fn chief(db: State, tx: Tx, contest_id: Str) -> Viewer {
+  claim succeeds == is_chief_of(db, tx.user_id, tx.role, contest_id)
+  claim if succeeds { result.describes(db, tx.user_id, tx.role, contest_id) }
+
   caller = writer(db, tx, contest_id)
   caller.check_is_chief()
   caller
@@ -49,6 +58,28 @@ table role_for(part: Part) -> Role {
   :student(_) => :student
 }
 
+// What `look_up` has to find. This uses neither `role_for` nor `roles.with_rank`, so that it would
+// notice a mistake in them.
+pub spec fn Viewer.describes(self, db: State, id: Str, rank: Int, contest_id: Str) -> Bool {
+  saved = db.parts.row((contest_id, id))
+  is_demoted = (saved is some(:chief) and rank < Role.chief.rank)
+    or (saved is some(:examiner) and rank < Role.examiner.rank)
+
+  @id == id
+    and @contest_id == contest_id
+    and db.contests.row(contest_id) == @contest
+    and (if is_demoted { @part is none } else { @part == saved })
+    and @is_chief() == is_chief_of(db, id, rank, contest_id)
+    and (@role is :chief) == (rank >= Role.chief.rank)
+    and (@role is :student) == (rank < Role.examiner.rank)
+}
+
+pub spec fn is_chief_of(db: State, id: Str, rank: Int, contest_id: Str) -> Bool {
+  rank >= Role.chief.rank
+    and db.contests.has(contest_id)
+    and db.parts.row((contest_id, id)) is some(:chief)
+}
+
 pub fn Viewer.check_has_part(self) {
   if @part is none { fail calls.forbidden("You aren't in this contest.") }
 }
@@ -56,6 +87,8 @@ pub fn Viewer.check_has_part(self) {
 pub fn Viewer.is_chief(self) -> Bool { @part is some(:chief) }
 
 pub fn Viewer.check_is_chief(self) {
+  claim succeeds == @is_chief()
+
   if not @is_chief() {
     fail calls.forbidden("That's only for this contest's chief examiner.")
   }
@@ -108,6 +141,9 @@ pub fn check_has_no_part(db: State, contest_id: Str, user_id: Str) {
 
 // Anyone can make an account, so students' names are only for those who are in the contest.
 pub fn podium(db: State, asker: Viewer) -> List<Winner> {
+  claim succeeds == (asker.part is not none)
+  claim if succeeds { result == (db.podiums.row(asker.contest_id) else []) }
+
   asker.check_has_part()
   db.podiums.get(asker.contest_id) else []
 }
@@ -120,6 +156,11 @@ pub fn true_mark(db: State, asker: Viewer) -> Mark? {
   claim if result is not none and not asker.is_chief() {
     db.demonstration_marks.has((asker.contest_id, asker.id))
       and asker.contest.stage is :stations | :released
+      and asker.part is some(:examiner)
+  }
+
+  claim if result is not none or asker.is_chief() {
+    result == inside(db.true_marks.row(asker.contest_id))
   }
 
   has_marked = asker.is_examiner() and db.demonstration_marks.has((asker.contest_id, asker.id))
@@ -129,15 +170,18 @@ pub fn true_mark(db: State, asker: Viewer) -> Mark? {
 
 pub fn demonstration_mark(db: State, asker: Viewer, examiner_id: Str) -> Mark? {
   claim if result is not none { asker.is_chief() or asker.id == examiner_id }
+  claim if asker.is_chief() or asker.id == examiner_id {
+    result == inside(db.demonstration_marks.row((asker.contest_id, examiner_id)))
+  }
 
   if not asker.is_chief() and asker.id != examiner_id { return none }
   unseal(try db.demonstration_marks.get((asker.contest_id, examiner_id)))
 }
 
 pub fn sheet(db: State, asker: Viewer, student_id: Str, station_id: Str) -> Sheet? {
-  claim if result is not none and not asker.is_chief() {
-    db.sheets.row((asker.contest_id, student_id, station_id))?.owner == asker.id
-  }
+  spec saved = db.sheets.row((asker.contest_id, student_id, station_id))
+  claim if result is not none and not asker.is_chief() { saved?.owner == asker.id }
+  claim if asker.is_chief() or saved?.owner == asker.id { result == inside(saved) }
 
   stored = try db.sheets.get((asker.contest_id, student_id, station_id))
   if asker.is_chief() or stored.owner == asker.id { unseal(stored) } else { none }
@@ -145,6 +189,7 @@ pub fn sheet(db: State, asker: Viewer, student_id: Str, station_id: Str) -> Shee
 
 pub fn correction(db: State, asker: Viewer, id: Str) -> Correction? {
   claim if result is not none { asker.is_chief() }
+  claim if asker.is_chief() { result == inside(db.corrections.row((asker.contest_id, id))) }
 
   if asker.is_chief() { unseal(try db.corrections.get((asker.contest_id, id))) } else { none }
 }
@@ -155,11 +200,20 @@ pub fn own_report(db: State, asker: Viewer) -> Report? {
       and db.reports.row((asker.contest_id, asker.id))?.owner == asker.id
   }
 
+  spec saved = db.reports.row((asker.contest_id, asker.id))
+  claim if asker.contest.stage is :released and saved?.owner == asker.id { result == inside(saved) }
+
   if asker.contest.stage is not :released { return none }
   stored = try db.reports.get((asker.contest_id, asker.id))
   stored.read(private_rows.read_as(asker.id))
 }
 
 fn unseal<T: Copy + Owned>(stored: Private<T>) -> T? {
+  stored.read(private_rows.read_as(stored.owner))
+}
+
+// What a private row holds. Only claims can ask this.
+pub spec fn inside<T: Copy + Owned>(row: Private<T>?) -> T? {
+  stored = try row
   stored.read(private_rows.read_as(stored.owner))
 }

@@ -2,6 +2,8 @@ import test_tabs { css }
 import server/scenarios { wait }
 import ./cup { Actor, at_stations, column, fully_marked }
 import ./main { play }
+import ./people
+import ./contests
 
 with scenarios
 
@@ -45,6 +47,20 @@ test "only the contest's chief sees the standings" {
       expect person.client.send(Server.standings.of_student(cup.id, cup.ann.id)) fails e
         and e.kind is :forbidden
     }
+  })
+}
+
+test "a chief whose role is lowered reads no mark until it's given back" {
+  play(() => {
+    (cup, carl) = (fully_marked(), Actor("carl", :chief))
+    carl.client.send(Server.contests.join_as_chief(cup.id))
+    cup.chief.send(Server.people.set_role(carl.id, :examiner))
+    expect carl.client.send(Server.standings.list(cup.id)) fails e and e.kind is :forbidden
+    expect carl.client.send(Server.demonstration.of_contest(cup.id)) fails e
+      and e.kind is :forbidden
+
+    cup.chief.send(Server.people.set_role(carl.id, :chief))
+    expect carl.client.send(Server.standings.list(cup.id)).students.size == 3
   })
 }
 
