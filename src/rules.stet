@@ -4,11 +4,15 @@ import server/private_rows { Private }
 import server/saved_state { Tx }
 import ../share/roles { Role }
 import ../share/stage { Stage }
-import ./rows { Mark }
+import ./rows { Mark, Part }
 import ./state { State }
 
 fn is_by_chief(db: State, tx: Tx, contest_id: Str) -> Bool {
   tx.role >= Role.chief.rank and db.parts.get((contest_id, tx.user_id)) is some(:chief)
+}
+
+fn is_by_examiner(db: State, tx: Tx, contest_id: Str) -> Bool {
+  tx.role >= Role.examiner.rank and db.parts.get((contest_id, tx.user_id)) is some(:examiner)
 }
 
 fn stage_of(db: State, contest_id: Str) -> Stage? { db.contests.get(contest_id)?.stage }
@@ -75,6 +79,17 @@ pub fn nobody_appoints_themselves(before: State, after: State, tx: Tx) -> Bool {
   })
 }
 
+// A chief may still step in, and a student may be withdrawn or reinstated.
+pub fn panel_and_entries_close(before: State, after: State) -> Bool {
+  after.parts.all_changes(before.parts, ((contest_id, _), previous, next) => {
+    match (previous, next) {
+      (none, some(:chief)) => true
+      (some(:student(was)), some(:student(now))) if was.number == now.number => true
+      else => is_before_stations(before, contest_id)
+    }
+  })
+}
+
 // This doesn't use `Stage.next`, so that it would notice a mistake there.
 pub fn stages_go_in_order(before: State, after: State) -> Bool {
   after.contests.all_changes(
@@ -95,7 +110,7 @@ pub fn demonstration_marks_are_final(before: State, after: State) -> Bool {
 pub fn examiners_mark_for_themselves(before: State, after: State, tx: Tx) -> Bool {
   after.demonstration_marks.all_changes(before.demonstration_marks, ((contest_id, id), _, mark) => {
     id == tx.user_id
-      and before.parts.get((contest_id, id)) is some(:examiner)
+      and is_by_examiner(before, tx, contest_id)
       and stage_of(before, contest_id) is some(:demonstration)
       and is_within_maximum(before, contest_id, unseal(mark))
   })
@@ -131,9 +146,26 @@ pub fn posted_examiners_give_marks(before: State, after: State, tx: Tx) -> Bool 
   after.sheets.all_changes(before.sheets, ((contest_id, _, station_id), _, sheet) => {
     stored = sheet else return true
     stored.owner == tx.user_id
+      and is_by_examiner(before, tx, contest_id)
       and before.posts.has((contest_id, tx.user_id, station_id))
       and before.demonstration_marks.has((contest_id, tx.user_id))
       and is_within_maximum(before, contest_id, unseal(sheet)?.mark)
+  })
+}
+
+pub fn marks_are_for_competing_students(before: State, after: State) -> Bool {
+  after.sheets.all_changes(before.sheets, ((contest_id, student_id, _), _, sheet) => {
+    sheet is none or is_competing(before.parts.get((contest_id, student_id)))
+  })
+}
+
+fn is_competing(part: Part?) -> Bool { part is some(:student(entry)) and not entry.is_withdrawn }
+
+pub fn missed_steps_are_the_stations(before: State, after: State) -> Bool {
+  after.sheets.all_changes(before.sheets, ((contest_id, _, station_id), _, stored) => {
+    sheet = unseal(stored) else return true
+    station = before.stations.get((contest_id, station_id)) else return false
+    sheet.missed_steps.all(step => station.safety_steps.has(step))
   })
 }
 

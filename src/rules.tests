@@ -2,7 +2,7 @@
 // rule were weakened or removed.
 import time
 import ../share/stage { Stage }
-import ./rows { Contest, Correction, Entry, Part, Report, Sheet, Station }
+import ./rows { Contest, Correction, Entry, Report, Sheet, Station }
 
 // Cleo runs the contest "cup". Eve and Ed are its examiners, and only Eve has marked the
 // demonstration. Ann competes, and Bo is withdrawn after being marked by Sam.
@@ -15,6 +15,7 @@ fn sample(stage: Stage) -> State {
   db.parts.insert(("cup", "ann"), entered(1))
   db.parts.insert(("cup", "bo"), entered(2, is_withdrawn: true))
   db.stations.insert(("cup", "drip"), drip(["Washes hands"]))
+  db.stations.insert(("cup", "cast"), Station { ..drip(["Checks the pulse"]), title: "Cast" })
   db.demonstration_marks.insert(("cup", "eve"), Private("eve", 34))
   db.posts.insert(("cup", "eve", "drip"), ())
   db.posts.insert(("cup", "ed", "cast"), ())
@@ -58,12 +59,16 @@ table role_of(user_id: Str) -> Role {
   else                   => :student
 }
 
-fn is_allowed(stage: Stage, user_id: Str, make_edit: fn(edit State)) -> Bool {
-  before = sample(stage)
-  var after = copy before, tx = saved_state.fake_tx(user_id, Moment.epoch(), role_of(user_id).rank)
+// Returns the name of the first rule that the edit breaks.
+fn broken_rule(before: State, user_id: Str, role: Role, make_edit: fn(edit State)) -> Text? {
+  var after = copy before, tx = saved_state.fake_tx(user_id, Moment.epoch(), role.rank)
   make_edit(edit after)
   saved_state.run_rules(before, after, edit tx)
-  tx.broken_rule is none
+  tx.broken_rule.map(name => "{name}")
+}
+
+fn is_allowed(stage: Stage, user_id: Str, make_edit: fn(edit State)) -> Bool {
+  broken_rule(sample(stage), user_id, role_of(user_id), make_edit) is none
 }
 
 test "only a chief examiner can set someone else's name" {
@@ -124,6 +129,18 @@ test "only a chief appoints examiners or withdraws students" {
   expect not is_allowed(:preparing, "cy", db => db.parts.remove(("cup", "ann")))
   expect not is_allowed(:preparing, "bo", db => db.parts.put(("cup", "bo"), entered(2)))
   expect not is_allowed(:preparing, "bo", db => db.parts.remove(("cup", "bo")))
+}
+
+test "the panel and the entries close when the stations open, even for a chief" {
+  stage = each(Stage.all)
+  is_open = stage is :preparing | :demonstration
+  expect is_allowed(stage, "cleo", db => db.parts.put(("cup", "sam"), :examiner)) == is_open
+  expect is_allowed(stage, "cleo", db => db.parts.remove(("cup", "ed"))) == is_open
+  expect is_allowed(stage, "cleo", db => db.parts.put(("cup", "ed"), :chief)) == is_open
+  expect is_allowed(stage, "cleo", db => db.parts.put(("cup", "cy"), entered(3))) == is_open
+  expect is_allowed(stage, "cleo", db => db.parts.put(("cup", "ann"), entered(3))) == is_open
+  expect is_allowed(stage, "cleo", db => db.parts.remove(("cup", "ann"))) == is_open
+  expect is_allowed(stage, "carl", db => db.parts.put(("cup", "carl"), :chief))
 }
 
 fn finish_demonstration(edit db: State, sets_true_mark: Bool = true, drops_ed: Bool = true) {
@@ -195,6 +212,40 @@ test "a mark is within the maximum, from a posted examiner who has a gap" {
   expect not may_mark(:stations, "eve", "drip", sheet_by("sam", 40))
   expect not may_mark(:stations, "eve", "cast", sheet_by("eve", 40))
   expect not may_mark(:stations, "ed", "cast", sheet_by("ed", 40))
+}
+
+test "only someone who is still an examiner gives a mark" {
+  key: (Text, Text, Text) = ("cup", "ann", "drip")
+  rule = "a mark is within the maximum, from a posted examiner who has a gap"
+  var open = sample(:stations)
+  expect broken_rule(open, "eve", :student, db => db.sheets.put(key, sheet_by("eve", 40))) == rule
+  open.parts.put(("cup", "eve"), :chief)
+  expect broken_rule(open, "eve", :chief, db => db.sheets.put(key, sheet_by("eve", 40))) == rule
+
+  by_demoted = broken_rule(sample(:demonstration), "ed", :student, db => {
+    db.demonstration_marks.put(("cup", "ed"), Private("ed", 30))
+  })
+
+  expect by_demoted == "examiners mark the demonstration for themselves"
+}
+
+test "a mark is for a competing student" {
+  var before = sample(:stations)
+  before.sheets.remove(("cup", "bo", "drip"))
+  broken = broken_rule(before, "eve", :examiner, db => {
+    db.sheets.put(("cup", each("bo", "cy", "ed", "cleo"), "drip"), sheet_by("eve", 40))
+  })
+
+  expect broken == "a mark is for a competing student"
+}
+
+fn may_tick(missed_steps: List<Text>) -> Bool {
+  may_mark(:stations, "eve", "drip", Private("eve", Sheet { mark: 40, missed_steps, feedback: "" }))
+}
+
+test "a mark has only its station's safety steps" {
+  expect may_tick(["Washes hands"])
+  expect not may_tick(["Washes hands", each("Checks the pulse", "Smiles")])
 }
 
 fn change_sheet(edit db: State, sheet: Private<Sheet>?) {

@@ -118,6 +118,12 @@ pub State is saved_state.Stored {
     )
     proved require keeps_parts
 
+    is_closed = tx.keeps_rule(
+      "the panel and the entries close when the stations open",
+      rules.panel_and_entries_close(before, after),
+    )
+    proved require is_closed
+
     keeps_order =
       tx.keeps_rule("a contest only moves forward", rules.stages_go_in_order(before, after))
     proved require keeps_order
@@ -151,6 +157,18 @@ pub State is saved_state.Stored {
       rules.posted_examiners_give_marks(before, after, tx),
     )
     proved require is_posted
+
+    is_competing = tx.keeps_rule(
+      "a mark is for a competing student",
+      rules.marks_are_for_competing_students(before, after),
+    )
+    proved require is_competing
+
+    has_own_steps = tx.keeps_rule(
+      "a mark has only its station's safety steps",
+      rules.missed_steps_are_the_stations(before, after),
+    )
+    proved require has_own_steps
 
     is_own_sheet = tx.keeps_rule(
       "only its examiner changes a mark, though a chief may strike it out",
