@@ -177,9 +177,27 @@ pub fn marks_stay_their_examiners(before: State, after: State, tx: Tx) -> Bool {
 }
 
 pub fn corrections_are_logged(before: State, after: State) -> Bool {
-  after.sheets.all_changes(before.sheets, ((contest_id, _, _), previous, _) => {
-    previous is none
-      or after.corrections.count_under(contest_id) > before.corrections.count_under(contest_id)
+  after.sheets.all_changes(before.sheets, ((contest_id, student_id, station_id), previous, _) => {
+    previous is none or after.corrections.keys_in(:under(contest_id)).any(key => {
+      not before.corrections.has(key)
+        and unseal(after.corrections.get(key)) is some(logged)
+        and logged.student_id == student_id
+        and logged.station_id == station_id
+    })
+  })
+}
+
+pub fn log_says_what_happened(before: State, after: State, tx: Tx) -> Bool {
+  after.corrections.all_changes(before.corrections, ((contest_id, _), _, row) => {
+    logged = unseal(row) else return true
+    was = unseal(before.sheets.get((contest_id, logged.student_id, logged.station_id)))
+    now = unseal(after.sheets.get((contest_id, logged.student_id, logged.station_id)))
+    has_outcome = match logged.outcome {
+      :changed_to(sheet) => now == sheet and now != was
+      :struck_out(_) => now is none
+    }
+
+    logged.author_id == tx.user_id and logged.at == tx.now and was == logged.was and has_outcome
   })
 }
 

@@ -2,7 +2,7 @@
 // rule were weakened or removed.
 import time
 import ../share/stage { Stage }
-import ./rows { Contest, Correction, Entry, Report, Sheet, Station }
+import ./rows { Contest, Correction, Entry, Outcome, Report, Sheet, Station }
 
 // Cleo runs the contest "cup". Eve and Ed are its examiners, and only Eve has marked the
 // demonstration. Ann competes, and Bo is withdrawn after being marked by Sam.
@@ -20,27 +20,25 @@ fn sample(stage: Stage) -> State {
   db.posts.insert(("cup", "eve", "drip"), ())
   db.posts.insert(("cup", "ed", "cast"), ())
   db.sheets.insert(("cup", "bo", "drip"), sheet_by("sam", 20))
-  db.corrections.insert(("cup", "1"), log_entry())
+  db.corrections.insert(("cup", "1"), Private("cup", striking_out("sam")))
   db
 }
 
-fn log_entry() -> Private<Correction> {
-  was = Sheet { mark: 20, missed_steps: [], feedback: "" }
-  correction = Correction {
+// What the log should say when Bo's mark is struck out.
+fn striking_out(author_id: Str) -> Correction {
+  Correction {
     at: Moment.epoch(),
-    author_id: "sam",
+    author_id,
     student_id: "bo",
     station_id: "drip",
-    was,
+    was: sheet_of(20),
     outcome: :struck_out("Wrong student"),
   }
-
-  Private("cup", correction)
 }
 
-fn sheet_by(examiner_id: Str, mark: Mark) -> Private<Sheet> {
-  Private(examiner_id, Sheet { mark, missed_steps: [], feedback: "" })
-}
+fn sheet_of(mark: Mark) -> Sheet { Sheet { mark, missed_steps: [], feedback: "" } }
+
+fn sheet_by(examiner_id: Str, mark: Mark) -> Private<Sheet> { Private(examiner_id, sheet_of(mark)) }
 
 fn entered(number: Int, is_withdrawn: Bool = false) -> Part {
   :student(Entry { number, is_withdrawn })
@@ -240,7 +238,7 @@ test "a mark is for a competing student" {
 }
 
 fn may_tick(missed_steps: List<Text>) -> Bool {
-  may_mark(:stations, "eve", "drip", Private("eve", Sheet { mark: 40, missed_steps, feedback: "" }))
+  may_mark(:stations, "eve", "drip", Private("eve", Sheet { ..sheet_of(40), missed_steps }))
 }
 
 test "a mark has only its station's safety steps" {
@@ -248,21 +246,72 @@ test "a mark has only its station's safety steps" {
   expect not may_tick(["Washes hands", each("Checks the pulse", "Smiles")])
 }
 
-fn change_sheet(edit db: State, sheet: Private<Sheet>?) {
-  db.corrections.insert(("cup", "2"), log_entry())
-  db.sheets.remove(("cup", "bo", "drip"))
-  if sheet is some(row) { db.sheets.put(("cup", "bo", "drip"), row) }
+fn may_strike_out(user_id: Str, logged: Correction, logged_in: Str = "cup") -> Bool {
+  is_allowed(:stations, user_id, db => {
+    db.sheets.remove(("cup", "bo", "drip"))
+    db.corrections.insert((logged_in, "2"), Private(logged_in, logged))
+  })
+}
+
+// Eve changes a mark of Ann's from 20 to `mark`.
+fn may_correct(given_by: Str, mark: Mark, logged: Outcome) -> Bool {
+  var before = sample(:stations)
+  before.sheets.insert(("cup", "ann", "drip"), sheet_by(given_by, 20))
+  correction = Correction { ..striking_out("eve"), student_id: "ann", outcome: logged }
+  broken = broken_rule(before, "eve", :examiner, db => {
+    db.sheets.put(("cup", "ann", "drip"), sheet_by("eve", mark))
+    db.corrections.insert(("cup", "2"), Private("cup", correction))
+  })
+
+  broken is none
 }
 
 test "only its examiner changes a mark, though a chief may strike it out" {
-  expect is_allowed(:stations, each("sam", "cleo"), db => change_sheet(edit db, none))
-  expect not is_allowed(:stations, each("eve", "bo", "carl"), db => change_sheet(edit db, none))
-  expect not is_allowed(:stations, "eve", db => change_sheet(edit db, sheet_by("eve", 40)))
+  for user_id in ["sam", "cleo"] { expect may_strike_out(user_id, striking_out(user_id)) }
+  for user_id in ["eve", "bo", "carl"] { expect not may_strike_out(user_id, striking_out(user_id)) }
+  expect may_correct("eve", 40, :changed_to(sheet_of(40)))
+  expect not may_correct("sam", 40, :changed_to(sheet_of(40)))
 }
 
 test "every correction is logged, and the log never changes" {
   expect not is_allowed(:stations, "cleo", db => db.sheets.remove(("cup", "bo", "drip")))
   expect not is_allowed(:stations, "cleo", db => db.corrections.remove(("cup", "1")))
+}
+
+test "the log has the right turn, author, time, old mark and new mark" {
+  right = striking_out("cleo")
+  for wrong in [
+    Correction { ..right, student_id: "ann" },
+    Correction { ..right, station_id: "cast" },
+    Correction { ..right, author_id: "sam" },
+    Correction { ..right, at: right.at + 1s },
+    Correction { ..right, was: sheet_of(21) },
+    Correction { ..right, outcome: :changed_to(sheet_of(0)) },
+  ] {
+    expect not may_strike_out("cleo", wrong)
+  }
+
+  expect not may_strike_out("cleo", right, logged_in: "shield")
+  expect not may_correct("eve", 40, :changed_to(sheet_of(41)))
+  expect not may_correct("eve", 40, :struck_out("Too low"))
+}
+
+test "the log has no correction that wasn't made" {
+  expect not may_correct("eve", 20, :changed_to(sheet_of(each(20, 40))))
+  expect not may_correct("eve", 20, :struck_out("Too low"))
+}
+
+test "one row of the log doesn't cover two corrections" {
+  var before = sample(:stations)
+  other: (Text, Text, Text) = each(("cup", "ann", "drip"), ("cup", "bo", "cast"))
+  before.sheets.insert(other, sheet_by("sam", 20))
+  broken = broken_rule(before, "cleo", :chief, db => {
+    db.sheets.remove(other)
+    db.sheets.remove(("cup", "bo", "drip"))
+    db.corrections.insert(("cup", "2"), Private("cup", striking_out("cleo")))
+  })
+
+  expect broken == "every correction is logged"
 }
 
 test "results are written once, at their release" {

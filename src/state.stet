@@ -180,6 +180,12 @@ pub State is saved_state.Stored {
       tx.keeps_rule("every correction is logged", rules.corrections_are_logged(before, after))
     proved require is_logged
 
+    is_logged_truly = tx.keeps_rule(
+      "the log says what happened",
+      rules.log_says_what_happened(before, after, tx),
+    )
+    proved require is_logged_truly
+
     keeps_log = tx.keeps_rule("the log never changes", rules.log_is_fixed(before, after))
     proved require keeps_log
 
