@@ -13,6 +13,10 @@ pub data Examiner { key id: Text, name: Text, station_ids: List<Text> }
 pub Examiner is fields.Fields
 
 pub fn examiner_ids(db: State, contest_id: Str) -> List<Text> {
+  claim every id: Text {
+    if db.parts.row((contest_id, id)) is some(:examiner) { result.has(id) }
+  }
+
   db.parts.all().under(contest_id).to_list().filter_map(((key, part)) => {
     if part is :examiner { some(copy key.1) } else { none }
   })

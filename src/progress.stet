@@ -62,6 +62,13 @@ fn decision(db: State, chief: Viewer) -> Decision {
 }
 
 fn todos(db: State, chief: Viewer) -> List<Todo> {
+  spec is_ready = every todo in result { todo.is_done }
+  claim if is_ready and chief.contest.stage is :demonstration {
+    db.true_marks.has(chief.contest_id) and has_whole_panel_marked(db, chief.contest_id)
+  }
+
+  claim if is_ready and chief.contest.stage is :stations { is_fully_marked(db, chief.contest_id) }
+
   id = chief.contest_id
   match chief.contest.stage {
     :preparing => [add_stations(db, id), post_examiners(db, id)]
@@ -110,6 +117,8 @@ fn set_true_mark(db: State, contest_id: Str) -> Todo {
 }
 
 fn mark_demonstration(db: State, contest_id: Str) -> Todo {
+  claim if result.is_done { has_whole_panel_marked(db, contest_id) }
+
   waiting_for = panel.examiner_ids(db, contest_id)
     .filter(id => not db.demonstration_marks.has((contest_id, id)))
     .map(id => account.name_of(db, id))
@@ -122,7 +131,17 @@ fn mark_demonstration(db: State, contest_id: Str) -> Todo {
   }
 }
 
+spec fn has_whole_panel_marked(db: State, contest_id: Str) -> Bool {
+  every id: Text {
+    if db.parts.row((contest_id, id)) is some(:examiner) {
+      db.demonstration_marks.row((contest_id, id)) is not none
+    }
+  }
+}
+
 fn finish_marking(db: State, contest_id: Str) -> List<Todo> {
+  claim if every todo in result { todo.is_done } { is_fully_marked(db, contest_id) }
+
   competing = students.competing(db, contest_id)
   stations.of_contest(db, contest_id).map((id, station) => {
     waiting = competing.filter(student => not db.sheets.has((contest_id, student.id, id)))
@@ -134,4 +153,16 @@ fn finish_marking(db: State, contest_id: Str) -> List<Todo> {
       waiting_for: waiting.map(student => copy student.name),
     }
   })
+}
+
+spec fn is_fully_marked(db: State, contest_id: Str) -> Bool {
+  every student_id: Text {
+    every station_id: Text {
+      if db.parts.row((contest_id, student_id)) is some(:student(entry))
+          and not entry.is_withdrawn
+          and db.stations.row((contest_id, station_id)) is not none {
+        db.sheets.row((contest_id, student_id, station_id)) is not none
+      }
+    }
+  }
 }

@@ -127,8 +127,8 @@ pub fn true_mark_is_fixed(before: State, after: State, tx: Tx) -> Bool {
 pub fn stations_wait_for_demonstration(before: State, after: State) -> Bool {
   after.contests.all_changes(before.contests, (id, previous, next) => {
     if previous?.stage != :demonstration or next?.stage != :stations { return true }
-    after.true_marks.has(id) and after.parts.all().under(id).all(row => {
-      row.value() is not :examiner or after.demonstration_marks.has(row.key())
+    after.true_marks.has(id) and after.parts.keys_in(:under(id)).all(key => {
+      after.parts.get(key) is not some(:examiner) or after.demonstration_marks.has(key)
     })
   })
 }
@@ -206,6 +206,17 @@ pub fn log_is_fixed(before: State, after: State) -> Bool {
 }
 
 // ## The results
+
+pub fn release_waits_for_marks(before: State, after: State) -> Bool {
+  after.contests.all_changes(before.contests, (id, _, _) => {
+    if not is_release(before, after, id) { return true }
+    stations = after.stations.keys_in(:under(id))
+    after.parts.keys_in(:under(id)).all(person => {
+      not is_competing(after.parts.get(person))
+        or stations.all(station => after.sheets.has((id, person.1, station.1)))
+    })
+  })
+}
 
 pub fn entries_are_final(before: State, after: State) -> Bool {
   after.parts.all_changes(before.parts, ((contest_id, _), previous, next) => {

@@ -156,10 +156,14 @@ test "the stations wait for the demonstration" {
   expect is_opened == (sets_true_mark and drops_ed)
 }
 
+// Then the release has nobody to wait for.
+fn withdraw_ann(edit db: State) { db.parts.put(("cup", "ann"), entered(1, is_withdrawn: true)) }
+
 test "a contest only moves forward" {
   (from, to) = (each(Stage.all), each(Stage.all))
   is_moved = is_allowed(from, "cleo", db => {
     if from is :demonstration { finish_demonstration(edit db) }
+    if from is :stations { withdraw_ann(edit db) }
     db.contests.put("cup", contest_at(to))
   })
 
@@ -314,10 +318,26 @@ test "one row of the log doesn't cover two corrections" {
   expect broken == "every correction is logged"
 }
 
+test "the release waits for every competing student's marks" {
+  (has_drip, has_cast) = (each(true, false), each(true, false))
+  var before = sample(:stations)
+  if has_drip {
+    before.sheets.insert(("cup", "ann", "drip"), sheet_by("eve", 40))
+  }
+
+  if has_cast {
+    before.sheets.insert(("cup", "ann", "cast"), sheet_by("eve", 40))
+  }
+
+  broken = broken_rule(before, "cleo", :chief, db => db.contests.put("cup", contest_at(:released)))
+  expect (broken is none) == (has_drip and has_cast)
+}
+
 test "results are written once, at their release" {
   (from, to) = (each(Stage.stations, Stage.released), each(Stage.stations, Stage.released))
   is_report = each(true, false)
   is_written = is_allowed(from, "cleo", db => {
+    if from is :stations { withdraw_ann(edit db) }
     db.contests.put("cup", contest_at(to))
     if is_report {
       db.reports.put(("cup", "ann"), Private("ann", Report { placing: none, scores: [] }))

@@ -79,10 +79,11 @@ pub State is saved_state.Stored {
       only_own_name or tx.role >= Role.chief.rank,
     )
 
-    tx.guard_rule(
+    is_calibrated = tx.keeps_rule(
       "the stations wait for the demonstration",
       rules.stations_wait_for_demonstration(before, after),
     )
+    proved require is_calibrated
 
     is_run_by_chief = tx.keeps_rule(
       "only its chief runs a contest",
@@ -180,14 +181,18 @@ pub State is saved_state.Stored {
       tx.keeps_rule("every correction is logged", rules.corrections_are_logged(before, after))
     proved require is_logged
 
-    is_logged_truly = tx.keeps_rule(
-      "the log says what happened",
-      rules.log_says_what_happened(before, after, tx),
-    )
+    is_logged_truly =
+      tx.keeps_rule("the log says what happened", rules.log_says_what_happened(before, after, tx))
     proved require is_logged_truly
 
     keeps_log = tx.keeps_rule("the log never changes", rules.log_is_fixed(before, after))
     proved require keeps_log
+
+    is_fully_marked = tx.keeps_rule(
+      "the release waits for every competing student's marks",
+      rules.release_waits_for_marks(before, after),
+    )
+    proved require is_fully_marked
 
     keeps_results = tx.keeps_rule(
       "results are written once, at their release",

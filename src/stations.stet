@@ -24,6 +24,8 @@ pub fn find(db: State, contest_id: Str, id: Str) -> Station {
 
 // A contest's stations by id, in the order that they were added.
 pub fn of_contest(db: State, contest_id: Str) -> Map<Text, Station> {
+  claim every id: Text { result.get(id) == db.stations.row((contest_id, id)) }
+
   Map.of(db.stations.all().under(contest_id).to_list(), ((key, station)) => (key.1, station))
 }
 

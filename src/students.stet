@@ -20,6 +20,12 @@ fn shown(db: State, id: Str, entry: Entry) -> Student {
   }
 }
 
+pub spec fn Student.is_entered_in(self, db: State, contest_id: Str) -> Bool {
+  db.parts.row((contest_id, @id)) is some(:student(entry))
+    and entry.number == @number
+    and entry.is_withdrawn == @is_withdrawn
+}
+
 pub fn find(db: State, contest_id: Str, id: Str) -> Student {
   some(:student(entry)) =
     db.parts.get((contest_id, id)) else fail calls.not_found("That student hasn't entered.")
@@ -28,15 +34,45 @@ pub fn find(db: State, contest_id: Str, id: Str) -> Student {
 
 // A contest's students in the order of their numbers, with those who are withdrawn.
 pub fn of_contest(db: State, contest_id: Str) -> List<Student> {
+  claim are_all_entered(result, db, contest_id)
+
   var entered = List<Student>()
   for row in db.parts.all().under(contest_id) {
+    invariant every it in entered {
+      it.is_entered_in(db, contest_id) and not _rest.rows_left().has((contest_id, it.id))
+    }
+
+    invariant entered.all_distinct(it => it.id)
+    invariant every id: Text {
+      if db.parts.row((contest_id, id)) is some(:student(_)) {
+        _rest.rows_left().has((contest_id, id)) or any it in entered { it.id == id }
+      }
+    }
+
     if row.value() is :student(entry) { entered.push(shown(db, row.key().1, entry)) }
   }
 
   entered.sorted_by(student => student.number)
 }
 
+// The list has each of the contest's students once, and nobody else.
+pub spec fn are_all_entered(listed: [Student], db: State, contest_id: Str) -> Bool {
+  (every it in listed { it.is_entered_in(db, contest_id) })
+    and listed.all_distinct(it => it.id)
+    and every id: Text {
+      if db.parts.row((contest_id, id)) is some(:student(_)) {
+        any it in listed { it.id == id }
+      }
+    }
+}
+
 pub fn competing(db: State, contest_id: Str) -> List<Student> {
+  claim every id: Text {
+    if db.parts.row((contest_id, id)) is some(:student(entry)) and not entry.is_withdrawn {
+      any student in result { student.id == id }
+    }
+  }
+
   of_contest(db, contest_id).filter(student => not student.is_withdrawn)
 }
 
