@@ -207,6 +207,20 @@ pub fn log_is_fixed(before: State, after: State) -> Bool {
 
 // ## The results
 
+// This reads every mark, so it's for a start, and not for each change.
+pub fn marks_have_gaps(db: State) -> Bool {
+  claim result == db.has_every_gap()
+
+  has_true_marks = db.contests.all().to_list().all(((id, contest)) => {
+    not contest.stage.has_opened_stations() or db.true_marks.has(id)
+  })
+
+  has_true_marks and db.sheets.keys_in(:all).all(key => {
+    sheet = db.sheets.get(key) else return true
+    db.true_marks.has(key.0) and db.demonstration_marks.has((key.0, sheet.owner))
+  })
+}
+
 pub fn release_waits_for_marks(before: State, after: State) -> Bool {
   after.contests.all_changes(before.contests, (id, _, _) => {
     if not is_release(before, after, id) { return true }

@@ -318,6 +318,17 @@ test "one row of the log doesn't cover two corrections" {
   expect broken == "every correction is logged"
 }
 
+test "a start finds a mark that has no gap to adjust it by" {
+  (has_true_mark, has_sams_mark) = (each(true, false), each(true, false))
+  var db = sample(:stations)
+  if has_true_mark { db.true_marks.put("cup", Private("cup", 30)) }
+  if has_sams_mark {
+    db.demonstration_marks.put(("cup", "sam"), Private("sam", 25))
+  }
+
+  expect marks_have_gaps(db) == (has_true_mark and has_sams_mark)
+}
+
 test "the release waits for every competing student's marks" {
   (has_drip, has_cast) = (each(true, false), each(true, false))
   var before = sample(:stations)

@@ -78,6 +78,20 @@ fn line_for(db: State, chief: Viewer, student_id: Str, station_id: Str, station:
   Line { station_id, examiner: examiner.name, score }
 }
 
+// Nothing calls this. It's here to prove that `line_for` can't panic on a server's rows.
+pub fn line_never_panics(
+  db: State,
+  chief: Viewer,
+  student_id: Str,
+  station_id: Str,
+  station: Station,
+) {
+  proved require db.has_every_gap() and chief.is_chief()
+  claim never panics
+
+  _ = line_for(db, chief, student_id, station_id, station)
+}
+
 fn with_places(finished: [Standing]) -> List<Standing> {
   claim result.size == finished.size
   claim every i, given in finished {

@@ -53,6 +53,23 @@ pub spec fn State.has_same_parts_outside(self, before: State, contest_id: Str) -
   }
 }
 
+// The standings would panic without this. It's true of a new server, each change keeps it, and a
+// release doesn't start on rows that break it.
+pub spec fn State.has_every_gap(self) -> Bool {
+  has_true_marks = every id: Text {
+    if @contests.row(id)?.stage is some(:stations | :released) { @true_marks.row(id) is not none }
+  }
+
+  has_true_marks and every key: (Text, Text, Text) {
+    if @sheets.row(key) is some(sheet) {
+      @true_marks.row(key.0) is not none
+        and @demonstration_marks.row((key.0, sheet.owner)) is not none
+    }
+  }
+}
+
+pub proof fn new_state_has_every_gap() { claim State {}.has_every_gap() }
+
 pub const database = saved_state.Database<State>.new()
 
 // Users sign in with an email address that they've shown is theirs. Their session is in a cookie.
@@ -205,5 +222,18 @@ pub State is saved_state.Stored {
       rules.entries_are_final(before, after),
     )
     proved require keeps_entries
+
+    if not tx.skips_proof {
+      proved require if before.has_every_gap() { after.has_every_gap() }
+    }
+  }
+
+  // A start runs this with an empty `before`, to test the rows that another release saved.
+  fn invariants(before: State, after: State, edit checks: saved_state.Checks) {
+    has_gaps = before.contests.size() > 0 or rules.marks_have_gaps(after)
+    checks.guard_rule("every mark has a gap to adjust it by", has_gaps)
+    proved require if before.has_every_gap() and has_gaps and checks.have_passed() {
+      after.has_every_gap()
+    }
   }
 }
