@@ -23,6 +23,8 @@ export query of_contest(user: User, db: State, contest_id: Text) -> Results {
 }
 
 pub fn release(edit db: State, chief: Viewer) {
+  proved require db.contests.row(chief.contest_id) == chief.contest
+
   contest_id = chief.contest_id
   everyone = standings.of_contest(db, chief).students
   db.podiums.put(contest_id, winners(everyone))

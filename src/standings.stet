@@ -3,6 +3,7 @@ import calls
 import server/backend { User }
 import ./access { Viewer }
 import ./demonstration
+import ./fairness { are_marks_of, has_finished, students_in }
 import ./rows { Station, StationScore }
 import ./scoring { Score }
 import ./state { State }
@@ -24,10 +25,16 @@ pub data Heading { key id: Text, title: Text }
 pub data Standings { stations: List<Heading>, students: List<Standing> }
 
 export query list(user: User, db: State, contest_id: Text) -> Standings {
+  claim succeeds == access.is_chief_of(db, user.id, user.role, contest_id)
+  claim if succeeds { fairness.are_fair(result.students, db, contest_id) }
+
   of_contest(db, access.viewer(db, user, contest_id))
 }
 
 export query of_student(user: User, db: State, contest_id: Text, student_id: Text) -> Standing {
+  claim if succeeds { access.is_chief_of(db, user.id, user.role, contest_id) }
+  claim if succeeds { are_marks_of(result.lines, db, contest_id, student_id) }
+
   all = of_contest(db, access.viewer(db, user, contest_id)).students
   all.first_where(it => it.student.id == student_id)
     else fail calls.not_found("That student hasn't entered.")
@@ -35,15 +42,28 @@ export query of_student(user: User, db: State, contest_id: Text, student_id: Tex
 
 // The best come first, and those with no place come last.
 pub fn of_contest(db: State, chief: Viewer) -> Standings {
+  proved require db.contests.row(chief.contest_id) == chief.contest
+  claim succeeds == chief.is_chief()
+  claim if succeeds { fairness.are_fair(result.students, db, chief.contest_id) }
+
   chief.check_is_chief()
   all_stations = stations.of_contest(db, chief.contest_id)
+  entered = students.of_contest(db, chief.contest_id)
   var finished = List<Standing>(), others = List<Standing>()
-  for student in students.of_contest(db, chief.contest_id) {
-    var lines = List<Line>()
-    for id, station in all_stations {
-      if line_for(db, chief, student.id, id, station) is some(line) { lines.push(line) }
+  for done, student in entered {
+    invariant is_permutation(students_in(finished) + students_in(others), entered[..done])
+    invariant every it in finished {
+      are_marks_of(it.lines, db, chief.contest_id, it.student.id)
+        and has_finished(db, chief.contest_id, it.student.id)
     }
 
+    invariant every it in others {
+      are_marks_of(it.lines, db, chief.contest_id, it.student.id)
+        and not has_finished(db, chief.contest_id, it.student.id)
+        and it.place is none
+    }
+
+    lines = lines_for(db, chief, student.id, all_stations)
     edit group = if student.is_withdrawn or lines.is_empty() or lines.size < all_stations.size {
       others
     } else {
@@ -55,12 +75,53 @@ pub fn of_contest(db: State, chief: Viewer) -> Standings {
 
   Standings {
     stations: all_stations.map((id, station) => Heading { id, title: station.title }),
-    students: with_places(finished).sorted_by(it => it.place else 0) + others,
+    students: ranked(finished, others),
   }
+}
+
+fn lines_for(
+  db: State,
+  chief: Viewer,
+  student_id: Str,
+  all_stations: Map<Text, Station>,
+) -> List<Line> {
+  proved require chief.is_chief() and db.contests.row(chief.contest_id) == chief.contest
+  proved require every id: Text {
+    all_stations.get(id) == db.stations.row((chief.contest_id, id))
+  }
+
+  claim are_marks_of(result, db, chief.contest_id, student_id)
+  claim (result.size >= all_stations.size) == every id, _ in all_stations {
+    db.sheets.row((chief.contest_id, student_id, id)) is not none
+  }
+
+  var lines = List<Line>()
+  for id, station in all_stations {
+    invariant lines.all_distinct(line => line.station_id)
+    invariant every line in lines { not _rest.has(line.station_id) }
+    invariant every done, _ in all_stations {
+      _rest.has(done)
+        or db.sheets.row((chief.contest_id, student_id, done)) is none
+        or any line in lines { line.station_id == done }
+    }
+
+    if line_for(db, chief, student_id, id, station) is some(line) { lines.push(line) }
+  }
+
+  lines
 }
 
 fn line_for(db: State, chief: Viewer, student_id: Str, station_id: Str, station: Station) -> Line? {
   claim if result is some(line) { 0 <= line.score.adjusted <= chief.contest.maximum }
+  claim if chief.is_chief() {
+    (result is none) == (db.sheets.row((chief.contest_id, student_id, station_id)) is none)
+  }
+
+  claim if result is some(line)
+      and db.contests.row(chief.contest_id) == chief.contest
+      and db.stations.row((chief.contest_id, station_id)) == station {
+    line.station_id == station_id and fairness.is_mark_of(line, db, chief.contest_id, student_id)
+  }
 
   sheet = try access.sheet(db, chief, student_id, station_id)
   examiner_id = (try db.sheets.get((chief.contest_id, student_id, station_id))).owner
@@ -92,12 +153,35 @@ pub fn line_never_panics(
   _ = line_for(db, chief, student_id, station_id, station)
 }
 
+fn ranked(finished: [Standing], take others: List<Standing>) -> List<Standing> {
+  proved require every it in others { it.place is none }
+  claim fairness.are_ranked(result)
+  claim is_permutation(students_in(result), students_in(finished) + students_in(others))
+  claim every it in result {
+    if it.place is none {
+      others.has(it)
+    } else {
+      any given in finished { it.student == given.student and it.lines == given.lines }
+    }
+  }
+
+  placed = with_places(finished)
+  spec unsorted = placed
+  prove students_in(placed) == students_in(finished)
+  best_first = placed.sorted_by(it => it.place else 0)
+  proof permutation_map(best_first, unsorted, it => it.student)
+  prove students_in(best_first + others) == students_in(best_first) + students_in(others)
+  best_first + others
+}
+
 fn with_places(finished: [Standing]) -> List<Standing> {
   claim result.size == finished.size
   claim every i, given in finished {
     result[i].student == given.student and result[i].lines == given.lines
   }
 
+  claim every it in result { it.place is not none }
+  claim fairness.are_ranked(result)
   claim every safe in result {
     every other in result {
       if has_missed_a_step(other) and not has_missed_a_step(safe) {

@@ -1,0 +1,120 @@
+// What the brief asks of the standings, in terms of the saved rows. Only claims use this. It calls
+// none of the code that works the standings out, so that it would notice a mistake there.
+import ./access { inside }
+import ./standings { Line, Standing }
+import ./state { State }
+import ./students { Student }
+
+// The list has each of the contest's students once, with their own marks and their rightful place.
+pub spec fn are_fair(everyone: [Standing], db: State, contest_id: Str) -> Bool {
+  opaque
+
+  students.are_all_entered(students_in(everyone), db, contest_id)
+    and (every it in everyone { are_marks_of(it.lines, db, contest_id, it.student.id) })
+    and (every it in everyone {
+      (it.place is not none) == has_finished(db, contest_id, it.student.id)
+    })
+    and are_ranked(everyone)
+}
+
+pub spec fn students_in(standings: [Standing]) -> [Student] { standings.map(it => it.student) }
+
+// ## Marks
+
+// There's one line for each station where the student has been marked.
+pub spec fn are_marks_of(lines: [Line], db: State, contest_id: Str, student_id: Str) -> Bool {
+  opaque
+
+  (every line in lines { is_mark_of(line, db, contest_id, student_id) })
+    and lines.all_distinct(line => line.station_id)
+    and every id: Text {
+      if db.stations.row((contest_id, id)) is not none
+          and db.sheets.row((contest_id, student_id, id)) is not none {
+        any line in lines { line.station_id == id }
+      }
+    }
+}
+
+// The line has what the examiner entered, and is adjusted by that examiner's gap.
+pub spec fn is_mark_of(line: Line, db: State, contest_id: Str, student_id: Str) -> Bool {
+  opaque
+
+  contest = db.contests.row(contest_id) else return false
+  station = db.stations.row((contest_id, line.station_id)) else return false
+  stored = db.sheets.row((contest_id, student_id, line.station_id))
+  sheet = inside(stored) else return false
+  examiner_id = stored?.owner else return false
+  their_mark = inside(db.demonstration_marks.row((contest_id, examiner_id))) else return false
+  true_mark = inside(db.true_marks.row(contest_id)) else return false
+  gap = their_mark - true_mark
+
+  line.score.station == station.title
+    and line.score.raw == sheet.mark
+    and line.score.gap == gap
+    and line.score.adjusted == max(0, min(sheet.mark - gap, contest.maximum))
+    and line.score.missed_steps == sheet.missed_steps
+    and line.score.feedback == sheet.feedback
+}
+
+// ## Places
+
+pub spec fn has_finished(db: State, contest_id: Str, student_id: Str) -> Bool {
+  opaque
+
+  db.parts.row((contest_id, student_id)) is some(:student(entry))
+    and not entry.is_withdrawn
+    and (any id: Text { db.stations.row((contest_id, id)) is not none })
+    and every id: Text {
+      db.stations.row((contest_id, id)) is none
+        or db.sheets.row((contest_id, student_id, id)) is not none
+    }
+}
+
+// A place is one more than the number of students who are ahead, which gives 1, 2, 2, 4.
+pub spec fn are_ranked(everyone: [Standing]) -> Bool {
+  every it in everyone {
+    if it.place is some(place) {
+      place
+        == 1 + everyone.count(other => other.place is not none and is_ahead(other.lines, it.lines))
+    }
+  }
+}
+
+pub spec fn is_ahead(a: [Line], b: [Line]) -> Bool {
+  (is_safe(a) and not is_safe(b)) or (is_safe(a) == is_safe(b) and total(a) > total(b))
+}
+
+pub spec fn is_safe(lines: [Line]) -> Bool {
+  every line in lines { line.score.missed_steps.size == 0 }
+}
+
+pub spec fn total(lines: [Line]) -> Int { lines.sum(line => line.score.adjusted) }
+
+// ## What must never happen
+
+// However many points they have, a student with a missed step on any saved sheet is placed below
+// one whose sheets have none.
+pub proof fn safety_comes_first(
+  everyone: [Standing],
+  db: State,
+  contest_id: Str,
+  safe: Standing,
+  lapsed: Standing,
+  station_id: Str,
+) {
+  require are_fair(everyone, db, contest_id), everyone.has(safe), everyone.has(lapsed)
+  require every id: Text { not has_missed_a_step(db, contest_id, safe.student.id, id) }
+  require has_missed_a_step(db, contest_id, lapsed.student.id, station_id)
+  claim if safe.place is some(higher) and lapsed.place is some(lower) { higher < lower }
+
+  prove are_marks_of(safe.lines, db, contest_id, safe.student.id)
+  prove are_marks_of(lapsed.lines, db, contest_id, lapsed.student.id)
+  prove is_safe(safe.lines)
+  prove not is_safe(lapsed.lines)
+}
+
+spec fn has_missed_a_step(db: State, contest_id: Str, student_id: Str, station_id: Str) -> Bool {
+  db.stations.row((contest_id, station_id)) is not none
+    and inside(db.sheets.row((contest_id, student_id, station_id))) is some(sheet)
+    and sheet.missed_steps.size > 0
+}
