@@ -1,6 +1,9 @@
-// What the brief asks of the standings, in terms of the saved rows. Only claims use this. It calls
-// none of the code that works the standings out, so that it would notice a mistake there.
+// What the brief asks of the standings and the results, in terms of the saved rows. Only claims use
+// this. It calls none of the code that works them out, so that it would notice a mistake there.
+import server/private_rows { Private }
+import server/store
 import ./access { inside }
+import ./rows { Report, Winner }
 import ./standings { Line, Standing }
 import ./state { State }
 import ./students { Student }
@@ -89,6 +92,59 @@ pub spec fn is_safe(lines: [Line]) -> Bool {
 }
 
 pub spec fn total(lines: [Line]) -> Int { lines.sum(line => line.score.adjusted) }
+
+// ## Results
+
+pub type Reports = store.Table<(Text, Text), Private<Report>>
+
+// The reports and the podium are those of fair standings.
+pub spec fn are_fair_results(
+  reports: Reports,
+  podium: List<Winner>?,
+  db: State,
+  contest_id: Str,
+) -> Bool {
+  opaque
+
+  any everyone: List<Standing> {
+    are_fair(everyone, db, contest_id)
+      and (every it in everyone { has_report(reports, contest_id, it, everyone) })
+      and podium is some(winners)
+      and is_podium_of(winners, everyone)
+  }
+}
+
+pub spec fn has_report(
+  reports: Reports,
+  contest_id: Str,
+  standing: Standing,
+  everyone: [Standing],
+) -> Bool {
+  stored = reports.row((contest_id, standing.student.id))
+  stored?.owner == standing.student.id
+    and inside(stored) is some(report)
+    and is_report_of(report, standing, everyone)
+}
+
+pub spec fn is_report_of(report: Report, standing: Standing, everyone: [Standing]) -> Bool {
+  opaque
+
+  report.scores == standing.lines.map(line => line.score)
+    and report.placing?.place == standing.place
+    and if report.placing is some(placing) {
+      placing.out_of == everyone.count(it => it.place is not none)
+        and placing.is_tied == (everyone.count(it => it.place == placing.place) > 1)
+    }
+}
+
+pub spec fn is_podium_of(winners: [Winner], everyone: [Standing]) -> Bool {
+  opaque
+
+  winners.map(it => (some(it.place), it.student_id))
+    == everyone
+      .filter(it => it.place is some(place) and place <= 3)
+      .map(it => (it.place, it.student.id))
+}
 
 // ## What must never happen
 

@@ -4,6 +4,7 @@ import server/backend { User }
 import server/private_rows { Private }
 import ./access { Viewer }
 import ./account
+import ./fairness
 import ./rows { Placing, Report, Winner }
 import ./standings { Standing }
 import ./state { State }
@@ -13,6 +14,27 @@ pub data Results { mine: Report?, podium: List<PodiumPlace> }
 
 // This is empty until the release.
 export query of_contest(user: User, db: State, contest_id: Text) -> Results {
+  spec saved = db.reports.row((contest_id, user.id))
+  spec is_released = db.contests.row(contest_id)?.stage is some(:released)
+  claim if db.contests.has(contest_id)
+      and db.parts.row((contest_id, user.id)) is some(:student(_)) {
+    succeeds
+  }
+
+  claim if succeeds {
+    if is_released and saved?.owner == user.id {
+      result.mine == access.inside(saved)
+    } else {
+      result.mine is none
+    }
+  }
+
+  claim if succeeds {
+    result.podium.map(it => (it.place, it.name)) == (db.podiums.row(contest_id) else []).map(
+      it => (it.place, db.names.row(it.student_id) else "")
+    )
+  }
+
   viewer = access.viewer(db, user, contest_id)
   podium = access.podium(db, viewer).map(winner => PodiumPlace {
     place: winner.place,
@@ -24,13 +46,28 @@ export query of_contest(user: User, db: State, contest_id: Text) -> Results {
 
 pub fn release(edit db: State, chief: Viewer) {
   proved require db.contests.row(chief.contest_id) == chief.contest
+  claim succeeds == chief.is_chief()
+  claim if succeeds {
+    fairness.are_fair_results(
+      db.reports,
+      db.podiums.row(chief.contest_id),
+      old db,
+      chief.contest_id,
+    )
+  }
+
+  claim has_only_new_reports_for(chief.contest_id, db, old db)
+  claim every id: Text {
+    id == chief.contest_id or db.podiums.row(id) == (old db).podiums.row(id)
+  }
 
   contest_id = chief.contest_id
   everyone = standings.of_contest(db, chief).students
   db.podiums.put(contest_id, winners(everyone))
-  for standing in everyone {
-    invariant every key: (Text, Text) {
-      key.0 == contest_id or identical(db.reports.row(key), (old db).reports.row(key))
+  for done, standing in everyone {
+    invariant has_only_new_reports_for(contest_id, db, old db)
+    invariant every it in everyone[..done] {
+      fairness.has_report(db.reports, contest_id, it, everyone)
     }
 
     id = standing.student.id
@@ -38,7 +75,16 @@ pub fn release(edit db: State, chief: Viewer) {
   }
 }
 
+spec fn has_only_new_reports_for(contest_id: Str, after: State, before: State) -> Bool {
+  every key: (Text, Text) {
+    identical(after.reports.row(key), before.reports.row(key))
+      or (key.0 == contest_id and before.parts.row(key) is some(:student(_)))
+  }
+}
+
 fn report_for(standing: Standing, everyone: [Standing]) -> Report {
+  claim fairness.is_report_of(result, standing, everyone)
+
   placing = standing.place.map(place => Placing {
     place,
     out_of: everyone.count(it => it.place is not none),
@@ -49,6 +95,8 @@ fn report_for(standing: Standing, everyone: [Standing]) -> Report {
 }
 
 fn winners(everyone: [Standing]) -> List<Winner> {
+  claim fairness.is_podium_of(result, everyone)
+
   everyone.filter_map(standing => {
     place = try standing.place
     if place <= 3 { some(Winner { place, student_id: standing.student.id }) } else { none }

@@ -4,6 +4,7 @@ import server/private_rows { Private }
 import server/saved_state { Tx }
 import ../share/roles { Role }
 import ../share/stage { Stage }
+import ./fairness
 import ./rows { Mark, Part }
 import ./state { State }
 
@@ -242,6 +243,22 @@ pub fn entries_are_final(before: State, after: State) -> Bool {
 pub fn results_are_written_once(before: State, after: State) -> Bool {
   after.reports.all_changes(before.reports, ((id, _), _, _) => is_release(before, after, id))
     and after.podiums.all_changes(before.podiums, (id, _, _) => is_release(before, after, id))
+}
+
+pub fn only_students_get_reports(before: State, after: State) -> Bool {
+  after.reports.all_changes(
+    before.reports,
+    (key, _, _) => before.parts.get(key) is some(:student(_)),
+  )
+}
+
+// This one is only proved, since testing it would mean working the results out a second time.
+pub spec fn released_results_are_fair(before: State, after: State) -> Bool {
+  every id: Text {
+    if is_release(before, after, id) {
+      fairness.are_fair_results(after.reports, after.podiums.row(id), before, id)
+    }
+  }
 }
 
 fn is_release(before: State, after: State, contest_id: Str) -> Bool {

@@ -360,6 +360,17 @@ test "results are written once, at their release" {
   expect is_written == (from is :stations and to is :released)
 }
 
+test "only a contest's students get reports" {
+  id = each("bo", "eve", "cy")
+  is_written = is_allowed(:stations, "cleo", db => {
+    withdraw_ann(edit db)
+    db.contests.put("cup", contest_at(:released))
+    db.reports.put(("cup", id), Private(id, Report { placing: none, scores: [] }))
+  })
+
+  expect is_written == (id == "bo")
+}
+
 test "nobody enters or is withdrawn after the release" {
   withdrawn = entered(1, is_withdrawn: true)
   expect is_allowed(:stations, "cleo", db => db.parts.put(("cup", "ann"), withdrawn))

@@ -217,6 +217,12 @@ pub State is saved_state.Stored {
     )
     proved require keeps_results
 
+    is_for_student = tx.keeps_rule(
+      "only a contest's students get reports",
+      rules.only_students_get_reports(before, after),
+    )
+    proved require is_for_student
+
     keeps_entries = tx.keeps_rule(
       "nobody enters or is withdrawn after the release",
       rules.entries_are_final(before, after),
@@ -224,6 +230,7 @@ pub State is saved_state.Stored {
     proved require keeps_entries
 
     if not tx.skips_proof {
+      proved require rules.released_results_are_fair(before, after)
       proved require if before.has_every_gap() { after.has_every_gap() }
     }
   }
