@@ -1,19 +1,21 @@
 import calls { Edit, Seen }
 import server/access_test { Customer }
-import server/scenarios { TestClient, anonymous }
+import server/scenarios { Reply, TestClient, anonymous }
 import server/two_worlds
+import ../share/stage { Stage }
 import ./account { joined, signed_in }
 import ./contests { details_of }
-import ./cup { Actor, at_demonstration, at_stations }
+import ./cup { Actor, Cup, at_demonstration, at_stations }
 import ./main { play }
 import ./marking { SheetForm, Turn }
 import ./panel { Post }
 import ./people { invited }
-import ./rows { Mark }
+import ./rows { Mark, UserName }
 import ./stations { StationForm }
 import ./demonstration
 import ./students
-import ./progress
+import ./progress { Decision }
+import ./standings
 
 // This fails if a user can see or change what's another's, or use what's only for chiefs. It finds
 // each export by itself, and the list has what the app is meant to share.
@@ -43,24 +45,100 @@ test "only a chief can tell what someone's email address is" with scenarios {
   })
 }
 
+// Carl is only an examiner in this contest, but his role opens the routes that are for chiefs.
+fn add_carl(cup: Cup) -> Actor {
+  carl = Actor("carl", :chief)
+  cup.chief.send(Server.panel.add(cup.id, [carl.id]))
+  carl
+}
+
+fn post_true_mark(cup: Cup, client: TestClient, was: Mark?, mark: Mark) -> Reply {
+  client.post_call(Server.demonstration.set_true_mark(cup.id, Edit.of<Mark?>(was, mark)))
+}
+
+// An edit says what it began from, and a decision what was seen, so either could be used as a
+// guess.
+fn guess_true_mark(cup: Cup, guesser: Actor, stage: Stage, ranked_numbers: List<Int>) {
+  guess = Decision { stage, maximum: 50, true_mark: 25, correction_count: 0, ranked_numbers }
+  _ = post_true_mark(cup, guesser.client, 25, 26)
+  _ = guesser.client.post_call(Server.progress.advance(cup.id, Seen.of(guess)))
+}
+
+// `two_worlds` doesn't find the right arguments for these by itself.
+fn try_other_calls(cup: Cup, outsiders: [Actor]) {
+  easing = Edit.of(StationForm { title: "Dressing" }, StationForm { title: "Easy" })
+  for outsider in outsiders {
+    _ = outsider.client.post_call(Server.people.withdraw(cup.eve.id))
+    _ = outsider.client.post_call(Server.account.rename(Edit.of<UserName>("sam", "Sam")))
+    _ = outsider.client.post_call(Server.stations.update(cup.id, cup.dressing, easing))
+    _ = outsider.client.post_call(Server.marking.queue(cup.id, cup.injection))
+    _ = outsider.client.post_call(Server.standings.of_student(cup.id, cup.ann.id))
+  }
+}
+
 test "nothing tells an examiner the true mark during the demonstration" with scenarios {
   set_time_limit(5m)
   two_worlds.run(play, worlds => {
     cup = at_demonstration()
+    carl = add_carl(cup)
     cup.mark_demonstration(cup.sam, 25)
     _ = worlds.secretly_either(
       owner: cup.chief,
-      outsiders: [cup.eve.client, cup.sam.client, cup.ann.client],
-      () => cup.chief.post_call(
-        Server.demonstration.set_true_mark(cup.id, Edit.of<Mark?>(none, 25))
-      ),
-      () => cup.chief.post_call(
-        Server.demonstration.set_true_mark(cup.id, Edit.of<Mark?>(none, 40))
-      ),
+      outsiders: [cup.eve.client, cup.sam.client, cup.ann.client, carl.client],
+      () => post_true_mark(cup, cup.chief, none, 25),
+      () => post_true_mark(cup, cup.chief, none, 40),
     )
 
-    // An edit says what it began from, which could be used as a guess.
-    _ = cup.eve.client.post_call(Server.demonstration.set_true_mark(cup.id, Edit.of<Mark?>(25, 26)))
+    for guesser in [cup.eve, carl] { guess_true_mark(cup, guesser, :demonstration, []) }
+    try_other_calls(cup, [cup.eve, cup.sam, cup.ann, carl])
+  })
+}
+
+test "once the stations open, nothing tells the true mark to someone who didn't mark"
+    with scenarios {
+  set_time_limit(5m)
+  two_worlds.run(play, worlds => {
+    cup = at_demonstration()
+    cup.mark_demonstration(cup.eve, 34)
+    _ = worlds.secretly_either(
+      owner: cup.chief,
+      outsiders: [cup.sam.client, cup.ann.client],
+      () => post_true_mark(cup, cup.chief, none, 25),
+      () => post_true_mark(cup, cup.chief, none, 40),
+    )
+
+    cup.chief.send(Server.panel.remove(cup.id, cup.sam.id))
+    cup.advance()
+
+    // This stops at the maximum in just one of the worlds.
+    cup.mark(cup.eve, cup.ann, cup.injection, 48)
+    for guesser in [cup.sam, cup.ann] { guess_true_mark(cup, guesser, :stations, [1, 2, 3]) }
+    try_other_calls(cup, [cup.sam, cup.ann])
+  })
+}
+
+test "nothing tells a colleague or a student an examiner's demonstration mark" with scenarios {
+  set_time_limit(5m)
+  stage = each(Stage.demonstration, Stage.stations)
+  two_worlds.run(play, worlds => {
+    cup = at_demonstration()
+    carl = add_carl(cup)
+    cup.set_true_mark(30)
+    _ = worlds.secretly_either(
+      owner: cup.eve.client,
+      outsiders: [cup.sam.client, cup.ann.client, carl.client],
+      () => cup.eve.client.post_call(Server.demonstration.enter_mark(cup.id, 25)),
+      () => cup.eve.client.post_call(Server.demonstration.enter_mark(cup.id, 40)),
+    )
+
+    cup.mark_demonstration(cup.sam, 25)
+    if stage is :stations {
+      cup.mark_demonstration(carl, 30)
+      cup.advance()
+      cup.mark(cup.eve, cup.ann, cup.injection, 48)
+    }
+
+    try_other_calls(cup, [cup.sam, cup.ann, carl])
   })
 }
 
