@@ -33,6 +33,15 @@ pub data Queue {
 
 // The queue at each station where the examiner is posted.
 export query my_queues(user: User, db: State, contest_id: Text) -> List<Queue> {
+  claim if succeeds {
+    every shown in result {
+      every it in shown.candidates {
+        it.my_sheet is none
+          or db.sheets.row((contest_id, it.student.id, shown.station_id))?.owner == user.id
+      }
+    }
+  }
+
   examiner = access.viewer(db, user, contest_id)
   examiner.check_is_examiner()
   panel.posts_of(db, contest_id, examiner.id).map(id => queue_at(db, examiner, id))

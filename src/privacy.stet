@@ -1,0 +1,166 @@
+// Proves that no query about a contest depends on a mark there that its caller may not know, even
+// when it's refused. Nothing calls this code. access.tests covers the other routes.
+import server/backend { User }
+import server/private_rows { Private }
+import ../share/roles { Role }
+import ./contests
+import ./corrections
+import ./demonstration
+import ./marking
+import ./panel
+import ./progress
+import ./results
+import ./rows { Mark, Sheet }
+import ./standings
+import ./state { State }
+import ./stations
+import ./students
+
+// Another value for one of a contest's marks.
+pub type Secret =
+  | true_mark(Mark)
+  | demonstration_mark(examiner_id: Text, mark: Mark)
+  | sheet(student_id: Text, station_id: Text, sheet: Sheet)
+
+// This doesn't use a Viewer, or a mistake there would change the rule along with the code.
+fn may_know(db: State, user: User, id: Str, secret: Secret) -> Bool {
+  if user.role >= Role.chief.rank and db.parts.get((id, user.id)) is some(:chief) { return true }
+  match secret {
+    :true_mark(_) => db.demonstration_marks.has((id, user.id))
+      and db.contests.get(id)?.stage is some(:stations | :released)
+    :demonstration_mark(examiner_id, _) => examiner_id == user.id
+    :sheet(student_id, station_id, _) =>
+      db.sheets.get((id, student_id, station_id))?.owner == user.id
+  }
+}
+
+fn change(edit db: State, id: Str, secret: Secret) {
+  match secret {
+    :true_mark(mark) => db.true_marks.put(id, Private(id, mark))
+    :demonstration_mark(examiner_id, mark) =>
+      db.demonstration_marks.put((id, examiner_id), Private(examiner_id, mark))
+    :sheet(student_id, station_id, sheet) => {
+      // It's no secret whether a student has been marked.
+      saved = db.sheets.get((id, student_id, station_id)) else return
+      db.sheets.put((id, student_id, station_id), Private(saved.owner, sheet))
+    }
+  }
+}
+
+// Whether a query ends in the same way before and after the secret changes.
+fn is_kept<T: Owned, E>(
+  edit db: State,
+  user: User,
+  id: Str,
+  secret: Secret,
+  ask: fn(State) -> T fails E,
+) -> Kept fails nothing {
+  if may_know(db, user, id, secret) { return proof_only(true) }
+  before = outcome(() => ask(db))
+  change(edit db, id, secret)
+  after = outcome(() => ask(db))
+  proof_only(identical(before, after))
+}
+
+pub type Kept = ProofOnly<Bool>
+type Outcome<T, E> = replied(T) | refused(E)
+
+fn outcome<T, E>(ask: fn() -> T fails E) -> Outcome<T, E> {
+  :replied(ask() catch refusal { return :refused(refusal) })
+}
+
+// ## The queries
+// One proof for them all is too long, so each has its own. Add one for each new query.
+
+pub fn kept_by_contest(edit db: State, user: User, id: Text, secret: Secret) -> Kept {
+  claim result
+
+  is_kept(edit db, user, id, secret, it => contests.one(user, it, id))
+}
+
+pub fn kept_by_log(edit db: State, user: User, id: Text, secret: Secret) -> Kept {
+  claim result
+
+  is_kept(edit db, user, id, secret, it => corrections.log(user, it, id))
+}
+
+pub fn kept_by_demonstration(edit db: State, user: User, id: Text, secret: Secret) -> Kept {
+  claim result
+
+  is_kept(edit db, user, id, secret, it => demonstration.of_contest(user, it, id))
+}
+
+pub fn kept_by_queues(edit db: State, user: User, id: Text, secret: Secret) -> Kept {
+  claim result
+
+  // The prover can't compare two runs that read sheets in a nested `map`. So `my_queues` has a
+  // claim of its own about whose sheets it shows, and access.tests covers the rest.
+  if secret is :sheet(_, _, _) { return proof_only(true) }
+  is_kept(edit db, user, id, secret, it => marking.my_queues(user, it, id))
+}
+
+pub fn kept_by_queue(
+  edit db: State,
+  user: User,
+  id: Text,
+  station_id: Text,
+  secret: Secret,
+) -> Kept {
+  claim result
+
+  is_kept(edit db, user, id, secret, it => marking.queue(user, it, id, station_id))
+}
+
+pub fn kept_by_round(edit db: State, user: User, id: Text, secret: Secret) -> Kept {
+  claim result
+
+  is_kept(edit db, user, id, secret, it => marking.my_round(user, it, id))
+}
+
+pub fn kept_by_panel(edit db: State, user: User, id: Text, secret: Secret) -> Kept {
+  claim result
+
+  is_kept(edit db, user, id, secret, it => panel.list(user, it, id))
+}
+
+pub fn kept_by_progress(edit db: State, user: User, id: Text, secret: Secret) -> Kept {
+  claim result
+
+  is_kept(edit db, user, id, secret, it => progress.of_contest(user, it, id))
+}
+
+pub fn kept_by_results(edit db: State, user: User, id: Text, secret: Secret) -> Kept {
+  claim result
+
+  is_kept(edit db, user, id, secret, it => results.of_contest(user, it, id))
+}
+
+pub fn kept_by_standings(edit db: State, user: User, id: Text, secret: Secret) -> Kept {
+  claim result
+
+  is_kept(edit db, user, id, secret, it => standings.list(user, it, id))
+}
+
+pub fn kept_by_standing(
+  edit db: State,
+  user: User,
+  id: Text,
+  student_id: Text,
+  secret: Secret,
+) -> Kept {
+  claim result
+
+  is_kept(edit db, user, id, secret, it => standings.of_student(user, it, id, student_id))
+}
+
+pub fn kept_by_stations(edit db: State, user: User, id: Text, secret: Secret) -> Kept {
+  claim result
+
+  is_kept(edit db, user, id, secret, it => stations.list(user, it, id))
+}
+
+pub fn kept_by_students(edit db: State, user: User, id: Text, secret: Secret) -> Kept {
+  claim result
+
+  is_kept(edit db, user, id, secret, it => students.list(user, it, id))
+}
