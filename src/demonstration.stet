@@ -3,6 +3,7 @@ import calls { Edit }
 import fields
 import server/backend { Tx, User }
 import server/private_rows { Private }
+import ../share/roles { Role }
 import ./access { Viewer }
 import ./account
 import ./panel
@@ -40,6 +41,17 @@ export query of_contest(user: User, db: State, contest_id: Text) -> Demonstratio
 }
 
 export mutation enter_mark(edit db: State, edit tx: Tx, contest_id: Text, mark: Mark) {
+  spec may_mark = (old db).contests.row(contest_id) is some(contest)
+    and contest.stage is :demonstration
+    and mark <= contest.maximum
+    and old tx.role >= Role.examiner.rank
+    and (old db).parts.row((contest_id, old tx.user_id)) is some(:examiner)
+    and (old db).demonstration_marks.row((contest_id, old tx.user_id)) is none
+  claim succeeds == may_mark
+  claim if succeeds {
+    access.inside(db.demonstration_marks.row((contest_id, tx.user_id))) == mark
+  }
+
   examiner = access.writer(db, tx, contest_id)
   examiner.check_is_examiner()
   if db.demonstration_marks.has((contest_id, examiner.id)) {
@@ -56,6 +68,11 @@ export mutation set_true_mark(
   contest_id: Text,
   change: Edit<Mark?>,
 ) -> Mark? {
+  spec shown = access.inside((old db).true_marks.row(contest_id))
+  claim if succeeds {
+    access.inside(db.true_marks.row(contest_id)) == change.over(shown)
+  }
+
   chief = access.chief(db, tx, contest_id)
   mark = change.over(access.true_mark(db, chief)) else fail calls.invalid("Enter the true mark.")
   check_may_save(chief.contest, mark)

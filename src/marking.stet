@@ -72,6 +72,14 @@ export mutation save(
   turn: Turn,
   change: Edit<SheetForm?>,
 ) -> SheetForm? {
+  spec key = (turn.contest_id, turn.student_id, turn.station_id)
+  spec shown = access.inside((old db).sheets.row(key)).map(it => SheetForm(it))
+  claim if succeeds {
+    change.over(shown) returns some(form)
+      and access.inside(db.sheets.row(key)) is some(now)
+      and is_as_typed(now, form)
+  }
+
   Turn { contest_id, student_id, station_id } = turn
   examiner = access.writer(db, tx, contest_id)
   examiner.check_is_posted(db, station_id)
@@ -98,12 +106,23 @@ export mutation save(
 
 // The missed steps are saved once each, in the station's order.
 fn read_sheet(typed: SheetForm, station: Station) -> Sheet {
+  claim succeeds == every step in typed.missed_steps { station.safety_steps.has(step) }
+  claim if succeeds { is_as_typed(result, typed) }
+
   if not typed.missed_steps.all(step => station.safety_steps.has(step)) {
     fail calls.invalid("That isn't one of this station's safety steps.")
   }
 
   missed_steps = station.safety_steps.filter(step => typed.missed_steps.has(step))
   Sheet { mark: typed.mark, missed_steps, feedback: typed.feedback }
+}
+
+// A tick that was lost would lift its student above everyone else who missed a step.
+spec fn is_as_typed(sheet: Sheet, typed: SheetForm) -> Bool {
+  sheet.mark == typed.mark
+    and sheet.feedback == typed.feedback
+    and (every step in typed.missed_steps { sheet.missed_steps.has(step) })
+    and every step in sheet.missed_steps { typed.missed_steps.has(step) }
 }
 
 pub data Visit { key station: Text, is_done: Bool }
