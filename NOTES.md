@@ -53,5 +53,6 @@ A visitor who isn't signed in sees nothing.
 - An examiner who is taken off the panel and put back keeps the demonstration mark that they gave.
 - A withdrawn student can't be marked and has no place, but sees the marks that they got once results are released.
 - Someone whose role is lowered loses their part as a chief or an examiner until it's given back. Their marks still count.
+- Cancelling an invitation leaves that person in their contests, which wait for them until a chief takes them off the panel or withdraws them. A later account with the same address gets none of their parts.
 - A contest's date is only shown. Nothing opens or closes by the clock.
 - A contest can be deleted only while it's being prepared.

@@ -65,27 +65,35 @@ pub fn at_demonstration() -> Cup {
   cup
 }
 
-// Eve is generous by 4, and Sam is strict by 5.
 pub fn at_stations() -> Cup {
   cup = at_demonstration()
-  cup.set_true_mark(30)
-  cup.mark_demonstration(cup.eve, 34)
-  cup.mark_demonstration(cup.sam, 25)
+  cup.finish_demonstration()
   cup.advance()
   cup
 }
 
-// Ann's raw marks beat Bo's, but his adjusted marks beat hers. Cy has the most points, with one
-// mark that stops at the maximum, but missed a safety step.
 pub fn fully_marked() -> Cup {
   cup = at_stations()
-  cup.mark(cup.eve, cup.ann, cup.injection, 42)
-  cup.mark(cup.eve, cup.ann, cup.dressing, 33)
-  cup.mark(cup.sam, cup.bo, cup.injection, 37)
-  cup.mark(cup.eve, cup.bo, cup.dressing, 31)
-  cup.mark(cup.sam, cup.cy, cup.injection, 48)
-  cup.mark(cup.eve, cup.cy, cup.dressing, 49, missed: ["Washes hands"])
+  cup.mark_everyone()
   cup
+}
+
+// Eve is generous by 4, and Sam is strict by 5.
+pub fn Cup.finish_demonstration(self) {
+  @set_true_mark(30)
+  @mark_demonstration(@eve, 34)
+  @mark_demonstration(@sam, 25)
+}
+
+// Ann's raw marks beat Bo's, but his adjusted marks beat hers. Cy has the most points, with one
+// mark that stops at the maximum, but missed a safety step.
+pub fn Cup.mark_everyone(self) {
+  @mark(@eve, @ann, @injection, 42)
+  @mark(@eve, @ann, @dressing, 33)
+  @mark(@sam, @bo, @injection, 37)
+  @mark(@eve, @bo, @dressing, 31)
+  @mark(@sam, @cy, @injection, 48)
+  @mark(@eve, @cy, @dressing, 49, missed: ["Washes hands"])
 }
 
 pub fn Cup.decision(self) -> Seen<Decision> {

@@ -1,11 +1,16 @@
+import tasks
 import test_tabs { open_tab }
 import server/scenarios { TestClient, anonymous, checkpoint }
-import ./account { mailed_code, signed_in }
-import ./cup { column }
+import ./account { joined, mailed_code, signed_in }
+import ./cup { at_demonstration, column }
 import ./main { play }
 import ./people
 import ./reset
 import ../share/roles { Role }
+import ./panel
+import ./demonstration
+import ./students
+import ./results
 
 // Returns someone whom the chief has invited, and their account's id.
 pub fn invited(name: Str, role: Role = :student) -> (TestClient, Text) {
@@ -62,5 +67,96 @@ test "a chief can disable another, even the first, but not themselves" with scen
     ann.send(Server.people.set_disabled(id_of(ann, "chief"), true))
     expect first.send(Server.people.list()) fails e and e.kind is :signed_out
     expect ann.send(Server.people.set_disabled(ann_id, true)) fails e and e.kind is :forbidden
+  })
+}
+
+// ## Cancelling an invitation
+
+// Invites someone who doesn't accept yet. Returns their account's id, and the code in their link.
+fn invite_only(name: Str, role: Role) -> (Text, Text) {
+  (chief, since) = (signed_in("chief"), checkpoint())
+  chief.send(Server.people.invite(name, "{name}@example.com", role))
+  (id_of(chief, name), mailed_code(name, since))
+}
+
+test "a cancelled invitation's link is dead, and its role doesn't go with the address"
+    with scenarios, test_tabs {
+  play(() => {
+    (_, code) = invite_only("ida", :chief)
+    office = signed_in("chief").open_tab("/people")
+    office.click("Change ida@example.com")
+    office.click("Cancel invitation")
+    expect column(office, 2) == ["chief@example.com"]
+    expect anonymous().send(Server.reset.set_password(code, "a-password")) fails _
+    expect joined("ida").send(Server.account.me()).role is :student
+  })
+}
+
+test "only a chief cancels an invitation, and not once it's been accepted" with scenarios {
+  play(() => {
+    ((eve, eve_id), (ida_id, _)) = (invited("eve", :examiner), invite_only("ida", :student))
+    expect eve.send(Server.people.withdraw(ida_id)) fails e and e.kind is :forbidden
+    expect signed_in("chief").send(Server.people.withdraw(eve_id)) fails e and e.code == "in_use"
+    expect signed_in("chief").send(Server.people.list()).size == 3
+  })
+}
+
+test "an invitation isn't both accepted and cancelled at once" with scenarios {
+  play(() => {
+    ((id, code), chief) = (invite_only("ida", :examiner), signed_in("chief"))
+    replies = simulate(only: [], () => tasks.map_index(2, i => {
+      if i == 0 {
+        anonymous().post_call(Server.reset.set_password(code, "a-password"))
+      } else {
+        chief.post_call(Server.people.withdraw(id))
+      }
+    }))
+
+    expect replies.count(reply => reply.status() == 200) == 1
+    expect chief.send(Server.people.list()).any(it => it.id == id) == (replies[0].status() == 200)
+  })
+}
+
+test "a cancelled examiner holds up the stations until the chief takes them off"
+    with scenarios, test_tabs {
+  play(() => {
+    (cup, (id, _)) = (at_demonstration(), invite_only("ida", :examiner))
+    cup.chief.send(Server.panel.add(cup.id, [id]))
+    cup.chief.send(Server.people.withdraw(id))
+    cup.finish_demonstration()
+    expect cup.open(cup.chief).is_visible("Waiting for ida")
+    expect cup.advance() fails e and e.message.contains("Have every examiner mark")
+
+    // A second invitation makes a new account, which doesn't get the old one's part.
+    (ida, _) = invited("ida", :examiner)
+    expect ida.send(Server.demonstration.enter_mark(cup.id, 30)) fails e and e.kind is :forbidden
+
+    tab = cup.open(cup.chief, "/panel")
+    tab.click("Remove ida")
+    tab.click("Take off")
+    expect cup.chief.send(Server.panel.add(cup.id, [id])) fails e and e.kind is :not_found
+    cup.advance()
+  })
+}
+
+test "a cancelled student holds up the release until the chief withdraws them"
+    with scenarios, test_tabs {
+  play(() => {
+    (cup, (id, _)) = (at_demonstration(), invite_only("dee", :student))
+    cup.chief.send(Server.students.add(cup.id, [id]))
+    cup.finish_demonstration()
+    cup.advance()
+    cup.mark_everyone()
+    cup.chief.send(Server.people.withdraw(id))
+    expect cup.open(cup.chief).is_visible("Waiting for dee")
+    expect cup.advance() fails e and e.message.contains("Finish marking at Injection (3 of 4)")
+
+    cup.open(cup.chief, "/students").click("Withdraw dee")
+    cup.advance()
+    reading = Server.results.of_contest(cup.id)
+    expect cup.ann.client.send(reading).mine?.placing?.out_of == 3
+
+    // Whoever takes the address next doesn't get the old account's report.
+    expect joined("dee").send(reading) fails e and e.kind is :forbidden
   })
 }
