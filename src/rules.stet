@@ -5,7 +5,7 @@ import server/saved_state { Tx }
 import ../share/roles { Role }
 import ../share/stage { Stage }
 import ./fairness
-import ./rows { Mark, Part }
+import ./rows { Correction, Mark, Part }
 import ./state { State }
 
 fn is_by_chief(db: State, tx: Tx, contest_id: Str) -> Bool {
@@ -179,13 +179,35 @@ pub fn marks_stay_their_examiners(before: State, after: State, tx: Tx) -> Bool {
 
 pub fn corrections_are_logged(before: State, after: State) -> Bool {
   after.sheets.all_changes(before.sheets, ((contest_id, student_id, station_id), previous, _) => {
-    previous is none or after.corrections.keys_in(:under(contest_id)).any(key => {
-      not before.corrections.has(key)
-        and unseal(after.corrections.get(key)) is some(logged)
-        and logged.student_id == student_id
-        and logged.station_id == station_id
-    })
+    previous is none or is_newly_logged(before, after, contest_id, student_id, station_id)
   })
+}
+
+fn is_newly_logged(
+  before: State,
+  after: State,
+  contest_id: Str,
+  student_id: Str,
+  station_id: Str,
+) -> Bool {
+  // This spares each mutation's proof from following the walk.
+  claim every key: (Text, Text) {
+    if key.0 == contest_id
+        and before.corrections.row(key) is none
+        and is_about(after.corrections.row(key), student_id, station_id) {
+      result
+    }
+  }
+
+  after.corrections.keys_in(:under(contest_id)).any(key => {
+    not before.corrections.has(key) and is_about(after.corrections.get(key), student_id, station_id)
+  })
+}
+
+fn is_about(row: Private<Correction>?, student_id: Str, station_id: Str) -> Bool {
+  unseal(row) is some(logged)
+    and logged.student_id == student_id
+    and logged.station_id == station_id
 }
 
 pub fn log_says_what_happened(before: State, after: State, tx: Tx) -> Bool {

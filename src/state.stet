@@ -53,8 +53,8 @@ pub spec fn State.has_same_parts_outside(self, before: State, contest_id: Str) -
   }
 }
 
-// The standings would panic without this. It's true of a new server, each change keeps it, and a
-// release doesn't start on rows that break it.
+// The standings would panic without this. It's true of a new server, each change keeps it, and the
+// server doesn't start on rows that break it.
 pub spec fn State.has_every_gap(self) -> Bool {
   has_true_marks = every id: Text {
     if @contests.row(id)?.stage is some(:stations | :released) { @true_marks.row(id) is not none }
@@ -235,7 +235,7 @@ pub State is saved_state.Stored {
     }
   }
 
-  // A start runs this with an empty `before`, to test the rows that another release saved.
+  // A start runs this with an empty `before`, to test the rows that another version saved.
   fn invariants(before: State, after: State, edit checks: saved_state.Checks) {
     has_gaps = before.contests.size() > 0 or rules.marks_have_gaps(after)
     checks.guard_rule("every mark has a gap to adjust it by", has_gaps)
