@@ -33,23 +33,25 @@ A visitor who isn't signed in sees nothing.
 ### The stations
 - Only an examiner who is posted at a station, and has marked the demonstration, marks there.
 - A student has at most one mark at each station.
+- A mark is only given to a competing student, and has only its station's safety steps.
 - No mark is below zero or above the maximum, and the maximum is fixed once the demonstration opens.
 - Only the examiner who gave a mark can correct it. Only they or a chief can strike it out.
-- Every correction is logged, and the log is never changed.
+- Every correction is logged as it happened, and the log is never changed.
 - Stations and their safety steps are fixed once the stations are open.
+- Entries and the panel close when the stations open. A chief can still move examiners between stations, and withdraw or reinstate a student.
 
 ### The results
 - An examiner's gap is their demonstration mark less the true mark. An adjusted mark is the raw mark less that gap.
 - Adjusted marks stay between zero and the maximum.
 - Anyone who missed a safety step ranks below everyone who missed none, whatever their points.
 - Otherwise, a higher total of adjusted marks ranks higher.
+- Results aren't released until every competing student is marked at every station.
 - A student sees no mark before the results are released, and never sees another student's.
 - Once results are released, no mark or place changes.
 - Only a contest's chief runs it, and it only moves forward: preparing, demonstration, stations, released.
 
 ## Other rules that a user would notice
 - Students who missed safety steps are ranked among themselves by points, however many steps each missed.
-- Entries and the panel close when the stations open. A chief can still move examiners between stations, and withdraw or reinstate a student.
 - An examiner who is taken off the panel and put back keeps the demonstration mark that they gave.
 - A withdrawn student can't be marked and has no place, but sees the marks that they got once results are released.
 - Someone whose role is lowered loses their part as a chief or an examiner until it's given back. Their marks still count.

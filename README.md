@@ -18,32 +18,48 @@ Open http://127.0.0.1:8081, and sign in with those as the first chief examiner. 
 To check it, run `stet prove --thorough` and `stet test --thorough --scripts`. The tests need Node 22.15 or later, and Chromium.
 
 ## What's proved
-Of every change that the server can save (src/rules.stet):
+The proofs are about the server's functions. They take the word of Stet's libraries for who is signed in, how rows are kept, and how a reply is sent.
+
+### Of every change that the server can save (src/rules.stet)
 - A demonstration mark is entered by its own examiner, and is never changed or removed.
 - Only a contest's chief sets its true mark, and only during the demonstration. A chief never takes another part in that contest.
+- The stations don't open until the true mark is set and the whole panel has marked. From then on the stations, the panel and the entries are fixed, except that a chief can move examiners between stations, and withdraw or reinstate a student.
 - No mark is saved above the maximum, which is fixed once the demonstration opens.
-- A station mark comes from an examiner who is posted there and has marked the demonstration. Only they can change it, and only they or a chief can strike it out. Either adds a row to a log that never changes.
+- A station mark is for a competing student, has only that station's safety steps, and comes from an examiner who is posted there and has marked the demonstration. Only they can change it, and only they or a chief can strike it out.
+- Either is logged, with the right student, station, author, time, old mark and new mark. Nothing else is logged, and the log's rows never change.
+- The release waits until every competing student is marked at every station.
 - A contest only moves forward. Once its results are released, no mark or result changes.
 
-Of the arithmetic (src/scoring.stet and src/standings.stet):
-- An adjusted mark is the raw mark less the gap, and stays between zero and the maximum.
-- Anyone who missed a safety step is placed below everyone who missed none. Otherwise more points place higher, and equal points share a place.
+These don't cover rows that an earlier version saved, and don't say that a fair request is accepted. That's proved for a demonstration mark, and only tested for the rest.
 
-Finding each student's marks and each examiner's gap, choosing the points that are ranked, and copying the standings into students' results are only tested.
+### From a typed mark to a student's result (src/fairness.stet)
+- The true mark, a demonstration mark and a station mark are each saved as they were sent, with every ticked step.
+- The standings list each student once, with just their own saved marks.
+- An adjusted mark is the raw mark less the gap of the examiner who gave it, stopped at zero and at the maximum.
+- A student has a place just if they're competing and marked at every station. It's one more than the number who are ahead of them, so ties go 1, 2, 2, 4.
+- Anyone who missed a safety step is placed below everyone who missed none. Otherwise the higher adjusted total is ahead.
+- Any change that releases a contest saves those marks and that place in each student's report, and everyone in the first three places on the podium. A student who then asks is given their own report and that podium.
+- Every saved mark has a gap to adjust it by, and on such rows adjusting a mark can't panic. Other panics aren't ruled out.
 
-Of reading (src/access.stet):
-- Apart from the store's rules, only five functions can read a saved mark. They give anyone but a chief the true mark only after that person has marked and the stations are open. They give a mark only to its examiner or a chief, and a result only to its student, after the release.
+The order of the standings' rows, the places by raw marks, and the names in the standings are only tested.
 
-Working out who is a contest's chief for a query, and that no reply passes on a copy of a secret, are only tested.
+### Of reading (src/access.stet and src/privacy.stet)
+- Someone counts as a contest's chief just if that's their saved part and their account still has that role. The same goes for an examiner.
+- Apart from the store's rules, only five functions can look inside a saved mark. They give anyone but a chief the true mark only after that person has marked and the stations are open. They give a mark only to its examiner or a chief, and a result only to its student, after the release.
+- None of the 13 queries that privacy.stet lists, nor its refusal, changes with that contest's true mark, a demonstration mark or a station mark, for someone who may not know it. There's one exception: of station marks in an examiner's list of queues, it's only proved that one is shown just where that examiner gave it.
 
-The proofs take the word of Stet's store for how it keeps rows.
+That leaves out mutations, the lists of contests and people, queries about another contest, and the copies of marks in reports and the log. Leaks by those ways are left to the tests.
+
+## What's checked as it runs
+- Every change is checked against the first list above as well, and that only a chief examiner sets someone else's name, which isn't proved.
+- The server doesn't start on another version's rows if a mark there has no gap.
 
 ## What's only tested
-- The stations wait for the true mark and every examiner. That's also checked on every change.
-- The release waits for every competing student's marks, the panel and entries close when the stations open, and the log describes each correction rightly.
-- No route's reply changes with the true mark, an unreleased mark or another student's mark, for someone who shouldn't know it.
+- Fair requests are accepted, and generated contests come out as they do in a plain model (src/fairness.tests).
+- No route's reply changes with the true mark, a colleague's demonstration mark, an unreleased mark or another student's mark, for someone who shouldn't know it (src/access.tests).
+- The reason for striking out a mark, and how the log is shown.
 - Screens that are out of date, people acting at once, lost replies, crashes and restarts.
-- Accounts, and everything that the page shows.
+- Accounts and invitations, and everything that the page shows, including the totals that it adds up and the spreadsheet.
 
 The app can't tell that two accounts are one person, or stop examiners from conferring.
 
