@@ -2,12 +2,12 @@ import tasks
 import test_tabs { open_tab }
 import server/scenarios { TestClient, anonymous, checkpoint }
 import ./account { joined, mailed_code, signed_in }
-import ./cup { at_demonstration, column }
+import ./cup { at_demonstration, column, prepared }
 import ./main { play }
 import ./people
 import ./reset
 import ../share/roles { Role }
-import ./panel
+import ./panel { Post }
 import ./demonstration
 import ./students
 import ./results
@@ -70,6 +70,16 @@ test "a chief can disable another, even the first, but not themselves" with scen
   })
 }
 
+test "someone who was disabled after the chief chose them isn't added to a contest" with scenarios {
+  play(() => {
+    (cup, (_, ida_id), (_, dee_id)) = (prepared(), invited("ida", :examiner), invited("dee"))
+    for id in [ida_id, dee_id] { cup.chief.send(Server.people.set_disabled(id, true)) }
+    for call in [Server.panel.add(cup.id, [ida_id]), Server.students.add(cup.id, [dee_id])] {
+      expect cup.chief.send(call) fails e and e.message.contains("account is disabled")
+    }
+  })
+}
+
 // ## Cancelling an invitation
 
 // Invites someone who doesn't accept yet. Returns their account's id, and the code in their link.
@@ -114,6 +124,18 @@ test "an invitation isn't both accepted and cancelled at once" with scenarios {
 
     expect replies.count(reply => reply.status() == 200) == 1
     expect chief.send(Server.people.list()).any(it => it.id == id) == (replies[0].status() == 200)
+  })
+}
+
+test "a cancelled examiner doesn't count as their station's examiner" with scenarios {
+  play(() => {
+    (cup, (id, _)) = (prepared(), invite_only("ida", :examiner))
+    cup.chief.send(Server.panel.add(cup.id, [id]))
+    post = Post { contest_id: cup.id, examiner_id: id, station_id: cup.dressing }
+    cup.chief.send(Server.panel.set_posted(post, true))
+    cup.post(cup.eve, cup.dressing, is_posted: false)
+    cup.chief.send(Server.people.withdraw(id))
+    expect cup.advance() fails e and e.message.contains("Post an examiner at every station")
   })
 }
 

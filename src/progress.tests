@@ -4,6 +4,7 @@ import server/scenarios { wait }
 import ./contests { Details, details_of }
 import ./cup { Actor, at_demonstration, at_stations, prepared }
 import ./main { play }
+import ./people
 import ./stations { StationForm }
 
 with scenarios
@@ -22,6 +23,26 @@ test "the demonstration opens once every station has an examiner" with test_tabs
     tab.click("Open the demonstration")
     tab.click("Go ahead")
     expect tab.texts(css("[aria-current=step]")) == ["Demonstration"]
+  })
+}
+
+test "the stations don't open while one has only an examiner who can't mark" with test_tabs {
+  play(() => {
+    cup = at_demonstration()
+    cup.finish_demonstration()
+    tab = cup.open(cup.chief)
+    cup.chief.send(
+      each(
+        Server.people.set_disabled(cup.eve.id, true),
+        Server.people.set_role(cup.eve.id, :student),
+      )
+    )
+    expect cup.advance() fails e and e.message.contains("Post an examiner at every station")
+    wait(3s)
+    expect tab.is_visible("Waiting for Dressing (eve can't mark now)")
+
+    cup.post(cup.sam, cup.dressing)
+    cup.advance()
   })
 }
 
