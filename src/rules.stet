@@ -1,5 +1,6 @@
 // The rules that every change has to follow. Each compares the State before a change with the State
 // after it, and `State.rules` gives each its name.
+import server/members { Members }
 import server/private_rows { Private }
 import server/saved_state { Tx }
 import ../share/roles { Role }
@@ -100,6 +101,29 @@ pub fn stages_go_in_order(before: State, after: State) -> Bool {
       (none, stage) | (stage, none) => stage is some(:preparing)
     },
   )
+}
+
+// The panel closes when the stations open, so it's then too late to find an examiner.
+pub spec fn stages_wait_for_examiners(before: State, after: State, accounts: Members) -> Bool {
+  every id: Text {
+    if stage_of(after, id) != stage_of(before, id)
+        and stage_of(after, id) is some(:demonstration | :stations) {
+      is_staffed(after, accounts, id)
+    }
+  }
+}
+
+// Each station has an examiner who could sign in and mark there.
+pub spec fn is_staffed(db: State, accounts: Members, contest_id: Str) -> Bool {
+  every station_id: Text {
+    db.stations.row((contest_id, station_id)) is none or any id: Text {
+      db.posts.row((contest_id, id, station_id)) is not none
+        and db.parts.row((contest_id, id)) is some(:examiner)
+        and accounts.get(id) is some(account)
+        and not account.disabled
+        and account.role >= Role.examiner.rank
+    }
+  }
 }
 
 // ## The demonstration
