@@ -14,16 +14,24 @@ pub Examiner is fields.Fields
 
 pub fn examiner_ids(db: State, contest_id: Str) -> List<Text> {
   claim every id: Text {
-    if db.parts.row((contest_id, id)) is some(:examiner) { result.has(id) }
+    result.has(id) == (db.parts.row((contest_id, id)) is some(:examiner))
   }
 
-  db.parts.all().under(contest_id).to_list().filter_map(((key, part)) => {
-    if part is :examiner { some(copy key.1) } else { none }
-  })
+  everyone = db.parts.keys_in(:under(contest_id)).map(key => copy key.1)
+  everyone.filter(id => db.parts.get((contest_id, id)) is some(:examiner))
 }
 
 pub fn posts_of(db: State, contest_id: Str, examiner_id: Str) -> List<Text> {
   db.posts.all().under((contest_id, examiner_id)).keys().map(key => copy key.2)
+}
+
+pub fn posted_at(db: State, contest_id: Str, station_id: Str) -> List<Text> {
+  claim every id in result {
+    db.parts.row((contest_id, id)) is some(:examiner)
+      and db.posts.row((contest_id, id, station_id)) is not none
+  }
+
+  examiner_ids(db, contest_id).filter(id => db.posts.has((contest_id, id, station_id)))
 }
 
 export query list(user: User, db: State, contest_id: Text) -> List<Examiner> {
@@ -40,7 +48,7 @@ export mutation add(edit db: State, edit tx: Tx, contest_id: Text, ids: List<Tex
   for id in ids {
     invariant db.has_same_parts_outside(old db, contest_id)
 
-    if people.role_of_account(tx, id) is :student {
+    if people.role_of_newcomer(tx, id) is :student {
       fail calls.invalid("{account.name_of(db, id)} isn't an examiner.")
     }
 

@@ -46,9 +46,15 @@ export query outside(staff: Staff, contest_id: Text) -> List<Person> {
   })
 }
 
-pub fn role_of_account(tx: Tx, id: Str) -> Role {
+// The role of someone who is being added to a contest, which would then wait for them.
+pub fn role_of_newcomer(tx: Tx, id: Str) -> Role {
   member = tx.members.get(id) else fail calls.not_found("There's no such account.")
+  if member.disabled { fail calls.invalid("{member.name}'s account is disabled.") }
   roles.with_rank(member.role)
+}
+
+pub fn can_mark(accounts: members.Members, id: Str) -> Bool {
+  accounts.get(id) is some(member) and not member.disabled and member.role >= Role.examiner.rank
 }
 
 fn everyone(staff: Staff) -> List<Person> {

@@ -1,6 +1,7 @@
 // Proves that no query about a contest depends on a mark there that its caller may not know, even
 // when it's refused. Nothing calls this code. access.tests covers the other routes.
 import server/backend { User }
+import server/members { Members }
 import server/private_rows { Private }
 import ../share/roles { Role }
 import ./contests
@@ -123,10 +124,16 @@ pub fn kept_by_panel(edit db: State, user: User, id: Text, secret: Secret) -> Ke
   is_kept(edit db, user, id, secret, it => panel.list(user, it, id))
 }
 
-pub fn kept_by_progress(edit db: State, user: User, id: Text, secret: Secret) -> Kept {
+pub fn kept_by_progress(
+  edit db: State,
+  accounts: Members,
+  user: User,
+  id: Text,
+  secret: Secret,
+) -> Kept {
   claim result
 
-  is_kept(edit db, user, id, secret, it => progress.of_contest(user, it, id))
+  is_kept(edit db, user, id, secret, it => progress.shown_to(user, it, accounts, id))
 }
 
 pub fn kept_by_results(edit db: State, user: User, id: Text, secret: Secret) -> Kept {

@@ -1,14 +1,17 @@
 // Moving a contest from one stage to the next, and what has to be done first.
 import calls { Seen }
 import server/backend { Tx, User }
+import server/members { Members }
 import ../share/section { Section }
 import ../share/stage { Stage }
 import ./access { Viewer }
 import ./account
 import ./panel
+import ./people
 import ./results
 import ./rows { Contest }
-import ./state { State }
+import ./rules
+import ./state { database, State }
 import ./stations
 import ./students
 
@@ -26,17 +29,22 @@ pub data Decision {
 
 pub data Progress { todos: List<Todo>, decision: Decision }
 
-export query of_contest(user: User, db: State, contest_id: Text) -> Progress {
+// A query that takes `db` can't read the accounts.
+export query of_contest(user: User, contest_id: Text) -> Progress {
+  shown_to(user, database.state(), database.members(), contest_id)
+}
+
+pub fn shown_to(user: User, db: State, accounts: Members, contest_id: Str) -> Progress {
   chief = access.viewer(db, user, contest_id)
   chief.check_is_chief()
-  Progress { todos: todos(db, chief), decision: decision(db, chief) }
+  Progress { todos: todos(db, accounts, chief), decision: decision(db, chief) }
 }
 
 export mutation advance(edit db: State, edit tx: Tx, contest_id: Text, seen: Seen<Decision>) {
   chief = access.chief(db, tx, contest_id)
   seen.check_unchanged(decision(db, chief))
   next = chief.contest.stage.next() else fail calls.invalid("The results are already released.")
-  if todos(db, chief).first_where(todo => not todo.is_done) is some(todo) {
+  if todos(db, tx.members, chief).first_where(todo => not todo.is_done) is some(todo) {
     fail calls.invalid("There's still this to do: {todo.text}.")
   }
 
@@ -61,8 +69,12 @@ fn decision(db: State, chief: Viewer) -> Decision {
   }
 }
 
-fn todos(db: State, chief: Viewer) -> List<Todo> {
+fn todos(db: State, accounts: Members, chief: Viewer) -> List<Todo> {
   spec is_ready = every todo in result { todo.is_done }
+  claim if is_ready and chief.contest.stage is :preparing | :demonstration {
+    rules.is_staffed(db, accounts, chief.contest_id)
+  }
+
   claim if is_ready and chief.contest.stage is :demonstration {
     db.true_marks.has(chief.contest_id) and has_whole_panel_marked(db, chief.contest_id)
   }
@@ -71,10 +83,10 @@ fn todos(db: State, chief: Viewer) -> List<Todo> {
 
   id = chief.contest_id
   match chief.contest.stage {
-    :preparing => [add_stations(db, id), post_examiners(db, id)]
+    :preparing => [add_stations(db, id), post_examiners(db, accounts, id)]
     :demonstration => [
       add_stations(db, id),
-      post_examiners(db, id),
+      post_examiners(db, accounts, id),
       enter_students(db, id),
       set_true_mark(db, id),
       mark_demonstration(db, id),
@@ -92,15 +104,31 @@ fn add_stations(db: State, contest_id: Str) -> Todo {
   }
 }
 
-fn post_examiners(db: State, contest_id: Str) -> Todo {
-  staffed = panel.examiner_ids(db, contest_id).flat_map(id => panel.posts_of(db, contest_id, id))
+fn post_examiners(db: State, accounts: Members, contest_id: Str) -> Todo {
+  claim if result.is_done { rules.is_staffed(db, accounts, contest_id) }
+
+  all_stations = stations.of_contest(db, contest_id)
   var waiting_for = List<Text>()
-  for id, station in stations.of_contest(db, contest_id) {
-    if not staffed.has(id) { waiting_for.push(station.title) }
+  for id, station in all_stations {
+    invariant if waiting_for.is_empty() {
+      every done, _ in all_stations {
+        _rest.has(done) or rules.has_examiner(db, accounts, contest_id, done)
+      }
+    }
+
+    posted = panel.posted_at(db, contest_id, id)
+    if not posted.any(it => people.can_mark(accounts, it)) {
+      waiting_for.push(describe_vacancy(station.title, posted.map(it => account.name_of(db, it))))
+    }
   }
 
-  is_done = waiting_for.is_empty() and not staffed.is_empty()
+  is_done = waiting_for.is_empty() and not all_stations.is_empty()
   Todo { text: "Post an examiner at every station", section: :panel, is_done, waiting_for }
+}
+
+// The Panel screen still has a tick for an examiner who can't mark, so this names them.
+fn describe_vacancy(title: Str, absent: [Text]) -> Text {
+  if absent.is_empty() { title } else { "{title} ({absent.join(" and ")} can't mark now)" }
 }
 
 fn enter_students(db: State, contest_id: Str) -> Todo {

@@ -113,16 +113,20 @@ pub spec fn stages_wait_for_examiners(before: State, after: State, accounts: Mem
   }
 }
 
-// Each station has an examiner who could sign in and mark there.
 pub spec fn is_staffed(db: State, accounts: Members, contest_id: Str) -> Bool {
-  every station_id: Text {
-    db.stations.row((contest_id, station_id)) is none or any id: Text {
-      db.posts.row((contest_id, id, station_id)) is not none
-        and db.parts.row((contest_id, id)) is some(:examiner)
-        and accounts.get(id) is some(account)
-        and not account.disabled
-        and account.role >= Role.examiner.rank
-    }
+  every id: Text {
+    db.stations.row((contest_id, id)) is none or has_examiner(db, accounts, contest_id, id)
+  }
+}
+
+// Someone could sign in and mark at the station.
+pub spec fn has_examiner(db: State, accounts: Members, contest_id: Str, station_id: Str) -> Bool {
+  any id: Text {
+    db.posts.row((contest_id, id, station_id)) is not none
+      and db.parts.row((contest_id, id)) is some(:examiner)
+      and accounts.get(id) is some(account)
+      and not account.disabled
+      and account.role >= Role.examiner.rank
   }
 }
 

@@ -109,7 +109,7 @@ export mutation add(edit db: State, edit tx: Tx, contest_id: Text, ids: List<Tex
   for id in ids {
     invariant db.has_same_parts_outside(old db, contest_id)
 
-    if people.role_of_account(tx, id) is not :student {
+    if people.role_of_newcomer(tx, id) is not :student {
       fail calls.invalid("{account.name_of(db, id)} isn't a student.")
     }
 
