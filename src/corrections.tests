@@ -1,8 +1,9 @@
 import calls { Edit }
 import test_tabs { css, in_row }
-import server/scenarios
+import server/scenarios { wait }
 import ./cup { column, fully_marked }
 import ./main { play }
+import ./standings
 
 with scenarios
 
@@ -54,5 +55,25 @@ test "a mark isn't struck out by its student, by a colleague, or unseen" {
     expect cup.chief.send(stale) fails e and e.code == "changed_elsewhere"
     expect cup.chief.send(Server.corrections.log(cup.id)).is_empty()
     expect cup.eve.client.send(Server.corrections.log(cup.id)) fails e and e.kind is :forbidden
+  })
+}
+
+test "a late strike-out of one examiner's mark leaves a colleague's equal mark" with test_tabs {
+  play(() => {
+    cup = fully_marked()
+    office = cup.open(cup.chief, "/standings/{cup.bo.id}")
+    office.click(in_row("Marked by sam", "Strike out this mark"))
+    office.type("Reason", "Sam is his tutor")
+    office.set_network(:late_request(10s))
+    office.click("Strike out")
+
+    phone = cup.open(cup.sam.client, "/marking/{cup.injection}/{cup.bo.id}")
+    phone.click("Strike out this mark")
+    phone.type("Reason", "I'm his tutor")
+    phone.click("Strike out")
+    cup.mark(cup.eve, cup.bo, cup.injection, 37)
+    wait(30s)
+    lines = cup.chief.send(Server.standings.of_student(cup.id, cup.bo.id)).lines
+    expect lines.map(it => copy it.examiner) == ["eve", "eve"]
   })
 }

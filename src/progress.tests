@@ -59,6 +59,26 @@ test "a second press from a screen that's out of date doesn't skip a stage" {
   })
 }
 
+test "the stations don't open if a safety step went while the chief was confirming" with test_tabs {
+  play(() => {
+    cup = at_demonstration()
+    cup.finish_demonstration()
+    tab = cup.open(cup.chief)
+    tab.click("Open the stations")
+    dressing = copy cup.chief.send(Server.stations.list(cup.id))[1].form
+    easing = Edit.of(dressing, StationForm { ..dressing, safety_steps: "" })
+    _ = cup.chief.send(Server.stations.update(cup.id, cup.dressing, easing))
+    wait(each(0s, 5s))
+    tab.click("Go ahead")
+    expect cup.decision().value.stage is :demonstration
+
+    wait(5s)
+    tab.click("Open the stations")
+    tab.click("Go ahead")
+    expect cup.decision().value.stage is :stations
+  })
+}
+
 test "once the demonstration opens, the maximum is fixed and the contest stays" {
   play(() => {
     (cup, saved) = (at_demonstration(), details_of("Spring Cup"))
