@@ -2,10 +2,12 @@ import calls { Edit }
 import test_tabs { css }
 import server/scenarios { wait }
 import ./contests { Details, details_of }
-import ./cup { Actor, at_demonstration, at_stations, prepared }
+import ./cup { Actor, Cup, at_demonstration, at_stations, prepared }
+import ./demonstration
 import ./main { play }
 import ./people
-import ./stations { StationForm }
+import ./rows { Mark }
+import ./stations { StationForm, StationView }
 
 with scenarios
 
@@ -121,4 +123,86 @@ test "a contest whose date has passed still moves on" {
     cup.advance()
     expect cup.decision().value.stage is :demonstration
   })
+}
+
+// ## Whatever happens while a chief is deciding
+
+type Meddling =
+  | add_station
+  | remove_station
+  | retitle_station
+  | reword_task
+  | add_safety_step
+  | add_examiner
+  | remove_examiner
+  | post_examiner
+  | move_true_mark
+  | withdraw_student
+
+type Meddlings = List<Meddling> where it.size <= 3
+
+// A change that's refused, such as a second removal of the same examiner, is skipped.
+fn meddle(cup: Cup, ida: Actor, meddling: Meddling) {
+  listed = cup.chief.send(Server.stations.list(cup.id))
+  form = copy listed[0].form
+  _ = match meddling {
+    :add_station => {
+      reply = cup.chief.post_call(Server.stations.add(cup.id, StationForm { title: "Drip" }))
+      for station in cup.chief.send(Server.stations.list(cup.id)) { cup.post(cup.eve, station.id) }
+      reply
+    }
+    :remove_station => {
+      second = listed.get(1) else return
+      cup.chief.post_call(Server.stations.remove(cup.id, Seen.of(second)))
+    }
+    :retitle_station => edit_injection(cup, form, StationForm { ..form, title: "Jab" })
+    :reword_task => edit_injection(cup, form, StationForm { ..form, task: "Give 5 ml" })
+    :add_safety_step =>
+      edit_injection(cup, form, StationForm { ..form, safety_steps: "{form.safety_steps}\nGloves" })
+    :add_examiner => {
+      _ = cup.chief.post_call(Server.panel.add(cup.id, [ida.id]))
+      ida.client.post_call(Server.demonstration.enter_mark(cup.id, 30))
+    }
+    :remove_examiner => cup.chief.post_call(Server.panel.remove(cup.id, cup.sam.id))
+    :post_examiner => {
+      post = panel.Post { contest_id: cup.id, examiner_id: cup.sam.id, station_id: cup.dressing }
+      cup.chief.post_call(Server.panel.set_posted(post, true))
+    }
+    :move_true_mark =>
+      cup.chief.post_call(Server.demonstration.set_true_mark(cup.id, Edit.of<Mark?>(30, 31)))
+    :withdraw_student => cup.chief.post_call(Server.students.set_withdrawn(cup.id, cup.bo.id, true))
+  }
+}
+
+fn edit_injection(cup: Cup, was: StationForm, now: StationForm) -> scenarios.Reply {
+  cup.chief.post_call(Server.stations.update(cup.id, cup.injection, Edit.of(was, now)))
+}
+
+// The true mark, the panel and the stations, as their own screens show them.
+fn what_opening_fixes(cup: Cup) -> (demonstration.Demonstration, List<StationView>) {
+  marks = cup.chief.send(Server.demonstration.of_contest(cup.id))
+  (marks, cup.chief.send(Server.stations.list(cup.id)))
+}
+
+fn expect_opens_only_as_seen(meddlings: [Meddling]) {
+  play(() => {
+    (cup, ida) = (at_demonstration(), Actor("ida", :examiner))
+    cup.finish_demonstration()
+    (seen, opening) = (what_opening_fixes(cup), Server.progress.advance(cup.id, cup.decision()))
+    for meddling in meddlings { meddle(cup, ida, meddling) }
+    if what_opening_fixes(cup) == seen {
+      cup.chief.send(opening)
+    } else {
+      expect cup.chief.send(opening) fails e and e.code == "changed_elsewhere"
+    }
+  })
+}
+
+test "the stations open just if what that fixes is as it was" (meddlings: Meddlings) {
+  set_time_limit(5m)
+  expect_opens_only_as_seen(meddlings)
+}
+
+test "that's so after each single change" {
+  expect_opens_only_as_seen([Meddling.all[each(0..Meddling.all.size)]])
 }
