@@ -16,6 +16,7 @@ import ./demonstration
 import ./students
 import ./progress { Decision }
 import ./standings
+import ./corrections
 
 // This fails if a user can see or change what's another's, or use what's only for chiefs. It finds
 // each export by itself, and the list has what the app is meant to share.
@@ -58,8 +59,8 @@ fn post_true_mark(cup: Cup, client: TestClient, was: Mark?, mark: Mark) -> Reply
 
 // An edit says what it began from, and a decision what was seen, so either could be used as a
 // guess.
-fn guess_true_mark(cup: Cup, guesser: Actor, stage: Stage, ranked_numbers: List<Int>) {
-  guess = Decision { stage, maximum: 50, true_mark: 25, correction_count: 0, ranked_numbers }
+fn guess_true_mark(cup: Cup, guesser: Actor) {
+  guess = Decision { ..cup.decision().value, true_mark: 25 }
   _ = post_true_mark(cup, guesser.client, 25, 26)
   _ = guesser.client.post_call(Server.progress.advance(cup.id, Seen.of(guess)))
 }
@@ -89,7 +90,7 @@ test "nothing tells an examiner the true mark during the demonstration" with sce
       () => post_true_mark(cup, cup.chief, none, 40),
     )
 
-    for guesser in [cup.eve, carl] { guess_true_mark(cup, guesser, :demonstration, []) }
+    for guesser in [cup.eve, carl] { guess_true_mark(cup, guesser) }
     try_other_calls(cup, [cup.eve, cup.sam, cup.ann, carl])
   })
 }
@@ -112,7 +113,7 @@ test "once the stations open, nothing tells the true mark to someone who didn't 
 
     // This stops at the maximum in just one of the worlds.
     cup.mark(cup.eve, cup.ann, cup.injection, 48)
-    for guesser in [cup.sam, cup.ann] { guess_true_mark(cup, guesser, :stations, [1, 2, 3]) }
+    for guesser in [cup.sam, cup.ann] { guess_true_mark(cup, guesser) }
     try_other_calls(cup, [cup.sam, cup.ann])
   })
 }
@@ -224,10 +225,11 @@ fn run_contest(chief: TestClient, student: Actor, examiners: [Actor], feedback: 
 
   advance(chief, contest_id)
   turn = Turn { contest_id, student_id: student.id, station_id }
-  _ = examiners[0].client.send(Server.marking.save(turn, Edit.of<SheetForm?>(none, SheetForm {
-    mark: 40,
-    feedback,
-  })))
+  (examiner, sheet) = (examiners[0], SheetForm { mark: 40, feedback })
+  marking = Server.marking.save(turn, Edit.of<SheetForm?>(none, sheet))
+  _ = examiner.client.send(marking)
+  examiner.client.send(Server.corrections.strike_out(turn, examiner.seen_giving(sheet), "Again"))
+  _ = examiner.client.send(marking)
 
   student.client.send(
     Server.students.enter(chief.send(Server.contests.start(details_of("Shield"))))

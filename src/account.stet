@@ -11,10 +11,10 @@ pub type UserName = rows.UserName
 
 pub fn name_of(db: State, user_id: Str) -> Text { db.names.get(user_id) else "" }
 
-pub data Me { name: Text, role: Role }
+pub data Me { id: Text, name: Text, role: Role }
 
 export query me(user: User, db: State) -> Me {
-  Me { name: name_of(db, user.id), role: roles.with_rank(user.role) }
+  Me { id: user.id, name: name_of(db, user.id), role: roles.with_rank(user.role) }
 }
 
 export mutation rename(user: User, edit db: State, change: Edit<UserName>) -> UserName {

@@ -42,12 +42,15 @@ fn shown(db: State, contest_id: Str, id: Str, correction: Correction) -> LogEntr
   }
 }
 
+// A colleague's retake may come to the same mark, so whoever strikes one out says whose it was.
+pub data GivenMark { examiner_id: Text, sheet: SheetForm }
+
 // For a mark that was given to the wrong student, or a turn that has to be taken again.
 export mutation strike_out(
   edit db: State,
   edit tx: Tx,
   turn: Turn,
-  seen: Seen<SheetForm>,
+  seen: Seen<GivenMark>,
   reason: Reason,
 ) {
   Turn { contest_id, student_id, station_id } = turn
@@ -56,7 +59,8 @@ export mutation strike_out(
   caller.check_stations_are_open()
   sheet = access.sheet(db, caller, student_id, station_id)
     else fail calls.not_found("There's no mark here that you can strike out.")
-  seen.check_unchanged(SheetForm(sheet))
+  stored = db.sheets.get((contest_id, student_id, station_id)) else panic("it has just been read")
+  seen.check_unchanged(GivenMark { examiner_id: stored.owner, sheet: SheetForm(sheet) })
   db.sheets.remove((contest_id, student_id, station_id))
   record(edit db, edit tx, turn, sheet, :struck_out(reason))
 }

@@ -48,10 +48,12 @@ test "a mark isn't struck out by its student, by a colleague, or unseen" {
   play(() => {
     cup = fully_marked()
     turn = cup.turn(cup.ann, cup.injection)
-    striking = Server.corrections.strike_out(turn, Seen.of(SheetForm { mark: 42 }), "Unfair")
+    striking =
+      Server.corrections.strike_out(turn, cup.eve.seen_giving(SheetForm { mark: 42 }), "Unfair")
     expect cup.ann.client.send(striking) fails e and e.kind is :forbidden
     expect cup.sam.client.send(striking) fails e and e.kind is :not_found
-    stale = Server.corrections.strike_out(turn, Seen.of(SheetForm { mark: 4 }), "Too low")
+    stale =
+      Server.corrections.strike_out(turn, cup.eve.seen_giving(SheetForm { mark: 4 }), "Too low")
     expect cup.chief.send(stale) fails e and e.code == "changed_elsewhere"
     expect cup.chief.send(Server.corrections.log(cup.id)).is_empty()
     expect cup.eve.client.send(Server.corrections.log(cup.id)) fails e and e.kind is :forbidden

@@ -5,6 +5,7 @@ import server/scenarios { TestClient }
 import ../share/roles { Role }
 import ./account { signed_in }
 import ./contests { details_of }
+import ./corrections { GivenMark }
 import ./marking { SheetForm, Turn }
 import ./panel { Post }
 import ./people { invited }
@@ -139,6 +140,11 @@ pub fn Cup.mark(
   missed: List<Text> = [],
 ) {
   _ = examiner.client.send(@marking(student, station_id, mark, missed))
+}
+
+// What someone saw who is striking out this examiner's mark.
+pub fn Actor.seen_giving(self, sheet: SheetForm) -> Seen<GivenMark> {
+  Seen.of(GivenMark { examiner_id: @id, sheet })
 }
 
 pub fn Cup.open(self, client: TestClient, path: Str = "") -> BrowserTab {

@@ -1,6 +1,6 @@
 // Plays generated contests on the server and on a plain model. Unlike the proofs, this would notice
 // a fair request that's refused, a wrong raw place, or standings that are out of order.
-import calls { Edit, Seen }
+import calls { Edit }
 import server/scenarios
 import ./corrections
 import ./cup { Actor, Cup, at_stations }
@@ -100,6 +100,8 @@ fn sort_key(marks: [Given], points: fn(Given) -> Int) -> (Bool, Int) {
 
 fn actor_of(cup: Cup, pupil: Pupil) -> Actor { copy [cup.ann, cup.bo, cup.cy][Int(pupil)] }
 
+fn examiner_of(cup: Cup, judge: Judge) -> Actor { copy [cup.eve, cup.sam][Int(judge)] }
+
 fn turn_of(cup: Cup, pupil: Pupil, skill: Skill) -> Turn {
   cup.turn(actor_of(cup, pupil), if skill is :injection { cup.injection } else { cup.dressing })
 }
@@ -114,12 +116,13 @@ fn is_accepted(cup: Cup, model: Model, step: Step) -> Bool {
     :mark(pupil, skill, given) => {
       shown = model.sheets.get((pupil, skill)).map(it => form_of(it, skill))
       change = Edit.of<SheetForm?>(shown, form_of(given, skill))
-      judge = if given.judge is :eve { cup.eve } else { cup.sam }
+      judge = examiner_of(cup, given.judge)
       judge.client.post_call(Server.marking.save(turn_of(cup, pupil, skill), change))
     }
     :strike_out(pupil, skill) => {
       shown = model.sheets.get((pupil, skill)).map(it => form_of(it, skill))
-      seen = Seen.of(shown else SheetForm { mark: 0 })
+      judge = examiner_of(cup, model.sheets.get((pupil, skill))?.judge else :eve)
+      seen = judge.seen_giving(shown else SheetForm { mark: 0 })
       cup.chief.post_call(Server.corrections.strike_out(turn_of(cup, pupil, skill), seen, "Again"))
     }
     :set_withdrawn(pupil, is_withdrawn) => cup.chief.post_call(

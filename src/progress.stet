@@ -12,7 +12,7 @@ import ./results
 import ./rows { Contest }
 import ./rules
 import ./state { database, State }
-import ./stations
+import ./stations { StationView }
 import ./students
 
 // Something to do before the next stage. `waiting_for` names who or what is holding it up.
@@ -23,6 +23,8 @@ pub data Decision {
   stage: Stage,
   maximum: Int,
   true_mark: Int?,
+  stations: List<StationView>,
+  examiner_ids: List<Text>,
   correction_count: Int,
   ranked_numbers: List<Int>,
 }
@@ -59,6 +61,9 @@ fn decision(db: State, chief: Viewer) -> Decision {
     stage,
     maximum,
     true_mark: access.true_mark(db, chief),
+    // These can still be changed after the demonstration opens.
+    stations: if stage is :preparing { [] } else { stations.shown(db, id) },
+    examiner_ids: if stage is :preparing { [] } else { panel.examiner_ids(db, id) },
     correction_count: db.corrections.count_under(id),
     // Until the stations open, students come and go harmlessly.
     ranked_numbers: if stage is :stations {

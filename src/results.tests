@@ -1,4 +1,4 @@
-import calls { Edit, Seen }
+import calls { Edit }
 import tasks
 import test_tabs { css }
 import server/scenarios { kill, start, wait }
@@ -98,7 +98,8 @@ test "released results can't be changed, and last through a restart" {
     cup.advance()
     released = seen_by(cup, cup.ann)
     turn = cup.turn(cup.ann, cup.injection)
-    striking = Server.corrections.strike_out(turn, Seen.of(SheetForm { mark: 42 }), "Too late")
+    striking =
+      Server.corrections.strike_out(turn, cup.eve.seen_giving(SheetForm { mark: 42 }), "Too late")
     for call in [striking, Server.students.set_withdrawn(cup.id, cup.bo.id, true)] {
       expect cup.chief.send(call) fails e and e.message.contains("released")
     }

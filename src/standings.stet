@@ -10,7 +10,7 @@ import ./state { State }
 import ./stations
 import ./students { Student }
 
-pub data Line { key station_id: Text, examiner: Text, score: StationScore }
+pub data Line { key station_id: Text, examiner_id: Text, examiner: Text, score: StationScore }
 
 // A student has a place once they've been marked everywhere, unless they're withdrawn. `raw_place`
 // is the one that they'd have if no mark were adjusted.
@@ -136,7 +136,7 @@ fn line_for(db: State, chief: Viewer, student_id: Str, station_id: Str, station:
     feedback: sheet.feedback,
   }
 
-  Line { station_id, examiner: examiner.name, score }
+  Line { station_id, examiner_id, examiner: examiner.name, score }
 }
 
 // Nothing calls this. It's here to prove that `line_for` can't panic on a server's rows.

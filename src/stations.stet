@@ -30,9 +30,11 @@ pub fn of_contest(db: State, contest_id: Str) -> Map<Text, Station> {
 }
 
 export query list(user: User, db: State, contest_id: Text) -> List<StationView> {
-  viewer = access.viewer(db, user, contest_id)
-  of_contest(db, viewer.contest_id)
-    .map((id, station) => StationView { id, form: StationForm(station) })
+  shown(db, access.viewer(db, user, contest_id).contest_id)
+}
+
+pub fn shown(db: State, contest_id: Str) -> List<StationView> {
+  of_contest(db, contest_id).map((id, station) => StationView { id, form: StationForm(station) })
 }
 
 export mutation add(edit db: State, edit tx: Tx, contest_id: Text, typed: StationForm) -> Text {

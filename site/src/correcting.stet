@@ -2,12 +2,12 @@
 import calls
 import locale
 import widgets/dialog
-import ../../src/corrections { LogEntry }
+import ../../src/corrections { GivenMark, LogEntry }
 import ../../src/marking { SheetForm, Turn }
 import ./layout { Field }
 
-pub view StrikeOut(turn: Turn, sheet: SheetForm) {
-  live decision = calls.deciding_on(sheet)
+pub view StrikeOut(turn: Turn, examiner_id: Text, sheet: SheetForm) {
+  live decision = calls.deciding_on(GivenMark { examiner_id, sheet })
   var is_asking = false
 
   <div><button class="small" on.click={@is_asking = true}>"Strike out this mark"</button></div>

@@ -3,6 +3,7 @@ import editing { Draft }
 import icons
 import router
 import widgets/toasts
+import ../../src/account
 import ../../src/contests
 import ../../src/marking { Candidate, Turn }
 import ./correcting { StrikeOut }
@@ -16,6 +17,7 @@ view SheetScreen(
 ) at "/contests/{id}/marking/{station_id}/{student_id}" in Shell {
   live queue = await Server.marking.queue(id, station_id)
   live contest = await Server.contests.one(id)
+  live me = await Server.account.me()
   live turn = Turn { contest_id: id, student_id, station_id }
 
   <title>"Mark sheet"</title>
@@ -42,7 +44,7 @@ view SheetScreen(
           is_open={@contest.stage is :stations}
         />
         if candidate.my_sheet is some(sheet) and @contest.stage is :stations {
-          <StrikeOut turn={@turn} sheet={sheet}/>
+          <StrikeOut turn={@turn} examiner_id={@me.id} sheet={sheet}/>
         }
       }
     } else {

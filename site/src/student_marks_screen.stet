@@ -33,6 +33,7 @@ view StudentMarksScreen(
         if @contest.stage is :stations {
           <StrikeOut
             turn={Turn { contest_id: id, student_id, station_id: line.station_id }}
+            examiner_id={line.examiner_id}
             sheet={SheetForm {
               mark: score.raw,
               missed_steps: score.missed_steps,
