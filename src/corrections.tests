@@ -1,7 +1,7 @@
 import calls { Edit }
 import test_tabs { css, in_row }
 import server/scenarios { wait }
-import ./cup { column, fully_marked }
+import ./cup { Cup, column, fully_marked }
 import ./main { play }
 import ./standings
 
@@ -77,5 +77,35 @@ test "a late strike-out of one examiner's mark leaves a colleague's equal mark" 
     wait(30s)
     lines = cup.chief.send(Server.standings.of_student(cup.id, cup.bo.id)).lines
     expect lines.map(it => copy it.examiner) == ["eve", "eve"]
+  })
+}
+
+// ## A long log
+
+// Eve raises Ann's mark and puts it back, which logs two corrections.
+fn waver(cup: Cup) {
+  (low, high) = (SheetForm { mark: 42 }, SheetForm { mark: 43, feedback: "Hm. ".repeat(250) })
+  for change in [Edit.of<SheetForm?>(low, high), Edit.of<SheetForm?>(high, low)] {
+    _ = cup.eve.client.send(Server.marking.save(cup.turn(cup.ann, cup.injection), change))
+  }
+}
+
+test "the standings come with the newest corrections, and the chief can reach the rest"
+    with test_tabs {
+  set_time_limit(2m)
+  play(() => {
+    cup = fully_marked()
+    seen = cup.sam.seen_giving(SheetForm { mark: 37 })
+    cup.chief.send(Server.corrections.strike_out(cup.turn(cup.bo, cup.injection), seen, "First"))
+    for _ in 0..25 { waver(cup) }
+    tab = cup.open(cup.chief, "/standings")
+    expect tab.count(css(".corrections li")) == 50
+
+    tab.click("Older corrections")
+    expect tab.count(css(".corrections li")) == 1
+    expect tab.has_text(css(".corrections li"), "struck out (First)")
+    expect not tab.is_visible("Older corrections")
+    tab.click("Newest corrections")
+    expect tab.count(css(".corrections li")) == 50
   })
 }
