@@ -1,9 +1,16 @@
 import calls { Edit }
 import test_tabs { css, in_row }
 import server/scenarios { wait }
+import ./contests { details_of }
 import ./cup { Cup, column, fully_marked }
+import ./demonstration
 import ./main { play }
+import ./panel
+import ./people
+import ./progress
+import ./rows { UserName }
 import ./standings
+import ./students
 
 with scenarios
 
@@ -107,5 +114,59 @@ test "the standings come with the newest corrections, and the chief can reach th
     expect not tab.is_visible("Older corrections")
     tab.click("Newest corrections")
     expect tab.count(css(".corrections li")) == 50
+  })
+}
+
+// What a student or an examiner can do any number of times. Each ends where it began.
+type Fidget = waver | retake | enter_and_leave | rename
+
+fn fidget(cup: Cup, open_contest_id: Text, kind: Fidget) {
+  match kind {
+    :waver => waver(cup)
+    :retake => {
+      (turn, seen) = (cup.turn(cup.bo, cup.injection), cup.sam.seen_giving(SheetForm { mark: 37 }))
+      cup.sam.client.send(Server.corrections.strike_out(turn, seen, "Again"))
+      cup.mark(cup.sam, cup.bo, cup.injection, 37)
+    }
+    :enter_and_leave => {
+      cup.ann.client.send(Server.students.enter(open_contest_id))
+      cup.ann.client.send(Server.students.leave(open_contest_id))
+    }
+    :rename => for change in [Edit.of<UserName>("ann", "amy"), Edit.of<UserName>("amy", "ann")] {
+      _ = cup.ann.client.send(Server.account.rename(change))
+    }
+  }
+}
+
+fn sizes_sent_to_chief(cup: Cup, id: Text) -> List<Int> {
+  replies = [
+    cup.chief.post_call(Server.contests.list()),
+    cup.chief.post_call(Server.corrections.log(id)),
+    cup.chief.post_call(Server.demonstration.of_contest(id)),
+    cup.chief.post_call(Server.panel.list(id)),
+    cup.chief.post_call(Server.people.list()),
+    cup.chief.post_call(Server.progress.of_contest(id)),
+    cup.chief.post_call(Server.standings.list(id)),
+    cup.chief.post_call(Server.students.list(id)),
+  ]
+
+  replies.map(reply => Int(reply.body.size))
+}
+
+test "nothing that someone repeats makes a chief's screens keep growing" {
+  set_time_limit(2m)
+  kind = Fidget.all[each(0..Fidget.all.size)]
+  play(() => {
+    cup = fully_marked()
+    shield = cup.chief.send(Server.contests.start(details_of("Shield")))
+    var sizes = List<List<Int>>()
+
+    // The count of corrections has as many digits after each round.
+    for round in [55, 20] {
+      for _ in 0..round { fidget(cup, shield, kind) }
+      sizes.push(sizes_sent_to_chief(cup, cup.id) + sizes_sent_to_chief(cup, shield))
+    }
+
+    expect sizes[0] == sizes[1]
   })
 }
