@@ -20,13 +20,20 @@ pub data LogEntry {
   reason: Text?,
 }
 
-// The newest comes first.
-export query log(user: User, db: State, contest_id: Text) -> List<LogEntry> {
+// The newest comes first. `older` is the cursor for the next page, if there is one.
+pub data LogPage { entries: List<LogEntry>, older: Text? }
+
+// An examiner can make the log as long as they like, and nobody can shorten it.
+const page_size = 50
+
+export query log(user: User, db: State, contest_id: Text, cursor: Text = "") -> LogPage {
   chief = access.viewer(db, user, contest_id)
   chief.check_is_chief()
-  db.corrections.all().under(contest_id).reversed().keys().filter_map(key => {
+  page = db.corrections.all().under(contest_id).reversed().page(cursor, page_size, (key, _) => {
     access.correction(db, chief, key.1).map(it => shown(db, contest_id, key.1, it))
   })
+
+  LogPage { entries: page.items, older: page.next }
 }
 
 fn shown(db: State, contest_id: Str, id: Str, correction: Correction) -> LogEntry {

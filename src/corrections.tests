@@ -62,7 +62,7 @@ test "a mark isn't struck out by its student, by a colleague, or unseen" {
     stale =
       Server.corrections.strike_out(turn, cup.eve.seen_giving(SheetForm { mark: 4 }), "Too low")
     expect cup.chief.send(stale) fails e and e.code == "changed_elsewhere"
-    expect cup.chief.send(Server.corrections.log(cup.id)).is_empty()
+    expect cup.chief.send(Server.corrections.log(cup.id)).entries.is_empty()
     expect cup.eve.client.send(Server.corrections.log(cup.id)) fails e and e.kind is :forbidden
   })
 }

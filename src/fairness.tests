@@ -154,7 +154,7 @@ fn expect_same_standings(cup: Cup, model: Model) {
     }
   }
 
-  expect cup.chief.send(Server.corrections.log(cup.id)).size == model.correction_count
+  expect cup.chief.send(Server.corrections.log(cup.id)).entries.size == model.correction_count
 }
 
 test "the server agrees with a plain model" (first_round: [Given; 6], later: Steps) with scenarios {

@@ -79,10 +79,10 @@ pub fn kept_by_contest(edit db: State, user: User, id: Text, secret: Secret) -> 
   is_kept(edit db, user, id, secret, it => contests.one(user, it, id))
 }
 
-pub fn kept_by_log(edit db: State, user: User, id: Text, secret: Secret) -> Kept {
+pub fn kept_by_log(edit db: State, user: User, id: Text, cursor: Text, secret: Secret) -> Kept {
   claim result
 
-  is_kept(edit db, user, id, secret, it => corrections.log(user, it, id))
+  is_kept(edit db, user, id, secret, it => corrections.log(user, it, id, cursor))
 }
 
 pub fn kept_by_demonstration(edit db: State, user: User, id: Text, secret: Secret) -> Kept {

@@ -2,7 +2,7 @@
 import calls
 import locale
 import widgets/dialog
-import ../../src/corrections { GivenMark, LogEntry }
+import ../../src/corrections { GivenMark, LogEntry, LogPage }
 import ../../src/marking { SheetForm, Turn }
 import ./layout { Field }
 
@@ -28,14 +28,14 @@ pub view StrikeOut(turn: Turn, examiner_id: Text, sheet: SheetForm) {
   }
 }
 
-pub view CorrectionLog(entries: [LogEntry]) {
+pub view CorrectionLog(log: LogPage, edit cursor: Text) {
   <section class="corrections">
     <h2>"Corrections"</h2>
-    if entries.is_empty() {
+    if log.entries.is_empty() {
       <p class="muted">"No mark has been changed or struck out."</p>
     }
     <ul class="list">
-      for entry in entries {
+      for entry in log.entries {
         <li>
           <div>
             <p>"{entry.student} at {entry.station}: {describe(entry.was)} → {outcome(entry)}"</p>
@@ -44,6 +44,14 @@ pub view CorrectionLog(entries: [LogEntry]) {
         </li>
       }
     </ul>
+    <div class="row">
+      if not @cursor.is_empty() {
+        <button class="small" on.click={@cursor = ""}>"Newest corrections"</button>
+      }
+      if log.older is some(older) {
+        <button class="small" on.click={@cursor = older}>"Older corrections"</button>
+      }
+    </div>
   </section>
 }
 

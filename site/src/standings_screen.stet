@@ -52,10 +52,13 @@ fn columns_for(stations: [Heading]) -> List<Column> {
   columns
 }
 
-view StandingsScreen(id: Text) at "/contests/{id}/standings" in ContestFrame {
+view StandingsScreen(
+  id: Text,
+  edit log_cursor: Text = "",
+) at "/contests/{id}/standings" in ContestFrame {
   live standings = await Server.standings.list(id)
   live contest = await Server.contests.one(id)
-  live log = await Server.corrections.log(id)
+  live log = await Server.corrections.log(id, @log_cursor)
   live by_id = Map.of(@standings.students, it => (it.student.id, it))
   live rows = @standings.students.map(it => Row(it))
   live columns = columns_for(@standings.stations)
@@ -91,7 +94,7 @@ view StandingsScreen(id: Text) at "/contests/{id}/standings" in ContestFrame {
       }
     }
   </DataTable>
-  <CorrectionLog entries={@log}/>
+  <CorrectionLog log={@log} cursor={edit @log_cursor}/>
 }
 
 view StudentLink(contest_id: Str, row: Row) {
