@@ -147,3 +147,17 @@ test "a student sees which of their own stations are done" with test_tabs {
     expect tab.is_visible("Stations done: 1 of 2") and tab.texts(css(".done p")) == ["Dressing"]
   })
 }
+
+test "a ticked step isn't lost if the chief moves its examiner away and back" with test_tabs {
+  play(() => {
+    cup = at_stations()
+    tab = cup.open(cup.eve.client, "/marking/{cup.injection}/{cup.ann.id}")
+    tab.click("Bins the needle")
+    for is_posted in [false, true] {
+      cup.post(cup.eve, cup.injection, is_posted)
+      wait(3s)
+    }
+
+    expect tab.is_checked("Bins the needle")
+  })
+}
