@@ -1,5 +1,5 @@
 import tasks
-import test_tabs { css }
+import test_tabs { BrowserTab, css }
 import server/scenarios { wait }
 import ./cup { Actor, Cup, at_demonstration, at_stations }
 import ./main { play }
@@ -159,5 +159,58 @@ test "a ticked step isn't lost if the chief moves its examiner away and back" wi
     }
 
     expect tab.is_checked("Bins the needle")
+  })
+}
+
+type Interruption =
+  | moved
+  | withdrawn
+  | demoted
+  | marked_by_mistake
+  | reload
+  | look_at_queue
+  | outage
+
+type Interruptions = List<Interruption> where it.size <= 3
+
+// Each takes Eve's sheet for Ann away, or her connection, and then gives it back.
+fn interrupt(cup: Cup, tab: BrowserTab, interruption: Interruption) {
+  for is_over in [false, true] {
+    match (interruption, is_over) {
+      (:moved, _) => cup.post(cup.eve, cup.injection, is_posted: is_over)
+      (:withdrawn, _) =>
+        cup.chief.send(Server.students.set_withdrawn(cup.id, cup.ann.id, not is_over))
+      (:demoted, false) => cup.chief.send(Server.people.set_role(cup.eve.id, :student))
+      (:demoted, true) => cup.chief.send(Server.people.set_role(cup.eve.id, :examiner))
+      (:marked_by_mistake, false) => cup.mark(cup.sam, cup.ann, cup.injection, 12)
+      (:marked_by_mistake, true) => {
+        (turn, seen) =
+          (cup.turn(cup.ann, cup.injection), cup.sam.seen_giving(SheetForm { mark: 12 }))
+        cup.sam.client.send(Server.corrections.strike_out(turn, seen, "Wrong student"))
+      }
+      (:reload, _) => tab.reload()
+      (:look_at_queue, false) => tab.click(css("a.back"))
+      (:look_at_queue, true) => tab.click(css(".queue li:first-child a"))
+      (:outage, false) => tab.set_network(:offline)
+      (:outage, true) => tab.set_network(:ok)
+    }
+
+    wait(45s)
+  }
+}
+
+test "a sheet is saved as it was filled in, whatever comes between" (interruptions: Interruptions)
+    with test_tabs {
+  set_time_limit(5m)
+  play(() => {
+    cup = at_stations()
+    tab = cup.open(cup.eve.client, "/marking/{cup.injection}/{cup.ann.id}")
+    tab.click("Bins the needle")
+    tab.type("Mark, out of 50", "40")
+    tab.type("Feedback for the student", "Gentle")
+    for interruption in interruptions { interrupt(cup, tab, interruption) }
+    tab.click("Save mark")
+    expect own_sheet(cup, cup.eve)
+      == SheetForm { mark: 40, missed_steps: ["Bins the needle"], feedback: "Gentle" }
   })
 }
