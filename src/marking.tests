@@ -214,3 +214,26 @@ test "a sheet is saved as it was filled in, whatever comes between" (interruptio
       == SheetForm { mark: 40, missed_steps: ["Bins the needle"], feedback: "Gentle" }
   })
 }
+
+test "a kept tick doesn't turn up for another student, or in a retake" with test_tabs {
+  play(() => {
+    cup = at_stations()
+    tab = cup.open(cup.eve.client, "/marking/{cup.injection}/{cup.ann.id}")
+    anns_sheet = tab.address()
+    tab.click("Bins the needle")
+    tab.click(css("a.back"))
+    tab.click(css(".queue li:last-child a"))
+    expect not tab.is_checked("Bins the needle")
+
+    tab.visit(anns_sheet)
+    tab.type("Mark, out of 50", "40")
+    tab.click("Save mark")
+    expect own_sheet(cup, cup.eve) == SheetForm { mark: 40, missed_steps: ["Bins the needle"] }
+    tab.visit(anns_sheet)
+    tab.click("Strike out this mark")
+    tab.type("Reason", "The dummy broke")
+    tab.click("Strike out")
+    tab.reload()
+    expect not tab.is_checked("Bins the needle") and tab.value("Mark, out of 50") == ""
+  })
+}

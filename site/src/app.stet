@@ -18,8 +18,8 @@ import ./stations_screen
 import ./student_marks_screen
 import ./students_screen
 
-// The page's settings.
-const config = site.Config {}
+// Examiners may share a device, so a sign-out leaves no unsaved mark sheet on it.
+const config = site.Config { erase_unsent_at_sign_out: true }
 
 // This takes a screen's place if there's no such address, or if a query that the screen awaits is
 // refused.

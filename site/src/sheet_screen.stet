@@ -1,4 +1,5 @@
 // The mark sheet that an examiner fills in for one student, often on a phone.
+import drafts
 import editing { Draft }
 import icons
 import router
@@ -91,6 +92,8 @@ view MarkSheet(turn: Turn, candidate: Candidate, steps: [Text], maximum: Int, is
         <textarea value={edit @draft.feedback} disabled={not is_open}></textarea>
       </label>
     </div>
+    // By itself, the page keeps only the text of a form that's taken away, and not its ticks.
+    <drafts.Autosave name="mark sheet"/>
     if is_open {
       <button class="primary">"Save mark"</button>
     } else {
