@@ -1,8 +1,12 @@
+import calls { Edit }
 import tasks
 import test_tabs { css }
 import server/scenarios
-import ./cup { Actor, prepared }
+import ./corrections
+import ./cup { Actor, fully_marked, prepared }
 import ./main { play }
+import ./marking { SheetForm }
+import ./rows { UserName }
 
 with scenarios
 
@@ -59,5 +63,17 @@ test "students who enter at the same moment get different numbers" {
 
     entered = cup.chief.send(Server.students.list(cup.id))
     expect entered.map(student => student.number) == [1, 2, 3, 4, 5, 6]
+  })
+}
+
+test "a chief can tell which of two namesakes was struck out, and is awaited" with test_tabs {
+  play(() => {
+    cup = fully_marked()
+    _ = cup.bo.client.send(Server.account.rename(Edit.of<UserName>("bo", "ann")))
+    seen = cup.sam.seen_giving(SheetForm { mark: 37 })
+    cup.sam.client.send(Server.corrections.strike_out(cup.turn(cup.bo, cup.injection), seen, "Ill"))
+    expect cup.open(cup.chief).is_visible("Waiting for ann #2")
+    expect cup.open(cup.chief, "/standings").texts(css(".corrections li p"))
+      == ["ann #2 at Injection: 37 → struck out (Ill)"]
   })
 }
