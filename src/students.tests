@@ -2,6 +2,7 @@ import calls { Edit }
 import tasks
 import test_tabs { css }
 import server/scenarios
+import ../share/section { Section }
 import ./corrections
 import ./cup { Actor, fully_marked, prepared }
 import ./main { play }
@@ -75,5 +76,26 @@ test "a chief can tell which of two namesakes was struck out, and is awaited" wi
     expect cup.open(cup.chief).is_visible("Waiting for ann #2")
     expect cup.open(cup.chief, "/standings").texts(css(".corrections li p"))
       == ["ann #2 at Injection: 37 → struck out (Ill)"]
+  })
+}
+
+test "no screen of a chief's has a line or a button that names a student without their number"
+    with test_tabs {
+  set_time_limit(2m)
+  play(() => {
+    cup = fully_marked()
+    _ = cup.bo.client.send(Server.account.rename(Edit.of<UserName>("bo", "Zed")))
+    seen = cup.sam.seen_giving(SheetForm { mark: 37 })
+    cup.sam.client.send(Server.corrections.strike_out(cup.turn(cup.bo, cup.injection), seen, "Ill"))
+    paths: List<Text> = [""]
+    for path in paths + Section.all.map(section => "/{section.name}") {
+      tab = cup.open(cup.chief, path)
+      for line in tab.texts(css("main p, main small")) {
+        expect line.contains("Zed") == line.contains("Zed #2")
+      }
+
+      expect tab.count(css("button[aria-label*='Zed']"))
+        == tab.count(css("button[aria-label*='Zed #2']"))
+    }
   })
 }
