@@ -2,12 +2,14 @@
 import calls { Seen }
 import server/backend { Tx, User }
 import server/private_rows { Private }
+import ../share/naming
 import ./access
 import ./account
 import ./marking { SheetForm, Turn }
 import ./rows { Correction, Outcome, Reason, Sheet }
 import ./state { State }
 import ./stations
+import ./students
 
 pub data LogEntry {
   key id: Text,
@@ -37,11 +39,12 @@ export query log(user: User, db: State, contest_id: Text, cursor: Text = "") -> 
 }
 
 fn shown(db: State, contest_id: Str, id: Str, correction: Correction) -> LogEntry {
+  student = students.find(db, contest_id, correction.student_id)
   LogEntry {
     id,
     at: correction.at,
     author: account.name_of(db, correction.author_id),
-    student: account.name_of(db, correction.student_id),
+    student: naming.student(student.name, student.number),
     station: stations.find(db, contest_id, correction.station_id).title,
     was: SheetForm(correction.was),
     now: if correction.outcome is :changed_to(sheet) { SheetForm(sheet) } else { none },

@@ -10,7 +10,6 @@ import ./people
 import ./progress
 import ./rows { UserName }
 import ./standings
-import ./students
 
 with scenarios
 
@@ -33,8 +32,8 @@ test "a chief reads a student's marks, strikes one out, and sees each correction
     tab.click("Standings")
     expect column(tab, 7) == ["90", "67", "27"]
     expect tab.texts(css(".corrections li p")) == [
-      "bo at Injection: 37 → struck out (The dummy broke)",
-      "cy at Dressing: 49 (missed: Washes hands) → 44",
+      "bo #2 at Injection: 37 → struck out (The dummy broke)",
+      "cy #3 at Dressing: 49 (missed: Washes hands) → 44",
     ]
   })
 }

@@ -170,10 +170,10 @@ test "a cancelled student holds up the release until the chief withdraws them"
     cup.advance()
     cup.mark_everyone()
     cup.chief.send(Server.people.withdraw(id))
-    expect cup.open(cup.chief).is_visible("Waiting for dee")
+    expect cup.open(cup.chief).is_visible("Waiting for dee #4")
     expect cup.advance() fails e and e.message.contains("Finish marking at Injection (3 of 4)")
 
-    cup.open(cup.chief, "/students").click("Withdraw dee")
+    cup.open(cup.chief, "/students").click("Withdraw dee #4")
     cup.advance()
     reading = Server.results.of_contest(cup.id)
     expect cup.ann.client.send(reading).mine?.placing?.out_of == 3

@@ -2,6 +2,7 @@
 import calls { Seen }
 import server/backend { Tx, User }
 import server/members { Members }
+import ../share/naming
 import ../share/section { Section }
 import ../share/stage { Stage }
 import ./access { Viewer }
@@ -183,7 +184,7 @@ fn finish_marking(db: State, contest_id: Str) -> List<Todo> {
       text: "Finish marking at {station.title} ({marked} of {competing.size})",
       section: :standings,
       is_done: waiting.is_empty(),
-      waiting_for: waiting.map(student => copy student.name),
+      waiting_for: waiting.map(student => naming.student(student.name, student.number)),
     }
   })
 }

@@ -46,7 +46,7 @@ test "results wait for every competing student, and a tie is shared" with test_t
     for student in [cup.ann, cup.bo, cup.cy] { cup.mark(cup.eve, student, cup.dressing, 2) }
     cup.mark(cup.eve, cup.ann, cup.injection, 34)
     cup.mark(cup.sam, cup.bo, cup.injection, 25)
-    expect cup.open(cup.chief).is_visible("Waiting for cy")
+    expect cup.open(cup.chief).is_visible("Waiting for cy #3")
     expect cup.advance() fails e and e.message.contains("Finish marking at Injection (2 of 3)")
 
     cup.chief.send(Server.students.set_withdrawn(cup.id, cup.cy.id, true))

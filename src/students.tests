@@ -30,7 +30,7 @@ test "a chief enters one student and withdraws another, who can't undo that" wit
     tab.type("Choose students to enter", "de")
     tab.click("dee (dee@example.com)")
     tab.click("Enter students")
-    tab.click("Withdraw bo")
+    tab.click("Withdraw bo #2")
     expect tab.texts(css(".person b")) == ["ann", "bo", "cy", "dee"]
     expect tab.texts(css("td .status")) == ["Competing", "Withdrawn", "Competing", "Competing"]
     expect tab.is_visible("3 competing, 1 withdrawn")

@@ -1,5 +1,6 @@
 // Where a chief enters students, and withdraws those who can't take part.
 import extra/data_table { DataTable }
+import ../../share/naming
 import ../../src/contests
 import ../../src/people
 import ../../src/students { Student }
@@ -56,7 +57,7 @@ view WithdrawButton(contest_id: Str, student: Student) {
 
   <button
     class="ghost small"
-    aria-label="{@verb} {student.name}"
+    aria-label="{@verb} {naming.student(student.name, student.number)}"
     on.click={await Server.students.set_withdrawn(contest_id, student.id, not student.is_withdrawn)}
   >
     {@verb}
