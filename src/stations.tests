@@ -48,3 +48,8 @@ test "a student reads a contest's own stations, and can't change them" with test
     expect ann.send(Server.stations.remove(id, Seen.of(station))) fails e and e.kind is :forbidden
   })
 }
+
+test "a line that only looks empty isn't a safety step" {
+  typed = StationForm { title: "Drip", safety_steps: "Washes hands\n\u{200b}\n \u{2060} " }
+  expect read_station(typed).safety_steps == ["Washes hands"]
+}
