@@ -93,7 +93,7 @@ fn read_station(typed: StationForm) -> Station {
   var safety_steps = List<Text>()
   for line in typed.safety_steps.lines() {
     step = unicode.trim(line)
-    if not step.is_empty() and not safety_steps.has(step) { safety_steps.push(step) }
+    if not step.is_blank() and not safety_steps.has(step) { safety_steps.push(step) }
   }
 
   Station { title: typed.title, task: typed.task, safety_steps }
