@@ -73,6 +73,7 @@ fn try_other_calls(cup: Cup, outsiders: [Actor]) {
     _ = outsider.client.post_call(Server.account.rename(Edit.of<UserName>("sam", "Sam")))
     _ = outsider.client.post_call(Server.stations.update(cup.id, cup.dressing, easing))
     _ = outsider.client.post_call(Server.marking.queue(cup.id, cup.injection))
+    _ = outsider.client.post_call(Server.corrections.log(cup.id))
     _ = outsider.client.post_call(Server.standings.of_student(cup.id, cup.ann.id))
   }
 }
@@ -153,6 +154,36 @@ test "nothing tells a student or a colleague a mark before the release" with sce
       () => cup.eve.client.post_call(cup.marking(cup.ann, cup.injection, 45)),
       () => cup.eve.client.post_call(cup.marking(cup.ann, cup.injection, 10, ["Checks identity"])),
     )
+  })
+}
+
+test "a colleague can't guess at a mark, or reach it by running another contest" with scenarios {
+  set_time_limit(5m)
+  two_worlds.run(play, worlds => {
+    cup = at_stations()
+    sam = cup.sam.client
+    cup.chief.send(Server.people.set_role(cup.sam.id, :chief))
+    plate = sam.send(Server.contests.start(details_of("Plate")))
+    sam.send(Server.students.add(plate, [cup.ann.id]))
+    sam.send(Server.panel.add(plate, [cup.eve.id]))
+    _ = worlds.secretly_either(
+      owner: cup.eve.client,
+      outsiders: [copy sam],
+      () => cup.eve.client.post_call(cup.marking(cup.ann, cup.injection, 45)),
+      () => cup.eve.client.post_call(cup.marking(cup.ann, cup.injection, 10, ["Checks identity"])),
+    )
+
+    guess = SheetForm { mark: 45 }
+    for contest_id in [cup.id, plate] {
+      turn = Turn { ..cup.turn(cup.ann, cup.injection), contest_id }
+      _ = sam.post_call(Server.marking.save(turn, Edit.of<SheetForm?>(guess, guess)))
+      _ = sam.post_call(Server.corrections.strike_out(turn, cup.eve.seen_giving(guess), "A guess"))
+      _ = sam.post_call(Server.marking.my_queues(contest_id))
+      _ = sam.post_call(Server.corrections.log(contest_id))
+      _ = sam.post_call(Server.standings.of_student(contest_id, cup.ann.id))
+    }
+
+    try_other_calls(cup, [cup.sam])
   })
 }
 

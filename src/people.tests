@@ -70,6 +70,24 @@ test "a chief can disable another, even the first, but not themselves" with scen
   })
 }
 
+test "of two chiefs who remove each other at once, one is left" with scenarios {
+  play(() => {
+    (chiefs, is_disabling) = ([invited("ann", :chief), invited("bo", :chief)], each(true, false))
+    replies = simulate(only: [], () => tasks.map_index(2, i => {
+      other_id = chiefs[1 - i].1
+      chiefs[i].0.post_call(
+        if is_disabling {
+          Server.people.set_disabled(other_id, true)
+        } else {
+          Server.people.set_role(other_id, :student)
+        }
+      )
+    }))
+
+    expect replies.count(reply => reply.status() == 200) == 1
+  })
+}
+
 test "someone who was disabled after the chief chose them isn't added to a contest" with scenarios {
   play(() => {
     (cup, (_, ida_id), (_, dee_id)) = (prepared(), invited("ida", :examiner), invited("dee"))
