@@ -23,14 +23,15 @@ The proofs are about the server's functions. They take the word of Stet's librar
 ### Of every change that the server can save (src/rules.stet)
 - A demonstration mark is entered by its own examiner, and is never changed or removed.
 - Only a contest's chief sets its true mark, and only during the demonstration. A chief never takes another part in that contest.
+- Neither the demonstration nor the stations open unless each station has a posted examiner whose account is enabled and still has the role. They may be moved or lose it afterward.
 - The stations don't open until the true mark is set and the whole panel has marked. From then on the stations, the panel and the entries are fixed, except that a chief can move examiners between stations, and withdraw or reinstate a student.
 - No mark is saved above the maximum, which is fixed once the demonstration opens.
 - A station mark is for a competing student, has only that station's safety steps, and comes from an examiner who is posted there and has marked the demonstration. Only they can change it, and only they or a chief can strike it out.
 - Either is logged, with the right student, station, author, time, old mark and new mark. Nothing else is logged, and the log's rows never change.
 - The release waits until every competing student is marked at every station.
-- A contest only moves forward. Once its results are released, no mark or result changes.
+- A contest only moves forward. Once its results are released, no mark or place changes. The name beside one still can.
 
-These don't cover rows that an earlier version saved, and don't say that a fair request is accepted. That's proved for a demonstration mark, and only tested for the rest.
+These don't cover rows that an earlier version saved, and don't say that a fair request is accepted. That's proved for a demonstration mark, and only tested for the rest. Nor do they say that two students have different numbers, which is only tested.
 
 ### From a typed mark to a student's result (src/fairness.stet)
 - The true mark, a demonstration mark and a station mark are each saved as they were sent, with every ticked step.
@@ -46,22 +47,23 @@ The order of the standings' rows, the places by raw marks, and the names in the 
 ### Of reading (src/access.stet and src/privacy.stet)
 - Someone counts as a contest's chief just if that's their saved part and their account still has that role. The same goes for an examiner.
 - Apart from the store's rules, only five functions can look inside a saved mark. They give anyone but a chief the true mark only after that person has marked and the stations are open. They give a mark only to its examiner or a chief, and a result only to its student, after the release.
-- None of the 13 queries that privacy.stet lists, nor its refusal, changes with that contest's true mark, a demonstration mark or a station mark, for someone who may not know it. There's one exception: of station marks in an examiner's list of queues, it's only proved that one is shown just where that examiner gave it.
+- None of the 13 queries that privacy.stet lists, nor its refusal, changes with that contest's true mark, a demonstration mark or a station mark, for someone who may not know it. There's one exception: of station marks in an examiner's list of queues, it's only proved that one is shown just where that examiner gave it. And for a chief's checklist, the proof is of the function that the query passes the saved rows to.
 
 That leaves out mutations, the lists of contests and people, queries about another contest, and the copies of marks in reports and the log. Leaks by those ways are left to the tests.
 
 ## What's checked as it runs
-- Every change is checked against the first list above as well, and that only a chief examiner sets someone else's name, which isn't proved.
+- Every change is checked against the first list above as well, apart from each station's having an examiner. It's also checked that only a chief examiner sets someone else's name, which isn't proved.
 - The server doesn't start on another version's rows if a mark there has no gap.
 
 ## What's only tested
 - Fair requests are accepted, and generated contests come out as they do in a plain model (src/fairness.tests).
 - No route's reply changes with the true mark, a colleague's demonstration mark, an unreleased mark or another student's mark, for someone who shouldn't know it (src/access.tests).
 - The reason for striking out a mark, and how the log is shown.
-- Screens that are out of date, people acting at once, lost replies, crashes and restarts.
+- That a strike-out or a withdrawal is of the mark or the student that was chosen.
+- Screens that are out of date, unsaved mark sheets, people acting at once, lost replies, crashes and restarts.
 - Accounts and invitations, and everything that the page shows, including the totals that it adds up and the spreadsheet.
 
-The app can't tell that two accounts are one person, or stop examiners from conferring.
+The app can't tell that two accounts are one person, or stop examiners from conferring. The proofs are about one account, and a chief examiner can make more, so the true mark isn't safe from anyone who has that role (NOTES.md, question 6).
 
 ## Reading the code
 src/ is the server: start with rows.stet, state.stet and access.stet. site/src/ is the page, and share/ is for both. Most tests play the contest in src/cup.tests.
