@@ -154,6 +154,8 @@ test "nothing tells a student or a colleague a mark before the release" with sce
       () => cup.eve.client.post_call(cup.marking(cup.ann, cup.injection, 45)),
       () => cup.eve.client.post_call(cup.marking(cup.ann, cup.injection, 10, ["Checks identity"])),
     )
+
+    try_other_calls(cup, [cup.ann, cup.sam])
   })
 }
 
@@ -204,6 +206,7 @@ test "nothing tells a student another's marks after the release" with scenarios 
     )
 
     cup.advance()
+    try_other_calls(cup, [cup.ann])
   })
 }
 
