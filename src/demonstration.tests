@@ -1,7 +1,9 @@
 import tasks
 import test_tabs { css }
-import server/scenarios { wait }
+import server/scenarios { TestClient, wait }
+import ./contests
 import ./cup { Actor, Cup, at_demonstration, at_stations, column, prepared }
+import ./heat
 import ./main { play }
 
 with scenarios
@@ -89,6 +91,44 @@ test "only a chief sets the true mark, and not once the stations are open" {
     changing = Server.demonstration.set_true_mark(cup.id, Edit.of<Mark?>(30, 34))
     expect cup.eve.client.send(changing) fails e and e.kind is :forbidden
     expect cup.chief.send(changing) fails e and e.message.contains("closed")
+  })
+}
+
+// ## Sealing the true mark
+
+fn seen_by_chief(cup: Cup, chief: TestClient) -> (Mark?, List<(Mark?, Gap?)>) {
+  seen = chief.send(Server.demonstration.of_contest(cup.id))
+  (seen.true_mark, seen.examiners.map(it => (it.mark, it.gap)))
+}
+
+test "no chief sees a mark, or sets the true mark, until the whole panel has marked" {
+  play(() => {
+    (cup, carl) = (heat.at_demonstration(), Actor("carl", :chief))
+    cup.mark_demonstration(cup.eve, 74)
+    carl.client.send(Server.contests.join_as_chief(cup.id))
+    for chief in [cup.chief, carl.client] {
+      expect seen_by_chief(cup, chief) == (none, [(none, none), (none, none)])
+    }
+
+    expect cup.set_true_mark(70) fails e and e.message.contains("every examiner")
+    cup.mark_demonstration(cup.sam, 60)
+    expect seen_by_chief(cup, cup.chief) == (none, [(none, none), (none, none)])
+    cup.set_true_mark(70)
+    expect seen_by_chief(cup, cup.chief) == (70, [(74, 4), (60, -10)])
+  })
+}
+
+test "once the true mark is set, only someone who has marked joins the panel" {
+  play(() => {
+    (cup, lee) = (heat.with_true_mark(), Actor("lee", :examiner))
+    expect cup.chief.send(Server.panel.add(cup.id, [lee.id])) fails e
+      and e.message.contains("lee hasn't marked")
+
+    cup.chief.send(Server.panel.remove(cup.id, cup.sam.id))
+    cup.chief.send(Server.panel.add(cup.id, [cup.sam.id]))
+    expect seen_by(cup, cup.sam) == (none, [(60, none)])
+    _ = cup.chief.send(Server.demonstration.set_true_mark(cup.id, Edit.of<Mark?>(70, 72)))
+    expect seen_by_chief(cup, cup.chief) == (72, [(74, 2), (60, -12)])
   })
 }
 
