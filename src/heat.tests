@@ -13,7 +13,8 @@ pub fn prepared() -> Cup {
   _ = heat.chief.send(Server.contests.update(heat.id, raising))
 
   [injection, dressing] = heat.chief.send(Server.stations.list(heat.id)) else panic("there are two")
-  easing = Edit.of(injection.form, StationForm { title: "Injection", safety_steps: "Checks identity" })
+  easing =
+    Edit.of(injection.form, StationForm { title: "Injection", safety_steps: "Checks identity" })
   _ = heat.chief.send(Server.stations.update(heat.id, injection.id, easing))
   heat.chief.send(Server.stations.remove(heat.id, Seen.of(dressing)))
   heat.cy.client.send(Server.students.leave(heat.id))

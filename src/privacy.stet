@@ -12,6 +12,7 @@ import ./panel
 import ./progress
 import ./results
 import ./rows { Mark, Sheet }
+import ./rules
 import ./standings
 import ./state { State }
 import ./stations
@@ -24,8 +25,18 @@ pub type Secret =
   | sheet(student_id: Text, station_id: Text, sheet: Sheet)
 
 // This doesn't use a Viewer, or a mistake there would change the rule along with the code.
-fn may_know(db: State, user: User, id: Str, secret: Secret) -> Bool {
-  if user.role >= Role.chief.rank and db.parts.get((id, user.id)) is some(:chief) { return true }
+spec fn may_know(db: State, user: User, id: Str, secret: Secret) -> Bool {
+  if user.role >= Role.chief.rank and db.parts.get((id, user.id)) is some(:chief) {
+    // A chief may be an examiner's second account. They can see which marks are still missing.
+    return match secret {
+      :true_mark(_) => rules.is_demonstration_over(db, id) or not db.true_marks.has(id)
+      :demonstration_mark(examiner_id, _) => rules.is_demonstration_over(db, id)
+        or not db.demonstration_marks.has((id, examiner_id))
+        or examiner_id == user.id
+      :sheet(_, _, _) => true
+    }
+  }
+
   match secret {
     :true_mark(_) => db.demonstration_marks.has((id, user.id))
       and db.contests.get(id)?.stage is some(:stations | :released)
@@ -56,11 +67,11 @@ fn is_kept<T: Owned, E>(
   secret: Secret,
   ask: fn(State) -> T fails E,
 ) -> Kept fails nothing {
-  if may_know(db, user, id, secret) { return proof_only(true) }
+  spec is_known = may_know(db, user, id, secret)
   before = outcome(() => ask(db))
   change(edit db, id, secret)
   after = outcome(() => ask(db))
-  proof_only(identical(before, after))
+  proof_only(is_known or identical(before, after))
 }
 
 pub type Kept = ProofOnly<Bool>

@@ -11,7 +11,7 @@ import ./panel
 import ./people
 import ./results
 import ./rows { Contest }
-import ./rules
+import ./rules { has_whole_panel_marked }
 import ./state { database, State }
 import ./stations { StationView }
 import ./students
@@ -162,14 +162,6 @@ fn mark_demonstration(db: State, contest_id: Str) -> Todo {
     section: :demonstration,
     is_done: waiting_for.is_empty(),
     waiting_for,
-  }
-}
-
-spec fn has_whole_panel_marked(db: State, contest_id: Str) -> Bool {
-  every id: Text {
-    if db.parts.row((contest_id, id)) is some(:examiner) {
-      db.demonstration_marks.row((contest_id, id)) is not none
-    }
   }
 }
 

@@ -162,6 +162,32 @@ pub fn stations_wait_for_demonstration(before: State, after: State) -> Bool {
   })
 }
 
+// Until this is true, privacy.stet shows that no account is told the true mark or another's mark.
+pub spec fn is_demonstration_over(db: State, contest_id: Str) -> Bool {
+  stage_of(db, contest_id) is some(:stations | :released)
+    or (db.true_marks.row(contest_id) is not none and has_whole_panel_marked(db, contest_id))
+}
+
+pub spec fn has_whole_panel_marked(db: State, contest_id: Str) -> Bool {
+  every id: Text {
+    if db.parts.row((contest_id, id)) is some(:examiner) {
+      db.demonstration_marks.row((contest_id, id)) is not none
+    }
+  }
+}
+
+// So whatever someone learns afterward, and by whichever account, it's too late to mark with it.
+pub spec fn nobody_marks_once_it_is_over(before: State, after: State) -> Bool {
+  every id: Text {
+    if is_demonstration_over(before, id) {
+      is_demonstration_over(after, id) and every examiner_id: Text {
+        before.demonstration_marks.row((id, examiner_id)) is not none
+          or after.demonstration_marks.row((id, examiner_id)) is none
+      }
+    }
+  }
+}
+
 // ## The stations
 
 pub fn marks_change_only_while_open(before: State, after: State) -> Bool {
