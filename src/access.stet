@@ -5,7 +5,9 @@ import server/backend { Tx, User }
 import server/private_rows { Private }
 import ../share/roles { Role }
 import ./account
+import ./panel
 import ./rows { Contest, Correction, Mark, Part, Report, Sheet, Winner }
+import ./rules
 import ./state { State }
 
 // Someone who has opened a contest. Only this module can make one, so nobody can ask as another.
@@ -148,33 +150,45 @@ pub fn podium(db: State, asker: Viewer) -> List<Winner> {
   db.podiums.get(asker.contest_id) else []
 }
 
+// A chief may be an examiner's second account, so they wait until nobody can mark any more.
+fn Viewer.may_see_demonstration(self, db: State) -> Bool {
+  spec is_over = @contest.stage is :stations | :released
+    or (db.true_marks.has(@contest_id) and rules.has_whole_panel_marked(db, @contest_id))
+  claim result == (@is_chief() and is_over)
+
+  if not @is_chief() { return false }
+  @contest.stage.has_opened_stations()
+    or (db.true_marks.has(@contest_id) and panel.yet_to_mark(db, @contest_id).is_empty())
+}
+
 // ## Private rows
 // These are the only ways to read one, as main.stet claims. Each gives none for a row that the
 // viewer may not see, just as it does for one that isn't there.
 
 pub fn true_mark(db: State, asker: Viewer) -> Mark? {
-  claim if result is not none and not asker.is_chief() {
+  claim if result is not none and not asker.may_see_demonstration(db) {
     db.demonstration_marks.has((asker.contest_id, asker.id))
       and asker.contest.stage is :stations | :released
       and asker.part is some(:examiner)
   }
 
-  claim if result is not none or asker.is_chief() {
+  claim if result is not none or asker.may_see_demonstration(db) {
     result == inside(db.true_marks.row(asker.contest_id))
   }
 
   has_marked = asker.is_examiner() and db.demonstration_marks.has((asker.contest_id, asker.id))
-  may_see = asker.is_chief() or (has_marked and asker.contest.stage.has_opened_stations())
+  may_see =
+    asker.may_see_demonstration(db) or (has_marked and asker.contest.stage.has_opened_stations())
   if may_see { unseal(try db.true_marks.get(asker.contest_id)) } else { none }
 }
 
 pub fn demonstration_mark(db: State, asker: Viewer, examiner_id: Str) -> Mark? {
-  claim if result is not none { asker.is_chief() or asker.id == examiner_id }
-  claim if asker.is_chief() or asker.id == examiner_id {
+  claim if result is not none { asker.may_see_demonstration(db) or asker.id == examiner_id }
+  claim if asker.may_see_demonstration(db) or asker.id == examiner_id {
     result == inside(db.demonstration_marks.row((asker.contest_id, examiner_id)))
   }
 
-  if not asker.is_chief() and asker.id != examiner_id { return none }
+  if not asker.may_see_demonstration(db) and asker.id != examiner_id { return none }
   unseal(try db.demonstration_marks.get((asker.contest_id, examiner_id)))
 }
 

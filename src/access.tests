@@ -83,7 +83,7 @@ test "nothing tells an examiner the true mark during the demonstration" with sce
   two_worlds.run(play, worlds => {
     cup = at_demonstration()
     carl = add_carl(cup)
-    cup.mark_demonstration(cup.sam, 25)
+    for examiner in [cup.eve, cup.sam, carl] { cup.mark_demonstration(examiner, 25) }
     _ = worlds.secretly_either(
       owner: cup.chief,
       outsiders: [cup.eve.client, cup.sam.client, cup.ann.client, carl.client],
@@ -102,6 +102,7 @@ test "once the stations open, nothing tells the true mark to someone who didn't 
   two_worlds.run(play, worlds => {
     cup = at_demonstration()
     cup.mark_demonstration(cup.eve, 34)
+    cup.chief.send(Server.panel.remove(cup.id, cup.sam.id))
     _ = worlds.secretly_either(
       owner: cup.chief,
       outsiders: [cup.sam.client, cup.ann.client],
@@ -109,7 +110,6 @@ test "once the stations open, nothing tells the true mark to someone who didn't 
       () => post_true_mark(cup, cup.chief, none, 40),
     )
 
-    cup.chief.send(Server.panel.remove(cup.id, cup.sam.id))
     cup.advance()
 
     // This stops at the maximum in just one of the worlds.
@@ -125,7 +125,6 @@ test "nothing tells a colleague or a student an examiner's demonstration mark" w
   two_worlds.run(play, worlds => {
     cup = at_demonstration()
     carl = add_carl(cup)
-    cup.set_true_mark(30)
     _ = worlds.secretly_either(
       owner: cup.eve.client,
       outsiders: [cup.sam.client, cup.ann.client, carl.client],
@@ -136,11 +135,30 @@ test "nothing tells a colleague or a student an examiner's demonstration mark" w
     cup.mark_demonstration(cup.sam, 25)
     if stage is :stations {
       cup.mark_demonstration(carl, 30)
+      cup.set_true_mark(30)
       cup.advance()
       cup.mark(cup.eve, cup.ann, cup.injection, 48)
     }
 
     try_other_calls(cup, [cup.sam, cup.ann, carl])
+  })
+}
+
+test "nothing tells a chief an examiner's mark while another has yet to mark" with scenarios {
+  set_time_limit(5m)
+  two_worlds.run(play, worlds => {
+    (cup, deputy) = (at_demonstration(), Actor("deputy", :chief))
+    _ = worlds.secretly_either(
+      owner: cup.eve.client,
+      outsiders: [cup.chief, deputy.client],
+      () => cup.eve.client.post_call(Server.demonstration.enter_mark(cup.id, 25)),
+      () => cup.eve.client.post_call(Server.demonstration.enter_mark(cup.id, 40)),
+    )
+
+    deputy.client.send(Server.contests.join_as_chief(cup.id))
+    guess_true_mark(cup, deputy)
+    _ = post_true_mark(cup, deputy.client, none, 30)
+    try_other_calls(cup, [deputy])
   })
 }
 
@@ -252,11 +270,11 @@ fn run_contest(chief: TestClient, student: Actor, examiners: [Actor], feedback: 
   }
 
   advance(chief, contest_id)
-  _ = chief.send(Server.demonstration.set_true_mark(contest_id, Edit.of<Mark?>(none, 30)))
   for examiner in examiners {
     examiner.client.send(Server.demonstration.enter_mark(contest_id, 34))
   }
 
+  _ = chief.send(Server.demonstration.set_true_mark(contest_id, Edit.of<Mark?>(none, 30)))
   advance(chief, contest_id)
   turn = Turn { contest_id, student_id: student.id, station_id }
   (examiner, sheet) = (examiners[0], SheetForm { mark: 40, feedback })

@@ -81,9 +81,9 @@ pub fn fully_marked() -> Cup {
 
 // Eve is generous by 4, and Sam is strict by 5.
 pub fn Cup.finish_demonstration(self) {
-  @set_true_mark(30)
   @mark_demonstration(@eve, 34)
   @mark_demonstration(@sam, 25)
+  @set_true_mark(30)
 }
 
 // Ann's raw marks beat Bo's, but his adjusted marks beat hers. Cy has the most points, with one

@@ -12,7 +12,7 @@ import ./scoring { Gap }
 import ./state { State }
 
 // One examiner's mark for the demonstration, and their gap if the true mark is known too.
-pub data Calibration { key id: Text, name: Text, mark: Mark?, gap: Gap? }
+pub data Calibration { key id: Text, name: Text, has_marked: Bool, mark: Mark?, gap: Gap? }
 pub Calibration is fields.Fields
 
 // A chief gets the whole panel, and an examiner just themselves.
@@ -25,7 +25,8 @@ pub fn calibration(db: State, viewer: Viewer, id: Str) -> Calibration {
     else => none
   }
 
-  Calibration { id, name: account.name_of(db, id), mark, gap }
+  has_marked = db.demonstration_marks.has((viewer.contest_id, id))
+  Calibration { id, name: account.name_of(db, id), has_marked, mark, gap }
 }
 
 export query of_contest(user: User, db: State, contest_id: Text) -> Demonstration {
@@ -76,6 +77,14 @@ export mutation set_true_mark(
   chief = access.chief(db, tx, contest_id)
   mark = change.over(access.true_mark(db, chief)) else fail calls.invalid("Enter the true mark.")
   check_may_save(chief.contest, mark)
+  if not panel.yet_to_mark(db, contest_id).is_empty() {
+    fail calls.invalid("The true mark waits until every examiner has marked the demonstration.")
+  }
+
+  if not db.true_marks.has(contest_id) and panel.examiner_ids(db, contest_id).is_empty() {
+    fail calls.invalid("Nobody is on the panel yet.")
+  }
+
   db.true_marks.put(contest_id, Private(contest_id, mark))
   mark
 }

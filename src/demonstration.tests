@@ -1,5 +1,7 @@
 import tasks
 import test_tabs { css }
+import time
+import server/saved_state
 import server/scenarios { TestClient, wait }
 import ./contests
 import ./cup { Actor, Cup, at_demonstration, at_stations, column, prepared }
@@ -16,10 +18,10 @@ fn seen_by(cup: Cup, examiner: Actor) -> (Mark?, List<(Mark?, Gap?)>) {
 test "an examiner sees the true mark only once they've marked and the stations are open" {
   play(() => {
     cup = at_demonstration()
-    cup.set_true_mark(30)
     cup.mark_demonstration(cup.sam, 25)
     expect seen_by(cup, cup.eve) == (none, [(none, none)])
     cup.mark_demonstration(cup.eve, 34)
+    cup.set_true_mark(30)
     expect seen_by(cup, cup.eve) == (none, [(34, none)])
     cup.advance()
     expect seen_by(cup, cup.eve) == (30, [(34, 4)])
@@ -77,10 +79,10 @@ test "the stations wait for the true mark, and for every examiner" {
   play(() => {
     cup = at_demonstration()
     cup.mark_demonstration(cup.eve, 34)
-    expect cup.advance() fails e and e.message.contains("Set the true mark")
-    cup.set_true_mark(30)
     expect cup.advance() fails e and e.message.contains("Have every examiner mark")
     cup.chief.send(Server.panel.remove(cup.id, cup.sam.id))
+    expect cup.advance() fails e and e.message.contains("Set the true mark")
+    cup.set_true_mark(30)
     cup.advance()
   })
 }
@@ -132,12 +134,86 @@ test "once the true mark is set, only someone who has marked joins the panel" {
   })
 }
 
+test "the true mark isn't set for an empty panel, but can be corrected for one" {
+  play(() => {
+    (cup, is_set) = (at_demonstration(), each(true, false))
+    if is_set { cup.finish_demonstration() }
+    for it in [cup.eve, cup.sam] { cup.chief.send(Server.panel.remove(cup.id, it.id)) }
+    if is_set {
+      _ = cup.chief.send(Server.demonstration.set_true_mark(cup.id, Edit.of<Mark?>(30, 31)))
+    } else {
+      expect cup.set_true_mark(30) fails e and e.message == "Nobody is on the panel yet."
+    }
+  })
+}
+
+test "a newcomer can't join the panel as the true mark is being set" {
+  play(() => {
+    (cup, lee) = (at_demonstration(), Actor("lee", :examiner))
+    for it in [cup.eve, cup.sam] { cup.mark_demonstration(it, 30) }
+    replies = simulate(only: [], () => tasks.map_index(2, i => {
+      if i == 0 {
+        cup.chief.post_call(Server.panel.add(cup.id, [lee.id]))
+      } else {
+        cup.chief.post_call(Server.demonstration.set_true_mark(cup.id, Edit.of<Mark?>(none, 30)))
+      }
+    }))
+
+    expect replies.map(reply => reply.status()).sorted() == [200, 400]
+  })
+}
+
+// An earlier version let the true mark be set first.
+test "a true mark that was saved early stays sealed until the panel has finished" {
+  var db = State {}
+  date = time.date(Moment.epoch())
+  db.contests.insert("cup", Contest {
+    title: "Cup",
+    date,
+    about: "",
+    maximum: 100,
+    stage: :demonstration,
+  })
+
+  db.parts.insert(("cup", "cleo"), :chief)
+  for id in ["eve", "sam"] { db.parts.insert(("cup", id), :examiner) }
+  db.true_marks.insert("cup", Private("cup", 70))
+  db.demonstration_marks.insert(("cup", "eve"), Private("eve", 74))
+
+  var cleos = saved_state.fake_tx("cleo", Moment.epoch(), Role.chief.rank)
+  chief = access.chief(db, cleos, "cup")
+  expect access.true_mark(db, chief) is none and calibration(db, chief, "eve").mark is none
+  expect set_true_mark(
+    edit db,
+    edit cleos,
+    "cup",
+    Edit.of<Mark?>(each<Mark?>(none, 70), 72),
+  ) fails _
+
+  var sams = saved_state.fake_tx("sam", Moment.epoch(), Role.examiner.rank)
+  before = copy db
+  enter_mark(edit db, edit sams, "cup", 60)
+  saved_state.run_rules(before, db, edit sams)
+  expect sams.broken_rule is none
+  expect access.true_mark(db, chief) == 70 and calibration(db, chief, "eve").gap == 4
+}
+
 // ## Through the page
+
+test "the checklist names who hasn't marked, and then asks for the true mark" with test_tabs {
+  play(() => {
+    cup = heat.at_demonstration()
+    cup.mark_demonstration(cup.eve, 74)
+    tab = cup.open(cup.chief)
+    expect tab.texts(css(".checklist li:not(.done) p"))
+      == ["Have every examiner mark the demonstration", "Set the true mark"]
+    expect tab.is_visible("Waiting for sam")
+  })
+}
 
 test "an examiner confirms their mark, and later sees their gap" with test_tabs {
   play(() => {
     cup = at_demonstration()
-    cup.set_true_mark(30)
     cup.mark_demonstration(cup.eve, 34)
     tab = cup.open(cup.sam.client)
     tab.type("Your mark, out of 50", "52")
@@ -155,6 +231,7 @@ test "an examiner confirms their mark, and later sees their gap" with test_tabs 
     expect tab.is_visible("Your mark of 25 is locked in") and not tab.screen().contains("final")
     expect not tab.is_visible("Enter my mark") and not tab.is_visible("True mark")
 
+    cup.set_true_mark(30)
     cup.advance()
     wait(2s)
     expect tab.is_visible("On the demonstration, you were strict by 5")
@@ -167,10 +244,16 @@ test "a chief sets the true mark, and sees each examiner's gap" with test_tabs {
     cup = at_demonstration()
     cup.mark_demonstration(cup.eve, 34)
     tab = cup.open(cup.chief, "/demonstration")
-    expect column(tab, 2) == ["34", "Waiting"]
+    expect column(tab, 2) == ["Marked", "Waiting"] and not tab.is_visible("Save true mark")
     cup.mark_demonstration(cup.sam, 25)
+    wait(2s)
     tab.type("True mark, out of 50", "34")
     tab.click("Save true mark")
+    expect tab.has_text(css("dialog"), "Nobody who hasn't marked the demonstration can then join")
+    tab.click("Cancel")
+    expect column(tab, 2) == ["Marked", "Marked"]
+    tab.click("Save true mark")
+    tab.click("Set it")
     expect column(tab, 3) == ["Strict by 9", "Spot on"]
     tab.type("True mark, out of 50", "30")
     tab.click("Save true mark")

@@ -6,6 +6,7 @@ import ./access
 import ./account
 import ./people
 import ./rows { Contest }
+import ./rules
 import ./state { State }
 import ./stations
 
@@ -19,6 +20,13 @@ pub fn examiner_ids(db: State, contest_id: Str) -> List<Text> {
 
   everyone = db.parts.keys_in(:under(contest_id)).map(key => copy key.1)
   everyone.filter(id => db.parts.get((contest_id, id)) is some(:examiner))
+}
+
+// The examiners who haven't marked the demonstration.
+pub fn yet_to_mark(db: State, contest_id: Str) -> List<Text> {
+  claim result.is_empty() == rules.has_whole_panel_marked(db, contest_id)
+
+  examiner_ids(db, contest_id).filter(id => not db.demonstration_marks.has((contest_id, id)))
 }
 
 pub fn posts_of(db: State, contest_id: Str, examiner_id: Str) -> List<Text> {
@@ -53,6 +61,11 @@ export mutation add(edit db: State, edit tx: Tx, contest_id: Text, ids: List<Tex
     }
 
     access.check_has_no_part(db, contest_id, id)
+    if db.true_marks.has(contest_id) and not db.demonstration_marks.has((contest_id, id)) {
+      name = account.name_of(db, id)
+      fail calls.invalid("{name} hasn't marked the demonstration, and its true mark is now set.")
+    }
+
     db.parts.insert((contest_id, id), :examiner)
   }
 }

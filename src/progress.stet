@@ -94,8 +94,8 @@ fn todos(db: State, accounts: Members, chief: Viewer) -> List<Todo> {
       add_stations(db, id),
       post_examiners(db, accounts, id),
       enter_students(db, id),
-      set_true_mark(db, id),
       mark_demonstration(db, id),
+      set_true_mark(db, id),
     ]
     :stations => [enter_students(db, id)] + finish_marking(db, id)
     :released => []
@@ -153,14 +153,11 @@ fn set_true_mark(db: State, contest_id: Str) -> Todo {
 fn mark_demonstration(db: State, contest_id: Str) -> Todo {
   claim if result.is_done { has_whole_panel_marked(db, contest_id) }
 
-  waiting_for = panel.examiner_ids(db, contest_id)
-    .filter(id => not db.demonstration_marks.has((contest_id, id)))
-    .map(id => account.name_of(db, id))
-
+  waiting_for = panel.yet_to_mark(db, contest_id).map(id => account.name_of(db, id))
   Todo {
     text: "Have every examiner mark the demonstration",
     section: :demonstration,
-    is_done: waiting_for.is_empty(),
+    is_done: waiting_for.is_empty() and not panel.examiner_ids(db, contest_id).is_empty(),
     waiting_for,
   }
 }

@@ -159,10 +159,7 @@ fn meddle(cup: Cup, ida: Actor, meddling: Meddling) {
     :reword_task => edit_injection(cup, form, StationForm { ..form, task: "Give 5 ml" })
     :add_safety_step =>
       edit_injection(cup, form, StationForm { ..form, safety_steps: "{form.safety_steps}\nGloves" })
-    :add_examiner => {
-      _ = cup.chief.post_call(Server.panel.add(cup.id, [ida.id]))
-      ida.client.post_call(Server.demonstration.enter_mark(cup.id, 30))
-    }
+    :add_examiner => cup.chief.post_call(Server.panel.add(cup.id, [ida.id]))
     :remove_examiner => cup.chief.post_call(Server.panel.remove(cup.id, cup.sam.id))
     :post_examiner => {
       post = panel.Post { contest_id: cup.id, examiner_id: cup.sam.id, station_id: cup.dressing }
@@ -187,6 +184,11 @@ fn what_opening_fixes(cup: Cup) -> (demonstration.Demonstration, List<StationVie
 fn expect_opens_only_as_seen(meddlings: [Meddling]) {
   play(() => {
     (cup, ida) = (at_demonstration(), Actor("ida", :examiner))
+
+    // Having marked, Ida may come back to the panel after the true mark is set.
+    cup.chief.send(Server.panel.add(cup.id, [ida.id]))
+    cup.mark_demonstration(ida, 30)
+    cup.chief.send(Server.panel.remove(cup.id, ida.id))
     cup.finish_demonstration()
     (seen, opening) = (what_opening_fixes(cup), Server.progress.advance(cup.id, cup.decision()))
     for meddling in meddlings { meddle(cup, ida, meddling) }

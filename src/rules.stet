@@ -153,6 +153,23 @@ pub fn true_mark_is_fixed(before: State, after: State, tx: Tx) -> Bool {
   })
 }
 
+// It can still be corrected if the whole panel has since been taken off.
+pub fn true_mark_waits_for_panel(before: State, after: State) -> Bool {
+  after.true_marks.all_changes(before.true_marks, (id, previous, _) => {
+    panel = after.parts.keys_in(:under(id)).filter(key => after.parts.get(key) is some(:examiner))
+    panel.all(key => after.demonstration_marks.has(key))
+      and (previous is not none or not panel.is_empty())
+  })
+}
+
+pub fn true_mark_closes_panel(before: State, after: State) -> Bool {
+  after.parts.all_changes(before.parts, (key, _, part) => {
+    part is not some(:examiner)
+      or not after.true_marks.has(key.0)
+      or after.demonstration_marks.has(key)
+  })
+}
+
 pub fn stations_wait_for_demonstration(before: State, after: State) -> Bool {
   after.contests.all_changes(before.contests, (id, previous, next) => {
     if previous?.stage != :demonstration or next?.stage != :stations { return true }
@@ -294,7 +311,8 @@ pub fn marks_have_gaps(db: State) -> Bool {
 
   has_true_marks and db.sheets.keys_in(:all).all(key => {
     sheet = db.sheets.get(key) else return true
-    db.true_marks.has(key.0) and db.demonstration_marks.has((key.0, sheet.owner))
+    stage_of(db, key.0) is some(:stations | :released)
+      and db.demonstration_marks.has((key.0, sheet.owner))
   })
 }
 

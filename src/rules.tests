@@ -196,8 +196,34 @@ test "examiners mark the demonstration for themselves" {
 
 test "only a chief sets the true mark, during the demonstration" {
   (stage, user_id, mark) = (each(Stage.all), each("cleo", "eve"), each(50, 51))
-  is_set = is_allowed(stage, user_id, db => db.true_marks.put("cup", Private("cup", mark)))
-  expect is_set == (stage is :demonstration and user_id == "cleo" and mark == 50)
+  var before = sample(stage)
+  before.parts.remove(("cup", "ed"))
+  broken = broken_rule(
+    before,
+    user_id,
+    role_of(user_id),
+    db => db.true_marks.put("cup", Private("cup", mark)),
+  )
+  expect (broken is none) == (stage is :demonstration and user_id == "cleo" and mark == 50)
+}
+
+test "the true mark waits for the panel's marks" {
+  (has_eve, has_ed, is_correction) = (each(true, false), each(true, false), each(true, false))
+  var before = sample(:demonstration)
+  if not has_eve { before.parts.remove(("cup", "eve")) }
+  if not has_ed { before.parts.remove(("cup", "ed")) }
+  if is_correction { before.true_marks.put("cup", Private("cup", 29)) }
+  broken = broken_rule(before, "cleo", :chief, db => db.true_marks.put("cup", Private("cup", 30)))
+  expect (broken is none) == (not has_ed and (has_eve or is_correction))
+}
+
+test "once the true mark is set, only someone who has marked joins the panel" {
+  id = each("eve", "ed")
+  var before = sample(:demonstration)
+  finish_demonstration(edit before)
+  before.parts.remove(("cup", "eve"))
+  broken = broken_rule(before, "cleo", :chief, db => db.parts.put(("cup", id), :examiner))
+  expect (broken is none) == (id == "eve")
 }
 
 fn may_mark(stage: Stage, user_id: Str, station_id: Str, sheet: Private<Sheet>) -> Bool {

@@ -148,6 +148,7 @@ pub fn line_never_panics(
   station: Station,
 ) {
   proved require db.has_every_gap() and chief.is_chief()
+  proved require db.contests.row(chief.contest_id) == chief.contest
   claim never panics
 
   _ = line_for(db, chief, student_id, station_id, station)

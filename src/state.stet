@@ -62,7 +62,7 @@ pub spec fn State.has_every_gap(self) -> Bool {
 
   has_true_marks and every key: (Text, Text, Text) {
     if @sheets.row(key) is some(sheet) {
-      @true_marks.row(key.0) is not none
+      @contests.row(key.0)?.stage is some(:stations | :released)
         and @demonstration_marks.row((key.0, sheet.owner)) is not none
     }
   }
@@ -163,6 +163,18 @@ pub State is saved_state.Stored {
       rules.true_mark_is_fixed(before, after, tx),
     )
     proved require keeps_true_mark
+
+    is_after_panel = tx.keeps_rule(
+      "the true mark waits for the panel's marks",
+      rules.true_mark_waits_for_panel(before, after),
+    )
+    proved require is_after_panel
+
+    has_joiner_marked = tx.keeps_rule(
+      "once the true mark is set, only someone who has marked joins the panel",
+      rules.true_mark_closes_panel(before, after),
+    )
+    proved require has_joiner_marked
 
     is_open = tx.keeps_rule(
       "marks change only while the stations are open",

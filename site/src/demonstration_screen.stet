@@ -1,6 +1,7 @@
 // Where a chief sets the true mark, and sees how far each examiner is from it.
 import editing { Draft }
 import extra/data_table
+import widgets/dialog
 import widgets/toasts
 import ../../src/contests
 import ../../src/demonstration { Calibration }
@@ -12,6 +13,7 @@ import ./layout { Field, PersonName }
 view DemonstrationScreen(id: Text) at "/contests/{id}/demonstration" in ContestFrame {
   live contest = await Server.contests.one(id)
   live marks = await Server.demonstration.of_contest(id)
+  live has_panel_marked = not @marks.examiners.is_empty() and @marks.examiners.all(it => it.has_marked)
 
   <hgroup>
     <h2>"Demonstration"</h2>
@@ -20,9 +22,13 @@ view DemonstrationScreen(id: Text) at "/contests/{id}/demonstration" in ContestF
     </p>
   </hgroup>
   if @contest.stage is :preparing {
-    <p class="alert">"The true mark is set once the demonstration is open."</p>
+    <p class="alert">"The true mark is set once the demonstration is open, and the panel has marked it."</p>
   } else if @contest.stage is :demonstration and @contest.my_part is some(:chief) {
-    <TrueMarkForm id={id} true_mark={@marks.true_mark} maximum={@contest.details.maximum}/>
+    if @has_panel_marked or @marks.true_mark is not none {
+      <TrueMarkForm id={id} true_mark={@marks.true_mark} maximum={@contest.details.maximum}/>
+    } else {
+      <p class="alert">"The true mark waits until every examiner has marked. You'll see their marks once it's set."</p>
+    }
   } else if @marks.true_mark is some(true_mark) {
     <dl class="stats">
       <div><dt>"True mark"</dt><dd>"{true_mark} of {@contest.details.maximum}"</dd></div>
@@ -30,6 +36,8 @@ view DemonstrationScreen(id: Text) at "/contests/{id}/demonstration" in ContestF
   }
   <GapTable examiners={@marks.examiners}/>
 }
+
+const closing_warning = "Nobody who hasn't marked the demonstration can then join the panel. You can correct the mark until the stations open."
 
 view TrueMarkForm(id: Str, true_mark: Mark?, maximum: Int) {
   var draft = Draft.of(true_mark)
@@ -41,8 +49,10 @@ view TrueMarkForm(id: Str, true_mark: Mark?, maximum: Int) {
     edits={edit @draft}
     key={id}
     on.submit={
-      await Server.demonstration.set_true_mark(id, form)
-      toasts.show("The true mark is saved.", kind: :success)
+      if true_mark is not none or await dialog.confirm("Set the true mark?", closing_warning, accept: "Set it") {
+        await Server.demonstration.set_true_mark(id, form)
+        toasts.show("The true mark is saved.", kind: :success)
+      }
     }
   >
     <Field
@@ -79,6 +89,7 @@ view GapTable(examiners: List<Calibration>) {
       match (field, examiner.mark, examiner.gap) {
         ("name", _, _) => <PersonName name={examiner.name}/>
         ("mark", some(mark), _) => "{mark}"
+        ("mark", none, _) if examiner.has_marked => <span class="status success">"Marked"</span>
         ("mark", none, _) => <span class="status warning">"Waiting"</span>
         ("gap", _, some(gap)) => "{leaning(gap)}"
         ("bar", _, some(gap)) => <GapBar gap={gap} widest={@widest}/>
