@@ -168,7 +168,7 @@ fn Viewer.may_see_demonstration(self, db: State) -> Bool {
 pub fn true_mark(db: State, asker: Viewer) -> Mark? {
   claim if result is not none and not asker.may_see_demonstration(db) {
     db.demonstration_marks.has((asker.contest_id, asker.id))
-      and asker.contest.stage is :stations | :released
+      and asker.contest.stage is :released
       and asker.part is some(:examiner)
   }
 
@@ -176,9 +176,9 @@ pub fn true_mark(db: State, asker: Viewer) -> Mark? {
     result == inside(db.true_marks.row(asker.contest_id))
   }
 
+  // An examiner who knew their gap might correct for it, and so be corrected twice.
   has_marked = asker.is_examiner() and db.demonstration_marks.has((asker.contest_id, asker.id))
-  may_see =
-    asker.may_see_demonstration(db) or (has_marked and asker.contest.stage.has_opened_stations())
+  may_see = asker.may_see_demonstration(db) or (has_marked and asker.contest.stage is :released)
   if may_see { unseal(try db.true_marks.get(asker.contest_id)) } else { none }
 }
 

@@ -96,7 +96,7 @@ test "nothing tells an examiner the true mark during the demonstration" with sce
   })
 }
 
-test "once the stations open, nothing tells the true mark to someone who didn't mark"
+test "while the stations are open, nothing tells the true mark to an examiner or a student"
     with scenarios {
   set_time_limit(5m)
   two_worlds.run(play, worlds => {
@@ -105,7 +105,7 @@ test "once the stations open, nothing tells the true mark to someone who didn't 
     cup.chief.send(Server.panel.remove(cup.id, cup.sam.id))
     _ = worlds.secretly_either(
       owner: cup.chief,
-      outsiders: [cup.sam.client, cup.ann.client],
+      outsiders: [cup.eve.client, cup.sam.client, cup.ann.client],
       () => post_true_mark(cup, cup.chief, none, 25),
       () => post_true_mark(cup, cup.chief, none, 40),
     )
@@ -114,8 +114,8 @@ test "once the stations open, nothing tells the true mark to someone who didn't 
 
     // This stops at the maximum in just one of the worlds.
     cup.mark(cup.eve, cup.ann, cup.injection, 48)
-    for guesser in [cup.sam, cup.ann] { guess_true_mark(cup, guesser) }
-    try_other_calls(cup, [cup.sam, cup.ann])
+    for guesser in [cup.eve, cup.sam, cup.ann] { guess_true_mark(cup, guesser) }
+    try_other_calls(cup, [cup.eve, cup.sam, cup.ann])
   })
 }
 

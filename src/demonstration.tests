@@ -15,16 +15,19 @@ fn seen_by(cup: Cup, examiner: Actor) -> (Mark?, List<(Mark?, Gap?)>) {
   (seen.true_mark, seen.examiners.map(it => (it.mark, it.gap)))
 }
 
-test "an examiner sees the true mark only once they've marked and the stations are open" {
+test "an examiner sees the true mark and their gap only at the release" {
   play(() => {
-    cup = at_demonstration()
-    cup.mark_demonstration(cup.sam, 25)
+    cup = heat.at_demonstration()
+    cup.mark_demonstration(cup.sam, 60)
     expect seen_by(cup, cup.eve) == (none, [(none, none)])
-    cup.mark_demonstration(cup.eve, 34)
-    cup.set_true_mark(30)
-    expect seen_by(cup, cup.eve) == (none, [(34, none)])
+    cup.mark_demonstration(cup.eve, 74)
+    cup.set_true_mark(70)
+    expect seen_by(cup, cup.eve) == (none, [(74, none)])
     cup.advance()
-    expect seen_by(cup, cup.eve) == (30, [(34, 4)])
+    for student in [cup.ann, cup.bo] { cup.mark(cup.eve, student, cup.injection, 80) }
+    expect seen_by(cup, cup.eve) == (none, [(74, none)])
+    cup.advance()
+    expect seen_by(cup, cup.eve) == (70, [(74, 4)])
     expect cup.ann.client.send(Server.demonstration.of_contest(cup.id)) fails e
       and e.kind is :forbidden
   })
@@ -232,6 +235,12 @@ test "an examiner confirms their mark, and later sees their gap" with test_tabs 
     expect not tab.is_visible("Enter my mark") and not tab.is_visible("True mark")
 
     cup.set_true_mark(30)
+    cup.advance()
+    wait(2s)
+    expect tab.is_visible("Your mark of 25 is locked in") and not tab.is_visible("True mark")
+    expect tab.has_text(css(".notice"), "Keep marking just as you did then.")
+
+    cup.mark_everyone()
     cup.advance()
     wait(2s)
     expect tab.is_visible("On the demonstration, you were strict by 5")

@@ -39,7 +39,7 @@ spec fn may_know(db: State, user: User, id: Str, secret: Secret) -> Bool {
 
   match secret {
     :true_mark(_) => db.demonstration_marks.has((id, user.id))
-      and db.contests.get(id)?.stage is some(:stations | :released)
+      and db.contests.get(id)?.stage is some(:released)
     :demonstration_mark(examiner_id, _) => examiner_id == user.id
     :sheet(student_id, station_id, _) =>
       db.sheets.get((id, student_id, station_id))?.owner == user.id

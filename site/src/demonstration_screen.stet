@@ -18,7 +18,7 @@ view DemonstrationScreen(id: Text) at "/contests/{id}/demonstration" in ContestF
   <hgroup>
     <h2>"Demonstration"</h2>
     <p>
-      "Examiners can't see the true mark until the stations open, and never see each other's marks."
+      "Examiners can't see the true mark until the results are released, and never see each other's marks."
     </p>
   </hgroup>
   if @contest.stage is :preparing {

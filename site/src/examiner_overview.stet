@@ -31,7 +31,7 @@ pub view ExaminerOverview(contest: ContestView) {
       (some(mark), _, _) => <Notice
         icon={icons.lock}
         title="Your mark of {mark} is locked in"
-        text="You'll see the true mark when the stations open."
+        text="Keep marking just as you did then. The app makes any correction, so you mustn't. You'll see the true mark when the results are released."
       />
     }
   }
@@ -95,7 +95,7 @@ view MyGap(mark: Int, true_mark: Int, gap: Int) {
   <div class="card stack">
     <hgroup>
       <h2>"On the demonstration, you were {leaning(gap).lower_ascii()}"</h2>
-      <p>"Keep marking just as you did then. The app makes the correction, so you mustn't."</p>
+      <p>"The app has adjusted each of your marks for that."</p>
     </hgroup>
     <dl class="sum">
       <div><dt>"Your mark"</dt><dd>"{mark}"</dd></div>
