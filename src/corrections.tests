@@ -2,8 +2,9 @@ import calls { Edit }
 import test_tabs { css, in_row }
 import server/scenarios { wait }
 import ./contests { details_of }
-import ./cup { Cup, column, fully_marked }
+import ./cup { Actor, Cup, column, fully_marked }
 import ./demonstration
+import ./heat
 import ./main { play }
 import ./panel
 import ./people
@@ -12,6 +13,14 @@ import ./rows { UserName }
 import ./standings
 
 with scenarios
+
+fn raw_marks(cup: Cup, student: Actor) -> List<Int> {
+  cup.chief.send(Server.standings.of_student(cup.id, student.id)).lines.map(it => Int(it.score.raw))
+}
+
+fn logged(cup: Cup) -> List<LogEntry> {
+  copy cup.chief.send(Server.corrections.log(cup.id)).entries
+}
 
 test "a chief reads a student's marks, strikes one out, and sees each correction" with test_tabs {
   play(() => {
@@ -83,6 +92,22 @@ test "a late strike-out of one examiner's mark leaves a colleague's equal mark" 
     wait(30s)
     lines = cup.chief.send(Server.standings.of_student(cup.id, cup.bo.id)).lines
     expect lines.map(it => copy it.examiner) == ["eve", "eve"]
+  })
+}
+
+test "an examiner who has been moved can't strike out a mark until they're posted there again" {
+  play(() => {
+    cup = heat.at_stations()
+    cup.mark(cup.eve, cup.ann, cup.injection, 80)
+    cup.post(cup.eve, cup.injection, is_posted: false)
+    (turn, seen) = (cup.turn(cup.ann, cup.injection), cup.eve.seen_giving(SheetForm { mark: 80 }))
+    striking = Server.corrections.strike_out(turn, seen, "The dummy broke")
+    expect cup.eve.client.send(striking) fails e and e.kind is :forbidden
+    expect raw_marks(cup, cup.ann) == [80] and logged(cup).is_empty()
+
+    cup.post(cup.eve, cup.injection)
+    cup.eve.client.send(striking)
+    expect raw_marks(cup, cup.ann).is_empty() and logged(cup).size == 1
   })
 }
 
