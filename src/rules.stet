@@ -242,9 +242,12 @@ pub fn missed_steps_are_the_stations(before: State, after: State) -> Bool {
 }
 
 pub fn marks_stay_their_examiners(before: State, after: State, tx: Tx) -> Bool {
-  after.sheets.all_changes(before.sheets, ((contest_id, _, _), previous, next) => {
+  after.sheets.all_changes(before.sheets, ((contest_id, _, station_id), previous, next) => {
     stored = previous else return true
-    stored.owner == tx.user_id or (next is none and is_by_chief(before, tx, contest_id))
+    is_posted = is_by_examiner(before, tx, contest_id)
+      and before.posts.has((contest_id, tx.user_id, station_id))
+    (stored.owner == tx.user_id and is_posted)
+      or (next is none and is_by_chief(before, tx, contest_id))
   })
 }
 

@@ -276,11 +276,21 @@ test "a mark has only its station's safety steps" {
   expect not may_tick(["Washes hands", each("Checks the pulse", "Smiles")])
 }
 
-fn may_strike_out(user_id: Str, logged: Correction, logged_in: Str = "cup") -> Bool {
-  is_allowed(:stations, user_id, db => {
+fn may_strike_out(
+  user_id: Str,
+  logged: Correction,
+  logged_in: Str = "cup",
+  sams_post: Str = "drip",
+) -> Bool {
+  var before = sample(:stations)
+  before.parts.insert(("cup", "sam"), :examiner)
+  before.posts.insert(("cup", "sam", sams_post), ())
+  broken = broken_rule(before, user_id, role_of(user_id), db => {
     db.sheets.remove(("cup", "bo", "drip"))
     db.corrections.insert((logged_in, "2"), Private(logged_in, logged))
   })
+
+  broken is none
 }
 
 // Eve changes a mark of Ann's from 20 to `mark`.
@@ -296,9 +306,10 @@ fn may_correct(given_by: Str, mark: Mark, logged: Outcome) -> Bool {
   broken is none
 }
 
-test "only its examiner changes a mark, though a chief may strike it out" {
+test "only its examiner changes a mark, while posted there, though a chief may strike it out" {
   for user_id in ["sam", "cleo"] { expect may_strike_out(user_id, striking_out(user_id)) }
   for user_id in ["eve", "bo", "carl"] { expect not may_strike_out(user_id, striking_out(user_id)) }
+  expect not may_strike_out("sam", striking_out("sam"), sams_post: "cast")
   expect may_correct("eve", 40, :changed_to(sheet_of(40)))
   expect not may_correct("sam", 40, :changed_to(sheet_of(40)))
 }

@@ -201,7 +201,7 @@ pub State is saved_state.Stored {
     proved require has_own_steps
 
     is_own_sheet = tx.keeps_rule(
-      "only its examiner changes a mark, though a chief may strike it out",
+      "only its examiner changes a mark, while posted there, though a chief may strike it out",
       rules.marks_stay_their_examiners(before, after, tx),
     )
     proved require is_own_sheet
