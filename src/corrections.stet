@@ -65,7 +65,7 @@ export mutation strike_out(
 ) {
   Turn { contest_id, student_id, station_id } = turn
   caller = access.writer(db, tx, contest_id)
-  if not caller.is_chief() { caller.check_is_examiner() }
+  if not caller.is_chief() { caller.check_is_posted(db, station_id) }
   caller.check_stations_are_open()
   sheet = access.sheet(db, caller, student_id, station_id)
     else fail calls.not_found("There's no mark here that you can strike out.")
