@@ -17,6 +17,9 @@ pub check Viewer {
   pub readonly contest: Contest,
   pub readonly part: Part?,
   role: Role,
+
+  // A chief may be an examiner's second account, so they wait until nobody can mark any more.
+  pub readonly may_see_demonstration: Bool,
 }
 
 // The caller of a query.
@@ -51,7 +54,10 @@ fn look_up(db: State, id: Str, role: Role, contest_id: Str) -> Viewer {
   // A part only counts while the account still has the role that it needs.
   var part = db.parts.get((contest_id, id))
   if part is some(saved) and role.rank < role_for(saved).rank { part = none }
-  Viewer { id, contest_id, contest, part, role }
+  may_see_demonstration = part is some(:chief)
+    and (contest.stage.has_opened_stations()
+      or (db.true_marks.has(contest_id) and panel.yet_to_mark(db, contest_id).is_empty()))
+  Viewer { id, contest_id, contest, part, role, may_see_demonstration }
 }
 
 table role_for(part: Part) -> Role {
@@ -72,6 +78,7 @@ pub spec fn Viewer.describes(self, db: State, id: Str, rank: Int, contest_id: St
     and db.contests.row(contest_id) == @contest
     and (if is_demoted { @part is none } else { @part == saved })
     and @is_chief() == is_chief_of(db, id, rank, contest_id)
+    and @may_see_demonstration == (@is_chief() and rules.is_demonstration_over(db, contest_id))
     and (@role is :chief) == (rank >= Role.chief.rank)
     and (@role is :student) == (rank < Role.examiner.rank)
 }
@@ -150,45 +157,34 @@ pub fn podium(db: State, asker: Viewer) -> List<Winner> {
   db.podiums.get(asker.contest_id) else []
 }
 
-// A chief may be an examiner's second account, so they wait until nobody can mark any more.
-fn Viewer.may_see_demonstration(self, db: State) -> Bool {
-  spec is_over = @contest.stage is :stations | :released
-    or (db.true_marks.has(@contest_id) and rules.has_whole_panel_marked(db, @contest_id))
-  claim result == (@is_chief() and is_over)
-
-  if not @is_chief() { return false }
-  @contest.stage.has_opened_stations()
-    or (db.true_marks.has(@contest_id) and panel.yet_to_mark(db, @contest_id).is_empty())
-}
-
 // ## Private rows
 // These are the only ways to read one, as main.stet claims. Each gives none for a row that the
 // viewer may not see, just as it does for one that isn't there.
 
 pub fn true_mark(db: State, asker: Viewer) -> Mark? {
-  claim if result is not none and not asker.may_see_demonstration(db) {
+  claim if result is not none and not asker.may_see_demonstration {
     db.demonstration_marks.has((asker.contest_id, asker.id))
       and asker.contest.stage is :released
       and asker.part is some(:examiner)
   }
 
-  claim if result is not none or asker.may_see_demonstration(db) {
+  claim if result is not none or asker.may_see_demonstration {
     result == inside(db.true_marks.row(asker.contest_id))
   }
 
   // An examiner who knew their gap might correct for it, and so be corrected twice.
   has_marked = asker.is_examiner() and db.demonstration_marks.has((asker.contest_id, asker.id))
-  may_see = asker.may_see_demonstration(db) or (has_marked and asker.contest.stage is :released)
+  may_see = asker.may_see_demonstration or (has_marked and asker.contest.stage is :released)
   if may_see { unseal(try db.true_marks.get(asker.contest_id)) } else { none }
 }
 
 pub fn demonstration_mark(db: State, asker: Viewer, examiner_id: Str) -> Mark? {
-  claim if result is not none { asker.may_see_demonstration(db) or asker.id == examiner_id }
-  claim if asker.may_see_demonstration(db) or asker.id == examiner_id {
+  claim if result is not none { asker.may_see_demonstration or asker.id == examiner_id }
+  claim if asker.may_see_demonstration or asker.id == examiner_id {
     result == inside(db.demonstration_marks.row((asker.contest_id, examiner_id)))
   }
 
-  if not asker.may_see_demonstration(db) and asker.id != examiner_id { return none }
+  if not asker.may_see_demonstration and asker.id != examiner_id { return none }
   unseal(try db.demonstration_marks.get((asker.contest_id, examiner_id)))
 }
 

@@ -81,7 +81,7 @@ export mutation set_true_mark(
     fail calls.invalid("The true mark waits until every examiner has marked the demonstration.")
   }
 
-  if not db.true_marks.has(contest_id) and panel.examiner_ids(db, contest_id).is_empty() {
+  if not db.true_marks.has(contest_id) and panel.is_empty(db, contest_id) {
     fail calls.invalid("Nobody is on the panel yet.")
   }
 

@@ -198,7 +198,8 @@ test "a true mark that was saved early stays sealed until the panel has finished
   enter_mark(edit db, edit sams, "cup", 60)
   saved_state.run_rules(before, db, edit sams)
   expect sams.broken_rule is none
-  expect access.true_mark(db, chief) == 70 and calibration(db, chief, "eve").gap == 4
+  later = access.chief(db, cleos, "cup")
+  expect access.true_mark(db, later) == 70 and calibration(db, later, "eve").gap == 4
 }
 
 // ## Through the page

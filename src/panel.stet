@@ -22,11 +22,20 @@ pub fn examiner_ids(db: State, contest_id: Str) -> List<Text> {
   everyone.filter(id => db.parts.get((contest_id, id)) is some(:examiner))
 }
 
+pub fn is_empty(db: State, contest_id: Str) -> Bool {
+  claim result or any id: Text { db.parts.row((contest_id, id)) is some(:examiner) }
+
+  examiner_ids(db, contest_id).is_empty()
+}
+
 // The examiners who haven't marked the demonstration.
 pub fn yet_to_mark(db: State, contest_id: Str) -> List<Text> {
   claim result.is_empty() == rules.has_whole_panel_marked(db, contest_id)
 
-  examiner_ids(db, contest_id).filter(id => not db.demonstration_marks.has((contest_id, id)))
+  // privacy.stet can follow a `map` that reads the marks, but not a `filter`.
+  panel =
+    examiner_ids(db, contest_id).map(id => (copy id, db.demonstration_marks.has((contest_id, id))))
+  panel.filter(((_, has_marked)) => not has_marked).map(((id, _)) => copy id)
 }
 
 pub fn posts_of(db: State, contest_id: Str, examiner_id: Str) -> List<Text> {

@@ -55,7 +55,7 @@ export mutation advance(edit db: State, edit tx: Tx, contest_id: Text, seen: See
   db.contests.put(contest_id, Contest { ..chief.contest, stage: next })
 }
 
-fn decision(db: State, chief: Viewer) -> Decision {
+pub fn decision(db: State, chief: Viewer) -> Decision {
   Contest { stage, maximum, .. } = chief.contest
   id = chief.contest_id
   Decision {
@@ -75,7 +75,7 @@ fn decision(db: State, chief: Viewer) -> Decision {
   }
 }
 
-fn todos(db: State, accounts: Members, chief: Viewer) -> List<Todo> {
+pub fn todos(db: State, accounts: Members, chief: Viewer) -> List<Todo> {
   spec is_ready = every todo in result { todo.is_done }
   claim if is_ready and chief.contest.stage is :preparing | :demonstration {
     rules.is_staffed(db, accounts, chief.contest_id)
@@ -157,7 +157,7 @@ fn mark_demonstration(db: State, contest_id: Str) -> Todo {
   Todo {
     text: "Have every examiner mark the demonstration",
     section: :demonstration,
-    is_done: waiting_for.is_empty() and not panel.examiner_ids(db, contest_id).is_empty(),
+    is_done: waiting_for.is_empty() and not panel.is_empty(db, contest_id),
     waiting_for,
   }
 }

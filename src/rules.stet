@@ -92,6 +92,24 @@ pub fn panel_and_entries_close(before: State, after: State) -> Bool {
   })
 }
 
+// This one is only proved, since testing it would read every entry again for each new one.
+pub spec fn numbers_stay_apart(before: State, after: State) -> Bool {
+  every id: Text {
+    if have_different_numbers(before, id) { have_different_numbers(after, id) }
+  }
+}
+
+pub spec fn have_different_numbers(db: State, contest_id: Str) -> Bool {
+  every a: Text {
+    every b: Text {
+      if db.parts.row((contest_id, a)) is some(:student(first))
+          and db.parts.row((contest_id, b)) is some(:student(second)) {
+        a == b or first.number != second.number
+      }
+    }
+  }
+}
+
 // This doesn't use `Stage.next`, so that it would notice a mistake there.
 pub fn stages_go_in_order(before: State, after: State) -> Bool {
   after.contests.all_changes(
@@ -156,10 +174,22 @@ pub fn true_mark_is_fixed(before: State, after: State, tx: Tx) -> Bool {
 // It can still be corrected if the whole panel has since been taken off.
 pub fn true_mark_waits_for_panel(before: State, after: State) -> Bool {
   after.true_marks.all_changes(before.true_marks, (id, previous, _) => {
-    panel = after.parts.keys_in(:under(id)).filter(key => after.parts.get(key) is some(:examiner))
-    panel.all(key => after.demonstration_marks.has(key))
-      and (previous is not none or not panel.is_empty())
+    has_no_one_to_wait_for(after, id) and (previous is not none or has_panel(after, id))
   })
+}
+
+fn has_no_one_to_wait_for(db: State, contest_id: Str) -> Bool {
+  db.parts.keys_in(:under(contest_id)).all(key => {
+    db.parts.get(key) is not some(:examiner) or db.demonstration_marks.has(key)
+  })
+}
+
+fn has_panel(db: State, contest_id: Str) -> Bool {
+  claim every id: Text {
+    if db.parts.row((contest_id, id)) is some(:examiner) { result }
+  }
+
+  db.parts.keys_in(:under(contest_id)).any(key => db.parts.get(key) is some(:examiner))
 }
 
 pub fn true_mark_closes_panel(before: State, after: State) -> Bool {
@@ -173,9 +203,7 @@ pub fn true_mark_closes_panel(before: State, after: State) -> Bool {
 pub fn stations_wait_for_demonstration(before: State, after: State) -> Bool {
   after.contests.all_changes(before.contests, (id, previous, next) => {
     if previous?.stage != :demonstration or next?.stage != :stations { return true }
-    after.true_marks.has(id) and after.parts.keys_in(:under(id)).all(key => {
-      after.parts.get(key) is not some(:examiner) or after.demonstration_marks.has(key)
-    })
+    after.true_marks.has(id) and has_no_one_to_wait_for(after, id)
   })
 }
 

@@ -1,6 +1,7 @@
 // Every student's adjusted marks and place, which only a chief sees.
 import calls
 import server/backend { User }
+import ../share/roles { Role }
 import ./access { Viewer }
 import ./demonstration
 import ./fairness { are_marks_of, has_finished, students_in }
@@ -148,7 +149,7 @@ pub fn line_never_panics(
   station: Station,
 ) {
   proved require db.has_every_gap() and chief.is_chief()
-  proved require db.contests.row(chief.contest_id) == chief.contest
+  proved require chief.describes(db, chief.id, Role.chief.rank, chief.contest_id)
   claim never panics
 
   _ = line_for(db, chief, student_id, station_id, station)

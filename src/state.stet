@@ -243,6 +243,7 @@ pub State is saved_state.Stored {
 
     if not tx.skips_proof {
       proved require rules.stages_wait_for_examiners(before, after, tx.members)
+      proved require rules.numbers_stay_apart(before, after)
       proved require rules.nobody_marks_once_it_is_over(before, after)
       proved require rules.released_results_are_fair(before, after)
       proved require if before.has_every_gap() { after.has_every_gap() }

@@ -6,6 +6,7 @@ import ./access
 import ./account
 import ./people
 import ./rows { Contest, Entry }
+import ./rules
 import ./state { State }
 
 pub data Student { key id: Text, name: Text, number: Int, is_withdrawn: Bool }
@@ -35,6 +36,7 @@ pub fn find(db: State, contest_id: Str, id: Str) -> Student {
 // A contest's students in the order of their numbers, with those who are withdrawn.
 pub fn of_contest(db: State, contest_id: Str) -> List<Student> {
   claim are_all_entered(result, db, contest_id)
+  claim every it in result { result.last() is some(last) and it.number <= last.number }
 
   var entered = List<Student>()
   for row in db.parts.all().under(contest_id) {
@@ -108,6 +110,9 @@ export mutation add(edit db: State, edit tx: Tx, contest_id: Text, ids: List<Tex
   check_entries_are_open(access.chief(db, tx, contest_id).contest)
   for id in ids {
     invariant db.has_same_parts_outside(old db, contest_id)
+    invariant if rules.have_different_numbers(old db, contest_id) {
+      rules.have_different_numbers(db, contest_id)
+    }
 
     if people.role_of_newcomer(tx, id) is not :student {
       fail calls.invalid("{account.name_of(db, id)} isn't a student.")

@@ -5,6 +5,7 @@ import server/scenarios
 import ../share/section { Section }
 import ./corrections
 import ./cup { Actor, fully_marked, prepared }
+import ./heat
 import ./main { play }
 import ./marking { SheetForm }
 import ./rows { UserName }
@@ -20,6 +21,17 @@ test "a student enters, is given the next number, and leaves" with test_tabs {
     tab.click("Leave")
     expect tab.is_visible("Entries are open")
     expect cup.chief.send(Server.students.list(cup.id)).size == 3
+  })
+}
+
+test "a student who enters after another has left gets a number that nobody has" {
+  play(() => {
+    (cup, di) = (heat.prepared(), Actor("di"))
+    cup.cy.client.send(Server.students.enter(cup.id))
+    cup.ann.client.send(Server.students.leave(cup.id))
+    di.client.send(Server.students.enter(cup.id))
+    entered = cup.chief.send(Server.students.list(cup.id))
+    expect entered.map(it => "{it.name} {it.number}") == ["bo 2", "cy 3", "di 4"]
   })
 }
 

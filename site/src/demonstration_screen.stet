@@ -13,7 +13,8 @@ import ./layout { Field, PersonName }
 view DemonstrationScreen(id: Text) at "/contests/{id}/demonstration" in ContestFrame {
   live contest = await Server.contests.one(id)
   live marks = await Server.demonstration.of_contest(id)
-  live has_panel_marked = not @marks.examiners.is_empty() and @marks.examiners.all(it => it.has_marked)
+  live has_panel_marked =
+    not @marks.examiners.is_empty() and @marks.examiners.all(it => it.has_marked)
 
   <hgroup>
     <h2>"Demonstration"</h2>
@@ -22,12 +23,16 @@ view DemonstrationScreen(id: Text) at "/contests/{id}/demonstration" in ContestF
     </p>
   </hgroup>
   if @contest.stage is :preparing {
-    <p class="alert">"The true mark is set once the demonstration is open, and the panel has marked it."</p>
+    <p class="alert">
+      "The true mark is set once the demonstration is open, and the panel has marked it."
+    </p>
   } else if @contest.stage is :demonstration and @contest.my_part is some(:chief) {
     if @has_panel_marked or @marks.true_mark is not none {
       <TrueMarkForm id={id} true_mark={@marks.true_mark} maximum={@contest.details.maximum}/>
     } else {
-      <p class="alert">"The true mark waits until every examiner has marked. You'll see their marks once it's set."</p>
+      <p class="alert">
+        "The true mark waits until every examiner has marked. You'll see their marks once it's set."
+      </p>
     }
   } else if @marks.true_mark is some(true_mark) {
     <dl class="stats">
@@ -49,7 +54,8 @@ view TrueMarkForm(id: Str, true_mark: Mark?, maximum: Int) {
     edits={edit @draft}
     key={id}
     on.submit={
-      if true_mark is not none or await dialog.confirm("Set the true mark?", closing_warning, accept: "Set it") {
+      if true_mark is not none
+          or await dialog.confirm("Set the true mark?", closing_warning, accept: "Set it") {
         await Server.demonstration.set_true_mark(id, form)
         toasts.show("The true mark is saved.", kind: :success)
       }
