@@ -4,10 +4,18 @@ import test_tabs { css }
 import server/scenarios { kill, start }
 import ./account
 import ./contests { details_of }
-import ./cup { Actor }
+import ./cup { Actor, Cup, at_demonstration }
+import ./corrections
+import ./demonstration
 import ./heat
 import ./main { play }
+import ./marking { SheetForm }
+import ./panel
+import ./people
+import ./progress
+import ./results
 import ./rows { UserName }
+import ./standings
 import ./students
 
 with scenarios
@@ -41,4 +49,65 @@ test "a winner's new name shows on their account and in a new contest, but not i
     cup.bo.client.send(Server.students.enter(shield))
     expect cup.chief.send(Server.students.list(shield)).map(it => copy it.name) == ["Zed"]
   })
+}
+
+// Dee hasn't accepted her invitation, so inviting her again gives her another name.
+type Step = rename_student | rename_examiner | invite_again | release
+type Steps = List<Step> where it.size <= 4
+
+// The body of each reply about the contest, to a chief, an examiner and a student.
+fn replies(cup: Cup) -> List<Text> {
+  [cup.chief, cup.eve.client, cup.ann.client].flat_map(
+    client => [
+      client.post_call(Server.corrections.log(cup.id)),
+      client.post_call(Server.demonstration.of_contest(cup.id)),
+      client.post_call(Server.marking.my_queues(cup.id)),
+      client.post_call(Server.marking.queue(cup.id, cup.injection)),
+      client.post_call(Server.panel.list(cup.id)),
+      client.post_call(Server.progress.of_contest(cup.id)),
+      client.post_call(Server.results.of_contest(cup.id)),
+      client.post_call(Server.standings.list(cup.id)),
+      client.post_call(Server.standings.of_student(cup.id, cup.bo.id)),
+      client.post_call(Server.students.list(cup.id)),
+    ].map(reply => copy reply.body)
+  )
+}
+
+fn expect_fixed_names(steps: [Step]) {
+  play(() => {
+    cup = at_demonstration()
+    cup.chief.send(Server.people.invite("dee", "dee@example.com", :student))
+    dee = copy cup.chief.send(Server.people.outside(cup.id))[0]
+    cup.chief.send(Server.students.add(cup.id, [dee.id]))
+    cup.chief.send(Server.students.set_withdrawn(cup.id, dee.id, true))
+    cup.finish_demonstration()
+    cup.advance()
+    cup.mark_everyone()
+    correcting = Edit.of<SheetForm?>(SheetForm { mark: 31 }, SheetForm { mark: 32 })
+    _ = cup.eve.client.send(Server.marking.save(cup.turn(cup.bo, cup.dressing), correcting))
+
+    for i, step in steps {
+      before = replies(cup)
+      match step {
+        :rename_student => rename(cup.bo, "Zed {i}")
+        :rename_examiner => rename(cup.eve, "Zed {i}")
+        :invite_again => cup.chief.send(Server.people.invite("Zed {i}", dee.email, :student))
+        :release => _ = cup.chief.post_call(Server.progress.advance(cup.id, cup.decision()))
+      }
+
+      after = replies(cup)
+      expect step is :release or after == before
+      expect not after.any(reply => reply.contains("Zed"))
+    }
+  })
+}
+
+test "once the stations open, no new name changes any reply about the contest" (steps: Steps) {
+  set_time_limit(5m)
+  expect_fixed_names(steps)
+}
+
+test "that's so for each way to a new name, before the release and after it" {
+  step = each(Step.rename_student, Step.rename_examiner, Step.invite_again)
+  expect_fixed_names(if each(true, false) { [step, :release, step] } else { [:release, step] })
 }
