@@ -4,11 +4,13 @@ import server/backend { Password, Session, User }
 import ../share/joining { anyone_may_join }
 import ../share/roles { Role }
 import ./account_mail
+import ./names
 import ./rows
 import ./state { database, State }
 
 pub type UserName = rows.UserName
 
+// For someone who is in a contest, use `names.in_contest`.
 pub fn name_of(db: State, user_id: Str) -> Text { db.names.get(user_id) else "" }
 
 pub data Me { id: Text, name: Text, role: Role }
@@ -20,7 +22,7 @@ export query me(user: User, db: State) -> Me {
 export mutation rename(user: User, edit db: State, change: Edit<UserName>) -> UserName {
   saved = db.names.get(user.id) else panic("every account is given a name")
   name = change.over(saved)
-  db.names.put(user.id, name)
+  names.set(edit db, user.id, name)
   name
 }
 

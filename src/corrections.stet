@@ -4,8 +4,8 @@ import server/backend { Tx, User }
 import server/private_rows { Private }
 import ../share/naming
 import ./access
-import ./account
 import ./marking { SheetForm, Turn }
+import ./names
 import ./rows { Correction, Outcome, Reason, Sheet }
 import ./state { State }
 import ./stations
@@ -43,7 +43,7 @@ fn shown(db: State, contest_id: Str, id: Str, correction: Correction) -> LogEntr
   LogEntry {
     id,
     at: correction.at,
-    author: account.name_of(db, correction.author_id),
+    author: names.in_contest(db, contest_id, correction.author_id),
     student: naming.student(student.name, student.number),
     station: stations.find(db, contest_id, correction.station_id).title,
     was: SheetForm(correction.was),

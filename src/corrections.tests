@@ -11,6 +11,7 @@ import ./people
 import ./progress
 import ./rows { UserName }
 import ./standings
+import ./account
 
 with scenarios
 

@@ -5,7 +5,7 @@ import server/backend { Tx, User }
 import server/private_rows { Private }
 import ../share/roles { Role }
 import ./access { Viewer }
-import ./account
+import ./names
 import ./panel
 import ./rows { Contest, Mark }
 import ./scoring { Gap }
@@ -26,7 +26,7 @@ pub fn calibration(db: State, viewer: Viewer, id: Str) -> Calibration {
   }
 
   has_marked = db.demonstration_marks.has((viewer.contest_id, id))
-  Calibration { id, name: account.name_of(db, id), has_marked, mark, gap }
+  Calibration { id, name: names.in_contest(db, viewer.contest_id, id), has_marked, mark, gap }
 }
 
 export query of_contest(user: User, db: State, contest_id: Text) -> Demonstration {

@@ -1,4 +1,3 @@
-// A contest's names are fixed when its stations open, though an account can still be renamed.
 import calls { Edit }
 import test_tabs { css }
 import server/scenarios { kill, start }
@@ -14,7 +13,6 @@ import ./panel
 import ./people
 import ./progress
 import ./results
-import ./rows { UserName }
 import ./standings
 import ./students
 

@@ -4,6 +4,7 @@ import fields
 import server/backend { Tx, User }
 import ./access
 import ./account
+import ./names
 import ./people
 import ./rows { Contest }
 import ./rules
@@ -55,7 +56,7 @@ export query list(user: User, db: State, contest_id: Text) -> List<Examiner> {
   access.viewer(db, user, contest_id).check_is_chief()
   examiner_ids(db, contest_id).map(id => Examiner {
     id,
-    name: account.name_of(db, id),
+    name: names.in_contest(db, contest_id, id),
     station_ids: posts_of(db, contest_id, id),
   })
 }

@@ -11,6 +11,7 @@ import server/password_reset
 import ../share/roles { Role }
 import ./account { UserName }
 import ./account_mail
+import ./names
 import ./state { database, State }
 
 // If the role went to whoever joined first, a stranger could take over a new server. If no chief
@@ -83,7 +84,7 @@ Invitation is backend.Change {
   fn save(self, staff: Staff, edit db: State, edit tx: Tx) {
     member = password_reset.invite(edit tx, @email, members.as_staff(staff), database)
     members.set_role(edit tx, member.id, @role.rank, members.as_staff(staff), database)
-    db.names.put(member.id, @name)
+    names.set(edit db, member.id, @name)
   }
 }
 

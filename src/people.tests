@@ -163,7 +163,7 @@ test "a cancelled examiner holds up the stations until the chief takes them off"
     (cup, (id, _)) = (at_demonstration(), invite_only("ida", :examiner))
     cup.chief.send(Server.panel.add(cup.id, [id]))
     cup.chief.send(Server.people.withdraw(id))
-    cup.finish_demonstration()
+    for examiner in [cup.eve, cup.sam] { cup.mark_demonstration(examiner, 30) }
     expect cup.open(cup.chief).is_visible("Waiting for ida")
     expect cup.advance() fails e and e.message.contains("Have every examiner mark")
 
@@ -175,6 +175,7 @@ test "a cancelled examiner holds up the stations until the chief takes them off"
     tab.click("Remove ida")
     tab.click("Take off")
     expect cup.chief.send(Server.panel.add(cup.id, [id])) fails e and e.kind is :not_found
+    cup.set_true_mark(30)
     cup.advance()
   })
 }

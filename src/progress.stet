@@ -6,7 +6,7 @@ import ../share/naming
 import ../share/section { Section }
 import ../share/stage { Stage }
 import ./access { Viewer }
-import ./account
+import ./names
 import ./panel
 import ./people
 import ./results
@@ -26,6 +26,7 @@ pub data Decision {
   true_mark: Int?,
   stations: List<StationView>,
   examiner_ids: List<Text>,
+  examiner_names: List<Text>,
   correction_count: Int,
   ranked_numbers: List<Int>,
 }
@@ -58,15 +59,17 @@ export mutation advance(edit db: State, edit tx: Tx, contest_id: Text, seen: See
 pub fn decision(db: State, chief: Viewer) -> Decision {
   Contest { stage, maximum, .. } = chief.contest
   id = chief.contest_id
+  examiner_ids: List<Text> = if stage is :preparing { [] } else { panel.examiner_ids(db, id) }
   Decision {
     stage,
     maximum,
     true_mark: access.true_mark(db, chief),
     // These can still be changed after the demonstration opens.
     stations: if stage is :preparing { [] } else { stations.shown(db, id) },
-    examiner_ids: if stage is :preparing { [] } else { panel.examiner_ids(db, id) },
+    examiner_ids,
+    examiner_names: examiner_ids.map(it => names.in_contest(db, id, it)),
     correction_count: db.corrections.count_under(id),
-    // Until the stations open, students come and go harmlessly.
+    // Until the stations open, students come and go harmlessly, under any name.
     ranked_numbers: if stage is :stations {
       students.competing(db, id).map(it => it.number)
     } else {
@@ -124,7 +127,9 @@ fn post_examiners(db: State, accounts: Members, contest_id: Str) -> Todo {
 
     posted = panel.posted_at(db, contest_id, id)
     if not posted.any(it => people.can_mark(accounts, it)) {
-      waiting_for.push(describe_vacancy(station.title, posted.map(it => account.name_of(db, it))))
+      waiting_for.push(
+        describe_vacancy(station.title, posted.map(it => names.in_contest(db, contest_id, it)))
+      )
     }
   }
 
@@ -153,7 +158,7 @@ fn set_true_mark(db: State, contest_id: Str) -> Todo {
 fn mark_demonstration(db: State, contest_id: Str) -> Todo {
   claim if result.is_done { has_whole_panel_marked(db, contest_id) }
 
-  waiting_for = panel.yet_to_mark(db, contest_id).map(id => account.name_of(db, id))
+  waiting_for = panel.yet_to_mark(db, contest_id).map(id => names.in_contest(db, contest_id, id))
   Todo {
     text: "Have every examiner mark the demonstration",
     section: :demonstration,

@@ -1,12 +1,13 @@
 import calls { Edit }
 import test_tabs { css }
 import server/scenarios { wait }
+import ./account
 import ./contests { Details, details_of }
 import ./cup { Actor, Cup, at_demonstration, at_stations, prepared }
 import ./demonstration
 import ./main { play }
 import ./people
-import ./rows { Mark }
+import ./rows { Mark, UserName }
 import ./stations { StationForm, StationView }
 
 with scenarios
@@ -136,6 +137,7 @@ type Meddling =
   | add_examiner
   | remove_examiner
   | post_examiner
+  | rename_examiner
   | move_true_mark
   | withdraw_student
 
@@ -165,6 +167,8 @@ fn meddle(cup: Cup, ida: Actor, meddling: Meddling) {
       post = panel.Post { contest_id: cup.id, examiner_id: cup.sam.id, station_id: cup.dressing }
       cup.chief.post_call(Server.panel.set_posted(post, true))
     }
+    :rename_examiner =>
+      cup.eve.client.post_call(Server.account.rename(Edit.of<UserName>("eve", "Eva")))
     :move_true_mark =>
       cup.chief.post_call(Server.demonstration.set_true_mark(cup.id, Edit.of<Mark?>(30, 31)))
     :withdraw_student => cup.chief.post_call(Server.students.set_withdrawn(cup.id, cup.bo.id, true))

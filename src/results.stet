@@ -3,9 +3,10 @@
 import server/backend { User }
 import server/private_rows { Private }
 import ./access { Viewer }
-import ./account
 import ./fairness
+import ./names
 import ./rows { Placing, Report, Winner }
+import ./rules
 import ./standings { Standing }
 import ./state { State }
 
@@ -31,14 +32,14 @@ export query of_contest(user: User, db: State, contest_id: Text) -> Results {
 
   claim if succeeds {
     result.podium.map(it => (it.place, it.name)) == (db.podiums.row(contest_id) else []).map(
-      it => (it.place, db.names.row(it.student_id) else "")
+      it => (it.place, rules.name_in(db, contest_id, it.student_id))
     )
   }
 
   viewer = access.viewer(db, user, contest_id)
   podium = access.podium(db, viewer).map(winner => PodiumPlace {
     place: winner.place,
-    name: account.name_of(db, winner.student_id),
+    name: names.in_contest(db, contest_id, winner.student_id),
   })
 
   Results { mine: access.own_report(db, viewer), podium }

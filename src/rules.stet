@@ -92,6 +92,29 @@ pub fn panel_and_entries_close(before: State, after: State) -> Bool {
   })
 }
 
+pub fn names_are_fixed(before: State, after: State) -> Bool {
+  keeps_on_renaming = after.names.all_changes(before.names, (user_id, previous, _) => {
+    previous is none or before.contests.keys_in(:all).all(id => {
+      not has_fixed_name(before, id, user_id)
+        or name_in(after, id, user_id) == name_in(before, id, user_id)
+    })
+  })
+
+  keeps_on_renaming and after.fixed_names.all_changes(before.fixed_names, ((id, user_id), _, _) => {
+    has_fixed_name(before, id, user_id)
+      and name_in(after, id, user_id) == name_in(before, id, user_id)
+  })
+}
+
+fn has_fixed_name(db: State, contest_id: Str, user_id: Str) -> Bool {
+  stage_of(db, contest_id) is some(:stations | :released)
+    and db.parts.get((contest_id, user_id)) is some(:examiner | :student(_))
+}
+
+pub fn name_in(db: State, contest_id: Str, user_id: Str) -> Text {
+  db.fixed_names.get((contest_id, user_id)) else db.names.get(user_id) else ""
+}
+
 // This one is only proved, since testing it would read every entry again for each new one.
 pub spec fn numbers_stay_apart(before: State, after: State) -> Bool {
   every id: Text {

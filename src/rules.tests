@@ -2,7 +2,7 @@
 // rule were weakened or removed.
 import time
 import ../share/stage { Stage }
-import ./rows { Contest, Correction, Entry, Outcome, Report, Sheet, Station }
+import ./rows { Contest, Correction, Entry, Outcome, Report, Sheet, Station, UserName }
 
 // Cleo runs the contest "cup". Eve and Ed are its examiners, and only Eve has marked the
 // demonstration. Ann competes, and Bo is withdrawn after being marked by Sam.
@@ -72,6 +72,35 @@ fn is_allowed(stage: Stage, user_id: Str, make_edit: fn(edit State)) -> Bool {
 test "only a chief examiner can set someone else's name" {
   expect is_allowed(:preparing, each("ann", "carl"), db => db.names.put("ann", "Ann"))
   expect not is_allowed(:preparing, each("bo", "eve"), db => db.names.put("ann", "Ann"))
+}
+
+test "names are fixed when the stations open" {
+  (stage, id) = (each(Stage.all), each("ann", "eve", "cleo"))
+  copied = each<UserName?>(none, "Old", "New")
+  var before = sample(stage)
+  before.names.put(id, "Old")
+  broken = broken_rule(before, id, role_of(id), db => {
+    db.names.put(id, "New")
+    if copied is some(name) { db.fixed_names.put(("cup", id), name) }
+  })
+
+  is_fixed = stage is :stations | :released and id != "cleo"
+  expect (broken is none) == if is_fixed { copied == "Old" } else { copied is none }
+}
+
+test "a fixed name is never changed or removed" {
+  var before = sample(:released)
+  before.names.put("ann", "New")
+  before.fixed_names.put(("cup", "ann"), "Old")
+  broken = broken_rule(before, "cleo", :chief, db => {
+    if each(true, false) {
+      db.fixed_names.remove(("cup", "ann"))
+    } else {
+      db.fixed_names.put(("cup", "ann"), "Other")
+    }
+  })
+
+  expect broken == "names are fixed when the stations open"
 }
 
 test "only its chief changes a contest" {

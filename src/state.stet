@@ -19,6 +19,9 @@ pub type State {
   // By contest and user, so that nobody has two parts in one contest.
   pub parts: store.Table<(Text, Text), Part> = store.Table(),
 
+  // By contest and user. The name that they had when the stations opened, if they've since had another.
+  pub fixed_names: store.Table<(Text, Text), UserName> = store.Table(),
+
   // By contest and station.
   pub stations: store.Table<(Text, Text), Station> = store.Table(),
 
@@ -141,6 +144,9 @@ pub State is saved_state.Stored {
       rules.panel_and_entries_close(before, after),
     )
     proved require is_closed
+
+    keeps_names = tx.keeps_rule("names are fixed when the stations open", rules.names_are_fixed(before, after))
+    proved require keeps_names
 
     keeps_order =
       tx.keeps_rule("a contest only moves forward", rules.stages_go_in_order(before, after))

@@ -4,6 +4,7 @@ import fields
 import server/backend { Tx, User }
 import ./access
 import ./account
+import ./names
 import ./people
 import ./rows { Contest, Entry }
 import ./rules
@@ -12,10 +13,10 @@ import ./state { State }
 pub data Student { key id: Text, name: Text, number: Int, is_withdrawn: Bool }
 pub Student is fields.Fields
 
-fn shown(db: State, id: Str, entry: Entry) -> Student {
+fn shown(db: State, contest_id: Str, id: Str, entry: Entry) -> Student {
   Student {
     id,
-    name: account.name_of(db, id),
+    name: names.in_contest(db, contest_id, id),
     number: entry.number,
     is_withdrawn: entry.is_withdrawn,
   }
@@ -30,7 +31,7 @@ pub spec fn Student.is_entered_in(self, db: State, contest_id: Str) -> Bool {
 pub fn find(db: State, contest_id: Str, id: Str) -> Student {
   some(:student(entry)) =
     db.parts.get((contest_id, id)) else fail calls.not_found("That student hasn't entered.")
-  shown(db, id, entry)
+  shown(db, contest_id, id, entry)
 }
 
 // A contest's students in the order of their numbers, with those who are withdrawn.
@@ -51,7 +52,7 @@ pub fn of_contest(db: State, contest_id: Str) -> List<Student> {
       }
     }
 
-    if row.value() is :student(entry) { entered.push(shown(db, row.key().1, entry)) }
+    if row.value() is :student(entry) { entered.push(shown(db, contest_id, row.key().1, entry)) }
   }
 
   entered.sorted_by(student => student.number)

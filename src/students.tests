@@ -4,7 +4,7 @@ import test_tabs { css }
 import server/scenarios
 import ../share/section { Section }
 import ./corrections
-import ./cup { Actor, fully_marked, prepared }
+import ./cup { Actor, Cup, at_demonstration, prepared }
 import ./heat
 import ./main { play }
 import ./marking { SheetForm }
@@ -79,10 +79,18 @@ test "students who enter at the same moment get different numbers" {
   })
 }
 
+fn fully_marked_with_bo_as(name: UserName) -> Cup {
+  cup = at_demonstration()
+  _ = cup.bo.client.send(Server.account.rename(Edit.of<UserName>("bo", name)))
+  cup.finish_demonstration()
+  cup.advance()
+  cup.mark_everyone()
+  cup
+}
+
 test "a chief can tell which of two namesakes was struck out, and is awaited" with test_tabs {
   play(() => {
-    cup = fully_marked()
-    _ = cup.bo.client.send(Server.account.rename(Edit.of<UserName>("bo", "ann")))
+    cup = fully_marked_with_bo_as("ann")
     seen = cup.sam.seen_giving(SheetForm { mark: 37 })
     cup.sam.client.send(Server.corrections.strike_out(cup.turn(cup.bo, cup.injection), seen, "Ill"))
     expect cup.open(cup.chief).is_visible("Waiting for ann #2")
@@ -95,8 +103,7 @@ test "no screen of a chief's has a line or a button that names a student without
     with test_tabs {
   set_time_limit(2m)
   play(() => {
-    cup = fully_marked()
-    _ = cup.bo.client.send(Server.account.rename(Edit.of<UserName>("bo", "Zed")))
+    cup = fully_marked_with_bo_as("Zed")
     seen = cup.sam.seen_giving(SheetForm { mark: 37 })
     cup.sam.client.send(Server.corrections.strike_out(cup.turn(cup.bo, cup.injection), seen, "Ill"))
     paths: List<Text> = [""]

@@ -15,7 +15,7 @@ fn step_from(stage: Stage) -> Step? {
     }
     :demonstration => Step {
       button: "Open the stations",
-      effect: "Entries close, and the true mark, the panel and the stations are fixed.",
+      effect: "Entries close, and the true mark, the panel, the stations and the examiners' and students' names are fixed.",
     }
     :stations => Step {
       button: "Release the results",
