@@ -1,9 +1,9 @@
 import calls { Edit }
 import test_tabs { css }
-import server/scenarios { kill, start }
+import server/scenarios { TestClient, kill, start }
 import ./account
 import ./contests { details_of }
-import ./cup { Actor, Cup, at_demonstration }
+import ./cup { Actor, Cup, at_demonstration, column, fully_marked }
 import ./corrections
 import ./demonstration
 import ./heat
@@ -37,6 +37,8 @@ test "a winner's new name shows on their account and in a new contest, but not i
 
     expect cup.open(cup.ann.client).texts(css(".podium .place, .podium b"))
       == ["1st", "bo", "2nd", "ann"]
+    expect cup.open(cup.eve.client).texts(css(".podium .muted")) == ["#2", "#1"]
+    expect column(cup.open(cup.chief, "/students"), 2) == ["ann@example.com", "bo@example.com"]
     office = cup.open(cup.chief, "/standings")
     expect office.texts(css("td b")) == ["bo", "ann"]
     office.click("Download")
@@ -53,22 +55,26 @@ test "a winner's new name shows on their account and in a new contest, but not i
 type Step = rename_student | rename_examiner | invite_again | release
 type Steps = List<Step> where it.size <= 4
 
-// The body of each reply about the contest, to a chief, an examiner and a student.
+// The body of each reply about the contest.
+fn replies_to(client: TestClient, cup: Cup) -> List<Text> {
+  sent = [
+    client.post_call(Server.corrections.log(cup.id)),
+    client.post_call(Server.demonstration.of_contest(cup.id)),
+    client.post_call(Server.marking.my_queues(cup.id)),
+    client.post_call(Server.marking.queue(cup.id, cup.injection)),
+    client.post_call(Server.panel.list(cup.id)),
+    client.post_call(Server.progress.of_contest(cup.id)),
+    client.post_call(Server.results.of_contest(cup.id)),
+    client.post_call(Server.standings.list(cup.id)),
+    client.post_call(Server.standings.of_student(cup.id, cup.bo.id)),
+    client.post_call(Server.students.list(cup.id)),
+  ]
+
+  sent.map(reply => copy reply.body)
+}
+
 fn replies(cup: Cup) -> List<Text> {
-  [cup.chief, cup.eve.client, cup.ann.client].flat_map(
-    client => [
-      client.post_call(Server.corrections.log(cup.id)),
-      client.post_call(Server.demonstration.of_contest(cup.id)),
-      client.post_call(Server.marking.my_queues(cup.id)),
-      client.post_call(Server.marking.queue(cup.id, cup.injection)),
-      client.post_call(Server.panel.list(cup.id)),
-      client.post_call(Server.progress.of_contest(cup.id)),
-      client.post_call(Server.results.of_contest(cup.id)),
-      client.post_call(Server.standings.list(cup.id)),
-      client.post_call(Server.standings.of_student(cup.id, cup.bo.id)),
-      client.post_call(Server.students.list(cup.id)),
-    ].map(reply => copy reply.body)
-  )
+  [cup.chief, cup.eve.client, cup.ann.client].flat_map(client => replies_to(client, cup))
 }
 
 fn expect_fixed_names(steps: [Step]) {
@@ -108,4 +114,15 @@ test "once the stations open, no new name changes any reply about the contest" (
 test "that's so for each way to a new name, before the release and after it" {
   step = each(Step.rename_student, Step.rename_examiner, Step.invite_again)
   expect_fixed_names(if each(true, false) { [step, :release, step] } else { [:release, step] })
+}
+
+test "no reply to an examiner or a student has a student's email address" {
+  play(() => {
+    cup = fully_marked()
+    cup.advance()
+    for client in [cup.chief, cup.eve.client, cup.ann.client] {
+      has_address = replies_to(client, cup).any(reply => reply.contains("bo@example.com"))
+      expect has_address == (client == cup.chief)
+    }
+  })
 }

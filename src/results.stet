@@ -4,13 +4,13 @@ import server/backend { User }
 import server/private_rows { Private }
 import ./access { Viewer }
 import ./fairness
-import ./names
 import ./rows { Placing, Report, Winner }
 import ./rules
 import ./standings { Standing }
 import ./state { State }
+import ./students
 
-pub data PodiumPlace { place: Int, name: Text }
+pub data PodiumPlace { place: Int, name: Text, number: Int }
 pub data Results { mine: Report?, podium: List<PodiumPlace> }
 
 // This is empty until the release.
@@ -37,12 +37,16 @@ export query of_contest(user: User, db: State, contest_id: Text) -> Results {
   }
 
   viewer = access.viewer(db, user, contest_id)
-  podium = access.podium(db, viewer).map(winner => PodiumPlace {
-    place: winner.place,
-    name: names.in_contest(db, contest_id, winner.student_id),
-  })
-
+  podium = access.podium(db, viewer).map(winner => shown(db, contest_id, winner))
   Results { mine: access.own_report(db, viewer), podium }
+}
+
+fn shown(db: State, contest_id: Str, winner: Winner) -> PodiumPlace {
+  claim db.parts.row((contest_id, winner.student_id)) is some(:student(entry))
+    and result.number == entry.number
+
+  student = students.find(db, contest_id, winner.student_id) catch _ { panic("entries are final") }
+  PodiumPlace { place: winner.place, name: student.name, number: student.number }
 }
 
 pub fn release(edit db: State, chief: Viewer) {

@@ -2,16 +2,16 @@
 import calls
 import fields
 import server/backend { Tx, User }
+import server/members { Members }
 import ./access
 import ./account
 import ./names
 import ./people
 import ./rows { Contest, Entry }
 import ./rules
-import ./state { State }
+import ./state { database, State }
 
 pub data Student { key id: Text, name: Text, number: Int, is_withdrawn: Bool }
-pub Student is fields.Fields
 
 fn shown(db: State, contest_id: Str, id: Str, entry: Entry) -> Student {
   Student {
@@ -79,9 +79,23 @@ pub fn competing(db: State, contest_id: Str) -> List<Student> {
   of_contest(db, contest_id).filter(student => not student.is_withdrawn)
 }
 
-export query list(user: User, db: State, contest_id: Text) -> List<Student> {
+// Only a chief is sent this. Someone whose invitation was cancelled has no address.
+pub data Entrant { key id: Text, name: Text, number: Int, is_withdrawn: Bool, email: Text? }
+pub Entrant is fields.Fields
+
+// A query that takes `db` can't read the accounts.
+export query list(user: User, contest_id: Text) -> List<Entrant> {
+  shown_to(user, database.state(), database.members(), contest_id)
+}
+
+pub fn shown_to(user: User, db: State, accounts: Members, contest_id: Str) -> List<Entrant> {
+  claim succeeds == access.is_chief_of(db, user.id, user.role, contest_id)
+
   access.viewer(db, user, contest_id).check_is_chief()
-  of_contest(db, contest_id)
+  of_contest(db, contest_id).map(student => {
+    Student { id, name, number, is_withdrawn } = student
+    Entrant { id, name, number, is_withdrawn, email: accounts.get(id)?.name }
+  })
 }
 
 // ## What a student does

@@ -62,6 +62,7 @@ view Podium(places: [PodiumPlace]) {
         <li class="card">
           <span class="place place-{winner.place}">{ordinal(winner.place)}</span>
           <b>{winner.name}</b>
+          <span class="muted">"#{winner.number}"</span>
         </li>
       }
     </ul>

@@ -3,7 +3,7 @@ import extra/data_table { DataTable }
 import ../../share/naming
 import ../../src/contests
 import ../../src/people
-import ../../src/students { Student }
+import ../../src/students { Entrant }
 import ./contest_frame { ContestFrame }
 import ./layout { PersonName }
 import ./people_picker { PeoplePicker }
@@ -15,6 +15,7 @@ view StudentsScreen(id: Text) at "/contests/{id}/students" in ContestFrame {
   live withdrawn = @students.count(student => student.is_withdrawn)
   live columns = [
     data_table.column("name", "Student"),
+    data_table.column("email", "Email"),
     data_table.column("number", "Number"),
     data_table.column("is_withdrawn", "Status"),
     data_table.actions_column("Withdraw or reinstate", width: 130),
@@ -41,6 +42,7 @@ view StudentsScreen(id: Text) at "/contests/{id}/students" in ContestFrame {
     view cell(student, field) {
       match field {
         "name" => <PersonName name={student.name}/>
+        "email" => "{student.email else "Invitation cancelled"}"
         "number" => "{student.number}"
         "is_withdrawn" if student.is_withdrawn => <span class="status">"Withdrawn"</span>
         "is_withdrawn" => <span class="status success">"Competing"</span>
@@ -52,7 +54,7 @@ view StudentsScreen(id: Text) at "/contests/{id}/students" in ContestFrame {
   </DataTable>
 }
 
-view WithdrawButton(contest_id: Str, student: Student) {
+view WithdrawButton(contest_id: Str, student: Entrant) {
   live verb = if student.is_withdrawn { "Reinstate" } else { "Withdraw" }
 
   <button
