@@ -44,7 +44,14 @@ pub data Station { title: Title, task: Paragraph, safety_steps: List<Text> }
 // What an examiner enters for one student at one station. The mark is raw.
 pub data Sheet { mark: Mark, missed_steps: List<Text>, feedback: Paragraph }
 
-pub type Outcome = changed_to(Sheet) | struck_out(Reason)
+// Why a mark that has missed steps is struck out.
+pub type Grounds = wrong_student | retake
+
+// The steps that a student missed at one station before a retake. Each retake gives a new
+// `revision`, so that a chief doesn't clear a step that has been missed again since they looked.
+pub data KeptSteps { steps: List<Text>, revision: Text }
+
+pub type Outcome = changed_to(Sheet) | struck_out(Reason) | struck_out_for(Grounds, Reason)
 
 pub data Correction {
   at: Moment,

@@ -6,7 +6,7 @@ import server/saved_state { Tx }
 import ../share/roles { Role }
 import ../share/stage { Stage }
 import ./fairness
-import ./rows { Correction, Mark, Part }
+import ./rows { Correction, KeptSteps, Mark, Part }
 import ./state { State }
 
 fn is_by_chief(db: State, tx: Tx, contest_id: Str) -> Bool {
@@ -338,15 +338,35 @@ fn is_about(row: Private<Correction>?, student_id: Str, station_id: Str) -> Bool
 pub fn log_says_what_happened(before: State, after: State, tx: Tx) -> Bool {
   after.corrections.all_changes(before.corrections, ((contest_id, _), _, row) => {
     logged = unseal(row) else return true
-    was = unseal(before.sheets.get((contest_id, logged.student_id, logged.station_id)))
-    now = unseal(after.sheets.get((contest_id, logged.student_id, logged.station_id)))
+    key: (Text, Text, Text) = (contest_id, logged.student_id, logged.station_id)
+    (was, now) = (unseal(before.sheets.get(key)), unseal(after.sheets.get(key)))
+    (was_kept, now_kept) =
+      (steps_in(before.kept_steps.get(key)), steps_in(after.kept_steps.get(key)))
+    missed = logged.was.missed_steps
     has_outcome = match logged.outcome {
-      :changed_to(sheet) => now == sheet and now != was
-      :struck_out(_) => now is none
+      :changed_to(sheet) => now == sheet and now != was and now_kept == was_kept
+      :struck_out(_) => now is none and missed.is_empty() and now_kept == was_kept
+      :struck_out_for(:wrong_student, _) => now is none and now_kept == was_kept
+      :struck_out_for(:retake, _) => now is none
+        and missed.all(step => now_kept.has(step))
+        and now_kept.all(step => was_kept.has(step) or missed.has(step))
     }
 
     logged.author_id == tx.user_id and logged.at == tx.now and was == logged.was and has_outcome
   })
+}
+
+fn steps_in(row: Private<KeptSteps>?) -> List<Text> { copy unseal(row)?.steps else [] }
+
+pub fn kept_steps_stay(before: State, after: State) -> Bool {
+  after.kept_steps.all_changes(
+    before.kept_steps,
+    ((contest_id, student_id, station_id), previous, next) => {
+      stage_of(before, contest_id) is some(:stations)
+        and is_newly_logged(before, after, contest_id, student_id, station_id)
+        and steps_in(previous).all(step => steps_in(next).has(step))
+    },
+  )
 }
 
 pub fn log_is_fixed(before: State, after: State) -> Bool {

@@ -2,7 +2,7 @@
 // rule were weakened or removed.
 import time
 import ../share/stage { Stage }
-import ./rows { Contest, Correction, Entry, Outcome, Report, Sheet, Station, UserName }
+import ./rows { Contest, Correction, Entry, Grounds, Outcome, Report, Sheet, Station, UserName }
 
 // Cleo runs the contest "cup". Eve and Ed are its examiners, and only Eve has marked the
 // demonstration. Ann competes, and Bo is withdrawn after being marked by Sam.
@@ -364,6 +364,56 @@ test "the log has the right turn, author, time, old mark and new mark" {
   expect not may_strike_out("cleo", right, logged_in: "shield")
   expect not may_correct("eve", 40, :changed_to(sheet_of(41)))
   expect not may_correct("eve", 40, :struck_out("Too low"))
+}
+
+fn kept(steps: List<Text>) -> Private<KeptSteps> {
+  Private("bo", KeptSteps { steps, revision: "1" })
+}
+
+// Bo has step A kept from an earlier attempt, and missed step B on this one.
+fn with_kept_step(stage: Stage = :stations) -> State {
+  var db = sample(stage)
+  db.sheets.put(("cup", "bo", "drip"), Private("sam", Sheet {
+    ..sheet_of(20),
+    missed_steps: ["B"],
+  }))
+
+  db.kept_steps.put(("cup", "bo", "drip"), kept(["A"]))
+  db
+}
+
+test "a strike-out keeps a mark's missed steps, unless it's for the wrong student" {
+  grounds = each<Grounds?>(none, :wrong_student, :retake)
+  steps = each<List<Text>>([], ["A"], ["B"], ["A", "B"], ["A", "B", "C"])
+  logged = Correction {
+    ..striking_out("cleo"),
+    was: Sheet { ..sheet_of(20), missed_steps: ["B"] },
+    outcome: if grounds is some(chosen) {
+      :struck_out_for(chosen, "Why")
+    } else {
+      :struck_out("Why")
+    },
+  }
+
+  broken = broken_rule(with_kept_step(), "cleo", :chief, db => {
+    db.sheets.remove(("cup", "bo", "drip"))
+    db.kept_steps.put(("cup", "bo", "drip"), kept(steps))
+    db.corrections.insert(("cup", "2"), Private("cup", logged))
+  })
+
+  expect (broken is none) == match grounds {
+    none => false
+    some(:wrong_student) => steps == ["A"]
+    some(:retake) => steps == ["A", "B"]
+  }
+}
+
+test "kept steps don't change behind the log" {
+  broken = broken_rule(with_kept_step(), "cleo", :chief, db => {
+    db.kept_steps.put(("cup", "bo", "drip"), kept(each<List<Text>>([], ["A", "B"])))
+  })
+
+  expect broken is not none
 }
 
 test "the log has no correction that wasn't made" {

@@ -5,7 +5,7 @@ import server/private_rows { Private }
 import server/saved_state
 import server/store
 import ../share/roles { Role }
-import ./rows { Contest, Correction, Mark, Part, Report, Sheet, Station, UserName, Winner }
+import ./rows { Contest, Correction, KeptSteps, Mark, Part, Report, Sheet, Station, UserName, Winner }
 import ./rules
 
 // The comment above each table gives its key.
@@ -36,6 +36,9 @@ pub type State {
 
   // By contest, student and station. A sheet's owner is the examiner who filled it in.
   pub sheets: store.Table<(Text, Text, Text), Private<Sheet>> = store.Table(),
+
+  // By contest, student and station.
+  pub kept_steps: store.Table<(Text, Text, Text), Private<KeptSteps>> = store.Table(),
 
   // By contest and id.
   pub corrections: store.Table<(Text, Text), Private<Correction>> = store.Table(),
@@ -219,6 +222,9 @@ pub State is saved_state.Stored {
     is_logged_truly =
       tx.keeps_rule("the log says what happened", rules.log_says_what_happened(before, after, tx))
     proved require is_logged_truly
+
+    keeps_steps = tx.keeps_rule("a kept step stays, and is logged", rules.kept_steps_stay(before, after))
+    proved require keeps_steps
 
     keeps_log = tx.keeps_rule("the log never changes", rules.log_is_fixed(before, after))
     proved require keeps_log
