@@ -101,6 +101,11 @@ input.mark { width: 9rem; height: 3.25rem; font-size: 1.6rem; font-weight: 600; 
 .missed-steps .tick:has(:checked) { border-color: var(--destructive); background: var(--destructive-soft) }
 .missed-steps .tick:has(:checked)::after { content: "Missed" / ""; flex: none; margin-inline-start: auto; color: var(--destructive); font-weight: 600 }
 
+/* Striking out a mark */
+.grounds { display: grid; gap: .5rem }
+.grounds .tick { width: 100%; padding-block: .6rem }
+.grounds small { display: block }
+
 /* Places */
 .placing { display: flex; align-items: center; gap: .4rem }
 .placing small { margin: 0 }

@@ -6,7 +6,7 @@ import server/private_rows { Private }
 import ../share/roles { Role }
 import ./account
 import ./panel
-import ./rows { Contest, Correction, Mark, Part, Report, Sheet, Winner }
+import ./rows { Contest, Correction, KeptSteps, Mark, Part, Report, Sheet, Winner }
 import ./rules
 import ./state { State }
 
@@ -204,6 +204,14 @@ pub fn correction(db: State, asker: Viewer, id: Str) -> Correction? {
   if asker.is_chief() { unseal(try db.corrections.get((asker.contest_id, id))) } else { none }
 }
 
+pub fn kept_steps(db: State, asker: Viewer, student_id: Str, station_id: Str) -> KeptSteps? {
+  claim if result is not none { asker.is_chief() }
+  claim if asker.is_chief() { result == inside(db.kept_steps.row((asker.contest_id, student_id, station_id))) }
+
+  if not asker.is_chief() { return none }
+  unseal(try db.kept_steps.get((asker.contest_id, student_id, station_id)))
+}
+
 pub fn own_report(db: State, asker: Viewer) -> Report? {
   claim if result is not none {
     asker.contest.stage is :released
@@ -216,6 +224,13 @@ pub fn own_report(db: State, asker: Viewer) -> Report? {
   if asker.contest.stage is not :released { return none }
   stored = try db.reports.get((asker.contest_id, asker.id))
   stored.read(private_rows.read_as(asker.id))
+}
+
+// Adds to the steps that are kept against a student. An examiner does this without seeing them.
+pub fn keep_steps(edit db: State, key: (Text, Text, Text), missed: [Text], revision: Str) {
+  var steps: List<Text> = if db.kept_steps.get(key) is some(stored) { unseal(stored)?.steps else [] } else { [] }
+  steps.append(missed.filter(step => not steps.has(step)))
+  db.kept_steps.put(key, Private(key.0, KeptSteps { steps, revision }))
 }
 
 fn unseal<T: Copy + Owned>(stored: Private<T>) -> T? {

@@ -6,7 +6,7 @@ import ../share/naming
 import ./access
 import ./marking { SheetForm, Turn }
 import ./names
-import ./rows { Correction, Outcome, Reason, Sheet }
+import ./rows { Correction, Grounds, Outcome, Reason, Sheet }
 import ./state { State }
 import ./stations
 import ./students
@@ -18,9 +18,10 @@ pub data LogEntry {
   student: Text,
   station: Text,
   was: SheetForm,
-  now: SheetForm?,
-  reason: Text?,
+  outcome: LoggedOutcome,
 }
+
+pub type LoggedOutcome = changed_to(SheetForm) | struck_out(grounds: Grounds?, reason: Text)
 
 // The newest comes first. `older` is the cursor for the next page, if there is one.
 pub data LogPage { entries: List<LogEntry>, older: Text? }
@@ -47,8 +48,11 @@ fn shown(db: State, contest_id: Str, id: Str, correction: Correction) -> LogEntr
     student: naming.student(student.name, student.number),
     station: stations.find(db, contest_id, correction.station_id).title,
     was: SheetForm(correction.was),
-    now: if correction.outcome is :changed_to(sheet) { SheetForm(sheet) } else { none },
-    reason: if correction.outcome is :struck_out(reason) { reason } else { none },
+    outcome: match correction.outcome {
+      :changed_to(sheet) => :changed_to(SheetForm(sheet))
+      :struck_out(reason) => :struck_out(none, reason)
+      :struck_out_for(grounds, reason) => :struck_out(grounds, reason)
+    },
   }
 }
 
@@ -62,6 +66,7 @@ export mutation strike_out(
   turn: Turn,
   seen: Seen<GivenMark>,
   reason: Reason,
+  grounds: Grounds? = none,
 ) {
   Turn { contest_id, student_id, station_id } = turn
   caller = access.writer(db, tx, contest_id)
@@ -71,8 +76,27 @@ export mutation strike_out(
     else fail calls.not_found("There's no mark here that you can strike out.")
   stored = db.sheets.get((contest_id, student_id, station_id)) else panic("it has just been read")
   seen.check_unchanged(GivenMark { examiner_id: stored.owner, sheet: SheetForm(sheet) })
+  if not sheet.missed_steps.is_empty() {
+    match grounds {
+      none => fail calls.invalid("Choose Wrong student or Retake.", field: "grounds")
+      some(:wrong_student) => {}
+      some(:retake) => access.keep_steps(
+        edit db,
+        (contest_id, student_id, station_id),
+        sheet.missed_steps,
+        tx.new_id(),
+      )
+    }
+  }
+
   db.sheets.remove((contest_id, student_id, station_id))
-  record(edit db, edit tx, turn, sheet, :struck_out(reason))
+  outcome: Outcome = if grounds is some(chosen) {
+    :struck_out_for(chosen, reason)
+  } else {
+    :struck_out(reason)
+  }
+
+  record(edit db, edit tx, turn, sheet, outcome)
 }
 
 pub fn record(edit db: State, edit tx: Tx, turn: Turn, was: Sheet, outcome: Outcome) {

@@ -4,7 +4,7 @@ import server/private_rows { Private }
 import server/store
 import ./access { inside }
 import ./rows { Report, Winner }
-import ./standings { Line, Standing }
+import ./standings { KeptLine, Line, Standing }
 import ./state { State }
 import ./students { Student }
 
@@ -14,6 +14,7 @@ pub spec fn are_fair(everyone: [Standing], db: State, contest_id: Str) -> Bool {
 
   students.are_all_entered(students_in(everyone), db, contest_id)
     and (every it in everyone { are_marks_of(it.lines, db, contest_id, it.student.id) })
+    and (every it in everyone { are_kept_steps_of(it.kept, db, contest_id, it.student.id) })
     and (every it in everyone {
       (it.place is not none) == has_finished(db, contest_id, it.student.id)
     })
@@ -59,6 +60,28 @@ pub spec fn is_mark_of(line: Line, db: State, contest_id: Str, student_id: Str) 
     and line.score.feedback == sheet.feedback
 }
 
+// The lines have the steps that are kept against the student at each station, and no others.
+pub spec fn are_kept_steps_of(
+  kept: [KeptLine],
+  db: State,
+  contest_id: Str,
+  student_id: Str,
+) -> Bool {
+  opaque
+
+  (every line in kept {
+    db.stations.row((contest_id, line.station_id))?.title == line.miss.station
+      and inside(db.kept_steps.row((contest_id, student_id, line.station_id)))?.steps
+        == line.miss.steps
+  })
+    and every id: Text {
+      if db.stations.row((contest_id, id)) is not none
+          and db.kept_steps.row((contest_id, student_id, id)) is not none {
+        any line in kept { line.station_id == id }
+      }
+    }
+}
+
 // ## Places
 
 pub spec fn has_finished(db: State, contest_id: Str, student_id: Str) -> Bool {
@@ -77,18 +100,18 @@ pub spec fn has_finished(db: State, contest_id: Str, student_id: Str) -> Bool {
 pub spec fn are_ranked(everyone: [Standing]) -> Bool {
   every it in everyone {
     if it.place is some(place) {
-      place
-        == 1 + everyone.count(other => other.place is not none and is_ahead(other.lines, it.lines))
+      place == 1 + everyone.count(other => other.place is not none and is_ahead(other, it))
     }
   }
 }
 
-pub spec fn is_ahead(a: [Line], b: [Line]) -> Bool {
-  (is_safe(a) and not is_safe(b)) or (is_safe(a) == is_safe(b) and total(a) > total(b))
+pub spec fn is_ahead(a: Standing, b: Standing) -> Bool {
+  (is_safe(a) and not is_safe(b)) or (is_safe(a) == is_safe(b) and total(a.lines) > total(b.lines))
 }
 
-pub spec fn is_safe(lines: [Line]) -> Bool {
-  every line in lines { line.score.missed_steps.size == 0 }
+pub spec fn is_safe(standing: Standing) -> Bool {
+  (every line in standing.lines { line.score.missed_steps.size == 0 })
+    and every line in standing.kept { line.miss.steps.size == 0 }
 }
 
 pub spec fn total(lines: [Line]) -> Int { lines.sum(line => line.score.adjusted) }
@@ -130,6 +153,7 @@ pub spec fn is_report_of(report: Report, standing: Standing, everyone: [Standing
   opaque
 
   report.scores == standing.lines.map(line => line.score)
+    and report.earlier_misses == standing.kept.map(line => line.miss)
     and report.placing?.place == standing.place
     and if report.placing is some(placing) {
       placing.out_of == everyone.count(it => it.place is not none)
@@ -148,8 +172,8 @@ pub spec fn is_podium_of(winners: [Winner], everyone: [Standing]) -> Bool {
 
 // ## What must never happen
 
-// However many points they have, a student with a missed step on any saved sheet is placed below
-// one whose sheets have none.
+// However many points they have, a student who missed a step, on a saved sheet or before a retake,
+// is placed below one who missed none.
 pub proof fn safety_comes_first(
   everyone: [Standing],
   db: State,
@@ -165,12 +189,16 @@ pub proof fn safety_comes_first(
 
   prove are_marks_of(safe.lines, db, contest_id, safe.student.id)
   prove are_marks_of(lapsed.lines, db, contest_id, lapsed.student.id)
-  prove is_safe(safe.lines)
-  prove not is_safe(lapsed.lines)
+  prove are_kept_steps_of(safe.kept, db, contest_id, safe.student.id)
+  prove are_kept_steps_of(lapsed.kept, db, contest_id, lapsed.student.id)
+  prove is_safe(safe)
+  prove not is_safe(lapsed)
 }
 
 spec fn has_missed_a_step(db: State, contest_id: Str, student_id: Str, station_id: Str) -> Bool {
-  db.stations.row((contest_id, station_id)) is not none
-    and inside(db.sheets.row((contest_id, student_id, station_id))) is some(sheet)
+  is_on_sheet = inside(db.sheets.row((contest_id, student_id, station_id))) is some(sheet)
     and sheet.missed_steps.size > 0
+  is_kept = inside(db.kept_steps.row((contest_id, student_id, station_id))) is some(kept)
+    and kept.steps.size > 0
+  db.stations.row((contest_id, station_id)) is not none and (is_on_sheet or is_kept)
 }

@@ -8,6 +8,7 @@ import ./main { play }
 import ./marking { SheetForm, Turn }
 import ./progress
 import ./results
+import ./rows { Grounds }
 
 table Judge | gap: Int {
   eve       | 4
@@ -33,7 +34,7 @@ data Given { judge: Judge, grade: Grade, is_lapse: Bool }
 
 type Step =
   | mark(Pupil, Skill, Given)
-  | strike_out(Pupil, Skill)
+  | strike_out(Pupil, Skill, Grounds?)
   | set_withdrawn(Pupil, Bool)
   | release
 
@@ -41,6 +42,7 @@ type Steps = List<Step> where it.size <= 8
 
 data Model {
   sheets: Map<(Pupil, Skill), Given> = Map(),
+  kept: Set<(Pupil, Skill)> = Set(),
   withdrawn: Set<Pupil> = Set(),
   correction_count: Int = 0,
   is_released: Bool = false,
@@ -59,8 +61,11 @@ fn Model.apply(edit self, step: Step) -> Bool {
 
       @sheets[(pupil, skill)] = given
     }
-    :strike_out(pupil, skill) => {
-      if @sheets.swap_remove((pupil, skill)) is none { return false }
+    :strike_out(pupil, skill, grounds) => {
+      is_lapse = (@sheets.get((pupil, skill)) else return false).is_lapse
+      if is_lapse and grounds is none { return false }
+      if is_lapse and grounds is some(:retake) { _ = @kept.add((pupil, skill)) }
+      _ = @sheets.swap_remove((pupil, skill))
       @correction_count += 1
     }
     :set_withdrawn(pupil, true) => _ = @withdrawn.add(pupil)
@@ -88,12 +93,17 @@ fn adjusted(given: Given) -> Int { max(0, min(given.grade.mark - given.judge.gap
 // This sorts the scores, and finds the first that equals the pupil's.
 fn Model.place(self, pupil: Pupil, points: fn(Given) -> Int) -> Int? {
   if not @is_ranked(pupil) { return none }
-  scores = Pupil.all.filter(it => @is_ranked(it)).map(it => sort_key(@marks_of(it), points))
-  (try scores.sorted().find(sort_key(@marks_of(pupil), points))) + 1
+  scores = Pupil.all.filter(it => @is_ranked(it)).map(it => @sort_key(it, points))
+  (try scores.sorted().find(@sort_key(pupil, points))) + 1
 }
 
-fn sort_key(marks: [Given], points: fn(Given) -> Int) -> (Bool, Int) {
-  (marks.any(it => it.is_lapse), -marks.sum(points))
+fn Model.sort_key(self, pupil: Pupil, points: fn(Given) -> Int) -> (Bool, Int) {
+  marks = @marks_of(pupil)
+  (marks.any(it => it.is_lapse) or not @kept_of(pupil).is_empty(), -marks.sum(points))
+}
+
+fn Model.kept_of(self, pupil: Pupil) -> List<Text> {
+  Skill.all.filter(skill => @kept.has((pupil, skill))).map(skill => Text(skill.step))
 }
 
 // ## The server
@@ -119,11 +129,13 @@ fn is_accepted(cup: Cup, model: Model, step: Step) -> Bool {
       judge = examiner_of(cup, given.judge)
       judge.client.post_call(Server.marking.save(turn_of(cup, pupil, skill), change))
     }
-    :strike_out(pupil, skill) => {
+    :strike_out(pupil, skill, grounds) => {
       shown = model.sheets.get((pupil, skill)).map(it => form_of(it, skill))
       judge = examiner_of(cup, model.sheets.get((pupil, skill))?.judge else :eve)
       seen = judge.seen_giving(shown else SheetForm { mark: 0 })
-      cup.chief.post_call(Server.corrections.strike_out(turn_of(cup, pupil, skill), seen, "Again"))
+      cup.chief.post_call(
+        Server.corrections.strike_out(turn_of(cup, pupil, skill), seen, "Again", grounds)
+      )
     }
     :set_withdrawn(pupil, is_withdrawn) => cup.chief.post_call(
       Server.students.set_withdrawn(cup.id, actor_of(cup, pupil).id, is_withdrawn)
@@ -140,25 +152,26 @@ fn expect_same_standings(cup: Cup, model: Model) {
   best_first = Pupil.all.sorted_by(it => model.place(it, adjusted) else Int.max_value())
   expect listed.size == best_first.size
   for i, pupil in best_first {
-    Standing { student, lines, place, raw_place } = listed[i]
+    Standing { student, lines, kept, place, raw_place } = listed[i]
     expect student.name == pupil.name
     expect place == model.place(pupil, adjusted)
     expect raw_place == model.place(pupil, it => it.grade.mark)
     expect lines.map(it => "{it.examiner} {it.score.raw} {it.score.adjusted}")
       == model.marks_of(pupil).map(it => "{it.judge.name} {it.grade.mark} {adjusted(it)}")
 
+    expect kept.flat_map(it => copy it.miss.steps) == model.kept_of(pupil)
     mine = actor_of(cup, pupil).client.send(Server.results.of_contest(cup.id)).mine
     expect (mine is not none) == model.is_released
     if mine is some(report) {
       expect report.placing?.place == place and report.scores == lines.map(it => copy it.score)
+      expect report.earlier_misses == kept.map(it => copy it.miss)
     }
   }
 
   expect cup.chief.send(Server.corrections.log(cup.id)).entries.size == model.correction_count
 }
 
-test "the server agrees with a plain model" (first_round: [Given; 6], later: Steps) with scenarios {
-  set_time_limit(5m)
+fn expect_agreement(first_round: [Given; 6], later: List<Step>) {
   play(() => {
     cup = at_stations()
     cup.post(cup.sam, cup.dressing)
@@ -169,4 +182,27 @@ test "the server agrees with a plain model" (first_round: [Given; 6], later: Ste
       expect_same_standings(cup, model)
     }
   })
+}
+
+test "the server agrees with a plain model" (first_round: [Given; 6], later: Steps) with scenarios {
+  set_time_limit(5m)
+  expect_agreement(first_round, later)
+}
+
+// The steps above seldom strike out and mark again at the same place.
+data Attempt { is_lapse: Bool, grounds: Grounds? }
+type Attempts = List<Attempt> where it.size <= 4
+
+test "it agrees through one student's attempts at one station" (attempts: Attempts) with scenarios {
+  set_time_limit(5m)
+  (fair, best) = (
+    Given { judge: :eve, grade: :fair, is_lapse: false },
+    Given { judge: :eve, grade: :best, is_lapse: false },
+  )
+  retakes = attempts.flat_map(it => [
+    Step.mark(:ann, :injection, Given { ..best, is_lapse: it.is_lapse }),
+    Step.strike_out(:ann, :injection, it.grounds),
+  ])
+
+  expect_agreement([fair; 6], retakes + [Step.mark(:ann, :injection, best)])
 }

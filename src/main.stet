@@ -23,6 +23,8 @@ claim never uses private_rows.read_as except [
   access.true_mark,
   access.demonstration_mark,
   access.sheet,
+  access.kept_steps,
+  access.keep_steps,
   access.own_report,
   access.correction,
   state.State.rules,

@@ -231,6 +231,7 @@ test "a kept tick doesn't turn up for another student, or in a retake" with test
     expect own_sheet(cup, cup.eve) == SheetForm { mark: 40, missed_steps: ["Bins the needle"] }
     tab.visit(anns_sheet)
     tab.click("Strike out this mark")
+    tab.click("Retake")
     tab.type("Reason", "The dummy broke")
     tab.click("Strike out")
     tab.reload()

@@ -129,6 +129,6 @@ test "a student reads their feedback, an examiner the podium, and a stranger not
 test "the podium ends at third place, with all who tie for it" {
   places: List<Int?> = [1, 2, 3, 3, 4, none]
   student = students.Student { id: "ann", name: "Ann", number: 1, is_withdrawn: false }
-  podium = winners(places.map(place => Standing { student, lines: [], place }))
+  podium = winners(places.map(place => Standing { student, lines: [], kept: [], place }))
   expect podium.map(winner => winner.place) == [1, 2, 3, 3]
 }

@@ -77,8 +77,12 @@ pub StationScore is Json
 pub data Placing { place: Int, out_of: Int, is_tied: Bool }
 pub Placing is Json
 
+// Steps that were kept through a retake, as their student is shown them.
+pub data EarlierMiss { station: Text, steps: List<Text> }
+pub EarlierMiss is Json
+
 // A student's released result. One who was withdrawn has no placing.
-pub data Report { placing: Placing?, scores: List<StationScore> }
+pub data Report { placing: Placing?, scores: List<StationScore>, earlier_misses: List<EarlierMiss> = [] }
 pub Report is Json
 
 pub data Winner { place: Int, student_id: Text }

@@ -4,8 +4,8 @@ import server/backend { User }
 import ../share/roles { Role }
 import ./access { Viewer }
 import ./demonstration
-import ./fairness { are_marks_of, has_finished, students_in }
-import ./rows { Station, StationScore }
+import ./fairness { are_kept_steps_of, are_marks_of, has_finished, students_in }
+import ./rows { EarlierMiss, Station, StationScore }
 import ./scoring { Score }
 import ./state { State }
 import ./stations
@@ -13,11 +13,15 @@ import ./students { Student }
 
 pub data Line { key station_id: Text, examiner_id: Text, examiner: Text, score: StationScore }
 
+// These count even while the student has no mark at that station, so they aren't part of a Line.
+pub data KeptLine { key station_id: Text, revision: Text, miss: EarlierMiss }
+
 // A student has a place once they've been marked everywhere, unless they're withdrawn. `raw_place`
 // is the one that they'd have if no mark were adjusted.
 pub data Standing {
   student: Student,
   lines: List<Line>,
+  kept: List<KeptLine>,
   place: Int? = none,
   raw_place: Int? = none,
 }
@@ -35,6 +39,7 @@ export query list(user: User, db: State, contest_id: Text) -> Standings {
 export query of_student(user: User, db: State, contest_id: Text, student_id: Text) -> Standing {
   claim if succeeds { access.is_chief_of(db, user.id, user.role, contest_id) }
   claim if succeeds { are_marks_of(result.lines, db, contest_id, student_id) }
+  claim if succeeds { are_kept_steps_of(result.kept, db, contest_id, student_id) }
 
   all = of_contest(db, access.viewer(db, user, contest_id)).students
   all.first_where(it => it.student.id == student_id)
@@ -55,11 +60,13 @@ pub fn of_contest(db: State, chief: Viewer) -> Standings {
     invariant is_permutation(students_in(finished) + students_in(others), entered[..done])
     invariant every it in finished {
       are_marks_of(it.lines, db, chief.contest_id, it.student.id)
+        and are_kept_steps_of(it.kept, db, chief.contest_id, it.student.id)
         and has_finished(db, chief.contest_id, it.student.id)
     }
 
     invariant every it in others {
       are_marks_of(it.lines, db, chief.contest_id, it.student.id)
+        and are_kept_steps_of(it.kept, db, chief.contest_id, it.student.id)
         and not has_finished(db, chief.contest_id, it.student.id)
         and it.place is none
     }
@@ -71,7 +78,7 @@ pub fn of_contest(db: State, chief: Viewer) -> Standings {
       finished
     }
 
-    group.push(Standing { student, lines })
+    group.push(Standing { student, lines, kept: kept_for(db, chief, student.id, all_stations) })
   }
 
   Standings {
@@ -107,6 +114,30 @@ fn lines_for(
     }
 
     if line_for(db, chief, student_id, id, station) is some(line) { lines.push(line) }
+  }
+
+  lines
+}
+
+fn kept_for(db: State, chief: Viewer, student_id: Str, all_stations: Map<Text, Station>) -> List<KeptLine> {
+  proved require chief.is_chief()
+  proved require every id: Text {
+    all_stations.get(id) == db.stations.row((chief.contest_id, id))
+  }
+
+  claim are_kept_steps_of(result, db, chief.contest_id, student_id)
+
+  var lines = List<KeptLine>()
+  for station_id, station in all_stations {
+    invariant every done, _ in all_stations {
+      _rest.has(done)
+        or db.kept_steps.row((chief.contest_id, student_id, done)) is none
+        or any line in lines { line.station_id == done }
+    }
+
+    kept = access.kept_steps(db, chief, student_id, station_id) else continue
+    miss = EarlierMiss { station: station.title, steps: kept.steps }
+    lines.push(KeptLine { station_id, revision: kept.revision, miss })
   }
 
   lines
@@ -163,7 +194,7 @@ fn ranked(finished: [Standing], take others: List<Standing>) -> List<Standing> {
     if it.place is none {
       others.has(it)
     } else {
-      any given in finished { it.student == given.student and it.lines == given.lines }
+      any given in finished { it.student == given.student and it.lines == given.lines and it.kept == given.kept }
     }
   }
 
@@ -179,7 +210,7 @@ fn ranked(finished: [Standing], take others: List<Standing>) -> List<Standing> {
 fn with_places(finished: [Standing]) -> List<Standing> {
   claim result.size == finished.size
   claim every i, given in finished {
-    result[i].student == given.student and result[i].lines == given.lines
+    result[i].student == given.student and result[i].lines == given.lines and result[i].kept == given.kept
   }
 
   claim every it in result { it.place is not none }
@@ -202,12 +233,13 @@ fn with_places(finished: [Standing]) -> List<Standing> {
 }
 
 spec fn has_missed_a_step(standing: Standing) -> Bool {
-  any line in standing.lines { line.score.missed_steps.size > 0 }
+  (any line in standing.lines { line.score.missed_steps.size > 0 })
+    or any line in standing.kept { line.miss.steps.size > 0 }
 }
 
 fn Standing.score(self, mark_of: fn(StationScore) -> Int) -> Score {
   Score {
-    is_safe: @lines.all(line => line.score.missed_steps.is_empty()),
+    is_safe: @lines.all(line => line.score.missed_steps.is_empty()) and @kept.all(line => line.miss.steps.is_empty()),
     points: @lines.sum(line => mark_of(line.score)),
   }
 }

@@ -4,6 +4,7 @@ import locale
 import widgets/dialog
 import ../../src/corrections { GivenMark, LogEntry, LogPage }
 import ../../src/marking { SheetForm, Turn }
+import ../../src/rows { Grounds }
 import ./layout { Field }
 
 pub view StrikeOut(turn: Turn, examiner_id: Text, sheet: SheetForm) {
@@ -18,6 +19,7 @@ pub view StrikeOut(turn: Turn, examiner_id: Text, sheet: SheetForm) {
           <h2>"Strike out this mark of {sheet.mark}?"</h2>
           <p>"The student goes back in the station's queue, and the chief examiner sees why."</p>
         </hgroup>
+        if not sheet.missed_steps.is_empty() { <GroundsField/> }
         <Field label="Reason" name="reason" autocomplete="off" required autofocus/>
         <footer>
           <button class="danger">"Strike out"</button>
@@ -26,6 +28,29 @@ pub view StrikeOut(turn: Turn, examiner_id: Text, sheet: SheetForm) {
       </form>
     </dialog.Dialog>
   }
+}
+
+table label_of(grounds: Grounds) -> Str {
+  :wrong_student => "Wrong student"
+  :retake        => "Retake"
+}
+
+table effect_of(grounds: Grounds) -> Str {
+  :wrong_student => "This mark's missed safety steps are removed with it."
+  :retake        => "This mark's missed safety steps still count against the student, unless a chief examiner clears them."
+}
+
+// The choice decides a student's place, so neither is ever chosen for them.
+view GroundsField() {
+  <fieldset name="grounds" class="grounds" data-never-store="">
+    <legend>"This mark has a missed safety step. Why is it being struck out?"</legend>
+    for grounds in Grounds.all {
+      <label class="tick">
+        <input type="radio" name="grounds" value={grounds.name} aria-label={label_of(grounds)} aria-describedby="effect-{grounds.name}" required/>
+        <span><b>{label_of(grounds)}</b><small id="effect-{grounds.name}">{effect_of(grounds)}</small></span>
+      </label>
+    }
+  </fieldset>
 }
 
 pub view CorrectionLog(log: LogPage, edit cursor: Text) {
@@ -61,10 +86,10 @@ fn describe(sheet: SheetForm) -> Text {
 }
 
 fn outcome(entry: LogEntry) -> Text {
-  sheet = entry.now else return "struck out ({entry.reason else ""})"
-  if sheet.feedback == entry.was.feedback {
-    describe(sheet)
-  } else {
-    "{describe(sheet)}, with new feedback"
+  match entry.outcome {
+    :changed_to(sheet) if sheet.feedback == entry.was.feedback => describe(sheet)
+    :changed_to(sheet) => "{describe(sheet)}, with new feedback"
+    :struck_out(none, reason) => "struck out ({reason})"
+    :struck_out(some(grounds), reason) => "struck out as “{label_of(grounds)}” ({reason})"
   }
 }
