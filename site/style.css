@@ -115,6 +115,7 @@ input.mark { width: 9rem; height: 3.25rem; font-size: 1.6rem; font-weight: 600; 
 .place-3 { background: #e8b48a; color: #47230a }
 .standings :is(th, td):first-child { text-align: start }
 .standings th:first-child button { flex-direction: row; justify-content: start }
+.standings .earlier { display: block; max-width: 16rem; margin-block: .25rem }
 .standings tr:has(.badge.danger) { --row-background: color-mix(in srgb, var(--destructive-soft) 45%, var(--background)) }
 
 /* One station's score */

@@ -96,7 +96,11 @@ fn report_for(standing: Standing, everyone: [Standing]) -> Report {
     is_tied: everyone.count(it => it.place == place) > 1,
   })
 
-  Report { placing, scores: standing.lines.map(line => copy line.score), earlier_misses: standing.kept.map(line => copy line.miss) }
+  Report {
+    placing,
+    scores: standing.lines.map(line => copy line.score),
+    earlier_misses: standing.kept.map(line => copy line.miss),
+  }
 }
 
 fn winners(everyone: [Standing]) -> List<Winner> {

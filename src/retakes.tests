@@ -1,12 +1,15 @@
+import calls { Edit }
 import test_tabs { css }
-import server/scenarios
+import server/scenarios { wait }
 import ./corrections
-import ./cup { Actor, Cup }
+import ./cup { Actor, Cup, at_demonstration }
 import ./heat
 import ./main { play }
 import ./marking { SheetForm }
 import ./rows { Grounds }
 import ./standings
+import ./stations { StationForm }
+import ./students
 
 with scenarios
 
@@ -78,5 +81,64 @@ test "a kept step stays, whatever is marked or struck out later" {
     strike_out(cup, cup.sam, second, each(Grounds.wrong_student, Grounds.retake))
     cup.mark(cup.sam, cup.ann, cup.injection, 80)
     expect places(cup) == ["1 bo 56", "2 ann 90"]
+  })
+}
+
+const earlier = "Missed on an earlier attempt: Checks identity"
+
+test "a kept step shows as an earlier attempt's, and counts once if it's missed again"
+    with test_tabs {
+  play(() => {
+    (cup, is_missed_again) = (after_anns_lapse(), each(false, true))
+    strike_out(cup, cup.eve, lapse, :retake)
+    office = cup.open(cup.chief, "/standings")
+    expect office.texts(css("td .badge, .earlier")) == ["Safe", "Missed 1", "{earlier} (Injection)"]
+
+    cup.mark(
+      cup.sam,
+      cup.ann,
+      cup.injection,
+      80,
+      if is_missed_again { lapse.missed_steps } else { [] },
+    )
+    cup.advance()
+    wait(2s)
+    expect office.texts(css("td .badge, .earlier")) == ["Safe", "Missed 1", "{earlier} (Injection)"]
+    office.click("Download")
+    expect office.downloads()[0].text().replace("\"", "").lines()[2] == "2,1,ann,1,80,90,80,90"
+
+    tab = cup.open(cup.ann.client)
+    expect tab.is_visible("You came 2nd of 2")
+    expect tab.is_visible("You missed a safety step, so you rank below everyone who missed none.")
+    expect tab.texts(css(".stats dd")) == ["90 of 100", "80 of 100", "1"]
+    expect tab.texts(css(".badge")) == ["Missed 1"] and tab.is_visible(earlier)
+    expect tab.is_visible("Missed: Checks identity") == is_missed_again
+  })
+}
+
+test "a student who is withdrawn before their retake still sees the kept step" with test_tabs {
+  play(() => {
+    cup = after_anns_lapse()
+    strike_out(cup, cup.eve, lapse, :retake)
+    cup.chief.send(Server.students.set_withdrawn(cup.id, cup.ann.id, true))
+    cup.advance()
+    expect cup.open(cup.ann.client).is_visible(earlier)
+  })
+}
+
+test "steps with the same words at two stations count as two" with test_tabs {
+  play(() => {
+    cup = at_demonstration()
+    dressing = copy cup.chief.send(Server.stations.list(cup.id))[1].form
+    same = Edit.of(dressing, StationForm { ..dressing, safety_steps: "Checks identity" })
+    _ = cup.chief.send(Server.stations.update(cup.id, cup.dressing, same))
+    cup.finish_demonstration()
+    cup.advance()
+    for station in [cup.injection, cup.dressing] {
+      cup.mark(cup.eve, cup.ann, station, 40, lapse.missed_steps)
+    }
+
+    strike_out(cup, cup.eve, SheetForm { ..lapse, mark: 40 }, :retake)
+    expect cup.open(cup.chief, "/standings").texts(css("td .badge")) == ["Missed 2"]
   })
 }

@@ -119,7 +119,12 @@ fn lines_for(
   lines
 }
 
-fn kept_for(db: State, chief: Viewer, student_id: Str, all_stations: Map<Text, Station>) -> List<KeptLine> {
+fn kept_for(
+  db: State,
+  chief: Viewer,
+  student_id: Str,
+  all_stations: Map<Text, Station>,
+) -> List<KeptLine> {
   proved require chief.is_chief()
   proved require every id: Text {
     all_stations.get(id) == db.stations.row((chief.contest_id, id))
@@ -194,7 +199,9 @@ fn ranked(finished: [Standing], take others: List<Standing>) -> List<Standing> {
     if it.place is none {
       others.has(it)
     } else {
-      any given in finished { it.student == given.student and it.lines == given.lines and it.kept == given.kept }
+      any given in finished {
+        it.student == given.student and it.lines == given.lines and it.kept == given.kept
+      }
     }
   }
 
@@ -210,7 +217,9 @@ fn ranked(finished: [Standing], take others: List<Standing>) -> List<Standing> {
 fn with_places(finished: [Standing]) -> List<Standing> {
   claim result.size == finished.size
   claim every i, given in finished {
-    result[i].student == given.student and result[i].lines == given.lines and result[i].kept == given.kept
+    result[i].student == given.student
+      and result[i].lines == given.lines
+      and result[i].kept == given.kept
   }
 
   claim every it in result { it.place is not none }
@@ -239,7 +248,8 @@ spec fn has_missed_a_step(standing: Standing) -> Bool {
 
 fn Standing.score(self, mark_of: fn(StationScore) -> Int) -> Score {
   Score {
-    is_safe: @lines.all(line => line.score.missed_steps.is_empty()) and @kept.all(line => line.miss.steps.is_empty()),
+    is_safe: @lines.all(line => line.score.missed_steps.is_empty())
+      and @kept.all(line => line.miss.steps.is_empty()),
     points: @lines.sum(line => mark_of(line.score)),
   }
 }

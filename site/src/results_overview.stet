@@ -3,7 +3,8 @@ import icons
 import ../../src/results { PodiumPlace }
 import ../../src/rows { Placing, Report }
 import ./notice { Notice }
-import ./score_card { ScoreCard, Totals }
+import ./safety { count_missed }
+import ./score_card { EarlierMissCard, ScoreCard, Totals }
 
 pub view ResultsOverview(id: Text, maximum: Int) {
   live results = Server.results.of_contest(id)
@@ -15,7 +16,7 @@ pub view ResultsOverview(id: Text, maximum: Int) {
 }
 
 view MyReport(report: Report, maximum: Int) {
-  live is_safe = report.scores.all(score => score.missed_steps.is_empty())
+  live is_safe = count_missed(report.scores, report.earlier_misses) == 0
 
   if report.placing is some(placing) {
     if @is_safe {
@@ -29,11 +30,14 @@ view MyReport(report: Report, maximum: Int) {
     }
   }
   if not report.scores.is_empty() {
-    <Totals scores={report.scores} maximum={maximum}/>
-    <ul class="cards">
-      for score in report.scores key score.station { <ScoreCard score={score}/> }
-    </ul>
+    <Totals scores={report.scores} earlier={report.earlier_misses} maximum={maximum}/>
   }
+  <ul class="cards">
+    for score in report.scores key score.station {
+      <ScoreCard score={score} earlier={report.earlier_misses}/>
+    }
+    for miss in report.earlier_misses key miss.station { <EarlierMissCard miss={miss}/> }
+  </ul>
 }
 
 fn headline(placing: Placing) -> Text {

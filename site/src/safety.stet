@@ -1,5 +1,25 @@
 // How missed safety steps are shown.
 import icons { Icon }
+import ../../src/rows { EarlierMiss, StationScore }
+import ../../src/standings { Standing }
+
+// A station's step counts once, however often it was missed.
+pub fn count_missed(scores: [StationScore], earlier: [EarlierMiss]) -> Int {
+  var missed = Set<(Text, Text)>()
+  for score in scores {
+    for step in score.missed_steps { _ = missed.add((score.station, step)) }
+  }
+
+  for miss in earlier {
+    for step in miss.steps { _ = missed.add((miss.station, step)) }
+  }
+
+  missed.size
+}
+
+pub fn count_missed_in(standing: Standing) -> Int {
+  count_missed(standing.lines.map(line => copy line.score), standing.kept.map(line => copy line.miss))
+}
 
 pub view SafetyBadge(missed: Int) {
   if missed == 0 {
@@ -7,4 +27,12 @@ pub view SafetyBadge(missed: Int) {
   } else {
     <span class="badge danger"><Icon name={icons.shield_alert}/>"Missed {missed}"</span>
   }
+}
+
+pub view MissedSteps(label: Str, steps: [Text]) {
+  <ul class="safety-steps missed">
+    for step in steps {
+      <li><Icon name={icons.shield_alert}/>"{label}: {step}"</li>
+    }
+  </ul>
 }

@@ -1,23 +1,25 @@
 // A student's marks, as both they and the chief see them.
-import icons { Icon }
-import ../../src/rows { StationScore }
+import ../../src/rows { EarlierMiss, StationScore }
 import ./gaps { leaning, signed }
-import ./safety { SafetyBadge }
+import ./safety { MissedSteps, SafetyBadge, count_missed }
 
-pub view Totals(scores: [StationScore], maximum: Int) {
+pub view Totals(scores: [StationScore], earlier: [EarlierMiss], maximum: Int) {
   live possible = scores.size * maximum
 
   <dl class="stats">
     <div><dt>"Adjusted total"</dt><dd>"{scores.sum(it => it.adjusted)} of {@possible}"</dd></div>
     <div><dt>"Raw total"</dt><dd>"{scores.sum(it => it.raw)} of {@possible}"</dd></div>
-    <div><dt>"Safety steps missed"</dt><dd>"{scores.sum(it => it.missed_steps.size)}"</dd></div>
+    <div><dt>"Safety steps missed"</dt><dd>"{count_missed(scores, earlier)}"</dd></div>
   </dl>
 }
 
-pub view ScoreCard(score: StationScore, children: view()) {
+// `earlier` is the student's, at every station.
+pub view ScoreCard(score: StationScore, earlier: [EarlierMiss], children: view()) {
+  live missed = count_missed([score], earlier.filter(it => it.station == score.station))
+
   <li class="card stack">
     <div class="spread">
-      <h3>{score.station}</h3><SafetyBadge missed={score.missed_steps.size}/>
+      <h3>{score.station}</h3><SafetyBadge missed={@missed}/>
     </div>
     <dl class="sum">
       <div><dt>"Raw"</dt><dd>"{score.raw}"</dd></div>
@@ -26,13 +28,17 @@ pub view ScoreCard(score: StationScore, children: view()) {
     </dl>
     <small class="muted why">{explain(score)}</small>
     if not score.missed_steps.is_empty() {
-      <ul class="safety-steps missed">
-        for step in score.missed_steps {
-          <li><Icon name={icons.shield_alert}/>"Missed: {step}"</li>
-        }
-      </ul>
+      <MissedSteps label="Missed" steps={score.missed_steps}/>
     }
     if not score.feedback.is_blank() { <blockquote class="prose">{score.feedback}</blockquote> }
+    children()
+  </li>
+}
+
+pub view EarlierMissCard(miss: EarlierMiss, children: view()) {
+  <li class="card stack">
+    <h3>"{miss.station}, before a retake"</h3>
+    <MissedSteps label="Missed on an earlier attempt" steps={miss.steps}/>
     children()
   </li>
 }

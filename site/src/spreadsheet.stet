@@ -1,6 +1,7 @@
 // The standings as a CSV file, for the college's records.
 import csv
 import ../../src/standings { Heading, Standing, Standings }
+import ./safety { count_missed_in }
 
 pub fn of_standings(standings: Standings) -> Text {
   var sheet = csv.Writer.for_people(',')
@@ -34,7 +35,7 @@ fn cells(standing: Standing, stations: [Heading]) -> List<Text> {
     },
     "{student.number}",
     student.name,
-    "{lines.sum(line => line.score.missed_steps.size)}",
+    "{count_missed_in(standing)}",
     "{lines.sum(line => line.score.raw)}",
     "{lines.sum(line => line.score.adjusted)}",
   ]

@@ -8,7 +8,7 @@ import ../../src/corrections
 import ../../src/standings { Heading, Standing }
 import ./contest_frame { ContestFrame }
 import ./correcting { CorrectionLog }
-import ./safety { SafetyBadge }
+import ./safety { SafetyBadge, count_missed_in }
 import ./spreadsheet
 
 // What the table sorts and searches by.
@@ -24,7 +24,7 @@ fn Row.new(standing: Standing) -> Row {
     number: student.number,
     raw: lines.sum(line => line.score.raw),
     adjusted: lines.sum(line => line.score.adjusted),
-    missed: lines.sum(line => line.score.missed_steps.size),
+    missed: count_missed_in(standing),
   }
 }
 
@@ -32,7 +32,7 @@ fn columns_for(stations: [Heading]) -> List<Column> {
   var columns: List<Column> = [
     data_table.column("place", "Place", searchable: false),
     data_table.column("name", "Student", cell_class: "card-top", also_shows: ["number"]),
-    data_table.column("missed", "Safety", searchable: false),
+    data_table.column("missed", "Safety", cell_class: "wrap", searchable: false),
   ]
 
   for station in stations {
@@ -85,7 +85,7 @@ view StandingsScreen(
       match field {
         "place" => <Place standing={standing}/>
         "name" => <StudentLink contest_id={id} row={row}/>
-        "missed" => if not standing.lines.is_empty() { <SafetyBadge missed={row.missed}/> }
+        "missed" => <Safety standing={standing} missed={row.missed}/>
         "raw" => "{row.raw}"
         "adjusted" => <strong>"{row.adjusted}"</strong>
         else => if standing.lines.first_where(it => it.station_id == field) is some(line) {
@@ -102,6 +102,15 @@ view StudentLink(contest_id: Str, row: Row) {
     <a class="row-link" href="/contests/{contest_id}/standings/{row.id}"><b>{row.name}</b></a>
     <span class="muted">"#{row.number}"</span>
   </span>
+}
+
+view Safety(standing: Standing, missed: Int) {
+  <div>
+    if missed > 0 or not standing.lines.is_empty() { <SafetyBadge missed={missed}/> }
+    for line in standing.kept {
+      <small class="earlier">"Missed on an earlier attempt: {line.miss.steps.join("; ")} ({line.miss.station})"</small>
+    }
+  </div>
 }
 
 view Place(standing: Standing) {

@@ -4,7 +4,7 @@ import ../../src/marking { SheetForm, Turn }
 import ../../src/standings
 import ./contest_frame { ContestFrame }
 import ./correcting { StrikeOut }
-import ./score_card { ScoreCard, Totals }
+import ./score_card { EarlierMissCard, ScoreCard, Totals }
 
 view StudentMarksScreen(
   id: Text,
@@ -12,6 +12,7 @@ view StudentMarksScreen(
 ) at "/contests/{id}/standings/{student_id}" in ContestFrame {
   live standing = await Server.standings.of_student(id, student_id)
   live contest = await Server.contests.one(id)
+  live earlier = @standing.kept.map(line => copy line.miss)
 
   <hgroup>
     <span class="eyebrow">"Number {@standing.student.number}"</span>
@@ -22,13 +23,14 @@ view StudentMarksScreen(
   } else {
     <Totals
       scores={@standing.lines.map(line => copy line.score)}
+      earlier={@earlier}
       maximum={@contest.details.maximum}
     />
   }
   <ul class="cards">
     for line in @standing.lines {
       score = line.score
-      <ScoreCard score={score}>
+      <ScoreCard score={score} earlier={@earlier}>
         <small class="muted">"Marked by {line.examiner}"</small>
         if @contest.stage is :stations {
           <StrikeOut
@@ -43,5 +45,6 @@ view StudentMarksScreen(
         }
       </ScoreCard>
     }
+    for line in @standing.kept { <EarlierMissCard miss={line.miss}/> }
   </ul>
 }
