@@ -206,7 +206,9 @@ pub fn correction(db: State, asker: Viewer, id: Str) -> Correction? {
 
 pub fn kept_steps(db: State, asker: Viewer, student_id: Str, station_id: Str) -> KeptSteps? {
   claim if result is not none { asker.is_chief() }
-  claim if asker.is_chief() { result == inside(db.kept_steps.row((asker.contest_id, student_id, station_id))) }
+  claim if asker.is_chief() {
+    result == inside(db.kept_steps.row((asker.contest_id, student_id, station_id)))
+  }
 
   if not asker.is_chief() { return none }
   unseal(try db.kept_steps.get((asker.contest_id, student_id, station_id)))
@@ -228,7 +230,12 @@ pub fn own_report(db: State, asker: Viewer) -> Report? {
 
 // Adds to the steps that are kept against a student. An examiner does this without seeing them.
 pub fn keep_steps(edit db: State, key: (Text, Text, Text), missed: [Text], revision: Str) {
-  var steps: List<Text> = if db.kept_steps.get(key) is some(stored) { unseal(stored)?.steps else [] } else { [] }
+  var steps: List<Text> = if db.kept_steps.get(key) is some(stored) {
+    unseal(stored)?.steps else []
+  } else {
+    []
+  }
+
   steps.append(missed.filter(step => not steps.has(step)))
   db.kept_steps.put(key, Private(key.0, KeptSteps { steps, revision }))
 }

@@ -74,6 +74,9 @@ fn try_other_calls(cup: Cup, outsiders: [Actor]) {
     _ = outsider.client.post_call(Server.stations.update(cup.id, cup.dressing, easing))
     _ = outsider.client.post_call(Server.marking.queue(cup.id, cup.injection))
     _ = outsider.client.post_call(Server.corrections.log(cup.id))
+    _ = outsider.client.post_call(
+      Server.corrections.clear_kept_steps(cup.turn(cup.ann, cup.injection), Seen.of(""), "A guess")
+    )
     _ = outsider.client.post_call(Server.standings.of_student(cup.id, cup.ann.id))
   }
 }
@@ -177,6 +180,25 @@ test "nothing tells a student or a colleague a mark before the release" with sce
   })
 }
 
+test "nothing tells an examiner or a student of a kept step before the release" with scenarios {
+  set_time_limit(5m)
+  two_worlds.run(play, worlds => {
+    cup = at_stations()
+    lapse = SheetForm { mark: 10, missed_steps: ["Checks identity"] }
+    cup.mark(cup.eve, cup.ann, cup.injection, lapse.mark, lapse.missed_steps)
+    (turn, seen) = (cup.turn(cup.ann, cup.injection), cup.eve.seen_giving(lapse))
+    _ = worlds.secretly_either(
+      owner: cup.chief,
+      outsiders: [cup.eve.client, cup.ann.client],
+      () => cup.chief.post_call(Server.corrections.strike_out(turn, seen, "Again", :retake)),
+      () => cup.chief.post_call(Server.corrections.strike_out(turn, seen, "Again", :wrong_student)),
+    )
+
+    cup.mark(cup.eve, cup.ann, cup.injection, 40)
+    try_other_calls(cup, [cup.eve, cup.ann])
+  })
+}
+
 test "a colleague can't guess at a mark, or reach it by running another contest" with scenarios {
   set_time_limit(5m)
   two_worlds.run(play, worlds => {
@@ -249,6 +271,7 @@ fn set_up_users(name: Str) -> Customer {
 const only_for_chiefs = """
   /_calls/people/* /_calls/contests/* /_calls/stations/* /_calls/panel/* /_calls/students/*
   /_calls/progress/* /_calls/standings/* /_calls/corrections/log /_calls/demonstration/set_true_mark
+  /_calls/corrections/clear_kept_steps
   except /_calls/contests/list /_calls/contests/one /_calls/stations/list
   /_calls/students/enter /_calls/students/leave
   """
@@ -260,7 +283,11 @@ const only_for_examiners = """
 // Takes a contest as far as its first mark, and leaves the student entered in a second.
 fn run_contest(chief: TestClient, student: Actor, examiners: [Actor], feedback: Str) {
   contest_id = chief.send(Server.contests.start(details_of("Cup")))
-  station_id = chief.send(Server.stations.add(contest_id, StationForm { title: "Drip" }))
+  station_id = chief.send(Server.stations.add(contest_id, StationForm {
+    title: "Drip",
+    safety_steps: "Gloves",
+  }))
+
   chief.send(Server.students.add(contest_id, [student.id]))
   chief.send(Server.panel.add(contest_id, examiners.map(it => copy it.id)))
   for examiner in examiners {
@@ -277,11 +304,15 @@ fn run_contest(chief: TestClient, student: Actor, examiners: [Actor], feedback: 
   _ = chief.send(Server.demonstration.set_true_mark(contest_id, Edit.of<Mark?>(none, 30)))
   advance(chief, contest_id)
   turn = Turn { contest_id, student_id: student.id, station_id }
-  (examiner, sheet) = (examiners[0], SheetForm { mark: 40, feedback })
+  (examiner, sheet) = (examiners[0], SheetForm { mark: 40, missed_steps: ["Gloves"], feedback })
   marking = Server.marking.save(turn, Edit.of<SheetForm?>(none, sheet))
   _ = examiner.client.send(marking)
-  examiner.client.send(Server.corrections.strike_out(turn, examiner.seen_giving(sheet), "Again"))
+  examiner.client.send(
+    Server.corrections.strike_out(turn, examiner.seen_giving(sheet), "Again", :retake)
+  )
   _ = examiner.client.send(marking)
+  kept = copy chief.send(Server.standings.of_student(contest_id, student.id)).kept[0]
+  chief.send(Server.corrections.clear_kept_steps(turn, Seen.of(kept.revision), "A slip"))
 
   student.client.send(
     Server.students.enter(chief.send(Server.contests.start(details_of("Shield"))))

@@ -1,4 +1,4 @@
-// Striking out a mark, and the log of every mark that was changed or struck out.
+// Striking out a mark, clearing the steps that a retake kept, and the log of every correction.
 import calls { Seen }
 import server/backend { Tx, User }
 import server/private_rows { Private }
@@ -17,11 +17,13 @@ pub data LogEntry {
   author: Text,
   student: Text,
   station: Text,
-  was: SheetForm,
   outcome: LoggedOutcome,
 }
 
-pub type LoggedOutcome = changed_to(SheetForm) | struck_out(grounds: Grounds?, reason: Text)
+pub type LoggedOutcome =
+  | changed(was: SheetForm, now: SheetForm)
+  | struck_out(was: SheetForm, grounds: Grounds?, reason: Text)
+  | cleared(steps: List<Text>, reason: Text)
 
 // The newest comes first. `older` is the cursor for the next page, if there is one.
 pub data LogPage { entries: List<LogEntry>, older: Text? }
@@ -47,11 +49,12 @@ fn shown(db: State, contest_id: Str, id: Str, correction: Correction) -> LogEntr
     author: names.in_contest(db, contest_id, correction.author_id),
     student: naming.student(student.name, student.number),
     station: stations.find(db, contest_id, correction.station_id).title,
-    was: SheetForm(correction.was),
-    outcome: match correction.outcome {
-      :changed_to(sheet) => :changed_to(SheetForm(sheet))
-      :struck_out(reason) => :struck_out(none, reason)
-      :struck_out_for(grounds, reason) => :struck_out(grounds, reason)
+    outcome: match (correction.was, correction.outcome) {
+      (_, :cleared(steps, reason)) => :cleared(steps, reason)
+      (some(was), :changed_to(now)) => :changed(SheetForm(was), SheetForm(now))
+      (some(was), :struck_out(reason)) => :struck_out(SheetForm(was), none, reason)
+      (some(was), :struck_out_for(grounds, reason)) => :struck_out(SheetForm(was), grounds, reason)
+      (none, _) => panic("only a clearing has no mark")
     },
   }
 }
@@ -99,7 +102,25 @@ export mutation strike_out(
   record(edit db, edit tx, turn, sheet, outcome)
 }
 
-pub fn record(edit db: State, edit tx: Tx, turn: Turn, was: Sheet, outcome: Outcome) {
+// `seen` is the revision of the kept steps that the chief was shown.
+export mutation clear_kept_steps(
+  edit db: State,
+  edit tx: Tx,
+  turn: Turn,
+  seen: Seen<Text>,
+  reason: Reason,
+) {
+  Turn { contest_id, student_id, station_id } = turn
+  chief = access.chief(db, tx, contest_id)
+  chief.check_stations_are_open()
+  kept = access.kept_steps(db, chief, student_id, station_id)
+    else fail calls.not_found("No steps are kept against that student here.")
+  seen.check_unchanged(kept.revision)
+  db.kept_steps.remove((contest_id, student_id, station_id))
+  record(edit db, edit tx, turn, none, :cleared(kept.steps, reason))
+}
+
+pub fn record(edit db: State, edit tx: Tx, turn: Turn, was: Sheet?, outcome: Outcome) {
   Turn { contest_id, student_id, station_id } = turn
   correction = Correction {
     at: tx.now,

@@ -1,6 +1,6 @@
 // Plays generated contests on the server and on a plain model. Unlike the proofs, this would notice
 // a fair request that's refused, a wrong raw place, or standings that are out of order.
-import calls { Edit }
+import calls { Edit, Seen }
 import server/scenarios
 import ./corrections
 import ./cup { Actor, Cup, at_stations }
@@ -35,6 +35,7 @@ data Given { judge: Judge, grade: Grade, is_lapse: Bool }
 type Step =
   | mark(Pupil, Skill, Given)
   | strike_out(Pupil, Skill, Grounds?)
+  | clear(Pupil, Skill)
   | set_withdrawn(Pupil, Bool)
   | release
 
@@ -66,6 +67,11 @@ fn Model.apply(edit self, step: Step) -> Bool {
       if is_lapse and grounds is none { return false }
       if is_lapse and grounds is some(:retake) { _ = @kept.add((pupil, skill)) }
       _ = @sheets.swap_remove((pupil, skill))
+      @correction_count += 1
+    }
+    :clear(pupil, skill) => {
+      if not @kept.has((pupil, skill)) { return false }
+      _ = @kept.swap_remove((pupil, skill))
       @correction_count += 1
     }
     :set_withdrawn(pupil, true) => _ = @withdrawn.add(pupil)
@@ -137,6 +143,12 @@ fn is_accepted(cup: Cup, model: Model, step: Step) -> Bool {
         Server.corrections.strike_out(turn_of(cup, pupil, skill), seen, "Again", grounds)
       )
     }
+    :clear(pupil, skill) => {
+      turn = turn_of(cup, pupil, skill)
+      kept = cup.chief.send(Server.standings.of_student(cup.id, turn.student_id)).kept
+      revision: Text = kept.first_where(it => it.station_id == turn.station_id)?.revision else ""
+      cup.chief.post_call(Server.corrections.clear_kept_steps(turn, Seen.of(revision), "A slip"))
+    }
     :set_withdrawn(pupil, is_withdrawn) => cup.chief.post_call(
       Server.students.set_withdrawn(cup.id, actor_of(cup, pupil).id, is_withdrawn)
     )
@@ -190,7 +202,7 @@ test "the server agrees with a plain model" (first_round: [Given; 6], later: Ste
 }
 
 // The steps above seldom strike out and mark again at the same place.
-data Attempt { is_lapse: Bool, grounds: Grounds? }
+data Attempt { is_lapse: Bool, grounds: Grounds?, is_cleared: Bool }
 type Attempts = List<Attempt> where it.size <= 4
 
 test "it agrees through one student's attempts at one station" (attempts: Attempts) with scenarios {
@@ -202,6 +214,7 @@ test "it agrees through one student's attempts at one station" (attempts: Attemp
   retakes = attempts.flat_map(it => [
     Step.mark(:ann, :injection, Given { ..best, is_lapse: it.is_lapse }),
     Step.strike_out(:ann, :injection, it.grounds),
+    Step.clear(if it.is_cleared { :ann } else { :bo }, :injection),
   ])
 
   expect_agreement([fair; 6], retakes + [Step.mark(:ann, :injection, best)])

@@ -219,7 +219,13 @@ pub fn kept_by_stations(edit db: State, user: User, id: Text, secret: Secret) ->
   is_kept(edit db, user, id, secret, it => stations.list(user, it, id))
 }
 
-pub fn kept_by_students(edit db: State, accounts: Members, user: User, id: Text, secret: Secret) -> Kept {
+pub fn kept_by_students(
+  edit db: State,
+  accounts: Members,
+  user: User,
+  id: Text,
+  secret: Secret,
+) -> Kept {
   claim result
 
   is_kept(edit db, user, id, secret, it => students.shown_to(user, it, accounts, id))

@@ -1,11 +1,13 @@
-import calls { Edit }
+import calls { Edit, Seen }
+import tasks
 import test_tabs { css }
-import server/scenarios { wait }
+import server/scenarios { kill, start, wait }
 import ./corrections
 import ./cup { Actor, Cup, at_demonstration }
 import ./heat
 import ./main { play }
 import ./marking { SheetForm }
+import ./progress
 import ./rows { Grounds }
 import ./standings
 import ./stations { StationForm }
@@ -140,5 +142,77 @@ test "steps with the same words at two stations count as two" with test_tabs {
 
     strike_out(cup, cup.eve, SheetForm { ..lapse, mark: 40 }, :retake)
     expect cup.open(cup.chief, "/standings").texts(css("td .badge")) == ["Missed 2"]
+  })
+}
+
+// ## Clearing
+
+fn clearing(cup: Cup) -> calls.ExportCall<()> {
+  line = copy cup.chief.send(Server.standings.of_student(cup.id, cup.ann.id)).kept[0]
+  turn = cup.turn(cup.ann, cup.injection)
+  Server.corrections.clear_kept_steps(turn, Seen.of(line.revision), "A slip")
+}
+
+test "only a chief clears a kept step, and the log has the retake and the clearing" with test_tabs {
+  play(() => {
+    cup = after_anns_lapse()
+    strike_out(cup, cup.eve, lapse, :retake)
+    cup.mark(cup.sam, cup.ann, cup.injection, 80)
+    for person in [cup.eve, cup.ann, Actor("carl", :chief)] {
+      expect person.client.send(clearing(cup)) fails e and e.kind is :forbidden
+    }
+
+    tab = cup.open(cup.chief, "/standings/{cup.ann.id}")
+    tab.click("Clear these steps")
+    tab.click("Clear")
+    expect places(cup) == ["1 bo 56", "2 ann 90"]
+    tab.type("Reason", "Ticked by mistake")
+    tab.click("Clear")
+    expect places(cup) == ["1 ann 90", "2 bo 56"] and not tab.is_visible(earlier)
+
+    tab.click("Standings")
+    expect tab.texts(css(".corrections li p")) == [
+      "ann #1 at Injection: missed on an earlier attempt: Checks identity → cleared (Ticked by mistake)",
+      "ann #1 at Injection: 90 (missed: Checks identity) → struck out as “Retake” (The dummy broke)",
+    ]
+    authors = tab.texts(css(".corrections li small")).map(it => Text(it.cut(',').0))
+    expect authors == ["Chief Examiner", "eve"]
+  })
+}
+
+test "a late clearing leaves a step that has been missed again" {
+  play(() => {
+    cup = after_anns_lapse()
+    strike_out(cup, cup.eve, lapse, :retake)
+    late = clearing(cup)
+    if each(true, false) { cup.chief.send(late) }
+    cup.mark(cup.sam, cup.ann, cup.injection, lapse.mark, lapse.missed_steps)
+    strike_out(cup, cup.sam, lapse, :retake)
+    expect cup.chief.send(late) fails e and e.code == "changed_elsewhere"
+  })
+}
+
+test "a clearing and the release can't both go through at once" {
+  play(() => {
+    cup = after_anns_lapse()
+    strike_out(cup, cup.eve, lapse, :retake)
+    cup.mark(cup.sam, cup.ann, cup.injection, 80)
+    both = [clearing(cup), Server.progress.advance(cup.id, cup.decision())]
+    replies = simulate(only: [], () => tasks.map_index(2, i => cup.chief.post_call(both[i])))
+    expect replies.count(reply => reply.status() == 200) == 1
+    expect replies.all(reply => reply.status() < 500)
+  })
+}
+
+test "a kept step lasts through a restart, and can't be cleared after the release" {
+  play(() => {
+    cup = after_anns_lapse()
+    strike_out(cup, cup.eve, lapse, :retake)
+    cup.mark(cup.sam, cup.ann, cup.injection, 80)
+    cup.advance()
+    kill()
+    start([])
+    expect cup.chief.send(clearing(cup)) fails e and e.message.contains("released")
+    expect places(cup) == ["1 bo 56", "2 ann 90"]
   })
 }

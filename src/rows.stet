@@ -51,14 +51,18 @@ pub type Grounds = wrong_student | retake
 // `revision`, so that a chief doesn't clear a step that has been missed again since they looked.
 pub data KeptSteps { steps: List<Text>, revision: Text }
 
-pub type Outcome = changed_to(Sheet) | struck_out(Reason) | struck_out_for(Grounds, Reason)
+pub type Outcome =
+  | changed_to(Sheet)
+  | struck_out(Reason)
+  | struck_out_for(Grounds, Reason)
+  | cleared(steps: List<Text>, reason: Reason)
 
 pub data Correction {
   at: Moment,
   author_id: Text,
   student_id: Text,
   station_id: Text,
-  was: Sheet,
+  was: Sheet?,  // A clearing has none, since it leaves the mark alone.
   outcome: Outcome,
 }
 
@@ -82,7 +86,12 @@ pub data EarlierMiss { station: Text, steps: List<Text> }
 pub EarlierMiss is Json
 
 // A student's released result. One who was withdrawn has no placing.
-pub data Report { placing: Placing?, scores: List<StationScore>, earlier_misses: List<EarlierMiss> = [] }
+pub data Report {
+  placing: Placing?,
+  scores: List<StationScore>,
+  earlier_misses: List<EarlierMiss> = [],
+}
+
 pub Report is Json
 
 pub data Winner { place: Int, student_id: Text }

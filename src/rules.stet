@@ -342,7 +342,7 @@ pub fn log_says_what_happened(before: State, after: State, tx: Tx) -> Bool {
     (was, now) = (unseal(before.sheets.get(key)), unseal(after.sheets.get(key)))
     (was_kept, now_kept) =
       (steps_in(before.kept_steps.get(key)), steps_in(after.kept_steps.get(key)))
-    missed = logged.was.missed_steps
+    missed: List<Text> = copy was?.missed_steps else []
     has_outcome = match logged.outcome {
       :changed_to(sheet) => now == sheet and now != was and now_kept == was_kept
       :struck_out(_) => now is none and missed.is_empty() and now_kept == was_kept
@@ -350,21 +350,29 @@ pub fn log_says_what_happened(before: State, after: State, tx: Tx) -> Bool {
       :struck_out_for(:retake, _) => now is none
         and missed.all(step => now_kept.has(step))
         and now_kept.all(step => was_kept.has(step) or missed.has(step))
+      :cleared(steps, _) => now == was and steps == was_kept and after.kept_steps.get(key) is none
     }
 
-    logged.author_id == tx.user_id and logged.at == tx.now and was == logged.was and has_outcome
+    has_old_mark = if logged.outcome is :cleared(_, _) {
+      logged.was is none
+    } else {
+      was is not none and was == logged.was
+    }
+
+    logged.author_id == tx.user_id and logged.at == tx.now and has_old_mark and has_outcome
   })
 }
 
 fn steps_in(row: Private<KeptSteps>?) -> List<Text> { copy unseal(row)?.steps else [] }
 
-pub fn kept_steps_stay(before: State, after: State) -> Bool {
+pub fn kept_steps_stay(before: State, after: State, tx: Tx) -> Bool {
   after.kept_steps.all_changes(
     before.kept_steps,
     ((contest_id, student_id, station_id), previous, next) => {
       stage_of(before, contest_id) is some(:stations)
         and is_newly_logged(before, after, contest_id, student_id, station_id)
-        and steps_in(previous).all(step => steps_in(next).has(step))
+        and (steps_in(previous).all(step => steps_in(next).has(step))
+          or (next is none and is_by_chief(before, tx, contest_id)))
     },
   )
 }

@@ -408,9 +408,34 @@ test "a strike-out keeps a mark's missed steps, unless it's for the wrong studen
   }
 }
 
+fn may_clear(stage: Stage, user_id: Str, logged_steps: List<Text>) -> Bool {
+  logged = Correction {
+    ..striking_out(user_id),
+    was: none,
+    outcome: :cleared(logged_steps, "A slip"),
+  }
+
+  broken = broken_rule(with_kept_step(stage), user_id, role_of(user_id), db => {
+    db.kept_steps.remove(("cup", "bo", "drip"))
+    db.corrections.insert(("cup", "2"), Private("cup", logged))
+  })
+
+  broken is none
+}
+
+test "only a chief clears kept steps, before the release, and the log names them" {
+  expect may_clear(:stations, "cleo", ["A"])
+  expect not may_clear(:stations, each("eve", "bo", "carl"), ["A"])
+  expect not may_clear(:released, "cleo", ["A"])
+  expect not may_clear(:stations, "cleo", ["B"])
+}
+
 test "kept steps don't change behind the log" {
   broken = broken_rule(with_kept_step(), "cleo", :chief, db => {
-    db.kept_steps.put(("cup", "bo", "drip"), kept(each<List<Text>>([], ["A", "B"])))
+    match each<List<Text>?>(none, [], ["A", "B"]) {
+      some(steps) => db.kept_steps.put(("cup", "bo", "drip"), kept(steps))
+      none => db.kept_steps.remove(("cup", "bo", "drip"))
+    }
   })
 
   expect broken is not none

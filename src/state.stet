@@ -5,7 +5,9 @@ import server/private_rows { Private }
 import server/saved_state
 import server/store
 import ../share/roles { Role }
-import ./rows { Contest, Correction, KeptSteps, Mark, Part, Report, Sheet, Station, UserName, Winner }
+import ./rows {
+  Contest, Correction, KeptSteps, Mark, Part, Report, Sheet, Station, UserName, Winner,
+}
 import ./rules
 
 // The comment above each table gives its key.
@@ -19,7 +21,8 @@ pub type State {
   // By contest and user, so that nobody has two parts in one contest.
   pub parts: store.Table<(Text, Text), Part> = store.Table(),
 
-  // By contest and user. The name that they had when the stations opened, if they've since had another.
+  // By contest and user. The name that they had when the stations opened, if they've since had
+  // another.
   pub fixed_names: store.Table<(Text, Text), UserName> = store.Table(),
 
   // By contest and station.
@@ -148,7 +151,8 @@ pub State is saved_state.Stored {
     )
     proved require is_closed
 
-    keeps_names = tx.keeps_rule("names are fixed when the stations open", rules.names_are_fixed(before, after))
+    keeps_names =
+      tx.keeps_rule("names are fixed when the stations open", rules.names_are_fixed(before, after))
     proved require keeps_names
 
     keeps_order =
@@ -223,7 +227,10 @@ pub State is saved_state.Stored {
       tx.keeps_rule("the log says what happened", rules.log_says_what_happened(before, after, tx))
     proved require is_logged_truly
 
-    keeps_steps = tx.keeps_rule("a kept step stays, and is logged", rules.kept_steps_stay(before, after))
+    keeps_steps = tx.keeps_rule(
+      "a kept step stays until a chief clears it, and both are logged",
+      rules.kept_steps_stay(before, after, tx),
+    )
     proved require keeps_steps
 
     keeps_log = tx.keeps_rule("the log never changes", rules.log_is_fixed(before, after))

@@ -1,11 +1,13 @@
-// The button that strikes out a mark, and the chief's log of corrections.
+// The buttons that strike out a mark and clear kept steps, and the chief's log of corrections.
 import calls
 import locale
 import widgets/dialog
-import ../../src/corrections { GivenMark, LogEntry, LogPage }
+import ../../src/corrections { GivenMark, LogPage, LoggedOutcome }
 import ../../src/marking { SheetForm, Turn }
 import ../../src/rows { Grounds }
+import ../../src/standings { KeptLine }
 import ./layout { Field }
+import ./safety { MissedSteps }
 
 pub view StrikeOut(turn: Turn, examiner_id: Text, sheet: SheetForm) {
   live decision = calls.deciding_on(GivenMark { examiner_id, sheet })
@@ -46,11 +48,45 @@ view GroundsField() {
     <legend>"This mark has a missed safety step. Why is it being struck out?"</legend>
     for grounds in Grounds.all {
       <label class="tick">
-        <input type="radio" name="grounds" value={grounds.name} aria-label={label_of(grounds)} aria-describedby="effect-{grounds.name}" required/>
-        <span><b>{label_of(grounds)}</b><small id="effect-{grounds.name}">{effect_of(grounds)}</small></span>
+        <input
+          type="radio"
+          name="grounds"
+          value={grounds.name}
+          aria-label={label_of(grounds)}
+          aria-describedby="effect-{grounds.name}"
+          required
+        />
+        <span>
+          <b>{label_of(grounds)}</b><small id="effect-{grounds.name}">{effect_of(grounds)}</small>
+        </span>
       </label>
     }
   </fieldset>
+}
+
+pub view ClearKeptSteps(turn: Turn, line: KeptLine) {
+  live decision = calls.deciding_on(line.revision)
+  var is_asking = false
+
+  <div><button class="small" on.click={@is_asking = true}>"Clear these steps"</button></div>
+  if @is_asking {
+    <dialog.Dialog aria-label="Clear kept steps" on.close={@is_asking = false}>
+      <form on.submit={await Server.corrections.clear_kept_steps(turn, @decision.seen, form)}>
+        <hgroup>
+          <h2>"Clear the kept steps at {line.miss.station}?"</h2>
+          <p>
+            "They'll no longer count against the student. A step that's ticked on their present mark still does."
+          </p>
+        </hgroup>
+        <MissedSteps label="Missed on an earlier attempt" steps={line.miss.steps}/>
+        <Field label="Reason" name="reason" autocomplete="off" required autofocus/>
+        <footer>
+          <button class="danger">"Clear"</button>
+          <button type="button" on.click={@is_asking = false}>"Cancel"</button>
+        </footer>
+      </form>
+    </dialog.Dialog>
+  }
 }
 
 pub view CorrectionLog(log: LogPage, edit cursor: Text) {
@@ -63,7 +99,7 @@ pub view CorrectionLog(log: LogPage, edit cursor: Text) {
       for entry in log.entries {
         <li>
           <div>
-            <p>"{entry.student} at {entry.station}: {describe(entry.was)} → {outcome(entry)}"</p>
+            <p>"{entry.student} at {entry.station}: {summary(entry.outcome)}"</p>
             <small>"{entry.author}, {locale.date_time(entry.at)}"</small>
           </div>
         </li>
@@ -85,11 +121,14 @@ fn describe(sheet: SheetForm) -> Text {
   "{sheet.mark} (missed: {sheet.missed_steps.join("; ")})"
 }
 
-fn outcome(entry: LogEntry) -> Text {
-  match entry.outcome {
-    :changed_to(sheet) if sheet.feedback == entry.was.feedback => describe(sheet)
-    :changed_to(sheet) => "{describe(sheet)}, with new feedback"
-    :struck_out(none, reason) => "struck out ({reason})"
-    :struck_out(some(grounds), reason) => "struck out as “{label_of(grounds)}” ({reason})"
+fn summary(outcome: LoggedOutcome) -> Text {
+  match outcome {
+    :changed(was, now) if now.feedback == was.feedback => "{describe(was)} → {describe(now)}"
+    :changed(was, now) => "{describe(was)} → {describe(now)}, with new feedback"
+    :struck_out(was, none, reason) => "{describe(was)} → struck out ({reason})"
+    :struck_out(was, some(grounds), reason) =>
+      "{describe(was)} → struck out as “{label_of(grounds)}” ({reason})"
+    :cleared(steps, reason) =>
+      "missed on an earlier attempt: {steps.join("; ")} → cleared ({reason})"
   }
 }

@@ -18,7 +18,10 @@ pub fn count_missed(scores: [StationScore], earlier: [EarlierMiss]) -> Int {
 }
 
 pub fn count_missed_in(standing: Standing) -> Int {
-  count_missed(standing.lines.map(line => copy line.score), standing.kept.map(line => copy line.miss))
+  count_missed(
+    standing.lines.map(line => copy line.score),
+    standing.kept.map(line => copy line.miss),
+  )
 }
 
 pub view SafetyBadge(missed: Int) {

@@ -108,7 +108,9 @@ view Safety(standing: Standing, missed: Int) {
   <div>
     if missed > 0 or not standing.lines.is_empty() { <SafetyBadge missed={missed}/> }
     for line in standing.kept {
-      <small class="earlier">"Missed on an earlier attempt: {line.miss.steps.join("; ")} ({line.miss.station})"</small>
+      <small class="earlier">
+        "Missed on an earlier attempt: {line.miss.steps.join("; ")} ({line.miss.station})"
+      </small>
     }
   </div>
 }

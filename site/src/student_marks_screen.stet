@@ -1,9 +1,9 @@
-// One student's marks in full, where a chief can strike one out.
+// One student's marks in full, where a chief can strike one out, or clear their kept steps.
 import ../../src/contests
 import ../../src/marking { SheetForm, Turn }
 import ../../src/standings
 import ./contest_frame { ContestFrame }
-import ./correcting { StrikeOut }
+import ./correcting { ClearKeptSteps, StrikeOut }
 import ./score_card { EarlierMissCard, ScoreCard, Totals }
 
 view StudentMarksScreen(
@@ -45,6 +45,15 @@ view StudentMarksScreen(
         }
       </ScoreCard>
     }
-    for line in @standing.kept { <EarlierMissCard miss={line.miss}/> }
+    for line in @standing.kept {
+      <EarlierMissCard miss={line.miss}>
+        if @contest.stage is :stations {
+          <ClearKeptSteps
+            turn={Turn { contest_id: id, student_id, station_id: line.station_id }}
+            line={line}
+          />
+        }
+      </EarlierMissCard>
+    }
   </ul>
 }
