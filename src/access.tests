@@ -161,7 +161,7 @@ test "nothing tells a chief an examiner's mark while another has yet to mark" wi
     deputy.client.send(Server.contests.join_as_chief(cup.id))
     guess_true_mark(cup, deputy)
     _ = post_true_mark(cup, deputy.client, none, 30)
-    try_other_calls(cup, [deputy])
+    try_other_calls(cup, [deputy, Actor { client: cup.chief, id: "" }])
   })
 }
 
@@ -256,8 +256,8 @@ fn set_up_users(name: Str) -> Customer {
   expect signed_out.post("/_calls/sign_out", "").status() == 204
   (student, examiner) = (Actor(name), Actor("examiner-{name}", :examiner))
   leaver = Actor("left-{name}", :examiner)
-  run_contest(chief, student, [examiner, leaver], feedback: "Well done, {name}")
   _ = Actor("deputy-{name}", :chief).client.send(Server.contests.start(details_of("Plate")))
+  run_contest(chief, student, [examiner, leaver], feedback: "Well done, {name}")
   Customer {
     people: [examiner.client, student.client],
     staff: [copy chief],  // They may see every user's data.

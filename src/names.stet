@@ -10,15 +10,28 @@ pub fn in_contest(db: State, contest_id: Str, user_id: Str) -> Text {
 }
 
 pub fn set(edit db: State, user_id: Str, name: UserName) {
-  if db.names.get(user_id) is some(was) {
-    for contest_id in db.contests.keys_in(:all) {
-      if is_fixed(db, contest_id, user_id) and not db.fixed_names.has((contest_id, user_id)) {
-        db.fixed_names.insert((contest_id, user_id), was)
-      }
-    }
+  if db.names.get(user_id) is some(was) { keep(edit db, user_id, was) }
+  db.names.put(user_id, name)
+}
+
+fn keep(edit db: State, user_id: Str, was: UserName) {
+  claim every key: (Text, Text) {
+    had = (old db).fixed_names.row(key)
+    db.fixed_names.row(key) == if had is none and key.1 == user_id and is_fixed(old db, key.0, user_id) { some(was) } else { had }
   }
 
-  db.names.put(user_id, name)
+  contest_ids = db.contests.keys_in(:all)
+  for done, contest_id in contest_ids {
+    invariant every key: (Text, Text) {
+      had = (old db).fixed_names.row(key)
+      is_due = had is none and key.1 == user_id and is_fixed(old db, key.0, user_id)
+      db.fixed_names.row(key) == if is_due and contest_ids[..done].has(key.0) { some(was) } else { had }
+    }
+
+    if is_fixed(db, contest_id, user_id) and not db.fixed_names.has((contest_id, user_id)) {
+      db.fixed_names.insert((contest_id, user_id), was)
+    }
+  }
 }
 
 fn is_fixed(db: State, contest_id: Str, user_id: Str) -> Bool {

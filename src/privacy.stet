@@ -13,7 +13,7 @@ import ./marking
 import ./panel
 import ./progress
 import ./results
-import ./rows { Mark, Sheet }
+import ./rows { KeptSteps, Mark, Sheet }
 import ./rules
 import ./standings { Line }
 import ./state { State }
@@ -25,6 +25,7 @@ pub type Secret =
   | true_mark(Mark)
   | demonstration_mark(examiner_id: Text, mark: Mark)
   | sheet(student_id: Text, station_id: Text, sheet: Sheet)
+  | kept_steps(student_id: Text, station_id: Text, kept: KeptSteps)
 
 // This doesn't use a Viewer, or a mistake there would change the rule along with the code.
 spec fn may_know(db: State, user: User, id: Str, secret: Secret) -> Bool {
@@ -35,7 +36,7 @@ spec fn may_know(db: State, user: User, id: Str, secret: Secret) -> Bool {
       :demonstration_mark(examiner_id, _) => rules.is_demonstration_over(db, id)
         or not db.demonstration_marks.has((id, examiner_id))
         or examiner_id == user.id
-      :sheet(_, _, _) => true
+      :sheet(_, _, _) | :kept_steps(_, _, _) => true
     }
   }
 
@@ -45,6 +46,7 @@ spec fn may_know(db: State, user: User, id: Str, secret: Secret) -> Bool {
     :demonstration_mark(examiner_id, _) => examiner_id == user.id
     :sheet(student_id, station_id, _) =>
       db.sheets.get((id, student_id, station_id))?.owner == user.id
+    :kept_steps(_, _, _) => false
   }
 }
 
@@ -62,6 +64,8 @@ fn change(edit db: State, id: Str, secret: Secret) {
       saved = db.sheets.get((id, student_id, station_id)) else return
       db.sheets.put((id, student_id, station_id), Private(saved.owner, sheet))
     }
+    :kept_steps(student_id, station_id, kept) =>
+      db.kept_steps.put((id, student_id, station_id), Private(id, kept))
   }
 }
 

@@ -36,15 +36,19 @@ export query of_contest(user: User, db: State, contest_id: Text) -> Results {
     )
   }
 
+  claim if succeeds {
+    every i, winner in db.podiums.row(contest_id) else [] {
+      db.parts.row((contest_id, winner.student_id)) is some(:student(entry))
+        and result.podium[i].number == entry.number
+    }
+  }
+
   viewer = access.viewer(db, user, contest_id)
   podium = access.podium(db, viewer).map(winner => shown(db, contest_id, winner))
   Results { mine: access.own_report(db, viewer), podium }
 }
 
 fn shown(db: State, contest_id: Str, winner: Winner) -> PodiumPlace {
-  claim db.parts.row((contest_id, winner.student_id)) is some(:student(entry))
-    and result.number == entry.number
-
   student = students.find(db, contest_id, winner.student_id) catch _ { panic("entries are final") }
   PodiumPlace { place: winner.place, name: student.name, number: student.number }
 }
