@@ -60,6 +60,7 @@ main > section { border-top: 1px solid var(--border); padding-top: 1.25rem }
 /* People in a contest */
 .picker { display: grid; grid-template-columns: minmax(0, 1fr) auto; align-items: start; gap: .5rem }
 .person { display: inline-flex; align-items: center; gap: .6rem }
+.entries td.email { flex-basis: 100%; overflow-wrap: anywhere }
 .person b { font-weight: 500 }
 td .row:has(.tick) { padding-block: .35rem }
 .tick { display: flex; align-items: center; gap: .5rem; padding: .3rem .7rem; border: 1px solid var(--border); border-radius: var(--radius); cursor: pointer }
@@ -115,7 +116,7 @@ input.mark { width: 9rem; height: 3.25rem; font-size: 1.6rem; font-weight: 600; 
 .place-3 { background: #e8b48a; color: #47230a }
 .standings :is(th, td):first-child { text-align: start }
 .standings th:first-child button { flex-direction: row; justify-content: start }
-.standings .earlier { display: block; max-width: 16rem; margin-block: .25rem }
+.standings .earlier { display: block; margin-block: .25rem }
 .standings tr:has(.badge.danger) { --row-background: color-mix(in srgb, var(--destructive-soft) 45%, var(--background)) }
 
 /* One station's score */

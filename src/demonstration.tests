@@ -239,7 +239,7 @@ test "an examiner confirms their mark, and later sees their gap" with test_tabs 
     cup.advance()
     wait(2s)
     expect tab.is_visible("Your mark of 25 is locked in") and not tab.is_visible("True mark")
-    expect tab.has_text(css(".notice"), "Keep marking just as you did then.")
+    expect tab.has_text(css(".notice"), "Keep marking just as you did on the demonstration.")
 
     cup.mark_everyone()
     cup.advance()

@@ -17,7 +17,12 @@ pub fn set(edit db: State, user_id: Str, name: UserName) {
 fn keep(edit db: State, user_id: Str, was: UserName) {
   claim every key: (Text, Text) {
     had = (old db).fixed_names.row(key)
-    db.fixed_names.row(key) == if had is none and key.1 == user_id and is_fixed(old db, key.0, user_id) { some(was) } else { had }
+    db.fixed_names.row(key)
+      == if had is none and key.1 == user_id and is_fixed(old db, key.0, user_id) {
+        some(was)
+      } else {
+        had
+      }
   }
 
   contest_ids = db.contests.keys_in(:all)
@@ -25,7 +30,8 @@ fn keep(edit db: State, user_id: Str, was: UserName) {
     invariant every key: (Text, Text) {
       had = (old db).fixed_names.row(key)
       is_due = had is none and key.1 == user_id and is_fixed(old db, key.0, user_id)
-      db.fixed_names.row(key) == if is_due and contest_ids[..done].has(key.0) { some(was) } else { had }
+      db.fixed_names.row(key)
+        == if is_due and contest_ids[..done].has(key.0) { some(was) } else { had }
     }
 
     if is_fixed(db, contest_id, user_id) and not db.fixed_names.has((contest_id, user_id)) {

@@ -31,7 +31,7 @@ pub view ExaminerOverview(contest: ContestView) {
       (some(mark), _, _) => <Notice
         icon={icons.lock}
         title="Your mark of {mark} is locked in"
-        text="Keep marking just as you did then. The app makes any correction, so you mustn't. You'll see the true mark when the results are released."
+        text="Keep marking just as you did on the demonstration. The app makes any correction, so you mustn't. You'll see the true mark when the results are released."
       />
     }
   }

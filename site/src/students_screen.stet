@@ -15,7 +15,7 @@ view StudentsScreen(id: Text) at "/contests/{id}/students" in ContestFrame {
   live withdrawn = @students.count(student => student.is_withdrawn)
   live columns = [
     data_table.column("name", "Student"),
-    data_table.column("email", "Email"),
+    data_table.column("email", "Email", cell_class: "wrap email"),
     data_table.column("number", "Number"),
     data_table.column("is_withdrawn", "Status"),
     data_table.actions_column("Withdraw or reinstate", width: 130),
@@ -37,6 +37,7 @@ view StudentsScreen(id: Text) at "/contests/{id}/students" in ContestFrame {
   <DataTable
     table={@table}
     label="Entries"
+    class="entries"
     empty="Nobody has entered yet. Students can also enter by themselves."
   >
     view cell(student, field) {
