@@ -3,11 +3,9 @@
 ## Open questions about the spec
 Each has the answer that the app gives today.
 
-1. **May an examiner untick a missed step by correcting their mark?** Yes, as with any correction, and it's logged. So an examiner who lets a student go again, and corrects the mark instead of striking it out, keeps no step. Unticking could ask for a choice too, or need a chief.
-2. **Should a chief's name be fixed too?** It isn't, since only the students' and the panel's were asked for. So the log of a released contest follows a chief's new name.
-3. **Can a contest recover if nobody who marked the demonstration can examine?** Not once the true mark is set, since nobody else can join the panel. The chief has to start another contest, and the old one can't be deleted. The same goes for one with an early true mark whose examiners were all taken off before they marked.
-4. **Should a student's rename stop a chief who is opening the stations?** It doesn't, just as a late entry doesn't, or any student could hold up the opening. So a name from the last moment is fixed unseen. The number and the email address still tell who it is.
-5. **May someone whose role is chief examiner sit on a panel?** Yes. They can't learn a mark before giving their own. But once the true mark is set, they can promote a second account, join with it as a chief, and read their gap and the kept steps before the release. Their role also shows them everyone's email address. Keeping that role off panels would narrow this, though the app can't tell that two accounts are one person.
+1. **May a chief order a retake of a performance that has no mark yet?** Yes, after the warning. It's the only way to stop the sheets that were begun for an attempt that broke off.
+2. **Is a tick lost if it's on a sheet that a retake refuses?** Yes. Only saved marks keep their steps, and the chief's warning says so. To keep the tick, wait for that mark before ordering the retake.
+3. **When does a sheet count as begun?** When its examiner opens it, even if they've typed nothing, since they may be watching the first attempt. A sheet that's first opened after the retake is for the new attempt, and says that there was one.
 
 ## Rules that must always hold
 
@@ -17,9 +15,9 @@ An account's role is student, examiner or chief examiner. In each contest, a per
 | Part | May do | May see |
 |-|-|-|
 | None, but signed in | Enter a contest, if they're a student. Start a contest or join one as a chief, if they're a chief examiner | Each contest's details, stations and safety steps |
-| Student | Leave, until the stations open | Which of their stations have been marked. After the release, their own marks, kept steps and place, and who took the first three places |
-| Examiner | Mark the demonstration, once. Mark students at their stations, and correct or strike out their own marks there | Their own marks, and which students are waiting. After the release, the true mark, their gap, and who took the first three places |
-| Chief | Set up the contest, set the true mark, withdraw students, strike out marks, clear kept steps, and move the contest on. A chief never marks | Everything in that contest, with its students' email addresses. But until the demonstration is over, only who has marked it, and no mark |
+| Student | Leave, until the stations open | Which of their stations have a mark. After the release, their own averages, marks, kept steps and place, with no examiner's name, and who took the first three places |
+| Examiner | Mark the demonstration, once. Mark students at their stations, and correct or strike out their own marks there | Their own marks, which students are waiting, how many examiners have marked each, and whether a chief has ordered a retake. After the release, the true mark, their gap, and who took the first three places |
+| Chief | Set up the contest, set the true mark, withdraw students, strike out marks, order retakes, accept performances, clear kept steps, and move the contest on. A chief never marks | Everything in that contest, with its students' email addresses. But until the demonstration is over, only who has marked it, and no mark |
 
 A visitor who isn't signed in sees nothing. Only an account with the chief examiner's role is sent anyone's email address.
 
@@ -30,20 +28,24 @@ A visitor who isn't signed in sees nothing. Only an account with the chief exami
 - Examiners learn the true mark and their gap only at the release.
 - Nobody can change or remove an examiner's demonstration mark, or enter it for them.
 - The stations don't open until the true mark is set and every examiner has marked the demonstration.
-- Neither the demonstration nor the stations open until each station has an examiner whose account isn't disabled, demoted or cancelled.
+- Neither the demonstration nor the stations open until each station has its number of posted examiners, not counting any whose account is disabled, demoted or cancelled.
 - The true mark can be corrected until the stations open, and not after.
 - Someone who has been a contest's chief can never be its examiner or its student.
 
 ### The stations
 - Only an examiner who is posted at a station, and has marked the demonstration, marks there.
-- A student has at most one mark at each station.
+- Each station takes from 1 to 5 examiners per performance. A performance has at most that many marks, each from a different examiner.
+- No examiner is ever shown or sent a colleague's mark, ticks or feedback.
+- A performance is complete when it has its number of marks. It's complete with fewer, but at least one, only if a chief has accepted it, with a reason. Any strike-out or retake there cancels the acceptance.
 - A mark is only given to a competing student, and has only its station's safety steps.
 - No mark is below zero or above the maximum, and the maximum is fixed once the demonstration opens.
 - Only the examiner who gave a mark can correct it, and only they or a chief can strike it out. An examiner has to be posted at that station for either.
-- Whoever strikes out a mark that has missed steps chooses "Wrong student", which removes that mark's steps, or "Retake", which keeps them against the student.
+- At a station with one examiner per performance, whoever strikes out a mark that has missed steps chooses "Wrong student", which removes that mark's steps, or "Retake", which keeps them against the student.
+- At the others, a strike-out removes only that mark and its ticks. Only a chief orders a retake there, with a reason. It strikes out all of the performance's marks, and keeps all their missed steps.
+- Two attempts never mix: a sheet that was begun before a chief's retake is refused.
 - A kept step stays, whatever is marked or struck out later, until a chief clears it, with a reason and before the release. Examiners never see it.
-- Every correction, choice and clearing is logged as it happened, and the log is never changed.
-- Stations and their safety steps are fixed once the stations are open.
+- Every correction, choice, retake, acceptance and clearing is logged as it happened, and the log is never changed.
+- Stations, their safety steps and their numbers of examiners are fixed once the stations are open.
 - No two students in a contest share a number.
 - The students' and the panel's names are fixed for a contest when its stations open.
 - Entries and the panel close when the stations open. A chief can still move examiners between stations, and withdraw or reinstate a student.
@@ -51,17 +53,26 @@ A visitor who isn't signed in sees nothing. Only an account with the chief exami
 ### The results
 - An examiner's gap is their demonstration mark less the true mark. An adjusted mark is the raw mark less that gap.
 - Adjusted marks stay between zero and the maximum.
-- Anyone who missed a safety step ranks below everyone who missed none, whatever their points. A kept step counts as missed.
-- Otherwise, a higher total of adjusted marks ranks higher.
-- Results aren't released until every competing student is marked at every station.
+- A station's mark is the exact average of its adjusted marks, and its raw mark that of the raw ones. A performance that isn't complete adds nothing to totals.
+- Anyone who missed a safety step ranks below everyone who missed none, whatever their points. A step is missed if any one examiner ticked it, or if it's kept.
+- Otherwise, a higher exact total of adjusted marks ranks higher.
+- Results aren't released until every competing student's performance is complete at every station.
 - A student sees no mark before the results are released, and never sees another student's.
 - Released results never change, names included.
 - Only a contest's chief runs it, and it only moves forward: preparing, demonstration, stations, released.
 
 ## Other rules that a user would notice
 - Marks are whole numbers, and the demonstration and every station of a contest have the same maximum.
-- An examiner can correct a station mark until the release, while the student is competing.
-- A student who hasn't been marked at every station has no place.
+- Averages and totals are rounded only for showing, to two decimals at most. So the figures in a row may not add up to its total.
+- An examiner can correct a station mark until the release, while the student is competing. That may untick a step, which is logged but not kept.
+- A student has no place until their performance is complete at every station.
+- A student is in an examiner's "Waiting" list until that examiner has marked them, or the performance has its number. An acceptance doesn't take them out of it, since a later mark still counts.
+- A correction doesn't cancel an acceptance. A performance that's already complete can't be accepted.
+- The standings flag a performance, complete or not, if its adjusted marks differ by more than a tenth of the maximum, or its examiners' ticks differ. Only chiefs see flags, and they don't stop the release.
+- A chief is warned before a retake if marks are still missing, even from an accepted performance.
+- A chief has to press again if a performance's marks change while they're accepting it or ordering its retake, or if a mark or an acceptance arrives while they're releasing the results.
+- A retake is one entry in the log, with each of its marks. At a station with several examiners, the log says whose each mark was.
+- A station that an earlier version saved takes 1 examiner.
 - Tied students share a place, and the next place is skipped: 1, 2, 2, 4.
 - A station's step counts once in a student's missed steps, however often it was missed.
 - A clearing takes all of a student's kept steps at one station, and leaves any tick on their present mark. The chief has to press again if there has been another retake with a missed step there since they looked.
@@ -69,13 +80,16 @@ A visitor who isn't signed in sees nothing. Only an account with the chief exami
 - Anyone with an account as a student may enter, under any name. The podium gives each student's number.
 - Students who missed safety steps are ranked among themselves by points, however many steps each missed.
 - An examiner who is taken off the panel and put back keeps the demonstration mark that they gave.
-- A withdrawn student can't be marked and has no place, but sees the marks that they got once results are released.
+- A withdrawn student can't be marked and has no place, but sees the marks that they got once results are released. Those of a performance that isn't complete have no average.
 - Someone whose role is lowered loses their part as a chief or an examiner until it's given back. Their marks still count, and they can't take another part in that contest.
 - Someone whose invitation is cancelled, or whose account is disabled, stays in their contests until a chief takes them off the panel or withdraws them.
 - After an invitation is cancelled, a later account with the same address gets none of its parts.
+- A chief's name isn't fixed, so the log of a released contest follows their new name.
+- Once the true mark is set, a contest can't go on if too few of those who marked the demonstration can examine. The chief has to lower a station's number before the stations open, or start another contest.
+- Someone whose role is chief examiner may sit on a panel.
 - A disabled account can't be added to a contest.
 - A chief is warned that the panel closes before they first set the true mark.
-- A chief has to press again if the true mark, the panel, an examiner's name or a station changes while they're opening the stations.
+- A chief has to press again if the true mark, the panel, an examiner's name or a station changes while they're opening the stations. A student's rename or a late entry doesn't stop them.
 - An unsaved mark sheet stays on its examiner's device, with its ticks, until they save it, discard it or sign out.
 - The log of corrections is shown fifty at a time.
 - A contest's date is only shown. Nothing opens or closes by the clock.
