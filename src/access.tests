@@ -30,7 +30,17 @@ test "each route keeps users apart" with scenarios {
   ])
 }
 
-// The test above lets a `:shared` route send anything. This one plays a scene twice, changing only
+// The others only try a request that works once if the set-up ends with it.
+test "only a contest's chief can set its true mark" with scenarios {
+  set_time_limit(5m)
+  access_test.run(play, set_up_true_mark, [
+    :untested(
+      "/_calls/* except /_calls/demonstration/of_contest /_calls/demonstration/set_true_mark"
+    ),
+  ])
+}
+
+// The tests above let a `:shared` route send anything. This one plays a scene twice, changing only
 // a secret, and fails if any route then sends an outsider something different. Copy it for each
 // thing that your app hides, such as a private title or a bid.
 test "only a chief can tell what someone's email address is" with scenarios {
@@ -267,6 +277,18 @@ fn set_up_users(name: Str) -> Customer {
   }
 }
 
+fn set_up_true_mark(name: Str) -> Customer {
+  (chief, student) = (signed_in("chief"), Actor(name))
+  examiner = Actor("examiner-{name}", :examiner)
+  _ = calibrate(chief, student, [examiner])
+  Customer {
+    people: [examiner.client, student.client],
+    staff: [chief],
+    staff_only: ["/_calls/demonstration/set_true_mark"],
+    refused: [(student.client, "/_calls/demonstration/set_true_mark")],
+  }
+}
+
 // What others may use comes after `except`, so that a route that's added later is refused too.
 const only_for_chiefs = """
   /_calls/people/* /_calls/contests/* /_calls/stations/* /_calls/panel/* /_calls/students/*
@@ -280,8 +302,8 @@ const only_for_examiners = """
   /_calls/demonstration/* /_calls/corrections/* /_calls/marking/* except /_calls/marking/my_round
   """
 
-// Takes a contest as far as its first mark, and leaves the student entered in a second.
-fn run_contest(chief: TestClient, student: Actor, examiners: [Actor], feedback: Str) {
+// Starts a contest, and takes it as far as its true mark. Returns its id and its station's.
+fn calibrate(chief: TestClient, student: Actor, examiners: [Actor]) -> (Text, Text) {
   contest_id = chief.send(Server.contests.start(details_of("Cup")))
   station_id = chief.send(Server.stations.add(contest_id, StationForm {
     title: "Drip",
@@ -302,6 +324,12 @@ fn run_contest(chief: TestClient, student: Actor, examiners: [Actor], feedback: 
   }
 
   _ = chief.send(Server.demonstration.set_true_mark(contest_id, Edit.of<Mark?>(none, 30)))
+  (contest_id, station_id)
+}
+
+// Takes a contest as far as its first mark, and leaves the student entered in a second.
+fn run_contest(chief: TestClient, student: Actor, examiners: [Actor], feedback: Str) {
+  (contest_id, station_id) = calibrate(chief, student, examiners)
   advance(chief, contest_id)
   turn = Turn { contest_id, student_id: student.id, station_id }
   (examiner, sheet) = (examiners[0], SheetForm { mark: 40, missed_steps: ["Gloves"], feedback })

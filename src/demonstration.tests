@@ -3,7 +3,7 @@ import test_tabs { css }
 import time
 import server/saved_state
 import server/scenarios { TestClient, wait }
-import ./contests
+import ./contests { details_of }
 import ./cup { Actor, Cup, at_demonstration, at_stations, column, prepared }
 import ./heat
 import ./main { play }
@@ -96,6 +96,24 @@ test "only a chief sets the true mark, and not once the stations are open" {
     changing = Server.demonstration.set_true_mark(cup.id, Edit.of<Mark?>(30, 34))
     expect cup.eve.client.send(changing) fails e and e.kind is :forbidden
     expect cup.chief.send(changing) fails e and e.message.contains("closed")
+  })
+}
+
+test "an outsider can't set the true mark, even when it's due" {
+  play(() => {
+    (cup, carl) = (heat.at_demonstration(), Actor("carl", :chief))
+    _ = carl.client.send(Server.contests.start(details_of("Shield")))
+    cup.mark_demonstration(cup.eve, 74)
+    cup.mark_demonstration(cup.sam, 60)
+    setting = Server.demonstration.set_true_mark(cup.id, Edit.of<Mark?>(none, 70))
+    for outsider in [cup.ann, cup.eve, carl] {
+      expect outsider.client.send(setting) fails e and e.kind is :forbidden
+      expect seen_by_chief(cup, cup.chief).0 is none
+      expect cup.advance() fails e and e.message.contains("Set the true mark")
+    }
+
+    _ = cup.chief.send(setting)
+    expect seen_by_chief(cup, cup.chief).0 == 70
   })
 }
 
