@@ -1,0 +1,91 @@
+// old_store/ is the data folder of a scene that ran on the last version with one examiner per
+// performance. It has the Spring Cup of cup.tests, released, and the Shield, whose stations are
+// open. There Ann has retaken the injection after missing its step, and Bo hasn't been marked.
+import test_tabs { css }
+import server/scenarios { kill, start, wait }
+import ./account { signed_in }
+import ./contests
+import ./cup { Actor, Cup, column }
+import ./main { play_on }
+import ./people
+import ./stations
+
+with scenarios
+
+const old_store = embed "old_store/"
+
+fn after_upgrade(title: Str, scene: fn(Cup)) {
+  paths = old_store.map(((name, _)) => "data/{name}")
+  files = List.filled_by(paths.size, i => (paths[i][..], old_store[i].1[..]))
+  play_on(files, () => {
+    // Every scene numbers its requests alike, so the store has to forget those that made it.
+    wait(48h, jumps: 4)
+    scene(saved_cup(title))
+  })
+}
+
+fn saved_cup(title: Str) -> Cup {
+  chief = signed_in("chief")
+  listed = chief.send(Server.contests.list())
+  id = copy (listed.first_where(it => it.details.title == title) else panic("it was saved")).id
+  station_ids = chief.send(Server.stations.list(id)).map(it => copy it.id)
+  Cup {
+    id,
+    chief,
+    injection: station_ids[0],
+    dressing: station_ids.get(1) else "",
+    eve: saved_actor("eve"),
+    sam: saved_actor("sam"),
+    ann: saved_actor("ann"),
+    bo: saved_actor("bo"),
+    cy: saved_actor("cy"),
+  }
+}
+
+fn saved_actor(name: Str) -> Actor {
+  client = signed_in(name)
+  Actor { client, id: client.send(Server.account.me()).id }
+}
+
+test "a contest that an earlier version released reads as it did" with test_tabs {
+  after_upgrade("Spring Cup", cup => {
+    office = cup.open(cup.chief, "/standings")
+    expect office.texts(css("td b")) == ["bo", "ann", "cy"]
+    expect column(office, 4) == ["37 → 42", "42 → 38", "48 → 50"]
+    expect column(office, 7) == ["69", "67", "95"]
+    expect office.texts(css(".corrections li p")) == [
+      "cy #3 at Dressing: 49 (missed: Washes hands) → 49 (missed: Washes hands), with new feedback",
+    ]
+
+    tab = cup.open(cup.cy.client)
+    expect tab.is_visible("You came 3rd of 3") and tab.is_visible("Missed: Washes hands")
+    expect tab.texts(css(".stats dd")) == ["95 of 100", "97 of 100", "1"]
+    expect tab.texts(css(".sum dd")) == ["48", "+2", "50", "49", "−4", "45"]
+    expect tab.texts(css(".why, blockquote")) == [
+      "On the demonstration, this examiner was strict by 5. A mark stops at the maximum.",
+      "On the demonstration, this examiner was generous by 4.",
+      "Gentle",
+    ]
+    expect tab.texts(css(".podium b")) == ["bo", "ann", "cy"]
+  })
+}
+
+test "a contest that an earlier version opened can be finished and released" with test_tabs {
+  after_upgrade("Shield", cup => {
+    office = cup.open(cup.chief, "/standings")
+    expect column(office, 1) == ["1", "Not finished"] and column(office, 4) == ["40 → 45", ""]
+    expect office.texts(css(".earlier, .corrections li p")) == [
+      "Missed on an earlier attempt: Checks identity (Injection)",
+      "ann #1 at Injection: 45 (missed: Checks identity) → struck out as “Retake” (The dummy broke)",
+    ]
+
+    expect cup.mark(cup.eve, cup.ann, cup.injection, 30) fails e
+      and e.message == "Another examiner has already marked ann here."
+    cup.mark(cup.eve, cup.bo, cup.injection, 30)
+    cup.advance()
+    kill()
+    start([])
+    expect cup.open(cup.bo.client).is_visible("You came 1st of 2")
+    expect cup.open(cup.ann.client).texts(css(".stats dd")) == ["45 of 50", "40 of 50", "1"]
+  })
+}
