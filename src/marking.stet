@@ -55,7 +55,7 @@ export query queue(user: User, db: State, contest_id: Text, station_id: Text) ->
 
 fn queue_at(db: State, examiner: Viewer, station_id: Str) -> Queue {
   contest_id = examiner.contest_id
-  Station { title, task, safety_steps } = stations.find(db, contest_id, station_id)
+  Station { title, task, safety_steps, .. } = stations.find(db, contest_id, station_id)
   candidates = students.competing(db, contest_id).map(student => Candidate {
     student,
     is_marked: db.sheets.has((contest_id, student.id, station_id)),

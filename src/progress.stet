@@ -10,7 +10,7 @@ import ./names
 import ./panel
 import ./people
 import ./results
-import ./rows { Contest }
+import ./rows { Contest, Station }
 import ./rules { has_whole_panel_marked }
 import ./state { database, State }
 import ./stations { StationView }
@@ -120,26 +120,35 @@ fn post_examiners(db: State, accounts: Members, contest_id: Str) -> Todo {
   var waiting_for = List<Text>()
   for id, station in all_stations {
     invariant if waiting_for.is_empty() {
-      every done, _ in all_stations {
-        _rest.has(done) or rules.has_examiner(db, accounts, contest_id, done)
+      every done, it in all_stations {
+        _rest.has(done) or rules.has_examiners(db, accounts, contest_id, done, it.examiners)
       }
     }
 
     posted = panel.posted_at(db, contest_id, id)
-    if not posted.any(it => people.can_mark(accounts, it)) {
-      waiting_for.push(
-        describe_vacancy(station.title, posted.map(it => names.in_contest(db, contest_id, it)))
-      )
+    able = posted.filter(it => people.can_mark(accounts, it))
+    if able.size < station.examiners {
+      absent = posted.filter(it => not able.has(it)).map(it => names.in_contest(db, contest_id, it))
+      waiting_for.push(describe_vacancy(station, able.size, absent))
     }
   }
 
+  text = if all_stations.any((_, station) => station.examiners > 1) {
+    "Post enough examiners at every station"
+  } else {
+    "Post an examiner at every station"
+  }
+
   is_done = waiting_for.is_empty() and not all_stations.is_empty()
-  Todo { text: "Post an examiner at every station", section: :panel, is_done, waiting_for }
+  Todo { text, section: :panel, is_done, waiting_for }
 }
 
 // The Panel screen still has a tick for an examiner who can't mark, so this names them.
-fn describe_vacancy(title: Str, absent: [Text]) -> Text {
-  if absent.is_empty() { title } else { "{title} ({absent.join(" and ")} can't mark now)" }
+fn describe_vacancy(station: Station, able: Int, absent: [Text]) -> Text {
+  var notes = List<Text>()
+  if station.examiners > 1 { notes.push("{able} of {station.examiners} examiners") }
+  if not absent.is_empty() { notes.push("{absent.join(" and ")} can't mark now") }
+  if notes.is_empty() { station.title } else { "{station.title} ({notes.join("; ")})" }
 }
 
 fn enter_students(db: State, contest_id: Str) -> Todo {

@@ -5,6 +5,7 @@ import ./account
 import ./contests { Details, details_of }
 import ./cup { Actor, Cup, at_demonstration, at_stations, prepared }
 import ./demonstration
+import ./jury
 import ./main { play }
 import ./people
 import ./rows { Mark, UserName }
@@ -45,6 +46,46 @@ test "the stations don't open while one has only an examiner who can't mark" wit
     expect tab.is_visible("Waiting for Dressing (eve can't mark now)")
 
     cup.post(cup.sam, cup.dressing)
+    cup.advance()
+  })
+}
+
+test "a station takes 1 to 5 examiners, and needs that many before it opens" with test_tabs {
+  play(() => {
+    (cup, _) = jury.with_true_mark()
+    tab = cup.open(cup.chief, "/stations")
+    tab.click("Edit Injection")
+    for number in ["0", "6"] {
+      tab.type("Examiners per performance", number)
+      tab.click("Save")
+      expect tab.is_visible("Choose a whole number from 1 to 5.")
+      body = `{"contest_id":"ID","typed":{"title":"Drip","examiners":COUNT}}`
+      adding = body.replace("ID", cup.id).replace("COUNT", number)
+      expect cup.chief.post("/_calls/stations/add", adding).contains("from 1 to 5")
+    }
+
+    tab.type("Examiners per performance", "4")
+    tab.click("Save")
+    expect tab.is_visible("4 examiners mark each performance.")
+    expect cup.advance() fails e and e.message.contains("Post enough examiners")
+    tab.click("Overview")
+    expect tab.is_visible("Waiting for Injection (3 of 4 examiners)")
+
+    jury.set_examiners(cup, 3)
+    cup.advance()
+    expect jury.set_examiners(cup, 2) fails e and e.message.contains("opened")
+  })
+}
+
+test "the demonstration waits for a station's number of examiners who can mark" with test_tabs {
+  play(() => {
+    (cup, lee) = jury.prepared(examiners: 3)
+    cup.chief.send(Server.people.set_disabled(lee.id, true))
+    expect cup.advance() fails e and e.message.contains("Post enough examiners")
+    expect cup.open(cup.chief)
+      .is_visible("Waiting for Injection (2 of 3 examiners; lee can't mark now)")
+
+    cup.chief.send(Server.people.set_disabled(lee.id, false))
     cup.advance()
   })
 }
@@ -134,6 +175,7 @@ type Meddling =
   | retitle_station
   | reword_task
   | add_safety_step
+  | take_two_examiners
   | add_examiner
   | remove_examiner
   | post_examiner
@@ -161,6 +203,7 @@ fn meddle(cup: Cup, ida: Actor, meddling: Meddling) {
     :reword_task => edit_injection(cup, form, StationForm { ..form, task: "Give 5 ml" })
     :add_safety_step =>
       edit_injection(cup, form, StationForm { ..form, safety_steps: "{form.safety_steps}\nGloves" })
+    :take_two_examiners => edit_injection(cup, form, StationForm { ..form, examiners: 2 })
     :add_examiner => cup.chief.post_call(Server.panel.add(cup.id, [ida.id]))
     :remove_examiner => cup.chief.post_call(Server.panel.remove(cup.id, cup.sam.id))
     :post_examiner => {

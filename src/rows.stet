@@ -39,7 +39,14 @@ pub type Part = chief | examiner | student(Entry)
 pub data Entry { number: Int, is_withdrawn: Bool }
 pub Entry is Json  // A student is sent the whole of their own.
 
-pub data Station { title: Title, task: Paragraph, safety_steps: List<Text> }
+pub type ExaminerCount = Int where 1 <= it <= 5, "Choose a whole number from 1 to 5."
+
+pub data Station {
+  title: Title,
+  task: Paragraph,
+  safety_steps: List<Text>,
+  examiners: ExaminerCount = 1,  // How many mark each performance.
+}
 
 // What an examiner enters for one student at one station. The mark is raw.
 pub data Sheet { mark: Mark, missed_steps: List<Text>, feedback: Paragraph }

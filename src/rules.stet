@@ -156,18 +156,28 @@ pub spec fn stages_wait_for_examiners(before: State, after: State, accounts: Mem
 
 pub spec fn is_staffed(db: State, accounts: Members, contest_id: Str) -> Bool {
   every id: Text {
-    db.stations.row((contest_id, id)) is none or has_examiner(db, accounts, contest_id, id)
+    if db.stations.row((contest_id, id)) is some(station) {
+      has_examiners(db, accounts, contest_id, id, station.examiners)
+    }
   }
 }
 
-// Someone could sign in and mark at the station.
-pub spec fn has_examiner(db: State, accounts: Members, contest_id: Str, station_id: Str) -> Bool {
-  any id: Text {
-    db.posts.row((contest_id, id, station_id)) is not none
-      and db.parts.row((contest_id, id)) is some(:examiner)
-      and accounts.get(id) is some(account)
-      and not account.disabled
-      and account.role >= Role.examiner.rank
+// That many different people could sign in and mark at the station.
+pub spec fn has_examiners(
+  db: State,
+  accounts: Members,
+  contest_id: Str,
+  station_id: Str,
+  count: Int,
+) -> Bool {
+  any ids: List<Text> {
+    ids.size >= count and ids.all_distinct(id => id) and every id in ids {
+      db.posts.row((contest_id, id, station_id)) is not none
+        and db.parts.row((contest_id, id)) is some(:examiner)
+        and accounts.get(id) is some(account)
+        and not account.disabled
+        and account.role >= Role.examiner.rank
+    }
   }
 }
 

@@ -4,18 +4,24 @@ import unicode
 import server/backend { Tx, User }
 import ./access
 import ./panel
-import ./rows { Contest, Paragraph, Station, Title }
+import ./rows { Contest, ExaminerCount, Paragraph, Station, Title }
 import ./state { State }
 
 pub type StepLines = Text where it.char_count() <= 2_000, "Keep the steps to 2,000 characters."
 
 // A station as it's typed, with one safety step on each line.
-pub data StationForm { title: Title, task: Paragraph = "", safety_steps: StepLines = "" }
+pub data StationForm {
+  title: Title,
+  task: Paragraph = "",
+  safety_steps: StepLines = "",
+  examiners: ExaminerCount = 1,
+}
+
 pub data StationView { key id: Text, form: StationForm }
 
 fn StationForm.new(station: Station) -> StationForm {
-  Station { title, task, safety_steps } = station
-  StationForm { title, task, safety_steps: safety_steps.join("\n") }
+  Station { title, task, safety_steps, examiners } = station
+  StationForm { title, task, safety_steps: safety_steps.join("\n"), examiners }
 }
 
 pub fn find(db: State, contest_id: Str, id: Str) -> Station {
@@ -96,5 +102,5 @@ fn read_station(typed: StationForm) -> Station {
     if not step.is_blank() and not safety_steps.has(step) { safety_steps.push(step) }
   }
 
-  Station { title: typed.title, task: typed.task, safety_steps }
+  Station { title: typed.title, task: typed.task, safety_steps, examiners: typed.examiners }
 }

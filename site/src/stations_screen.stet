@@ -40,6 +40,9 @@ view StationCard(number: Int, station: StationForm, children: view()) {
     <div class="row"><span class="eyebrow">"Station {number}"</span> children()</div>
     <h3>{station.title}</h3>
     if not station.task.is_blank() { <p class="prose muted">{station.task}</p> }
+    if station.examiners > 1 {
+      <p class="muted">"{station.examiners} examiners mark each performance."</p>
+    }
     <ul class="safety-steps" aria-label="Safety steps">
       for step in station.safety_steps.lines() {
         <li><Icon name={icons.shield_check}/>{step}</li>
@@ -118,6 +121,13 @@ view StationFields(edit station: Draft<StationForm>, on.cancel) {
       ></textarea>
     </label>
   </div>
+  <Field
+    label="Examiners per performance"
+    inputmode="numeric"
+    autocomplete="off"
+    value={edit @station.examiners}
+    required
+  />
   <footer>
     <button class="primary">"Save"</button>
     <button type="button" on.click={on.cancel()}>"Cancel"</button>

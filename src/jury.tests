@@ -1,0 +1,46 @@
+// The heat, with several examiners to a performance. Lee joins Eve and Sam at every station, and
+// their gaps are 0, +4 and −10.
+import calls { Edit }
+import ./cup { Actor, Cup }
+import ./heat
+import ./panel
+import ./rows { ExaminerCount }
+import ./stations { StationForm }
+
+// Returns the contest, and Lee.
+pub fn prepared(examiners: ExaminerCount = 2, has_dressing: Bool = false) -> (Cup, Actor) {
+  var cup = heat.prepared()
+  lee = Actor("lee", :examiner)
+  cup.chief.send(Server.panel.add(cup.id, [lee.id]))
+  cup.post(lee, cup.injection)
+  set_examiners(cup, examiners)
+  if has_dressing {
+    dressing = StationForm { title: "Dressing", safety_steps: "Washes hands", examiners }
+    cup.dressing = cup.chief.send(Server.stations.add(cup.id, dressing))
+    for examiner in [cup.eve, cup.sam, lee] { cup.post(examiner, cup.dressing) }
+  }
+
+  (cup, lee)
+}
+
+pub fn set_examiners(cup: Cup, examiners: ExaminerCount) {
+  was = copy cup.chief.send(Server.stations.list(cup.id))[0].form
+  change = Edit.of(was, StationForm { ..was, examiners })
+  _ = cup.chief.send(Server.stations.update(cup.id, cup.injection, change))
+}
+
+pub fn with_true_mark(examiners: ExaminerCount = 2, has_dressing: Bool = false) -> (Cup, Actor) {
+  (cup, lee) = prepared(examiners, has_dressing)
+  cup.advance()
+  cup.mark_demonstration(cup.eve, 74)
+  cup.mark_demonstration(cup.sam, 60)
+  cup.mark_demonstration(lee, 70)
+  cup.set_true_mark(70)
+  (cup, lee)
+}
+
+pub fn at_stations(examiners: ExaminerCount = 2, has_dressing: Bool = false) -> (Cup, Actor) {
+  (cup, lee) = with_true_mark(examiners, has_dressing)
+  cup.advance()
+  (cup, lee)
+}
