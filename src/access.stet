@@ -188,13 +188,20 @@ pub fn demonstration_mark(db: State, asker: Viewer, examiner_id: Str) -> Mark? {
   unseal(try db.demonstration_marks.get((asker.contest_id, examiner_id)))
 }
 
-pub fn sheet(db: State, asker: Viewer, student_id: Str, station_id: Str) -> Sheet? {
-  spec saved = db.sheets.row((asker.contest_id, student_id, station_id))
-  claim if result is not none and not asker.is_chief() { saved?.owner == asker.id }
-  claim if asker.is_chief() or saved?.owner == asker.id { result == inside(saved) }
+pub fn sheet(
+  db: State,
+  asker: Viewer,
+  student_id: Str,
+  station_id: Str,
+  examiner_id: Str,
+) -> Sheet? {
+  claim if result is not none { asker.is_chief() or asker.id == examiner_id }
+  claim if asker.is_chief() or asker.id == examiner_id {
+    result == saved_sheet(db, asker.contest_id, student_id, station_id, examiner_id)
+  }
 
-  stored = try db.sheets.get((asker.contest_id, student_id, station_id))
-  if asker.is_chief() or stored.owner == asker.id { unseal(stored) } else { none }
+  if not asker.is_chief() and asker.id != examiner_id { return none }
+  unseal(try db.performance(asker.contest_id, student_id, station_id).sheets.get(examiner_id))
 }
 
 pub fn correction(db: State, asker: Viewer, id: Str) -> Correction? {
@@ -248,4 +255,15 @@ fn unseal<T: Copy + Owned>(stored: Private<T>) -> T? {
 pub spec fn inside<T: Copy + Owned>(row: Private<T>?) -> T? {
   stored = try row
   stored.read(private_rows.read_as(stored.owner))
+}
+
+pub spec fn saved_sheet(
+  db: State,
+  contest_id: Str,
+  student_id: Str,
+  station_id: Str,
+  examiner_id: Str,
+) -> Sheet? {
+  saved = try db.performances.row((contest_id, student_id, station_id))
+  inside(some(try saved.sheets.get(examiner_id)))
 }

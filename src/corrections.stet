@@ -75,10 +75,11 @@ export mutation strike_out(
   caller = access.writer(db, tx, contest_id)
   if not caller.is_chief() { caller.check_is_posted(db, station_id) }
   caller.check_stations_are_open()
-  sheet = access.sheet(db, caller, student_id, station_id)
+  var performance = db.performance(contest_id, student_id, station_id)
+  examiner_id = performance.sheets.keys().first() else ""
+  sheet = access.sheet(db, caller, student_id, station_id, examiner_id)
     else fail calls.not_found("There's no mark here that you can strike out.")
-  stored = db.sheets.get((contest_id, student_id, station_id)) else panic("it has just been read")
-  seen.check_unchanged(GivenMark { examiner_id: stored.owner, sheet: SheetForm(sheet) })
+  seen.check_unchanged(GivenMark { examiner_id, sheet: SheetForm(sheet) })
   if not sheet.missed_steps.is_empty() {
     match grounds {
       none => fail calls.invalid("Choose Wrong student or Retake.", field: "grounds")
@@ -92,14 +93,15 @@ export mutation strike_out(
     }
   }
 
-  db.sheets.remove((contest_id, student_id, station_id))
+  performance.sheets.retain((id, _) => id != examiner_id)
+  db.performances.put((contest_id, student_id, station_id), performance)
   outcome: Outcome = if grounds is some(chosen) {
     :struck_out_for(chosen, reason)
   } else {
     :struck_out(reason)
   }
 
-  record(edit db, edit tx, turn, sheet, outcome)
+  record(edit db, edit tx, turn, outcome, examiner_id, sheet)
 }
 
 // `seen` is the revision of the kept steps that the chief was shown.
@@ -117,16 +119,24 @@ export mutation clear_kept_steps(
     else fail calls.not_found("No steps are kept against that student here.")
   seen.check_unchanged(kept.revision)
   db.kept_steps.remove((contest_id, student_id, station_id))
-  record(edit db, edit tx, turn, none, :cleared(kept.steps, reason))
+  record(edit db, edit tx, turn, :cleared(kept.steps, reason))
 }
 
-pub fn record(edit db: State, edit tx: Tx, turn: Turn, was: Sheet?, outcome: Outcome) {
+pub fn record(
+  edit db: State,
+  edit tx: Tx,
+  turn: Turn,
+  outcome: Outcome,
+  examiner_id: Text? = none,
+  was: Sheet? = none,
+) {
   Turn { contest_id, student_id, station_id } = turn
   correction = Correction {
     at: tx.now,
     author_id: tx.user_id,
     student_id,
     station_id,
+    examiner_id,
     was,
     outcome,
   }

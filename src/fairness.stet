@@ -2,7 +2,7 @@
 // this. It calls none of the code that works them out, so that it would notice a mistake there.
 import server/private_rows { Private }
 import server/store
-import ./access { inside }
+import ./access { inside, saved_sheet }
 import ./rows { Report, Winner }
 import ./standings { KeptLine, Line, Standing }
 import ./state { State }
@@ -33,7 +33,7 @@ pub spec fn are_marks_of(lines: [Line], db: State, contest_id: Str, student_id: 
     and lines.all_distinct(line => line.station_id)
     and every id: Text {
       if db.stations.row((contest_id, id)) is not none
-          and db.sheets.row((contest_id, student_id, id)) is not none {
+          and db.performance(contest_id, student_id, id).sheets.size > 0 {
         any line in lines { line.station_id == id }
       }
     }
@@ -45,9 +45,8 @@ pub spec fn is_mark_of(line: Line, db: State, contest_id: Str, student_id: Str) 
 
   contest = db.contests.row(contest_id) else return false
   station = db.stations.row((contest_id, line.station_id)) else return false
-  stored = db.sheets.row((contest_id, student_id, line.station_id))
-  sheet = inside(stored) else return false
-  examiner_id = stored?.owner else return false
+  examiner_id = line.examiner_id
+  sheet = saved_sheet(db, contest_id, student_id, line.station_id, examiner_id) else return false
   their_mark = inside(db.demonstration_marks.row((contest_id, examiner_id))) else return false
   true_mark = inside(db.true_marks.row(contest_id)) else return false
   gap = their_mark - true_mark
@@ -92,7 +91,7 @@ pub spec fn has_finished(db: State, contest_id: Str, student_id: Str) -> Bool {
     and (any id: Text { db.stations.row((contest_id, id)) is not none })
     and every id: Text {
       db.stations.row((contest_id, id)) is none
-        or db.sheets.row((contest_id, student_id, id)) is not none
+        or db.performance(contest_id, student_id, id).sheets.size > 0
     }
 }
 
@@ -196,8 +195,11 @@ pub proof fn safety_comes_first(
 }
 
 spec fn has_missed_a_step(db: State, contest_id: Str, student_id: Str, station_id: Str) -> Bool {
-  is_on_sheet = inside(db.sheets.row((contest_id, student_id, station_id))) is some(sheet)
-    and sheet.missed_steps.size > 0
+  is_on_sheet = any id: Text {
+    saved_sheet(db, contest_id, student_id, station_id, id) is some(sheet)
+      and sheet.missed_steps.size > 0
+  }
+
   is_kept = inside(db.kept_steps.row((contest_id, student_id, station_id))) is some(kept)
     and kept.steps.size > 0
   db.stations.row((contest_id, station_id)) is not none and (is_on_sheet or is_kept)

@@ -36,8 +36,9 @@ export query my_queues(user: User, db: State, contest_id: Text) -> List<Queue> {
   claim if succeeds {
     every shown in result {
       every it in shown.candidates {
-        it.my_sheet is none
-          or db.sheets.row((contest_id, it.student.id, shown.station_id))?.owner == user.id
+        it.my_sheet
+          == access.saved_sheet(db, contest_id, it.student.id, shown.station_id, user.id)
+            .map(sheet => SheetForm(sheet))
       }
     }
   }
@@ -56,10 +57,13 @@ export query queue(user: User, db: State, contest_id: Text, station_id: Text) ->
 fn queue_at(db: State, examiner: Viewer, station_id: Str) -> Queue {
   contest_id = examiner.contest_id
   Station { title, task, safety_steps, .. } = stations.find(db, contest_id, station_id)
-  candidates = students.competing(db, contest_id).map(student => Candidate {
-    student,
-    is_marked: db.sheets.has((contest_id, student.id, station_id)),
-    my_sheet: access.sheet(db, examiner, student.id, station_id).map(sheet => SheetForm(sheet)),
+  candidates = students.competing(db, contest_id).map(student => {
+    mine = access.sheet(db, examiner, student.id, station_id, examiner.id)
+    Candidate {
+      student,
+      is_marked: not db.performance(contest_id, student.id, station_id).sheets.is_empty(),
+      my_sheet: mine.map(sheet => SheetForm(sheet)),
+    }
   })
 
   Queue { station_id, title, task, safety_steps, candidates }
@@ -72,11 +76,10 @@ export mutation save(
   turn: Turn,
   change: Edit<SheetForm?>,
 ) -> SheetForm? {
-  spec key = (turn.contest_id, turn.student_id, turn.station_id)
-  spec shown = access.inside((old db).sheets.row(key)).map(it => SheetForm(it))
+  spec shown = sheet_for(old db, turn, old tx.user_id).map(it => SheetForm(it))
   claim if succeeds {
     change.over(shown) returns some(form)
-      and access.inside(db.sheets.row(key)) is some(now)
+      and sheet_for(db, turn, tx.user_id) is some(now)
       and is_as_typed(now, form)
   }
 
@@ -87,8 +90,9 @@ export mutation save(
   student = students.find(db, contest_id, student_id)
   if student.is_withdrawn { fail calls.invalid("{student.name} has been withdrawn.") }
 
-  saved = access.sheet(db, examiner, student_id, station_id)
-  if saved is none and db.sheets.has((contest_id, student_id, station_id)) {
+  var performance = db.performance(contest_id, student_id, station_id)
+  saved = access.sheet(db, examiner, student_id, station_id, examiner.id)
+  if saved is none and not performance.sheets.is_empty() {
     fail calls.invalid("Another examiner has already marked {student.name} here.")
   }
 
@@ -96,12 +100,17 @@ export mutation save(
     else fail calls.invalid("Enter a mark.", field: "mark")
   examiner.contest.check_mark(typed.mark)
   sheet = read_sheet(typed, stations.find(db, contest_id, station_id))
-  db.sheets.put((contest_id, student_id, station_id), Private(examiner.id, sheet))
+  performance.sheets[examiner.id] = Private(examiner.id, sheet)
+  db.performances.put((contest_id, student_id, station_id), performance)
   if saved is some(was) and was != sheet {
-    corrections.record(edit db, edit tx, turn, was, :changed_to(sheet))
+    corrections.record(edit db, edit tx, turn, :changed_to(sheet), examiner.id, was)
   }
 
   SheetForm(sheet)
+}
+
+spec fn sheet_for(db: State, turn: Turn, examiner_id: Str) -> Sheet? {
+  access.saved_sheet(db, turn.contest_id, turn.student_id, turn.station_id, examiner_id)
 }
 
 // The missed steps are saved once each, in the station's order.
@@ -133,6 +142,6 @@ export query my_round(user: User, db: State, contest_id: Text) -> List<Visit> {
   student.check_has_part()
   stations.of_contest(db, contest_id).map((id, station) => Visit {
     station: station.title,
-    is_done: db.sheets.has((contest_id, student.id, id)),
+    is_done: not db.performance(contest_id, student.id, id).sheets.is_empty(),
   })
 }

@@ -24,7 +24,7 @@ import ./students
 pub type Secret =
   | true_mark(Mark)
   | demonstration_mark(examiner_id: Text, mark: Mark)
-  | sheet(student_id: Text, station_id: Text, sheet: Sheet)
+  | sheet(student_id: Text, station_id: Text, examiner_id: Text, sheet: Sheet)
   | kept_steps(student_id: Text, station_id: Text, kept: KeptSteps)
 
 // This doesn't use a Viewer, or a mistake there would change the rule along with the code.
@@ -36,7 +36,7 @@ spec fn may_know(db: State, user: User, id: Str, secret: Secret) -> Bool {
       :demonstration_mark(examiner_id, _) => rules.is_demonstration_over(db, id)
         or not db.demonstration_marks.has((id, examiner_id))
         or examiner_id == user.id
-      :sheet(_, _, _) | :kept_steps(_, _, _) => true
+      :sheet(_, _, _, _) | :kept_steps(_, _, _) => true
     }
   }
 
@@ -44,8 +44,7 @@ spec fn may_know(db: State, user: User, id: Str, secret: Secret) -> Bool {
     :true_mark(_) =>
       db.demonstration_marks.has((id, user.id)) and db.contests.get(id)?.stage is some(:released)
     :demonstration_mark(examiner_id, _) => examiner_id == user.id
-    :sheet(student_id, station_id, _) =>
-      db.sheets.get((id, student_id, station_id))?.owner == user.id
+    :sheet(_, _, examiner_id, _) => examiner_id == user.id
     :kept_steps(_, _, _) => false
   }
 }
@@ -59,10 +58,12 @@ fn change(edit db: State, id: Str, secret: Secret) {
     :true_mark(mark) => db.true_marks.put(id, Private(id, mark))
     :demonstration_mark(examiner_id, mark) =>
       db.demonstration_marks.put((id, examiner_id), Private(examiner_id, mark))
-    :sheet(student_id, station_id, sheet) => {
-      // It's no secret whether a student has been marked.
-      saved = db.sheets.get((id, student_id, station_id)) else return
-      db.sheets.put((id, student_id, station_id), Private(saved.owner, sheet))
+    :sheet(student_id, station_id, examiner_id, sheet) => {
+      // It's no secret how many have marked a student.
+      var saved = db.performances.get((id, student_id, station_id)) else return
+      if not saved.sheets.has(examiner_id) { return }
+      saved.sheets[examiner_id] = Private(examiner_id, sheet)
+      db.performances.put((id, student_id, station_id), saved)
     }
     :kept_steps(student_id, station_id, kept) =>
       db.kept_steps.put((id, student_id, station_id), Private(id, kept))
@@ -117,7 +118,7 @@ pub fn kept_by_queues(edit db: State, user: User, id: Text, secret: Secret) -> K
 
   // The prover can't compare two runs that read sheets in a nested `map`. So `my_queues` has a
   // claim of its own about whose sheets it shows, and access.tests covers the rest.
-  if secret is :sheet(_, _, _) { return proof_only(true) }
+  if secret is :sheet(_, _, _, _) { return proof_only(true) }
   is_kept(edit db, user, id, secret, it => marking.my_queues(user, it, id))
 }
 

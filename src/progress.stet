@@ -181,7 +181,8 @@ fn finish_marking(db: State, contest_id: Str) -> List<Todo> {
 
   competing = students.competing(db, contest_id)
   stations.of_contest(db, contest_id).map((id, station) => {
-    waiting = competing.filter(student => not db.sheets.has((contest_id, student.id, id)))
+    waiting =
+      competing.filter(student => db.performance(contest_id, student.id, id).sheets.is_empty())
     marked = competing.size - waiting.size
     Todo {
       text: "Finish marking at {station.title} ({marked} of {competing.size})",
@@ -198,7 +199,7 @@ spec fn is_fully_marked(db: State, contest_id: Str) -> Bool {
       if db.parts.row((contest_id, student_id)) is some(:student(entry))
           and not entry.is_withdrawn
           and db.stations.row((contest_id, station_id)) is not none {
-        db.sheets.row((contest_id, student_id, station_id)) is not none
+        db.performance(contest_id, student_id, station_id).sheets.size > 0
       }
     }
   }

@@ -69,7 +69,8 @@ pub data Correction {
   author_id: Text,
   student_id: Text,
   station_id: Text,
-  was: Sheet?,  // A clearing has none, since it leaves the mark alone.
+  examiner_id: Text? = none,  // Whose mark it was. Earlier versions didn't say.
+  was: Sheet?,                // A clearing has none, since it leaves the mark alone.
   outcome: Outcome,
 }
 

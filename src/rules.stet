@@ -6,7 +6,8 @@ import server/saved_state { Tx }
 import ../share/roles { Role }
 import ../share/stage { Stage }
 import ./fairness
-import ./rows { Correction, KeptSteps, Mark, Part }
+import ./performance { Performance }
+import ./rows { Correction, KeptSteps, Mark, Part, Sheet }
 import ./state { State }
 
 fn is_by_chief(db: State, tx: Tx, contest_id: Str) -> Bool {
@@ -269,52 +270,69 @@ pub spec fn nobody_marks_once_it_is_over(before: State, after: State) -> Bool {
 // ## The stations
 
 pub fn marks_change_only_while_open(before: State, after: State) -> Bool {
-  after.sheets.all_changes(
-    before.sheets,
+  after.performances.all_changes(
+    before.performances,
     ((contest_id, _, _), _, _) => stage_of(before, contest_id) is some(:stations),
   )
 }
 
+fn sheet_in(row: Performance?, examiner_id: Str) -> Sheet? {
+  saved = try row
+  unseal(some(copy try saved.sheets.get(examiner_id)))
+}
+
+// Tests each sheet that `row` has and `other` lacks, or has with other contents.
+fn all_differing(row: Performance?, other: Performance?, rule: fn(Text, Sheet) -> Bool) -> Bool {
+  saved = row else return true
+  saved.sheets.all((examiner_id, _) => {
+    sheet = sheet_in(row, examiner_id) else return false
+    sheet_in(other, examiner_id) == sheet or rule(examiner_id, sheet)
+  })
+}
+
 pub fn posted_examiners_give_marks(before: State, after: State, tx: Tx) -> Bool {
-  after.sheets.all_changes(before.sheets, ((contest_id, _, station_id), _, sheet) => {
-    stored = sheet else return true
-    stored.owner == tx.user_id
-      and is_by_examiner(before, tx, contest_id)
-      and before.posts.has((contest_id, tx.user_id, station_id))
-      and before.demonstration_marks.has((contest_id, tx.user_id))
-      and is_within_maximum(before, contest_id, unseal(sheet)?.mark)
+  after.performances.all_changes(before.performances, ((contest_id, _, station_id), was, now) => {
+    all_differing(now, was, (examiner_id, sheet) => {
+      examiner_id == tx.user_id
+        and is_by_examiner(before, tx, contest_id)
+        and before.posts.has((contest_id, tx.user_id, station_id))
+        and before.demonstration_marks.has((contest_id, tx.user_id))
+        and is_within_maximum(before, contest_id, sheet.mark)
+    })
   })
 }
 
 pub fn marks_are_for_competing_students(before: State, after: State) -> Bool {
-  after.sheets.all_changes(before.sheets, ((contest_id, student_id, _), _, sheet) => {
-    sheet is none or is_competing(before.parts.get((contest_id, student_id)))
+  after.performances.all_changes(before.performances, ((contest_id, student_id, _), was, now) => {
+    all_differing(now, was, (_, _) => is_competing(before.parts.get((contest_id, student_id))))
   })
 }
 
 fn is_competing(part: Part?) -> Bool { part is some(:student(entry)) and not entry.is_withdrawn }
 
 pub fn missed_steps_are_the_stations(before: State, after: State) -> Bool {
-  after.sheets.all_changes(before.sheets, ((contest_id, _, station_id), _, stored) => {
-    sheet = unseal(stored) else return true
-    station = before.stations.get((contest_id, station_id)) else return false
-    sheet.missed_steps.all(step => station.safety_steps.has(step))
+  after.performances.all_changes(before.performances, ((contest_id, _, station_id), was, now) => {
+    all_differing(now, was, (_, sheet) => {
+      station = before.stations.get((contest_id, station_id)) else return false
+      sheet.missed_steps.all(step => station.safety_steps.has(step))
+    })
   })
 }
 
 pub fn marks_stay_their_examiners(before: State, after: State, tx: Tx) -> Bool {
-  after.sheets.all_changes(before.sheets, ((contest_id, _, station_id), previous, next) => {
-    stored = previous else return true
+  after.performances.all_changes(before.performances, ((contest_id, _, station_id), was, now) => {
     is_posted = is_by_examiner(before, tx, contest_id)
       and before.posts.has((contest_id, tx.user_id, station_id))
-    (stored.owner == tx.user_id and is_posted)
-      or (next is none and is_by_chief(before, tx, contest_id))
+    all_differing(was, now, (examiner_id, _) => {
+      (examiner_id == tx.user_id and is_posted)
+        or (sheet_in(now, examiner_id) is none and is_by_chief(before, tx, contest_id))
+    })
   })
 }
 
 pub fn corrections_are_logged(before: State, after: State) -> Bool {
-  after.sheets.all_changes(before.sheets, ((contest_id, student_id, station_id), previous, _) => {
-    previous is none or is_newly_logged(before, after, contest_id, student_id, station_id)
+  after.performances.all_changes(before.performances, (key, was, now) => {
+    all_differing(was, now, (_, _) => false) or is_newly_logged(before, after, key.0, key.1, key.2)
   })
 }
 
@@ -349,7 +367,9 @@ pub fn log_says_what_happened(before: State, after: State, tx: Tx) -> Bool {
   after.corrections.all_changes(before.corrections, ((contest_id, _), _, row) => {
     logged = unseal(row) else return true
     key: (Text, Text, Text) = (contest_id, logged.student_id, logged.station_id)
-    (was, now) = (unseal(before.sheets.get(key)), unseal(after.sheets.get(key)))
+    (old_row, new_row) = (before.performances.get(key), after.performances.get(key))
+    examiner_id = logged.examiner_id else ""
+    (was, now) = (sheet_in(old_row, examiner_id), sheet_in(new_row, examiner_id))
     (was_kept, now_kept) =
       (steps_in(before.kept_steps.get(key)), steps_in(after.kept_steps.get(key)))
     missed: List<Text> = copy was?.missed_steps else []
@@ -360,13 +380,16 @@ pub fn log_says_what_happened(before: State, after: State, tx: Tx) -> Bool {
       :struck_out_for(:retake, _) => now is none
         and missed.all(step => now_kept.has(step))
         and now_kept.all(step => was_kept.has(step) or missed.has(step))
-      :cleared(steps, _) => now == was and steps == was_kept and after.kept_steps.get(key) is none
+      :cleared(steps, _) =>
+        new_row == old_row and steps == was_kept and after.kept_steps.get(key) is none
     }
 
     has_old_mark = if logged.outcome is :cleared(_, _) {
       logged.was is none
     } else {
-      was is not none and was == logged.was
+      was is not none
+        and was == logged.was
+        and all_differing(old_row, new_row, (id, _) => id == logged.examiner_id)
     }
 
     logged.author_id == tx.user_id and logged.at == tx.now and has_old_mark and has_outcome
@@ -401,10 +424,12 @@ pub fn marks_have_gaps(db: State) -> Bool {
     not contest.stage.has_opened_stations() or db.true_marks.has(id)
   })
 
-  has_true_marks and db.sheets.keys_in(:all).all(key => {
-    sheet = db.sheets.get(key) else return true
-    stage_of(db, key.0) is some(:stations | :released)
-      and db.demonstration_marks.has((key.0, sheet.owner))
+  has_true_marks and db.performances.keys_in(:all).all(key => {
+    saved = db.performances.get(key) else return true
+    saved.sheets.all((examiner_id, _) => {
+      stage_of(db, key.0) is some(:stations | :released)
+        and db.demonstration_marks.has((key.0, examiner_id))
+    })
   })
 }
 
@@ -414,7 +439,7 @@ pub fn release_waits_for_marks(before: State, after: State) -> Bool {
     stations = after.stations.keys_in(:under(id))
     after.parts.keys_in(:under(id)).all(person => {
       not is_competing(after.parts.get(person))
-        or stations.all(station => after.sheets.has((id, person.1, station.1)))
+        or stations.all(station => after.performance(id, person.1, station.1).sheets.size > 0)
     })
   })
 }

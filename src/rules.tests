@@ -19,7 +19,7 @@ fn sample(stage: Stage) -> State {
   db.demonstration_marks.insert(("cup", "eve"), Private("eve", 34))
   db.posts.insert(("cup", "eve", "drip"), ())
   db.posts.insert(("cup", "ed", "cast"), ())
-  db.sheets.insert(("cup", "bo", "drip"), sheet_by("sam", 20))
+  db.performances.insert(("cup", "bo", "drip"), sheet_by("sam", 20))
   db.corrections.insert(("cup", "1"), Private("cup", striking_out("sam")))
   db
 }
@@ -31,6 +31,7 @@ fn striking_out(author_id: Str) -> Correction {
     author_id,
     student_id: "bo",
     station_id: "drip",
+    examiner_id: "sam",
     was: sheet_of(20),
     outcome: :struck_out("Wrong student"),
   }
@@ -38,7 +39,11 @@ fn striking_out(author_id: Str) -> Correction {
 
 fn sheet_of(mark: Mark) -> Sheet { Sheet { mark, missed_steps: [], feedback: "" } }
 
-fn sheet_by(examiner_id: Str, mark: Mark) -> Private<Sheet> { Private(examiner_id, sheet_of(mark)) }
+fn marked(sheets: [(Str, Sheet)]) -> Performance {
+  Performance { sheets: Map.of(sheets, ((id, sheet)) => (Text(id), Private(id, sheet))) }
+}
+
+fn sheet_by(examiner_id: Str, mark: Mark) -> Performance { marked([(examiner_id, sheet_of(mark))]) }
 
 fn entered(number: Int, is_withdrawn: Bool = false) -> Part {
   :student(Entry { number, is_withdrawn })
@@ -255,8 +260,8 @@ test "once the true mark is set, only someone who has marked joins the panel" {
   expect (broken is none) == (id == "eve")
 }
 
-fn may_mark(stage: Stage, user_id: Str, station_id: Str, sheet: Private<Sheet>) -> Bool {
-  is_allowed(stage, user_id, db => db.sheets.put(("cup", "ann", station_id), sheet))
+fn may_mark(stage: Stage, user_id: Str, station_id: Str, performance: Performance) -> Bool {
+  is_allowed(stage, user_id, db => db.performances.put(("cup", "ann", station_id), performance))
 }
 
 test "marks change only while the stations are open" {
@@ -275,9 +280,11 @@ test "only someone who is still an examiner gives a mark" {
   key: (Text, Text, Text) = ("cup", "ann", "drip")
   rule = "a mark is within the maximum, from a posted examiner who has a gap"
   var open = sample(:stations)
-  expect broken_rule(open, "eve", :student, db => db.sheets.put(key, sheet_by("eve", 40))) == rule
+  expect broken_rule(open, "eve", :student, db => db.performances.put(key, sheet_by("eve", 40)))
+    == rule
   open.parts.put(("cup", "eve"), :chief)
-  expect broken_rule(open, "eve", :chief, db => db.sheets.put(key, sheet_by("eve", 40))) == rule
+  expect broken_rule(open, "eve", :chief, db => db.performances.put(key, sheet_by("eve", 40)))
+    == rule
 
   by_demoted = broken_rule(sample(:demonstration), "ed", :student, db => {
     db.demonstration_marks.put(("cup", "ed"), Private("ed", 30))
@@ -288,16 +295,16 @@ test "only someone who is still an examiner gives a mark" {
 
 test "a mark is for a competing student" {
   var before = sample(:stations)
-  before.sheets.remove(("cup", "bo", "drip"))
+  before.performances.remove(("cup", "bo", "drip"))
   broken = broken_rule(before, "eve", :examiner, db => {
-    db.sheets.put(("cup", each("bo", "cy", "ed", "cleo"), "drip"), sheet_by("eve", 40))
+    db.performances.put(("cup", each("bo", "cy", "ed", "cleo"), "drip"), sheet_by("eve", 40))
   })
 
   expect broken == "a mark is for a competing student"
 }
 
 fn may_tick(missed_steps: List<Text>) -> Bool {
-  may_mark(:stations, "eve", "drip", Private("eve", Sheet { ..sheet_of(40), missed_steps }))
+  may_mark(:stations, "eve", "drip", marked([("eve", Sheet { ..sheet_of(40), missed_steps })]))
 }
 
 test "a mark has only its station's safety steps" {
@@ -315,7 +322,7 @@ fn may_strike_out(
   before.parts.insert(("cup", "sam"), :examiner)
   before.posts.insert(("cup", "sam", sams_post), ())
   broken = broken_rule(before, user_id, role_of(user_id), db => {
-    db.sheets.remove(("cup", "bo", "drip"))
+    db.performances.remove(("cup", "bo", "drip"))
     db.corrections.insert((logged_in, "2"), Private(logged_in, logged))
   })
 
@@ -325,10 +332,16 @@ fn may_strike_out(
 // Eve changes a mark of Ann's from 20 to `mark`.
 fn may_correct(given_by: Str, mark: Mark, logged: Outcome) -> Bool {
   var before = sample(:stations)
-  before.sheets.insert(("cup", "ann", "drip"), sheet_by(given_by, 20))
-  correction = Correction { ..striking_out("eve"), student_id: "ann", outcome: logged }
+  before.performances.insert(("cup", "ann", "drip"), sheet_by(given_by, 20))
+  correction = Correction {
+    ..striking_out("eve"),
+    student_id: "ann",
+    examiner_id: given_by,
+    outcome: logged,
+  }
+
   broken = broken_rule(before, "eve", :examiner, db => {
-    db.sheets.put(("cup", "ann", "drip"), sheet_by("eve", mark))
+    db.performances.put(("cup", "ann", "drip"), sheet_by("eve", mark))
     db.corrections.insert(("cup", "2"), Private("cup", correction))
   })
 
@@ -344,7 +357,7 @@ test "only its examiner changes a mark, while posted there, though a chief may s
 }
 
 test "every correction is logged, and the log never changes" {
-  expect not is_allowed(:stations, "cleo", db => db.sheets.remove(("cup", "bo", "drip")))
+  expect not is_allowed(:stations, "cleo", db => db.performances.remove(("cup", "bo", "drip")))
   expect not is_allowed(:stations, "cleo", db => db.corrections.remove(("cup", "1")))
 }
 
@@ -354,6 +367,8 @@ test "the log has the right turn, author, time, old mark and new mark" {
     Correction { ..right, student_id: "ann" },
     Correction { ..right, station_id: "cast" },
     Correction { ..right, author_id: "sam" },
+    Correction { ..right, examiner_id: "eve" },
+    Correction { ..right, examiner_id: none },
     Correction { ..right, at: right.at + 1s },
     Correction { ..right, was: sheet_of(21) },
     Correction { ..right, outcome: :changed_to(sheet_of(0)) },
@@ -373,10 +388,9 @@ fn kept(steps: List<Text>) -> Private<KeptSteps> {
 // Bo has step A kept from an earlier attempt, and missed step B on this one.
 fn with_kept_step(stage: Stage = :stations) -> State {
   var db = sample(stage)
-  db.sheets.put(("cup", "bo", "drip"), Private("sam", Sheet {
-    ..sheet_of(20),
-    missed_steps: ["B"],
-  }))
+  db.performances.put(("cup", "bo", "drip"), marked([
+    ("sam", Sheet { ..sheet_of(20), missed_steps: ["B"] }),
+  ]))
 
   db.kept_steps.put(("cup", "bo", "drip"), kept(["A"]))
   db
@@ -396,7 +410,7 @@ test "a strike-out keeps a mark's missed steps, unless it's for the wrong studen
   }
 
   broken = broken_rule(with_kept_step(), "cleo", :chief, db => {
-    db.sheets.remove(("cup", "bo", "drip"))
+    db.performances.remove(("cup", "bo", "drip"))
     db.kept_steps.put(("cup", "bo", "drip"), kept(steps))
     db.corrections.insert(("cup", "2"), Private("cup", logged))
   })
@@ -411,6 +425,7 @@ test "a strike-out keeps a mark's missed steps, unless it's for the wrong studen
 fn may_clear(stage: Stage, user_id: Str, logged_steps: List<Text>) -> Bool {
   logged = Correction {
     ..striking_out(user_id),
+    examiner_id: none,
     was: none,
     outcome: :cleared(logged_steps, "A slip"),
   }
@@ -449,10 +464,10 @@ test "the log has no correction that wasn't made" {
 test "one row of the log doesn't cover two corrections" {
   var before = sample(:stations)
   other: (Text, Text, Text) = each(("cup", "ann", "drip"), ("cup", "bo", "cast"))
-  before.sheets.insert(other, sheet_by("sam", 20))
+  before.performances.insert(other, sheet_by("sam", 20))
   broken = broken_rule(before, "cleo", :chief, db => {
-    db.sheets.remove(other)
-    db.sheets.remove(("cup", "bo", "drip"))
+    db.performances.remove(other)
+    db.performances.remove(("cup", "bo", "drip"))
     db.corrections.insert(("cup", "2"), Private("cup", striking_out("cleo")))
   })
 
@@ -474,11 +489,11 @@ test "the release waits for every competing student's marks" {
   (has_drip, has_cast) = (each(true, false), each(true, false))
   var before = sample(:stations)
   if has_drip {
-    before.sheets.insert(("cup", "ann", "drip"), sheet_by("eve", 40))
+    before.performances.insert(("cup", "ann", "drip"), sheet_by("eve", 40))
   }
 
   if has_cast {
-    before.sheets.insert(("cup", "ann", "cast"), sheet_by("eve", 40))
+    before.performances.insert(("cup", "ann", "cast"), sheet_by("eve", 40))
   }
 
   broken = broken_rule(before, "cleo", :chief, db => db.contests.put("cup", contest_at(:released)))

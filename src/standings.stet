@@ -100,7 +100,7 @@ fn lines_for(
 
   claim are_marks_of(result, db, chief.contest_id, student_id)
   claim (result.size >= all_stations.size) == every id, _ in all_stations {
-    db.sheets.row((chief.contest_id, student_id, id)) is not none
+    db.performance(chief.contest_id, student_id, id).sheets.size > 0
   }
 
   var lines = List<Line>()
@@ -109,7 +109,7 @@ fn lines_for(
     invariant every line in lines { not _rest.has(line.station_id) }
     invariant every done, _ in all_stations {
       _rest.has(done)
-        or db.sheets.row((chief.contest_id, student_id, done)) is none
+        or db.performance(chief.contest_id, student_id, done).sheets.size == 0
         or any line in lines { line.station_id == done }
     }
 
@@ -151,7 +151,7 @@ fn kept_for(
 fn line_for(db: State, chief: Viewer, student_id: Str, station_id: Str, station: Station) -> Line? {
   claim if result is some(line) { 0 <= line.score.adjusted <= chief.contest.maximum }
   claim if chief.is_chief() {
-    (result is none) == (db.sheets.row((chief.contest_id, student_id, station_id)) is none)
+    (result is none) == (db.performance(chief.contest_id, student_id, station_id).sheets.size == 0)
   }
 
   claim if result is some(line)
@@ -160,8 +160,8 @@ fn line_for(db: State, chief: Viewer, student_id: Str, station_id: Str, station:
     line.station_id == station_id and fairness.is_mark_of(line, db, chief.contest_id, student_id)
   }
 
-  sheet = try access.sheet(db, chief, student_id, station_id)
-  examiner_id = (try db.sheets.get((chief.contest_id, student_id, station_id))).owner
+  examiner_id = try db.performance(chief.contest_id, student_id, station_id).sheets.keys().first()
+  sheet = try access.sheet(db, chief, student_id, station_id, examiner_id)
   examiner = demonstration.calibration(db, chief, examiner_id)
   gap = examiner.gap else panic("nobody marks until they have a gap")
   score = StationScore {

@@ -5,9 +5,8 @@ import server/private_rows { Private }
 import server/saved_state
 import server/store
 import ../share/roles { Role }
-import ./rows {
-  Contest, Correction, KeptSteps, Mark, Part, Report, Sheet, Station, UserName, Winner,
-}
+import ./performance { Performance }
+import ./rows { Contest, Correction, KeptSteps, Mark, Part, Report, Station, UserName, Winner }
 import ./rules
 
 // The comment above each table gives its key.
@@ -37,8 +36,8 @@ pub type State {
   // By contest and examiner.
   pub demonstration_marks: store.Table<(Text, Text), Private<Mark>> = store.Table(),
 
-  // By contest, student and station. A sheet's owner is the examiner who filled it in.
-  pub sheets: store.Table<(Text, Text, Text), Private<Sheet>> = store.Table(),
+  // By contest, student and station. Read one with `State.performance`.
+  pub performances: store.Table<(Text, Text, Text), Performance> = store.Table(),
 
   // By contest, student and station.
   pub kept_steps: store.Table<(Text, Text, Text), Private<KeptSteps>> = store.Table(),
@@ -53,7 +52,12 @@ pub type State {
   pub podiums: store.Table<Text, List<Winner>> = store.Table(),
 }
 
-pub State is store.Tables
+pub State is store.Tables { performances as "sheets" }
+
+// One that has no row has no marks yet.
+pub fn State.performance(self, contest_id: Str, student_id: Str, station_id: Str) -> Performance {
+  @performances.get((contest_id, student_id, station_id)) else Performance {}
+}
 
 // A loop that adds people to one contest says this, so that the rules can be proved of it.
 pub spec fn State.has_same_parts_outside(self, before: State, contest_id: Str) -> Bool {
@@ -70,9 +74,11 @@ pub spec fn State.has_every_gap(self) -> Bool {
   }
 
   has_true_marks and every key: (Text, Text, Text) {
-    if @sheets.row(key) is some(sheet) {
-      @contests.row(key.0)?.stage is some(:stations | :released)
-        and @demonstration_marks.row((key.0, sheet.owner)) is not none
+    every examiner_id: Text {
+      if @performances.row(key) is some(saved) and saved.sheets.has(examiner_id) {
+        @contests.row(key.0)?.stage is some(:stations | :released)
+          and @demonstration_marks.row((key.0, examiner_id)) is not none
+      }
     }
   }
 }

@@ -7,7 +7,6 @@ import ./account { signed_in }
 import ./contests
 import ./cup { Actor, Cup, column }
 import ./main { play_on }
-import ./people
 import ./stations
 
 with scenarios

@@ -31,7 +31,9 @@ view PanelScreen(id: Text) at "/contests/{id}/panel" in ContestFrame {
 
   <hgroup>
     <h2>"Panel"</h2>
-    <p>"Several examiners can share a station. Any of them may mark a student there, until the performance has its number of marks."</p>
+    <p>
+      "Several examiners can share a station. Any of them may mark a student there, until the performance has its number of marks."
+    </p>
   </hgroup>
   if @is_open {
     <PeoplePicker

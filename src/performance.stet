@@ -1,0 +1,19 @@
+// One student's performance at one station, as it's saved.
+import server/private_rows { Private }
+import server/store
+import ./rows { Sheet }
+
+pub data Performance {
+  sheets: Map<Text, Private<Sheet>> = Map(),  // By examiner, so that nobody gives two marks.
+} where sheets.size <= 5
+
+// Each of these rows was once a single sheet, whose owner was its examiner.
+pub Performance is store.Row {
+  version = 2
+
+  fn upgrade(take old: Private<Sheet>) -> Performance {
+    var sheets = Map<Text, Private<Sheet>>()
+    sheets[old.owner] = old
+    Performance { sheets }
+  }
+}
