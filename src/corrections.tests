@@ -16,7 +16,8 @@ import ./account
 with scenarios
 
 fn raw_marks(cup: Cup, student: Actor) -> List<Int> {
-  cup.chief.send(Server.standings.of_student(cup.id, student.id)).lines.map(it => Int(it.score.raw))
+  lines = cup.chief.send(Server.standings.of_student(cup.id, student.id)).lines
+  lines.flat_map(line => line.score.marks.map(it => Int(it.raw)))
 }
 
 fn logged(cup: Cup) -> List<LogEntry> {
@@ -92,7 +93,7 @@ test "a late strike-out of one examiner's mark leaves a colleague's equal mark" 
     cup.mark(cup.eve, cup.bo, cup.injection, 37)
     wait(30s)
     lines = cup.chief.send(Server.standings.of_student(cup.id, cup.bo.id)).lines
-    expect lines.map(it => copy it.examiner) == ["eve", "eve"]
+    expect lines.flat_map(line => line.markers.map(it => copy it.name)) == ["eve", "eve"]
   })
 }
 

@@ -18,13 +18,13 @@ pub Calibration is fields.Fields
 // A chief gets the whole panel, and an examiner just themselves.
 pub data Demonstration { true_mark: Mark?, examiners: List<Calibration> }
 
-pub fn calibration(db: State, viewer: Viewer, id: Str) -> Calibration {
-  mark = access.demonstration_mark(db, viewer, id)
-  gap = match (mark, access.true_mark(db, viewer)) {
-    (some(given), some(true_mark)) => some(scoring.gap(given, true_mark))
-    else => none
-  }
+pub fn gap_of(db: State, viewer: Viewer, examiner_id: Str) -> Gap? {
+  mark = try access.demonstration_mark(db, viewer, examiner_id)
+  scoring.gap(mark, try access.true_mark(db, viewer))
+}
 
+fn calibration(db: State, viewer: Viewer, id: Str) -> Calibration {
+  (mark, gap) = (access.demonstration_mark(db, viewer, id), gap_of(db, viewer, id))
   has_marked = db.demonstration_marks.has((viewer.contest_id, id))
   Calibration { id, name: names.in_contest(db, viewer.contest_id, id), has_marked, mark, gap }
 }

@@ -3,7 +3,7 @@
 import server/private_rows { Private }
 import server/store
 import ./access { inside, saved_sheet }
-import ./rows { Report, Winner }
+import ./rows { AdjustedMark, Report, StationScore, Winner }
 import ./standings { KeptLine, Line, Standing }
 import ./state { State }
 import ./students { Student }
@@ -25,38 +25,77 @@ pub spec fn students_in(standings: [Standing]) -> [Student] { standings.map(it =
 
 // ## Marks
 
-// There's one line for each station where the student has been marked.
+// There's one line for each station.
 pub spec fn are_marks_of(lines: [Line], db: State, contest_id: Str, student_id: Str) -> Bool {
   opaque
 
-  (every line in lines { is_mark_of(line, db, contest_id, student_id) })
+  (every line in lines { is_line_of(line, db, contest_id, student_id) })
     and lines.all_distinct(line => line.station_id)
     and every id: Text {
-      if db.stations.row((contest_id, id)) is not none
-          and db.performance(contest_id, student_id, id).sheets.size > 0 {
+      if db.stations.row((contest_id, id)) is not none {
         any line in lines { line.station_id == id }
       }
     }
 }
 
-// The line has what the examiner entered, and is adjusted by that examiner's gap.
-pub spec fn is_mark_of(line: Line, db: State, contest_id: Str, student_id: Str) -> Bool {
+// The line has one mark from each examiner who gave one, and their averages if it's complete.
+pub spec fn is_line_of(line: Line, db: State, contest_id: Str, student_id: Str) -> Bool {
+  opaque
+
+  Line { station_id, markers, score, .. } = line
+  db.stations.row((contest_id, station_id))?.title == score.station
+    and markers.all_distinct(it => it.id)
+    and (every id: Text {
+      if saved_sheet(db, contest_id, student_id, station_id, id) is not none {
+        any it in markers { it.id == id }
+      }
+    })
+    and score.marks.size == markers.size
+    and (every i, mark in score.marks {
+      is_mark_of(mark, db, contest_id, student_id, station_id, markers[i].id)
+    })
+    and (score.averages is not none) == is_complete(db, contest_id, student_id, station_id)
+    and has_exact_averages(score)
+}
+
+// It has what the examiner entered, and is adjusted by that examiner's gap.
+pub spec fn is_mark_of(
+  mark: AdjustedMark,
+  db: State,
+  contest_id: Str,
+  student_id: Str,
+  station_id: Str,
+  examiner_id: Str,
+) -> Bool {
   opaque
 
   contest = db.contests.row(contest_id) else return false
-  station = db.stations.row((contest_id, line.station_id)) else return false
-  examiner_id = line.examiner_id
-  sheet = saved_sheet(db, contest_id, student_id, line.station_id, examiner_id) else return false
+  sheet = saved_sheet(db, contest_id, student_id, station_id, examiner_id) else return false
   their_mark = inside(db.demonstration_marks.row((contest_id, examiner_id))) else return false
   true_mark = inside(db.true_marks.row(contest_id)) else return false
   gap = their_mark - true_mark
 
-  line.score.station == station.title
-    and line.score.raw == sheet.mark
-    and line.score.gap == gap
-    and line.score.adjusted == max(0, min(sheet.mark - gap, contest.maximum))
-    and line.score.missed_steps == sheet.missed_steps
-    and line.score.feedback == sheet.feedback
+  mark.raw == sheet.mark
+    and mark.gap == gap
+    and mark.adjusted == max(0, min(sheet.mark - gap, contest.maximum))
+    and mark.missed_steps == sheet.missed_steps
+    and mark.feedback == sheet.feedback
+}
+
+// They're in sixtieths, and nothing is lost to rounding.
+pub spec fn has_exact_averages(score: StationScore) -> Bool {
+  opaque
+
+  averages = score.averages else return true
+  score.marks.size > 0
+    and averages.raw * score.marks.size == score.marks.sum(it => Int(it.raw)) * 60
+    and averages.adjusted * score.marks.size == score.marks.sum(it => Int(it.adjusted)) * 60
+}
+
+pub spec fn is_complete(db: State, contest_id: Str, student_id: Str, station_id: Str) -> Bool {
+  station = db.stations.row((contest_id, station_id)) else return false
+  saved = db.performances.row((contest_id, student_id, station_id)) else return false
+  saved.sheets.size >= station.examiners
 }
 
 // The lines have the steps that are kept against the student at each station, and no others.
@@ -90,8 +129,7 @@ pub spec fn has_finished(db: State, contest_id: Str, student_id: Str) -> Bool {
     and not entry.is_withdrawn
     and (any id: Text { db.stations.row((contest_id, id)) is not none })
     and every id: Text {
-      db.stations.row((contest_id, id)) is none
-        or db.performance(contest_id, student_id, id).sheets.size > 0
+      db.stations.row((contest_id, id)) is none or is_complete(db, contest_id, student_id, id)
     }
 }
 
@@ -109,11 +147,12 @@ pub spec fn is_ahead(a: Standing, b: Standing) -> Bool {
 }
 
 pub spec fn is_safe(standing: Standing) -> Bool {
-  (every line in standing.lines { line.score.missed_steps.size == 0 })
-    and every line in standing.kept { line.miss.steps.size == 0 }
+  (every line in standing.lines {
+    every mark in line.score.marks { mark.missed_steps.size == 0 }
+  }) and every line in standing.kept { line.miss.steps.size == 0 }
 }
 
-pub spec fn total(lines: [Line]) -> Int { lines.sum(line => line.score.adjusted) }
+pub spec fn total(lines: [Line]) -> Int { lines.sum(line => line.score.averages?.adjusted else 0) }
 
 // ## Results
 
@@ -151,7 +190,7 @@ pub spec fn has_report(
 pub spec fn is_report_of(report: Report, standing: Standing, everyone: [Standing]) -> Bool {
   opaque
 
-  report.scores == standing.lines.map(line => line.score)
+  report.scores == standing.lines.filter(line => line.score.marks.size > 0).map(line => line.score)
     and report.earlier_misses == standing.kept.map(line => line.miss)
     and report.placing?.place == standing.place
     and if report.placing is some(placing) {

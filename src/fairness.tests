@@ -168,14 +168,16 @@ fn expect_same_standings(cup: Cup, model: Model) {
     expect student.name == pupil.name
     expect place == model.place(pupil, adjusted)
     expect raw_place == model.place(pupil, it => it.grade.mark)
-    expect lines.map(it => "{it.examiner} {it.score.raw} {it.score.adjusted}")
-      == model.marks_of(pupil).map(it => "{it.judge.name} {it.grade.mark} {adjusted(it)}")
+    marked = lines.filter(it => not it.markers.is_empty())
+    expect marked.map(
+      it => "{it.markers[0].name} {it.score.marks[0].raw} {it.score.marks[0].adjusted}"
+    ) == model.marks_of(pupil).map(it => "{it.judge.name} {it.grade.mark} {adjusted(it)}")
 
     expect kept.flat_map(it => copy it.miss.steps) == model.kept_of(pupil)
     mine = actor_of(cup, pupil).client.send(Server.results.of_contest(cup.id)).mine
     expect (mine is not none) == model.is_released
     if mine is some(report) {
-      expect report.placing?.place == place and report.scores == lines.map(it => copy it.score)
+      expect report.placing?.place == place and report.scores == marked.map(it => copy it.score)
       expect report.earlier_misses == kept.map(it => copy it.miss)
     }
   }

@@ -1,11 +1,13 @@
 // One student's performance at one station, as it's saved.
 import server/private_rows { Private }
 import server/store
-import ./rows { Sheet }
+import ./rows { Sheet, Station }
 
 pub data Performance {
   sheets: Map<Text, Private<Sheet>> = Map(),  // By examiner, so that nobody gives two marks.
 } where sheets.size <= 5
+
+pub fn Performance.is_complete(self, station: Station) -> Bool { @sheets.size >= station.examiners }
 
 // Each of these rows was once a single sheet, whose owner was its examiner.
 pub Performance is store.Row {

@@ -191,11 +191,11 @@ pub fn kept_by_results(edit db: State, user: User, id: Text, secret: Secret) -> 
   is_kept(edit db, user, id, secret, it => results.of_contest(user, it, id))
 }
 
-// The prover can't compare two runs of a chief's standings. But those have a gap only in a line for
-// a mark, and there's no such line until the demonstration is over.
+// The prover can't compare two runs of a chief's standings. But those have a gap only in a mark,
+// and there's no mark until the demonstration is over.
 pub proof fn standings_begin_empty(lines: [Line], db: State, id: Str, student_id: Str) {
   require fairness.are_marks_of(lines, db, id, student_id), db.has_every_gap()
-  claim lines.is_empty() or rules.is_demonstration_over(db, id)
+  claim (every line in lines { line.score.marks.is_empty() }) or rules.is_demonstration_over(db, id)
 }
 
 pub fn kept_by_standings(edit db: State, user: User, id: Text, secret: Secret) -> Kept {

@@ -102,7 +102,7 @@ fn report_for(standing: Standing, everyone: [Standing]) -> Report {
 
   Report {
     placing,
-    scores: standing.lines.map(line => copy line.score),
+    scores: standing.lines.filter(line => line.score.marks.size > 0).map(line => copy line.score),
     earlier_misses: standing.kept.map(line => copy line.miss),
   }
 }

@@ -2,6 +2,7 @@ import calls { Edit, Seen }
 import tasks
 import test_tabs { css }
 import server/scenarios { kill, start, wait }
+import ../share/points
 import ./corrections
 import ./cup { Actor, Cup, at_demonstration }
 import ./heat
@@ -27,7 +28,8 @@ fn after_anns_lapse() -> Cup {
 
 fn places(cup: Cup) -> List<Text> {
   cup.chief.send(Server.standings.list(cup.id)).students.map(it => {
-    "{it.place else 0} {it.student.name} {it.lines.sum(line => line.score.adjusted)}"
+    total = it.lines.sum(line => line.score.averages?.adjusted else 0)
+    "{it.place else 0} {it.student.name} {points.shown(total)}"
   })
 }
 

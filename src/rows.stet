@@ -2,6 +2,8 @@
 import calls
 import json { Json }
 import time
+import server/store
+import ../share/points { Sixtieths }
 import ../share/stage { Stage }
 
 pub type UserName = Text
@@ -74,9 +76,8 @@ pub data Correction {
   outcome: Outcome,
 }
 
-// A sheet with its adjustment, which is all that its student is shown. `gap` is the examiner's.
-pub data StationScore {
-  station: Text,
+// A sheet with its adjustment. `gap` is the examiner's.
+pub data AdjustedMark {
   raw: Mark,
   gap: Int,
   adjusted: Mark,
@@ -84,7 +85,38 @@ pub data StationScore {
   feedback: Paragraph,
 }
 
+pub AdjustedMark is Json
+
+// A performance's averages, or their totals.
+pub data Points { raw: Sixtieths, adjusted: Sixtieths }
+pub Points is Json
+
+// All that a student is shown of a performance. It has no averages until it's complete.
+pub data StationScore { station: Text, marks: List<AdjustedMark>, averages: Points? }
 pub StationScore is Json
+
+pub StationScore is store.Row {
+  version = 2
+
+  fn upgrade(take old: SingleScore) -> StationScore {
+    SingleScore { station, raw, gap, adjusted, missed_steps, feedback } = take old
+    StationScore {
+      station,
+      marks: [AdjustedMark { raw, gap, adjusted, missed_steps, feedback }],
+      averages: Points { raw: raw * points.per_mark, adjusted: adjusted * points.per_mark },
+    }
+  }
+}
+
+// A StationScore as it was saved when every performance had one mark.
+data SingleScore {
+  station: Text,
+  raw: Mark,
+  gap: Int,
+  adjusted: Mark,
+  missed_steps: List<Text>,
+  feedback: Paragraph,
+}
 
 pub data Placing { place: Int, out_of: Int, is_tied: Bool }
 pub Placing is Json

@@ -1,4 +1,5 @@
-// How marks are adjusted, and how students are ranked.
+// How marks are adjusted and averaged, and how students are ranked.
+import ../share/points { Sixtieths }
 import ./rows { Mark, Maximum }
 
 // An examiner's gap is above zero if they're generous, and below it if they're strict.
@@ -31,11 +32,18 @@ pub proof fn keeps_order(low: Mark, high: Mark, examiner_gap: Gap, maximum: Maxi
   claim adjust(low, examiner_gap, maximum) <= adjust(high, examiner_gap, maximum)
 }
 
+pub fn average(marks: [Int]) -> Sixtieths {
+  require 1 <= marks.size <= 5
+  claim result * marks.size == marks.sum() * 60
+
+  marks.sum() * (points.per_mark / marks.size)
+}
+
 // All that a student's place depends on. They're safe if they missed no safety step.
-pub data Score { is_safe: Bool, points: Int }
+pub data Score { is_safe: Bool, total: Sixtieths }
 
 fn Score.beats(self, other: Score) -> Bool {
-  if @is_safe == other.is_safe { @points > other.points } else { @is_safe }
+  if @is_safe == other.is_safe { @total > other.total } else { @is_safe }
 }
 
 // Gives each score's place. Tied scores share one, as in 1, 2, 2, 4.
@@ -52,12 +60,12 @@ pub fn places(scores: [Score]) -> List<Int> {
 
 // This doesn't use `beats`, so that it would notice a mistake there.
 spec fn is_ahead(a: Score, b: Score) -> Bool {
-  (a.is_safe and not b.is_safe) or (a.is_safe == b.is_safe and a.points > b.points)
+  (a.is_safe and not b.is_safe) or (a.is_safe == b.is_safe and a.total > b.total)
 }
 
 spec fn are_in_order(a: Score, a_place: Int, b: Score, b_place: Int) -> Bool {
   (if a.is_safe and not b.is_safe { a_place < b_place })
-    and (if a.is_safe == b.is_safe and a.points > b.points { a_place < b_place })
+    and (if a.is_safe == b.is_safe and a.total > b.total { a_place < b_place })
     and (if a == b { a_place == b_place })
 }
 

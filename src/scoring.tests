@@ -9,8 +9,14 @@ test "an adjusted mark stops at zero and at the maximum" {
   expect adjust(48, gap(25, 30), 50) == 50
 }
 
-fn safe(points: Int) -> Score { Score { is_safe: true, points } }
-fn lapsed(points: Int) -> Score { Score { is_safe: false, points } }
+test "an average is exact for any number of examiners" {
+  expect average([86]) == 5_160 and average([86, 87]) == 5_190
+  expect average([80, 80, 81]) * 2 == average([80, 80, 80]) + average([80, 80, 82])
+  expect average([0, 0, 0, 1]) == 15 and average([0, 0, 0, 0, 1]) == 12
+}
+
+fn safe(total: Int) -> Score { Score { is_safe: true, total } }
+fn lapsed(total: Int) -> Score { Score { is_safe: false, total } }
 
 test "full marks with a missed safety step rank below no points at all" {
   expect places([lapsed(100), safe(0), lapsed(90), safe(60)]) == [3, 2, 4, 1]

@@ -5,18 +5,23 @@ import ../share/roles { Role }
 import ./access { Viewer }
 import ./demonstration
 import ./fairness { are_kept_steps_of, are_marks_of, has_finished, students_in }
-import ./rows { EarlierMiss, Station, StationScore }
+import ./names
+import ./rows { AdjustedMark, EarlierMiss, Points, Station, StationScore }
 import ./scoring { Score }
 import ./state { State }
 import ./stations
 import ./students { Student }
 
-pub data Line { key station_id: Text, examiner_id: Text, examiner: Text, score: StationScore }
+pub data Marker { key id: Text, name: Text }
+
+// A student's performance at one station, even if it has no mark yet. `markers` has who gave each
+// of the score's marks. They're kept apart since the student is given the score.
+pub data Line { key station_id: Text, markers: List<Marker>, score: StationScore }
 
 // These count even while the student has no mark at that station, so they aren't part of a Line.
 pub data KeptLine { key station_id: Text, revision: Text, miss: EarlierMiss }
 
-// A student has a place once they've been marked everywhere, unless they're withdrawn. `raw_place`
+// A student has a place once every performance is complete, unless they're withdrawn. `raw_place`
 // is the one that they'd have if no mark were adjusted.
 pub data Standing {
   student: Student,
@@ -72,12 +77,8 @@ pub fn of_contest(db: State, chief: Viewer) -> Standings {
     }
 
     lines = lines_for(db, chief, student.id, all_stations)
-    edit group = if student.is_withdrawn or lines.is_empty() or lines.size < all_stations.size {
-      others
-    } else {
-      finished
-    }
-
+    is_complete = not lines.is_empty() and lines.all(line => line.score.averages is not none)
+    edit group = if is_complete and not student.is_withdrawn { finished } else { others }
     group.push(Standing { student, lines, kept: kept_for(db, chief, student.id, all_stations) })
   }
 
@@ -99,24 +100,8 @@ fn lines_for(
   }
 
   claim are_marks_of(result, db, chief.contest_id, student_id)
-  claim (result.size >= all_stations.size) == every id, _ in all_stations {
-    db.performance(chief.contest_id, student_id, id).sheets.size > 0
-  }
 
-  var lines = List<Line>()
-  for id, station in all_stations {
-    invariant lines.all_distinct(line => line.station_id)
-    invariant every line in lines { not _rest.has(line.station_id) }
-    invariant every done, _ in all_stations {
-      _rest.has(done)
-        or db.performance(chief.contest_id, student_id, done).sheets.size == 0
-        or any line in lines { line.station_id == done }
-    }
-
-    if line_for(db, chief, student_id, id, station) is some(line) { lines.push(line) }
-  }
-
-  lines
+  all_stations.map((id, station) => line_for(db, chief, student_id, id, station))
 }
 
 fn kept_for(
@@ -148,32 +133,54 @@ fn kept_for(
   lines
 }
 
-fn line_for(db: State, chief: Viewer, student_id: Str, station_id: Str, station: Station) -> Line? {
-  claim if result is some(line) { 0 <= line.score.adjusted <= chief.contest.maximum }
-  claim if chief.is_chief() {
-    (result is none) == (db.performance(chief.contest_id, student_id, station_id).sheets.size == 0)
-  }
-
-  claim if result is some(line)
+fn line_for(db: State, chief: Viewer, student_id: Str, station_id: Str, station: Station) -> Line {
+  claim every mark in result.score.marks { 0 <= mark.adjusted <= chief.contest.maximum }
+  claim result.station_id == station_id
+  claim if chief.is_chief()
       and db.contests.row(chief.contest_id) == chief.contest
       and db.stations.row((chief.contest_id, station_id)) == station {
-    line.station_id == station_id and fairness.is_mark_of(line, db, chief.contest_id, student_id)
+    fairness.is_line_of(result, db, chief.contest_id, student_id)
   }
 
-  examiner_id = try db.performance(chief.contest_id, student_id, station_id).sheets.keys().first()
-  sheet = try access.sheet(db, chief, student_id, station_id, examiner_id)
-  examiner = demonstration.calibration(db, chief, examiner_id)
-  gap = examiner.gap else panic("nobody marks until they have a gap")
-  score = StationScore {
-    station: station.title,
+  performance = db.performance(chief.contest_id, student_id, station_id)
+  examiner_ids = performance.sheets.keys()
+  marks = examiner_ids.map(id => mark_by(db, chief, student_id, station_id, id))
+  averages = if performance.is_complete(station) { some(averages_of(marks)) } else { none }
+  Line {
+    station_id,
+    markers: examiner_ids.map(id => Marker {
+      id,
+      name: names.in_contest(db, chief.contest_id, id),
+    }),
+    score: StationScore { station: station.title, marks, averages },
+  }
+}
+
+fn mark_by(
+  db: State,
+  chief: Viewer,
+  student_id: Str,
+  station_id: Str,
+  examiner_id: Str,
+) -> AdjustedMark {
+  sheet = access.sheet(db, chief, student_id, station_id, examiner_id)
+    else panic("a chief reads every sheet")
+  gap = demonstration.gap_of(db, chief, examiner_id)
+    else panic("nobody marks until they have a gap")
+  AdjustedMark {
     raw: sheet.mark,
     gap,
     adjusted: scoring.adjust(sheet.mark, gap, chief.contest.maximum),
     missed_steps: sheet.missed_steps,
     feedback: sheet.feedback,
   }
+}
 
-  Line { station_id, examiner_id, examiner: examiner.name, score }
+fn averages_of(marks: [AdjustedMark]) -> Points {
+  Points {
+    raw: scoring.average(marks.map(it => Int(it.raw))),
+    adjusted: scoring.average(marks.map(it => Int(it.adjusted))),
+  }
 }
 
 // Nothing calls this. It's here to prove that `line_for` can't panic on a server's rows.
@@ -232,8 +239,8 @@ fn with_places(finished: [Standing]) -> List<Standing> {
     }
   }
 
-  places = scoring.places(finished.map(it => it.score(marks => marks.adjusted)))
-  raw_places = scoring.places(finished.map(it => it.score(marks => marks.raw)))
+  places = scoring.places(finished.map(it => it.score(points => points.adjusted)))
+  raw_places = scoring.places(finished.map(it => it.score(points => points.raw)))
   List.filled_by(finished.size, i => Standing {
     ..finished[i],
     place: places[i],
@@ -242,14 +249,19 @@ fn with_places(finished: [Standing]) -> List<Standing> {
 }
 
 spec fn has_missed_a_step(standing: Standing) -> Bool {
-  (any line in standing.lines { line.score.missed_steps.size > 0 })
-    or any line in standing.kept { line.miss.steps.size > 0 }
+  (any line in standing.lines {
+    any mark in line.score.marks { mark.missed_steps.size > 0 }
+  }) or any line in standing.kept { line.miss.steps.size > 0 }
 }
 
-fn Standing.score(self, mark_of: fn(StationScore) -> Int) -> Score {
+fn Standing.score(self, counted: fn(Points) -> Int) -> Score {
   Score {
-    is_safe: @lines.all(line => line.score.missed_steps.is_empty())
+    is_safe: @lines.all(line => line.score.marks.all(mark => mark.missed_steps.is_empty()))
       and @kept.all(line => line.miss.steps.is_empty()),
-    points: @lines.sum(line => mark_of(line.score)),
+    total: @lines.sum(line => if line.score.averages is some(points) {
+      counted(points)
+    } else {
+      0
+    }),
   }
 }

@@ -3,11 +3,13 @@ import icons { Icon }
 import ../../src/rows { EarlierMiss, StationScore }
 import ../../src/standings { Standing }
 
-// A station's step counts once, however often it was missed.
+// A station's step counts once, however often it was missed, and however many ticked it.
 pub fn count_missed(scores: [StationScore], earlier: [EarlierMiss]) -> Int {
   var missed = Set<(Text, Text)>()
   for score in scores {
-    for step in score.missed_steps { _ = missed.add((score.station, step)) }
+    for mark in score.marks {
+      for step in mark.missed_steps { _ = missed.add((score.station, step)) }
+    }
   }
 
   for miss in earlier {

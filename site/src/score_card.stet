@@ -1,38 +1,73 @@
 // A student's marks, as both they and the chief see them.
-import ../../src/rows { EarlierMiss, StationScore }
-import ./gaps { leaning, signed }
+import ../../share/points { shown }
+import ../../src/rows { AdjustedMark, EarlierMiss, Points, StationScore }
+import ./gaps { leaning }
 import ./safety { MissedSteps, SafetyBadge, count_missed }
 
+// A performance adds nothing until it's complete.
+pub fn total_of(scores: [StationScore]) -> Points {
+  complete = scores.filter_map(it => it.averages)
+  Points { raw: complete.sum(it => it.raw), adjusted: complete.sum(it => it.adjusted) }
+}
+
 pub view Totals(scores: [StationScore], earlier: [EarlierMiss], maximum: Int) {
-  live possible = scores.size * maximum
+  live total = total_of(scores)
+  live possible = scores.count(it => it.averages is not none) * maximum
 
   <dl class="stats">
-    <div><dt>"Adjusted total"</dt><dd>"{scores.sum(it => it.adjusted)} of {@possible}"</dd></div>
-    <div><dt>"Raw total"</dt><dd>"{scores.sum(it => it.raw)} of {@possible}"</dd></div>
+    <div><dt>"Adjusted total"</dt><dd>"{shown(@total.adjusted)} of {@possible}"</dd></div>
+    <div><dt>"Raw total"</dt><dd>"{shown(@total.raw)} of {@possible}"</dd></div>
     <div><dt>"Safety steps missed"</dt><dd>"{count_missed(scores, earlier)}"</dd></div>
   </dl>
 }
 
-// `earlier` is the student's, at every station.
-pub view ScoreCard(score: StationScore, earlier: [EarlierMiss], children: view()) {
+// `earlier` is the student's, at every station. `signature` goes below the mark at that position.
+pub view ScoreCard(
+  score: StationScore,
+  earlier: [EarlierMiss],
+  signature: view(Int),
+  children: view(),
+) {
   live missed = count_missed([score], earlier.filter(it => it.station == score.station))
 
   <li class="card stack">
     <div class="spread">
       <h3>{score.station}</h3><SafetyBadge missed={@missed}/>
     </div>
-    <dl class="sum">
-      <div><dt>"Raw"</dt><dd>"{score.raw}"</dd></div>
-      <div><dt>"Change"</dt><dd>{signed(score.adjusted - score.raw)}</dd></div>
-      <div><dt>"Adjusted"</dt><dd>"{score.adjusted}"</dd></div>
-    </dl>
-    <small class="muted why">{explain(score)}</small>
-    if not score.missed_steps.is_empty() {
-      <MissedSteps label="Missed" steps={score.missed_steps}/>
+    if score.averages is some(averages) {
+      if score.marks.size > 1 {
+        <small class="muted">"The average of {score.marks.size} marks"</small>
+      }
+      <dl class="sum">
+        <div><dt>"Raw"</dt><dd>{shown(averages.raw)}</dd></div>
+        <div><dt>"Change"</dt><dd>{change_in(averages)}</dd></div>
+        <div><dt>"Adjusted"</dt><dd>{shown(averages.adjusted)}</dd></div>
+      </dl>
+    } else {
+      <small class="muted">"This isn't fully marked, so it adds nothing to the totals."</small>
     }
-    if not score.feedback.is_blank() { <blockquote class="prose">{score.feedback}</blockquote> }
+    for i, mark in score.marks key i {
+      // The figures above already give a mark that stands alone.
+      is_alone = score.marks.size == 1 and score.averages is not none
+      <div class="stack" class.sheet={not is_alone}>
+        if not is_alone {
+          <b class="figures">"{mark.raw} adjusted to {mark.adjusted}"</b>
+        }
+        <small class="muted why">{explain(mark)}</small>
+        if not mark.missed_steps.is_empty() {
+          <MissedSteps label="Missed" steps={mark.missed_steps}/>
+        }
+        if not mark.feedback.is_blank() { <blockquote class="prose">{mark.feedback}</blockquote> }
+        signature(i)
+      </div>
+    }
     children()
   </li>
+}
+
+fn change_in(averages: Points) -> Text {
+  change = averages.adjusted - averages.raw
+  if change > 0 { "+{shown(change)}" } else if change < 0 { "−{shown(-change)}" } else { "0" }
 }
 
 pub view EarlierMissCard(miss: EarlierMiss, children: view()) {
@@ -43,10 +78,10 @@ pub view EarlierMissCard(miss: EarlierMiss, children: view()) {
   </li>
 }
 
-fn explain(score: StationScore) -> Text {
-  cause = "On the demonstration, this examiner was {leaning(score.gap).lower_ascii()}."
-  if score.adjusted == score.raw - score.gap { return cause }
-  if score.gap > 0 {
+fn explain(mark: AdjustedMark) -> Text {
+  cause = "On the demonstration, this examiner was {leaning(mark.gap).lower_ascii()}."
+  if mark.adjusted == mark.raw - mark.gap { return cause }
+  if mark.gap > 0 {
     "{cause} A mark stops at zero."
   } else {
     "{cause} A mark stops at the maximum."

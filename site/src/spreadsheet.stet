@@ -1,7 +1,9 @@
 // The standings as a CSV file, for the college's records.
 import csv
+import ../../share/points { shown }
 import ../../src/standings { Heading, Standing, Standings }
 import ./safety { count_missed_in }
+import ./score_card { total_of }
 
 pub fn of_standings(standings: Standings) -> Text {
   var sheet = csv.Writer.for_people(',')
@@ -25,6 +27,7 @@ fn headings(stations: [Heading]) -> List<Text> {
 
 fn cells(standing: Standing, stations: [Heading]) -> List<Text> {
   Standing { student, lines, place, .. } = standing
+  total = total_of(lines.map(line => copy line.score))
   var row: List<Text> = [
     if place is some(number) {
       "{number}"
@@ -36,13 +39,13 @@ fn cells(standing: Standing, stations: [Heading]) -> List<Text> {
     "{student.number}",
     student.name,
     "{count_missed_in(standing)}",
-    "{lines.sum(line => line.score.raw)}",
-    "{lines.sum(line => line.score.adjusted)}",
+    shown(total.raw),
+    shown(total.adjusted),
   ]
 
   for station in stations {
-    match lines.first_where(line => line.station_id == station.id) {
-      some(line) => row.extend(["{line.score.raw}", "{line.score.adjusted}"])
+    match lines.first_where(line => line.station_id == station.id)?.score.averages {
+      some(averages) => row.extend([shown(averages.raw), shown(averages.adjusted)])
       none => row.extend(["", ""])
     }
   }

@@ -3,12 +3,14 @@ import browser
 import fields
 import icons { Icon }
 import extra/data_table { Column, DataTable }
+import ../../share/points { shown }
 import ../../src/contests
 import ../../src/corrections
-import ../../src/standings { Heading, Standing }
+import ../../src/standings { Heading, Line, Standing }
 import ./contest_frame { ContestFrame }
 import ./correcting { CorrectionLog }
 import ./safety { SafetyBadge, count_missed_in }
+import ./score_card { total_of }
 import ./spreadsheet
 
 // What the table sorts and searches by.
@@ -17,13 +19,14 @@ Row is fields.Fields
 
 fn Row.new(standing: Standing) -> Row {
   Standing { student, lines, place, .. } = standing
+  total = total_of(lines.map(line => copy line.score))
   Row {
     id: student.id,
     place,
     name: student.name,
     number: student.number,
-    raw: lines.sum(line => line.score.raw),
-    adjusted: lines.sum(line => line.score.adjusted),
+    raw: total.raw,
+    adjusted: total.adjusted,
     missed: count_missed_in(standing),
   }
 }
@@ -86,10 +89,10 @@ view StandingsScreen(
         "place" => <Place standing={standing}/>
         "name" => <StudentLink contest_id={id} row={row}/>
         "missed" => <Safety standing={standing} missed={row.missed}/>
-        "raw" => "{row.raw}"
-        "adjusted" => <strong>"{row.adjusted}"</strong>
+        "raw" => "{shown(row.raw)}"
+        "adjusted" => <strong>{shown(row.adjusted)}</strong>
         else => if standing.lines.first_where(it => it.station_id == field) is some(line) {
-          <span><span class="muted">"{line.score.raw} → "</span>"{line.score.adjusted}"</span>
+          <StationCell line={line}/>
         }
       }
     }
@@ -104,9 +107,17 @@ view StudentLink(contest_id: Str, row: Row) {
   </span>
 }
 
+view StationCell(line: Line) {
+  if line.score.averages is some(averages) {
+    <span><span class="muted">"{shown(averages.raw)} → "</span>{shown(averages.adjusted)}</span>
+  }
+}
+
 view Safety(standing: Standing, missed: Int) {
   <div>
-    if missed > 0 or not standing.lines.is_empty() { <SafetyBadge missed={missed}/> }
+    if missed > 0 or standing.lines.any(line => not line.markers.is_empty()) {
+      <SafetyBadge missed={missed}/>
+    }
     for line in standing.kept {
       <small class="earlier">
         "Missed on an earlier attempt: {line.miss.steps.join("; ")} ({line.miss.station})"

@@ -1,6 +1,7 @@
 // One student's marks in full, where a chief can strike one out, or clear their kept steps.
 import ../../src/contests
 import ../../src/marking { SheetForm, Turn }
+import ../../src/rows { AdjustedMark }
 import ../../src/standings
 import ./contest_frame { ContestFrame }
 import ./correcting { ClearKeptSteps, StrikeOut }
@@ -12,13 +13,14 @@ view StudentMarksScreen(
 ) at "/contests/{id}/standings/{student_id}" in ContestFrame {
   live standing = await Server.standings.of_student(id, student_id)
   live contest = await Server.contests.one(id)
+  live marked = @standing.lines.filter(line => not line.markers.is_empty())
   live earlier = @standing.kept.map(line => copy line.miss)
 
   <hgroup>
     <span class="eyebrow">"Number {@standing.student.number}"</span>
     <h2>{@standing.student.name}</h2>
   </hgroup>
-  if @standing.lines.is_empty() {
+  if @marked.is_empty() {
     <p class="empty">"They have no marks."</p>
   } else {
     <Totals
@@ -28,20 +30,16 @@ view StudentMarksScreen(
     />
   }
   <ul class="cards">
-    for line in @standing.lines {
-      score = line.score
-      <ScoreCard score={score} earlier={@earlier}>
-        <small class="muted">"Marked by {line.examiner}"</small>
-        if @contest.stage is :stations {
-          <StrikeOut
-            turn={Turn { contest_id: id, student_id, station_id: line.station_id }}
-            examiner_id={line.examiner_id}
-            sheet={SheetForm {
-              mark: score.raw,
-              missed_steps: score.missed_steps,
-              feedback: score.feedback,
-            }}
-          />
+    for line in @marked {
+      turn = Turn { contest_id: id, student_id, station_id: line.station_id }
+      <ScoreCard score={line.score} earlier={@earlier}>
+        view signature(i) {
+          marker = line.markers.get(i) else return
+          mark = line.score.marks.get(i) else return
+          <small class="muted">"Marked by {marker.name}"</small>
+          if @contest.stage is :stations {
+            <StrikeOut key={marker.id} turn={turn} examiner_id={marker.id} sheet={sheet_of(mark)}/>
+          }
         }
       </ScoreCard>
     }
@@ -56,4 +54,8 @@ view StudentMarksScreen(
       </EarlierMissCard>
     }
   </ul>
+}
+
+fn sheet_of(mark: AdjustedMark) -> SheetForm {
+  SheetForm { mark: mark.raw, missed_steps: mark.missed_steps, feedback: mark.feedback }
 }
