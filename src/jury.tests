@@ -1,10 +1,12 @@
 // The heat, with several examiners to a performance. Lee joins Eve and Sam at every station, and
 // their gaps are 0, +4 and −10.
 import calls { Edit }
+import ../share/points { shown }
 import ./cup { Actor, Cup }
 import ./heat
 import ./panel
 import ./rows { ExaminerCount }
+import ./standings
 import ./stations { StationForm }
 
 // Returns the contest, and Lee.
@@ -43,4 +45,13 @@ pub fn at_stations(examiners: ExaminerCount = 2, has_dressing: Bool = false) -> 
   (cup, lee) = with_true_mark(examiners, has_dressing)
   cup.advance()
   (cup, lee)
+}
+
+// Each student's place, name, raw total and adjusted total, best first. No place is 0.
+pub fn places(cup: Cup) -> List<Text> {
+  cup.chief.send(Server.standings.list(cup.id)).students.map(it => {
+    averages = it.lines.filter_map(line => line.score.averages)
+    (raw, adjusted) = (averages.sum(one => one.raw), averages.sum(one => one.adjusted))
+    "{it.place else 0} {it.student.name} {shown(raw)} {shown(adjusted)}"
+  })
 }

@@ -20,14 +20,16 @@ pub fn SheetForm.new(sheet: Sheet) -> SheetForm {
   SheetForm { mark, missed_steps, feedback }
 }
 
-// An examiner learns that a colleague has marked a student, but not what they gave.
-pub data Candidate { student: Student, is_marked: Bool, my_sheet: SheetForm? }
+// An examiner learns how many have marked a student, but not what a colleague gave. `is_marked`
+// says that the student is no longer waiting for this examiner.
+pub data Candidate { student: Student, mark_count: Int, is_marked: Bool, my_sheet: SheetForm? }
 
 pub data Queue {
   key station_id: Text,
   title: Text,
   task: Text,
   safety_steps: List<Text>,
+  examiners: Int,
   candidates: List<Candidate>,
 }
 
@@ -56,17 +58,19 @@ export query queue(user: User, db: State, contest_id: Text, station_id: Text) ->
 
 fn queue_at(db: State, examiner: Viewer, station_id: Str) -> Queue {
   contest_id = examiner.contest_id
-  Station { title, task, safety_steps, .. } = stations.find(db, contest_id, station_id)
+  Station { title, task, safety_steps, examiners } = stations.find(db, contest_id, station_id)
   candidates = students.competing(db, contest_id).map(student => {
     mine = access.sheet(db, examiner, student.id, station_id, examiner.id)
+    mark_count = db.performance(contest_id, student.id, station_id).sheets.size
     Candidate {
       student,
-      is_marked: not db.performance(contest_id, student.id, station_id).sheets.is_empty(),
+      mark_count,
+      is_marked: mine is not none or mark_count >= examiners,
       my_sheet: mine.map(sheet => SheetForm(sheet)),
     }
   })
 
-  Queue { station_id, title, task, safety_steps, candidates }
+  Queue { station_id, title, task, safety_steps, examiners, candidates }
 }
 
 // Enters a mark if the form began empty, and otherwise corrects one.
@@ -92,14 +96,21 @@ export mutation save(
 
   var performance = db.performance(contest_id, student_id, station_id)
   saved = access.sheet(db, examiner, student_id, station_id, examiner.id)
-  if saved is none and not performance.sheets.is_empty() {
-    fail calls.invalid("Another examiner has already marked {student.name} here.")
+  station = stations.find(db, contest_id, station_id)
+  if saved is none and performance.sheets.size >= station.examiners {
+    others = if station.examiners == 1 {
+      "Another examiner has"
+    } else {
+      "{station.examiners} other examiners have"
+    }
+
+    fail calls.invalid("{others} already marked {student.name} here.")
   }
 
   typed = change.over(saved.map(it => SheetForm(it)))
     else fail calls.invalid("Enter a mark.", field: "mark")
   examiner.contest.check_mark(typed.mark)
-  sheet = read_sheet(typed, stations.find(db, contest_id, station_id))
+  sheet = read_sheet(typed, station)
   performance.sheets[examiner.id] = Private(examiner.id, sheet)
   db.performances.put((contest_id, student_id, station_id), performance)
   if saved is some(was) and was != sheet {

@@ -6,6 +6,7 @@ import ../share/naming
 import ../share/section { Section }
 import ../share/stage { Stage }
 import ./access { Viewer }
+import ./fairness
 import ./names
 import ./panel
 import ./people
@@ -27,6 +28,7 @@ pub data Decision {
   stations: List<StationView>,
   examiner_ids: List<Text>,
   examiner_names: List<Text>,
+  mark_count: Int,
   correction_count: Int,
   ranked_numbers: List<Int>,
 }
@@ -68,6 +70,8 @@ pub fn decision(db: State, chief: Viewer) -> Decision {
     stations: if stage is :preparing { [] } else { stations.shown(db, id) },
     examiner_ids,
     examiner_names: examiner_ids.map(it => names.in_contest(db, id, it)),
+    // A new mark is the only change to a performance that isn't logged.
+    mark_count: db.performances.all().under(id).map(row => Int(row.value().sheets.size)).sum(),
     correction_count: db.corrections.count_under(id),
     // Until the stations open, students come and go harmlessly, under any name.
     ranked_numbers: if stage is :stations {
@@ -181,8 +185,9 @@ fn finish_marking(db: State, contest_id: Str) -> List<Todo> {
 
   competing = students.competing(db, contest_id)
   stations.of_contest(db, contest_id).map((id, station) => {
-    waiting =
-      competing.filter(student => db.performance(contest_id, student.id, id).sheets.is_empty())
+    waiting = competing.filter(
+      student => not db.performance(contest_id, student.id, id).is_complete(station)
+    )
     marked = competing.size - waiting.size
     Todo {
       text: "Finish marking at {station.title} ({marked} of {competing.size})",
@@ -199,7 +204,7 @@ spec fn is_fully_marked(db: State, contest_id: Str) -> Bool {
       if db.parts.row((contest_id, student_id)) is some(:student(entry))
           and not entry.is_withdrawn
           and db.stations.row((contest_id, station_id)) is not none {
-        db.performance(contest_id, student_id, station_id).sheets.size > 0
+        fairness.is_complete(db, contest_id, student_id, station_id)
       }
     }
   }

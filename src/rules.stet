@@ -302,6 +302,19 @@ pub fn posted_examiners_give_marks(before: State, after: State, tx: Tx) -> Bool 
   })
 }
 
+pub fn marks_stop_at_the_number(before: State, after: State) -> Bool {
+  after.performances.all_changes(before.performances, ((contest_id, _, station_id), was, now) => {
+    mark_count(now) <= max(mark_count(was), number_at(before, contest_id, station_id))
+  })
+}
+
+fn mark_count(row: Performance?) -> Int { row?.sheets.size else 0 }
+
+// How many examiners mark each performance there.
+fn number_at(db: State, contest_id: Str, station_id: Str) -> Int {
+  db.stations.get((contest_id, station_id))?.examiners else 0
+}
+
 pub fn marks_are_for_competing_students(before: State, after: State) -> Bool {
   after.performances.all_changes(before.performances, ((contest_id, student_id, _), was, now) => {
     all_differing(now, was, (_, _) => is_competing(before.parts.get((contest_id, student_id))))
@@ -439,9 +452,14 @@ pub fn release_waits_for_marks(before: State, after: State) -> Bool {
     stations = after.stations.keys_in(:under(id))
     after.parts.keys_in(:under(id)).all(person => {
       not is_competing(after.parts.get(person))
-        or stations.all(station => after.performance(id, person.1, station.1).sheets.size > 0)
+        or stations.all(station => is_complete(after, id, person.1, station.1))
     })
   })
+}
+
+fn is_complete(db: State, contest_id: Str, student_id: Str, station_id: Str) -> Bool {
+  saved = db.performances.get((contest_id, student_id, station_id)) else return false
+  saved.sheets.size >= number_at(db, contest_id, station_id)
 }
 
 pub fn entries_are_final(before: State, after: State) -> Bool {

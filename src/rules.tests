@@ -2,7 +2,9 @@
 // rule were weakened or removed.
 import time
 import ../share/stage { Stage }
-import ./rows { Contest, Correction, Entry, Grounds, Outcome, Report, Sheet, Station, UserName }
+import ./rows {
+  Contest, Correction, Entry, ExaminerCount, Grounds, Outcome, Report, Sheet, Station, UserName,
+}
 
 // Cleo runs the contest "cup". Eve and Ed are its examiners, and only Eve has marked the
 // demonstration. Ann competes, and Bo is withdrawn after being marked by Sam.
@@ -293,6 +295,33 @@ test "only someone who is still an examiner gives a mark" {
   expect by_demoted == "examiners mark the demonstration for themselves"
 }
 
+// The drip takes that many examiners, and Sam has given Ann 20 there.
+fn with_sams_mark(examiners: ExaminerCount) -> State {
+  var db = sample(:stations)
+  db.stations.put(("cup", "drip"), Station { ..drip(["A", "B"]), examiners })
+  db.performances.put(("cup", "ann", "drip"), sheet_by("sam", 20))
+  db
+}
+
+test "a performance gets no more marks than its station takes" {
+  examiners = each<ExaminerCount>(1, 2)
+  both = marked([("sam", sheet_of(20)), ("eve", sheet_of(40))])
+  broken = broken_rule(with_sams_mark(examiners), "eve", :examiner, db => {
+    db.performances.put(("cup", "ann", "drip"), both)
+  })
+
+  expect (broken is none) == (examiners == 2)
+}
+
+test "giving a mark doesn't change or remove a colleague's" {
+  sheets = each<List<(Str, Sheet)>>([("sam", sheet_of(21))], [])
+  broken = broken_rule(with_sams_mark(2), "eve", :examiner, db => {
+    db.performances.put(("cup", "ann", "drip"), marked(sheets + [("eve", sheet_of(40))]))
+  })
+
+  expect broken is not none
+}
+
 test "a mark is for a competing student" {
   var before = sample(:stations)
   before.performances.remove(("cup", "bo", "drip"))
@@ -498,6 +527,14 @@ test "the release waits for every competing student's marks" {
 
   broken = broken_rule(before, "cleo", :chief, db => db.contests.put("cup", contest_at(:released)))
   expect (broken is none) == (has_drip and has_cast)
+}
+
+test "the release waits for each station's number of marks" {
+  examiners = each<ExaminerCount>(1, 2)
+  var before = with_sams_mark(examiners)
+  before.stations.remove(("cup", "cast"))
+  broken = broken_rule(before, "cleo", :chief, db => db.contests.put("cup", contest_at(:released)))
+  expect (broken is none) == (examiners == 1)
 }
 
 test "results are written once, at their release" {

@@ -16,7 +16,12 @@ pub data Marker { key id: Text, name: Text }
 
 // A student's performance at one station, even if it has no mark yet. `markers` has who gave each
 // of the score's marks. They're kept apart since the student is given the score.
-pub data Line { key station_id: Text, markers: List<Marker>, score: StationScore }
+pub data Line {
+  key station_id: Text,
+  examiners: Int,  // How many the station takes.
+  markers: List<Marker>,
+  score: StationScore,
+}
 
 // These count even while the student has no mark at that station, so they aren't part of a Line.
 pub data KeptLine { key station_id: Text, revision: Text, miss: EarlierMiss }
@@ -148,6 +153,7 @@ fn line_for(db: State, chief: Viewer, student_id: Str, station_id: Str, station:
   averages = if performance.is_complete(station) { some(averages_of(marks)) } else { none }
   Line {
     station_id,
+    examiners: station.examiners,
     markers: examiner_ids.map(id => Marker {
       id,
       name: names.in_contest(db, chief.contest_id, id),

@@ -207,6 +207,12 @@ pub State is saved_state.Stored {
     )
     proved require is_posted
 
+    is_within_number = tx.keeps_rule(
+      "a performance gets no more marks than its station takes",
+      rules.marks_stop_at_the_number(before, after),
+    )
+    proved require is_within_number
+
     is_competing = tx.keeps_rule(
       "a mark is for a competing student",
       rules.marks_are_for_competing_students(before, after),

@@ -68,7 +68,7 @@ view HowItWorks() {
       <li>
         <h3>"Every mark is adjusted"</h3>
         <p class="muted">
-          "An examiner who was 4 too generous has 4 taken off each mark, and a strict one has theirs raised. No mark goes below zero or above the maximum."
+          "An examiner who was 4 too generous has 4 taken off each mark, and a strict one has theirs raised. No mark goes below zero or above the maximum. Where several examiners mark, their adjusted marks are averaged."
         </p>
       </li>
       <li>

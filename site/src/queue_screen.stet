@@ -53,7 +53,7 @@ view QueueScreen(id: Text, station_id: Text) at "/contests/{id}/marking/{station
         for candidate in @shown key candidate.student.id {
           <li>
             <a href="/contests/{id}/marking/{station_id}/{candidate.student.id}">
-              <CandidateRow candidate={candidate}/>
+              <CandidateRow candidate={candidate} examiners={@queue.examiners}/>
             </a>
           </li>
         }
@@ -67,13 +67,16 @@ fn matches(candidate: Candidate, search: Str) -> Bool {
     or text_search.contains(candidate.student.name, search)
 }
 
-view CandidateRow(candidate: Candidate) {
+view CandidateRow(candidate: Candidate, examiners: Int) {
   <span class="bib">"{candidate.student.number}"</span>
   <b>{candidate.student.name}</b>
+  if examiners > 1 {
+    <small class="muted">"{candidate.mark_count} of {examiners} marked"</small>
+  }
   if candidate.my_sheet is some(sheet) {
     <SafetyBadge missed={sheet.missed_steps.size}/>
     <strong class="number">"{sheet.mark}"</strong>
-  } else if candidate.is_marked {
+  } else if candidate.is_marked and examiners == 1 {
     <small class="muted">"By a colleague"</small>
   }
   <Icon name={icons.chevron_right}/>

@@ -1,6 +1,7 @@
 // A student's marks, as both they and the chief see them.
 import ../../share/points { shown }
 import ../../src/rows { AdjustedMark, EarlierMiss, Points, StationScore }
+import ../../src/standings { Line }
 import ./gaps { leaning }
 import ./safety { MissedSteps, SafetyBadge, count_missed }
 
@@ -63,6 +64,13 @@ pub view ScoreCard(
     }
     children()
   </li>
+}
+
+// Tells a chief that a performance has only some of its marks.
+pub view Shortfall(line: Line) {
+  if 0 < line.markers.size < line.examiners {
+    <span class="badge">"{line.markers.size} of {line.examiners}"</span>
+  }
 }
 
 fn change_in(averages: Points) -> Text {

@@ -30,11 +30,20 @@ view SheetScreen(
         <h1>{candidate.student.name}</h1>
         <p class="prose">{@queue.task}</p>
       </hgroup>
+      if @queue.examiners > 1 {
+        <p class="muted">"Marked by {candidate.mark_count} of {@queue.examiners} examiners."</p>
+      }
       if candidate.is_marked and candidate.my_sheet is none {
         <Notice
           icon={icons.users}
           title="Already marked"
-          text="Another examiner has marked this student here."
+          text={
+            if @queue.examiners == 1 {
+              "Another examiner has marked this student here."
+            } else {
+              "Other examiners have given all of this student's marks here."
+            }
+          }
         />
       } else {
         <MarkSheet

@@ -10,7 +10,7 @@ import ../../src/standings { Heading, Line, Standing }
 import ./contest_frame { ContestFrame }
 import ./correcting { CorrectionLog }
 import ./safety { SafetyBadge, count_missed_in }
-import ./score_card { total_of }
+import ./score_card { Shortfall, total_of }
 import ./spreadsheet
 
 // What the table sorts and searches by.
@@ -72,7 +72,7 @@ view StandingsScreen(
       if @contest.stage is :released { "Final standings" } else { "Provisional standings" }
     </h2>
     <p>
-      "Each station shows the raw mark, and then the adjusted one. A triangle shows how many places adjusting has moved a student."
+      "Each station shows the raw mark, and then the adjusted one, averaged if several examiners mark there. A triangle shows how many places adjusting has moved a student."
     </p>
   </hgroup>
   <DataTable table={@table} label="Standings" class="standings" empty="Nobody has entered yet.">
@@ -111,6 +111,7 @@ view StationCell(line: Line) {
   if line.score.averages is some(averages) {
     <span><span class="muted">"{shown(averages.raw)} → "</span>{shown(averages.adjusted)}</span>
   }
+  <Shortfall line={line}/>
 }
 
 view Safety(standing: Standing, missed: Int) {

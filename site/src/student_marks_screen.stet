@@ -5,7 +5,7 @@ import ../../src/rows { AdjustedMark }
 import ../../src/standings
 import ./contest_frame { ContestFrame }
 import ./correcting { ClearKeptSteps, StrikeOut }
-import ./score_card { EarlierMissCard, ScoreCard, Totals }
+import ./score_card { EarlierMissCard, ScoreCard, Shortfall, Totals }
 
 view StudentMarksScreen(
   id: Text,
@@ -41,6 +41,7 @@ view StudentMarksScreen(
             <StrikeOut key={marker.id} turn={turn} examiner_id={marker.id} sheet={sheet_of(mark)}/>
           }
         }
+        if line.examiners > 1 { <div class="row"><Shortfall line={line}/></div> }
       </ScoreCard>
     }
     for line in @standing.kept {
