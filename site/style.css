@@ -117,6 +117,10 @@ input.mark { width: 9rem; height: 3.25rem; font-size: 1.6rem; font-weight: 600; 
 .standings :is(th, td):first-child { text-align: start }
 .standings th:first-child button { flex-direction: row; justify-content: start }
 .standings .earlier { display: block; margin-block: .25rem }
+.alerts { display: flex; flex-wrap: wrap; align-items: center; gap: .25rem }
+.standings .alerts { margin-block: .25rem }
+.standings .wide-only .alerts { justify-content: end }
+@media (width > 48rem) { .alerts.narrow-only { display: none } }
 .standings tr:has(.badge.danger) { --row-background: color-mix(in srgb, var(--destructive-soft) 45%, var(--background)) }
 
 /* One station's score */

@@ -3,8 +3,9 @@ import tasks
 import test_tabs { BrowserTab, css }
 import server/scenarios { kill, start, wait }
 import ./cup { column }
-import ./jury { places }
+import ./jury { lapse, places }
 import ./main { play }
+import ./marking { SheetForm }
 import ./students
 
 with scenarios
@@ -89,6 +90,32 @@ test "places go by exact averages, and not by the rounded ones" with test_tabs {
     expect column(office, 4) == ["78.33 → 80.33", "78 → 80"]
     expect column(office, 5) == ["78.33 → 80.33", "78.67 → 80.67"]
     expect column(office, 7) == ["160.67", "160.67"]
+  })
+}
+
+fn flags_in_row(office: BrowserTab, row: Int) -> List<Text> {
+  office.texts(css("tbody tr:nth-child({row}) td:nth-child(4) .warning"))
+}
+
+test "one examiner's tick is a missed step, and a chief is told of disagreement" with test_tabs {
+  play(() => {
+    cup = jury.after_anns_lapse()
+    office = cup.open(cup.chief, "/standings")
+    expect places(cup) == ["1 bo 62 65", "2 ann 83 86"]
+    expect office.texts(css("td .success, td .danger")) == ["Safe", "Missed 1"]
+    expect flags_in_row(office, 1).is_empty() and flags_in_row(office, 2) == ["Ticks differ"]
+
+    jury.correct(cup, cup.sam, cup.bo, SheetForm { mark: 60 }, SheetForm { mark: 61 })
+    jury.correct(cup, cup.sam, cup.ann, SheetForm { mark: 76 }, SheetForm { ..lapse, mark: 76 })
+    wait(2s)
+    expect places(cup) == ["1 bo 62.5 65.5", "2 ann 83 86"]
+    expect office.texts(css("td .success, td .danger")) == ["Safe", "Missed 1"]
+    expect flags_in_row(office, 1) == ["Marks differ"] and flags_in_row(office, 2).is_empty()
+
+    cup.advance()
+    tab = cup.open(cup.bo.client)
+    expect tab.is_visible("You came 1st of 2") and not tab.received_text().contains("_differ")
+    expect cup.open(cup.ann.client).texts(css(".stats dd"))[2] == "1"
   })
 }
 

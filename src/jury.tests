@@ -4,6 +4,7 @@ import calls { Edit }
 import ../share/points { shown }
 import ./cup { Actor, Cup }
 import ./heat
+import ./marking { SheetForm }
 import ./panel
 import ./rows { ExaminerCount }
 import ./standings
@@ -45,6 +46,23 @@ pub fn at_stations(examiners: ExaminerCount = 2, has_dressing: Bool = false) -> 
   (cup, lee) = with_true_mark(examiners, has_dressing)
   cup.advance()
   (cup, lee)
+}
+
+pub const lapse = SheetForm { mark: 90, missed_steps: ["Checks identity"] }
+
+// Eve has given Ann 90 with the step missed, and Sam has given her 76. They've given Bo 64 and 60.
+pub fn after_anns_lapse() -> Cup {
+  (cup, _) = at_stations()
+  cup.mark(cup.eve, cup.ann, cup.injection, lapse.mark, lapse.missed_steps)
+  cup.mark(cup.sam, cup.ann, cup.injection, 76)
+  cup.mark(cup.eve, cup.bo, cup.injection, 64)
+  cup.mark(cup.sam, cup.bo, cup.injection, 60)
+  cup
+}
+
+pub fn correct(cup: Cup, examiner: Actor, student: Actor, was: SheetForm, now: SheetForm) {
+  change = Edit.of<SheetForm?>(was, now)
+  _ = examiner.client.send(Server.marking.save(cup.turn(student, cup.injection), change))
 }
 
 // Each student's place, name, raw total and adjusted total, best first. No place is 0.

@@ -1,6 +1,6 @@
 // How marks are adjusted and averaged, and how students are ranked.
 import ../share/points { Sixtieths }
-import ./rows { Mark, Maximum }
+import ./rows { AdjustedMark, Mark, Maximum }
 
 // An examiner's gap is above zero if they're generous, and below it if they're strict.
 pub type Gap = Int where -1_000 <= it <= 1_000
@@ -37,6 +37,17 @@ pub fn average(marks: [Int]) -> Sixtieths {
   claim result * marks.size == marks.sum() * 60
 
   marks.sum() * (points.per_mark / marks.size)
+}
+
+// Where the examiners of one performance disagree enough for a chief to look.
+pub data Flags { marks_differ: Bool, ticks_differ: Bool }
+
+// Ticks are saved in their station's order, so the same ones make equal lists.
+pub fn flags(marks: [AdjustedMark], maximum: Maximum) -> Flags {
+  Flags {
+    marks_differ: marks.any(a => marks.any(b => (a.adjusted - b.adjusted) * 10 > maximum)),
+    ticks_differ: marks.any(it => it.missed_steps != marks[0].missed_steps),
+  }
 }
 
 // All that a student's place depends on. They're safe if they missed no safety step.

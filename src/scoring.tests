@@ -15,6 +15,33 @@ test "an average is exact for any number of examiners" {
   expect average([0, 0, 0, 1]) == 15 and average([0, 0, 0, 0, 1]) == 12
 }
 
+fn flags_for(maximum: Maximum, marks: [(Mark, List<Text>)]) -> (Bool, Bool) {
+  sheets = marks.map(((adjusted, missed_steps)) => AdjustedMark {
+    raw: 0,
+    gap: 0,
+    adjusted,
+    missed_steps,
+    feedback: "",
+  })
+
+  Flags { marks_differ, ticks_differ } = flags(sheets, maximum)
+  (marks_differ, ticks_differ)
+}
+
+test "marks are flagged if any two differ by more than a tenth of the maximum" {
+  expect flags_for(100, [(70, []), (60, [])]) == (false, false)
+  expect flags_for(100, [(65, []), (60, []), (71, [])]) == (true, false)
+  expect flags_for(25, [(20, []), (22, [])]) == (false, false)
+  expect flags_for(25, [(23, []), (20, [])]) == (true, false)
+  expect flags_for(1, []) == (false, false) and flags_for(1, [(1, ["A"])]) == (false, false)
+}
+
+test "ticks are flagged unless everyone's are the same" {
+  expect flags_for(100, [(70, ["A"]), (70, ["A"])]) == (false, false)
+  expect flags_for(100, [(70, ["A"]), (70, ["B"])]) == (false, true)
+  expect flags_for(100, [(70, []), (70, []), (70, ["A"])]) == (false, true)
+}
+
 fn safe(total: Int) -> Score { Score { is_safe: true, total } }
 fn lapsed(total: Int) -> Score { Score { is_safe: false, total } }
 

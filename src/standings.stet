@@ -7,7 +7,7 @@ import ./demonstration
 import ./fairness { are_kept_steps_of, are_marks_of, has_finished, students_in }
 import ./names
 import ./rows { AdjustedMark, EarlierMiss, Points, Station, StationScore }
-import ./scoring { Score }
+import ./scoring { Flags, Score }
 import ./state { State }
 import ./stations
 import ./students { Student }
@@ -21,6 +21,7 @@ pub data Line {
   examiners: Int,  // How many the station takes.
   markers: List<Marker>,
   score: StationScore,
+  flags: Flags,
 }
 
 // These count even while the student has no mark at that station, so they aren't part of a Line.
@@ -151,6 +152,7 @@ fn line_for(db: State, chief: Viewer, student_id: Str, station_id: Str, station:
   examiner_ids = performance.sheets.keys()
   marks = examiner_ids.map(id => mark_by(db, chief, student_id, station_id, id))
   averages = if performance.is_complete(station) { some(averages_of(marks)) } else { none }
+  flags = scoring.flags(marks, chief.contest.maximum)
   Line {
     station_id,
     examiners: station.examiners,
@@ -159,6 +161,7 @@ fn line_for(db: State, chief: Viewer, student_id: Str, station_id: Str, station:
       name: names.in_contest(db, chief.contest_id, id),
     }),
     score: StationScore { station: station.title, marks, averages },
+    flags,
   }
 }
 

@@ -1,4 +1,5 @@
 // A student's marks, as both they and the chief see them.
+import icons { Icon }
 import ../../share/points { shown }
 import ../../src/rows { AdjustedMark, EarlierMiss, Points, StationScore }
 import ../../src/standings { Line }
@@ -66,11 +67,21 @@ pub view ScoreCard(
   </li>
 }
 
-// Tells a chief that a performance has only some of its marks.
-pub view Shortfall(line: Line) {
+// Tells a chief that a performance has only some of its marks, or that its examiners disagree.
+pub view Alerts(line: Line) {
   if 0 < line.markers.size < line.examiners {
     <span class="badge">"{line.markers.size} of {line.examiners}"</span>
   }
+  if line.flags.marks_differ {
+    <span class="badge warning"><Icon name={icons.flag}/>"Marks differ"</span>
+  }
+  if line.flags.ticks_differ {
+    <span class="badge warning"><Icon name={icons.flag}/>"Ticks differ"</span>
+  }
+}
+
+pub fn has_alerts(line: Line) -> Bool {
+  0 < line.markers.size < line.examiners or line.flags.marks_differ or line.flags.ticks_differ
 }
 
 fn change_in(averages: Points) -> Text {

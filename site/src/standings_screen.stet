@@ -10,7 +10,7 @@ import ../../src/standings { Heading, Line, Standing }
 import ./contest_frame { ContestFrame }
 import ./correcting { CorrectionLog }
 import ./safety { SafetyBadge, count_missed_in }
-import ./score_card { Shortfall, total_of }
+import ./score_card { Alerts, has_alerts, total_of }
 import ./spreadsheet
 
 // What the table sorts and searches by.
@@ -111,13 +111,17 @@ view StationCell(line: Line) {
   if line.score.averages is some(averages) {
     <span><span class="muted">"{shown(averages.raw)} → "</span>{shown(averages.adjusted)}</span>
   }
-  <Shortfall line={line}/>
+  if has_alerts(line) { <div class="alerts"><Alerts line={line}/></div> }
 }
 
 view Safety(standing: Standing, missed: Int) {
   <div>
     if missed > 0 or standing.lines.any(line => not line.markers.is_empty()) {
       <SafetyBadge missed={missed}/>
+    }
+    // A phone doesn't show the stations' columns.
+    for line in standing.lines if has_alerts(line) {
+      <div class="alerts narrow-only"><small>{line.score.station}</small><Alerts line={line}/></div>
     }
     for line in standing.kept {
       <small class="earlier">

@@ -5,7 +5,7 @@ import ../../src/rows { AdjustedMark }
 import ../../src/standings
 import ./contest_frame { ContestFrame }
 import ./correcting { ClearKeptSteps, StrikeOut }
-import ./score_card { EarlierMissCard, ScoreCard, Shortfall, Totals }
+import ./score_card { Alerts, EarlierMissCard, ScoreCard, Totals, has_alerts }
 
 view StudentMarksScreen(
   id: Text,
@@ -41,7 +41,7 @@ view StudentMarksScreen(
             <StrikeOut key={marker.id} turn={turn} examiner_id={marker.id} sheet={sheet_of(mark)}/>
           }
         }
-        if line.examiners > 1 { <div class="row"><Shortfall line={line}/></div> }
+        if has_alerts(line) { <div class="alerts"><Alerts line={line}/></div> }
       </ScoreCard>
     }
     for line in @standing.kept {
