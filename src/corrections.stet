@@ -6,6 +6,7 @@ import ../share/naming
 import ./access
 import ./marking { SheetForm, Turn }
 import ./names
+import ./performance { Performance }
 import ./rows { Correction, Grounds, Outcome, Reason, Sheet }
 import ./state { State }
 import ./stations
@@ -17,6 +18,7 @@ pub data LogEntry {
   author: Text,
   student: Text,
   station: Text,
+  examiner: Text?,  // Whose mark it was, where several examiners mark.
   outcome: LoggedOutcome,
 }
 
@@ -43,12 +45,15 @@ export query log(user: User, db: State, contest_id: Text, cursor: Text = "") -> 
 
 fn shown(db: State, contest_id: Str, id: Str, correction: Correction) -> LogEntry {
   student = students.find(db, contest_id, correction.student_id)
+  station = stations.find(db, contest_id, correction.station_id)
+  examiner_id = if station.examiners > 1 { copy correction.examiner_id } else { none }
   LogEntry {
     id,
     at: correction.at,
     author: names.in_contest(db, contest_id, correction.author_id),
     student: naming.student(student.name, student.number),
-    station: stations.find(db, contest_id, correction.station_id).title,
+    station: station.title,
+    examiner: examiner_id.map(it => names.in_contest(db, contest_id, it)),
     outcome: match (correction.was, correction.outcome) {
       (_, :cleared(steps, reason)) => :cleared(steps, reason)
       (some(was), :changed_to(now)) => :changed(SheetForm(was), SheetForm(now))
@@ -62,7 +67,8 @@ fn shown(db: State, contest_id: Str, id: Str, correction: Correction) -> LogEntr
 // A colleague's retake may come to the same mark, so whoever strikes one out says whose it was.
 pub data GivenMark { examiner_id: Text, sheet: SheetForm }
 
-// For a mark that was given to the wrong student, or a turn that has to be taken again.
+// For a mark that was given to the wrong student. At a station with one examiner per performance,
+// it's also for a turn that has to be taken again.
 export mutation strike_out(
   edit db: State,
   edit tx: Tx,
@@ -76,11 +82,15 @@ export mutation strike_out(
   if not caller.is_chief() { caller.check_is_posted(db, station_id) }
   caller.check_stations_are_open()
   var performance = db.performance(contest_id, student_id, station_id)
-  examiner_id = performance.sheets.keys().first() else ""
+  examiner_id = if caller.is_chief() { whose_mark(performance, seen.value) } else { copy caller.id }
   sheet = access.sheet(db, caller, student_id, station_id, examiner_id)
     else fail calls.not_found("There's no mark here that you can strike out.")
   seen.check_unchanged(GivenMark { examiner_id, sheet: SheetForm(sheet) })
-  if not sheet.missed_steps.is_empty() {
+  if stations.find(db, contest_id, station_id).examiners > 1 {
+    if grounds is some(:retake) {
+      fail calls.forbidden("A retake here is of every examiner's mark, and needs a chief's order.")
+    }
+  } else if not sheet.missed_steps.is_empty() {
     match grounds {
       none => fail calls.invalid("Choose Wrong student or Retake.", field: "grounds")
       some(:wrong_student) => {}
@@ -102,6 +112,12 @@ export mutation strike_out(
   }
 
   record(edit db, edit tx, turn, outcome, examiner_id, sheet)
+}
+
+// If the mark that a chief saw has gone, this names another, so that they're told of the change.
+fn whose_mark(performance: Performance, seen: GivenMark) -> Text {
+  if performance.sheets.has(seen.examiner_id) { return seen.examiner_id }
+  performance.sheets.keys().first() else ""
 }
 
 // `seen` is the revision of the kept steps that the chief was shown.

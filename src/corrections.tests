@@ -5,6 +5,7 @@ import ./contests { details_of }
 import ./cup { Actor, Cup, column, fully_marked }
 import ./demonstration
 import ./heat
+import ./jury
 import ./main { play }
 import ./panel
 import ./people
@@ -110,6 +111,51 @@ test "an examiner who has been moved can't strike out a mark until they're poste
     cup.post(cup.eve, cup.injection)
     cup.eve.client.send(striking)
     expect raw_marks(cup, cup.ann).is_empty() and logged(cup).size == 1
+  })
+}
+
+// ## Where several examiners mark
+
+test "a strike-out removes only its own mark and ticks, and the form says so" with test_tabs {
+  play(() => {
+    (cup, lee) = jury.at_stations()
+    cup.mark(cup.eve, cup.bo, cup.injection, 80, missed: ["Checks identity"])
+    cup.mark(cup.sam, cup.bo, cup.injection, 70)
+    phone = cup.open(cup.eve.client, "/marking/{cup.injection}/{cup.bo.id}")
+    phone.click("Strike out this mark")
+    expect phone.has_text(css("dialog"), "This removes only this mark and its ticks")
+    expect phone.has_text(css("dialog"), "A retake needs a chief examiner.")
+    expect not phone.is_visible("Retake")
+    phone.type("Reason", "I'm his tutor")
+    phone.click("Strike out")
+
+    office = cup.open(cup.chief, "/standings")
+    expect raw_marks(cup, cup.bo) == [70] and column(office, 4) == ["", "1 of 2"]
+    cup.mark(lee, cup.bo, cup.injection, 83)
+    wait(2s)
+    expect jury.places(cup)[0] == "1 bo 76.5 81.5" and column(office, 3)[0] == "Safe"
+    expect jury.log_lines(cup)
+      == ["bo #2 at Injection: eve's 80 (missed: Checks identity) → struck out (I'm his tutor)"]
+  })
+}
+
+test "a strike-out there isn't a retake, or of a colleague's mark" {
+  play(() => {
+    cup = jury.after_anns_lapse()
+    (turn, eves) = (cup.turn(cup.ann, cup.injection), cup.eve.seen_giving(jury.lapse))
+    for client in [cup.eve.client, cup.chief] {
+      expect client.send(Server.corrections.strike_out(turn, eves, "Again", :retake)) fails e
+        and e.kind is :forbidden
+    }
+
+    expect cup.sam.client.send(Server.corrections.strike_out(turn, eves, "Unfair")) fails e
+      and e.code == "changed_elsewhere"
+    expect raw_marks(cup, cup.ann) == [90, 76] and logged(cup).is_empty()
+
+    sams = Server.corrections.strike_out(turn, cup.sam.seen_giving(SheetForm { mark: 76 }), "Why")
+    cup.chief.send(sams)
+    expect cup.chief.send(sams) fails e and e.code == "changed_elsewhere"
+    expect raw_marks(cup, cup.ann) == [90]
   })
 }
 

@@ -1,6 +1,7 @@
 // The heat, with several examiners to a performance. Lee joins Eve and Sam at every station, and
 // their gaps are 0, +4 and −10.
 import calls { Edit }
+import test_tabs { css }
 import ../share/points { shown }
 import ./cup { Actor, Cup }
 import ./heat
@@ -72,4 +73,8 @@ pub fn places(cup: Cup) -> List<Text> {
     (raw, adjusted) = (averages.sum(one => one.raw), averages.sum(one => one.adjusted))
     "{it.place else 0} {it.student.name} {shown(raw)} {shown(adjusted)}"
   })
+}
+
+pub fn log_lines(cup: Cup) -> List<Text> {
+  cup.open(cup.chief, "/standings").texts(css(".corrections li p"))
 }

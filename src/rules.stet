@@ -386,11 +386,13 @@ pub fn log_says_what_happened(before: State, after: State, tx: Tx) -> Bool {
     (was_kept, now_kept) =
       (steps_in(before.kept_steps.get(key)), steps_in(after.kept_steps.get(key)))
     missed: List<Text> = copy was?.missed_steps else []
+    is_shared = number_at(before, contest_id, logged.station_id) > 1
     has_outcome = match logged.outcome {
       :changed_to(sheet) => now == sheet and now != was and now_kept == was_kept
-      :struck_out(_) => now is none and missed.is_empty() and now_kept == was_kept
+      :struck_out(_) => now is none and (missed.is_empty() or is_shared) and now_kept == was_kept
       :struck_out_for(:wrong_student, _) => now is none and now_kept == was_kept
       :struck_out_for(:retake, _) => now is none
+        and not is_shared
         and missed.all(step => now_kept.has(step))
         and now_kept.all(step => was_kept.has(step) or missed.has(step))
       :cleared(steps, _) =>

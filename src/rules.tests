@@ -295,11 +295,13 @@ test "only someone who is still an examiner gives a mark" {
   expect by_demoted == "examiners mark the demonstration for themselves"
 }
 
+const anns_drip: (Text, Text, Text) = ("cup", "ann", "drip")
+
 // The drip takes that many examiners, and Sam has given Ann 20 there.
 fn with_sams_mark(examiners: ExaminerCount) -> State {
   var db = sample(:stations)
   db.stations.put(("cup", "drip"), Station { ..drip(["A", "B"]), examiners })
-  db.performances.put(("cup", "ann", "drip"), sheet_by("sam", 20))
+  db.performances.put(anns_drip, sheet_by("sam", 20))
   db
 }
 
@@ -307,7 +309,7 @@ test "a performance gets no more marks than its station takes" {
   examiners = each<ExaminerCount>(1, 2)
   both = marked([("sam", sheet_of(20)), ("eve", sheet_of(40))])
   broken = broken_rule(with_sams_mark(examiners), "eve", :examiner, db => {
-    db.performances.put(("cup", "ann", "drip"), both)
+    db.performances.put(anns_drip, both)
   })
 
   expect (broken is none) == (examiners == 2)
@@ -316,7 +318,7 @@ test "a performance gets no more marks than its station takes" {
 test "giving a mark doesn't change or remove a colleague's" {
   sheets = each<List<(Str, Sheet)>>([("sam", sheet_of(21))], [])
   broken = broken_rule(with_sams_mark(2), "eve", :examiner, db => {
-    db.performances.put(("cup", "ann", "drip"), marked(sheets + [("eve", sheet_of(40))]))
+    db.performances.put(anns_drip, marked(sheets + [("eve", sheet_of(40))]))
   })
 
   expect broken is not none
@@ -449,6 +451,28 @@ test "a strike-out keeps a mark's missed steps, unless it's for the wrong studen
     some(:wrong_student) => steps == ["A"]
     some(:retake) => steps == ["A", "B"]
   }
+}
+
+test "where several examiners mark, a strike-out takes one mark, and keeps no step" {
+  (is_retake, takes_both) = (each(false, true), each(false, true))
+  lapse = Sheet { ..sheet_of(40), missed_steps: ["A"] }
+  var before = with_sams_mark(2)
+  before.performances.put(anns_drip, marked([("sam", sheet_of(20)), ("eve", lapse)]))
+  logged = Correction {
+    ..striking_out("cleo"),
+    student_id: "ann",
+    examiner_id: "eve",
+    was: lapse,
+    outcome: if is_retake { :struck_out_for(:retake, "Why") } else { :struck_out("Why") },
+  }
+
+  broken = broken_rule(before, "cleo", :chief, db => {
+    db.performances.put(anns_drip, if takes_both { marked([]) } else { sheet_by("sam", 20) })
+    if is_retake { db.kept_steps.put(anns_drip, kept(["A"])) }
+    db.corrections.insert(("cup", "2"), Private("cup", logged))
+  })
+
+  expect (broken is none) == (not is_retake and not takes_both)
 }
 
 fn may_clear(stage: Stage, user_id: Str, logged_steps: List<Text>) -> Bool {

@@ -9,7 +9,8 @@ import ../../src/standings { KeptLine }
 import ./layout { Field }
 import ./safety { MissedSteps }
 
-pub view StrikeOut(turn: Turn, examiner_id: Text, sheet: SheetForm) {
+// `is_shared` says that several examiners mark each performance there.
+pub view StrikeOut(turn: Turn, examiner_id: Text, sheet: SheetForm, is_shared: Bool) {
   live decision = calls.deciding_on(GivenMark { examiner_id, sheet })
   var is_asking = false
 
@@ -19,9 +20,15 @@ pub view StrikeOut(turn: Turn, examiner_id: Text, sheet: SheetForm) {
       <form on.submit={await Server.corrections.strike_out(turn, @decision.seen, form)}>
         <hgroup>
           <h2>"Strike out this mark of {sheet.mark}?"</h2>
-          <p>"The student goes back in the station's queue, and the chief examiner sees why."</p>
+          if is_shared {
+            <p>
+              "This removes only this mark and its ticks, and the chief examiner sees why. A retake needs a chief examiner."
+            </p>
+          } else {
+            <p>"The student goes back in the station's queue, and the chief examiner sees why."</p>
+          }
         </hgroup>
-        if not sheet.missed_steps.is_empty() { <GroundsField/> }
+        if not is_shared and not sheet.missed_steps.is_empty() { <GroundsField/> }
         <Field label="Reason" name="reason" autocomplete="off" required autofocus/>
         <footer>
           <button class="danger">"Strike out"</button>
@@ -97,9 +104,10 @@ pub view CorrectionLog(log: LogPage, edit cursor: Text) {
     }
     <ul class="list">
       for entry in log.entries {
+        whose = if entry.examiner is some(name) { "{name}'s " } else { "" }
         <li>
           <div>
-            <p>"{entry.student} at {entry.station}: {summary(entry.outcome)}"</p>
+            <p>"{entry.student} at {entry.station}: {whose}{summary(entry.outcome)}"</p>
             <small>"{entry.author}, {locale.date_time(entry.at)}"</small>
           </div>
         </li>

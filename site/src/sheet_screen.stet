@@ -54,7 +54,12 @@ view SheetScreen(
           is_open={@contest.stage is :stations}
         />
         if candidate.my_sheet is some(sheet) and @contest.stage is :stations {
-          <StrikeOut turn={@turn} examiner_id={@me.id} sheet={sheet}/>
+          <StrikeOut
+            turn={@turn}
+            examiner_id={@me.id}
+            sheet={sheet}
+            is_shared={@queue.examiners > 1}
+          />
         }
       }
     } else {

@@ -38,7 +38,13 @@ view StudentMarksScreen(
           mark = line.score.marks.get(i) else return
           <small class="muted">"Marked by {marker.name}"</small>
           if @contest.stage is :stations {
-            <StrikeOut key={marker.id} turn={turn} examiner_id={marker.id} sheet={sheet_of(mark)}/>
+            <StrikeOut
+              key={marker.id}
+              turn={turn}
+              examiner_id={marker.id}
+              sheet={sheet_of(mark)}
+              is_shared={line.examiners > 1}
+            />
           }
         }
         if has_alerts(line) { <div class="alerts"><Alerts line={line}/></div> }
