@@ -243,7 +243,10 @@ pub fn keep_steps(edit db: State, key: (Text, Text, Text), missed: [Text], revis
     []
   }
 
-  steps.append(missed.filter(step => not steps.has(step)))
+  for step in missed {
+    if not steps.has(step) { steps.push(step) }
+  }
+
   db.kept_steps.put(key, Private(key.0, KeptSteps { steps, revision }))
 }
 

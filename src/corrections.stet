@@ -1,13 +1,14 @@
-// Striking out a mark, clearing the steps that a retake kept, and the log of every correction.
+// Striking out a mark, ordering a retake, clearing the steps that one kept, and the log of them
+// all.
 import calls { Seen }
 import server/backend { Tx, User }
 import server/private_rows { Private }
 import ../share/naming
-import ./access
+import ./access { Viewer }
 import ./marking { SheetForm, Turn }
 import ./names
 import ./performance { Performance }
-import ./rows { Correction, Grounds, Outcome, Reason, Sheet }
+import ./rows { Correction, Grounds, Outcome, Reason, Sheet, SignedSheet }
 import ./state { State }
 import ./stations
 import ./students
@@ -26,6 +27,9 @@ pub type LoggedOutcome =
   | changed(was: SheetForm, now: SheetForm)
   | struck_out(was: SheetForm, grounds: Grounds?, reason: Text)
   | cleared(steps: List<Text>, reason: Text)
+  | retaken(marks: List<LoggedMark>, reason: Text)
+
+pub data LoggedMark { examiner: Text, sheet: SheetForm }
 
 // The newest comes first. `older` is the cursor for the next page, if there is one.
 pub data LogPage { entries: List<LogEntry>, older: Text? }
@@ -56,11 +60,20 @@ fn shown(db: State, contest_id: Str, id: Str, correction: Correction) -> LogEntr
     examiner: examiner_id.map(it => names.in_contest(db, contest_id, it)),
     outcome: match (correction.was, correction.outcome) {
       (_, :cleared(steps, reason)) => :cleared(steps, reason)
+      (_, :retaken(marks, reason)) =>
+        :retaken(marks.map(it => shown_mark(db, contest_id, it)), reason)
       (some(was), :changed_to(now)) => :changed(SheetForm(was), SheetForm(now))
       (some(was), :struck_out(reason)) => :struck_out(SheetForm(was), none, reason)
       (some(was), :struck_out_for(grounds, reason)) => :struck_out(SheetForm(was), grounds, reason)
-      (none, _) => panic("only a clearing has no mark")
+      (none, _) => panic("a change to one mark is logged with it")
     },
+  }
+}
+
+fn shown_mark(db: State, contest_id: Str, mark: SignedSheet) -> LoggedMark {
+  LoggedMark {
+    examiner: names.in_contest(db, contest_id, mark.examiner_id),
+    sheet: SheetForm(mark.sheet),
   }
 }
 
@@ -118,6 +131,54 @@ export mutation strike_out(
 fn whose_mark(performance: Performance, seen: GivenMark) -> Text {
   if performance.sheets.has(seen.examiner_id) { return seen.examiner_id }
   performance.sheets.keys().first() else ""
+}
+
+// A performance as a chief saw it when they decided on it.
+pub data Attempt { retakes: Int, marks: List<GivenMark> }
+
+// Returns its marks.
+fn check_attempt(db: State, chief: Viewer, turn: Turn, seen: Seen<Attempt>) -> List<SignedSheet> {
+  Turn { contest_id, student_id, station_id } = turn
+  performance = db.performance(contest_id, student_id, station_id)
+  marks = performance.sheets.keys().map(examiner_id => SignedSheet {
+    examiner_id,
+    sheet: access.sheet(db, chief, student_id, station_id, examiner_id)
+      else panic("a chief reads every sheet"),
+  })
+
+  seen.check_unchanged(Attempt {
+    retakes: performance.retakes,
+    marks: marks.map(it => GivenMark { examiner_id: it.examiner_id, sheet: SheetForm(it.sheet) }),
+  })
+
+  marks
+}
+
+// This works even with no mark, since examiners may have begun their sheets.
+export mutation order_retake(
+  edit db: State,
+  edit tx: Tx,
+  turn: Turn,
+  seen: Seen<Attempt>,
+  reason: Reason,
+) {
+  Turn { contest_id, student_id, station_id } = turn
+  chief = access.chief(db, tx, contest_id)
+  chief.check_stations_are_open()
+  _ = students.find(db, contest_id, student_id)
+  if stations.find(db, contest_id, station_id).examiners == 1 {
+    fail calls.invalid("For a retake at this station, strike out its mark.")
+  }
+
+  marks = check_attempt(db, chief, turn, seen)
+  missed = marks.flat_map(it => copy it.sheet.missed_steps)
+  if not missed.is_empty() {
+    access.keep_steps(edit db, (contest_id, student_id, station_id), missed, tx.new_id())
+  }
+
+  retakes = db.performance(contest_id, student_id, station_id).retakes + 1
+  db.performances.put((contest_id, student_id, station_id), Performance { retakes })
+  record(edit db, edit tx, turn, :retaken(marks, reason))
 }
 
 // `seen` is the revision of the kept steps that the chief was shown.

@@ -1,13 +1,15 @@
 // The heat, with several examiners to a performance. Lee joins Eve and Sam at every station, and
 // their gaps are 0, +4 and −10.
-import calls { Edit }
+import calls { Edit, ExportCall, Seen }
 import test_tabs { css }
+import server/scenarios { TestClient }
 import ../share/points { shown }
+import ./corrections { Attempt, GivenMark }
 import ./cup { Actor, Cup }
 import ./heat
-import ./marking { SheetForm }
+import ./marking { SheetForm, Turn }
 import ./panel
-import ./rows { ExaminerCount }
+import ./rows { AdjustedMark, ExaminerCount }
 import ./standings
 import ./stations { StationForm }
 
@@ -64,6 +66,26 @@ pub fn after_anns_lapse() -> Cup {
 pub fn correct(cup: Cup, examiner: Actor, student: Actor, was: SheetForm, now: SheetForm) {
   change = Edit.of<SheetForm?>(was, now)
   _ = examiner.client.send(Server.marking.save(cup.turn(student, cup.injection), change))
+}
+
+// The performance as the chief's screen now shows it.
+pub fn seen_attempt(chief: TestClient, turn: Turn) -> Seen<Attempt> {
+  lines = chief.send(Server.standings.of_student(turn.contest_id, turn.student_id)).lines
+  line = lines.first_where(it => it.station_id == turn.station_id) else panic("each has a line")
+  marks = List.filled_by(line.markers.size, i => {
+    AdjustedMark { raw, missed_steps, feedback, .. } = line.score.marks[i]
+    GivenMark {
+      examiner_id: line.markers[i].id,
+      sheet: SheetForm { mark: raw, missed_steps, feedback },
+    }
+  })
+
+  Seen.of(Attempt { retakes: line.retakes, marks })
+}
+
+pub fn retaking(cup: Cup, student: Actor) -> ExportCall<()> {
+  turn = cup.turn(student, cup.injection)
+  Server.corrections.order_retake(turn, seen_attempt(cup.chief, turn), "The dummy broke")
 }
 
 // Each student's place, name, raw total and adjusted total, best first. No place is 0.

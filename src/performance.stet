@@ -5,6 +5,8 @@ import ./rows { Sheet, Station }
 
 pub data Performance {
   sheets: Map<Text, Private<Sheet>> = Map(),  // By examiner, so that nobody gives two marks.
+  // How many a chief has ordered. A sheet is for the attempt that it was begun in.
+  retakes: Int = 0,
 } where sheets.size <= 5
 
 pub fn Performance.is_complete(self, station: Station) -> Bool { @sheets.size >= station.examiners }

@@ -60,11 +60,14 @@ pub type Grounds = wrong_student | retake
 // `revision`, so that a chief doesn't clear a step that has been missed again since they looked.
 pub data KeptSteps { steps: List<Text>, revision: Text }
 
+pub data SignedSheet { examiner_id: Text, sheet: Sheet }
+
 pub type Outcome =
   | changed_to(Sheet)
   | struck_out(Reason)
   | struck_out_for(Grounds, Reason)
   | cleared(steps: List<Text>, reason: Reason)
+  | retaken(marks: List<SignedSheet>, reason: Reason)
 
 pub data Correction {
   at: Moment,
@@ -72,7 +75,7 @@ pub data Correction {
   student_id: Text,
   station_id: Text,
   examiner_id: Text? = none,  // Whose mark it was. Earlier versions didn't say.
-  was: Sheet?,                // A clearing has none, since it leaves the mark alone.
+  was: Sheet?,                // This is none unless it's about one mark.
   outcome: Outcome,
 }
 

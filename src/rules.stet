@@ -7,7 +7,7 @@ import ../share/roles { Role }
 import ../share/stage { Stage }
 import ./fairness
 import ./performance { Performance }
-import ./rows { Correction, KeptSteps, Mark, Part, Sheet }
+import ./rows { Correction, KeptSteps, Mark, Part, Sheet, SignedSheet }
 import ./state { State }
 
 fn is_by_chief(db: State, tx: Tx, contest_id: Str) -> Bool {
@@ -343,9 +343,24 @@ pub fn marks_stay_their_examiners(before: State, after: State, tx: Tx) -> Bool {
   })
 }
 
+// The attempt before it is over, so none of its marks stay.
+pub fn only_chiefs_order_retakes(before: State, after: State, tx: Tx) -> Bool {
+  after.performances.all_changes(before.performances, ((contest_id, _, station_id), was, now) => {
+    retakes_of(now) == retakes_of(was)
+      or (retakes_of(now) > retakes_of(was)
+        and mark_count(now) == 0
+        and number_at(before, contest_id, station_id) > 1
+        and is_by_chief(before, tx, contest_id))
+  })
+}
+
+fn retakes_of(row: Performance?) -> Int { row?.retakes else 0 }
+
 pub fn corrections_are_logged(before: State, after: State) -> Bool {
   after.performances.all_changes(before.performances, (key, was, now) => {
-    all_differing(was, now, (_, _) => false) or is_newly_logged(before, after, key.0, key.1, key.2)
+    is_only_a_new_mark =
+      all_differing(was, now, (_, _) => false) and retakes_of(now) == retakes_of(was)
+    is_only_a_new_mark or is_newly_logged(before, after, key.0, key.1, key.2)
   })
 }
 
@@ -397,9 +412,15 @@ pub fn log_says_what_happened(before: State, after: State, tx: Tx) -> Bool {
         and now_kept.all(step => was_kept.has(step) or missed.has(step))
       :cleared(steps, _) =>
         new_row == old_row and steps == was_kept and after.kept_steps.get(key) is none
+      :retaken(marks, _) => are_all_marks_of(marks, old_row)
+        and marks.all(it => it.sheet.missed_steps.all(step => now_kept.has(step)))
+        and now_kept.all(
+          step => was_kept.has(step) or marks.any(it => it.sheet.missed_steps.has(step))
+        )
     }
 
-    has_old_mark = if logged.outcome is :cleared(_, _) {
+    is_retaken = retakes_of(new_row) != retakes_of(old_row)
+    has_old_mark = if logged.outcome is :cleared(_, _) | :retaken(_, _) {
       logged.was is none
     } else {
       was is not none
@@ -407,8 +428,21 @@ pub fn log_says_what_happened(before: State, after: State, tx: Tx) -> Bool {
         and all_differing(old_row, new_row, (id, _) => id == logged.examiner_id)
     }
 
-    logged.author_id == tx.user_id and logged.at == tx.now and has_old_mark and has_outcome
+    logged.author_id == tx.user_id
+      and logged.at == tx.now
+      and has_old_mark
+      and has_outcome
+      and is_retaken == (logged.outcome is :retaken(_, _))
   })
+}
+
+fn are_all_marks_of(marks: [SignedSheet], row: Performance?) -> Bool {
+  marks.size == mark_count(row)
+    and all_differing(
+      row,
+      none,
+      (id, sheet) => marks.any(it => it.examiner_id == id and it.sheet == sheet),
+    )
 }
 
 fn steps_in(row: Private<KeptSteps>?) -> List<Text> { copy unseal(row)?.steps else [] }

@@ -3,7 +3,8 @@
 import time
 import ../share/stage { Stage }
 import ./rows {
-  Contest, Correction, Entry, ExaminerCount, Grounds, Outcome, Report, Sheet, Station, UserName,
+  Contest, Correction, Entry, ExaminerCount, Grounds, Outcome, Report, Sheet, SignedSheet, Station,
+  UserName,
 }
 
 // Cleo runs the contest "cup". Eve and Ed are its examiners, and only Eve has marked the
@@ -473,6 +474,48 @@ test "where several examiners mark, a strike-out takes one mark, and keeps no st
   })
 
   expect (broken is none) == (not is_retake and not takes_both)
+}
+
+// Sam's 20 for Ann has step A missed, and it's the only mark. Each argument can spoil the retake.
+fn may_order_retake(
+  user_id: Str = "cleo",
+  examiners: ExaminerCount = 2,
+  next: Performance = Performance { retakes: 1 },
+  steps: List<Text> = ["A"],
+  logged_marks: List<Mark>? = [20],
+) -> Bool {
+  lapse = Sheet { ..sheet_of(20), missed_steps: ["A"] }
+  var before = with_sams_mark(examiners)
+  before.parts.insert(("cup", "sam"), :examiner)
+  before.posts.insert(("cup", "sam", "drip"), ())
+  before.performances.put(anns_drip, marked([("sam", lapse)]))
+  broken = broken_rule(before, user_id, role_of(user_id), db => {
+    db.performances.put(anns_drip, next)
+    if not steps.is_empty() { db.kept_steps.put(anns_drip, kept(steps)) }
+    marks = (logged_marks else return).map(mark => SignedSheet {
+      examiner_id: "sam",
+      sheet: Sheet { ..lapse, mark },
+    })
+
+    db.corrections.insert(("cup", "2"), Private("cup", about_ann(user_id, :retaken(marks, "Why"))))
+  })
+
+  broken is none
+}
+
+fn about_ann(author_id: Str, outcome: Outcome) -> Correction {
+  Correction { ..striking_out(author_id), student_id: "ann", examiner_id: none, was: none, outcome }
+}
+
+test "only a chief orders a retake, which logs and removes every mark, and keeps their steps" {
+  expect may_order_retake()
+  expect not may_order_retake(user_id: each("sam", "carl"))
+  expect not may_order_retake(examiners: 1)
+  expect not may_order_retake(steps: each<List<Text>>([], ["A", "B"]))
+  expect not may_order_retake(logged_marks: each<List<Mark>?>(none, [], [21], [20, 21]))
+  expect not may_order_retake(next: Performance {})
+  still_marked = marked([("sam", Sheet { ..sheet_of(20), missed_steps: ["A"] })])
+  expect not may_order_retake(next: Performance { ..still_marked, retakes: 1 })
 }
 
 fn may_clear(stage: Stage, user_id: Str, logged_steps: List<Text>) -> Bool {

@@ -19,6 +19,7 @@ pub data Marker { key id: Text, name: Text }
 pub data Line {
   key station_id: Text,
   examiners: Int,  // How many the station takes.
+  retakes: Int,
   markers: List<Marker>,
   score: StationScore,
   flags: Flags,
@@ -156,6 +157,7 @@ fn line_for(db: State, chief: Viewer, student_id: Str, station_id: Str, station:
   Line {
     station_id,
     examiners: station.examiners,
+    retakes: performance.retakes,
     markers: examiner_ids.map(id => Marker {
       id,
       name: names.in_contest(db, chief.contest_id, id),

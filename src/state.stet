@@ -231,6 +231,12 @@ pub State is saved_state.Stored {
     )
     proved require is_own_sheet
 
+    is_retaken_by_chief = tx.keeps_rule(
+      "only a chief orders a retake, which takes all of a performance's marks",
+      rules.only_chiefs_order_retakes(before, after, tx),
+    )
+    proved require is_retaken_by_chief
+
     is_logged =
       tx.keeps_rule("every correction is logged", rules.corrections_are_logged(before, after))
     proved require is_logged

@@ -1,11 +1,11 @@
-// The buttons that strike out a mark and clear kept steps, and the chief's log of corrections.
+// The buttons that strike out a mark, order a retake and clear kept steps, and the chief's log.
 import calls
 import locale
 import widgets/dialog
-import ../../src/corrections { GivenMark, LogPage, LoggedOutcome }
+import ../../src/corrections { Attempt, GivenMark, LogPage, LoggedOutcome }
 import ../../src/marking { SheetForm, Turn }
-import ../../src/rows { Grounds }
-import ../../src/standings { KeptLine }
+import ../../src/rows { AdjustedMark, Grounds }
+import ../../src/standings { KeptLine, Line }
 import ./layout { Field }
 import ./safety { MissedSteps }
 
@@ -69,6 +69,54 @@ view GroundsField() {
       </label>
     }
   </fieldset>
+}
+
+pub fn sheet_of(mark: AdjustedMark) -> SheetForm {
+  SheetForm { mark: mark.raw, missed_steps: mark.missed_steps, feedback: mark.feedback }
+}
+
+fn attempt_in(line: Line) -> Attempt {
+  marks = List.filled_by(line.markers.size, i => GivenMark {
+    examiner_id: line.markers[i].id,
+    sheet: sheet_of(line.score.marks[i]),
+  })
+
+  Attempt { retakes: line.retakes, marks }
+}
+
+pub view OrderRetake(turn: Turn, line: Line) {
+  live decision = calls.deciding_on(attempt_in(line))
+  live missing = line.examiners - line.markers.size
+  var is_asking = false
+
+  <button class="small" on.click={@is_asking = true}>"Order a retake"</button>
+  if @is_asking {
+    <dialog.Dialog aria-label="Order a retake" on.close={@is_asking = false}>
+      <form
+        on.submit={
+          await Server.corrections.order_retake(turn, @decision.seen, form)
+          @is_asking = false
+        }
+      >
+        <hgroup>
+          <h2>"Order a retake at {line.score.station}?"</h2>
+          <p>
+            "Every mark for this performance is struck out. Their missed safety steps still count against the student, unless a chief examiner clears them."
+          </p>
+        </hgroup>
+        if @missing > 0 {
+          <p class="alert warning">
+            "{@missing.with_noun("mark is", "marks are")} still missing. A sheet that an examiner has begun will be refused, and its ticks won't be kept."
+          </p>
+        }
+        <Field label="Reason" name="reason" autocomplete="off" required autofocus/>
+        <footer>
+          <button class="danger">"Order the retake"</button>
+          <button type="button" on.click={@is_asking = false}>"Cancel"</button>
+        </footer>
+      </form>
+    </dialog.Dialog>
+  }
 }
 
 pub view ClearKeptSteps(turn: Turn, line: KeptLine) {
@@ -138,5 +186,9 @@ fn summary(outcome: LoggedOutcome) -> Text {
       "{describe(was)} → struck out as “{label_of(grounds)}” ({reason})"
     :cleared(steps, reason) =>
       "missed on an earlier attempt: {steps.join("; ")} → cleared ({reason})"
+    :retaken(marks, reason) => {
+      given = marks.map(it => "{it.examiner}'s {describe(it.sheet)}")
+      "{if given.is_empty() { "no marks" } else { given.join(", ") }} → retake ordered ({reason})"
+    }
   }
 }

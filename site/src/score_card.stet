@@ -34,7 +34,8 @@ pub view ScoreCard(
 
   <li class="card stack">
     <div class="spread">
-      <h3>{score.station}</h3><SafetyBadge missed={@missed}/>
+      <h3>{score.station}</h3>
+      if not score.marks.is_empty() { <SafetyBadge missed={@missed}/> }
     </div>
     if score.averages is some(averages) {
       if score.marks.size > 1 {
@@ -45,6 +46,8 @@ pub view ScoreCard(
         <div><dt>"Change"</dt><dd>{change_in(averages)}</dd></div>
         <div><dt>"Adjusted"</dt><dd>{shown(averages.adjusted)}</dd></div>
       </dl>
+    } else if score.marks.is_empty() {
+      <small class="muted">"This has no marks yet."</small>
     } else {
       <small class="muted">"This isn't fully marked, so it adds nothing to the totals."</small>
     }

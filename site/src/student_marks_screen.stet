@@ -1,10 +1,9 @@
 // One student's marks in full, where a chief can strike one out, or clear their kept steps.
 import ../../src/contests
-import ../../src/marking { SheetForm, Turn }
-import ../../src/rows { AdjustedMark }
+import ../../src/marking { Turn }
 import ../../src/standings
 import ./contest_frame { ContestFrame }
-import ./correcting { ClearKeptSteps, StrikeOut }
+import ./correcting { ClearKeptSteps, OrderRetake, StrikeOut, sheet_of }
 import ./score_card { Alerts, EarlierMissCard, ScoreCard, Totals, has_alerts }
 
 view StudentMarksScreen(
@@ -13,14 +12,14 @@ view StudentMarksScreen(
 ) at "/contests/{id}/standings/{student_id}" in ContestFrame {
   live standing = await Server.standings.of_student(id, student_id)
   live contest = await Server.contests.one(id)
-  live marked = @standing.lines.filter(line => not line.markers.is_empty())
+  live is_open = @contest.stage is :stations
   live earlier = @standing.kept.map(line => copy line.miss)
 
   <hgroup>
     <span class="eyebrow">"Number {@standing.student.number}"</span>
     <h2>{@standing.student.name}</h2>
   </hgroup>
-  if @marked.is_empty() {
+  if @standing.lines.all(line => line.markers.is_empty()) {
     <p class="empty">"They have no marks."</p>
   } else {
     <Totals
@@ -30,14 +29,16 @@ view StudentMarksScreen(
     />
   }
   <ul class="cards">
-    for line in @marked {
+    for line in @standing.lines {
+      may_decide = @is_open and line.examiners > 1
+      if line.markers.is_empty() and not may_decide { continue }
       turn = Turn { contest_id: id, student_id, station_id: line.station_id }
       <ScoreCard score={line.score} earlier={@earlier}>
         view signature(i) {
           marker = line.markers.get(i) else return
           mark = line.score.marks.get(i) else return
           <small class="muted">"Marked by {marker.name}"</small>
-          if @contest.stage is :stations {
+          if @is_open {
             <StrikeOut
               key={marker.id}
               turn={turn}
@@ -48,11 +49,14 @@ view StudentMarksScreen(
           }
         }
         if has_alerts(line) { <div class="alerts"><Alerts line={line}/></div> }
+        if may_decide {
+          <div class="row sheet"><OrderRetake turn={turn} line={line}/></div>
+        }
       </ScoreCard>
     }
     for line in @standing.kept {
       <EarlierMissCard miss={line.miss}>
-        if @contest.stage is :stations {
+        if @is_open {
           <ClearKeptSteps
             turn={Turn { contest_id: id, student_id, station_id: line.station_id }}
             line={line}
@@ -61,8 +65,4 @@ view StudentMarksScreen(
       </EarlierMissCard>
     }
   </ul>
-}
-
-fn sheet_of(mark: AdjustedMark) -> SheetForm {
-  SheetForm { mark: mark.raw, missed_steps: mark.missed_steps, feedback: mark.feedback }
 }
