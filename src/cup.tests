@@ -126,9 +126,10 @@ pub fn Cup.marking(
   station_id: Str,
   mark: Mark,
   missed: List<Text> = [],
+  retakes: Int = 0,
 ) -> ExportCall<SheetForm?> {
   sheet = SheetForm { mark, missed_steps: missed }
-  Server.marking.save(@turn(student, station_id), Edit.of<SheetForm?>(none, sheet))
+  Server.marking.save(@turn(student, station_id), Edit.of<SheetForm?>(none, sheet), retakes)
 }
 
 pub fn Cup.mark(
@@ -138,8 +139,9 @@ pub fn Cup.mark(
   station_id: Str,
   mark: Mark,
   missed: List<Text> = [],
+  retakes: Int = 0,
 ) {
-  _ = examiner.client.send(@marking(student, station_id, mark, missed))
+  _ = examiner.client.send(@marking(student, station_id, mark, missed, retakes))
 }
 
 // What someone saw who is striking out this examiner's mark.

@@ -22,7 +22,13 @@ pub fn SheetForm.new(sheet: Sheet) -> SheetForm {
 
 // An examiner learns how many have marked a student, but not what a colleague gave. `is_marked`
 // says that the student is no longer waiting for this examiner.
-pub data Candidate { student: Student, mark_count: Int, is_marked: Bool, my_sheet: SheetForm? }
+pub data Candidate {
+  student: Student,
+  retakes: Int,
+  mark_count: Int,
+  is_marked: Bool,
+  my_sheet: SheetForm?,
+}
 
 pub data Queue {
   key station_id: Text,
@@ -61,9 +67,11 @@ fn queue_at(db: State, examiner: Viewer, station_id: Str) -> Queue {
   Station { title, task, safety_steps, examiners } = stations.find(db, contest_id, station_id)
   candidates = students.competing(db, contest_id).map(student => {
     mine = access.sheet(db, examiner, student.id, station_id, examiner.id)
-    mark_count = db.performance(contest_id, student.id, station_id).sheets.size
+    performance = db.performance(contest_id, student.id, station_id)
+    mark_count = performance.sheets.size
     Candidate {
       student,
+      retakes: performance.retakes,
       mark_count,
       is_marked: mine is not none or mark_count >= examiners,
       my_sheet: mine.map(sheet => SheetForm(sheet)),
@@ -73,18 +81,25 @@ fn queue_at(db: State, examiner: Viewer, station_id: Str) -> Queue {
   Queue { station_id, title, task, safety_steps, examiners, candidates }
 }
 
-// Enters a mark if the form began empty, and otherwise corrects one.
+// Enters a mark if the form began empty, and otherwise corrects one. `retakes` is how many the
+// student had had when the sheet was begun.
 export mutation save(
   edit db: State,
   edit tx: Tx,
   turn: Turn,
   change: Edit<SheetForm?>,
+  retakes: Int = 0,
 ) -> SheetForm? {
   spec shown = sheet_for(old db, turn, old tx.user_id).map(it => SheetForm(it))
   claim if succeeds {
     change.over(shown) returns some(form)
       and sheet_for(db, turn, tx.user_id) is some(now)
       and is_as_typed(now, form)
+  }
+
+  // Two attempts never mix.
+  claim if succeeds {
+    db.performance(turn.contest_id, turn.student_id, turn.station_id).retakes == retakes
   }
 
   Turn { contest_id, student_id, station_id } = turn
@@ -95,6 +110,12 @@ export mutation save(
   if student.is_withdrawn { fail calls.invalid("{student.name} has been withdrawn.") }
 
   var performance = db.performance(contest_id, student_id, station_id)
+  if retakes != performance.retakes {
+    fail calls.invalid(
+      "A chief examiner ordered a retake after you began this sheet. Start a fresh one."
+    )
+  }
+
   saved = access.sheet(db, examiner, student_id, station_id, examiner.id)
   station = stations.find(db, contest_id, station_id)
   if saved is none and performance.sheets.size >= station.examiners {

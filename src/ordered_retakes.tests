@@ -1,8 +1,8 @@
 // Retakes where several examiners mark, which a chief orders.
 import tasks
-import test_tabs { css }
-import server/scenarios
-import ./cup { Actor }
+import test_tabs { BrowserTab, css }
+import server/scenarios { wait }
+import ./cup { Actor, Cup }
 import ./heat
 import ./jury { lapse, log_lines, places, retaking }
 import ./main { play }
@@ -34,8 +34,8 @@ test "only a chief orders a retake, which takes both marks and keeps the step" w
       "ann #1 at Injection: eve's 90 (missed: Checks identity), sam's 76 → retake ordered (The dummy broke)",
     ]
 
-    cup.mark(cup.eve, cup.ann, cup.injection, 94)
-    cup.mark(cup.sam, cup.ann, cup.injection, 80)
+    cup.mark(cup.eve, cup.ann, cup.injection, 94, retakes: 1)
+    cup.mark(cup.sam, cup.ann, cup.injection, 80, retakes: 1)
     expect places(cup) == ["1 bo 62 65", "2 ann 87 90"] and office.is_visible(earlier)
     office.click("Clear these steps")
     office.type("Reason", "It was the dummy's fault")
@@ -85,5 +85,114 @@ test "a retake and the release can't both go through at once" {
     replies = simulate(only: [], () => tasks.map_index(2, i => cup.chief.post_call(both[i])))
     expect replies.count(reply => reply.status() == 200) == 1
     expect replies.all(reply => reply.status() < 500)
+  })
+}
+
+// ## Sheets that were begun before it
+
+const refusal = "A chief examiner ordered a retake after you began this sheet. Start a fresh one."
+
+fn anns_marks(cup: Cup) -> List<Text> {
+  marks = copy cup.chief.send(Server.standings.of_student(cup.id, cup.ann.id)).lines[0].score.marks
+  marks.map(it => "{it.raw} missed {it.missed_steps.size}")
+}
+
+fn begin_sheet(cup: Cup, examiner: Actor) -> BrowserTab {
+  phone = cup.open(examiner.client, "/marking/{cup.injection}/{cup.ann.id}")
+  phone.click("Checks identity")
+  phone.type("Mark, out of 100", "77")
+  phone
+}
+
+fn expect_fresh_sheet_is_saved(cup: Cup, phone: BrowserTab) {
+  expect phone.has_text(css("form .alert"), "Mark only the new attempt.")
+  expect phone.value("Mark, out of 100") == "" and not phone.is_checked("Checks identity")
+  phone.type("Mark, out of 100", "80")
+  phone.click("Save mark")
+  expect anns_marks(cup) == ["80 missed 0"]
+}
+
+test "the chief is warned of a missing mark, whose sheet is then refused" with test_tabs {
+  play(() => {
+    (cup, _) = jury.at_stations()
+    cup.mark(cup.eve, cup.ann, cup.injection, 90)
+    phone = begin_sheet(cup, cup.sam)
+    office = cup.open(cup.chief, "/standings/{cup.ann.id}")
+    office.click("Order a retake")
+    expect office.has_text(css("dialog .alert"), "1 mark is still missing.")
+    office.type("Reason", "The dummy broke")
+    office.click("Order the retake")
+
+    wait(each(0s, 5s))
+    for _ in 0..2 {
+      phone.click("Save mark")
+      expect phone.is_visible(refusal) and anns_marks(cup).is_empty()
+      wait(2s)
+    }
+
+    phone.click("Start a fresh sheet")
+    if each(false, true) { phone.reload() }
+    expect not phone.screen().contains("77")
+    expect_fresh_sheet_is_saved(cup, phone)
+  })
+}
+
+test "such a sheet doesn't come back as the new attempt's" with test_tabs {
+  play(() => {
+    (cup, _) = jury.at_stations()
+    if each(true, false) { cup.mark(cup.sam, cup.ann, cup.injection, 70) }
+    phone = begin_sheet(cup, cup.sam)
+    is_away = each(true, false)
+    if is_away { phone.click(css("a.back")) }
+    cup.chief.send(retaking(cup, cup.ann))
+    wait(2s)
+    if is_away { phone.click(css(".queue li:first-child a")) } else { phone.reload() }
+    expect_fresh_sheet_is_saved(cup, phone)
+  })
+}
+
+test "a correction that was begun before the retake is refused too" with test_tabs {
+  play(() => {
+    cup = jury.after_anns_lapse()
+    phone = begin_sheet(cup, cup.sam)
+    cup.chief.send(retaking(cup, cup.ann))
+    wait(5s)
+    for _ in 0..3 { phone.click("Save mark") }
+    expect phone.is_visible("Start a fresh sheet") and anns_marks(cup).is_empty()
+    phone.click("Start a fresh sheet")
+    expect_fresh_sheet_is_saved(cup, phone)
+  })
+}
+
+test "a sheet for a retake keeps its ticks through a reload" with test_tabs {
+  play(() => {
+    (cup, _) = jury.at_stations()
+    phone = cup.open(cup.sam.client, "/marking/{cup.injection}/{cup.ann.id}")
+    cup.chief.send(retaking(cup, cup.ann))
+    wait(2s)
+    phone.click("Start a fresh sheet")
+    phone.click("Checks identity")
+    phone.type("Mark, out of 100", "77")
+    phone.reload()
+    phone.click("Save mark")
+    expect anns_marks(cup) == ["77 missed 1"]
+  })
+}
+
+test "of a mark and a retake that are sent at once, only one goes through" {
+  play(() => {
+    (cup, _) = jury.at_stations()
+    cup.mark(cup.eve, cup.ann, cup.injection, 90)
+    ordering = retaking(cup, cup.ann)
+    replies = simulate(only: [], () => tasks.map_index(2, i => {
+      if i == 0 {
+        cup.chief.post_call(ordering)
+      } else {
+        cup.sam.client.post_call(cup.marking(cup.ann, cup.injection, 77))
+      }
+    }))
+
+    expect replies.count(reply => reply.status() == 200) == 1
+    expect anns_marks(cup).size == if replies[0].status() == 200 { 0 } else { 2 }
   })
 }

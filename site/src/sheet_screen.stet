@@ -71,16 +71,37 @@ view SheetScreen(
 view MarkSheet(turn: Turn, candidate: Candidate, steps: [Text], maximum: Int, is_open: Bool) {
   var draft = Draft.of(candidate.my_sheet)
 
+  // This stays as it was when the sheet was begun, so that the server refuses it after a retake.
+  var retakes = candidate.retakes
+
   <form
     class="card"
     edits={edit @draft}
-    key={turn.student_id}
+    key={(turn.student_id, @retakes)}
     on.submit={
-      await Server.marking.save(turn, form)
+      await Server.marking.save(turn, form, retakes: @retakes)
       toasts.show("{candidate.student.name}'s mark is saved.", kind: :success)
       router.push("/contests/{turn.contest_id}/marking/{turn.station_id}")
     }
   >
+    if @retakes != candidate.retakes {
+      <div class="alert warning stack" role="alert">
+        <p>"A chief examiner has ordered a retake, so this sheet can't be saved."</p>
+        <button
+          type="button"
+          on.click={
+            form.reset()
+            @retakes = candidate.retakes
+          }
+        >
+          "Start a fresh sheet"
+        </button>
+      </div>
+    } else if @retakes > 0 and candidate.my_sheet is none {
+      <p class="alert">
+        "A chief examiner has ordered a retake. Mark only the new attempt. A sheet that was begun before it can't be saved."
+      </p>
+    }
     if not steps.is_empty() {
       <fieldset class="missed-steps" disabled={not is_open}>
         <legend>"Tick any safety step that they missed"</legend>
@@ -106,8 +127,11 @@ view MarkSheet(turn: Turn, candidate: Candidate, steps: [Text], maximum: Int, is
         <textarea value={edit @draft.feedback} disabled={not is_open}></textarea>
       </label>
     </div>
-    // By itself, the page keeps only the text of a form that's taken away, and not its ticks.
-    <drafts.Autosave name="mark sheet"/>
+    // By itself, the page keeps only the text of a form that's taken away, and not its ticks. Each
+    // attempt has its own name, so that an earlier one's sheet isn't brought back.
+    <drafts.Autosave
+      name={if @retakes == 0 { "mark sheet" } else { "mark sheet for retake {@retakes}" }}
+    />
     if is_open {
       <button class="primary">"Save mark"</button>
     } else {
