@@ -130,6 +130,8 @@ input.mark { width: 9rem; height: 3.25rem; font-size: 1.6rem; font-weight: 600; 
 .sum > div:last-child { background: var(--selected); color: var(--primary-text) }
 .sum dt { color: var(--muted-foreground); font-size: .8rem }
 .sum dd { margin: 0; font-size: 1.5rem; font-weight: 600 }
+.marks { display: contents; list-style: none }
+.marks > li { margin: 0 }
 .sheet { --gap: .5rem; padding-top: .75rem; border-top: 1px solid var(--border) }
 .card blockquote { margin: 0; padding-inline-start: .75rem; border-inline-start: 3px solid var(--primary); color: var(--foreground) }
 .safety-steps.missed, .safety-steps.missed svg { color: var(--destructive) }

@@ -1,5 +1,5 @@
-// Striking out a mark, ordering a retake, clearing the steps that one kept, and the log of them
-// all.
+// Striking out a mark, ordering a retake, clearing the steps that one kept, accepting a performance
+// that lacks marks, and the log of them all.
 import calls { Seen }
 import server/backend { Tx, User }
 import server/private_rows { Private }
@@ -28,6 +28,7 @@ pub type LoggedOutcome =
   | struck_out(was: SheetForm, grounds: Grounds?, reason: Text)
   | cleared(steps: List<Text>, reason: Text)
   | retaken(marks: List<LoggedMark>, reason: Text)
+  | accepted(mark_count: Int, examiners: Int, reason: Text)
 
 pub data LoggedMark { examiner: Text, sheet: SheetForm }
 
@@ -62,6 +63,7 @@ fn shown(db: State, contest_id: Str, id: Str, correction: Correction) -> LogEntr
       (_, :cleared(steps, reason)) => :cleared(steps, reason)
       (_, :retaken(marks, reason)) =>
         :retaken(marks.map(it => shown_mark(db, contest_id, it)), reason)
+      (_, :accepted(mark_count, reason)) => :accepted(mark_count, station.examiners, reason)
       (some(was), :changed_to(now)) => :changed(SheetForm(was), SheetForm(now))
       (some(was), :struck_out(reason)) => :struck_out(SheetForm(was), none, reason)
       (some(was), :struck_out_for(grounds, reason)) => :struck_out(SheetForm(was), grounds, reason)
@@ -117,6 +119,7 @@ export mutation strike_out(
   }
 
   performance.sheets.retain((id, _) => id != examiner_id)
+  performance.is_accepted = false
   db.performances.put((contest_id, student_id, station_id), performance)
   outcome: Outcome = if grounds is some(chosen) {
     :struck_out_for(chosen, reason)
@@ -179,6 +182,35 @@ export mutation order_retake(
   retakes = db.performance(contest_id, student_id, station_id).retakes + 1
   db.performances.put((contest_id, student_id, station_id), Performance { retakes })
   record(edit db, edit tx, turn, :retaken(marks, reason))
+}
+
+// For when an examiner has been called away.
+export mutation accept(
+  edit db: State,
+  edit tx: Tx,
+  turn: Turn,
+  seen: Seen<Attempt>,
+  reason: Reason,
+) {
+  Turn { contest_id, student_id, station_id } = turn
+  chief = access.chief(db, tx, contest_id)
+  chief.check_stations_are_open()
+  _ = check_attempt(db, chief, turn, seen)
+  performance = db.performance(contest_id, student_id, station_id)
+  if performance.sheets.is_empty() {
+    fail calls.invalid("That performance has no mark to accept.")
+  }
+
+  if performance.is_complete(stations.find(db, contest_id, station_id)) {
+    fail calls.invalid("That performance is already complete.")
+  }
+
+  db.performances.put((contest_id, student_id, station_id), Performance {
+    ..performance,
+    is_accepted: true,
+  })
+
+  record(edit db, edit tx, turn, :accepted(performance.sheets.size, reason))
 }
 
 // `seen` is the revision of the kept steps that the chief was shown.

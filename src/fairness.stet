@@ -95,7 +95,7 @@ pub spec fn has_exact_averages(score: StationScore) -> Bool {
 pub spec fn is_complete(db: State, contest_id: Str, student_id: Str, station_id: Str) -> Bool {
   station = db.stations.row((contest_id, station_id)) else return false
   saved = db.performances.row((contest_id, student_id, station_id)) else return false
-  saved.sheets.size >= station.examiners
+  saved.sheets.size >= station.examiners or (saved.is_accepted and saved.sheets.size > 0)
 }
 
 // The lines have the steps that are kept against the student at each station, and no others.

@@ -6,10 +6,13 @@ import ./rows { Sheet, Station }
 pub data Performance {
   sheets: Map<Text, Private<Sheet>> = Map(),  // By examiner, so that nobody gives two marks.
   // How many a chief has ordered. A sheet is for the attempt that it was begun in.
+  is_accepted: Bool = false,  // A chief has let it count with fewer marks than its station takes.
   retakes: Int = 0,
 } where sheets.size <= 5
 
-pub fn Performance.is_complete(self, station: Station) -> Bool { @sheets.size >= station.examiners }
+pub fn Performance.is_complete(self, station: Station) -> Bool {
+  @sheets.size >= if @is_accepted { 1 } else { station.examiners }
+}
 
 // Each of these rows was once a single sheet, whose owner was its examiner.
 pub Performance is store.Row {

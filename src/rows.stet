@@ -68,6 +68,7 @@ pub type Outcome =
   | struck_out_for(Grounds, Reason)
   | cleared(steps: List<Text>, reason: Reason)
   | retaken(marks: List<SignedSheet>, reason: Reason)
+  | accepted(mark_count: Int, reason: Reason)
 
 pub data Correction {
   at: Moment,

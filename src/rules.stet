@@ -356,10 +356,24 @@ pub fn only_chiefs_order_retakes(before: State, after: State, tx: Tx) -> Bool {
 
 fn retakes_of(row: Performance?) -> Int { row?.retakes else 0 }
 
+// An acceptance doesn't outlast a strike-out or a retake.
+pub fn only_chiefs_accept_performances(before: State, after: State, tx: Tx) -> Bool {
+  after.performances.all_changes(before.performances, ((contest_id, _, _), was, now) => {
+    if not is_accepted(now) { return true }
+    has_every_mark = all_differing(was, now, (id, _) => sheet_in(now, id) is not none)
+    has_every_mark
+      and retakes_of(now) == retakes_of(was)
+      and (is_accepted(was) or (mark_count(now) > 0 and is_by_chief(before, tx, contest_id)))
+  })
+}
+
+fn is_accepted(row: Performance?) -> Bool { row?.is_accepted else false }
+
 pub fn corrections_are_logged(before: State, after: State) -> Bool {
   after.performances.all_changes(before.performances, (key, was, now) => {
-    is_only_a_new_mark =
-      all_differing(was, now, (_, _) => false) and retakes_of(now) == retakes_of(was)
+    is_only_a_new_mark = all_differing(was, now, (_, _) => false)
+      and retakes_of(now) == retakes_of(was)
+      and is_accepted(now) == is_accepted(was)
     is_only_a_new_mark or is_newly_logged(before, after, key.0, key.1, key.2)
   })
 }
@@ -412,6 +426,9 @@ pub fn log_says_what_happened(before: State, after: State, tx: Tx) -> Bool {
         and now_kept.all(step => was_kept.has(step) or missed.has(step))
       :cleared(steps, _) =>
         new_row == old_row and steps == was_kept and after.kept_steps.get(key) is none
+      :accepted(count, _) => count == mark_count(new_row)
+        and all_differing(old_row, new_row, (_, _) => false)
+        and now_kept == was_kept
       :retaken(marks, _) => are_all_marks_of(marks, old_row)
         and marks.all(it => it.sheet.missed_steps.all(step => now_kept.has(step)))
         and now_kept.all(
@@ -420,7 +437,8 @@ pub fn log_says_what_happened(before: State, after: State, tx: Tx) -> Bool {
     }
 
     is_retaken = retakes_of(new_row) != retakes_of(old_row)
-    has_old_mark = if logged.outcome is :cleared(_, _) | :retaken(_, _) {
+    is_newly_accepted = is_accepted(new_row) and not is_accepted(old_row)
+    has_old_mark = if logged.outcome is :cleared(_, _) | :retaken(_, _) | :accepted(_, _) {
       logged.was is none
     } else {
       was is not none
@@ -433,6 +451,7 @@ pub fn log_says_what_happened(before: State, after: State, tx: Tx) -> Bool {
       and has_old_mark
       and has_outcome
       and is_retaken == (logged.outcome is :retaken(_, _))
+      and is_newly_accepted == (logged.outcome is :accepted(_, _))
   })
 }
 
@@ -496,6 +515,7 @@ pub fn release_waits_for_marks(before: State, after: State) -> Bool {
 fn is_complete(db: State, contest_id: Str, student_id: Str, station_id: Str) -> Bool {
   saved = db.performances.get((contest_id, student_id, station_id)) else return false
   saved.sheets.size >= number_at(db, contest_id, station_id)
+    or (saved.is_accepted and saved.sheets.size > 0)
 }
 
 pub fn entries_are_final(before: State, after: State) -> Bool {

@@ -518,6 +518,40 @@ test "only a chief orders a retake, which logs and removes every mark, and keeps
   expect not may_order_retake(next: Performance { ..still_marked, retakes: 1 })
 }
 
+fn may_accept(user_id: Str, has_mark: Bool, logged_count: Int?) -> Bool {
+  var before = with_sams_mark(2)
+  if not has_mark { before.performances.remove(anns_drip) }
+  accepted = Performance { ..before.performance("cup", "ann", "drip"), is_accepted: true }
+  broken = broken_rule(before, user_id, role_of(user_id), db => {
+    db.performances.put(anns_drip, accepted)
+    logged = about_ann(user_id, :accepted(logged_count else return, "Why"))
+    db.corrections.insert(("cup", "2"), Private("cup", logged))
+  })
+
+  broken is none
+}
+
+test "only a chief accepts a performance, which has a mark, and the log says so" {
+  expect may_accept("cleo", true, 1)
+  expect not may_accept(each("eve", "ann", "carl"), true, 1)
+  expect not may_accept("cleo", false, 0)
+  expect not may_accept("cleo", true, each<Int?>(none, 2))
+}
+
+test "a strike-out cancels an acceptance" {
+  is_accepted = each(false, true)
+  var before = with_sams_mark(3)
+  both = marked([("sam", sheet_of(20)), ("eve", sheet_of(40))])
+  before.performances.put(anns_drip, Performance { ..both, is_accepted: true })
+  broken = broken_rule(before, "cleo", :chief, db => {
+    db.performances.put(anns_drip, Performance { ..sheet_by("eve", 40), is_accepted })
+    logged = Correction { ..striking_out("cleo"), student_id: "ann" }
+    db.corrections.insert(("cup", "2"), Private("cup", logged))
+  })
+
+  expect (broken is none) != is_accepted
+}
+
 fn may_clear(stage: Stage, user_id: Str, logged_steps: List<Text>) -> Bool {
   logged = Correction {
     ..striking_out(user_id),
@@ -596,12 +630,13 @@ test "the release waits for every competing student's marks" {
   expect (broken is none) == (has_drip and has_cast)
 }
 
-test "the release waits for each station's number of marks" {
-  examiners = each<ExaminerCount>(1, 2)
+test "the release waits for each station's number of marks, or an acceptance" {
+  (examiners, is_accepted) = (each<ExaminerCount>(1, 2), each(false, true))
   var before = with_sams_mark(examiners)
+  before.performances.put(anns_drip, Performance { ..sheet_by("sam", 20), is_accepted })
   before.stations.remove(("cup", "cast"))
   broken = broken_rule(before, "cleo", :chief, db => db.contests.put("cup", contest_at(:released)))
-  expect (broken is none) == (examiners == 1)
+  expect (broken is none) == (examiners == 1 or is_accepted)
 }
 
 test "results are written once, at their release" {

@@ -237,6 +237,12 @@ pub State is saved_state.Stored {
     )
     proved require is_retaken_by_chief
 
+    is_accepted_by_chief = tx.keeps_rule(
+      "only a chief accepts a performance, and a strike-out or a retake cancels that",
+      rules.only_chiefs_accept_performances(before, after, tx),
+    )
+    proved require is_accepted_by_chief
+
     is_logged =
       tx.keeps_rule("every correction is logged", rules.corrections_are_logged(before, after))
     proved require is_logged

@@ -1,4 +1,5 @@
-// The buttons that strike out a mark, order a retake and clear kept steps, and the chief's log.
+// The buttons that strike out a mark, order a retake, accept a performance and clear kept steps,
+// and the chief's log of them.
 import calls
 import locale
 import widgets/dialog
@@ -119,6 +120,30 @@ pub view OrderRetake(turn: Turn, line: Line) {
   }
 }
 
+pub view AcceptPerformance(turn: Turn, line: Line) {
+  live decision = calls.deciding_on(attempt_in(line))
+  var is_asking = false
+
+  <button class="small" on.click={@is_asking = true}>"Accept with fewer marks"</button>
+  if @is_asking {
+    <dialog.Dialog aria-label="Accept a performance" on.close={@is_asking = false}>
+      <form on.submit={await Server.corrections.accept(turn, @decision.seen, form)}>
+        <hgroup>
+          <h2>"Accept {line.score.station} with {line.markers.size} of {line.examiners} marks?"</h2>
+          <p>
+            "It then counts toward the student's total. A later mark still counts, and a strike-out or a retake cancels this."
+          </p>
+        </hgroup>
+        <Field label="Reason" name="reason" autocomplete="off" required autofocus/>
+        <footer>
+          <button class="primary">"Accept"</button>
+          <button type="button" on.click={@is_asking = false}>"Cancel"</button>
+        </footer>
+      </form>
+    </dialog.Dialog>
+  }
+}
+
 pub view ClearKeptSteps(turn: Turn, line: KeptLine) {
   live decision = calls.deciding_on(line.revision)
   var is_asking = false
@@ -186,6 +211,8 @@ fn summary(outcome: LoggedOutcome) -> Text {
       "{describe(was)} → struck out as “{label_of(grounds)}” ({reason})"
     :cleared(steps, reason) =>
       "missed on an earlier attempt: {steps.join("; ")} → cleared ({reason})"
+    :accepted(mark_count, examiners, reason) =>
+      "{mark_count} of {examiners} marks → accepted ({reason})"
     :retaken(marks, reason) => {
       given = marks.map(it => "{it.examiner}'s {describe(it.sheet)}")
       "{if given.is_empty() { "no marks" } else { given.join(", ") }} → retake ordered ({reason})"

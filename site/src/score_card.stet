@@ -51,21 +51,23 @@ pub view ScoreCard(
     } else {
       <small class="muted">"This isn't fully marked, so it adds nothing to the totals."</small>
     }
-    for i, mark in score.marks key i {
-      // The figures above already give a mark that stands alone.
-      is_alone = score.marks.size == 1 and score.averages is not none
-      <div class="stack" class.sheet={not is_alone}>
-        if not is_alone {
-          <b class="figures">"{mark.raw} adjusted to {mark.adjusted}"</b>
-        }
-        <small class="muted why">{explain(mark)}</small>
-        if not mark.missed_steps.is_empty() {
-          <MissedSteps label="Missed" steps={mark.missed_steps}/>
-        }
-        if not mark.feedback.is_blank() { <blockquote class="prose">{mark.feedback}</blockquote> }
-        signature(i)
-      </div>
-    }
+    <ul class="marks">
+      for i, mark in score.marks key i {
+        // The figures above already give a mark that stands alone.
+        is_alone = score.marks.size == 1 and score.averages is not none
+        <li class="stack" class.sheet={not is_alone}>
+          if not is_alone {
+            <b class="figures">"{mark.raw} adjusted to {mark.adjusted}"</b>
+          }
+          <small class="muted why">{explain(mark)}</small>
+          if not mark.missed_steps.is_empty() {
+            <MissedSteps label="Missed" steps={mark.missed_steps}/>
+          }
+          if not mark.feedback.is_blank() { <blockquote class="prose">{mark.feedback}</blockquote> }
+          signature(i)
+        </li>
+      }
+    </ul>
     children()
   </li>
 }
@@ -73,7 +75,8 @@ pub view ScoreCard(
 // Tells a chief that a performance has only some of its marks, or that its examiners disagree.
 pub view Alerts(line: Line) {
   if 0 < line.markers.size < line.examiners {
-    <span class="badge">"{line.markers.size} of {line.examiners}"</span>
+    note = if line.score.averages is none { "" } else { ", accepted" }
+    <span class="badge">"{line.markers.size} of {line.examiners}{note}"</span>
   }
   if line.flags.marks_differ {
     <span class="badge warning"><Icon name={icons.flag}/>"Marks differ"</span>

@@ -3,7 +3,7 @@ import ../../src/contests
 import ../../src/marking { Turn }
 import ../../src/standings
 import ./contest_frame { ContestFrame }
-import ./correcting { ClearKeptSteps, OrderRetake, StrikeOut, sheet_of }
+import ./correcting { AcceptPerformance, ClearKeptSteps, OrderRetake, StrikeOut, sheet_of }
 import ./score_card { Alerts, EarlierMissCard, ScoreCard, Totals, has_alerts }
 
 view StudentMarksScreen(
@@ -50,7 +50,12 @@ view StudentMarksScreen(
         }
         if has_alerts(line) { <div class="alerts"><Alerts line={line}/></div> }
         if may_decide {
-          <div class="row sheet"><OrderRetake turn={turn} line={line}/></div>
+          <div class="row sheet">
+            if line.score.averages is none and not line.markers.is_empty() {
+              <AcceptPerformance turn={turn} line={line}/>
+            }
+            <OrderRetake turn={turn} line={line}/>
+          </div>
         }
       </ScoreCard>
     }
