@@ -120,16 +120,16 @@ input.mark { width: 9rem; height: 3.25rem; font-size: 1.6rem; font-weight: 600; 
 .alerts { display: flex; flex-wrap: wrap; align-items: center; gap: .25rem }
 .standings .alerts { margin-block: .25rem }
 .standings .wide-only .alerts { justify-content: end }
-@media (width > 48rem) { .alerts.narrow-only { display: none } }
 .standings tr:has(.badge.danger) { --row-background: color-mix(in srgb, var(--destructive-soft) 45%, var(--background)) }
 
 /* One station's score */
 .spread { display: flex; align-items: center; justify-content: space-between; gap: .75rem }
 .sum { display: grid; grid-template-columns: repeat(3, 1fr); gap: .5rem; text-align: center }
-.sum > div { display: block; padding: .5rem; border-radius: var(--radius); background: var(--muted) }
+.sum > div { display: block; padding-block: .5rem; border-radius: var(--radius); background: var(--muted) }
 .sum > div:last-child { background: var(--selected); color: var(--primary-text) }
 .sum dt { color: var(--muted-foreground); font-size: .8rem }
-.sum dd { margin: 0; font-size: 1.5rem; font-weight: 600 }
+.sum dd { margin: 0; font-size: clamp(1.1rem, 5.5vw, 1.35rem); font-weight: 600; white-space: nowrap }
+.stats .out-of { display: inline-block; color: var(--muted-foreground); font-size: 1rem; font-weight: 500 }
 .marks { display: contents; list-style: none }
 .marks > li { margin: 0 }
 .sheet { --gap: .5rem; padding-top: .75rem; border-top: 1px solid var(--border) }

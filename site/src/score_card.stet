@@ -17,8 +17,14 @@ pub view Totals(scores: [StationScore], earlier: [EarlierMiss], maximum: Int) {
   live possible = scores.count(it => it.averages is not none) * maximum
 
   <dl class="stats">
-    <div><dt>"Adjusted total"</dt><dd>"{shown(@total.adjusted)} of {@possible}"</dd></div>
-    <div><dt>"Raw total"</dt><dd>"{shown(@total.raw)} of {@possible}"</dd></div>
+    <div>
+      <dt>"Adjusted total"</dt>
+      <dd>"{shown(@total.adjusted)} "<small class="out-of">"of {@possible}"</small></dd>
+    </div>
+    <div>
+      <dt>"Raw total"</dt>
+      <dd>"{shown(@total.raw)} "<small class="out-of">"of {@possible}"</small></dd>
+    </div>
     <div><dt>"Safety steps missed"</dt><dd>"{count_missed(scores, earlier)}"</dd></div>
   </dl>
 }
@@ -27,6 +33,7 @@ pub view Totals(scores: [StationScore], earlier: [EarlierMiss], maximum: Int) {
 pub view ScoreCard(
   score: StationScore,
   earlier: [EarlierMiss],
+  alerts: view(),
   signature: view(Int),
   children: view(),
 ) {
@@ -37,6 +44,7 @@ pub view ScoreCard(
       <h3>{score.station}</h3>
       if not score.marks.is_empty() { <SafetyBadge missed={@missed}/> }
     </div>
+    alerts()
     if score.averages is some(averages) {
       if score.marks.size > 1 {
         <small class="muted">"The average of {score.marks.size} marks"</small>

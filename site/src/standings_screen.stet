@@ -121,7 +121,9 @@ view Safety(standing: Standing, missed: Int) {
     }
     // A phone doesn't show the stations' columns.
     for line in standing.lines if has_alerts(line) {
-      <div class="alerts narrow-only"><small>{line.score.station}</small><Alerts line={line}/></div>
+      <div class="narrow-only">
+        <small>{line.score.station}</small><div class="alerts"><Alerts line={line}/></div>
+      </div>
     }
     for line in standing.kept {
       <small class="earlier">

@@ -34,6 +34,9 @@ view StudentMarksScreen(
       if line.markers.is_empty() and not may_decide { continue }
       turn = Turn { contest_id: id, student_id, station_id: line.station_id }
       <ScoreCard score={line.score} earlier={@earlier}>
+        view alerts() {
+          if has_alerts(line) { <div class="alerts"><Alerts line={line}/></div> }
+        }
         view signature(i) {
           marker = line.markers.get(i) else return
           mark = line.score.marks.get(i) else return
@@ -48,7 +51,6 @@ view StudentMarksScreen(
             />
           }
         }
-        if has_alerts(line) { <div class="alerts"><Alerts line={line}/></div> }
         if may_decide {
           <div class="row sheet">
             if line.score.averages is none and not line.markers.is_empty() {
