@@ -1,18 +1,22 @@
 // Plays generated contests on the server and on a plain model. Unlike the proofs, this would notice
 // a fair request that's refused, a wrong raw place, or standings that are out of order.
-import calls { Edit, Seen }
+import calls { Edit, ExportCall, Seen }
 import server/scenarios
 import ./corrections
-import ./cup { Actor, Cup, at_stations }
+import ./cup { Actor, Cup, at_demonstration }
+import ./jury
 import ./main { play }
 import ./marking { SheetForm, Turn }
+import ./panel
 import ./progress
 import ./results
 import ./rows { Grounds }
+import ./standings { Line }
 
 table Judge | gap: Int {
   eve       | 4
   sam       | -5
+  lee       | 0
 }
 
 type Pupil = ann | bo | cy
@@ -32,17 +36,26 @@ table Grade | mark: Int {
 
 data Given { judge: Judge, grade: Grade, is_lapse: Bool }
 
+// A late mark is on a sheet that was begun before any retake. A strike-out is of the judge's mark
+// if they gave one, and otherwise of the first.
 type Step =
   | mark(Pupil, Skill, Given)
-  | strike_out(Pupil, Skill, Grounds?)
+  | late_mark(Pupil, Skill, Given)
+  | strike_out(Pupil, Skill, Judge, Grounds?)
+  | retake(Pupil, Skill)
+  | accept(Pupil, Skill)
   | clear(Pupil, Skill)
   | set_withdrawn(Pupil, Bool)
   | release
 
 type Steps = List<Step> where it.size <= 8
+type JurySize = Int where 1 <= it <= 3
 
 data Model {
-  sheets: Map<(Pupil, Skill), Given> = Map(),
+  jury_size: JurySize,  // The injection takes this many examiners, and the dressing takes one.
+  sheets: List<(Pupil, Skill, Given)> = [],
+  retakes: List<(Pupil, Skill)> = [],
+  accepted: Set<(Pupil, Skill)> = Set(),
   kept: Set<(Pupil, Skill)> = Set(),
   withdrawn: Set<Pupil> = Set(),
   correction_count: Int = 0,
@@ -53,20 +66,30 @@ data Model {
 fn Model.apply(edit self, step: Step) -> Bool {
   if @is_released { return false }
   match step {
-    :mark(pupil, skill, given) => {
-      if @withdrawn.has(pupil) { return false }
-      if @sheets.get((pupil, skill)) is some(saved) {
-        if saved.judge != given.judge { return false }
-        if saved != given { @correction_count += 1 }
-      }
-
-      @sheets[(pupil, skill)] = given
+    :mark(pupil, skill, given) => return @mark(pupil, skill, given)
+    :late_mark(pupil, skill, given) =>
+      return not @retakes.has((pupil, skill)) and @mark(pupil, skill, given)
+    :strike_out(pupil, skill, judge, grounds) => {
+      given = @to_strike_out(pupil, skill, judge) else return false
+      is_alone = @number_at(skill) == 1
+      if is_alone and given.is_lapse and grounds is none { return false }
+      if not is_alone and grounds is some(:retake) { return false }
+      if given.is_lapse and grounds is some(:retake) { _ = @kept.add((pupil, skill)) }
+      @sheets.retain(it => it != (pupil, skill, given))
+      _ = @accepted.swap_remove((pupil, skill))
+      @correction_count += 1
     }
-    :strike_out(pupil, skill, grounds) => {
-      is_lapse = (@sheets.get((pupil, skill)) else return false).is_lapse
-      if is_lapse and grounds is none { return false }
-      if is_lapse and grounds is some(:retake) { _ = @kept.add((pupil, skill)) }
-      _ = @sheets.swap_remove((pupil, skill))
+    :retake(pupil, skill) => {
+      if @number_at(skill) == 1 { return false }
+      if @marks_at(pupil, skill).any(it => it.is_lapse) { _ = @kept.add((pupil, skill)) }
+      @sheets.retain(it => (it.0, it.1) != (pupil, skill))
+      _ = @accepted.swap_remove((pupil, skill))
+      @retakes.push((pupil, skill))
+      @correction_count += 1
+    }
+    :accept(pupil, skill) => {
+      if @marks_at(pupil, skill).is_empty() or @is_complete(pupil, skill) { return false }
+      _ = @accepted.add((pupil, skill))
       @correction_count += 1
     }
     :clear(pupil, skill) => {
@@ -86,15 +109,47 @@ fn Model.apply(edit self, step: Step) -> Bool {
   true
 }
 
-fn Model.marks_of(self, pupil: Pupil) -> List<Given> {
-  Skill.all.filter_map(skill => copy @sheets.get((pupil, skill)))
+fn Model.mark(edit self, pupil: Pupil, skill: Skill, given: Given) -> Bool {
+  if @withdrawn.has(pupil) { return false }
+  if @sheets.find_where(it => (it.0, it.1, it.2.judge) == (pupil, skill, given.judge)) is some(i) {
+    if @sheets[i].2 != given { @correction_count += 1 }
+    @sheets[i].2 = given
+  } else {
+    if @marks_at(pupil, skill).size == @number_at(skill) { return false }
+    @sheets.push((pupil, skill, given))
+  }
+
+  true
+}
+
+fn Model.number_at(self, skill: Skill) -> Int {
+  if skill is :injection { @jury_size } else { 1 }
+}
+
+fn Model.marks_at(self, pupil: Pupil, skill: Skill) -> List<Given> {
+  @sheets.filter(it => (it.0, it.1) == (pupil, skill)).map(it => it.2)
+}
+
+fn Model.to_strike_out(self, pupil: Pupil, skill: Skill, judge: Judge) -> Given? {
+  marks = @marks_at(pupil, skill)
+  copy marks.first_where(it => it.judge == judge) else try marks.first()
+}
+
+fn Model.is_complete(self, pupil: Pupil, skill: Skill) -> Bool {
+  @marks_at(pupil, skill).size == @number_at(skill) or @accepted.has((pupil, skill))
 }
 
 fn Model.is_ranked(self, pupil: Pupil) -> Bool {
-  not @withdrawn.has(pupil) and @marks_of(pupil).size == Skill.all.size
+  not @withdrawn.has(pupil) and Skill.all.all(skill => @is_complete(pupil, skill))
 }
 
 fn adjusted(given: Given) -> Int { max(0, min(given.grade.mark - given.judge.gap, 50)) }
+
+// This is in sixths of a mark, which is exact for up to three examiners.
+fn Model.average(self, pupil: Pupil, skill: Skill, points: fn(Given) -> Int) -> Int? {
+  marks = @marks_at(pupil, skill)
+  if @is_complete(pupil, skill) { marks.sum(points) * 6 / marks.size } else { none }
+}
 
 // This sorts the scores, and finds the first that equals the pupil's.
 fn Model.place(self, pupil: Pupil, points: fn(Given) -> Int) -> Int? {
@@ -104,19 +159,23 @@ fn Model.place(self, pupil: Pupil, points: fn(Given) -> Int) -> Int? {
 }
 
 fn Model.sort_key(self, pupil: Pupil, points: fn(Given) -> Int) -> (Bool, Int) {
-  marks = @marks_of(pupil)
-  (marks.any(it => it.is_lapse) or not @kept_of(pupil).is_empty(), -marks.sum(points))
+  has_lapse = @sheets.any(it => it.0 == pupil and it.2.is_lapse) or not @kept_of(pupil).is_empty()
+  (has_lapse, -Skill.all.sum(skill => @average(pupil, skill, points) else 0))
 }
 
 fn Model.kept_of(self, pupil: Pupil) -> List<Text> {
   Skill.all.filter(skill => @kept.has((pupil, skill))).map(skill => Text(skill.step))
 }
 
+fn flags_of(marks: [Given]) -> (Bool, Bool) {
+  figures = marks.map(adjusted)
+  spread = (figures.max() else 0) - (figures.min() else 0)
+  (spread > 5, 0 < marks.count(it => it.is_lapse) < marks.size)
+}
+
 // ## The server
 
 fn actor_of(cup: Cup, pupil: Pupil) -> Actor { copy [cup.ann, cup.bo, cup.cy][Int(pupil)] }
-
-fn examiner_of(cup: Cup, judge: Judge) -> Actor { copy [cup.eve, cup.sam][Int(judge)] }
 
 fn turn_of(cup: Cup, pupil: Pupil, skill: Skill) -> Turn {
   cup.turn(actor_of(cup, pupil), if skill is :injection { cup.injection } else { cup.dressing })
@@ -126,22 +185,46 @@ fn form_of(given: Given, skill: Skill) -> SheetForm {
   SheetForm { mark: given.grade.mark, missed_steps: if given.is_lapse { [skill.step] } else { [] } }
 }
 
+fn marking(
+  cup: Cup,
+  model: Model,
+  pupil: Pupil,
+  skill: Skill,
+  given: Given,
+  retakes: Int,
+) -> ExportCall<SheetForm?> {
+  marks = model.marks_at(pupil, skill)
+  shown = marks.first_where(it => it.judge == given.judge).map(it => form_of(it, skill))
+  change = Edit.of<SheetForm?>(shown, form_of(given, skill))
+  Server.marking.save(turn_of(cup, pupil, skill), change, retakes)
+}
+
 // Sends a step from a screen that shows what the model has.
-fn is_accepted(cup: Cup, model: Model, step: Step) -> Bool {
+fn is_accepted(cup: Cup, judges: [Actor], model: Model, step: Step) -> Bool {
   reply = match step {
     :mark(pupil, skill, given) => {
-      shown = model.sheets.get((pupil, skill)).map(it => form_of(it, skill))
-      change = Edit.of<SheetForm?>(shown, form_of(given, skill))
-      judge = examiner_of(cup, given.judge)
-      judge.client.post_call(Server.marking.save(turn_of(cup, pupil, skill), change))
+      retakes = model.retakes.count(it => it == (pupil, skill))
+      judges[Int(given.judge)].client.post_call(marking(cup, model, pupil, skill, given, retakes))
     }
-    :strike_out(pupil, skill, grounds) => {
-      shown = model.sheets.get((pupil, skill)).map(it => form_of(it, skill))
-      judge = examiner_of(cup, model.sheets.get((pupil, skill))?.judge else :eve)
-      seen = judge.seen_giving(shown else SheetForm { mark: 0 })
+    :late_mark(pupil, skill, given) =>
+      judges[Int(given.judge)].client.post_call(marking(cup, model, pupil, skill, given, 0))
+    :strike_out(pupil, skill, judge, grounds) => {
+      given = model.to_strike_out(pupil, skill, judge)
+      shown = given.map(it => form_of(it, skill)) else SheetForm { mark: 0 }
+      seen = judges[Int(given?.judge else judge)].seen_giving(shown)
       cup.chief.post_call(
         Server.corrections.strike_out(turn_of(cup, pupil, skill), seen, "Again", grounds)
       )
+    }
+    :retake(pupil, skill) => {
+      turn = turn_of(cup, pupil, skill)
+      seen = jury.seen_attempt(cup.chief, turn)
+      cup.chief.post_call(Server.corrections.order_retake(turn, seen, "Again"))
+    }
+    :accept(pupil, skill) => {
+      turn = turn_of(cup, pupil, skill)
+      seen = jury.seen_attempt(cup.chief, turn)
+      cup.chief.post_call(Server.corrections.accept(turn, seen, "Called away"))
     }
     :clear(pupil, skill) => {
       turn = turn_of(cup, pupil, skill)
@@ -159,6 +242,17 @@ fn is_accepted(cup: Cup, model: Model, step: Step) -> Bool {
   reply.status() == 200
 }
 
+fn expect_same_line(line: Line, model: Model, pupil: Pupil, skill: Skill) {
+  given = model.marks_at(pupil, skill)
+  expect line.markers.map(it => copy it.name) == given.map(it => Text(it.judge.name))
+  expect line.score.marks.map(it => (Int(it.raw), Int(it.adjusted), it.missed_steps.size > 0))
+    == given.map(it => (it.grade.mark, adjusted(it), it.is_lapse))
+  expect line.score.averages?.raw
+    == model.average(pupil, skill, it => it.grade.mark).map(it => it * 10)
+  expect line.score.averages?.adjusted == model.average(pupil, skill, adjusted).map(it => it * 10)
+  expect (line.flags.marks_differ, line.flags.ticks_differ) == flags_of(given)
+}
+
 fn expect_same_standings(cup: Cup, model: Model) {
   listed = cup.chief.send(Server.standings.list(cup.id)).students
   best_first = Pupil.all.sorted_by(it => model.place(it, adjusted) else Int.max_value())
@@ -168,11 +262,9 @@ fn expect_same_standings(cup: Cup, model: Model) {
     expect student.name == pupil.name
     expect place == model.place(pupil, adjusted)
     expect raw_place == model.place(pupil, it => it.grade.mark)
+    expect lines.size == Skill.all.size
+    for j, skill in Skill.all { expect_same_line(lines[j], model, pupil, skill) }
     marked = lines.filter(it => not it.markers.is_empty())
-    expect marked.map(
-      it => "{it.markers[0].name} {it.score.marks[0].raw} {it.score.marks[0].adjusted}"
-    ) == model.marks_of(pupil).map(it => "{it.judge.name} {it.grade.mark} {adjusted(it)}")
-
     expect kept.flat_map(it => copy it.miss.steps) == model.kept_of(pupil)
     mine = actor_of(cup, pupil).client.send(Server.results.of_contest(cup.id)).mine
     expect (mine is not none) == model.is_released
@@ -185,14 +277,27 @@ fn expect_same_standings(cup: Cup, model: Model) {
   expect cup.chief.send(Server.corrections.log(cup.id)).entries.size == model.correction_count
 }
 
-fn expect_agreement(first_round: [Given; 6], later: List<Step>) {
+// Returns the cup with its stations open, and the judges, who are all posted at both.
+fn opened(jury_size: JurySize) -> (Cup, List<Actor>) {
+  (cup, lee) = (at_demonstration(), Actor("lee", :examiner))
+  cup.chief.send(Server.panel.add(cup.id, [lee.id]))
+  cup.post(lee, cup.injection)
+  for judge in [cup.sam, lee] { cup.post(judge, cup.dressing) }
+  jury.set_examiners(cup, jury_size)
+  cup.mark_demonstration(lee, 30)
+  cup.finish_demonstration()
+  cup.advance()
+  judges: List<Actor> = [cup.eve, cup.sam, lee]
+  (cup, judges)
+}
+
+fn expect_agreement(first_round: [Given; 6], later: List<Step>, jury_size: JurySize = 1) {
   play(() => {
-    cup = at_stations()
-    cup.post(cup.sam, cup.dressing)
+    (cup, judges) = opened(jury_size)
     opening = List.filled_by(6, i => Step.mark(Pupil.all[i / 2], Skill.all[i % 2], first_round[i]))
-    var model = Model {}
+    var model = Model { jury_size }
     for step in opening + later + [Step.release] {
-      expect is_accepted(cup, model, step) == model.apply(step)
+      expect is_accepted(cup, judges, model, step) == model.apply(step)
       expect_same_standings(cup, model)
     }
   })
@@ -215,9 +320,42 @@ test "it agrees through one student's attempts at one station" (attempts: Attemp
   )
   retakes = attempts.flat_map(it => [
     Step.mark(:ann, :injection, Given { ..best, is_lapse: it.is_lapse }),
-    Step.strike_out(:ann, :injection, it.grounds),
+    Step.strike_out(:ann, :injection, :eve, it.grounds),
     Step.clear(if it.is_cleared { :ann } else { :bo }, :injection),
   ])
 
   expect_agreement([fair; 6], retakes + [Step.mark(:ann, :injection, best)])
+}
+
+// What can happen to one performance where several examiners mark.
+type Event = mark(Given) | late_mark(Given) | strike_out(Judge, Grounds?) | retake | accept | clear
+type Events = List<Event> where it.size <= 10
+
+fn to_ann(event: Event) -> Step {
+  match event {
+    :mark(given) => :mark(:ann, :injection, given)
+    :late_mark(given) => :late_mark(:ann, :injection, given)
+    :strike_out(judge, grounds) => :strike_out(:ann, :injection, judge, grounds)
+    :retake => :retake(:ann, :injection)
+    :accept => :accept(:ann, :injection)
+    :clear => :clear(:ann, :injection)
+  }
+}
+
+test "it agrees where several examiners mark" (
+  is_trio: Bool,
+  first_round: [Given; 6],
+  others: [Given; 9],
+  events: Events,
+) with scenarios {
+  set_time_limit(5m)
+
+  // Each judge marks each injection, which may be a correction, or one mark too many.
+  more_marks = List.filled_by(9, i => Step.mark(Pupil.all[i / 3], :injection, Given {
+    ..others[i],
+    judge: Judge.all[i % 3],
+  }))
+
+  later = more_marks + events.map(to_ann) + [Step.accept(:ann, :injection)]
+  expect_agreement(first_round, later, jury_size: if is_trio { 3 } else { 2 })
 }
