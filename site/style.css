@@ -95,7 +95,8 @@ input.mark { width: 9rem; height: 3.25rem; font-size: 1.6rem; font-weight: 600; 
 .queue li { margin: 0 }
 .queue a { display: flex; align-items: center; gap: .75rem; padding: .65rem .8rem; border: 1px solid var(--border); border-radius: var(--radius); background: var(--card); color: inherit; text-decoration: none }
 .queue a:hover { border-color: var(--primary) }
-.queue b { flex: 1; font-weight: 500; overflow-wrap: anywhere }
+.queue .who { display: grid; flex: 1 }
+.queue b { font-weight: 500; overflow-wrap: anywhere }
 .bib { display: inline-grid; place-items: center; min-width: 2.2rem; height: 2.2rem; border-radius: 8px; background: var(--selected); color: var(--primary-text); font-weight: 600 }
 .missed-steps { display: grid; gap: .5rem }
 .missed-steps .tick { width: 100%; min-height: 3rem }

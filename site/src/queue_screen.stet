@@ -69,10 +69,12 @@ fn matches(candidate: Candidate, search: Str) -> Bool {
 
 view CandidateRow(candidate: Candidate, examiners: Int) {
   <span class="bib">"{candidate.student.number}"</span>
-  <b>{candidate.student.name}</b>
-  if examiners > 1 {
-    <small class="muted">"{candidate.mark_count} of {examiners} marked"</small>
-  }
+  <span class="who">
+    <b>{candidate.student.name}</b>
+    if examiners > 1 {
+      <small class="muted">"{candidate.mark_count} of {examiners} marked"</small>
+    }
+  </span>
   if candidate.my_sheet is some(sheet) {
     <SafetyBadge missed={sheet.missed_steps.size}/>
     <strong class="number">"{sheet.mark}"</strong>
