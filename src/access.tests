@@ -6,17 +6,18 @@ import ../share/stage { Stage }
 import ./account { joined, signed_in }
 import ./contests { details_of }
 import ./cup { Actor, Cup, at_demonstration, at_stations }
+import ./jury
 import ./main { play }
 import ./marking { SheetForm, Turn }
 import ./panel { Post }
 import ./people { invited }
-import ./rows { Mark, UserName }
+import ./rows { ExaminerCount, Mark, UserName }
 import ./stations { StationForm }
 import ./demonstration
 import ./students
 import ./progress { Decision }
 import ./standings
-import ./corrections
+import ./corrections { Attempt, GivenMark }
 
 // This fails if a user can see or change what's another's, or use what's only for chiefs. It finds
 // each export by itself, and the list has what the app is meant to share.
@@ -27,16 +28,26 @@ test "each route keeps users apart" with scenarios {
     :shared("/_calls/reset/*"),
     :shared("/_calls/contests/list /_calls/contests/one /_calls/stations/list"),
     :shared("/_calls/students/enter"),
+    // The next test has these.
+    :untested("/_calls/corrections/accept /_calls/corrections/order_retake"),
   ])
 }
 
-// The others only try a request that works once if the set-up ends with it.
-test "only a contest's chief can set its true mark" with scenarios {
+// The others only try a request that works once if the set-up ends with it. So each of these gets
+// a short set-up of its own.
+table Finale | route: Str {
+  true_mark  | "/_calls/demonstration/set_true_mark"
+  mark       | "/_calls/marking/save"
+  acceptance | "/_calls/corrections/accept"
+  retake     | "/_calls/corrections/order_retake"
+}
+
+test "no outsider sets the true mark, marks, accepts a performance or orders a retake"
+    with scenarios {
   set_time_limit(5m)
-  access_test.run(play, set_up_true_mark, [
-    :untested(
-      "/_calls/* except /_calls/demonstration/of_contest /_calls/demonstration/set_true_mark"
-    ),
+  finale = Finale.all[each(0..Finale.all.size)]
+  access_test.run(play, name => set_up_until(finale, name), [
+    :untested("/_calls/* except /_calls/demonstration/of_contest {finale.route}"),
   ])
 }
 
@@ -53,6 +64,10 @@ test "only a chief can tell what someone's email address is" with scenarios {
       () => chief.post_call(Server.people.invite("Ann", "ann@example.com", :student)),
       () => chief.post_call(Server.people.invite("Ann", "amy@example.com", :student)),
     )
+
+    // `two_worlds` doesn't find a number of examiners that fits.
+    drip = StationForm { title: "Drip" }
+    _ = bo.post_call(Server.stations.update("cup", "drip", Edit.of(drip, drip)))
   })
 }
 
@@ -77,7 +92,12 @@ fn guess_true_mark(cup: Cup, guesser: Actor) {
 
 // `two_worlds` doesn't find the right arguments for these by itself.
 fn try_other_calls(cup: Cup, outsiders: [Actor]) {
-  easing = Edit.of(StationForm { title: "Dressing" }, StationForm { title: "Easy" })
+  easing = Edit.of(
+    StationForm { title: "Dressing", safety_steps: "Washes hands" },
+    StationForm { title: "Easy" },
+  )
+  (anns_turn, unmarked) =
+    (cup.turn(cup.ann, cup.injection), Seen.of(Attempt { retakes: 0, marks: [] }))
   for outsider in outsiders {
     _ = outsider.client.post_call(Server.people.withdraw(cup.eve.id))
     _ = outsider.client.post_call(Server.account.rename(Edit.of<UserName>("sam", "Sam")))
@@ -85,9 +105,11 @@ fn try_other_calls(cup: Cup, outsiders: [Actor]) {
     _ = outsider.client.post_call(Server.marking.queue(cup.id, cup.injection))
     _ = outsider.client.post_call(Server.corrections.log(cup.id))
     _ = outsider.client.post_call(
-      Server.corrections.clear_kept_steps(cup.turn(cup.ann, cup.injection), Seen.of(""), "A guess")
+      Server.corrections.clear_kept_steps(anns_turn, Seen.of(""), "A guess")
     )
     _ = outsider.client.post_call(Server.standings.of_student(cup.id, cup.ann.id))
+    _ = outsider.client.post_call(Server.corrections.order_retake(anns_turn, unmarked, "A guess"))
+    _ = outsider.client.post_call(Server.corrections.accept(anns_turn, unmarked, "A guess"))
   }
 }
 
@@ -239,6 +261,44 @@ test "a colleague can't guess at a mark, or reach it by running another contest"
   })
 }
 
+// How far a performance that takes two examiners gets.
+type Ending = one_mark | retaken | released
+
+test "nothing tells an examiner the mark, ticks or feedback of a colleague beside them"
+    with scenarios {
+  set_time_limit(10m)
+  ending = Ending.all[each(0..Ending.all.size)]
+  two_worlds.run(play, worlds => {
+    (cup, lee) = jury.at_stations()
+    cup.chief.send(Server.students.set_withdrawn(cup.id, cup.bo.id, true))
+    turn = cup.turn(cup.ann, cup.injection)
+    (plain, other) =
+      (SheetForm { mark: 90 }, SheetForm { ..jury.lapse, mark: 10, feedback: "Rough" })
+    _ = worlds.secretly_either(
+      owner: cup.chief,
+      outsiders: [cup.sam.client, lee.client],
+      () => cup.eve.client.post_call(Server.marking.save(turn, Edit.of<SheetForm?>(none, plain))),
+      () => cup.eve.client.post_call(Server.marking.save(turn, Edit.of<SheetForm?>(none, other))),
+    )
+
+    cup.mark(cup.sam, cup.ann, cup.injection, 70)
+    sams = cup.sam.seen_giving(SheetForm { mark: 70 })
+    _ = cup.sam.client.post_call(Server.corrections.strike_out(turn, sams, "A slip"))
+    if ending is not :one_mark { cup.mark(cup.sam, cup.ann, cup.injection, 77) }
+    guess = Attempt { retakes: 0, marks: [GivenMark { examiner_id: cup.eve.id, sheet: plain }] }
+    for guesser in [cup.sam.client, lee.client] {
+      _ = guesser.post_call(Server.marking.save(turn, Edit.of<SheetForm?>(plain, plain)))
+      _ = guesser.post_call(Server.corrections.strike_out(turn, cup.eve.seen_giving(plain), "Why"))
+      _ = guesser.post_call(Server.corrections.accept(turn, Seen.of(guess), "Why"))
+      _ = guesser.post_call(Server.corrections.order_retake(turn, Seen.of(guess), "Why"))
+    }
+
+    try_other_calls(cup, [cup.sam, lee])
+    if ending is :retaken { cup.chief.send(jury.retaking(cup, cup.ann)) }
+    if ending is :released { cup.advance() }
+  })
+}
+
 test "nothing tells a student another's marks after the release" with scenarios {
   set_time_limit(5m)
   two_worlds.run(play, worlds => {
@@ -277,23 +337,38 @@ fn set_up_users(name: Str) -> Customer {
   }
 }
 
-fn set_up_true_mark(name: Str) -> Customer {
+fn set_up_until(finale: Finale, name: Str) -> Customer {
   (chief, student) = (signed_in("chief"), Actor(name))
-  examiner = Actor("examiner-{name}", :examiner)
-  _ = calibrate(chief, student, [examiner])
-  Customer {
-    people: [examiner.client, student.client],
-    staff: [chief],
-    staff_only: ["/_calls/demonstration/set_true_mark"],
-    refused: [(student.client, "/_calls/demonstration/set_true_mark")],
+  examiners = [Actor("examiner-{name}", :examiner), Actor("second-{name}", :examiner)]
+  customer = Customer {
+    people: [examiners[0].client, student.client],
+    staff: [copy chief],
+    staff_only: if finale is :mark { [] } else { [finale.route] },
+    refused: [(student.client, finale.route)],
   }
+
+  (contest_id, station_id) = calibrate(chief, student, examiners, per_performance: 2)
+  if finale is :true_mark { return customer }
+  advance(chief, contest_id)
+  turn = Turn { contest_id, student_id: student.id, station_id }
+  sheet = SheetForm { mark: 40, feedback: "Well done, {name}" }
+  _ = examiners[0].client.send(Server.marking.save(turn, Edit.of<SheetForm?>(none, sheet)))
+  if finale is :mark { return customer }
+  seen = jury.seen_attempt(chief, turn)
+  if finale is :acceptance {
+    chief.send(Server.corrections.accept(turn, seen, "Called away"))
+  } else {
+    chief.send(Server.corrections.order_retake(turn, seen, "Again"))
+  }
+
+  customer
 }
 
 // What others may use comes after `except`, so that a route that's added later is refused too.
 const only_for_chiefs = """
   /_calls/people/* /_calls/contests/* /_calls/stations/* /_calls/panel/* /_calls/students/*
   /_calls/progress/* /_calls/standings/* /_calls/corrections/log /_calls/demonstration/set_true_mark
-  /_calls/corrections/clear_kept_steps
+  /_calls/corrections/clear_kept_steps /_calls/corrections/order_retake /_calls/corrections/accept
   except /_calls/contests/list /_calls/contests/one /_calls/stations/list
   /_calls/students/enter /_calls/students/leave
   """
@@ -303,11 +378,17 @@ const only_for_examiners = """
   """
 
 // Starts a contest, and takes it as far as its true mark. Returns its id and its station's.
-fn calibrate(chief: TestClient, student: Actor, examiners: [Actor]) -> (Text, Text) {
+fn calibrate(
+  chief: TestClient,
+  student: Actor,
+  examiners: [Actor],
+  per_performance: ExaminerCount = 1,
+) -> (Text, Text) {
   contest_id = chief.send(Server.contests.start(details_of("Cup")))
   station_id = chief.send(Server.stations.add(contest_id, StationForm {
     title: "Drip",
     safety_steps: "Gloves",
+    examiners: per_performance,
   }))
 
   chief.send(Server.students.add(contest_id, [student.id]))
@@ -342,9 +423,12 @@ fn run_contest(chief: TestClient, student: Actor, examiners: [Actor], feedback: 
   kept = copy chief.send(Server.standings.of_student(contest_id, student.id)).kept[0]
   chief.send(Server.corrections.clear_kept_steps(turn, Seen.of(kept.revision), "A slip"))
 
-  student.client.send(
-    Server.students.enter(chief.send(Server.contests.start(details_of("Shield"))))
-  )
+  shield = chief.send(Server.contests.start(details_of("Shield")))
+  student.client.send(Server.students.enter(shield))
+  sling = StationForm { title: "Sling" }
+  sling_id = chief.send(Server.stations.add(shield, sling))
+  doubling = Edit.of(sling, StationForm { ..sling, examiners: 2 })
+  _ = chief.send(Server.stations.update(shield, sling_id, doubling))
 }
 
 fn advance(chief: TestClient, contest_id: Str) {
