@@ -237,13 +237,22 @@ pub fn own_report(db: State, asker: Viewer) -> Report? {
 
 // Adds to the steps that are kept against a student. An examiner does this without seeing them.
 pub fn keep_steps(edit db: State, key: (Text, Text, Text), missed: [Text], revision: Str) {
+  spec had = rules.steps_in((old db).kept_steps.row(key))
+  claim every step: Text {
+    rules.steps_in(db.kept_steps.row(key)).has(step) == (had.has(step) or missed.has(step))
+  }
+
+  claim db.kept_steps.differs_only_at((old db).kept_steps, key)
+
   var steps: List<Text> = if db.kept_steps.get(key) is some(stored) {
     unseal(stored)?.steps else []
   } else {
     []
   }
 
-  for step in missed {
+  for done, step in missed {
+    invariant every it: Text { steps.has(it) == (had.has(it) or missed[..done].has(it)) }
+
     if not steps.has(step) { steps.push(step) }
   }
 

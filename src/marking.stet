@@ -6,6 +6,7 @@ import ./access { Viewer }
 import ./corrections
 import ./panel
 import ./rows { Mark, Paragraph, Sheet, Station }
+import ./rules
 import ./state { State }
 import ./stations
 import ./students { Student }
@@ -134,6 +135,16 @@ export mutation save(
   sheet = read_sheet(typed, station)
   performance.sheets[examiner.id] = Private(examiner.id, sheet)
   db.performances.put((contest_id, student_id, station_id), performance)
+  spec o = (old db).performances.row((contest_id, student_id, station_id))
+  spec n = db.performances.row((contest_id, student_id, station_id))
+  prove rules.sheet_in(o, examiner.id) == saved
+  prove rules.sheet_in(n, examiner.id) == sheet
+  prove every id: Text {
+    id == examiner.id or rules.sheet_in(n, id) == rules.sheet_in(o, id)
+  }
+
+  prove rules.keeps_marks(o, n, examiner.id)
+  prove if saved is none or saved == sheet { rules.keeps_marks(o, n) }
   if saved is some(was) and was != sheet {
     corrections.record(edit db, edit tx, turn, :changed_to(sheet), examiner.id, was)
   }

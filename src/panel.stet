@@ -19,7 +19,15 @@ pub fn examiner_ids(db: State, contest_id: Str) -> List<Text> {
     result.has(id) == (db.parts.row((contest_id, id)) is some(:examiner))
   }
 
-  everyone = db.parts.keys_in(:under(contest_id)).map(key => copy key.1)
+  claim result.all_distinct(id => id)
+
+  keys = db.parts.keys_in(:under(contest_id))
+  everyone = keys.map(key => copy key.1)
+  prove every j in 0..keys.size {
+    every i in 0..j { keys[i] != keys[j] and keys[i].0 == keys[j].0 }
+  }
+
+  prove everyone.all_distinct(id => id)
   everyone.filter(id => db.parts.get((contest_id, id)) is some(:examiner))
 }
 
@@ -48,6 +56,8 @@ pub fn posted_at(db: State, contest_id: Str, station_id: Str) -> List<Text> {
     db.parts.row((contest_id, id)) is some(:examiner)
       and db.posts.row((contest_id, id, station_id)) is not none
   }
+
+  claim result.all_distinct(id => id)
 
   examiner_ids(db, contest_id).filter(id => db.posts.has((contest_id, id, station_id)))
 }

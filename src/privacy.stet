@@ -182,6 +182,7 @@ pub fn kept_by_todos(
 pub fn kept_by_decision(edit db: State, user: User, id: Text, secret: Secret) -> Kept {
   claim result
 
+  if not is_chief(db, user, id) { return proof_only(true) }
   is_kept(edit db, user, id, secret, it => progress.decision(it, access.viewer(it, user, id)))
 }
 

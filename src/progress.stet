@@ -131,6 +131,7 @@ fn post_examiners(db: State, accounts: Members, contest_id: Str) -> Todo {
 
     posted = panel.posted_at(db, contest_id, id)
     able = posted.filter(it => people.can_mark(accounts, it))
+    prove rules.can_all_mark(able, db, accounts, contest_id, id)
     if able.size < station.examiners {
       absent = posted.filter(it => not able.has(it)).map(it => names.in_contest(db, contest_id, it))
       waiting_for.push(describe_vacancy(station, able.size, absent))

@@ -172,13 +172,23 @@ pub spec fn has_examiners(
   count: Int,
 ) -> Bool {
   any ids: List<Text> {
-    ids.size >= count and ids.all_distinct(id => id) and every id in ids {
-      db.posts.row((contest_id, id, station_id)) is not none
-        and db.parts.row((contest_id, id)) is some(:examiner)
-        and accounts.get(id) is some(account)
-        and not account.disabled
-        and account.role >= Role.examiner.rank
-    }
+    ids.size >= count and can_all_mark(ids, db, accounts, contest_id, station_id)
+  }
+}
+
+pub spec fn can_all_mark(
+  ids: [Text],
+  db: State,
+  accounts: Members,
+  contest_id: Str,
+  station_id: Str,
+) -> Bool {
+  ids.all_distinct(id => id) and every id in ids {
+    db.posts.row((contest_id, id, station_id)) is not none
+      and db.parts.row((contest_id, id)) is some(:examiner)
+      and accounts.get(id) is some(account)
+      and not account.disabled
+      and account.role >= Role.examiner.rank
   }
 }
 
@@ -276,7 +286,7 @@ pub fn marks_change_only_while_open(before: State, after: State) -> Bool {
   )
 }
 
-fn sheet_in(row: Performance?, examiner_id: Str) -> Sheet? {
+pub fn sheet_in(row: Performance?, examiner_id: Str) -> Sheet? {
   saved = try row
   unseal(some(copy try saved.sheets.get(examiner_id)))
 }
@@ -369,9 +379,17 @@ pub fn only_chiefs_accept_performances(before: State, after: State, tx: Tx) -> B
 
 fn is_accepted(row: Performance?) -> Bool { row?.is_accepted else false }
 
+pub fn keeps_marks(was: Performance?, now: Performance?, except: Text? = none) -> Bool {
+  claim result == every id: Text {
+    id == except or sheet_in(was, id) is none or sheet_in(now, id) == sheet_in(was, id)
+  }
+
+  all_differing(was, now, (id, _) => id == except)
+}
+
 pub fn corrections_are_logged(before: State, after: State) -> Bool {
   after.performances.all_changes(before.performances, (key, was, now) => {
-    is_only_a_new_mark = all_differing(was, now, (_, _) => false)
+    is_only_a_new_mark = keeps_marks(was, now)
       and retakes_of(now) == retakes_of(was)
       and is_accepted(now) == is_accepted(was)
     is_only_a_new_mark or is_newly_logged(before, after, key.0, key.1, key.2)
@@ -426,9 +444,8 @@ pub fn log_says_what_happened(before: State, after: State, tx: Tx) -> Bool {
         and now_kept.all(step => was_kept.has(step) or missed.has(step))
       :cleared(steps, _) =>
         new_row == old_row and steps == was_kept and after.kept_steps.get(key) is none
-      :accepted(count, _) => count == mark_count(new_row)
-        and all_differing(old_row, new_row, (_, _) => false)
-        and now_kept == was_kept
+      :accepted(count, _) =>
+        count == mark_count(new_row) and keeps_marks(old_row, new_row) and now_kept == was_kept
       :retaken(marks, _) => are_all_marks_of(marks, old_row)
         and marks.all(it => it.sheet.missed_steps.all(step => now_kept.has(step)))
         and now_kept.all(
@@ -443,7 +460,7 @@ pub fn log_says_what_happened(before: State, after: State, tx: Tx) -> Bool {
     } else {
       was is not none
         and was == logged.was
-        and all_differing(old_row, new_row, (id, _) => id == logged.examiner_id)
+        and keeps_marks(old_row, new_row, except: logged.examiner_id)
     }
 
     logged.author_id == tx.user_id
@@ -455,7 +472,7 @@ pub fn log_says_what_happened(before: State, after: State, tx: Tx) -> Bool {
   })
 }
 
-fn are_all_marks_of(marks: [SignedSheet], row: Performance?) -> Bool {
+pub fn are_all_marks_of(marks: [SignedSheet], row: Performance?) -> Bool {
   marks.size == mark_count(row)
     and all_differing(
       row,
@@ -464,7 +481,7 @@ fn are_all_marks_of(marks: [SignedSheet], row: Performance?) -> Bool {
     )
 }
 
-fn steps_in(row: Private<KeptSteps>?) -> List<Text> { copy unseal(row)?.steps else [] }
+pub fn steps_in(row: Private<KeptSteps>?) -> List<Text> { copy unseal(row)?.steps else [] }
 
 pub fn kept_steps_stay(before: State, after: State, tx: Tx) -> Bool {
   after.kept_steps.all_changes(

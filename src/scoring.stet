@@ -39,6 +39,12 @@ pub fn average(marks: [Int]) -> Sixtieths {
   marks.sum() * (points.per_mark / marks.size)
 }
 
+// So an average of marks that stop at zero and at the maximum stops there too.
+pub proof fn average_is_between(marks: [Int], low: Mark, high: Mark) {
+  require 1 <= marks.size <= 5, every mark in marks { low <= mark <= high }
+  claim low * 60 <= average(marks) <= high * 60
+}
+
 // Where the examiners of one performance disagree enough for a chief to look.
 pub data Flags { marks_differ: Bool, ticks_differ: Bool }
 
