@@ -122,23 +122,22 @@ export mutation strike_out(
   performance.sheets.retain((id, _) => id != examiner_id)
   performance.is_accepted = false
   db.performances.put((contest_id, student_id, station_id), performance)
-  spec o = (old db).performances.row((contest_id, student_id, station_id))
-  spec n = db.performances.row((contest_id, student_id, station_id))
-  prove rules.sheet_in(o, examiner_id) == sheet
-  prove rules.sheet_in(n, examiner_id) is none
-  prove every id: Text {
-    id == examiner_id or rules.sheet_in(n, id) == rules.sheet_in(o, id)
-  }
 
-  prove rules.keeps_marks(o, n, examiner_id)
-  spec was_kept = rules.steps_in((old db).kept_steps.row((contest_id, student_id, station_id)))
-  spec now_kept = rules.steps_in(db.kept_steps.row((contest_id, student_id, station_id)))
+  // For the log's rules: only this mark has gone, and only a retake has kept its steps.
+  spec key = (contest_id, student_id, station_id)
+  spec old_row = (old db).performances.row(key)
+  spec was_kept = rules.steps_in((old db).kept_steps.row(key))
+  spec now_kept = rules.steps_in(db.kept_steps.row(key))
+  prove rules.sheet_in(old_row, examiner_id) == sheet
+  prove rules.sheet_in(db.performances.row(key), examiner_id) is none
+  prove rules.keeps_marks(old_row, db.performances.row(key), except: examiner_id)
   prove grounds is some(:retake) or now_kept == was_kept
   prove if grounds is some(:retake) {
     every step in sheet.missed_steps { now_kept.has(step) }
   }
 
   prove every step in now_kept { was_kept.has(step) or sheet.missed_steps.has(step) }
+
   outcome: Outcome = if grounds is some(chosen) {
     :struck_out_for(chosen, reason)
   } else {
@@ -199,21 +198,20 @@ export mutation order_retake(
 
   retakes = db.performance(contest_id, student_id, station_id).retakes + 1
   db.performances.put((contest_id, student_id, station_id), Performance { retakes })
-  spec o = (old db).performances.row((contest_id, student_id, station_id))
-  spec was_kept = rules.steps_in((old db).kept_steps.row((contest_id, student_id, station_id)))
-  spec now_kept = rules.steps_in(db.kept_steps.row((contest_id, student_id, station_id)))
-  prove rules.are_all_marks_of(marks, o)
+
+  // For the log's rules: every mark is logged, and just their steps have been added to those kept.
+  spec key = (contest_id, student_id, station_id)
+  spec was_kept = rules.steps_in((old db).kept_steps.row(key))
+  spec now_kept = rules.steps_in(db.kept_steps.row(key))
+  prove rules.are_all_marks_of(marks, (old db).performances.row(key))
   prove every it in marks {
-    every step in it.sheet.missed_steps { missed.has(step) }
+    every step in it.sheet.missed_steps { now_kept.has(step) }
   }
 
-  prove every step in missed {
-    any it in marks { it.sheet.missed_steps.has(step) }
+  prove every step in now_kept {
+    was_kept.has(step) or any it in marks { it.sheet.missed_steps.has(step) }
   }
 
-  prove every step in missed { now_kept.has(step) }
-  prove every step in was_kept { now_kept.has(step) }
-  prove every step in now_kept { was_kept.has(step) or missed.has(step) }
   record(edit db, edit tx, turn, :retaken(marks, reason))
 }
 

@@ -135,16 +135,15 @@ export mutation save(
   sheet = read_sheet(typed, station)
   performance.sheets[examiner.id] = Private(examiner.id, sheet)
   db.performances.put((contest_id, student_id, station_id), performance)
-  spec o = (old db).performances.row((contest_id, student_id, station_id))
-  spec n = db.performances.row((contest_id, student_id, station_id))
-  prove rules.sheet_in(o, examiner.id) == saved
-  prove rules.sheet_in(n, examiner.id) == sheet
-  prove every id: Text {
-    id == examiner.id or rules.sheet_in(n, id) == rules.sheet_in(o, id)
-  }
 
-  prove rules.keeps_marks(o, n, examiner.id)
-  prove if saved is none or saved == sheet { rules.keeps_marks(o, n) }
+  // For the log's rules: no colleague's mark has changed, and nor has this one unless it's logged.
+  spec old_row = (old db).performances.row((contest_id, student_id, station_id))
+  spec new_row = db.performances.row((contest_id, student_id, station_id))
+  prove rules.sheet_in(old_row, examiner.id) == saved
+    and rules.sheet_in(new_row, examiner.id) == sheet
+  prove rules.keeps_marks(old_row, new_row, except: examiner.id)
+  prove if saved is none or saved == sheet { rules.keeps_marks(old_row, new_row) }
+
   if saved is some(was) and was != sheet {
     corrections.record(edit db, edit tx, turn, :changed_to(sheet), examiner.id, was)
   }
