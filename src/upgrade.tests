@@ -78,6 +78,7 @@ test "a contest that an earlier version opened can be finished and released" wit
       "ann #1 at Injection: 45 (missed: Checks identity) → struck out as “Retake” (The dummy broke)",
     ]
 
+    expect cup.chief.send(Server.stations.list(cup.id)).all(it => it.form.examiners == 1)
     expect cup.mark(cup.eve, cup.ann, cup.injection, 30) fails e
       and e.message == "Another examiner has already marked ann here."
     cup.mark(cup.eve, cup.bo, cup.injection, 30)
