@@ -4,9 +4,13 @@ import server/store
 import ./rows { Sheet, Station }
 
 pub data Performance {
-  sheets: Map<Text, Private<Sheet>> = Map(),  // By examiner, so that nobody gives two marks.
+  // By examiner, so that nobody gives two marks.
+  sheets: Map<Text, Private<Sheet>> = Map(),
+
+  // A chief has let it count with fewer marks than its station takes.
+  is_accepted: Bool = false,
+
   // How many a chief has ordered. A sheet is for the attempt that it was begun in.
-  is_accepted: Bool = false,  // A chief has let it count with fewer marks than its station takes.
   retakes: Int = 0,
 } where sheets.size <= 5
 

@@ -1,4 +1,5 @@
-// One student's marks in full, where a chief can strike one out, or clear their kept steps.
+// One student's marks in full, where a chief can strike one out, order a retake, accept a
+// performance, or clear their kept steps.
 import ../../src/contests
 import ../../src/marking { Turn }
 import ../../src/standings
