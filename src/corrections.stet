@@ -145,6 +145,7 @@ export mutation strike_out(
   }
 
   record(edit db, edit tx, turn, outcome, examiner_id, sheet)
+  prove rules.is_newly_logged(old db, db, contest_id, student_id, station_id)
 }
 
 // If the mark that a chief saw has gone, this names another, so that they're told of the change.

@@ -396,7 +396,7 @@ pub fn corrections_are_logged(before: State, after: State) -> Bool {
   })
 }
 
-fn is_newly_logged(
+pub fn is_newly_logged(
   before: State,
   after: State,
   contest_id: Str,
