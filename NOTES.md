@@ -3,9 +3,8 @@
 ## Open questions about the spec
 Each has the answer that the app gives today.
 
-1. **May a chief order a retake of a performance that has no mark yet?** Yes, after the warning. It's the only way to stop the sheets that were begun for an attempt that broke off.
-2. **Is a tick lost if it's on a sheet that a retake refuses?** Yes. Only saved marks keep their steps, and the chief's warning says so. To keep the tick, wait for that mark before ordering the retake.
-3. **When does a sheet count as begun?** When its examiner opens it, even if they've typed nothing, since they may be watching the first attempt. A sheet that's first opened after the retake is for the new attempt, and says that there was one.
+1. **Can a student who missed a safety step be the best at a station?** Only if every competing student missed one. The ticket for prizes goes by the marks and doesn't mention safety, but the brief ranks anyone who missed a step below everyone who missed none, "whatever their points". So the prize goes to the best mark among those who missed none, and may not be the highest mark in the spreadsheet. Prizes can't be changed after a release, so please answer before the next one.
+2. **Does a step that was missed at another station count against a prize?** Yes, as it does for a place, and so does a kept step. A student who missed one at Dressing doesn't win Injection over a student who missed none.
 
 ## Rules that must always hold
 
@@ -15,8 +14,8 @@ An account's role is student, examiner or chief examiner. In each contest, a per
 | Part | May do | May see |
 |-|-|-|
 | None, but signed in | Enter a contest, if they're a student. Start a contest or join one as a chief, if they're a chief examiner | Each contest's details, stations and safety steps |
-| Student | Leave, until the stations open | Which of their stations have a mark. After the release, their own averages, marks, kept steps and place, with no examiner's name, and who took the first three places |
-| Examiner | Mark the demonstration, once. Mark students at their stations, and correct or strike out their own marks there | Their own marks, which students are waiting, how many examiners have marked each, and whether a chief has ordered a retake. After the release, the true mark, their gap, and who took the first three places |
+| Student | Leave, until the stations open | Which of their stations have a mark. After the release, their own averages, marks, kept steps and place, with no examiner's name, and who took the first three places and the prizes |
+| Examiner | Mark the demonstration, once. Mark students at their stations, and correct or strike out their own marks there | Their own marks, which students are waiting, how many examiners have marked each, and whether a chief has ordered a retake. After the release, the true mark, their gap, and who took the first three places and the prizes |
 | Chief | Set up the contest, set the true mark, withdraw students, strike out marks, order retakes, accept performances, clear kept steps, and move the contest on. A chief never marks | Everything in that contest, with its students' email addresses. But until the demonstration is over, only who has marked it, and no mark |
 
 A visitor who isn't signed in sees nothing. Only an account with the chief examiner's role is sent anyone's email address.
@@ -58,7 +57,10 @@ A visitor who isn't signed in sees nothing. Only an account with the chief exami
 - Otherwise, a higher exact total of adjusted marks ranks higher.
 - Results aren't released until every competing student's performance is complete at every station.
 - A student sees no mark before the results are released, and never sees another student's.
-- Released results never change, names included.
+- Each station's prize goes to the highest exact average of adjusted marks there, and a tie shares it. Safety comes first here too, so nobody who missed a step wins while a competing student missed none.
+- A withdrawn student wins no prize, and prizes change no mark, total or place.
+- Nobody is shown or sent a prize before the release. After it, only those with a part in the contest are, and with no marks.
+- Released results never change, names and prizes included.
 - Only a contest's chief runs it, and it only moves forward: preparing, demonstration, stations, released.
 
 ## Other rules that a user would notice
@@ -69,11 +71,16 @@ A visitor who isn't signed in sees nothing. Only an account with the chief exami
 - A student is in an examiner's "Waiting" list until that examiner has marked them, or the performance has its number. An acceptance doesn't take them out of it, since a later mark still counts.
 - A correction doesn't cancel an acceptance. A performance that's already complete can't be accepted.
 - The standings flag a performance, complete or not, if its adjusted marks differ by more than a tenth of the maximum, or its examiners' ticks differ. Only chiefs see flags, and they don't stop the release.
-- A chief is warned before a retake if marks are still missing, even from an accepted performance.
+- A chief is warned before a retake if marks are still missing, even from an accepted performance. They may order one before any mark is saved.
+- A tick on a sheet that a retake refuses is lost, and the chief's warning says so.
+- A sheet is begun when its examiner opens it, even if it's blank. One that's first opened after a retake is for the new attempt, and says that there was one.
 - A chief has to press again if a performance's marks change while they're accepting it or ordering its retake, or if a mark or an acceptance arrives while they're releasing the results.
 - A retake is one entry in the log, with each of its marks. At a station with several examiners, the log says whose each mark was.
 - A station that an earlier version saved takes 1 examiner.
 - Tied students share a place, and the next place is skipped: 1, 2, 2, 4.
+- "Best at each station" is below the first three places. It has the stations in their usual order, and each one's winners by number, with their names. A winner's own card for that station says "Best at this station", even if the prize is shared.
+- A student may win several prizes, whatever their place, and an accepted performance counts like any other.
+- A contest that was released before there were prizes has none, and no heading for them.
 - A station's step counts once in a student's missed steps, however often it was missed.
 - A clearing takes all of a student's kept steps at one station, and leaves any tick on their present mark. The chief has to press again if there has been another retake with a missed step there since they looked.
 - A strike-out that an earlier version saved keeps no steps, and a contest whose stations it opened keeps the names that it showed at the upgrade.
