@@ -1,6 +1,9 @@
 // old_store/ is the data folder of a scene that ran on the last version with one examiner per
 // performance. It has the Spring Cup of cup.tests, released, and the Shield, whose stations are
 // open. There Ann has retaken the injection after missing its step, and Bo hasn't been marked.
+//
+// store_before_prizes/ is from the last version without prizes. It has the contest of gala.tests
+// twice: the Gala is released, and the Second Gala is fully marked.
 import test_tabs { css }
 import server/scenarios { kill, start, wait }
 import ./account { signed_in }
@@ -12,10 +15,11 @@ import ./stations
 with scenarios
 
 const old_store = embed "old_store/"
+const store_before_prizes = embed "store_before_prizes/"
 
-fn after_upgrade(title: Str, scene: fn(Cup)) {
-  paths = old_store.map(((name, _)) => "data/{name}")
-  files = List.filled_by(paths.size, i => (paths[i][..], old_store[i].1[..]))
+fn after_upgrade(folder: [(Str, [u8])], title: Str, scene: fn(Cup)) {
+  paths = folder.map(((name, _)) => "data/{name}")
+  files = List.filled_by(paths.size, i => (paths[i][..], folder[i].1[..]))
   play_on(files, () => {
     // Every scene numbers its requests alike, so the store has to forget those that made it.
     wait(48h, jumps: 4)
@@ -47,7 +51,7 @@ fn saved_actor(name: Str) -> Actor {
 }
 
 test "a contest that an earlier version released reads as it did" with test_tabs {
-  after_upgrade("Spring Cup", cup => {
+  after_upgrade(old_store, "Spring Cup", cup => {
     office = cup.open(cup.chief, "/standings")
     expect office.texts(css("td b")) == ["bo", "ann", "cy"]
     expect column(office, 4) == ["37 → 42", "42 → 38", "48 → 50"]
@@ -70,7 +74,7 @@ test "a contest that an earlier version released reads as it did" with test_tabs
 }
 
 test "a contest that an earlier version opened can be finished and released" with test_tabs {
-  after_upgrade("Shield", cup => {
+  after_upgrade(old_store, "Shield", cup => {
     office = cup.open(cup.chief, "/standings")
     expect column(office, 1) == ["1", "Not finished"] and column(office, 4) == ["40 → 45", ""]
     expect office.texts(css(".earlier, .corrections li p")) == [
@@ -87,5 +91,23 @@ test "a contest that an earlier version opened can be finished and released" wit
     start([])
     expect cup.open(cup.bo.client).is_visible("You came 1st of 2")
     expect cup.open(cup.ann.client).texts(css(".stats dd")) == ["45 of 50", "40 of 50", "1"]
+  })
+}
+
+test "a contest that was released before there were prizes reads as it did" with test_tabs {
+  after_upgrade(store_before_prizes, "Gala", cup => {
+    tab = cup.open(cup.ann.client)
+    expect tab.texts(css("main h2"))
+      == ["You came 2nd of 3", "The first three places", "How the marking works"]
+    expect tab.texts(css(".stats dd")) == ["156.5 of 200", "157.5 of 200", "0"]
+    expect tab.texts(css(".card .badge")) == ["Safe", "Safe"]
+    expect tab.texts(css(".podium b")) == ["bo", "ann", "cy"]
+  })
+}
+
+test "a contest that was opened before there were prizes can be released" with test_tabs {
+  after_upgrade(store_before_prizes, "Second Gala", cup => {
+    cup.advance()
+    expect cup.open(cup.ann.client).texts(css(".podium b")) == ["bo", "ann", "cy"]
   })
 }

@@ -1,0 +1,2 @@
+
+1384429379 52809 96 2 6569
