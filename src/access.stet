@@ -6,7 +6,7 @@ import server/private_rows { Private }
 import ../share/roles { Role }
 import ./account
 import ./panel
-import ./rows { Contest, Correction, KeptSteps, Mark, Part, Report, Sheet, Winner }
+import ./rows { Contest, Correction, KeptSteps, Mark, Part, Prize, Report, Sheet, Winner }
 import ./rules
 import ./state { State }
 
@@ -155,6 +155,12 @@ pub fn podium(db: State, asker: Viewer) -> List<Winner> {
 
   asker.check_has_part()
   db.podiums.get(asker.contest_id) else []
+}
+
+// These are for the same people as the podium.
+pub fn prizes(db: State, asker: Viewer) -> List<Prize> {
+  asker.check_has_part()
+  if asker.contest.stage is :released { db.prizes.get(asker.contest_id) else [] } else { [] }
 }
 
 // ## Private rows

@@ -9,7 +9,7 @@ import ./main { play }
 import ./marking { SheetForm, Turn }
 import ./panel
 import ./progress
-import ./results
+import ./results { PrizeView }
 import ./rows { Grounds }
 import ./standings { Line }
 
@@ -159,12 +159,25 @@ fn Model.place(self, pupil: Pupil, points: fn(Given) -> Int) -> Int? {
 }
 
 fn Model.sort_key(self, pupil: Pupil, points: fn(Given) -> Int) -> (Bool, Int) {
-  has_lapse = @sheets.any(it => it.0 == pupil and it.2.is_lapse) or not @kept_of(pupil).is_empty()
-  (has_lapse, -Skill.all.sum(skill => @average(pupil, skill, points) else 0))
+  (@has_lapse(pupil), -Skill.all.sum(skill => @average(pupil, skill, points) else 0))
+}
+
+fn Model.has_lapse(self, pupil: Pupil) -> Bool {
+  @sheets.any(it => it.0 == pupil and it.2.is_lapse) or not @kept_of(pupil).is_empty()
 }
 
 fn Model.kept_of(self, pupil: Pupil) -> List<Text> {
   Skill.all.filter(skill => @kept.has((pupil, skill))).map(skill => Text(skill.step))
+}
+
+// Nobody who is competing is safer than a winner, or as safe with a higher mark there.
+fn Model.best_at(self, skill: Skill) -> List<Pupil> {
+  if not @is_released { return [] }
+  competing = Pupil.all.filter(it => not @withdrawn.has(it))
+  competing.filter(pupil => competing.all(rival => {
+    if @has_lapse(pupil) != @has_lapse(rival) { return @has_lapse(rival) }
+    (@average(pupil, skill, adjusted) else 0) >= (@average(rival, skill, adjusted) else 0)
+  }))
 }
 
 fn flags_of(marks: [Given]) -> (Bool, Bool) {
@@ -253,6 +266,16 @@ fn expect_same_line(line: Line, model: Model, pupil: Pupil, skill: Skill) {
   expect (line.flags.marks_differ, line.flags.ticks_differ) == flags_of(given)
 }
 
+fn expect_same_prizes(sent: [PrizeView], model: Model, asker: Pupil) {
+  expect sent.size == if model.is_released { Skill.all.size } else { 0 }
+  for i, prize in sent {
+    best = model.best_at(Skill.all[i])
+    expect prize.station.lower_ascii() == Skill.all[i].name and prize.is_mine == best.has(asker)
+    expect prize.winners.map(it => (copy it.name, it.number))
+      == best.map(it => (Text(it.name), Int(it) + 1))
+  }
+}
+
 fn expect_same_standings(cup: Cup, model: Model) {
   listed = cup.chief.send(Server.standings.list(cup.id)).students
   best_first = Pupil.all.sorted_by(it => model.place(it, adjusted) else Int.max_value())
@@ -266,9 +289,10 @@ fn expect_same_standings(cup: Cup, model: Model) {
     for j, skill in Skill.all { expect_same_line(lines[j], model, pupil, skill) }
     marked = lines.filter(it => not it.markers.is_empty())
     expect kept.flat_map(it => copy it.miss.steps) == model.kept_of(pupil)
-    mine = actor_of(cup, pupil).client.send(Server.results.of_contest(cup.id)).mine
-    expect (mine is not none) == model.is_released
-    if mine is some(report) {
+    sent = actor_of(cup, pupil).client.send(Server.results.of_contest(cup.id))
+    expect_same_prizes(sent.prizes, model, pupil)
+    expect (sent.mine is not none) == model.is_released
+    if sent.mine is some(report) {
       expect report.placing?.place == place and report.scores == marked.map(it => copy it.score)
       expect report.earlier_misses == kept.map(it => copy it.miss)
     }

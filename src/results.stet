@@ -4,14 +4,18 @@ import server/backend { User }
 import server/private_rows { Private }
 import ./access { Viewer }
 import ./fairness
-import ./rows { Placing, Report, Winner }
+import ./prizes
+import ./rows { Placing, Prize, Report, Winner }
 import ./rules
 import ./standings { Standing }
 import ./state { State }
-import ./students
+import ./stations
+import ./students { Student }
 
 pub data PodiumPlace { place: Int, name: Text, number: Int }
-pub data Results { mine: Report?, podium: List<PodiumPlace> }
+pub data PrizeWinner { name: Text, number: Int }
+pub data PrizeView { station: Text, winners: List<PrizeWinner>, is_mine: Bool }
+pub data Results { mine: Report?, podium: List<PodiumPlace>, prizes: List<PrizeView> }
 
 // This is empty until the release.
 export query of_contest(user: User, db: State, contest_id: Text) -> Results {
@@ -45,12 +49,30 @@ export query of_contest(user: User, db: State, contest_id: Text) -> Results {
 
   viewer = access.viewer(db, user, contest_id)
   podium = access.podium(db, viewer).map(winner => shown(db, contest_id, winner))
-  Results { mine: access.own_report(db, viewer), podium }
+  awarded = access.prizes(db, viewer).map(prize => shown_prize(db, viewer, prize))
+  Results { mine: access.own_report(db, viewer), podium, prizes: awarded }
 }
 
 fn shown(db: State, contest_id: Str, winner: Winner) -> PodiumPlace {
-  student = students.find(db, contest_id, winner.student_id) catch _ { panic("entries are final") }
+  student = entrant(db, contest_id, winner.student_id)
   PodiumPlace { place: winner.place, name: student.name, number: student.number }
+}
+
+fn shown_prize(db: State, viewer: Viewer, prize: Prize) -> PrizeView {
+  contest_id = viewer.contest_id
+  station = db.stations.get((contest_id, prize.station_id)) else panic("stations are fixed")
+  PrizeView {
+    station: station.title,
+    winners: prize.student_ids.map(id => {
+      student = entrant(db, contest_id, id)
+      PrizeWinner { name: student.name, number: student.number }
+    }),
+    is_mine: prize.student_ids.has(viewer.id),
+  }
+}
+
+fn entrant(db: State, contest_id: Str, id: Str) -> Student {
+  students.find(db, contest_id, id) catch _ { panic("entries are final") }
 }
 
 pub fn release(edit db: State, chief: Viewer) {
@@ -73,6 +95,8 @@ pub fn release(edit db: State, chief: Viewer) {
   contest_id = chief.contest_id
   everyone = standings.of_contest(db, chief).students
   db.podiums.put(contest_id, winners(everyone))
+  awarded = stations.of_contest(db, contest_id).map((id, _) => prizes.award(id, everyone))
+  db.prizes.put(contest_id, awarded)
   for done, standing in everyone {
     invariant has_only_new_reports_for(contest_id, db, old db)
     invariant every it in everyone[..done] {

@@ -24,7 +24,7 @@ test "a student sees their raw and adjusted marks as soon as they're released" w
   play(() => {
     cup = fully_marked()
     (office, tab) = (cup.open(cup.chief), cup.open(cup.cy.client))
-    expect seen_by(cup, cup.cy) == Results { mine: none, podium: [] }
+    expect seen_by(cup, cup.cy) == Results { mine: none, podium: [], prizes: [] }
     office.click("Release the results")
     office.click("Go ahead")
     wait(2s)

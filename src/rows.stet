@@ -139,3 +139,6 @@ pub data Report {
 pub Report is Json
 
 pub data Winner { place: Int, student_id: Text }
+
+// The best at one station, in the order of their numbers. There are several if they tie.
+pub data Prize { station_id: Text, student_ids: List<Text> }

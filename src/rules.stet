@@ -545,6 +545,7 @@ pub fn entries_are_final(before: State, after: State) -> Bool {
 pub fn results_are_written_once(before: State, after: State) -> Bool {
   after.reports.all_changes(before.reports, ((id, _), _, _) => is_release(before, after, id))
     and after.podiums.all_changes(before.podiums, (id, _, _) => is_release(before, after, id))
+    and after.prizes.all_changes(before.prizes, (id, _, _) => is_release(before, after, id))
 }
 
 pub fn only_students_get_reports(before: State, after: State) -> Bool {

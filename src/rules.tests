@@ -3,8 +3,8 @@
 import time
 import ../share/stage { Stage }
 import ./rows {
-  Contest, Correction, Entry, ExaminerCount, Grounds, Outcome, Report, Sheet, SignedSheet, Station,
-  UserName,
+  Contest, Correction, Entry, ExaminerCount, Grounds, Outcome, Prize, Report, Sheet, SignedSheet,
+  Station, UserName,
 }
 
 // Cleo runs the contest "cup". Eve and Ed are its examiners, and only Eve has marked the
@@ -641,18 +641,33 @@ test "the release waits for each station's number of marks, or an acceptance" {
 
 test "results are written once, at their release" {
   (from, to) = (each(Stage.stations, Stage.released), each(Stage.stations, Stage.released))
-  is_report = each(true, false)
+  written = each("report", "podium", "prizes")
   is_written = is_allowed(from, "cleo", db => {
     if from is :stations { withdraw_ann(edit db) }
     db.contests.put("cup", contest_at(to))
-    if is_report {
-      db.reports.put(("cup", "ann"), Private("ann", Report { placing: none, scores: [] }))
-    } else {
-      db.podiums.put("cup", [])
+    match written {
+      "report" =>
+        db.reports.put(("cup", "ann"), Private("ann", Report { placing: none, scores: [] }))
+      "podium" => db.podiums.put("cup", [])
+      else => db.prizes.put("cup", [])
     }
   })
 
   expect is_written == (from is :stations and to is :released)
+}
+
+test "prizes are never changed or removed" {
+  var before = sample(:released)
+  before.prizes.put("cup", [Prize { station_id: "drip", student_ids: ["ann"] }])
+  broken = broken_rule(before, "cleo", :chief, db => {
+    if each(true, false) {
+      db.prizes.remove("cup")
+    } else {
+      db.prizes.put("cup", [Prize { station_id: "drip", student_ids: ["bo"] }])
+    }
+  })
+
+  expect broken == "results are written once, at their release"
 }
 
 test "only a contest's students get reports" {

@@ -265,10 +265,14 @@ spec fn has_missed_a_step(standing: Standing) -> Bool {
   }) or any line in standing.kept { line.miss.steps.size > 0 }
 }
 
+pub fn Standing.is_safe(self) -> Bool {
+  @lines.all(line => line.score.marks.all(mark => mark.missed_steps.is_empty()))
+    and @kept.all(line => line.miss.steps.is_empty())
+}
+
 fn Standing.score(self, counted: fn(Points) -> Int) -> Score {
   Score {
-    is_safe: @lines.all(line => line.score.marks.all(mark => mark.missed_steps.is_empty()))
-      and @kept.all(line => line.miss.steps.is_empty()),
+    is_safe: @is_safe(),
     total: @lines.sum(line => if line.score.averages is some(points) {
       counted(points)
     } else {

@@ -6,7 +6,7 @@ import server/saved_state
 import server/store
 import ../share/roles { Role }
 import ./performance { Performance }
-import ./rows { Contest, Correction, KeptSteps, Mark, Part, Report, Station, UserName, Winner }
+import ./rows { Contest, Correction, KeptSteps, Mark, Part, Prize, Report, Station, UserName, Winner }
 import ./rules
 
 // The comment above each table gives its key.
@@ -45,11 +45,14 @@ pub type State {
   // By contest and id.
   pub corrections: store.Table<(Text, Text), Private<Correction>> = store.Table(),
 
-  // By contest and student. These two are written once, when the results are released.
+  // By contest and student. These three are written once, when the results are released.
   pub reports: store.Table<(Text, Text), Private<Report>> = store.Table(),
 
   // By contest.
   pub podiums: store.Table<Text, List<Winner>> = store.Table(),
+
+  // By contest. One that was released before there were prizes has no row.
+  pub prizes: store.Table<Text, List<Prize>> = store.Table(),
 }
 
 pub State is store.Tables { performances as "sheets" }
