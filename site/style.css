@@ -138,3 +138,6 @@ input.mark { width: 9rem; height: 3.25rem; font-size: 1.6rem; font-weight: 600; 
 .safety-steps.missed, .safety-steps.missed svg { color: var(--destructive) }
 .podium li { display: flex; align-items: center; gap: 1rem; font-size: 1.1rem }
 .podium .place { width: 3rem; height: 3rem; border-radius: 50%; font-size: 1rem }
+.prizes > li { --gap: .35rem }
+.prizes p { margin: 0; font-size: 1.1rem }
+.prizes .muted { white-space: nowrap }

@@ -18,7 +18,7 @@ import ./students
 
 with scenarios
 
-fn rename(actor: Actor, name: UserName) {
+pub fn rename(actor: Actor, name: UserName) {
   was = UserName.of(actor.client.send(Server.account.me()).name) else panic("it was saved as one")
   _ = actor.client.send(Server.account.rename(Edit.of(was, name)))
 }

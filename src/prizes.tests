@@ -1,11 +1,14 @@
-import server/scenarios { TestClient }
+import test_tabs { BrowserTab, css }
+import server/scenarios { TestClient, kill, start, wait }
 import ./corrections
 import ./cup { Actor, Cup }
 import ./gala
 import ./jury
 import ./main { play }
 import ./marking { SheetForm }
+import ./names { rename }
 import ./results
+import ./rows { Title, UserName }
 import ./students
 
 with scenarios
@@ -81,5 +84,117 @@ test "half a mark decides a prize" {
     jury.correct(cup, lee, cup.bo, SheetForm { mark: 86 }, SheetForm { mark })
     cup.advance()
     expect sent_to(cup.chief, cup)[0] == "Injection: {winner}"
+  })
+}
+
+// ## The page
+
+// Each station's title, and then its winners.
+pub fn listed(tab: BrowserTab) -> List<Text> { tab.texts(css(".prizes li > *")) }
+
+// The stations whose cards have the badge, in a student's own result.
+pub fn cards_that_won(tab: BrowserTab) -> List<Text> {
+  titles = tab.texts(css(".card:has(.badge.primary) h3"))
+  expect tab.count(css(".badge", text: "Best at this station")) == titles.size
+  titles
+}
+
+test "everyone in the contest sees the best at each station, as soon as it's released"
+    with test_tabs {
+  play(() => {
+    (cup, _) = gala.fully_marked()
+    tabs = [cup.chief, cup.eve.client, cup.bo.client, cup.ann.client].map(it => cup.open(it))
+    for tab in tabs { expect not tab.screen().contains("Best at") }
+    cup.advance()
+    wait(2s)
+
+    expect jury.places(cup) == ["1 bo 162 160", "2 ann 157.5 156.5", "3 cy 132 140"]
+    for tab in tabs {
+      expect tab.texts(css("main section h2"))
+        == ["The first three places", "Best at each station", "How the marking works"]
+      expect listed(tab) == ["Injection", "ann #1", "Dressing", "cy #3"]
+    }
+
+    expect tabs.map(cards_that_won) == [[], [], [], ["Injection"]]
+    stranger = cup.open(Actor("dee").client)
+    expect not stranger.screen().contains("Best at")
+      and not stranger.received_text().contains("winners")
+    expect tabs[0].received_text().contains("winners")
+  })
+}
+
+test "students who tie share a prize, and are listed by number" with test_tabs {
+  play(() => {
+    (cup, lee) = gala.fully_marked()
+    jury.correct(cup, lee, cup.bo, SheetForm { mark: 86 }, SheetForm { mark: 89 })
+    cup.advance()
+    for student in [cup.ann, cup.bo] {
+      tab = cup.open(student.client)
+      expect listed(tab) == ["Injection", "ann #1", "bo #2", "Dressing", "cy #3"]
+      expect cards_that_won(tab) == ["Injection"]
+    }
+  })
+}
+
+test "a withdrawn student has their marks, and no prize" with test_tabs {
+  play(() => {
+    (cup, _) = gala.fully_marked()
+    cup.chief.send(Server.students.set_withdrawn(cup.id, cup.cy.id, true))
+    cup.advance()
+    tab = cup.open(cup.cy.client)
+    expect listed(tab) == ["Injection", "ann #1", "Dressing", "bo #2"]
+    expect tab.texts(css(".sum dd")) == ["62", "−2", "60", "70", "+10", "80"]
+    expect cards_that_won(tab) == []
+  })
+}
+
+test "an accepted performance can win, and one student can win several" with test_tabs {
+  play(() => {
+    (cup, lee) = gala.fully_marked()
+    turn = cup.turn(cup.cy, cup.injection)
+    cup.chief.send(
+      Server.corrections.strike_out(turn, lee.seen_giving(SheetForm { mark: 60 }), "A slip")
+    )
+    jury.correct(cup, cup.eve, cup.cy, SheetForm { mark: 64 }, SheetForm { mark: 95 })
+    cup.chief.send(
+      Server.corrections.accept(turn, jury.seen_attempt(cup.chief, turn), "Called away")
+    )
+    cup.advance()
+    tab = cup.open(cup.cy.client)
+    expect jury.places(cup)[0] == "1 cy 165 171"
+    expect listed(tab) == ["Injection", "cy #3", "Dressing", "cy #3"]
+    expect cards_that_won(tab) == ["Injection", "Dressing"]
+  })
+}
+
+test "a prize keeps its winner's name through a rename and a restart" with test_tabs {
+  play(() => {
+    (cup, _) = gala.fully_marked()
+    cup.advance()
+    rename(cup.ann, "Zoe")
+    kill()
+    start([])
+    tab = cup.open(cup.ann.client)
+    expect listed(tab) == ["Injection", "ann #1", "Dressing", "cy #3"]
+    expect cards_that_won(tab) == ["Injection"]
+  })
+}
+
+test "the longest title and name fit a phone" with test_tabs {
+  set_time_limit(2m)
+  play(() => {
+    title = Title.of("W".repeat(100)) else panic("it has the most that's allowed")
+    name = UserName.of("M".repeat(100)) else panic("it has the most that's allowed")
+    (cup, lee) = gala.prepared(first_station: title)
+    rename(cup.ann, name)
+    gala.open_and_mark(cup, lee)
+    cup.advance()
+    for client in [cup.chief, cup.ann.client] {
+      tab = cup.open(client)
+      tab.resize(320, 700)
+      expect listed(tab) == [title, "{name} #1", "Dressing", "cy #3"]
+      expect not tab.overflows_horizontally(css("html"))
+        and not tab.overflows_horizontally(css(".prizes"))
+    }
   })
 }

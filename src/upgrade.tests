@@ -10,6 +10,7 @@ import ./account { signed_in }
 import ./contests
 import ./cup { Actor, Cup, column }
 import ./main { play_on }
+import ./prizes
 import ./stations
 
 with scenarios
@@ -105,9 +106,12 @@ test "a contest that was released before there were prizes reads as it did" with
   })
 }
 
-test "a contest that was opened before there were prizes can be released" with test_tabs {
+test "a contest that was opened before there were prizes gets them at its release" with test_tabs {
   after_upgrade(store_before_prizes, "Second Gala", cup => {
     cup.advance()
-    expect cup.open(cup.ann.client).texts(css(".podium b")) == ["bo", "ann", "cy"]
+    tab = cup.open(cup.ann.client)
+    expect tab.texts(css(".podium b")) == ["bo", "ann", "cy"]
+    expect prizes.listed(tab) == ["Injection", "ann #1", "Dressing", "cy #3"]
+    expect prizes.cards_that_won(tab) == ["Injection"]
   })
 }

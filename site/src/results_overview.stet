@@ -1,6 +1,6 @@
 // What everyone in a contest sees once its results are released.
-import icons
-import ../../src/results { PodiumPlace }
+import icons { Icon }
+import ../../src/results { PodiumPlace, PrizeView }
 import ../../src/rows { Placing, Report }
 import ./notice { Notice }
 import ./safety { count_missed }
@@ -10,12 +10,13 @@ pub view ResultsOverview(id: Text, maximum: Int) {
   live results = Server.results.of_contest(id)
 
   if @results is some(results) {
-    if results.mine is some(report) { <MyReport report={report} maximum={maximum}/> }
+    if results.mine is some(report) { <MyReport report={report} prizes={results.prizes} maximum={maximum}/> }
     if not results.podium.is_empty() { <Podium places={results.podium}/> }
+    if not results.prizes.is_empty() { <Prizes prizes={results.prizes}/> }
   }
 }
 
-view MyReport(report: Report, maximum: Int) {
+view MyReport(report: Report, prizes: [PrizeView], maximum: Int) {
   live is_safe = count_missed(report.scores, report.earlier_misses) == 0
 
   if report.placing is some(placing) {
@@ -34,7 +35,15 @@ view MyReport(report: Report, maximum: Int) {
   }
   <ul class="cards">
     for score in report.scores key score.station {
-      <ScoreCard score={score} earlier={report.earlier_misses}/>
+      <ScoreCard score={score} earlier={report.earlier_misses}>
+        view alerts() {
+          if prizes.any(it => it.is_mine and it.station == score.station) {
+            <div class="alerts">
+              <span class="badge primary"><Icon name={icons.trophy}/>"Best at this station"</span>
+            </div>
+          }
+        }
+      </ScoreCard>
     }
     for miss in report.earlier_misses key miss.station { <EarlierMissCard miss={miss}/> }
   </ul>
@@ -67,6 +76,22 @@ view Podium(places: [PodiumPlace]) {
           <span class="place place-{winner.place}">{ordinal(winner.place)}</span>
           <b>{winner.name}</b>
           <span class="muted">"#{winner.number}"</span>
+        </li>
+      }
+    </ul>
+  </section>
+}
+
+view Prizes(prizes: [PrizeView]) {
+  <section>
+    <h2>"Best at each station"</h2>
+    <ul class="cards prizes">
+      for prize in prizes key prize.station {
+        <li class="card stack">
+          <h3 class="eyebrow">{prize.station}</h3>
+          for winner in prize.winners key winner.number {
+            <p><b>{winner.name}</b>" "<span class="muted">"#{winner.number}"</span></p>
+          }
         </li>
       }
     </ul>
