@@ -159,6 +159,9 @@ pub fn podium(db: State, asker: Viewer) -> List<Winner> {
 
 // These are for the same people as the podium.
 pub fn prizes(db: State, asker: Viewer) -> List<Prize> {
+  claim succeeds == (asker.part is not none)
+  claim if succeeds and asker.contest.stage is not :released { result.is_empty() }
+
   asker.check_has_part()
   if asker.contest.stage is :released { db.prizes.get(asker.contest_id) else [] } else { [] }
 }

@@ -3,7 +3,7 @@
 import server/private_rows { Private }
 import server/store
 import ./access { inside, saved_sheet }
-import ./rows { AdjustedMark, Report, StationScore, Winner }
+import ./rows { AdjustedMark, Prize, Report, StationScore, Winner }
 import ./standings { KeptLine, Line, Standing }
 import ./state { State }
 import ./students { Student }
@@ -208,6 +208,53 @@ pub spec fn is_podium_of(winners: [Winner], everyone: [Standing]) -> Bool {
       .map(it => (it.place, it.student.id))
 }
 
+// ## Prizes
+
+// Each station has one prize, which is that of fair standings.
+pub spec fn are_fair_prizes(saved: List<Prize>?, db: State, contest_id: Str) -> Bool {
+  opaque
+
+  prizes = saved else return false
+  prizes.all_distinct(it => it.station_id)
+    and (every id: Text {
+      (db.stations.row((contest_id, id)) is not none) == any it in prizes { it.station_id == id }
+    })
+    and any everyone: List<Standing> {
+      are_fair(everyone, db, contest_id) and every it in prizes { is_prize_of(it, everyone) }
+    }
+}
+
+// It goes to all who are the best at its station, and to nobody else.
+pub spec fn is_prize_of(prize: Prize, everyone: [Standing]) -> Bool {
+  opaque
+
+  (every id in prize.student_ids {
+    any it in everyone {
+      it.student.id == id and is_best_at(prize.station_id, it, everyone)
+    }
+  })
+    and every it in everyone {
+      if is_best_at(prize.station_id, it, everyone) { prize.student_ids.has(it.student.id) }
+    }
+}
+
+pub spec fn is_best_at(station_id: Str, standing: Standing, everyone: [Standing]) -> Bool {
+  mine = mark_at(station_id, standing) else return false
+  every other in everyone {
+    if mark_at(station_id, other) is some(theirs) {
+      if is_safe(standing) == is_safe(other) { mine >= theirs } else { is_safe(standing) }
+    }
+  }
+}
+
+// A student who has no place isn't in the running.
+pub spec fn mark_at(station_id: Str, standing: Standing) -> Int? {
+  opaque
+
+  if standing.place is none { return none }
+  standing.lines.first_where(it => it.station_id == station_id)?.score.averages?.adjusted
+}
+
 // ## What must never happen
 
 // However many points they have, a student who missed a step, on a saved sheet or before a retake,
@@ -225,12 +272,71 @@ pub proof fn safety_comes_first(
   require has_missed_a_step(db, contest_id, lapsed.student.id, station_id)
   claim if safe.place is some(higher) and lapsed.place is some(lower) { higher < lower }
 
+  is_safe_without_a_miss(everyone, db, contest_id, safe)
+  is_unsafe_after_a_miss(everyone, db, contest_id, lapsed, station_id)
+}
+
+// A prize never goes to someone who is withdrawn, or who isn't one of the contest's students.
+pub proof fn only_competing_students_win(
+  prizes: List<Prize>,
+  db: State,
+  contest_id: Str,
+  prize: Prize,
+  winner_id: Text,
+) {
+  require are_fair_prizes(prizes, db, contest_id),
+    prizes.has(prize),
+    prize.student_ids.has(winner_id)
+  claim db.parts.row((contest_id, winner_id)) is some(:student(entry)) and not entry.is_withdrawn
+}
+
+// Whatever their mark, a student who missed a step at any station wins nothing, so long as someone
+// finished without missing one.
+pub proof fn no_prize_after_a_missed_step(
+  prize: Prize,
+  everyone: [Standing],
+  db: State,
+  contest_id: Str,
+  safe: Standing,
+  lapsed: Standing,
+  station_id: Str,
+) {
+  require are_fair(everyone, db, contest_id), everyone.has(safe), everyone.has(lapsed)
+  require is_prize_of(prize, everyone), db.stations.row((contest_id, prize.station_id)) is not none
+  require has_finished(db, contest_id, safe.student.id)
+  require every id: Text { not has_missed_a_step(db, contest_id, safe.student.id, id) }
+  require has_missed_a_step(db, contest_id, lapsed.student.id, station_id)
+  claim not prize.student_ids.has(lapsed.student.id)
+
   prove are_marks_of(safe.lines, db, contest_id, safe.student.id)
-  prove are_marks_of(lapsed.lines, db, contest_id, lapsed.student.id)
+  prove mark_at(prize.station_id, safe) is not none
+
+  is_safe_without_a_miss(everyone, db, contest_id, safe)
+  is_unsafe_after_a_miss(everyone, db, contest_id, lapsed, station_id)
+}
+
+proof fn is_safe_without_a_miss(everyone: [Standing], db: State, contest_id: Str, safe: Standing) {
+  require are_fair(everyone, db, contest_id), everyone.has(safe)
+  require every id: Text { not has_missed_a_step(db, contest_id, safe.student.id, id) }
+  claim is_safe(safe)
+
+  prove are_marks_of(safe.lines, db, contest_id, safe.student.id)
   prove are_kept_steps_of(safe.kept, db, contest_id, safe.student.id)
+}
+
+proof fn is_unsafe_after_a_miss(
+  everyone: [Standing],
+  db: State,
+  contest_id: Str,
+  lapsed: Standing,
+  station_id: Str,
+) {
+  require are_fair(everyone, db, contest_id), everyone.has(lapsed)
+  require has_missed_a_step(db, contest_id, lapsed.student.id, station_id)
+  claim not is_safe(lapsed)
+
+  prove are_marks_of(lapsed.lines, db, contest_id, lapsed.student.id)
   prove are_kept_steps_of(lapsed.kept, db, contest_id, lapsed.student.id)
-  prove is_safe(safe)
-  prove not is_safe(lapsed)
 }
 
 spec fn has_missed_a_step(db: State, contest_id: Str, student_id: Str, station_id: Str) -> Bool {

@@ -9,7 +9,6 @@ import ./rows { Placing, Prize, Report, Winner }
 import ./rules
 import ./standings { Standing }
 import ./state { State }
-import ./stations
 import ./students { Student }
 
 pub data PodiumPlace { place: Int, name: Text, number: Int }
@@ -47,10 +46,35 @@ export query of_contest(user: User, db: State, contest_id: Text) -> Results {
     }
   }
 
+  claim if succeeds and not is_released { result.prizes.is_empty() }
+  claim if succeeds and is_released {
+    saved_prizes = db.prizes.row(contest_id) else []
+    result.prizes.size == saved_prizes.size and every i, prize in saved_prizes {
+      is_view_of(result.prizes[i], prize, db, contest_id, user.id)
+    }
+  }
+
   viewer = access.viewer(db, user, contest_id)
   podium = access.podium(db, viewer).map(winner => shown(db, contest_id, winner))
   awarded = access.prizes(db, viewer).map(prize => shown_prize(db, viewer, prize))
   Results { mine: access.own_report(db, viewer), podium, prizes: awarded }
+}
+
+spec fn is_view_of(
+  sent: PrizeView,
+  prize: Prize,
+  db: State,
+  contest_id: Str,
+  asker_id: Str,
+) -> Bool {
+  db.stations.row((contest_id, prize.station_id))?.title == sent.station
+    and sent.is_mine == prize.student_ids.has(asker_id)
+    and sent.winners.size == prize.student_ids.size
+    and every i, id in prize.student_ids {
+      db.parts.row((contest_id, id)) is some(:student(entry))
+        and sent.winners[i].number == entry.number
+        and sent.winners[i].name == rules.name_in(db, contest_id, id)
+    }
 }
 
 fn shown(db: State, contest_id: Str, winner: Winner) -> PodiumPlace {
@@ -87,6 +111,11 @@ pub fn release(edit db: State, chief: Viewer) {
     )
   }
 
+  claim if succeeds {
+    fairness.are_fair_prizes(db.prizes.row(chief.contest_id), old db, chief.contest_id)
+  }
+
+  claim db.prizes.differs_only_at((old db).prizes, chief.contest_id)
   claim has_only_new_reports_for(chief.contest_id, db, old db)
   claim every id: Text {
     id == chief.contest_id or db.podiums.row(id) == (old db).podiums.row(id)
@@ -94,9 +123,8 @@ pub fn release(edit db: State, chief: Viewer) {
 
   contest_id = chief.contest_id
   everyone = standings.of_contest(db, chief).students
+  db.prizes.put(contest_id, prizes.award(db, contest_id, everyone))
   db.podiums.put(contest_id, winners(everyone))
-  awarded = stations.of_contest(db, contest_id).map((id, _) => prizes.award(id, everyone))
-  db.prizes.put(contest_id, awarded)
   for done, standing in everyone {
     invariant has_only_new_reports_for(contest_id, db, old db)
     invariant every it in everyone[..done] {

@@ -560,6 +560,7 @@ pub spec fn released_results_are_fair(before: State, after: State) -> Bool {
   every id: Text {
     if is_release(before, after, id) {
       fairness.are_fair_results(after.reports, after.podiums.row(id), before, id)
+        and fairness.are_fair_prizes(after.prizes.row(id), before, id)
     }
   }
 }

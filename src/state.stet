@@ -6,7 +6,9 @@ import server/saved_state
 import server/store
 import ../share/roles { Role }
 import ./performance { Performance }
-import ./rows { Contest, Correction, KeptSteps, Mark, Part, Prize, Report, Station, UserName, Winner }
+import ./rows {
+  Contest, Correction, KeptSteps, Mark, Part, Prize, Report, Station, UserName, Winner,
+}
 import ./rules
 
 // The comment above each table gives its key.

@@ -10,7 +10,9 @@ pub view ResultsOverview(id: Text, maximum: Int) {
   live results = Server.results.of_contest(id)
 
   if @results is some(results) {
-    if results.mine is some(report) { <MyReport report={report} prizes={results.prizes} maximum={maximum}/> }
+    if results.mine is some(report) {
+      <MyReport report={report} prizes={results.prizes} maximum={maximum}/>
+    }
     if not results.podium.is_empty() { <Podium places={results.podium}/> }
     if not results.prizes.is_empty() { <Prizes prizes={results.prizes}/> }
   }
