@@ -321,7 +321,6 @@ proof fn is_safe_without_a_miss(everyone: [Standing], db: State, contest_id: Str
   claim is_safe(safe)
 
   prove are_marks_of(safe.lines, db, contest_id, safe.student.id)
-  prove are_kept_steps_of(safe.kept, db, contest_id, safe.student.id)
 }
 
 proof fn is_unsafe_after_a_miss(

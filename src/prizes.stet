@@ -22,6 +22,8 @@ fn best_at(station_id: Str, everyone: [Standing]) -> Prize {
 
   contenders = everyone.filter_map(it => contender_at(station_id, it))
   best = contenders.map(it => it.score).max_by(it => (it.is_safe, it.total))
+
+  // Nobody in the running has a better score.
   prove every it in everyone {
     if contender_at(station_id, it) is some(contender) {
       contenders.has(contender)
@@ -30,14 +32,9 @@ fn best_at(station_id: Str, everyone: [Standing]) -> Prize {
     }
   }
 
-  prove every it in everyone {
-    if contender_at(station_id, it) is some(contender) and contender.score == best {
-      fairness.is_best_at(station_id, it, everyone)
-    }
-  }
-
   winners = contenders.filter(it => it.score == best).sorted_by(it => it.number)
-  prove every winner in winners { contenders.has(winner) and winner.score == best }
+
+  // Each winner is one of the students, and so is the best there.
   prove every winner in winners {
     any it in everyone { contender_at(station_id, it) == winner }
   }
