@@ -320,6 +320,29 @@ test "nothing tells a student another's marks after the release" with scenarios 
   })
 }
 
+test "nothing tells a prize before the release, or its winner's mark after it" with scenarios {
+  set_time_limit(10m)
+  is_released = each(false, true)
+  two_worlds.run(play, worlds => {
+    cup = at_stations()
+    cup.chief.send(Server.students.set_withdrawn(cup.id, cup.cy.id, true))
+    for student in [cup.ann, cup.bo] { cup.mark(cup.eve, student, cup.dressing, 30) }
+    cup.mark(cup.eve, cup.ann, cup.injection, 30)
+
+    // With 50 or 40 Bo is the best at the injection, and with 20 Ann is.
+    other_mark: Mark = if is_released { 40 } else { 20 }
+    _ = worlds.secretly_either(
+      owner: cup.eve.client,
+      outsiders: [cup.ann.client, cup.sam.client],
+      () => cup.eve.client.post_call(cup.marking(cup.bo, cup.injection, 50)),
+      () => cup.eve.client.post_call(cup.marking(cup.bo, cup.injection, other_mark)),
+    )
+
+    if is_released { cup.advance() }
+    try_other_calls(cup, [cup.ann, cup.sam])
+  })
+}
+
 // This is called for each of two examiners, who have a contest and a student each.
 fn set_up_users(name: Str) -> Customer {
   (signed_out, chief) = (joined("old-{name}"), signed_in("chief"))
