@@ -79,6 +79,7 @@ A visitor who isn't signed in sees nothing. Only an account with the chief exami
 - A station that an earlier version saved takes 1 examiner.
 - Tied students share a place, and the next place is skipped: 1, 2, 2, 4.
 - "Best at each station" is below the first three places. It has the stations in their usual order, and each one's winners by number, with their names. A winner's own card for that station says "Best at this station", even if the prize is shared.
+- Students who share a prize can tell that they have the same average there, as those who share a place can of their totals.
 - A student may win several prizes, whatever their place, and an accepted performance counts like any other.
 - A contest that was released before there were prizes has none, and no heading for them.
 - A station's step counts once in a student's missed steps, however often it was missed.

@@ -304,10 +304,11 @@ test "nothing tells a student another's marks after the release" with scenarios 
   two_worlds.run(play, worlds => {
     cup = at_stations()
     cup.chief.send(Server.students.set_withdrawn(cup.id, cup.cy.id, true))
-    for student in [cup.ann, cup.bo] { cup.mark(cup.eve, student, cup.dressing, 30) }
+    cup.mark(cup.eve, cup.ann, cup.dressing, 31)
+    cup.mark(cup.eve, cup.bo, cup.dressing, 30)
     cup.mark(cup.eve, cup.ann, cup.injection, 45)
 
-    // Bo comes second either way.
+    // Bo comes second and wins no prize either way.
     _ = worlds.secretly_either(
       owner: cup.eve.client,
       outsiders: [cup.ann.client],

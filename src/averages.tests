@@ -130,7 +130,8 @@ test "a student who is withdrawn part way sees a mark that has no average" with 
     cup.chief.send(Server.students.set_withdrawn(cup.id, cup.ann.id, true))
     cup.advance()
     tab = cup.open(cup.ann.client)
-    expect tab.texts(css(".card h3, .figures")) == ["Injection", "90 adjusted to 86"]
+    expect tab.texts(css(".cards:not(.prizes) .card h3, .figures"))
+      == ["Injection", "90 adjusted to 86"]
     expect tab.count(css(".sum")) == 0 and tab.texts(css(".stats dd"))[0] == "0 of 0"
   })
 }
