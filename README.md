@@ -18,52 +18,65 @@ Open http://127.0.0.1:8081, and sign in with those as the first chief examiner. 
 To check it, run `stet prove --thorough` and `stet test --thorough --scripts`. The tests need Node 22.15 or later, and Chromium.
 
 ## What's proved
-The proofs are about the server's functions. They take the word of Stet's libraries for who is signed in, how rows are kept, and how a reply is sent.
+The proofs are about the server, and nothing on the page is proved. They take the word of Stet's libraries for who is signed in, how rows are kept, and how a reply is sent.
 
-### Of every change that the server can save (src/rules.stet)
-- A demonstration mark is entered by its own examiner, and is never changed or removed.
-- Only a contest's chief sets its true mark, and only during the demonstration, when the whole panel has marked. It isn't first set for an empty panel. A chief never takes another part in that contest.
-- Once the true mark is set, nobody who hasn't marked joins the panel. Once the panel has marked too, the demonstration is over for good, and nobody else marks it.
-- No change gives two of a contest's students the same number.
-- Neither the demonstration nor the stations open unless each station has its number of posted examiners whose accounts are enabled and still have the role. They may be moved or lose it afterward.
-- The stations don't open until the true mark is set and the whole panel has marked. From then on the stations, their numbers of examiners, the panel and the entries are fixed, except that a chief can move examiners between stations, and withdraw or reinstate a student. The names that the contest has for its students and its panel are fixed then too.
-- No mark is saved above the maximum, which is fixed once the demonstration opens.
-- A station mark is for a competing student, has only that station's safety steps, and comes from an examiner who is posted there and has marked the demonstration. Only they can change it, and only they or a chief can strike it out. They can do neither unless they're still posted there.
+A contest's *panel* is its examiners. Its *chiefs* are the chief examiner who started it and any others who have joined it. Any chief examiner with no other part in it can join, at any time. A *performance* is one student's turn at one station. It's *complete* when it has its station's number of marks, or has at least one and a chief has accepted it. A *kept step* is a safety step that was missed before a retake, and still counts.
+
+### What can be saved (src/rules.stet)
+Setting up:
+- A contest only moves forward, and its chiefs never take another part in it.
+- No change gives two of its students the same number.
+- Neither the demonstration nor the stations open unless each station has its number of posted examiners, whose accounts are enabled and still have the role. They may be moved or lose the role afterward.
+- The maximum is fixed once the demonstration opens, and no mark is saved above it.
+
+The demonstration:
+- Each examiner enters their own demonstration mark, which is never changed or removed.
+- Only a chief sets the true mark, during the demonstration and once the whole panel has marked. It isn't first set for an empty panel.
+- Once the true mark is set, nobody who hasn't marked joins the panel. Once it's set and the panel has marked, the demonstration is over for good, and nobody else marks it.
+- The stations don't open until then. Opening them fixes the stations, their numbers of examiners, the panel, the entries, and the students' and examiners' names. A chief can still move examiners between stations, and withdraw or reinstate a student.
+
+The stations:
+- A mark is for a competing student, has only its station's safety steps, and comes from an examiner who is posted there and has marked the demonstration.
 - A performance gets no more marks than its station takes, and at most one from each examiner.
+- An examiner can correct or strike out only their own mark, and only while posted there. A chief can strike one out, and nobody else can touch it.
 - Where one examiner marks, a mark with missed steps is only struck out as "Wrong student" or "Retake". Where several do, a strike-out removes just one mark, and only a chief orders a retake, which removes them all.
-- Only a chief accepts a performance, and only if it has a mark. The acceptance doesn't outlast a strike-out or a retake.
-- A retake keeps all the missed steps of the marks that it removes, and nothing else adds one. A kept step stays until a chief clears it, before the release.
-- Each change, strike-out, retake, acceptance and clearing is logged, with the right student, station, author and time. So are the marks and whose they were, the number of marks that were accepted, or the cleared steps. Nothing else is logged, and the log's rows never change.
-- The release waits until every competing student's performance is complete at every station. That means that it has its number of marks, or has one and is accepted.
-- A contest only moves forward. Once its results are released, no mark, place, prize, number or student's name changes. No prize is saved before that, or added afterward.
+- A retake keeps all the missed steps of the marks that it removes, and nothing else keeps one. So a tick that was corrected away or struck out before the retake isn't kept. A kept step stays until a chief clears it, before the release.
+- Only a chief accepts a performance, and only if it has a mark. A strike-out or a retake cancels that.
+- Each correction of a station mark, strike-out, retake, acceptance and clearing is logged, and nothing else is. The entry has the right student, station, author and time, and never changes. It also has the marks and whose they were, the number of marks accepted, or the steps cleared.
 
-These don't cover rows that an earlier version saved, and don't say that a fair request is accepted. That's proved for a demonstration mark, and only tested for the rest.
+The release:
+- It waits until every competing student's performance is complete at every station.
+- Afterward no mark, place, prize, number or student's name changes. No prize is saved before the release, or added after it.
 
-### From a typed mark to a student's result (src/fairness.stet)
-- The true mark, a demonstration mark and a station mark are each saved as they were sent, with every ticked step. A sheet is refused if it says that it's for another attempt than the present one. That the page says the right one is only tested.
+These rules are about each new change, and not about what an earlier version saved. They also don't say that a fair request is accepted. That's proved for a demonstration mark, and only tested for the rest.
+
+### From a mark to a result (src/fairness.stet, and the code that it checks)
+- The true mark, a demonstration mark and a station mark are each saved as they were sent, with every ticked step.
+- After a chief orders a retake, a sheet that says it's for an earlier attempt is refused. That the page says the right attempt is only tested. A one-examiner station has no such check, so a sheet that was begun before a retake there can still be saved.
 - The standings list each student once, with just their own saved marks and kept steps.
-- An adjusted mark is the raw mark less the gap of the examiner who gave it, stopped at zero and at the maximum.
-- A performance has averages just if it's complete. They're the exact averages of its raw and of its adjusted marks, with one from each examiner who gave one.
-- A student has a place just if they're competing and complete at every station. It's one more than the number who are ahead of them, so ties go 1, 2, 2, 4.
-- Anyone who missed a safety step, on any one examiner's saved mark or before a retake, is placed below everyone who missed none. Otherwise the higher exact total of adjusted averages is ahead.
-- Any change that releases a contest saves those marks and averages, those kept steps and that place in each student's report, and everyone in the first three places on the podium. A student who then asks is given their own report and that podium, with its fixed names and its numbers.
-- Any change that releases a contest saves one prize for each station. Of the students who have a place, it goes to just those with the highest exact adjusted average there, leaving out anyone who missed a safety step unless they all did. So a withdrawn student wins nothing, and nor does one who missed a step at any station while another finished without missing one.
-- A reply with the results has no prize before the release. After it, it has the saved prizes, with their stations' titles, their winners' fixed names and numbers, and whether the asker is a winner.
-- Every saved mark has a gap to adjust it by, and on such rows adjusting a mark can't panic. Other panics aren't ruled out.
+- An adjusted mark is the raw mark less its examiner's gap, stopped at zero and at the maximum.
+- A complete performance has the exact averages of its raw and of its adjusted marks. Any other has none.
+- A student has a place if they're competing and complete at every station, and not otherwise. It's one more than the number who are ahead of them, so ties go 1, 2, 2, 4.
+- Anyone with a kept step, or a missed step on any one examiner's saved mark, is placed below everyone with neither. Otherwise the higher exact total of adjusted averages is ahead.
+- Each station has one prize, for the highest exact adjusted average there, and a tie shares it. A withdrawn student wins nothing. Nor does one who missed a step at any station, unless every competing student missed one.
+- The release saves each student's marks, averages, kept steps and place as their result. It also saves the prizes, and everyone in the first three places.
+- A student who then asks for the results gets their own, with the first three places and the prizes. Those have the right stations, names and numbers, and say which prizes are the student's.
+- Every saved mark has a gap to adjust it by, so adjusting one can't panic. Other panics aren't ruled out.
 
-The order of the standings' rows, of the prizes and of a prize's winners, that each winner is listed once, the places by raw marks, the flags, and that the standings, the log and the other screens use the fixed names are only tested.
+These are only tested: the order of the standings, of the prizes and of a prize's winners; that each winner is listed once; the places by raw marks; the flags; and that the other screens use the fixed names.
 
-### Of reading (src/access.stet and src/privacy.stet)
-- Someone counts as a contest's chief just if that's their saved part and their account still has that role. The same goes for an examiner.
-- Apart from the store's rules, only seven functions can look inside a saved mark, and one of those just adds to kept steps and returns nothing. They give a chief the true mark and the panel's marks only once the demonstration is over. They give an examiner the true mark only if they've marked and the results are released. They give a station mark only to its examiner or a chief, kept steps only to a chief, and a result only to its student, after the release.
-- The function that reads the saved prizes refuses anyone who has no part in the contest.
-- None of the 13 queries that privacy.stet lists, nor its refusal, changes with that contest's true mark, a demonstration mark, a station mark with its ticks and feedback, or a kept step, for someone who may not know it. That includes an examiner who has marked the same performance. Until the demonstration is over, that includes its chiefs. There are two exceptions. Of station marks in an examiner's list of queues, it's only proved that each sheet shown is that examiner's own. Of a chief's standings, it's only proved that they have no marks until the demonstration is over.
-- For a chief's checklist and list of students, the proof is of the function that the query passes the saved rows to. What a chief gets from the first is proved in two halves.
+### Who can read what (src/access.stet and src/privacy.stet)
+- Someone counts as a contest's chief or examiner only while they have that part in it, and their account still has the role.
+- A chief can read the true mark and the panel's demonstration marks only once the demonstration is over. An examiner can read the true mark only if they've marked it and the results are released.
+- Only its examiner or a chief can read a station mark, and only a chief can read kept steps. A student gets a copy of theirs in their result, which only they can read, and only after the release.
+- The results have no prize before the release. It's only tested that no other reply has one, and that someone outside the contest can't get the prizes afterward.
+- The 13 queries that privacy.stet lists give no hint of a secret in that contest. Their replies and refusals stay the same if you change a true mark, a demonstration mark, a station mark with its ticks and feedback, or a kept step that the asker may not know. That includes a colleague's mark for the same performance.
+- Two of those queries have a weaker proof. Of the station marks in an examiner's list of queues, it's only proved that each sheet shown is their own. Of a chief's standings, it's only proved that they have no marks until the demonstration is over.
 
-That leaves out mutations, the lists of contests and people, queries about another contest, and the copies of marks in reports and the log. Leaks by those ways are left to the tests.
+Who can read a mark, a kept step or a result is proved of the few functions that can open one. Other code could still pass on what it has read, and only the 13 queries are proved not to. For a chief's checklist and list of students, that proof is of the functions that build the reply. Leaks by a reply to a change, the lists of contests and people, a query about another contest, or the copies of marks in results and the log are left to the tests.
 
 ## What's checked as it runs
-- Every change is checked against the first list above as well, apart from each station's having its examiners, the demonstration's staying over, and students' numbers. It's also checked that only a chief examiner sets someone else's name, which isn't proved.
+- Every change is checked against "What can be saved" as well, apart from each station's having its examiners, the demonstration's staying over, and students' numbers. It's also checked that only a chief examiner sets someone else's name, which isn't proved.
 - The server doesn't start on another version's rows if a mark there has no gap.
 
 ## What's only tested
