@@ -34,3 +34,34 @@ I tried each of these. They look deliberate, but could hurt someone.
 6. **A stranger can make an account, and enter under a real student's name.** They hold up the release until a chief withdraws them, and are still sent the winners' names afterward.
 7. **A contest can be stuck for good once its true mark is set.** If none of those who marked the demonstration can examine, nobody can replace them, and the stations can't open.
 8. **Students who share a prize learn each other's average** at that station, though a student "never sees another student's" mark.
+
+## 2027-01-08, again, at 49388d1
+This looked where the review above didn't. There's one new bug, a small one, in how the podium is drawn. I found no wrong saved mark, place or prize, and no leak. The code hasn't changed since that review, so its bug is still open.
+
+### What I tried
+- **Upgrades, on built servers.** Three earlier versions each saved contests and were then replaced, with sheets and a station's form still open in Chromium. Released results kept their marks and places, an old page saved its mark and tick, and an out-of-date form was refused. After a release with prizes, no earlier version would start on the folder, and today's still did.
+- **Mail and accounts.** A relay that was down through a restart, slow, or refusing some addresses among good ones; 300 invitations in a row; odd addresses; and an ADMIN_EMAIL that was already taken.
+- **A college-sized contest in Chromium.** It had 60 students with ordinary names, 8 stations and 3 examiners per performance. I tried sorting, searching, double clicks, and 13 screens at widths from 320 to 1,920 px. A second contest had a panel of 60.
+- **The mark sheet.** Jumping through the history between two of one student's sheets; a closed tab; a retake while the tab was hidden; a release while it was open; marks typed in four languages; a full disk and a full device; and Back after a sign-out.
+- **A chief's decisions.** A confirmation that's left open while the contest moves on; two true marks at once; a tick that arrives during a strike-out; and postings and retakes whose requests or replies are late, lost or repeated.
+
+I couldn't try `stet deploy docker`, the backup that it writes, or the verifying in `stet release --verify`, since their tools aren't installed here.
+
+### Bug
+**1. The podium splits a winner's number in two if their name needs a second line.** The saved number and the page's text are right, so only a picture or the layout shows it.
+
+| Input | Right answer | What's drawn |
+|-|-|-|
+| Student 24, "Émile Fernández de la Cruz", comes 1st. Open the released contest on a 1,366 px laptop or a 390 px phone | `#24` | `#2` beside the name, and `4` on the line below |
+| Student 40, "Émile Adebayo-Williams", comes 2nd. Open it at 375 or 1,024 px | `#40` | `#4`, and `0` below it |
+
+Chiefs, examiners and students all see it. NOTES.md says that the podium gives each student's number, since anyone may enter under any name, and #2 and #4 are other students. The prize list keeps its numbers whole. On a phone, the standings also part the `#` from its number, but I only saw that with names of about 100 characters.
+
+### For the owner to decide
+I tried each of these, and they aren't in the list above.
+
+1. **A fourth way for a missed step not to count.** At a one-examiner station, Eve has saved 42 for Ann. She ticks a step, and presses "Strike out this mark" for a retake without saving first. The tick is on her screen, but she isn't asked "Wrong student" or "Retake". She goes back to her queue, and later gives the retake 45. Ann then has no missed step, and the log has no trace of the tick.
+2. **Two examiners with the same name can't be told apart.** The Panel screen has two identical rows for "Sam Okafor", with no address or number, so a chief can post or remove the wrong one.
+3. **The standings can have their totals out of sight.** With 8 stations on a 1,366 px laptop, a chief has to scroll sideways for "Raw" and "Adjusted". One student can also push their own number, and everyone's marks, off the screen, by putting 90 em spaces (U+2003) in their name.
+4. **A chief isn't told that an invitation couldn't be sent.** If the relay refuses the address for good, People still says "Invited", and only the server's log says otherwise.
+5. **A released contest's title can still be changed,** even by a chief examiner who only joins it afterward. Its marks, places and prizes can't.
