@@ -4,11 +4,16 @@
 //
 // store_before_prizes/ is from the last version without prizes. It has the contest of gala.tests
 // twice: the Gala is released, and the Second Gala is fully marked.
+//
+// store_before_choices/ is from the last version that struck out a lone examiner's mark with no
+// choice. It has the contest of heat.tests twice: the Plate is released, and the Spring Cup isn't.
+// In each, Eve gave Bo 60, and gave Ann 90, struck that out and gave her 80.
 import test_tabs { css }
 import server/scenarios { kill, start, wait }
 import ./account { signed_in }
 import ./contests
 import ./cup { Actor, Cup, column }
+import ./jury
 import ./main { play_on }
 import ./prizes
 import ./stations
@@ -17,6 +22,7 @@ with scenarios
 
 const old_store = embed "old_store/"
 const store_before_prizes = embed "store_before_prizes/"
+const store_before_choices = embed "store_before_choices/"
 
 fn after_upgrade(folder: [(Str, [u8])], title: Str, scene: fn(Cup)) {
   paths = folder.map(((name, _)) => "data/{name}")
@@ -113,5 +119,31 @@ test "a contest that was opened before there were prizes gets them at its releas
     expect tab.texts(css(".podium b")) == ["bo", "ann", "cy"]
     expect prizes.listed(tab) == ["Injection", "ann #1", "Dressing", "cy #3"]
     expect prizes.cards_that_won(tab) == ["Injection"]
+  })
+}
+
+const unchosen = "ann #1 at Injection: 90 → struck out (The dummy broke)"
+
+test "a mark that followed a strike-out with no choice can be corrected and released"
+    with test_tabs {
+  after_upgrade(store_before_choices, "Spring Cup", cup => {
+    expect jury.log_lines(cup) == [unchosen]
+    phone = cup.open(cup.eve.client, "/marking/{cup.injection}/{cup.ann.id}")
+    phone.type("Mark, out of 100", "82")
+    phone.click("Save mark")
+    cup.advance()
+    expect jury.places(cup) == ["1 ann 82 78", "2 bo 60 56"]
+    expect jury.log_lines(cup) == ["ann #1 at Injection: 80 → 82", unchosen]
+    expect cup.open(cup.ann.client).is_visible("You came 1st of 2")
+  })
+}
+
+test "a contest that was released after such a strike-out reads as it did" with test_tabs {
+  after_upgrade(store_before_choices, "Plate", cup => {
+    expect jury.log_lines(cup) == [unchosen]
+    tab = cup.open(cup.ann.client)
+    expect tab.texts(css(".stats dd")) == ["76 of 100", "80 of 100", "0"]
+    expect tab.texts(css(".podium b")) == ["ann", "bo"]
+    expect prizes.listed(tab) == ["Injection", "ann #1"]
   })
 }
