@@ -1,0 +1,117 @@
+// An examiner's own strike-out never drops their tick, unless they chose that.
+import test_tabs { BrowserTab, css }
+import server/scenarios
+import ./corrections
+import ./cup { Cup }
+import ./jury { lapse, log_lines, places }
+import ./main { play }
+import ./rows { ExaminerCount }
+import ./standings
+
+with scenarios
+
+// Bo has 60 from Eve, and from Sam too if the station takes two.
+fn with_bo_marked(examiners: ExaminerCount) -> Cup {
+  (cup, _) = jury.at_stations(examiners)
+  cup.mark(cup.eve, cup.bo, cup.injection, 60)
+  if examiners > 1 { cup.mark(cup.sam, cup.bo, cup.injection, 60) }
+  cup
+}
+
+fn anns_sheet(cup: Cup) -> BrowserTab {
+  cup.open(cup.eve.client, "/marking/{cup.injection}/{cup.ann.id}")
+}
+
+// A choice that isn't offered isn't made.
+fn strike_out(phone: BrowserTab, choice: Str) {
+  phone.click("Strike out this mark")
+  if phone.is_visible(choice) { phone.click(choice) }
+  phone.type("Reason", "The dummy broke")
+  phone.click("Strike out")
+}
+
+fn kept_against_ann(cup: Cup) -> List<Text> {
+  kept = cup.chief.send(Server.standings.of_student(cup.id, cup.ann.id)).kept
+  kept.flat_map(it => copy it.miss.steps)
+}
+
+const save_first = "Save or discard your changes first"
+
+test "a strike-out waits until a tick is saved or discarded" with test_tabs {
+  play(() => {
+    (cup, is_saved) = (with_bo_marked(1), each(true, false))
+    cup.mark(cup.eve, cup.ann, cup.injection, 90)
+    phone = anns_sheet(cup)
+    phone.click("Checks identity")
+    phone.click("Strike out this mark")
+    expect phone.is_visible(save_first) and not phone.is_visible("Strike out")
+    expect places(cup) == ["1 ann 90 86", "2 bo 60 56"] and log_lines(cup).is_empty()
+
+    phone.click("Back to the sheet")
+    phone.click(if is_saved { "Save mark" } else { "Discard changes" })
+    if is_saved { phone.back() }
+    strike_out(phone, "Retake")
+    expect phone.value("Mark, out of 100") == "" and not phone.is_checked("Checks identity")
+    phone.type("Mark, out of 100", "94")
+    phone.click("Save mark")
+    if is_saved {
+      expect places(cup) == ["1 bo 60 56", "2 ann 94 90"]
+      expect kept_against_ann(cup) == ["Checks identity"]
+    } else {
+      expect places(cup) == ["1 ann 94 90", "2 bo 60 56"]
+    }
+  })
+}
+
+// Two mark. Eve has given Ann 90 with the step missed, and Sam has given her 76.
+fn with_shared_lapse() -> Cup {
+  cup = with_bo_marked(2)
+  cup.mark(cup.eve, cup.ann, cup.injection, lapse.mark, lapse.missed_steps)
+  cup.mark(cup.sam, cup.ann, cup.injection, 76)
+  cup
+}
+
+test "where two mark, a ticked mark isn't struck out to make way for a retake" with test_tabs {
+  play(() => {
+    cup = with_shared_lapse()
+    (turn, seen) = (cup.turn(cup.ann, cup.injection), cup.eve.seen_giving(lapse))
+    expect cup.eve.client.send(Server.corrections.strike_out(turn, seen, "Again")) fails e
+      and e.message == "Choose Wrong student or Retake."
+    phone = anns_sheet(cup)
+    strike_out(phone, "Retake")
+    expect phone.is_visible("A chief examiner must order a retake here, so this mark stays.")
+    expect places(cup) == ["1 bo 60 63", "2 ann 83 86"] and log_lines(cup).is_empty()
+
+    cup.chief.send(jury.retaking(cup, cup.ann))
+    cup.mark(cup.eve, cup.ann, cup.injection, 94, retakes: 1)
+    cup.mark(cup.sam, cup.ann, cup.injection, 80, retakes: 1)
+    expect places(cup) == ["1 bo 60 63", "2 ann 87 90"]
+    expect kept_against_ann(cup) == ["Checks identity"]
+  })
+}
+
+test "there, Wrong student takes only that mark and its tick" with test_tabs {
+  play(() => {
+    cup = with_shared_lapse()
+    strike_out(anns_sheet(cup), "Wrong student")
+    expect log_lines(cup) == [
+      "ann #1 at Injection: eve's 90 (missed: Checks identity) → struck out as “Wrong student” (The dummy broke)",
+    ]
+
+    cup.mark(cup.eve, cup.ann, cup.injection, 94)
+    expect places(cup) == ["1 ann 85 88", "2 bo 60 63"]
+  })
+}
+
+test "there, a chief isn't asked to choose, and nor is an examiner with no tick" with test_tabs {
+  play(() => {
+    cup = with_shared_lapse()
+    phone = cup.open(cup.sam.client, "/marking/{cup.injection}/{cup.ann.id}")
+    strike_out(phone, "Retake")
+    strike_out(cup.open(cup.chief, "/standings/{cup.ann.id}"), "Retake")
+    expect log_lines(cup) == [
+      "ann #1 at Injection: eve's 90 (missed: Checks identity) → struck out (The dummy broke)",
+      "ann #1 at Injection: sam's 76 → struck out (The dummy broke)",
+    ]
+  })
+}
