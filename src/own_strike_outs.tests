@@ -1,6 +1,6 @@
 // An examiner's own strike-out never drops their tick, unless they chose that.
 import test_tabs { BrowserTab, css }
-import server/scenarios
+import server/scenarios { wait }
 import ./corrections
 import ./cup { Cup }
 import ./jury { lapse, log_lines, places }
@@ -22,9 +22,10 @@ fn anns_sheet(cup: Cup) -> BrowserTab {
   cup.open(cup.eve.client, "/marking/{cup.injection}/{cup.ann.id}")
 }
 
-// A choice that isn't offered isn't made.
+// Goes as far as the page allows. A choice that isn't offered isn't made.
 fn strike_out(phone: BrowserTab, choice: Str) {
   phone.click("Strike out this mark")
+  if not phone.is_visible("Reason") { return }
   if phone.is_visible(choice) { phone.click(choice) }
   phone.type("Reason", "The dummy broke")
   phone.click("Strike out")
@@ -113,5 +114,84 @@ test "there, a chief isn't asked to choose, and nor is an examiner with no tick"
       "ann #1 at Injection: eve's 90 (missed: Checks identity) → struck out (The dummy broke)",
       "ann #1 at Injection: sam's 76 → struck out (The dummy broke)",
     ]
+  })
+}
+
+// ## Wherever the tick is
+
+// What can come between a tick and a strike-out.
+type Detour = save | save_offline | save_slowly | reload | look_at_queue | second_tab | new_mark
+type Detours = List<Detour> where it.size <= 3
+
+// Each ends at Ann's sheet.
+fn take_detour(cup: Cup, edit phone: BrowserTab, detour: Detour) {
+  sheet = phone.address()
+  match detour {
+    :save => {
+      phone.click("Save mark")
+      wait(1m)
+      phone.visit(sheet)
+    }
+    :save_offline => {
+      phone.set_network(:offline)
+      phone.click("Save mark")
+      wait(1m)
+      phone.set_network(:ok)
+    }
+    :save_slowly => {
+      phone.set_network(:late_request(20s), optional: true)
+      phone.click("Save mark")
+      phone.set_network(:ok)
+      phone.visit(sheet)
+    }
+    :reload => phone.reload()
+    :look_at_queue => {
+      phone.click(css("a.back"))
+      phone.back()
+    }
+    :second_tab => phone = anns_sheet(cup)
+    :new_mark => phone.type("Mark, out of 100", "91")
+  }
+}
+
+// It counts against Ann, or is still on a sheet that Eve can save.
+fn has_tick(cup: Cup) -> Bool {
+  line = copy cup.chief.send(Server.standings.of_student(cup.id, cup.ann.id)).lines[0]
+  if line.score.marks.any(it => not it.missed_steps.is_empty()) { return true }
+  if not kept_against_ann(cup).is_empty() { return true }
+  phone = anns_sheet(cup)
+  phone.is_visible("Strike out this mark")
+    and (phone.is_checked("Checks identity")
+      or phone.is_visible(css("form dd", text: "Checks identity")))
+}
+
+test "an examiner who never says Wrong student never loses a tick by a strike-out" (
+  is_shared: Bool,
+  detours: Detours,
+) with test_tabs {
+  set_time_limit(5m)
+  play(() => {
+    cup = with_bo_marked(if is_shared { 2 } else { 1 })
+    cup.mark(cup.eve, cup.ann, cup.injection, 90)
+    var phone = anns_sheet(cup)
+    phone.click("Checks identity")
+    for detour in detours { take_detour(cup, edit phone, detour) }
+    strike_out(phone, "Retake")
+    wait(1m)
+    expect has_tick(cup)
+  })
+}
+
+test "no step can be ticked while a strike-out is on its way" with test_tabs {
+  play(() => {
+    cup = with_bo_marked(1)
+    cup.mark(cup.eve, cup.ann, cup.injection, 90)
+    phone = anns_sheet(cup)
+    phone.set_network(:late_request(10s))
+    strike_out(phone, "Retake")
+    phone.press("escape")
+    expect phone.is_disabled("Checks identity")
+    wait(20s)
+    expect phone.is_enabled("Checks identity") and phone.value("Mark, out of 100") == ""
   })
 }

@@ -436,7 +436,10 @@ pub fn log_says_what_happened(before: State, after: State, tx: Tx) -> Bool {
     is_shared = number_at(before, contest_id, logged.station_id) > 1
     has_outcome = match logged.outcome {
       :changed_to(sheet) => now == sheet and now != was and now_kept == was_kept
-      :struck_out(_) => now is none and (missed.is_empty() or is_shared) and now_kept == was_kept
+      // With no choice, a tick only goes where several mark, and never by its own examiner's hand.
+      :struck_out(_) => now is none
+        and (missed.is_empty() or (is_shared and examiner_id != tx.user_id))
+        and now_kept == was_kept
       :struck_out_for(:wrong_student, _) => now is none and now_kept == was_kept
       :struck_out_for(:retake, _) => now is none
         and not is_shared

@@ -476,6 +476,21 @@ test "where several examiners mark, a strike-out takes one mark, and keeps no st
   expect (broken is none) == (not is_retake and not takes_both)
 }
 
+test "there, an examiner's own tick only goes if they say that it's the wrong student" {
+  (user_id, is_chosen) = (each("eve", "cleo"), each(false, true))
+  lapse = Sheet { ..sheet_of(40), missed_steps: ["A"] }
+  var before = with_sams_mark(2)
+  before.performances.put(anns_drip, marked([("sam", sheet_of(20)), ("eve", lapse)]))
+  outcome: Outcome = if is_chosen { :struck_out_for(:wrong_student, "Why") } else { :struck_out("Why") }
+  logged = Correction { ..about_ann(user_id, outcome), examiner_id: "eve", was: lapse }
+  broken = broken_rule(before, user_id, role_of(user_id), db => {
+    db.performances.put(anns_drip, sheet_by("sam", 20))
+    db.corrections.insert(("cup", "2"), Private("cup", logged))
+  })
+
+  expect (broken is none) == (is_chosen or user_id == "cleo")
+}
+
 // Sam's 20 for Ann has step A missed, and it's the only mark. Each argument can spoil the retake.
 fn may_order_retake(
   user_id: Str = "cleo",
