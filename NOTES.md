@@ -40,7 +40,8 @@ A visitor who isn't signed in sees nothing. Only an account with the chief exami
 - No mark is below zero or above the maximum, and the maximum is fixed once the demonstration opens.
 - Only the examiner who gave a mark can correct it, and only they or a chief can strike it out. An examiner has to be posted at that station for either.
 - At a station with one examiner per performance, whoever strikes out a mark that has missed steps chooses "Wrong student", which removes that mark's steps, or "Retake", which keeps them against the student.
-- At the others, a strike-out removes only that mark and its ticks. Only a chief orders a retake there, with a reason. It strikes out all of the performance's marks, and keeps all their missed steps.
+- An examiner's own strike-out never drops their tick, saved or on their screen, unless they chose that. It's refused while that sheet has unsaved changes on their device.
+- At a station with several examiners, a strike-out removes only that mark and its ticks. An examiner whose mark has a tick has to choose there too, and "Retake" removes nothing. Only a chief orders a retake there, with a reason. It strikes out all of the performance's marks, and keeps all their missed steps.
 - Two attempts never mix: a sheet that was begun before a chief's retake is refused.
 - A kept step stays, whatever is marked or struck out later, until a chief clears it, with a reason and before the release. Examiners never see it.
 - Every correction, choice, retake, acceptance and clearing is logged as it happened, and the log is never changed.
@@ -73,6 +74,7 @@ A visitor who isn't signed in sees nothing. Only an account with the chief exami
 - The standings flag a performance, complete or not, if its adjusted marks differ by more than a tenth of the maximum, or its examiners' ticks differ. Only chiefs see flags, and they don't stop the release.
 - A chief is warned before a retake if marks are still missing, even from an accepted performance. They may order one before any mark is saved.
 - A tick on a sheet that a retake refuses is lost, and the chief's warning says so.
+- A sheet can't be changed while its examiner's strike-out is on its way.
 - A sheet is begun when its examiner opens it, even if it's blank. One that's first opened after a retake is for the new attempt, and says that there was one.
 - A chief has to press again if a performance's marks change while they're accepting it or ordering its retake, or if a mark or an acceptance arrives while they're releasing the results.
 - A retake is one entry in the log, with each of its marks. At a station with several examiners, the log says whose each mark was.

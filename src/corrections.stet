@@ -4,6 +4,7 @@ import calls { Seen }
 import server/backend { Tx, User }
 import server/private_rows { Private }
 import ../share/naming
+import ../share/striking
 import ./access { Viewer }
 import ./marking { SheetForm, Turn }
 import ./names
@@ -102,15 +103,19 @@ export mutation strike_out(
   sheet = access.sheet(db, caller, student_id, station_id, examiner_id)
     else fail calls.not_found("There's no mark here that you can strike out.")
   seen.check_unchanged(GivenMark { examiner_id, sheet: SheetForm(sheet) })
-  if stations.find(db, contest_id, station_id).examiners > 1 {
-    if grounds is some(:retake) {
-      fail calls.forbidden("A retake here is of every examiner's mark, and needs a chief's order.")
+  is_shared = stations.find(db, contest_id, station_id).examiners > 1
+  is_ticked = not sheet.missed_steps.is_empty()
+  if grounds is none and striking.needs_choice(is_shared, examiner_id == caller.id, is_ticked) {
+    fail calls.invalid("Choose Wrong student or Retake.", field: "grounds")
+  }
+
+  if grounds is some(:retake) {
+    if is_shared {
+      fail calls.forbidden("A chief examiner must order a retake here, so this mark stays.")
     }
-  } else if not sheet.missed_steps.is_empty() {
-    match grounds {
-      none => fail calls.invalid("Choose Wrong student or Retake.", field: "grounds")
-      some(:wrong_student) => {}
-      some(:retake) => access.keep_steps(
+
+    if is_ticked {
+      access.keep_steps(
         edit db,
         (contest_id, student_id, station_id),
         sheet.missed_steps,

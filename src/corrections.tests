@@ -125,7 +125,7 @@ test "a strike-out removes only its own mark and ticks, and the form says so" wi
     phone.click("Strike out this mark")
     expect phone.has_text(css("dialog"), "This removes only this mark and its ticks")
     expect phone.has_text(css("dialog"), "A retake needs a chief examiner.")
-    expect not phone.is_visible("Retake")
+    phone.click("Wrong student")
     phone.type("Reason", "I'm his tutor")
     phone.click("Strike out")
 
@@ -134,8 +134,9 @@ test "a strike-out removes only its own mark and ticks, and the form says so" wi
     cup.mark(lee, cup.bo, cup.injection, 83)
     wait(2s)
     expect jury.places(cup)[0] == "1 bo 76.5 81.5" and column(office, 3)[0] == "Safe"
-    expect jury.log_lines(cup)
-      == ["bo #2 at Injection: eve's 80 (missed: Checks identity) → struck out (I'm his tutor)"]
+    expect jury.log_lines(cup) == [
+      "bo #2 at Injection: eve's 80 (missed: Checks identity) → struck out as “Wrong student” (I'm his tutor)",
+    ]
   })
 }
 

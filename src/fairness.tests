@@ -36,12 +36,14 @@ table Grade | mark: Int {
 
 data Given { judge: Judge, grade: Grade, is_lapse: Bool }
 
+type Striker = chief | its_examiner
+
 // A late mark is on a sheet that was begun before any retake. A strike-out is of the judge's mark
 // if they gave one, and otherwise of the first.
 type Step =
   | mark(Pupil, Skill, Given)
   | late_mark(Pupil, Skill, Given)
-  | strike_out(Pupil, Skill, Judge, Grounds?)
+  | strike_out(Pupil, Skill, Judge, Striker, Grounds?)
   | retake(Pupil, Skill)
   | accept(Pupil, Skill)
   | clear(Pupil, Skill)
@@ -69,10 +71,11 @@ fn Model.apply(edit self, step: Step) -> Bool {
     :mark(pupil, skill, given) => return @mark(pupil, skill, given)
     :late_mark(pupil, skill, given) =>
       return not @retakes.has((pupil, skill)) and @mark(pupil, skill, given)
-    :strike_out(pupil, skill, judge, grounds) => {
+    :strike_out(pupil, skill, judge, striker, grounds) => {
       given = @to_strike_out(pupil, skill, judge) else return false
       is_alone = @number_at(skill) == 1
       if is_alone and given.is_lapse and grounds is none { return false }
+      if striker is :its_examiner and given.is_lapse and grounds is none { return false }
       if not is_alone and grounds is some(:retake) { return false }
       if given.is_lapse and grounds is some(:retake) { _ = @kept.add((pupil, skill)) }
       @sheets.retain(it => it != (pupil, skill, given))
@@ -221,11 +224,13 @@ fn is_accepted(cup: Cup, judges: [Actor], model: Model, step: Step) -> Bool {
     }
     :late_mark(pupil, skill, given) =>
       judges[Int(given.judge)].client.post_call(marking(cup, model, pupil, skill, given, 0))
-    :strike_out(pupil, skill, judge, grounds) => {
+    :strike_out(pupil, skill, judge, striker, grounds) => {
       given = model.to_strike_out(pupil, skill, judge)
       shown = given.map(it => form_of(it, skill)) else SheetForm { mark: 0 }
-      seen = judges[Int(given?.judge else judge)].seen_giving(shown)
-      cup.chief.post_call(
+      examiner = judges[Int(given?.judge else judge)]
+      seen = examiner.seen_giving(shown)
+      client = if striker is :chief { cup.chief } else { examiner.client }
+      client.post_call(
         Server.corrections.strike_out(turn_of(cup, pupil, skill), seen, "Again", grounds)
       )
     }
@@ -333,7 +338,7 @@ test "the server agrees with a plain model" (first_round: [Given; 6], later: Ste
 }
 
 // The steps above seldom strike out and mark again at the same place.
-data Attempt { is_lapse: Bool, grounds: Grounds?, is_cleared: Bool }
+data Attempt { is_lapse: Bool, striker: Striker, grounds: Grounds?, is_cleared: Bool }
 type Attempts = List<Attempt> where it.size <= 4
 
 test "it agrees through one student's attempts at one station" (attempts: Attempts) with scenarios {
@@ -344,7 +349,7 @@ test "it agrees through one student's attempts at one station" (attempts: Attemp
   )
   retakes = attempts.flat_map(it => [
     Step.mark(:ann, :injection, Given { ..best, is_lapse: it.is_lapse }),
-    Step.strike_out(:ann, :injection, :eve, it.grounds),
+    Step.strike_out(:ann, :injection, :eve, it.striker, it.grounds),
     Step.clear(if it.is_cleared { :ann } else { :bo }, :injection),
   ])
 
@@ -352,14 +357,21 @@ test "it agrees through one student's attempts at one station" (attempts: Attemp
 }
 
 // What can happen to one performance where several examiners mark.
-type Event = mark(Given) | late_mark(Given) | strike_out(Judge, Grounds?) | retake | accept | clear
+type Event =
+  | mark(Given)
+  | late_mark(Given)
+  | strike_out(Judge, Striker, Grounds?)
+  | retake
+  | accept
+  | clear
+
 type Events = List<Event> where it.size <= 10
 
 fn to_ann(event: Event) -> Step {
   match event {
     :mark(given) => :mark(:ann, :injection, given)
     :late_mark(given) => :late_mark(:ann, :injection, given)
-    :strike_out(judge, grounds) => :strike_out(:ann, :injection, judge, grounds)
+    :strike_out(judge, striker, grounds) => :strike_out(:ann, :injection, judge, striker, grounds)
     :retake => :retake(:ann, :injection)
     :accept => :accept(:ann, :injection)
     :clear => :clear(:ann, :injection)

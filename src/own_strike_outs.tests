@@ -45,7 +45,7 @@ test "a strike-out waits until a tick is saved or discarded" with test_tabs {
     phone = anns_sheet(cup)
     phone.click("Checks identity")
     phone.click("Strike out this mark")
-    expect phone.is_visible(save_first) and not phone.is_visible("Strike out")
+    expect phone.is_visible(save_first) and phone.count(css("dialog form")) == 0
     expect places(cup) == ["1 ann 90 86", "2 bo 60 56"] and log_lines(cup).is_empty()
 
     phone.click("Back to the sheet")

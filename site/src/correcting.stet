@@ -3,6 +3,7 @@
 import calls
 import locale
 import widgets/dialog
+import ../../share/striking
 import ../../src/corrections { Attempt, GivenMark, LogPage, LoggedOutcome }
 import ../../src/marking { SheetForm, Turn }
 import ../../src/rows { AdjustedMark, Grounds }
@@ -10,13 +11,30 @@ import ../../src/standings { KeptLine, Line }
 import ./layout { Field }
 import ./safety { MissedSteps }
 
-// `is_shared` says that several examiners mark each performance there.
-pub view StrikeOut(turn: Turn, examiner_id: Text, sheet: SheetForm, is_shared: Bool) {
+// `is_shared` says that several examiners mark each performance there. `is_own` is for an examiner's
+// own sheet, and `has_changes` says that it has some that aren't saved.
+pub view StrikeOut(
+  turn: Turn,
+  examiner_id: Text,
+  sheet: SheetForm,
+  is_shared: Bool,
+  is_own: Bool = false,
+  has_changes: Bool = false,
+) {
   live decision = calls.deciding_on(GivenMark { examiner_id, sheet })
+  live needs_choice = striking.needs_choice(is_shared, is_own, not sheet.missed_steps.is_empty())
   var is_asking = false
 
   <div><button class="small" on.click={@is_asking = true}>"Strike out this mark"</button></div>
-  if @is_asking {
+  if @is_asking and has_changes {
+    <dialog.Dialog aria-label="Strike out a mark" class="stack" on.close={@is_asking = false}>
+      <hgroup>
+        <h2>"Save or discard your changes first"</h2>
+        <p>"This sheet has changes that aren't saved, and a strike-out would lose them."</p>
+      </hgroup>
+      <footer><button on.click={@is_asking = false}>"Back to the sheet"</button></footer>
+    </dialog.Dialog>
+  } else if @is_asking {
     <dialog.Dialog aria-label="Strike out a mark" on.close={@is_asking = false}>
       <form on.submit={await Server.corrections.strike_out(turn, @decision.seen, form)}>
         <hgroup>
@@ -29,7 +47,7 @@ pub view StrikeOut(turn: Turn, examiner_id: Text, sheet: SheetForm, is_shared: B
             <p>"The student goes back in the station's queue, and the chief examiner sees why."</p>
           }
         </hgroup>
-        if not is_shared and not sheet.missed_steps.is_empty() { <GroundsField/> }
+        if @needs_choice { <GroundsField is_shared={is_shared}/> }
         <Field label="Reason" name="reason" autocomplete="off" required autofocus/>
         <footer>
           <button class="danger">"Strike out"</button>
@@ -45,13 +63,14 @@ table label_of(grounds: Grounds) -> Str {
   :retake        => "Retake"
 }
 
-table effect_of(grounds: Grounds) -> Str {
-  :wrong_student => "This mark's missed safety steps are removed with it."
-  :retake        => "This mark's missed safety steps still count against the student, unless a chief examiner clears them."
+table effect_of(grounds: Grounds, is_shared: Bool) -> Str {
+  :wrong_student | _ => "This mark's missed safety steps are removed with it."
+  :retake | true => "Nothing is removed, since a chief examiner must order it."
+  :retake | false => "This mark's missed safety steps still count against the student, unless a chief examiner clears them."
 }
 
 // The choice decides a student's place, so neither is ever chosen for them.
-view GroundsField() {
+view GroundsField(is_shared: Bool) {
   <fieldset name="grounds" class="grounds" data-never-store="">
     <legend>"This mark has a missed safety step. Why is it being struck out?"</legend>
     for grounds in Grounds.all {
@@ -65,7 +84,7 @@ view GroundsField() {
           required
         />
         <span>
-          <b>{label_of(grounds)}</b><small id="effect-{grounds.name}">{effect_of(grounds)}</small>
+          <b>{label_of(grounds)}</b><small id="effect-{grounds.name}">{effect_of(grounds, is_shared)}</small>
         </span>
       </label>
     }

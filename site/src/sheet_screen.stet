@@ -1,11 +1,13 @@
 // The mark sheet that an examiner fills in for one student, often on a phone.
 import drafts
 import editing { Draft }
+import form_state
 import icons
 import router
 import widgets/toasts
 import ../../src/account
 import ../../src/contests
+import ../../src/corrections
 import ../../src/marking { Candidate, Turn }
 import ./correcting { StrikeOut }
 import ./layout { BackLink, Field, Shell }
@@ -59,6 +61,9 @@ view SheetScreen(
             examiner_id={@me.id}
             sheet={sheet}
             is_shared={@queue.examiners > 1}
+            is_own
+            // A draft may also be in another tab.
+            has_changes={form_state.is_dirty("mark-sheet") or drafts.exists(draft_name(candidate.retakes))}
           />
         }
       }
@@ -68,13 +73,22 @@ view SheetScreen(
   </div>
 }
 
+// Each attempt has its own name, so that an earlier one's sheet isn't brought back.
+fn draft_name(retakes: Int) -> Text {
+  if retakes == 0 { "mark sheet" } else { "mark sheet for retake {retakes}" }
+}
+
 view MarkSheet(turn: Turn, candidate: Candidate, steps: [Text], maximum: Int, is_open: Bool) {
   var draft = Draft.of(candidate.my_sheet)
 
   // This stays as it was when the sheet was begun, so that the server refuses it after a retake.
   var retakes = candidate.retakes
 
+  // A strike-out that's on its way would lose whatever was entered meanwhile.
+  live is_locked = not is_open or Server.corrections.strike_out.pending_for(turn) is not none
+
   <form
+    id="mark-sheet"
     class="card"
     edits={edit @draft}
     key={(turn.student_id, @retakes)}
@@ -103,7 +117,7 @@ view MarkSheet(turn: Turn, candidate: Candidate, steps: [Text], maximum: Int, is
       </p>
     }
     if not steps.is_empty() {
-      <fieldset class="missed-steps" disabled={not is_open}>
+      <fieldset class="missed-steps" disabled={@is_locked}>
         <legend>"Tick any safety step that they missed"</legend>
         for step in steps {
           <label class="tick">
@@ -118,22 +132,22 @@ view MarkSheet(turn: Turn, candidate: Candidate, steps: [Text], maximum: Int, is
       inputmode="numeric"
       autocomplete="off"
       value={edit @draft.mark}
-      disabled={not is_open}
+      disabled={@is_locked}
       required
     />
     <div>
       <label>
         "Feedback for the student"
-        <textarea value={edit @draft.feedback} disabled={not is_open}></textarea>
+        <textarea value={edit @draft.feedback} disabled={@is_locked}></textarea>
       </label>
     </div>
-    // By itself, the page keeps only the text of a form that's taken away, and not its ticks. Each
-    // attempt has its own name, so that an earlier one's sheet isn't brought back.
-    <drafts.Autosave
-      name={if @retakes == 0 { "mark sheet" } else { "mark sheet for retake {@retakes}" }}
-    />
+    // By itself, the page keeps only the text of a form that's taken away, and not its ticks.
+    <drafts.Autosave name={draft_name(@retakes)}/>
     if is_open {
       <button class="primary">"Save mark"</button>
+      if form_state.is_dirty("mark-sheet") {
+        <button type="button" on.click={form.reset()}>"Discard changes"</button>
+      }
     } else {
       <p class="muted">"Marks can only change while the stations are open."</p>
     }
