@@ -1,7 +1,7 @@
 // A station's queue lists the sheets that have unsaved changes on this device.
 import test_tabs { BrowserTab, css }
 import server/scenarios { wait }
-import ./cup { Actor, Cup }
+import ./cup { Actor, Cup, at_stations }
 import ./heat
 import ./jury { places }
 import ./main { play }
@@ -57,5 +57,72 @@ test "a tick that couldn't be saved is listed until it's saved or discarded" wit
       } else {
         ["1 ann 90 86", "2 bo 60 56"]
       }
+  })
+}
+
+// ## Any run of sheets
+
+type Pupil = ann | bo
+
+table Skill | step: Str {
+  injection | "Checks identity"
+  dressing  | "Washes hands"
+}
+
+type Leaving = go_back | save | save_offline | discard | reload | close_tab
+
+// Eve opens a sheet, may press its tick, and leaves.
+data Sitting { pupil: Pupil, skill: Skill, presses_tick: Bool, leaving: Leaving }
+type Sittings = List<Sitting> where it.size <= 5
+
+fn queue_of(cup: Cup, skill: Skill) -> Text {
+  "/contests/{cup.id}/marking/{if skill is :injection { cup.injection } else { cup.dressing }}"
+}
+
+fn sit(cup: Cup, edit phone: BrowserTab, sitting: Sitting) {
+  phone.visit(queue_of(cup, sitting.skill))
+  open_sheet(phone, if sitting.pupil is :ann { cup.ann } else { cup.bo })
+  if sitting.presses_tick { phone.click(sitting.skill.step) }
+  match sitting.leaving {
+    :go_back => phone.click(css("a.back"))
+    :save => phone.click("Save mark")
+    :save_offline => {
+      phone.set_network(:offline)
+      phone.click("Save mark")
+      phone.click(css("a.back"))
+      wait(45s)
+      phone.set_network(:ok)
+    }
+    :discard => if phone.is_visible("Discard changes") { phone.click("Discard changes") }
+    :reload => phone.reload()
+    :close_tab => {
+      phone.close()
+      phone = cup.open(cup.eve.client)
+    }
+  }
+}
+
+test "each queue lists just the sheets there that differ from what's saved" (sittings: Sittings)
+    with test_tabs {
+  set_time_limit(5m)
+  play(() => {
+    cup = at_stations()
+    for student in [cup.ann, cup.bo] {
+      for station in [cup.injection, cup.dressing] { cup.mark(cup.eve, student, station, 40) }
+    }
+
+    var phone = cup.open(cup.eve.client), changed = Set<(Pupil, Skill)>()
+    for sitting in sittings {
+      sit(cup, edit phone, sitting)
+      sheet = (sitting.pupil, sitting.skill)
+      is_changed =
+        changed.has(sheet) != sitting.presses_tick and sitting.leaving is not :save | :discard
+      if is_changed { _ = changed.add(sheet) } else { _ = changed.swap_remove(sheet) }
+      for skill in Skill.all {
+        phone.visit(queue_of(cup, skill))
+        pupils = Pupil.all.filter(it => changed.has((it, skill)))
+        expect not_saved(phone).join(" ") == pupils.map(it => "{Int(it) + 1} {it.name}").join(" ")
+      }
+    }
   })
 }
