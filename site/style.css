@@ -90,13 +90,13 @@ input.mark { width: 9rem; height: 3.25rem; font-size: 1.6rem; font-weight: 600; 
 .clipboard { width: min(100%, 36rem); margin-inline: auto }
 .clipboard form > .primary, #mark-sheet > button { width: 100%; min-height: 3rem }
 .back { display: inline-flex; align-items: center; gap: .4rem; width: fit-content; text-decoration: none }
-.back svg, .queue a > svg { flex: none; width: 1.1rem }
-.queue { display: grid; gap: .5rem; padding: 0; list-style: none }
-.queue li { margin: 0 }
-.queue a { display: flex; align-items: center; gap: .75rem; padding: .65rem .8rem; border: 1px solid var(--border); border-radius: var(--radius); background: var(--card); color: inherit; text-decoration: none }
-.queue a:hover { border-color: var(--primary) }
-.queue .who { display: grid; flex: 1 }
-.queue b { font-weight: 500; overflow-wrap: anywhere }
+.back svg, :is(.queue, .unsaved) a > svg { flex: none; width: 1.1rem }
+.queue, .unsaved ul { display: grid; gap: .5rem; padding: 0; list-style: none }
+:is(.queue, .unsaved) li { margin: 0 }
+:is(.queue, .unsaved) a { display: flex; align-items: center; gap: .75rem; padding: .65rem .8rem; border: 1px solid var(--border); border-radius: var(--radius); background: var(--card); color: inherit; text-decoration: none }
+:is(.queue, .unsaved) a:hover { border-color: var(--primary) }
+:is(.queue, .unsaved) .who { display: grid; flex: 1 }
+:is(.queue, .unsaved) b { font-weight: 500; overflow-wrap: anywhere }
 .bib { display: inline-grid; place-items: center; min-width: 2.2rem; height: 2.2rem; border-radius: 8px; background: var(--selected); color: var(--primary-text); font-weight: 600 }
 .missed-steps { display: grid; gap: .5rem }
 .missed-steps .tick { width: 100%; min-height: 3rem }

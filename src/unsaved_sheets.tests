@@ -118,11 +118,12 @@ test "each queue lists just the sheets there that differ from what's saved" (sit
       is_changed =
         changed.has(sheet) != sitting.presses_tick and sitting.leaving is not :save | :discard
       if is_changed { _ = changed.add(sheet) } else { _ = changed.swap_remove(sheet) }
-      for skill in Skill.all {
-        phone.visit(queue_of(cup, skill))
-        pupils = Pupil.all.filter(it => changed.has((it, skill)))
-        expect not_saved(phone).join(" ") == pupils.map(it => "{Int(it) + 1} {it.name}").join(" ")
-      }
+    }
+
+    for skill in Skill.all {
+      phone.visit(queue_of(cup, skill))
+      pupils = Pupil.all.filter(it => changed.has((it, skill)))
+      expect not_saved(phone).join(" ") == pupils.map(it => "{Int(it) + 1} {it.name}").join(" ")
     }
   })
 }

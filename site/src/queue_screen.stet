@@ -1,4 +1,5 @@
 // An examiner's station, where they pick the student who is in front of them.
+import drafts
 import icons { Icon }
 import text_search
 import widgets/tabs
@@ -16,11 +17,34 @@ view QueueScreen(id: Text, station_id: Text) at "/contests/{id}/marking/{station
   live shown = @queue.candidates.filter(
     it => it.is_marked == (@group is :marked) and matches(it, @search.trim())
   )
+  live draft_paths = Set.of(drafts.on_other_screens().map(it => copy it.path))
+  live unsaved = @queue.candidates.filter(
+    it => @draft_paths.has("/contests/{id}/marking/{station_id}/{it.student.id}")
+  )
 
   <title>{@queue.title}</title>
   <div class="stack clipboard">
     <BackLink href="/contests/{id}">"Your stations"</BackLink>
     <h1>{@queue.title}</h1>
+    if not @unsaved.is_empty() {
+      <div class="alert warning stack unsaved">
+        <hgroup>
+          <h2>"Not saved"</h2>
+          <p>"These sheets have changes that are only on this device. Open each, and save or discard it."</p>
+        </hgroup>
+        <ul>
+          for candidate in @unsaved key candidate.student.id {
+            <li>
+              <a href="/contests/{id}/marking/{station_id}/{candidate.student.id}">
+                <span class="bib">"{candidate.student.number}"</span>
+                <span class="who"><b>{candidate.student.name}</b></span>
+                <Icon name={icons.chevron_right}/>
+              </a>
+            </li>
+          }
+        </ul>
+      </div>
+    }
     <tabs.Tabs
       id="queue"
       aria-label="Students"
