@@ -88,7 +88,7 @@ input.mark { width: 9rem; height: 3.25rem; font-size: 1.6rem; font-weight: 600; 
 
 /* An examiner's queue and mark sheet, sized for a thumb */
 .clipboard { width: min(100%, 36rem); margin-inline: auto }
-.clipboard form > .primary, #mark-sheet > button { width: 100%; min-height: 3rem }
+.clipboard form > .primary { width: 100%; min-height: 3rem }
 .back { display: inline-flex; align-items: center; gap: .4rem; width: fit-content; text-decoration: none }
 .back svg, :is(.queue, .unsaved) a > svg { flex: none; width: 1.1rem }
 .queue, .unsaved ul { display: grid; gap: .5rem; padding: 0; list-style: none }

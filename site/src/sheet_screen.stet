@@ -146,7 +146,7 @@ view MarkSheet(turn: Turn, candidate: Candidate, steps: [Text], maximum: Int, is
     if is_open {
       <button class="primary">"Save mark"</button>
       if form_state.is_dirty("mark-sheet") {
-        <button type="button" on.click={form.reset()}>"Discard changes"</button>
+        <div><button type="button" class="small" on.click={form.reset()}>"Discard changes"</button></div>
       }
     } else {
       <p class="muted">"Marks can only change while the stations are open."</p>
