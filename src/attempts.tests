@@ -1,0 +1,107 @@
+// Two attempts never mix where one examiner marks. ordered_retakes.tests has the other stations.
+import test_tabs { BrowserTab, css }
+import server/scenarios { kill, start, wait }
+import ./corrections
+import ./cup { Actor, Cup }
+import ./heat
+import ./jury { log_lines, places }
+import ./main { play }
+import ./marking { SheetForm }
+import ./rows { Grounds }
+import ./standings
+
+with scenarios
+
+const mark_field = "Mark, out of 100"
+const new_attempt = "There's been a retake. Mark only the new attempt."
+
+fn anns_sheet(cup: Cup, examiner: Actor) -> BrowserTab {
+  cup.open(examiner.client, "/marking/{cup.injection}/{cup.ann.id}")
+}
+
+// Eve has given Bo 60, and has typed 20 for Ann without saving it.
+fn with_eves_sheet() -> (Cup, BrowserTab) {
+  cup = heat.at_stations()
+  cup.mark(cup.eve, cup.bo, cup.injection, 60)
+  phone = anns_sheet(cup, cup.eve)
+  phone.type(mark_field, "20")
+  (cup, phone)
+}
+
+fn strike_out_sams(cup: Cup, sheet: SheetForm, grounds: Grounds?) {
+  (turn, seen) = (cup.turn(cup.ann, cup.injection), cup.sam.seen_giving(sheet))
+  cup.chief.send(Server.corrections.strike_out(turn, seen, "The dummy broke", grounds))
+}
+
+test "a sheet from before a retake isn't saved as the retake's, and doesn't come back"
+    with test_tabs {
+  play(() => {
+    (cup, phone) = with_eves_sheet()
+    sams = SheetForm { mark: 90, missed_steps: each<List<Text>>([], ["Checks identity"]) }
+    cup.mark(cup.sam, cup.ann, cup.injection, sams.mark, sams.missed_steps)
+    wait(2s)
+    strike_out_sams(cup, sams, :retake)
+    wait(2s)
+    expect phone.value(mark_field) == "" and phone.has_text(css("form .alert"), new_attempt)
+
+    kill()
+    start([])
+    phone.reload()
+    expect phone.value(mark_field) == "" and not phone.has_text(css("main"), "20")
+    expect cup.mark(cup.eve, cup.ann, cup.injection, 20) fails e
+      and e.message == "There's been a retake since you began this sheet. Start a fresh one."
+    phone.type(mark_field, "80")
+    phone.click("Save mark")
+    expect not phone.is_visible("Not saved")
+    expect places(cup)
+      == if sams.missed_steps.is_empty() {
+        ["1 ann 80 76", "2 bo 60 56"]
+      } else {
+        ["1 bo 60 56", "2 ann 80 76"]
+      }
+  })
+}
+
+test "a strike-out there needs a choice even with no tick, and Wrong student gives a sheet back"
+    with test_tabs {
+  play(() => {
+    (cup, phone) = with_eves_sheet()
+    cup.mark(cup.sam, cup.ann, cup.injection, 90)
+    expect strike_out_sams(cup, SheetForm { mark: 90 }, none) fails e
+      and e.message == "Choose Wrong student or Retake."
+    wait(2s)
+    office = cup.open(cup.chief, "/standings/{cup.ann.id}")
+    office.click("Strike out this mark")
+    office.type("Reason", "That was Bo")
+    office.click("Strike out")
+    expect log_lines(cup).is_empty()
+
+    office.click("Wrong student")
+    office.click("Strike out")
+    wait(2s)
+    expect phone.value(mark_field) == "20" and not phone.screen().contains("retake")
+    phone.click("Save mark")
+    expect places(cup) == ["1 bo 60 56", "2 ann 20 16"]
+  })
+}
+
+test "an examiner who strikes out their own mark has a fresh sheet at once" with test_tabs {
+  play(() => {
+    cup = heat.at_stations()
+    phone = anns_sheet(cup, cup.eve)
+    for choice in ["Retake", "Wrong student", "Retake"] {
+      phone.type(mark_field, "90")
+      phone.click("Save mark")
+      phone.back()
+      phone.click("Strike out this mark")
+      phone.click(choice)
+      phone.type("Reason", "The dummy broke")
+      phone.click("Strike out")
+      expect phone.value(mark_field) == "" and not phone.is_visible("Start a fresh sheet")
+    }
+
+    phone.type(mark_field, "80")
+    phone.click("Save mark")
+    expect places(cup)[0] == "1 ann 80 76"
+  })
+}
