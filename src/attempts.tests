@@ -105,3 +105,44 @@ test "an examiner who strikes out their own mark has a fresh sheet at once" with
     expect places(cup)[0] == "1 ann 80 76"
   })
 }
+
+// Where Eve is while there's a retake.
+type Whereabouts = at_sheet | at_queue | offline | tab_closed | second_tab
+
+test "no button saves an earlier attempt's sheet, wherever its examiner was" with test_tabs {
+  set_time_limit(5m)
+  (whereabouts, is_correction) = (Whereabouts.all[each(0..Whereabouts.all.size)], each(false, true))
+  play(() => {
+    cup = heat.at_stations()
+    marker = if is_correction { cup.eve } else { cup.sam }
+    if is_correction { cup.mark(marker, cup.ann, cup.injection, 90) }
+    var phone = anns_sheet(cup, cup.eve)
+    phone.type(mark_field, "20")
+    match whereabouts {
+      :at_sheet => {}
+      :at_queue => phone.click(css("a.back"))
+      :offline => phone.set_network(:offline)
+      :tab_closed => phone.close()
+      :second_tab => phone = anns_sheet(cup, cup.eve)
+    }
+
+    if not is_correction { cup.mark(marker, cup.ann, cup.injection, 90) }
+    wait(2s)
+    (turn, seen) = (cup.turn(cup.ann, cup.injection), marker.seen_giving(SheetForm { mark: 90 }))
+    cup.chief.send(Server.corrections.strike_out(turn, seen, "The dummy broke", :retake))
+    wait(2s)
+    match whereabouts {
+      :at_sheet | :second_tab => {}
+      :at_queue => phone.back()
+      :offline => phone.set_network(:ok)
+      :tab_closed => phone = anns_sheet(cup, cup.eve)
+    }
+
+    for _ in 0..3 {
+      if phone.is_visible("Continue here") { phone.click("Continue here") }
+      phone.click("Save mark")
+      wait(1m)
+      expect places(cup)[0] == "0 ann 0 0" and phone.has_text(css("main"), "retake")
+    }
+  })
+}

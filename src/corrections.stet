@@ -94,6 +94,13 @@ export mutation strike_out(
   reason: Reason,
   grounds: Grounds? = none,
 ) {
+  // `marking.save` refuses a sheet for any other attempt.
+  spec attempt = (old db).performance(turn.contest_id, turn.student_id, turn.station_id).retakes
+  claim if succeeds {
+    db.performance(turn.contest_id, turn.student_id, turn.station_id).retakes
+      == if grounds is some(:retake) { attempt + 1 } else { attempt }
+  }
+
   Turn { contest_id, student_id, station_id } = turn
   caller = access.writer(db, tx, contest_id)
   if not caller.is_chief() { caller.check_is_posted(db, station_id) }

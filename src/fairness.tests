@@ -74,10 +74,11 @@ fn Model.apply(edit self, step: Step) -> Bool {
     :strike_out(pupil, skill, judge, striker, grounds) => {
       given = @to_strike_out(pupil, skill, judge) else return false
       is_alone = @number_at(skill) == 1
-      if is_alone and given.is_lapse and grounds is none { return false }
+      if is_alone and grounds is none { return false }
       if striker is :its_examiner and given.is_lapse and grounds is none { return false }
       if not is_alone and grounds is some(:retake) { return false }
       if given.is_lapse and grounds is some(:retake) { _ = @kept.add((pupil, skill)) }
+      if grounds is some(:retake) { @retakes.push((pupil, skill)) }
       @sheets.retain(it => it != (pupil, skill, given))
       _ = @accepted.swap_remove((pupil, skill))
       @correction_count += 1
@@ -350,6 +351,7 @@ test "it agrees through one student's attempts at one station" (attempts: Attemp
   retakes = attempts.flat_map(it => [
     Step.mark(:ann, :injection, Given { ..best, is_lapse: it.is_lapse }),
     Step.strike_out(:ann, :injection, :eve, it.striker, it.grounds),
+    Step.late_mark(:ann, :injection, fair),
     Step.clear(if it.is_cleared { :ann } else { :bo }, :injection),
   ])
 

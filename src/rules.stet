@@ -353,14 +353,18 @@ pub fn marks_stay_their_examiners(before: State, after: State, tx: Tx) -> Bool {
   })
 }
 
-// The attempt before it is over, so none of its marks stay.
-pub fn only_chiefs_order_retakes(before: State, after: State, tx: Tx) -> Bool {
+// None of the last attempt's marks stay. Where one examiner marks, a retake is their mark's
+// strike-out.
+pub fn retakes_end_attempts(before: State, after: State, tx: Tx) -> Bool {
   after.performances.all_changes(before.performances, ((contest_id, _, station_id), was, now) => {
     retakes_of(now) == retakes_of(was)
       or (retakes_of(now) > retakes_of(was)
         and mark_count(now) == 0
-        and number_at(before, contest_id, station_id) > 1
-        and is_by_chief(before, tx, contest_id))
+        and if number_at(before, contest_id, station_id) > 1 {
+          is_by_chief(before, tx, contest_id)
+        } else {
+          mark_count(was) > 0
+        })
   })
 }
 
@@ -436,9 +440,11 @@ pub fn log_says_what_happened(before: State, after: State, tx: Tx) -> Bool {
     is_shared = number_at(before, contest_id, logged.station_id) > 1
     has_outcome = match logged.outcome {
       :changed_to(sheet) => now == sheet and now != was and now_kept == was_kept
-      // With no choice, a tick only goes where several mark, and never by its own examiner's hand.
+      // With no choice, a mark only goes where several mark, and a tick never by its examiner's
+      // hand.
       :struck_out(_) => now is none
-        and (missed.is_empty() or (is_shared and examiner_id != tx.user_id))
+        and is_shared
+        and (missed.is_empty() or examiner_id != tx.user_id)
         and now_kept == was_kept
       :struck_out_for(:wrong_student, _) => now is none and now_kept == was_kept
       :struck_out_for(:retake, _) => now is none
@@ -449,7 +455,8 @@ pub fn log_says_what_happened(before: State, after: State, tx: Tx) -> Bool {
         new_row == old_row and steps == was_kept and after.kept_steps.get(key) is none
       :accepted(count, _) =>
         count == mark_count(new_row) and keeps_marks(old_row, new_row) and now_kept == was_kept
-      :retaken(marks, _) => are_all_marks_of(marks, old_row)
+      :retaken(marks, _) => is_shared
+        and are_all_marks_of(marks, old_row)
         and marks.all(it => it.sheet.missed_steps.all(step => now_kept.has(step)))
         and now_kept.all(
           step => was_kept.has(step) or marks.any(it => it.sheet.missed_steps.has(step))
@@ -470,7 +477,7 @@ pub fn log_says_what_happened(before: State, after: State, tx: Tx) -> Bool {
       and logged.at == tx.now
       and has_old_mark
       and has_outcome
-      and is_retaken == (logged.outcome is :retaken(_, _))
+      and is_retaken == (logged.outcome is :retaken(_, _) | :struck_out_for(:retake, _))
       and is_newly_accepted == (logged.outcome is :accepted(_, _))
   })
 }

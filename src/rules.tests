@@ -36,7 +36,7 @@ fn striking_out(author_id: Str) -> Correction {
     station_id: "drip",
     examiner_id: "sam",
     was: sheet_of(20),
-    outcome: :struck_out("Wrong student"),
+    outcome: :struck_out_for(:wrong_student, "A slip"),
   }
 }
 
@@ -410,7 +410,7 @@ test "the log has the right turn, author, time, old mark and new mark" {
 
   expect not may_strike_out("cleo", right, logged_in: "shield")
   expect not may_correct("eve", 40, :changed_to(sheet_of(41)))
-  expect not may_correct("eve", 40, :struck_out("Too low"))
+  expect not may_correct("eve", 40, :struck_out_for(:wrong_student, "Too low"))
 }
 
 fn kept(steps: List<Text>) -> Private<KeptSteps> {
@@ -442,7 +442,8 @@ test "a strike-out keeps a mark's missed steps, unless it's for the wrong studen
   }
 
   broken = broken_rule(with_kept_step(), "cleo", :chief, db => {
-    db.performances.remove(("cup", "bo", "drip"))
+    retakes = if grounds is some(:retake) { 1 } else { 0 }
+    db.performances.put(("cup", "bo", "drip"), Performance { retakes })
     db.kept_steps.put(("cup", "bo", "drip"), kept(steps))
     db.corrections.insert(("cup", "2"), Private("cup", logged))
   })
@@ -452,6 +453,26 @@ test "a strike-out keeps a mark's missed steps, unless it's for the wrong studen
     some(:wrong_student) => steps == ["A"]
     some(:retake) => steps == ["A", "B"]
   }
+}
+
+test "where one examiner marks, a strike-out has a choice, and just a retake begins an attempt" {
+  (grounds, retakes) = (each<Grounds?>(none, :wrong_student, :retake), each(0, 1))
+  outcome: Outcome = if grounds is some(chosen) {
+    :struck_out_for(chosen, "Why")
+  } else {
+    :struck_out("Why")
+  }
+
+  broken = broken_rule(sample(:stations), "cleo", :chief, db => {
+    db.performances.put(("cup", "bo", "drip"), Performance { retakes })
+    db.corrections.insert(("cup", "2"), Private("cup", Correction {
+      ..striking_out("cleo"),
+      outcome,
+    }))
+  })
+
+  expect (broken is none)
+    == (grounds == if retakes == 0 { Grounds.wrong_student } else { Grounds.retake })
 }
 
 test "where several examiners mark, a strike-out takes one mark, and keeps no step" {
@@ -481,7 +502,12 @@ test "there, an examiner's own tick only goes if they say that it's the wrong st
   lapse = Sheet { ..sheet_of(40), missed_steps: ["A"] }
   var before = with_sams_mark(2)
   before.performances.put(anns_drip, marked([("sam", sheet_of(20)), ("eve", lapse)]))
-  outcome: Outcome = if is_chosen { :struck_out_for(:wrong_student, "Why") } else { :struck_out("Why") }
+  outcome: Outcome = if is_chosen {
+    :struck_out_for(:wrong_student, "Why")
+  } else {
+    :struck_out("Why")
+  }
+
   logged = Correction { ..about_ann(user_id, outcome), examiner_id: "eve", was: lapse }
   broken = broken_rule(before, user_id, role_of(user_id), db => {
     db.performances.put(anns_drip, sheet_by("sam", 20))
@@ -603,7 +629,7 @@ test "kept steps don't change behind the log" {
 
 test "the log has no correction that wasn't made" {
   expect not may_correct("eve", 20, :changed_to(sheet_of(each(20, 40))))
-  expect not may_correct("eve", 20, :struck_out("Too low"))
+  expect not may_correct("eve", 20, :struck_out_for(:wrong_student, "Too low"))
 }
 
 test "one row of the log doesn't cover two corrections" {

@@ -236,11 +236,11 @@ pub State is saved_state.Stored {
     )
     proved require is_own_sheet
 
-    is_retaken_by_chief = tx.keeps_rule(
-      "only a chief orders a retake, which takes all of a performance's marks",
-      rules.only_chiefs_order_retakes(before, after, tx),
+    ends_attempt = tx.keeps_rule(
+      "a retake takes all of a performance's marks, and needs a chief where several mark",
+      rules.retakes_end_attempts(before, after, tx),
     )
-    proved require is_retaken_by_chief
+    proved require ends_attempt
 
     is_accepted_by_chief = tx.keeps_rule(
       "only a chief accepts a performance, and a strike-out or a retake cancels that",
