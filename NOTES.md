@@ -15,7 +15,7 @@ An account's role is student, examiner or chief examiner. In each contest, a per
 |-|-|-|
 | None, but signed in | Enter a contest, if they're a student. Start a contest or join one as a chief, if they're a chief examiner | Each contest's details, stations and safety steps |
 | Student | Leave, until the stations open | Which of their stations have a mark. After the release, their own averages, marks, kept steps and place, with no examiner's name, and who took the first three places and the prizes |
-| Examiner | Mark the demonstration, once. Mark students at their stations, and correct or strike out their own marks there | Their own marks, which students are waiting, how many examiners have marked each, and whether a chief has ordered a retake. After the release, the true mark, their gap, and who took the first three places and the prizes |
+| Examiner | Mark the demonstration, once. Mark students at their stations, and correct or strike out their own marks there | Their own marks, which students are waiting, how many examiners have marked each, and whether there has been a retake. After the release, the true mark, their gap, and who took the first three places and the prizes |
 | Chief | Set up the contest, set the true mark, withdraw students, strike out marks, order retakes, accept performances, clear kept steps, and move the contest on. A chief never marks | Everything in that contest, with its students' email addresses. But until the demonstration is over, only who has marked it, and no mark |
 
 A visitor who isn't signed in sees nothing. Only an account with the chief examiner's role is sent anyone's email address.
@@ -39,10 +39,10 @@ A visitor who isn't signed in sees nothing. Only an account with the chief exami
 - A mark is only given to a competing student, and has only its station's safety steps.
 - No mark is below zero or above the maximum, and the maximum is fixed once the demonstration opens.
 - Only the examiner who gave a mark can correct it, and only they or a chief can strike it out. An examiner has to be posted at that station for either.
-- At a station with one examiner per performance, whoever strikes out a mark that has missed steps chooses "Wrong student", which removes that mark's steps, or "Retake", which keeps them against the student.
+- At a station with one examiner per performance, whoever strikes out a mark chooses "Wrong student", which removes any missed steps with it, or "Retake", which keeps them against the student.
 - An examiner's own strike-out never drops their tick, saved or on their screen, unless they chose that. It's refused while that sheet has unsaved changes on their device.
 - At a station with several examiners, a strike-out removes only that mark and its ticks. An examiner whose mark has a tick has to choose there too, and "Retake" removes nothing. Only a chief orders a retake there, with a reason. It strikes out all of the performance's marks, and keeps all their missed steps.
-- Two attempts never mix: a sheet that was begun before a chief's retake is refused.
+- Two attempts never mix, at any station: a sheet that was begun before a retake is refused.
 - A kept step stays, whatever is marked or struck out later, until a chief clears it, with a reason and before the release. Examiners never see it.
 - Every correction, choice, retake, acceptance and clearing is logged as it happened, and the log is never changed.
 - Stations, their safety steps and their numbers of examiners are fixed once the stations are open.
@@ -73,7 +73,8 @@ A visitor who isn't signed in sees nothing. Only an account with the chief exami
 - A correction doesn't cancel an acceptance. A performance that's already complete can't be accepted.
 - The standings flag a performance, complete or not, if its adjusted marks differ by more than a tenth of the maximum, or its examiners' ticks differ. Only chiefs see flags, and they don't stop the release.
 - A chief is warned before a retake if marks are still missing, even from an accepted performance. They may order one before any mark is saved.
-- A tick on a sheet that a retake refuses is lost, and the chief's warning says so.
+- A tick on a sheet that a retake refuses is lost, and the warning before a retake says so. That sheet is erased from the device when its examiner next opens the student's.
+- An examiner who strikes out their own mark gets a fresh sheet at once. After "Wrong student", a colleague's unsaved sheet comes back.
 - A sheet can't be changed while its examiner's strike-out is on its way.
 - A sheet is begun when its examiner opens it, even if it's blank. One that's first opened after a retake is for the new attempt, and says that there was one.
 - A chief has to press again if a performance's marks change while they're accepting it or ordering its retake, or if a mark or an acceptance arrives while they're releasing the results.
@@ -86,7 +87,7 @@ A visitor who isn't signed in sees nothing. Only an account with the chief exami
 - A contest that was released before there were prizes has none, and no heading for them.
 - A station's step counts once in a student's missed steps, however often it was missed.
 - A clearing takes all of a student's kept steps at one station, and leaves any tick on their present mark. The chief has to press again if there has been another retake with a missed step there since they looked.
-- A strike-out that an earlier version saved keeps no steps, and a contest whose stations it opened keeps the names that it showed at the upgrade.
+- A strike-out that an earlier version saved with no choice keeps no steps, and none that it saved refuses a sheet. A contest whose stations it opened keeps the names that it showed at the upgrade.
 - Anyone with an account as a student may enter, under any name. The podium gives each student's number.
 - Students who missed safety steps are ranked among themselves by points, however many steps each missed.
 - An examiner who is taken off the panel and put back keeps the demonstration mark that they gave.

@@ -212,7 +212,7 @@ test "nothing tells a student or a colleague a mark before the release" with sce
   })
 }
 
-test "nothing tells an examiner or a student of a kept step before the release" with scenarios {
+test "nothing tells a student of a kept step or a retake before the release" with scenarios {
   set_time_limit(5m)
   two_worlds.run(play, worlds => {
     cup = at_stations()
@@ -221,12 +221,38 @@ test "nothing tells an examiner or a student of a kept step before the release" 
     (turn, seen) = (cup.turn(cup.ann, cup.injection), cup.eve.seen_giving(lapse))
     _ = worlds.secretly_either(
       owner: cup.chief,
-      outsiders: [cup.eve.client, cup.ann.client],
+      outsiders: [cup.ann.client],
       () => cup.chief.post_call(Server.corrections.strike_out(turn, seen, "Again", :retake)),
       () => cup.chief.post_call(Server.corrections.strike_out(turn, seen, "Again", :wrong_student)),
     )
 
-    cup.mark(cup.eve, cup.ann, cup.injection, 40)
+    cup.mark(
+      cup.eve,
+      cup.ann,
+      cup.injection,
+      40,
+      retakes: jury.seen_attempt(cup.chief, turn).value.retakes,
+    )
+    try_other_calls(cup, [cup.ann])
+  })
+}
+
+test "an examiner is told of a retake, but not whether it kept a step" with scenarios {
+  set_time_limit(5m)
+  two_worlds.run(play, worlds => {
+    cup = at_stations()
+    _ = worlds.secretly_either(
+      owner: cup.chief,
+      outsiders: [cup.eve.client, cup.ann.client],
+      () => cup.sam.client.post_call(cup.marking(cup.ann, cup.injection, 45)),
+      () => cup.sam.client.post_call(cup.marking(cup.ann, cup.injection, 45, ["Checks identity"])),
+    )
+
+    turn = cup.turn(cup.ann, cup.injection)
+    seen = Seen.of(jury.seen_attempt(cup.chief, turn).value.marks[0])
+    cup.chief.send(Server.corrections.strike_out(turn, seen, "Again", :retake))
+    _ = cup.eve.client.post_call(cup.marking(cup.ann, cup.injection, 20))
+    cup.mark(cup.eve, cup.ann, cup.injection, 40, retakes: 1)
     try_other_calls(cup, [cup.eve, cup.ann])
   })
 }
@@ -438,12 +464,12 @@ fn run_contest(chief: TestClient, student: Actor, examiners: [Actor], feedback: 
   advance(chief, contest_id)
   turn = Turn { contest_id, student_id: student.id, station_id }
   (examiner, sheet) = (examiners[0], SheetForm { mark: 40, missed_steps: ["Gloves"], feedback })
-  marking = Server.marking.save(turn, Edit.of<SheetForm?>(none, sheet))
-  _ = examiner.client.send(marking)
+  entry = Edit.of<SheetForm?>(none, sheet)
+  _ = examiner.client.send(Server.marking.save(turn, entry))
   examiner.client.send(
     Server.corrections.strike_out(turn, examiner.seen_giving(sheet), "Again", :retake)
   )
-  _ = examiner.client.send(marking)
+  _ = examiner.client.send(Server.marking.save(turn, entry, retakes: 1))
   kept = copy chief.send(Server.standings.of_student(contest_id, student.id)).kept[0]
   chief.send(Server.corrections.clear_kept_steps(turn, Seen.of(kept.revision), "A slip"))
 

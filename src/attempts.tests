@@ -8,7 +8,6 @@ import ./jury { log_lines, places }
 import ./main { play }
 import ./marking { SheetForm }
 import ./rows { Grounds }
-import ./standings
 
 with scenarios
 

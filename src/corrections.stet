@@ -133,6 +133,11 @@ export mutation strike_out(
 
   performance.sheets.retain((id, _) => id != examiner_id)
   performance.is_accepted = false
+  if grounds is some(:retake) {
+    if not performance.sheets.is_empty() { panic("a station with one examiner has one mark") }
+    performance.retakes += 1
+  }
+
   db.performances.put((contest_id, student_id, station_id), performance)
 
   // For the log's rules: only this mark has gone, and only a retake has kept its steps.

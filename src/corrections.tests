@@ -37,6 +37,7 @@ test "a chief reads a student's marks, strikes one out, and sees each correction
     expect tab.texts(css(".stats dd")) == ["69 of 100", "68 of 100", "0"]
     expect tab.texts(css(".sum dd")) == ["37", "+5", "42", "31", "−4", "27"]
     tab.click(in_row("Marked by sam", "Strike out this mark"))
+    tab.click("Retake")
     tab.type("Reason", "The dummy broke")
     tab.click("Strike out")
     expect tab.texts(css("h3")) == ["Dressing"]
@@ -44,7 +45,7 @@ test "a chief reads a student's marks, strikes one out, and sees each correction
     tab.click("Standings")
     expect column(tab, 7) == ["90", "67", "27"]
     expect tab.texts(css(".corrections li p")) == [
-      "bo #2 at Injection: 37 → struck out (The dummy broke)",
+      "bo #2 at Injection: 37 → struck out as “Retake” (The dummy broke)",
       "cy #3 at Dressing: 49 (missed: Washes hands) → 44",
     ]
   })
@@ -55,7 +56,8 @@ test "an examiner strikes out their own mark, and a colleague can then give one"
     cup = fully_marked()
     tab = cup.open(cup.eve.client, "/marking/{cup.injection}/{cup.ann.id}")
     tab.click("Strike out this mark")
-    tab.type("Reason", "Wrong student")
+    tab.click("Wrong student")
+    tab.type("Reason", "That was Bo")
     tab.click("Strike out")
     expect tab.value("Mark, out of 50") == ""
     cup.mark(cup.sam, cup.ann, cup.injection, 20)
@@ -83,12 +85,14 @@ test "a late strike-out of one examiner's mark leaves a colleague's equal mark" 
     cup = fully_marked()
     office = cup.open(cup.chief, "/standings/{cup.bo.id}")
     office.click(in_row("Marked by sam", "Strike out this mark"))
+    office.click("Wrong student")
     office.type("Reason", "Sam is his tutor")
     office.set_network(:late_request(10s))
     office.click("Strike out")
 
     phone = cup.open(cup.sam.client, "/marking/{cup.injection}/{cup.bo.id}")
     phone.click("Strike out this mark")
+    phone.click("Wrong student")
     phone.type("Reason", "I'm his tutor")
     phone.click("Strike out")
     cup.mark(cup.eve, cup.bo, cup.injection, 37)
@@ -104,7 +108,7 @@ test "an examiner who has been moved can't strike out a mark until they're poste
     cup.mark(cup.eve, cup.ann, cup.injection, 80)
     cup.post(cup.eve, cup.injection, is_posted: false)
     (turn, seen) = (cup.turn(cup.ann, cup.injection), cup.eve.seen_giving(SheetForm { mark: 80 }))
-    striking = Server.corrections.strike_out(turn, seen, "The dummy broke")
+    striking = Server.corrections.strike_out(turn, seen, "The dummy broke", :retake)
     expect cup.eve.client.send(striking) fails e and e.kind is :forbidden
     expect raw_marks(cup, cup.ann) == [80] and logged(cup).is_empty()
 
@@ -176,14 +180,16 @@ test "the standings come with the newest corrections, and the chief can reach th
   play(() => {
     cup = fully_marked()
     seen = cup.sam.seen_giving(SheetForm { mark: 37 })
-    cup.chief.send(Server.corrections.strike_out(cup.turn(cup.bo, cup.injection), seen, "First"))
+    cup.chief.send(
+      Server.corrections.strike_out(cup.turn(cup.bo, cup.injection), seen, "First", :retake)
+    )
     for _ in 0..25 { waver(cup) }
     tab = cup.open(cup.chief, "/standings")
     expect tab.count(css(".corrections li")) == 50
 
     tab.click("Older corrections")
     expect tab.count(css(".corrections li")) == 1
-    expect tab.has_text(css(".corrections li"), "struck out (First)")
+    expect tab.has_text(css(".corrections li"), "struck out as “Retake” (First)")
     expect not tab.is_visible("Older corrections")
     tab.click("Newest corrections")
     expect tab.count(css(".corrections li")) == 50
@@ -191,14 +197,14 @@ test "the standings come with the newest corrections, and the chief can reach th
 }
 
 // What a student or an examiner can do any number of times. Each ends where it began.
-type Fidget = waver | retake | enter_and_leave | rename
+type Fidget = waver | strike_out | enter_and_leave | rename
 
 fn fidget(cup: Cup, open_contest_id: Text, kind: Fidget) {
   match kind {
     :waver => waver(cup)
-    :retake => {
+    :strike_out => {
       (turn, seen) = (cup.turn(cup.bo, cup.injection), cup.sam.seen_giving(SheetForm { mark: 37 }))
-      cup.sam.client.send(Server.corrections.strike_out(turn, seen, "Again"))
+      cup.sam.client.send(Server.corrections.strike_out(turn, seen, "Again", :wrong_student))
       cup.mark(cup.sam, cup.bo, cup.injection, 37)
     }
     :enter_and_leave => {

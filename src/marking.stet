@@ -111,14 +111,18 @@ export mutation save(
   if student.is_withdrawn { fail calls.invalid("{student.name} has been withdrawn.") }
 
   var performance = db.performance(contest_id, student_id, station_id)
+  station = stations.find(db, contest_id, station_id)
   if retakes != performance.retakes {
-    fail calls.invalid(
-      "A chief examiner ordered a retake after you began this sheet. Start a fresh one."
-    )
+    news = if station.examiners == 1 {
+      "There's been a retake since"
+    } else {
+      "A chief examiner ordered a retake after"
+    }
+
+    fail calls.invalid("{news} you began this sheet. Start a fresh one.")
   }
 
   saved = access.sheet(db, examiner, student_id, station_id, examiner.id)
-  station = stations.find(db, contest_id, station_id)
   if saved is none and performance.sheets.size >= station.examiners {
     others = if station.examiners == 1 {
       "Another examiner has"

@@ -186,7 +186,7 @@ fn interrupt(cup: Cup, tab: BrowserTab, interruption: Interruption) {
       (:marked_by_mistake, true) => {
         (turn, seen) =
           (cup.turn(cup.ann, cup.injection), cup.sam.seen_giving(SheetForm { mark: 12 }))
-        cup.sam.client.send(Server.corrections.strike_out(turn, seen, "Wrong student"))
+        cup.sam.client.send(Server.corrections.strike_out(turn, seen, "A slip", :wrong_student))
       }
       (:reload, _) => tab.reload()
       (:look_at_queue, false) => tab.click(css("a.back"))

@@ -10,7 +10,7 @@ pub data Performance {
   // A chief has let it count with fewer marks than its station takes.
   is_accepted: Bool = false,
 
-  // How many a chief has ordered. A sheet is for the attempt that it was begun in.
+  // How many there have been. A sheet is for the attempt that it was begun in.
   retakes: Int = 0,
 } where sheets.size <= 5
 

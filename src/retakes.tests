@@ -67,7 +67,7 @@ test "an examiner chooses why, and only a retake keeps the step against the stud
 
     tab.click(choice)
     tab.click("Strike out")
-    cup.mark(cup.sam, cup.ann, cup.injection, 80)
+    cup.mark(cup.sam, cup.ann, cup.injection, 80, retakes: if choice == "Retake" { 1 } else { 0 })
     expect places(cup)
       == if choice == "Retake" { ["1 bo 56", "2 ann 90"] } else { ["1 ann 90", "2 bo 56"] }
     expect cup.open(cup.chief, "/standings").texts(css(".corrections li p")) == [
@@ -81,9 +81,10 @@ test "a kept step stays, whatever is marked or struck out later" {
     cup = after_anns_lapse()
     strike_out(cup, cup.eve, lapse, :retake)
     second = SheetForm { mark: 70, missed_steps: each<List<Text>>([], ["Checks identity"]) }
-    cup.mark(cup.sam, cup.ann, cup.injection, second.mark, second.missed_steps)
-    strike_out(cup, cup.sam, second, each(Grounds.wrong_student, Grounds.retake))
-    cup.mark(cup.sam, cup.ann, cup.injection, 80)
+    cup.mark(cup.sam, cup.ann, cup.injection, second.mark, second.missed_steps, retakes: 1)
+    grounds = each(Grounds.wrong_student, Grounds.retake)
+    strike_out(cup, cup.sam, second, grounds)
+    cup.mark(cup.sam, cup.ann, cup.injection, 80, retakes: if grounds is :retake { 2 } else { 1 })
     expect places(cup) == ["1 bo 56", "2 ann 90"]
   })
 }
@@ -104,6 +105,7 @@ test "a kept step shows as an earlier attempt's, and counts once if it's missed 
       cup.injection,
       80,
       if is_missed_again { lapse.missed_steps } else { [] },
+      retakes: 1,
     )
     cup.advance()
     wait(2s)
@@ -159,7 +161,7 @@ test "only a chief clears a kept step, and the log has the retake and the cleari
   play(() => {
     cup = after_anns_lapse()
     strike_out(cup, cup.eve, lapse, :retake)
-    cup.mark(cup.sam, cup.ann, cup.injection, 80)
+    cup.mark(cup.sam, cup.ann, cup.injection, 80, retakes: 1)
     for person in [cup.eve, cup.ann, Actor("carl", :chief)] {
       expect person.client.send(clearing(cup)) fails e and e.kind is :forbidden
     }
@@ -188,7 +190,7 @@ test "a late clearing leaves a step that has been missed again" {
     strike_out(cup, cup.eve, lapse, :retake)
     late = clearing(cup)
     if each(true, false) { cup.chief.send(late) }
-    cup.mark(cup.sam, cup.ann, cup.injection, lapse.mark, lapse.missed_steps)
+    cup.mark(cup.sam, cup.ann, cup.injection, lapse.mark, lapse.missed_steps, retakes: 1)
     strike_out(cup, cup.sam, lapse, :retake)
     expect cup.chief.send(late) fails e and e.code == "changed_elsewhere"
   })
@@ -198,7 +200,7 @@ test "a clearing and the release can't both go through at once" {
   play(() => {
     cup = after_anns_lapse()
     strike_out(cup, cup.eve, lapse, :retake)
-    cup.mark(cup.sam, cup.ann, cup.injection, 80)
+    cup.mark(cup.sam, cup.ann, cup.injection, 80, retakes: 1)
     both = [clearing(cup), Server.progress.advance(cup.id, cup.decision())]
     replies = simulate(only: [], () => tasks.map_index(2, i => cup.chief.post_call(both[i])))
     expect replies.count(reply => reply.status() == 200) == 1
@@ -210,7 +212,7 @@ test "a kept step lasts through a restart, and can't be cleared after the releas
   play(() => {
     cup = after_anns_lapse()
     strike_out(cup, cup.eve, lapse, :retake)
-    cup.mark(cup.sam, cup.ann, cup.injection, 80)
+    cup.mark(cup.sam, cup.ann, cup.injection, 80, retakes: 1)
     cup.advance()
     kill()
     start([])

@@ -92,10 +92,12 @@ test "a chief can tell which of two namesakes was struck out, and is awaited" wi
   play(() => {
     cup = fully_marked_with_bo_as("ann")
     seen = cup.sam.seen_giving(SheetForm { mark: 37 })
-    cup.sam.client.send(Server.corrections.strike_out(cup.turn(cup.bo, cup.injection), seen, "Ill"))
+    cup.sam.client.send(
+      Server.corrections.strike_out(cup.turn(cup.bo, cup.injection), seen, "Ill", :retake)
+    )
     expect cup.open(cup.chief).is_visible("Waiting for ann #2")
     expect cup.open(cup.chief, "/standings").texts(css(".corrections li p"))
-      == ["ann #2 at Injection: 37 → struck out (Ill)"]
+      == ["ann #2 at Injection: 37 → struck out as “Retake” (Ill)"]
   })
 }
 
@@ -105,7 +107,9 @@ test "no screen of a chief's has a line or a button that names a student without
   play(() => {
     cup = fully_marked_with_bo_as("Zed")
     seen = cup.sam.seen_giving(SheetForm { mark: 37 })
-    cup.sam.client.send(Server.corrections.strike_out(cup.turn(cup.bo, cup.injection), seen, "Ill"))
+    cup.sam.client.send(
+      Server.corrections.strike_out(cup.turn(cup.bo, cup.injection), seen, "Ill", :retake)
+    )
     paths: List<Text> = [""]
     for path in paths + Section.all.map(section => "/{section.name}") {
       tab = cup.open(cup.chief, path)

@@ -11,8 +11,8 @@ import ../../src/standings { KeptLine, Line }
 import ./layout { Field }
 import ./safety { MissedSteps }
 
-// `is_shared` says that several examiners mark each performance there. `is_own` is for an examiner's
-// own sheet, and `has_changes` says that it has some that aren't saved.
+// `is_shared` says that several examiners mark each performance there. `is_own` is for an
+// examiner's own sheet, and `has_changes` says that it has some that aren't saved.
 pub view StrikeOut(
   turn: Turn,
   examiner_id: Text,
@@ -20,9 +20,10 @@ pub view StrikeOut(
   is_shared: Bool,
   is_own: Bool = false,
   has_changes: Bool = false,
+  on.struck_out,
 ) {
   live decision = calls.deciding_on(GivenMark { examiner_id, sheet })
-  live needs_choice = striking.needs_choice(is_shared, is_own, not sheet.missed_steps.is_empty())
+  live is_ticked = not sheet.missed_steps.is_empty()
   var is_asking = false
 
   <div><button class="small" on.click={@is_asking = true}>"Strike out this mark"</button></div>
@@ -36,7 +37,12 @@ pub view StrikeOut(
     </dialog.Dialog>
   } else if @is_asking {
     <dialog.Dialog aria-label="Strike out a mark" on.close={@is_asking = false}>
-      <form on.submit={await Server.corrections.strike_out(turn, @decision.seen, form)}>
+      <form
+        on.submit={
+          await Server.corrections.strike_out(turn, @decision.seen, form)
+          await on.struck_out()
+        }
+      >
         <hgroup>
           <h2>"Strike out this mark of {sheet.mark}?"</h2>
           if is_shared {
@@ -47,7 +53,9 @@ pub view StrikeOut(
             <p>"The student goes back in the station's queue, and the chief examiner sees why."</p>
           }
         </hgroup>
-        if @needs_choice { <GroundsField is_shared={is_shared}/> }
+        if striking.needs_choice(is_shared, is_own, @is_ticked) {
+          <GroundsField is_shared={is_shared} is_ticked={@is_ticked}/>
+        }
         <Field label="Reason" name="reason" autocomplete="off" required autofocus/>
         <footer>
           <button class="danger">"Strike out"</button>
@@ -63,16 +71,27 @@ table label_of(grounds: Grounds) -> Str {
   :retake        => "Retake"
 }
 
-table effect_of(grounds: Grounds, is_shared: Bool) -> Str {
-  :wrong_student | _ => "This mark's missed safety steps are removed with it."
-  :retake | true => "Nothing is removed, since a chief examiner must order it."
-  :retake | false => "This mark's missed safety steps still count against the student, unless a chief examiner clears them."
+fn effect_of(grounds: Grounds, is_shared: Bool, is_ticked: Bool) -> Text {
+  refusal = "A sheet that an examiner has begun will be refused, and its ticks won't be kept."
+  match grounds {
+    :wrong_student if is_ticked => "This mark's missed safety steps are removed with it."
+    :wrong_student => "This mark wasn't for this student, whose attempt can still be marked."
+    :retake if is_shared => "Nothing is removed, since a chief examiner must order it."
+    :retake if is_ticked => "This mark's missed safety steps still count against the student, unless a chief examiner clears them. {refusal}"
+    :retake => "The student has a new attempt. {refusal}"
+  }
 }
 
 // The choice decides a student's place, so neither is ever chosen for them.
-view GroundsField(is_shared: Bool) {
+view GroundsField(is_shared: Bool, is_ticked: Bool) {
   <fieldset name="grounds" class="grounds" data-never-store="">
-    <legend>"This mark has a missed safety step. Why is it being struck out?"</legend>
+    <legend>
+      if is_ticked {
+        "This mark has a missed safety step. Why is it being struck out?"
+      } else {
+        "Why is this mark being struck out?"
+      }
+    </legend>
     for grounds in Grounds.all {
       <label class="tick">
         <input
@@ -84,7 +103,8 @@ view GroundsField(is_shared: Bool) {
           required
         />
         <span>
-          <b>{label_of(grounds)}</b><small id="effect-{grounds.name}">{effect_of(grounds, is_shared)}</small>
+          <b>{label_of(grounds)}</b>
+          <small id="effect-{grounds.name}">{effect_of(grounds, is_shared, is_ticked)}</small>
         </span>
       </label>
     }

@@ -30,7 +30,9 @@ view QueueScreen(id: Text, station_id: Text) at "/contests/{id}/marking/{station
       <div class="alert warning stack unsaved">
         <hgroup>
           <h2>"Not saved"</h2>
-          <p>"These sheets have changes that are only on this device. Open each, and save or discard it."</p>
+          <p>
+            "These sheets have changes that are only on this device. Open each, and save or discard it."
+          </p>
         </hgroup>
         <ul>
           for candidate in @unsaved key candidate.student.id {

@@ -22,11 +22,27 @@ view SheetScreen(
   live contest = await Server.contests.one(id)
   live me = await Server.account.me()
   live turn = Turn { contest_id: id, student_id, station_id }
+  live path = "/contests/{id}/marking/{station_id}/{student_id}"
+  live found = copy @queue.candidates.first_where(it => it.student.id == student_id)
+
+  // Each of the examiner's own strike-outs gives them a fresh sheet.
+  var strike_outs = 0
+
+  // The layout would quote an earlier attempt's sheet below this one's, as if it were to be copied.
+  live outdated = drafts.all.filter(
+    it => it.path == @path and not it.has_form and is_from_before(it, @found?.retakes else 0)
+  )
+
+  task discard_outdated {
+    restart on @outdated
+
+    for draft in @outdated { drafts.discard(draft) }
+  }
 
   <title>"Mark sheet"</title>
   <div class="stack clipboard">
     <BackLink href="/contests/{id}/marking/{station_id}">{@queue.title}</BackLink>
-    if @queue.candidates.first_where(it => it.student.id == student_id) is some(candidate) {
+    if @found is some(candidate) {
       <hgroup>
         <span class="eyebrow">"Number {candidate.student.number}"</span>
         <h1>{candidate.student.name}</h1>
@@ -49,11 +65,13 @@ view SheetScreen(
         />
       } else {
         <MarkSheet
+          key={@strike_outs}
           turn={@turn}
           candidate={candidate}
           steps={@queue.safety_steps}
           maximum={@contest.details.maximum}
           is_open={@contest.stage is :stations}
+          is_shared={@queue.examiners > 1}
         />
         if candidate.my_sheet is some(sheet) and @contest.stage is :stations {
           <StrikeOut
@@ -63,7 +81,10 @@ view SheetScreen(
             is_shared={@queue.examiners > 1}
             is_own
             // A draft may also be in another tab.
-            has_changes={form_state.is_dirty("mark-sheet") or drafts.exists(draft_name(candidate.retakes))}
+            has_changes={
+              form_state.is_dirty("mark-sheet") or drafts.exists(draft_name(candidate.retakes))
+            }
+            on.struck_out={@strike_outs += 1}
           />
         }
       }
@@ -78,7 +99,22 @@ fn draft_name(retakes: Int) -> Text {
   if retakes == 0 { "mark sheet" } else { "mark sheet for retake {retakes}" }
 }
 
-view MarkSheet(turn: Turn, candidate: Candidate, steps: [Text], maximum: Int, is_open: Bool) {
+fn is_from_before(draft: drafts.Summary, retakes: Int) -> Bool {
+  for earlier in 0..retakes {
+    if draft.place.ends_with(draft_name(earlier)) { return true }
+  }
+
+  false
+}
+
+view MarkSheet(
+  turn: Turn,
+  candidate: Candidate,
+  steps: [Text],
+  maximum: Int,
+  is_open: Bool,
+  is_shared: Bool,
+) {
   var draft = Draft.of(candidate.my_sheet)
 
   // This stays as it was when the sheet was begun, so that the server refuses it after a retake.
@@ -86,6 +122,11 @@ view MarkSheet(turn: Turn, candidate: Candidate, steps: [Text], maximum: Int, is
 
   // A strike-out that's on its way would lose whatever was entered meanwhile.
   live is_locked = not is_open or Server.corrections.strike_out.pending_for(turn) is not none
+  live news = if is_shared {
+    "A chief examiner has ordered a retake"
+  } else {
+    "There's been a retake"
+  }
 
   <form
     id="mark-sheet"
@@ -100,7 +141,7 @@ view MarkSheet(turn: Turn, candidate: Candidate, steps: [Text], maximum: Int, is
   >
     if @retakes != candidate.retakes {
       <div class="alert warning stack" role="alert">
-        <p>"A chief examiner has ordered a retake, so this sheet can't be saved."</p>
+        <p>"{@news}, so this sheet can't be saved."</p>
         <button
           type="button"
           on.click={
@@ -113,7 +154,7 @@ view MarkSheet(turn: Turn, candidate: Candidate, steps: [Text], maximum: Int, is
       </div>
     } else if @retakes > 0 and candidate.my_sheet is none {
       <p class="alert">
-        "A chief examiner has ordered a retake. Mark only the new attempt. A sheet that was begun before it can't be saved."
+        "{@news}. Mark only the new attempt. A sheet that was begun before it can't be saved."
       </p>
     }
     if not steps.is_empty() {
@@ -146,7 +187,9 @@ view MarkSheet(turn: Turn, candidate: Candidate, steps: [Text], maximum: Int, is
     if is_open {
       <button class="primary">"Save mark"</button>
       if form_state.is_dirty("mark-sheet") {
-        <div><button type="button" class="small" on.click={form.reset()}>"Discard changes"</button></div>
+        <div>
+          <button type="button" class="small" on.click={form.reset()}>"Discard changes"</button>
+        </div>
       }
     } else {
       <p class="muted">"Marks can only change while the stations are open."</p>
