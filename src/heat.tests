@@ -28,16 +28,27 @@ pub fn at_demonstration() -> Cup {
 }
 
 // Eve is generous by 4, and Sam is strict by 10.
-pub fn with_true_mark() -> Cup {
-  heat = at_demonstration()
+fn finish_demonstration(heat: Cup) {
   heat.mark_demonstration(heat.eve, 74)
   heat.mark_demonstration(heat.sam, 60)
   heat.set_true_mark(70)
+}
+
+pub fn with_true_mark() -> Cup {
+  heat = at_demonstration()
+  finish_demonstration(heat)
   heat
 }
 
-pub fn at_stations() -> Cup {
-  heat = with_true_mark()
+// Takes a heat that's being prepared as far as its stations.
+pub fn open_stations(heat: Cup) {
   heat.advance()
+  finish_demonstration(heat)
+  heat.advance()
+}
+
+pub fn at_stations() -> Cup {
+  heat = prepared()
+  open_stations(heat)
   heat
 }
