@@ -1,16 +1,25 @@
 // Whatever anyone types, the numbers and the app's own words beside it are drawn in order.
-import calls { Edit }
-import test_tabs { css }
+import calls { Edit, Seen }
+import test_tabs { BrowserTab, css }
 import unicode
-import server/scenarios
-import ./cup { Cup }
+import server/scenarios { TestClient, wait }
+import ../share/section { Section }
+import ./contests { Details }
+import ./corrections
+import ./cup { Actor, Cup }
+import ./gala
 import ./heat
 import ./jury
 import ./main { play }
 import ./marking { SheetForm }
 import ./names { rename }
+import ./panel
+import ./people
+import ./rows { Title, UserName }
+import ./students
 import ./stations { StationForm }
 import ./account
+import ./standings
 
 with scenarios
 
@@ -73,4 +82,167 @@ test "the prize list draws such a name, a space, and then its number" with test_
     expect number.x > name.x + name.width + 2.0
     expect cup.ann.client.send(Server.account.me()).name == "Ann\u{202e}"
   })
+}
+
+// ## Every screen
+// Each name, title, step, reason and piece of feedback here is one letter and then `ending`.
+
+// An avatar's initials have a box of their own.
+const runs_of_text =
+  "p, small, h1, h2, h3, label, .safety-steps li, body :not(:has(*), .avatar, textarea)"
+
+fn expect_in_order(tab: BrowserTab, ending: Str) {
+  for line in tab.texts(css(runs_of_text)) {
+    is_alone = line.strip_suffix(ending)?.size == 1
+    expect outline(line) is not none or is_alone
+  }
+}
+
+fn expect_refusal_in_order(client: TestClient, call: calls.ExportCall<()>) {
+  expect client.send(call) fails e and outline(e.message)?.contains("…") == true
+}
+
+// Opens and closes each dialog that these buttons have.
+fn look_at(tab: BrowserTab, ending: Str, buttons: [Text] = []) {
+  expect_in_order(tab, ending)
+  for button in buttons {
+    tab.click(button)
+    expect tab.count(css("dialog[open]")) == 1
+    expect_in_order(tab, ending)
+    tab.press("escape")
+  }
+}
+
+fn look_as_chief(cup: Cup, ending: Str) {
+  office = cup.open(cup.chief)
+  look_at(office, ending)
+  for section in Section.all {
+    office.click(section.label)
+    look_at(office, ending)
+  }
+}
+
+fn title_of(text: Str) -> Title { Title.of(text) else panic("it's short") }
+fn name_of(text: Str) -> UserName { UserName.of(text) else panic("it's short") }
+
+// The gala, with Lee. Its injection takes two examiners, and its dressing one.
+fn prepared_with(ending: Str) -> (Cup, Actor) {
+  (cup, lee) = gala.prepared()
+  for i, station in cup.chief.send(Server.stations.list(cup.id)) {
+    form = StationForm { ..station.form, title: title_of("{i}{ending}"), safety_steps: "s{ending}" }
+    _ = cup.chief.send(Server.stations.update(cup.id, station.id, Edit.of(station.form, form)))
+  }
+
+  details = cup.chief.send(Server.contests.one(cup.id)).details
+  retitling = Edit.of(details, Details { ..details, title: title_of("g{ending}") })
+  _ = cup.chief.send(Server.contests.update(cup.id, retitling))
+  chief = Actor { client: cup.chief, id: "" }
+  for i, person in [chief, cup.eve, cup.sam, lee, cup.ann, cup.bo, cup.cy] {
+    rename(person, name_of("{i}{ending}"))
+  }
+
+  (cup, lee)
+}
+
+// Arabic, an override, one that first closes the piece that it's put in, and a piece left open.
+const endings: List<Text> = ["الحقن", "\u{202e}", "\u{2069}\u{202e}", "\u{2067}"]
+
+test "nothing that's typed moves what's beside it while a contest is prepared" with test_tabs {
+  set_time_limit(5m)
+  ending = endings[each(0..endings.size)]
+  play(() => {
+    (cup, lee) = prepared_with(ending)
+    expect_refusal_in_order(cup.chief, Server.panel.add(cup.id, [cup.ann.id]))
+    expect_refusal_in_order(cup.chief, Server.panel.add(cup.id, [lee.id]))
+    cup.chief.send(Server.panel.remove(cup.id, lee.id))
+    expect_refusal_in_order(cup.chief, Server.students.add(cup.id, [lee.id]))
+    for examiner in [cup.eve, cup.sam] {
+      cup.chief.send(Server.people.set_disabled(examiner.id, true))
+    }
+
+    look_as_chief(cup, ending)
+    look_at(cup.chief.open_tab("/people"), ending)
+    look_at(cup.open(cup.chief, "/stations"), ending, [
+      css(".cards li:first-child [aria-label^=Remove]"),
+    ])
+
+    office = cup.open(cup.chief, "/panel")
+    look_at(office, ending, [css("tbody tr:first-child [aria-label^=Remove]")])
+    office.type("Choose examiners", "lee")
+    expect office.count(css("[role=option]")) == 1
+    look_at(office, ending)
+    office.click("Contest menu")
+    look_at(office, ending, ["Delete contest"])
+  })
+}
+
+test "nothing that's typed moves what's beside it from the demonstration to the results"
+    with test_tabs {
+  set_time_limit(5m)
+  ending = endings[each(0..endings.size)]
+  play(() => {
+    (cup, lee) = prepared_with(ending)
+    cup.advance()
+    look_as_chief(cup, ending)
+    for examiner in [cup.eve, cup.sam] { cup.mark_demonstration(examiner, 70) }
+    cup.chief.send(Server.panel.remove(cup.id, lee.id))
+    cup.set_true_mark(70)
+    expect_refusal_in_order(cup.chief, Server.panel.add(cup.id, [lee.id]))
+    cup.advance()
+
+    phone = cup.open(cup.eve.client, "/marking/{cup.injection}/{cup.ann.id}")
+    phone.click(css(".tick input"))
+    phone.type("Mark, out of 100", "42")
+    phone.type("Feedback for the student", "f{ending}")
+    phone.click(css("a.back"))
+    look_at(phone, ending)
+    phone.back()
+    look_at(phone, ending)
+    phone.click("Save mark")
+    look_at(phone, ending)
+
+    fill_log(cup, ending)
+    look_as_chief(cup, ending)
+    look_at(cup.open(cup.chief, "/standings/{cup.ann.id}"), ending, [
+      "Order a retake",
+      "Accept with fewer marks",
+      "Clear these steps",
+      "Strike out this mark",
+    ])
+
+    for student in [cup.bo, cup.cy] {
+      cup.chief.send(Server.students.set_withdrawn(cup.id, student.id, true))
+    }
+
+    expect cup.mark(cup.eve, cup.bo, cup.dressing, 50) fails e and outline(e.message) is not none
+    cup.mark(cup.eve, cup.ann, cup.dressing, 50, retakes: 2)
+    expect cup.mark(cup.sam, cup.ann, cup.dressing, 50, retakes: 2) fails e
+      and outline(e.message) is not none
+    cup.mark(cup.sam, cup.ann, cup.injection, 50)
+    for person in [cup.ann, cup.eve] { look_at(cup.open(person.client), ending) }
+    cup.advance()
+    look_at(cup.open(cup.ann.client), ending)
+  })
+}
+
+// Logs one of each kind of entry, and leaves a step kept against Ann at the dressing.
+fn fill_log(cup: Cup, ending: Str) {
+  reason = rows.Reason.of("r{ending}") else panic("it's short")
+  lapse = SheetForm { mark: 24, missed_steps: ["s{ending}"] }
+  (anns, bos) = (cup.turn(cup.ann, cup.dressing), cup.turn(cup.bo, cup.injection))
+  for retakes in 0..2 {
+    cup.mark(cup.eve, cup.ann, cup.dressing, lapse.mark, lapse.missed_steps, retakes)
+    cup.chief.send(Server.corrections.strike_out(anns, cup.eve.seen_giving(lapse), reason, :retake))
+    if retakes > 0 { continue }
+    kept = copy cup.chief.send(Server.standings.of_student(cup.id, cup.ann.id)).kept[0]
+    cup.chief.send(Server.corrections.clear_kept_steps(anns, Seen.of(kept.revision), reason))
+  }
+
+  for examiner in [cup.eve, cup.sam] { cup.mark(examiner, cup.bo, cup.injection, 42) }
+  jury.correct(cup, cup.eve, cup.bo, SheetForm { mark: 42 }, lapse)
+  cup.chief.send(
+    Server.corrections.strike_out(bos, cup.sam.seen_giving(SheetForm { mark: 42 }), reason)
+  )
+  cup.chief.send(Server.corrections.accept(bos, jury.seen_attempt(cup.chief, bos), reason))
+  cup.chief.send(Server.corrections.order_retake(bos, jury.seen_attempt(cup.chief, bos), reason))
 }
