@@ -64,6 +64,9 @@ A visitor who isn't signed in sees nothing. Only an account with the chief exami
 - Released results never change, names and prizes included.
 - Only a contest's chief runs it, and it only moves forward: preparing, demonstration, stations, released.
 
+### The screens
+- Whatever anyone types, the marks, numbers and the app's own words beside it are drawn in their usual order. Right-to-left text still reads right to left, and is saved as it was typed.
+
 ## Other rules that a user would notice
 - Marks are whole numbers, and the demonstration and every station of a contest have the same maximum.
 - Averages and totals are rounded only for showing, to two decimals at most. So the figures in a row may not add up to its total.

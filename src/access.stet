@@ -3,6 +3,7 @@
 import calls
 import server/backend { Tx, User }
 import server/private_rows { Private }
+import ../share/bidi { isolated }
 import ../share/roles { Role }
 import ./account
 import ./panel
@@ -144,7 +145,7 @@ pub fn Viewer.check_stations_are_open(self) {
 
 pub fn check_has_no_part(db: State, contest_id: Str, user_id: Str) {
   if db.parts.has((contest_id, user_id)) {
-    fail calls.invalid("{account.name_of(db, user_id)} is already in this contest.")
+    fail calls.invalid("{isolated(account.name_of(db, user_id))} is already in this contest.")
   }
 }
 

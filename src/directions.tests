@@ -3,6 +3,7 @@ import calls { Edit, Seen }
 import test_tabs { BrowserTab, css }
 import unicode
 import server/scenarios { TestClient, wait }
+import ../share/bidi { isolated }
 import ../share/section { Section }
 import ./contests { Details }
 import ./corrections
@@ -82,6 +83,32 @@ test "the prize list draws such a name, a space, and then its number" with test_
     expect number.x > name.x + name.width + 2.0
     expect cup.ann.client.send(Server.account.me()).name == "Ann\u{202e}"
   })
+}
+
+// Letters, digits of both kinds, brackets, every direction control, and the ends of paragraphs.
+const alphabet = "a1 ()حא٢\u{200e}\u{200f}\u{61c}\u{202a}\u{202b}\u{202c}\u{202d}\u{202e}\u{2066}\u{2067}\u{2068}\u{2069}\n\r\u{1c}\u{85}\u{2029}"
+
+fn letters_in(text: Str) -> List<Char> { chars_in(text).filter(c => unicode.is_letter(c)) }
+
+fn chars_in(text: Str) -> List<Char> {
+  var all = List<Char>()
+  for c in text.chars { all.push(c) }
+  all
+}
+
+test "no text gets out of its isolate, or loses a letter there" (picks: List<u8>) {
+  choices = chars_in(alphabet)
+  typed = picks.map(it => "{choices[Int(it) % choices.size]}").join("")
+  shown = isolated(typed)
+  expect outline("({shown}) 42 → 24") == "(…) 42 → 24"
+    or (shown == typed and outline(typed) == typed)
+  expect letters_in(shown) == letters_in(typed)
+}
+
+test "each script that's written from right to left is isolated" {
+  for letter in ["ح", "א", "ܐ", "ހ", "ߊ", "ࠀ", "ࡀ", "ࢠ", "יִ", "ﻻ", "𐴀", "𞤀"] {
+    expect isolated(letter) == "\u{2068}{letter}\u{2069}"
+  }
 }
 
 // ## Every screen
@@ -167,7 +194,7 @@ test "nothing that's typed moves what's beside it while a contest is prepared" w
     ])
 
     office = cup.open(cup.chief, "/panel")
-    look_at(office, ending, [css("tbody tr:first-child [aria-label^=Remove]")])
+    look_at(office, ending, [css("[aria-label^='Remove 1']")])
     office.type("Choose examiners", "lee")
     expect office.count(css("[role=option]")) == 1
     look_at(office, ending)

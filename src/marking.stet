@@ -2,6 +2,7 @@
 import calls { Edit }
 import server/backend { Tx, User }
 import server/private_rows { Private }
+import ../share/bidi { isolated }
 import ./access { Viewer }
 import ./corrections
 import ./panel
@@ -108,7 +109,7 @@ export mutation save(
   examiner.check_is_posted(db, station_id)
   examiner.check_stations_are_open()
   student = students.find(db, contest_id, student_id)
-  if student.is_withdrawn { fail calls.invalid("{student.name} has been withdrawn.") }
+  if student.is_withdrawn { fail calls.invalid("{isolated(student.name)} has been withdrawn.") }
 
   var performance = db.performance(contest_id, student_id, station_id)
   station = stations.find(db, contest_id, station_id)
@@ -130,7 +131,7 @@ export mutation save(
       "{station.examiners} other examiners have"
     }
 
-    fail calls.invalid("{others} already marked {student.name} here.")
+    fail calls.invalid("{others} already marked {isolated(student.name)} here.")
   }
 
   typed = change.over(saved.map(it => SheetForm(it)))

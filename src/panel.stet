@@ -2,6 +2,7 @@
 import calls
 import fields
 import server/backend { Tx, User }
+import ../share/bidi { isolated }
 import ./access
 import ./account
 import ./names
@@ -77,12 +78,12 @@ export mutation add(edit db: State, edit tx: Tx, contest_id: Text, ids: List<Tex
     invariant db.has_same_parts_outside(old db, contest_id)
 
     if people.role_of_newcomer(tx, id) is :student {
-      fail calls.invalid("{account.name_of(db, id)} isn't an examiner.")
+      fail calls.invalid("{isolated(account.name_of(db, id))} isn't an examiner.")
     }
 
     access.check_has_no_part(db, contest_id, id)
     if db.true_marks.has(contest_id) and not db.demonstration_marks.has((contest_id, id)) {
-      name = account.name_of(db, id)
+      name = isolated(account.name_of(db, id))
       fail calls.invalid("{name} hasn't marked the demonstration, and its true mark is now set.")
     }
 

@@ -2,6 +2,7 @@
 import calls { Seen }
 import server/backend { Tx, User }
 import server/members { Members }
+import ../share/bidi { isolated }
 import ../share/naming
 import ../share/section { Section }
 import ../share/stage { Stage }
@@ -152,8 +153,9 @@ fn post_examiners(db: State, accounts: Members, contest_id: Str) -> Todo {
 fn describe_vacancy(station: Station, able: Int, absent: [Text]) -> Text {
   var notes = List<Text>()
   if station.examiners > 1 { notes.push("{able} of {station.examiners} examiners") }
-  if not absent.is_empty() { notes.push("{absent.join(" and ")} can't mark now") }
-  if notes.is_empty() { station.title } else { "{station.title} ({notes.join("; ")})" }
+  if not absent.is_empty() { notes.push("{absent.map(it => isolated(it)).join(" and ")} can't mark now") }
+  title = isolated(station.title)
+  if notes.is_empty() { title } else { "{title} ({notes.join("; ")})" }
 }
 
 fn enter_students(db: State, contest_id: Str) -> Todo {
@@ -172,7 +174,7 @@ fn set_true_mark(db: State, contest_id: Str) -> Todo {
 fn mark_demonstration(db: State, contest_id: Str) -> Todo {
   claim if result.is_done { has_whole_panel_marked(db, contest_id) }
 
-  waiting_for = panel.yet_to_mark(db, contest_id).map(id => names.in_contest(db, contest_id, id))
+  waiting_for = panel.yet_to_mark(db, contest_id).map(id => isolated(names.in_contest(db, contest_id, id)))
   Todo {
     text: "Have every examiner mark the demonstration",
     section: :demonstration,
@@ -191,7 +193,7 @@ fn finish_marking(db: State, contest_id: Str) -> List<Todo> {
     )
     marked = competing.size - waiting.size
     Todo {
-      text: "Finish marking at {station.title} ({marked} of {competing.size})",
+      text: "Finish marking at {isolated(station.title)} ({marked} of {competing.size})",
       section: :standings,
       is_done: waiting.is_empty(),
       waiting_for: waiting.map(student => naming.student(student.name, student.number)),

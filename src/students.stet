@@ -3,6 +3,7 @@ import calls
 import fields
 import server/backend { Tx, User }
 import server/members { Members }
+import ../share/bidi { isolated }
 import ./access
 import ./account
 import ./names
@@ -130,7 +131,7 @@ export mutation add(edit db: State, edit tx: Tx, contest_id: Text, ids: List<Tex
     }
 
     if people.role_of_newcomer(tx, id) is not :student {
-      fail calls.invalid("{account.name_of(db, id)} isn't a student.")
+      fail calls.invalid("{isolated(account.name_of(db, id))} isn't a student.")
     }
 
     add_entry(edit db, contest_id, id)

@@ -6,6 +6,7 @@ import locale
 import router
 import widgets/dialog
 import widgets/menus
+import ../../share/bidi { isolated }
 import ../../share/section { Section }
 import ../../share/stage { Stage }
 import ../../src/contests { ContestView }
@@ -55,7 +56,7 @@ view ContestMenu(contest: ContestView) {
   var is_editing = false
 
   fn delete() {
-    question = "Delete {contest.details.title}?"
+    question = "Delete {isolated(contest.details.title)}?"
     detail = "Its stations, panel and entries go with it."
     if await dialog.confirm(question, detail, accept: "Delete", is_destructive: true) {
       await Server.contests.delete(contest.id, @decision.seen)

@@ -3,13 +3,14 @@
 import calls
 import locale
 import widgets/dialog
+import ../../share/bidi { isolated }
 import ../../share/striking
 import ../../src/corrections { Attempt, GivenMark, LogPage, LoggedOutcome }
 import ../../src/marking { SheetForm, Turn }
 import ../../src/rows { AdjustedMark, Grounds }
 import ../../src/standings { KeptLine, Line }
 import ./layout { Field }
-import ./safety { MissedSteps }
+import ./safety { MissedSteps, steps_in_line }
 
 // `is_shared` says that several examiners mark each performance there. `is_own` is for an
 // examiner's own sheet, and `has_changes` says that it has some that aren't saved.
@@ -139,7 +140,7 @@ pub view OrderRetake(turn: Turn, line: Line) {
         }
       >
         <hgroup>
-          <h2>"Order a retake at {line.score.station}?"</h2>
+          <h2>"Order a retake at {isolated(line.score.station)}?"</h2>
           <p>
             "Every mark for this performance is struck out. Their missed safety steps still count against the student, unless a chief examiner clears them."
           </p>
@@ -168,7 +169,7 @@ pub view AcceptPerformance(turn: Turn, line: Line) {
     <dialog.Dialog aria-label="Accept a performance" on.close={@is_asking = false}>
       <form on.submit={await Server.corrections.accept(turn, @decision.seen, form)}>
         <hgroup>
-          <h2>"Accept {line.score.station} with {line.markers.size} of {line.examiners} marks?"</h2>
+          <h2>"Accept {isolated(line.score.station)} with {line.markers.size} of {line.examiners} marks?"</h2>
           <p>
             "It then counts toward the student's total. A later mark still counts, and a strike-out or a retake cancels this."
           </p>
@@ -192,7 +193,7 @@ pub view ClearKeptSteps(turn: Turn, line: KeptLine) {
     <dialog.Dialog aria-label="Clear kept steps" on.close={@is_asking = false}>
       <form on.submit={await Server.corrections.clear_kept_steps(turn, @decision.seen, form)}>
         <hgroup>
-          <h2>"Clear the kept steps at {line.miss.station}?"</h2>
+          <h2>"Clear the kept steps at {isolated(line.miss.station)}?"</h2>
           <p>
             "They'll no longer count against the student. A step that's ticked on their present mark still does."
           </p>
@@ -216,11 +217,11 @@ pub view CorrectionLog(log: LogPage, edit cursor: Text) {
     }
     <ul class="list">
       for entry in log.entries {
-        whose = if entry.examiner is some(name) { "{name}'s " } else { "" }
+        whose = if entry.examiner is some(name) { "{isolated(name)}'s " } else { "" }
         <li>
           <div>
-            <p>"{entry.student} at {entry.station}: {whose}{summary(entry.outcome)}"</p>
-            <small>"{entry.author}, {locale.date_time(entry.at)}"</small>
+            <p>"{entry.student} at {isolated(entry.station)}: {whose}{summary(entry.outcome)}"</p>
+            <small>"{isolated(entry.author)}, {locale.date_time(entry.at)}"</small>
           </div>
         </li>
       }
@@ -238,23 +239,23 @@ pub view CorrectionLog(log: LogPage, edit cursor: Text) {
 
 fn describe(sheet: SheetForm) -> Text {
   if sheet.missed_steps.is_empty() { return "{sheet.mark}" }
-  "{sheet.mark} (missed: {sheet.missed_steps.join("; ")})"
+  "{sheet.mark} (missed: {steps_in_line(sheet.missed_steps)})"
 }
 
 fn summary(outcome: LoggedOutcome) -> Text {
   match outcome {
     :changed(was, now) if now.feedback == was.feedback => "{describe(was)} → {describe(now)}"
     :changed(was, now) => "{describe(was)} → {describe(now)}, with new feedback"
-    :struck_out(was, none, reason) => "{describe(was)} → struck out ({reason})"
+    :struck_out(was, none, reason) => "{describe(was)} → struck out ({isolated(reason)})"
     :struck_out(was, some(grounds), reason) =>
-      "{describe(was)} → struck out as “{label_of(grounds)}” ({reason})"
+      "{describe(was)} → struck out as “{label_of(grounds)}” ({isolated(reason)})"
     :cleared(steps, reason) =>
-      "missed on an earlier attempt: {steps.join("; ")} → cleared ({reason})"
+      "missed on an earlier attempt: {steps_in_line(steps)} → cleared ({isolated(reason)})"
     :accepted(mark_count, examiners, reason) =>
-      "{mark_count} of {examiners} marks → accepted ({reason})"
+      "{mark_count} of {examiners} marks → accepted ({isolated(reason)})"
     :retaken(marks, reason) => {
-      given = marks.map(it => "{it.examiner}'s {describe(it.sheet)}")
-      "{if given.is_empty() { "no marks" } else { given.join(", ") }} → retake ordered ({reason})"
+      given = marks.map(it => "{isolated(it.examiner)}'s {describe(it.sheet)}")
+      "{if given.is_empty() { "no marks" } else { given.join(", ") }} → retake ordered ({isolated(reason)})"
     }
   }
 }

@@ -2,6 +2,7 @@
 import icons { Icon }
 import extra/data_table
 import widgets/dialog
+import ../../share/bidi { isolated }
 import ../../src/contests
 import ../../src/panel { Examiner, Post }
 import ../../src/people
@@ -81,7 +82,7 @@ view Posts(contest_id: Str, examiner: Examiner, stations: [StationView], is_fixe
 
 view RemoveButton(contest_id: Str, examiner: Examiner) {
   fn remove() {
-    if await dialog.confirm("Take {examiner.name} off the panel?", accept: "Take off") {
+    if await dialog.confirm("Take {isolated(examiner.name)} off the panel?", accept: "Take off") {
       await Server.panel.remove(contest_id, examiner.id)
     }
   }

@@ -1,5 +1,6 @@
 import text_search
 import widgets/combobox { MultiSelect, Option }
+import ../../share/bidi { isolated }
 import ../../src/people { Person }
 
 // A form for choosing several people by name or email. `on.add` is given their ids.
@@ -7,7 +8,7 @@ pub view PeoplePicker(label: Str, button: Str, people: [Person], on.add: List<Te
   var chosen: List<Option> = []
   var search = ""
   live options = people
-    .map(person => Option { value: person.id, label: "{person.name} ({person.email})" })
+    .map(person => Option { value: person.id, label: "{isolated(person.name)} ({isolated(person.email)})" })
     .filter(option => text_search.contains(option.label, @search))
 
   <form

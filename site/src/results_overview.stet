@@ -1,5 +1,6 @@
 // What everyone in a contest sees once its results are released.
 import icons { Icon }
+import ../../share/bidi { isolated }
 import ../../src/results { PodiumPlace, PrizeView }
 import ../../src/rows { Placing, Report }
 import ./notice { Notice }
@@ -92,7 +93,7 @@ view Prizes(prizes: [PrizeView]) {
         <li class="card stack">
           <h3 class="eyebrow">{prize.station}</h3>
           for winner in prize.winners key winner.number {
-            <p><b>{winner.name}</b>" "<span class="muted">"#{winner.number}"</span></p>
+            <p><b>{isolated(winner.name)}</b>" "<span class="muted">"#{winner.number}"</span></p>
           }
         </li>
       }

@@ -1,5 +1,6 @@
 // How missed safety steps are shown.
 import icons { Icon }
+import ../../share/bidi { isolated }
 import ../../src/rows { EarlierMiss, StationScore }
 import ../../src/standings { Standing }
 
@@ -26,6 +27,8 @@ pub fn count_missed_in(standing: Standing) -> Int {
   )
 }
 
+pub fn steps_in_line(steps: [Text]) -> Text { steps.map(it => isolated(it)).join("; ") }
+
 pub view SafetyBadge(missed: Int) {
   if missed == 0 {
     <span class="badge success"><Icon name={icons.shield_check}/>"Safe"</span>
@@ -37,7 +40,7 @@ pub view SafetyBadge(missed: Int) {
 pub view MissedSteps(label: Str, steps: [Text]) {
   <ul class="safety-steps missed">
     for step in steps {
-      <li><Icon name={icons.shield_alert}/>"{label}: {step}"</li>
+      <li><Icon name={icons.shield_alert}/>"{label}: {isolated(step)}"</li>
     }
   </ul>
 }

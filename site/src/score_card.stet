@@ -1,5 +1,6 @@
 // A student's marks, as both they and the chief see them.
 import icons { Icon }
+import ../../share/bidi { isolated }
 import ../../share/points { shown }
 import ../../src/rows { AdjustedMark, EarlierMiss, Points, StationScore }
 import ../../src/standings { Line }
@@ -105,7 +106,7 @@ fn change_in(averages: Points) -> Text {
 
 pub view EarlierMissCard(miss: EarlierMiss, children: view()) {
   <li class="card stack">
-    <h3>"{miss.station}, before a retake"</h3>
+    <h3>"{isolated(miss.station)}, before a retake"</h3>
     <MissedSteps label="Missed on an earlier attempt" steps={miss.steps}/>
     children()
   </li>

@@ -5,6 +5,7 @@ import form_state
 import icons
 import router
 import widgets/toasts
+import ../../share/bidi { isolated }
 import ../../src/account
 import ../../src/contests
 import ../../src/corrections
@@ -135,7 +136,7 @@ view MarkSheet(
     key={(turn.student_id, @retakes)}
     on.submit={
       await Server.marking.save(turn, form, retakes: @retakes)
-      toasts.show("{candidate.student.name}'s mark is saved.", kind: :success)
+      toasts.show("{isolated(candidate.student.name)}'s mark is saved.", kind: :success)
       router.push("/contests/{turn.contest_id}/marking/{turn.station_id}")
     }
   >

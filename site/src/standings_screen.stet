@@ -3,13 +3,14 @@ import browser
 import fields
 import icons { Icon }
 import extra/data_table { Column, DataTable }
+import ../../share/bidi { isolated }
 import ../../share/points { shown }
 import ../../src/contests
 import ../../src/corrections
 import ../../src/standings { Heading, Line, Standing }
 import ./contest_frame { ContestFrame }
 import ./correcting { CorrectionLog }
-import ./safety { SafetyBadge, count_missed_in }
+import ./safety { SafetyBadge, count_missed_in, steps_in_line }
 import ./score_card { Alerts, has_alerts, total_of }
 import ./spreadsheet
 
@@ -127,7 +128,7 @@ view Safety(standing: Standing, missed: Int) {
     }
     for line in standing.kept {
       <small class="earlier">
-        "Missed on an earlier attempt: {line.miss.steps.join("; ")} ({line.miss.station})"
+        "Missed on an earlier attempt: {steps_in_line(line.miss.steps)} ({isolated(line.miss.station)})"
       </small>
     }
   </div>

@@ -3,6 +3,7 @@ import calls
 import editing { Draft }
 import icons { Icon }
 import widgets/dialog
+import ../../share/bidi { isolated }
 import ../../src/contests
 import ../../src/stations { StationForm, StationView }
 import ./contest_frame { ContestFrame }
@@ -57,7 +58,7 @@ view StationButtons(contest_id: Str, station: StationView) {
   var is_editing = false
 
   fn remove() {
-    if await dialog.confirm("Remove {@title}?", accept: "Remove", is_destructive: true) {
+    if await dialog.confirm("Remove {isolated(@title)}?", accept: "Remove", is_destructive: true) {
       await Server.stations.remove(contest_id, @decision.seen)
     }
   }

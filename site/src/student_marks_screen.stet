@@ -1,5 +1,6 @@
 // One student's marks in full, where a chief can strike one out, order a retake, accept a
 // performance, or clear their kept steps.
+import ../../share/bidi { isolated }
 import ../../src/contests
 import ../../src/marking { Turn }
 import ../../src/standings
@@ -41,7 +42,7 @@ view StudentMarksScreen(
         view signature(i) {
           marker = line.markers.get(i) else return
           mark = line.score.marks.get(i) else return
-          <small class="muted">"Marked by {marker.name}"</small>
+          <small class="muted">"Marked by {isolated(marker.name)}"</small>
           if @is_open {
             <StrikeOut
               key={marker.id}
