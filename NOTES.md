@@ -65,7 +65,8 @@ A visitor who isn't signed in sees nothing. Only an account with the chief exami
 - Only a contest's chief runs it, and it only moves forward: preparing, demonstration, stations, released.
 
 ### The screens
-- Whatever anyone types, the marks, numbers and the app's own words beside it are drawn in their usual order. Right-to-left text still reads right to left, and is saved as it was typed.
+- Whatever anyone types, the marks, numbers and the app's own words beside it are drawn whole and in their usual order. Right-to-left text still reads right to left, and is saved as it was typed.
+- A student's number is on one line with its "#", wherever it's shown.
 
 ## Other rules that a user would notice
 - Marks are whole numbers, and the demonstration and every station of a contest have the same maximum.

@@ -62,6 +62,7 @@ main > section { border-top: 1px solid var(--border); padding-top: 1.25rem }
 .person { display: inline-flex; align-items: center; gap: .6rem }
 .entries td.email { flex-basis: 100%; overflow-wrap: anywhere }
 .person b { font-weight: 500 }
+.student-number { flex: none; white-space: nowrap }
 td .row:has(.tick) { padding-block: .35rem }
 .tick { display: flex; align-items: center; gap: .5rem; padding: .3rem .7rem; border: 1px solid var(--border); border-radius: var(--radius); cursor: pointer }
 .tick:has(:checked) { border-color: var(--primary); background: var(--selected) }
@@ -140,4 +141,3 @@ input.mark { width: 9rem; height: 3.25rem; font-size: 1.6rem; font-weight: 600; 
 .podium .place { width: 3rem; height: 3rem; border-radius: 50%; font-size: 1rem }
 .prizes > li { --gap: .35rem }
 .prizes p { margin: 0; font-size: 1.1rem }
-.prizes .muted { white-space: nowrap }

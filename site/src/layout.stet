@@ -71,6 +71,8 @@ pub view PersonName(name: Str) {
   <span class="person"><Avatar name={name}/><b>{name}</b></span>
 }
 
+pub view StudentNumber(number: Int) { <span class="muted student-number">"#{number}"</span> }
+
 pub view BackLink(children: view(), ...a) {
   <a class="back" ...><Icon name={icons.arrow_left}/>children()</a>
 }

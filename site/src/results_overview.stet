@@ -3,6 +3,7 @@ import icons { Icon }
 import ../../share/bidi { isolated }
 import ../../src/results { PodiumPlace, PrizeView }
 import ../../src/rows { Placing, Report }
+import ./layout { StudentNumber }
 import ./notice { Notice }
 import ./safety { count_missed }
 import ./score_card { EarlierMissCard, ScoreCard, Totals }
@@ -78,7 +79,7 @@ view Podium(places: [PodiumPlace]) {
         <li class="card">
           <span class="place place-{winner.place}">{ordinal(winner.place)}</span>
           <b>{winner.name}</b>
-          <span class="muted">"#{winner.number}"</span>
+          <StudentNumber number={winner.number}/>
         </li>
       }
     </ul>
@@ -93,7 +94,7 @@ view Prizes(prizes: [PrizeView]) {
         <li class="card stack">
           <h3 class="eyebrow">{prize.station}</h3>
           for winner in prize.winners key winner.number {
-            <p><b>{isolated(winner.name)}</b>" "<span class="muted">"#{winner.number}"</span></p>
+            <p><b>{isolated(winner.name)}</b>" "<StudentNumber number={winner.number}/></p>
           }
         </li>
       }

@@ -10,6 +10,7 @@ import ../../src/corrections
 import ../../src/standings { Heading, Line, Standing }
 import ./contest_frame { ContestFrame }
 import ./correcting { CorrectionLog }
+import ./layout { StudentNumber }
 import ./safety { SafetyBadge, count_missed_in, steps_in_line }
 import ./score_card { Alerts, has_alerts, total_of }
 import ./spreadsheet
@@ -104,7 +105,7 @@ view StandingsScreen(
 view StudentLink(contest_id: Str, row: Row) {
   <span class="person">
     <a class="row-link" href="/contests/{contest_id}/standings/{row.id}"><b>{row.name}</b></a>
-    <span class="muted">"#{row.number}"</span>
+    <StudentNumber number={row.number}/>
   </span>
 }
 
