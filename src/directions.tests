@@ -85,6 +85,21 @@ test "the prize list draws such a name, a space, and then its number" with test_
   })
 }
 
+// Stet writes this message, and site/catalogs/en.json adds the isolate.
+test "a form's notice of a change on another device stays in order" with test_tabs {
+  play(() => {
+    cup = heat.prepared()
+    tab = cup.ann.client.open_tab("/account")
+    tab.type("Name", "Annie")
+    rename(cup.ann, "Ann\u{202e}")
+    wait(2s)
+    tab.click("Save name")
+    shown = tab.screen()
+    notice = shown.lines().first_where(it => it.contains("This changed")) else panic("they clash")
+    expect outline(notice)?.contains("This changed to “…” while you were editing.") == true
+  })
+}
+
 // Letters, digits of both kinds, brackets, every direction control, and the ends of paragraphs.
 const alphabet = "a1 ()حא٢\u{200e}\u{200f}\u{61c}\u{202a}\u{202b}\u{202c}\u{202d}\u{202e}\u{2066}\u{2067}\u{2068}\u{2069}\n\r\u{1c}\u{85}\u{2029}"
 
