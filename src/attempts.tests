@@ -1,4 +1,5 @@
 // Two attempts never mix where one examiner marks. ordered_retakes.tests has the other stations.
+import tasks
 import test_tabs { BrowserTab, css }
 import server/scenarios { kill, start, wait }
 import ./corrections
@@ -102,6 +103,23 @@ test "an examiner who strikes out their own mark has a fresh sheet at once" with
     phone.type(mark_field, "80")
     phone.click("Save mark")
     expect places(cup)[0] == "1 ann 80 76"
+  })
+}
+
+test "an old sheet that's sent along with the strike-out is refused, whichever comes first" {
+  play(() => {
+    cup = heat.at_stations()
+    cup.mark(cup.sam, cup.ann, cup.injection, 90)
+    (turn, seen) = (cup.turn(cup.ann, cup.injection), cup.sam.seen_giving(SheetForm { mark: 90 }))
+    replies = simulate(only: [], () => tasks.map_index(2, i => {
+      if i == 0 {
+        cup.chief.post_call(Server.corrections.strike_out(turn, seen, "Again", :retake))
+      } else {
+        cup.eve.client.post_call(cup.marking(cup.ann, cup.injection, 20))
+      }
+    }))
+
+    expect replies.map(reply => reply.status()) == [200, 400] and places(cup)[0] == "0 ann 0 0"
   })
 }
 
