@@ -4,9 +4,10 @@
 // The result is drawn as one piece, in its own direction, and moves nothing around it. It's only for
 // showing. Unlike <bdi>, it suits a toast or a refusal too, and the text can't break out of it.
 pub fn isolated(typed: Str) -> Text {
-  var inside = "", needs_isolate = false
+  if not typed.chars.any(c => can_reorder(c)) { return typed }
+
+  var inside = ""
   for c in typed.chars {
-    if can_reorder(c) { needs_isolate = true }
     match c {
       // An isolate of its own could close ours early, or leave it open.
       '\u{2066}'..='\u{2069}' => {}
@@ -16,7 +17,7 @@ pub fn isolated(typed: Str) -> Text {
     }
   }
 
-  if needs_isolate { "\u{2068}{inside}\u{2069}" } else { typed }
+  "\u{2068}{inside}\u{2069}"
 }
 
 // The direction controls, and the blocks that Unicode keeps for right-to-left scripts.
