@@ -85,6 +85,21 @@ test "the prize list draws such a name, a space, and then its number" with test_
   })
 }
 
+test "the checklist has both of two stations whose titles differ only by a control" with test_tabs {
+  play(() => {
+    cup = heat.prepared()
+    for title in ["ح", "ح\u{2069}"] {
+      cup.post(cup.eve, cup.chief.send(Server.stations.add(cup.id, StationForm {
+        title: title_of(title),
+      })))
+    }
+
+    heat.open_stations(cup)
+    todos = cup.open(cup.chief).texts(css(".checklist p"))
+    expect todos.count(it => outline(it) == "Finish marking at … (0 of 2)") == 2
+  })
+}
+
 // Stet writes this message, and site/catalogs/en.json adds the isolate.
 test "a form's notice of a change on another device stays in order" with test_tabs {
   play(() => {

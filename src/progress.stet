@@ -19,7 +19,7 @@ import ./stations { StationView }
 import ./students
 
 // Something to do before the next stage. `waiting_for` names who or what is holding it up.
-pub data Todo { key text: Text, section: Section, is_done: Bool, waiting_for: List<Text> = [] }
+pub data Todo { text: Text, section: Section, is_done: Bool, waiting_for: List<Text> = [] }
 
 // What a chief makes final by moving on. If it has changed since they looked, they're refused.
 pub data Decision {
@@ -153,7 +153,10 @@ fn post_examiners(db: State, accounts: Members, contest_id: Str) -> Todo {
 fn describe_vacancy(station: Station, able: Int, absent: [Text]) -> Text {
   var notes = List<Text>()
   if station.examiners > 1 { notes.push("{able} of {station.examiners} examiners") }
-  if not absent.is_empty() { notes.push("{absent.map(it => isolated(it)).join(" and ")} can't mark now") }
+  if not absent.is_empty() {
+    notes.push("{absent.map(it => isolated(it)).join(" and ")} can't mark now")
+  }
+
   title = isolated(station.title)
   if notes.is_empty() { title } else { "{title} ({notes.join("; ")})" }
 }
@@ -174,7 +177,8 @@ fn set_true_mark(db: State, contest_id: Str) -> Todo {
 fn mark_demonstration(db: State, contest_id: Str) -> Todo {
   claim if result.is_done { has_whole_panel_marked(db, contest_id) }
 
-  waiting_for = panel.yet_to_mark(db, contest_id).map(id => isolated(names.in_contest(db, contest_id, id)))
+  waiting_for =
+    panel.yet_to_mark(db, contest_id).map(id => isolated(names.in_contest(db, contest_id, id)))
   Todo {
     text: "Have every examiner mark the demonstration",
     section: :demonstration,

@@ -49,7 +49,7 @@ view Checklist(id: Str, progress: Progress, step: Step) {
   <div class="card stack">
     <hgroup><h2>"Next: {step.button.lower_ascii()}"</h2><p>{step.effect}</p></hgroup>
     <ul class="checklist">
-      for todo in progress.todos { <TodoItem id={id} todo={todo}/> }
+      for i, todo in progress.todos key i { <TodoItem id={id} todo={todo}/> }
     </ul>
     if progress.todos.all(todo => todo.is_done) {
       <div><button class="primary" on.click={await advance()}>{step.button}</button></div>
