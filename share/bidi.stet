@@ -1,8 +1,8 @@
 // A browser reorders a line that has right-to-left text or a direction control in it, numbers and
 // all. So whatever someone typed goes through `isolated` before it's put beside anything else.
 
-// The result is drawn as one piece, in its own direction, and moves nothing around it. It's only for
-// showing. Unlike <bdi>, it suits a toast or a refusal too, and the text can't break out of it.
+// The result is drawn as one piece, in its own direction, and moves nothing around it. It's only
+// for showing. Unlike <bdi>, it suits a toast or a refusal too, and the text can't break out of it.
 pub fn isolated(typed: Str) -> Text {
   if not typed.chars.any(c => can_reorder(c)) { return typed }
 

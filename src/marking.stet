@@ -109,7 +109,9 @@ export mutation save(
   examiner.check_is_posted(db, station_id)
   examiner.check_stations_are_open()
   student = students.find(db, contest_id, student_id)
-  if student.is_withdrawn { fail calls.invalid("{isolated(student.name)} has been withdrawn.") }
+  if student.is_withdrawn {
+    fail calls.invalid("{isolated(student.name)} has been withdrawn.")
+  }
 
   var performance = db.performance(contest_id, student_id, station_id)
   station = stations.find(db, contest_id, station_id)

@@ -51,7 +51,10 @@ export query outside(staff: Staff, contest_id: Text) -> List<Person> {
 // The role of someone who is being added to a contest, which would then wait for them.
 pub fn role_of_newcomer(tx: Tx, id: Str) -> Role {
   member = tx.members.get(id) else fail calls.not_found("There's no such account.")
-  if member.disabled { fail calls.invalid("{isolated(member.name)}'s account is disabled.") }
+  if member.disabled {
+    fail calls.invalid("{isolated(member.name)}'s account is disabled.")
+  }
+
   roles.with_rank(member.role)
 }
 

@@ -169,7 +169,9 @@ pub view AcceptPerformance(turn: Turn, line: Line) {
     <dialog.Dialog aria-label="Accept a performance" on.close={@is_asking = false}>
       <form on.submit={await Server.corrections.accept(turn, @decision.seen, form)}>
         <hgroup>
-          <h2>"Accept {isolated(line.score.station)} with {line.markers.size} of {line.examiners} marks?"</h2>
+          <h2>
+            "Accept {isolated(line.score.station)} with {line.markers.size} of {line.examiners} marks?"
+          </h2>
           <p>
             "It then counts toward the student's total. A later mark still counts, and a strike-out or a retake cancels this."
           </p>

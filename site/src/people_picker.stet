@@ -8,7 +8,10 @@ pub view PeoplePicker(label: Str, button: Str, people: [Person], on.add: List<Te
   var chosen: List<Option> = []
   var search = ""
   live options = people
-    .map(person => Option { value: person.id, label: "{isolated(person.name)} ({isolated(person.email)})" })
+    .map(person => Option {
+      value: person.id,
+      label: "{isolated(person.name)} ({isolated(person.email)})",
+    })
     .filter(option => text_search.contains(option.label, @search))
 
   <form
