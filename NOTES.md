@@ -105,7 +105,7 @@ A visitor who isn't signed in sees nothing. Only an account with the chief exami
 - A disabled account can't be added to a contest.
 - A chief is warned that the panel closes before they first set the true mark.
 - A chief has to press again if the true mark, the panel, an examiner's name or a station changes while they're opening the stations. A student's rename or a late entry doesn't stop them.
-- An unsaved mark sheet stays on its examiner's device, with its ticks, until they save it, discard it or sign out. Until then, that station's queue lists its student under "Not saved", if they're competing. Nothing is sent by itself, and the release doesn't wait.
+- An unsaved mark sheet stays on its examiner's device, with its ticks, until they save it, discard it or sign out, or it's erased after a retake. Until then, that station's queue lists its student under "Not saved", if they're competing. Nothing is sent by itself, and the release doesn't wait.
 - The log of corrections is shown fifty at a time.
 - A contest's date is only shown. Nothing opens or closes by the clock.
 - A contest can be deleted only while it's being prepared.

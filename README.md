@@ -39,7 +39,8 @@ The stations:
 - A mark is for a competing student, has only its station's safety steps, and comes from an examiner who is posted there and has marked the demonstration.
 - A performance gets no more marks than its station takes, and at most one from each examiner.
 - An examiner can correct or strike out only their own mark, and only while posted there. A chief can strike one out, and nobody else can touch it.
-- Where one examiner marks, a mark with missed steps is only struck out as "Wrong student" or "Retake". Where several do, a strike-out removes just one mark, and only a chief orders a retake, which removes them all.
+- Where one examiner marks, a mark is only struck out as "Wrong student" or "Retake". Where several do, a strike-out removes just one mark, an examiner's own ticked mark only goes as "Wrong student", and only a chief orders a retake, which removes them all.
+- Each logged retake, of either kind, begins a new attempt with no marks, and nothing else begins one. Where one examiner marks, that no mark is left is checked on every call.
 - A retake keeps all the missed steps of the marks that it removes, and nothing else keeps one. So a tick that was corrected away or struck out before the retake isn't kept. A kept step stays until a chief clears it, before the release.
 - Only a chief accepts a performance, and only if it has a mark. A strike-out or a retake cancels that.
 - Each correction of a station mark, strike-out, retake, acceptance and clearing is logged, and nothing else is. The entry has the right student, station, author and time, and never changes. It also has the marks and whose they were, the number of marks accepted, or the steps cleared.
@@ -52,7 +53,7 @@ These rules are about each new change, and not about what an earlier version sav
 
 ### From a mark to a result (src/fairness.stet, and the code that it checks)
 - The true mark, a demonstration mark and a station mark are each saved as they were sent, with every ticked step.
-- After a chief orders a retake, a sheet that says it's for an earlier attempt is refused. That the page says the right attempt is only tested. A one-examiner station has no such check, so a sheet that was begun before a retake there can still be saved.
+- After a retake at any station, a sheet that says it's for an earlier attempt is refused. That the page says the right attempt is only tested.
 - The standings list each student once, with just their own saved marks and kept steps.
 - An adjusted mark is the raw mark less its examiner's gap, stopped at zero and at the maximum.
 - A complete performance has the exact averages of its raw and of its adjusted marks. Any other has none.
@@ -85,7 +86,9 @@ Who can read a mark, a kept step or a result is proved of the few functions that
 - No reply to an examiner or a student has a student's email address (src/names.tests).
 - That the choice and the reason for a strike-out, a retake, an acceptance or a clearing are saved as they were sent, and how the log is shown.
 - That a strike-out, a retake, an acceptance, a clearing or a withdrawal is of the mark or the student that was chosen.
-- Screens that are out of date, unsaved mark sheets, people acting at once, lost replies, crashes and restarts.
+- That a strike-out waits for a sheet's unsaved changes, and that the queue lists unsaved sheets. The server can't see those, so both go by what's on that device.
+- That typed text doesn't turn its neighbors around (src/directions.tests), or split a student's number (src/whole_numbers.tests). One gap is left: in Stet's own notice that a field changed while it was being edited, text with a stray U+2069 can still reverse the rest of the sentence.
+- Screens that are out of date, people acting at once, lost replies, crashes and restarts.
 - That earlier versions' contests read as before, and can be finished, and that only those that are released after the upgrade have prizes (src/upgrade.tests).
 - That a student's result names no examiner, and has no flag.
 - Accounts and invitations, and everything that the page shows, including the totals that it adds up, their rounding and the spreadsheet.
