@@ -7,7 +7,7 @@ A web app for a nursing college's practical skills contest, which corrects for s
 3. At the stations, one to five examiners each enter a mark for a student, and tick any missed safety step. The chief follows the standings live, with each mark adjusted by its examiner's gap, and then averaged.
 4. The chief releases the results. Each student sees their raw and adjusted marks, their feedback and their place, and each examiner sees their gap. Everyone in the contest sees the first three places, and the best student at each station.
 
-NOTES.md has the rules, and the questions that the brief left open.
+NOTES.md has the rules.
 
 ## Starting it
 
