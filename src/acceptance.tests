@@ -4,17 +4,17 @@ import tasks
 import test_tabs { css, in_row }
 import server/scenarios { kill, start, wait }
 import ./corrections
-import ./cup { Actor, Cup, column }
-import ./jury { log_lines, places }
+import ./jury
 import ./main { play }
 import ./marking { SheetForm }
 import ./progress
+import ./scene { Actor, Cup, column, seen_attempt }
 
 with scenarios
 
 fn accepting(cup: Cup, student: Actor) -> ExportCall<()> {
   turn = cup.turn(student, cup.injection)
-  Server.corrections.accept(turn, jury.seen_attempt(cup.chief, turn), "Sam was called away")
+  Server.corrections.accept(turn, seen_attempt(cup.chief, turn), "Sam was called away")
 }
 
 // Ann has both of her marks, and Bo has Eve's 92.
@@ -37,12 +37,12 @@ test "only a chief accepts a performance, with a reason, and that completes it" 
     office = cup.open(cup.chief, "/standings/{cup.bo.id}")
     office.click("Accept with fewer marks")
     office.click("Accept")
-    expect places(cup) == ["1 ann 83.5 86.5", "0 bo 0 0"]
+    expect cup.places() == ["1 ann 83.5 86.5", "0 bo 0 0"]
     office.type("Reason", "Sam was called away")
     office.click("Accept")
-    expect places(cup) == ["1 bo 92 88", "2 ann 83.5 86.5"]
+    expect cup.places() == ["1 bo 92 88", "2 ann 83.5 86.5"]
     expect office.is_visible("1 of 2, accepted") and not office.is_visible("Accept")
-    expect log_lines(cup) == ["bo #2 at Injection: 1 of 2 marks → accepted (Sam was called away)"]
+    expect cup.log_lines() == ["bo #2 at Injection: 1 of 2 marks → accepted (Sam was called away)"]
     for student in [cup.ann, cup.bo] {
       expect cup.chief.send(accepting(cup, student)) fails e and e.message.contains("already")
     }
@@ -51,7 +51,7 @@ test "only a chief accepts a performance, with a reason, and that completes it" 
     start([])
     cup.advance()
     expect cup.open(cup.bo.client).texts(css(".sum dd")) == ["92", "−4", "88"]
-    for call in [accepting(cup, cup.bo), jury.retaking(cup, cup.bo)] {
+    for call in [accepting(cup, cup.bo), cup.retaking(cup.bo)] {
       expect cup.chief.send(call) fails e and e.message.contains("released")
     }
   })
@@ -75,12 +75,12 @@ test "a later mark counts and stops a release, and a strike-out cancels the acce
     office.click(in_row("Marked by sam", "Strike out this mark"))
     office.type("Reason", "He came too late to see it")
     office.click("Strike out")
-    expect places(cup) == ["1 ann 83.5 86.5", "0 bo 0 0"]
+    expect cup.places() == ["1 ann 83.5 86.5", "0 bo 0 0"]
     expect cup.advance() fails e and e.message.contains("Finish marking")
 
     cup.chief.send(accepting(cup, cup.bo))
     cup.advance()
-    expect places(cup) == ["1 bo 92 88", "2 ann 83.5 86.5"]
+    expect cup.places() == ["1 bo 92 88", "2 ann 83.5 86.5"]
   })
 }
 
@@ -88,11 +88,11 @@ test "a correction leaves an acceptance, and a retake cancels it" {
   play(() => {
     cup = without_sams_mark()
     cup.chief.send(accepting(cup, cup.bo))
-    jury.correct(cup, cup.eve, cup.bo, SheetForm { mark: 92 }, SheetForm { mark: 93 })
-    expect places(cup)[0] == "1 bo 93 89"
-    cup.chief.send(jury.retaking(cup, cup.bo))
+    cup.correct(cup.eve, cup.bo, SheetForm { mark: 92 }, SheetForm { mark: 93 })
+    expect cup.places()[0] == "1 bo 93 89"
+    cup.chief.send(cup.retaking(cup.bo))
     cup.mark(cup.eve, cup.bo, cup.injection, 92, retakes: 1)
-    expect places(cup)[1] == "0 bo 0 0"
+    expect cup.places()[1] == "0 bo 0 0"
   })
 }
 
@@ -100,7 +100,7 @@ test "a chief presses again if an acceptance came first, or the marks to accept 
   play(() => {
     cup = without_sams_mark()
     late = accepting(cup, cup.bo)
-    jury.correct(cup, cup.eve, cup.bo, SheetForm { mark: 92 }, SheetForm { mark: 20 })
+    cup.correct(cup.eve, cup.bo, SheetForm { mark: 92 }, SheetForm { mark: 20 })
     expect cup.chief.send(late) fails e and e.code == "changed_elsewhere"
 
     releasing = Server.progress.advance(cup.id, cup.decision())

@@ -5,13 +5,14 @@ import server/two_worlds
 import ../share/stage { Stage }
 import ./account { joined, signed_in }
 import ./contests { details_of }
-import ./cup { Actor, Cup, at_demonstration, at_stations }
+import ./cup { at_demonstration, at_stations }
 import ./jury
 import ./main { play }
 import ./marking { SheetForm, Turn }
 import ./panel { Post }
 import ./people { invited }
 import ./rows { ExaminerCount, Mark, UserName }
+import ./scene { Actor, Cup, lapse, seen_attempt }
 import ./stations { StationForm }
 import ./demonstration
 import ./students
@@ -216,9 +217,9 @@ test "nothing tells a student of a kept step or a retake before the release" wit
   set_time_limit(5m)
   two_worlds.run(play, worlds => {
     cup = at_stations()
-    lapse = SheetForm { mark: 10, missed_steps: ["Checks identity"] }
-    cup.mark(cup.eve, cup.ann, cup.injection, lapse.mark, lapse.missed_steps)
-    (turn, seen) = (cup.turn(cup.ann, cup.injection), cup.eve.seen_giving(lapse))
+    eves = SheetForm { ..lapse, mark: 10 }
+    cup.mark(cup.eve, cup.ann, cup.injection, eves.mark, eves.missed_steps)
+    (turn, seen) = (cup.turn(cup.ann, cup.injection), cup.eve.seen_giving(eves))
     _ = worlds.secretly_either(
       owner: cup.chief,
       outsiders: [cup.ann.client],
@@ -231,7 +232,7 @@ test "nothing tells a student of a kept step or a retake before the release" wit
       cup.ann,
       cup.injection,
       40,
-      retakes: jury.seen_attempt(cup.chief, turn).value.retakes,
+      retakes: seen_attempt(cup.chief, turn).value.retakes,
     )
     try_other_calls(cup, [cup.ann])
   })
@@ -249,7 +250,7 @@ test "an examiner is told of a retake, but not whether it kept a step" with scen
     )
 
     turn = cup.turn(cup.ann, cup.injection)
-    seen = Seen.of(jury.seen_attempt(cup.chief, turn).value.marks[0])
+    seen = Seen.of(seen_attempt(cup.chief, turn).value.marks[0])
     cup.chief.send(Server.corrections.strike_out(turn, seen, "Again", :retake))
     _ = cup.eve.client.post_call(cup.marking(cup.ann, cup.injection, 20))
     cup.mark(cup.eve, cup.ann, cup.injection, 40, retakes: 1)
@@ -298,8 +299,7 @@ test "nothing tells an examiner the mark, ticks or feedback of a colleague besid
     (cup, lee) = jury.at_stations()
     cup.chief.send(Server.students.set_withdrawn(cup.id, cup.bo.id, true))
     turn = cup.turn(cup.ann, cup.injection)
-    (plain, other) =
-      (SheetForm { mark: 90 }, SheetForm { ..jury.lapse, mark: 10, feedback: "Rough" })
+    (plain, other) = (SheetForm { mark: 90 }, SheetForm { ..lapse, mark: 10, feedback: "Rough" })
     _ = worlds.secretly_either(
       owner: cup.chief,
       outsiders: [cup.sam.client, lee.client],
@@ -320,7 +320,7 @@ test "nothing tells an examiner the mark, ticks or feedback of a colleague besid
     }
 
     try_other_calls(cup, [cup.sam, lee])
-    if ending is :retaken { cup.chief.send(jury.retaking(cup, cup.ann)) }
+    if ending is :retaken { cup.chief.send(cup.retaking(cup.ann)) }
     if ending is :released { cup.advance() }
   })
 }
@@ -404,7 +404,7 @@ fn set_up_until(finale: Finale, name: Str) -> Customer {
   sheet = SheetForm { mark: 40, feedback: "Well done, {name}" }
   _ = examiners[0].client.send(Server.marking.save(turn, Edit.of<SheetForm?>(none, sheet)))
   if finale is :mark { return customer }
-  seen = jury.seen_attempt(chief, turn)
+  seen = seen_attempt(chief, turn)
   if finale is :acceptance {
     chief.send(Server.corrections.accept(turn, seen, "Called away"))
   } else {

@@ -3,12 +3,11 @@ import tasks
 import test_tabs { BrowserTab, css }
 import server/scenarios { kill, start, wait }
 import ./corrections
-import ./cup { Actor, Cup }
 import ./heat
-import ./jury { log_lines, places }
 import ./main { play }
 import ./marking { SheetForm }
 import ./rows { Grounds }
+import ./scene { Actor, Cup }
 
 with scenarios
 
@@ -53,7 +52,7 @@ test "a sheet from before a retake isn't saved as the retake's, and doesn't come
     phone.type(mark_field, "80")
     phone.click("Save mark")
     expect not phone.is_visible("Not saved")
-    expect places(cup)
+    expect cup.places()
       == if sams.missed_steps.is_empty() {
         ["1 ann 80 76", "2 bo 60 56"]
       } else {
@@ -74,14 +73,14 @@ test "a strike-out there needs a choice even with no tick, and Wrong student giv
     office.click("Strike out this mark")
     office.type("Reason", "That was Bo")
     office.click("Strike out")
-    expect log_lines(cup).is_empty()
+    expect cup.log_lines().is_empty()
 
     office.click("Wrong student")
     office.click("Strike out")
     wait(2s)
     expect phone.value(mark_field) == "20" and not phone.screen().contains("retake")
     phone.click("Save mark")
-    expect places(cup) == ["1 bo 60 56", "2 ann 20 16"]
+    expect cup.places() == ["1 bo 60 56", "2 ann 20 16"]
   })
 }
 
@@ -102,7 +101,7 @@ test "an examiner who strikes out their own mark has a fresh sheet at once" with
 
     phone.type(mark_field, "80")
     phone.click("Save mark")
-    expect places(cup)[0] == "1 ann 80 76"
+    expect cup.places()[0] == "1 ann 80 76"
   })
 }
 
@@ -119,7 +118,7 @@ test "an old sheet that's sent along with the strike-out is refused, whichever c
       }
     }))
 
-    expect replies.map(reply => reply.status()) == [200, 400] and places(cup)[0] == "0 ann 0 0"
+    expect replies.map(reply => reply.status()) == [200, 400] and cup.places()[0] == "0 ann 0 0"
   })
 }
 
@@ -159,7 +158,7 @@ test "no button saves an earlier attempt's sheet, wherever its examiner was" wit
       if phone.is_visible("Continue here") { phone.click("Continue here") }
       phone.click("Save mark")
       wait(1m)
-      expect places(cup)[0] == "0 ann 0 0" and phone.has_text(css("main"), "retake")
+      expect cup.places()[0] == "0 ann 0 0" and phone.has_text(css("main"), "retake")
     }
   })
 }

@@ -2,10 +2,10 @@
 import tasks
 import test_tabs { BrowserTab, css }
 import server/scenarios { kill, start, wait }
-import ./cup { column }
-import ./jury { lapse, places }
+import ./jury
 import ./main { play }
 import ./marking { SheetForm }
+import ./scene { column, lapse }
 import ./students
 
 with scenarios
@@ -101,14 +101,14 @@ test "one examiner's tick is a missed step, and a chief is told of disagreement"
   play(() => {
     cup = jury.after_anns_lapse()
     office = cup.open(cup.chief, "/standings")
-    expect places(cup) == ["1 bo 62 65", "2 ann 83 86"]
+    expect cup.places() == ["1 bo 62 65", "2 ann 83 86"]
     expect office.texts(css("td .success, td .danger")) == ["Safe", "Missed 1"]
     expect flags_in_row(office, 1).is_empty() and flags_in_row(office, 2) == ["Ticks differ"]
 
-    jury.correct(cup, cup.sam, cup.bo, SheetForm { mark: 60 }, SheetForm { mark: 61 })
-    jury.correct(cup, cup.sam, cup.ann, SheetForm { mark: 76 }, SheetForm { ..lapse, mark: 76 })
+    cup.correct(cup.sam, cup.bo, SheetForm { mark: 60 }, SheetForm { mark: 61 })
+    cup.correct(cup.sam, cup.ann, SheetForm { mark: 76 }, SheetForm { ..lapse, mark: 76 })
     wait(2s)
-    expect places(cup) == ["1 bo 62.5 65.5", "2 ann 83 86"]
+    expect cup.places() == ["1 bo 62.5 65.5", "2 ann 83 86"]
     expect office.texts(css("td .success, td .danger")) == ["Safe", "Missed 1"]
     expect flags_in_row(office, 1) == ["Marks differ"] and flags_in_row(office, 2).is_empty()
 
@@ -145,6 +145,6 @@ test "of three examiners who mark a student at once, two are accepted" {
       simulate(only: [], () => tasks.map_index(3, i => examiners[i].client.post_call(marking)))
     expect replies.map(reply => reply.status()).sorted() == [200, 200, 400]
     refused = replies.find_where(reply => reply.status() == 400) else panic("one was")
-    expect places(cup)[0] == ["1 ann 50 55", "1 ann 50 48", "1 ann 50 53"][refused]
+    expect cup.places()[0] == ["1 ann 50 55", "1 ann 50 48", "1 ann 50 53"][refused]
   })
 }

@@ -2,7 +2,7 @@ import calls { Edit }
 import test_tabs { css, in_row }
 import server/scenarios { wait }
 import ./contests { details_of }
-import ./cup { Actor, Cup, column, fully_marked }
+import ./cup { fully_marked }
 import ./demonstration
 import ./heat
 import ./jury
@@ -11,6 +11,7 @@ import ./panel
 import ./people
 import ./progress
 import ./rows { UserName }
+import ./scene { Actor, Cup, column, lapse }
 import ./standings
 import ./account
 
@@ -28,8 +29,8 @@ fn logged(cup: Cup) -> List<LogEntry> {
 test "a chief reads a student's marks, strikes one out, and sees each correction" with test_tabs {
   play(() => {
     cup = fully_marked()
-    lapse = SheetForm { mark: 49, missed_steps: ["Washes hands"] }
-    change = Edit.of<SheetForm?>(lapse, SheetForm { mark: 44 })
+    cys = SheetForm { mark: 49, missed_steps: ["Washes hands"] }
+    change = Edit.of<SheetForm?>(cys, SheetForm { mark: 44 })
     _ = cup.eve.client.send(Server.marking.save(cup.turn(cup.cy, cup.dressing), change))
 
     tab = cup.open(cup.chief, "/standings")
@@ -137,8 +138,8 @@ test "a strike-out removes only its own mark and ticks, and the form says so" wi
     expect raw_marks(cup, cup.bo) == [70] and column(office, 4) == ["", "1 of 2"]
     cup.mark(lee, cup.bo, cup.injection, 83)
     wait(2s)
-    expect jury.places(cup)[0] == "1 bo 76.5 81.5" and column(office, 3)[0] == "Safe"
-    expect jury.log_lines(cup) == [
+    expect cup.places()[0] == "1 bo 76.5 81.5" and column(office, 3)[0] == "Safe"
+    expect cup.log_lines() == [
       "bo #2 at Injection: eve's 80 (missed: Checks identity) → struck out as “Wrong student” (I'm his tutor)",
     ]
   })
@@ -147,7 +148,7 @@ test "a strike-out removes only its own mark and ticks, and the form says so" wi
 test "a strike-out there isn't a retake, or of a colleague's mark" {
   play(() => {
     cup = jury.after_anns_lapse()
-    (turn, eves) = (cup.turn(cup.ann, cup.injection), cup.eve.seen_giving(jury.lapse))
+    (turn, eves) = (cup.turn(cup.ann, cup.injection), cup.eve.seen_giving(lapse))
     for client in [cup.eve.client, cup.chief] {
       expect client.send(Server.corrections.strike_out(turn, eves, "Again", :retake)) fails e
         and e.kind is :forbidden

@@ -1,39 +1,13 @@
-// The contest that most scenes share. It's marked out of 50, and has two stations.
-import calls { Edit, ExportCall, Seen }
-import test_tabs { BrowserTab, css }
-import server/scenarios { TestClient }
-import ../share/roles { Role }
+// The contest that most scenes share. It's marked out of 50, and has two stations. Eve examines at
+// both, and Sam at the injection alone.
+import calls
+import server/scenarios
 import ./account { signed_in }
 import ./contests { details_of }
-import ./corrections { GivenMark }
-import ./marking { SheetForm, Turn }
-import ./panel { Post }
-import ./people { invited }
-import ./progress { Decision }
-import ./rows { Mark }
+import ./panel
+import ./scene { Actor, Cup }
 import ./stations { StationForm }
 import ./students
-import ./demonstration
-
-pub data Actor { client: TestClient, id: Text }
-
-pub fn Actor.new(name: Str, role: Role = :student) -> Actor {
-  (client, id) = invited(name, role)
-  Actor { client, id }
-}
-
-// Eve examines at both stations, and Sam at the injection alone. Ann, Bo and Cy are the students.
-pub data Cup {
-  id: Text,
-  chief: TestClient,
-  injection: Text,
-  dressing: Text,
-  eve: Actor,
-  sam: Actor,
-  ann: Actor,
-  bo: Actor,
-  cy: Actor,
-}
 
 pub fn prepared() -> Cup {
   chief = signed_in("chief")
@@ -68,92 +42,31 @@ pub fn at_demonstration() -> Cup {
 
 pub fn at_stations() -> Cup {
   cup = at_demonstration()
-  cup.finish_demonstration()
+  finish_demonstration(cup)
   cup.advance()
   cup
 }
 
 pub fn fully_marked() -> Cup {
   cup = at_stations()
-  cup.mark_everyone()
+  mark_everyone(cup)
   cup
 }
 
 // Eve is generous by 4, and Sam is strict by 5.
-pub fn Cup.finish_demonstration(self) {
-  @mark_demonstration(@eve, 34)
-  @mark_demonstration(@sam, 25)
-  @set_true_mark(30)
+pub fn finish_demonstration(cup: Cup) {
+  cup.mark_demonstration(cup.eve, 34)
+  cup.mark_demonstration(cup.sam, 25)
+  cup.set_true_mark(30)
 }
 
 // Ann's raw marks beat Bo's, but his adjusted marks beat hers. Cy has the most points, with one
 // mark that stops at the maximum, but missed a safety step.
-pub fn Cup.mark_everyone(self) {
-  @mark(@eve, @ann, @injection, 42)
-  @mark(@eve, @ann, @dressing, 33)
-  @mark(@sam, @bo, @injection, 37)
-  @mark(@eve, @bo, @dressing, 31)
-  @mark(@sam, @cy, @injection, 48)
-  @mark(@eve, @cy, @dressing, 49, missed: ["Washes hands"])
-}
-
-pub fn Cup.decision(self) -> Seen<Decision> {
-  Seen.of(@chief.send(Server.progress.of_contest(@id)).decision)
-}
-
-pub fn Cup.advance(self) { @chief.send(Server.progress.advance(@id, @decision())) }
-
-pub fn Cup.post(self, examiner: Actor, station_id: Str, is_posted: Bool = true) {
-  post = Post { contest_id: @id, examiner_id: examiner.id, station_id }
-  @chief.send(Server.panel.set_posted(post, is_posted))
-}
-
-pub fn Cup.set_true_mark(self, mark: Mark) {
-  _ = @chief.send(Server.demonstration.set_true_mark(@id, Edit.of<Mark?>(none, mark)))
-}
-
-pub fn Cup.mark_demonstration(self, examiner: Actor, mark: Mark) {
-  examiner.client.send(Server.demonstration.enter_mark(@id, mark))
-}
-
-pub fn Cup.turn(self, student: Actor, station_id: Str) -> Turn {
-  Turn { contest_id: @id, student_id: student.id, station_id }
-}
-
-pub fn Cup.marking(
-  self,
-  student: Actor,
-  station_id: Str,
-  mark: Mark,
-  missed: List<Text> = [],
-  retakes: Int = 0,
-) -> ExportCall<SheetForm?> {
-  sheet = SheetForm { mark, missed_steps: missed }
-  Server.marking.save(@turn(student, station_id), Edit.of<SheetForm?>(none, sheet), retakes)
-}
-
-pub fn Cup.mark(
-  self,
-  examiner: Actor,
-  student: Actor,
-  station_id: Str,
-  mark: Mark,
-  missed: List<Text> = [],
-  retakes: Int = 0,
-) {
-  _ = examiner.client.send(@marking(student, station_id, mark, missed, retakes))
-}
-
-// What someone saw who is striking out this examiner's mark.
-pub fn Actor.seen_giving(self, sheet: SheetForm) -> Seen<GivenMark> {
-  Seen.of(GivenMark { examiner_id: @id, sheet })
-}
-
-pub fn Cup.open(self, client: TestClient, path: Str = "") -> BrowserTab {
-  client.open_tab("/contests/{@id}{path}")
-}
-
-// The cells of a table's column, which is counted from 1.
-pub fn column(tab: BrowserTab, number: Int) -> List<Text> {
-  tab.texts(css("tbody td:nth-child({number})"))
+pub fn mark_everyone(cup: Cup) {
+  cup.mark(cup.eve, cup.ann, cup.injection, 42)
+  cup.mark(cup.eve, cup.ann, cup.dressing, 33)
+  cup.mark(cup.sam, cup.bo, cup.injection, 37)
+  cup.mark(cup.eve, cup.bo, cup.dressing, 31)
+  cup.mark(cup.sam, cup.cy, cup.injection, 48)
+  cup.mark(cup.eve, cup.cy, cup.dressing, 49, missed: ["Washes hands"])
 }

@@ -4,9 +4,10 @@ import time
 import server/saved_state
 import server/scenarios { TestClient, wait }
 import ./contests { details_of }
-import ./cup { Actor, Cup, at_demonstration, at_stations, column, prepared }
+import ./cup { at_demonstration, at_stations, finish_demonstration, mark_everyone, prepared }
 import ./heat
 import ./main { play }
+import ./scene { Actor, Cup, column }
 
 with scenarios
 
@@ -158,7 +159,7 @@ test "once the true mark is set, only someone who has marked joins the panel" {
 test "the true mark isn't set for an empty panel, but can be corrected for one" {
   play(() => {
     (cup, is_set) = (at_demonstration(), each(true, false))
-    if is_set { cup.finish_demonstration() }
+    if is_set { finish_demonstration(cup) }
     for it in [cup.eve, cup.sam] { cup.chief.send(Server.panel.remove(cup.id, it.id)) }
     if is_set {
       _ = cup.chief.send(Server.demonstration.set_true_mark(cup.id, Edit.of<Mark?>(30, 31)))
@@ -259,7 +260,7 @@ test "an examiner confirms their mark, and later sees their gap" with test_tabs 
     expect tab.is_visible("Your mark of 25 is locked in") and not tab.is_visible("True mark")
     expect tab.has_text(css(".notice"), "Keep marking just as you did on the demonstration.")
 
-    cup.mark_everyone()
+    mark_everyone(cup)
     cup.advance()
     wait(2s)
     expect tab.is_visible("On the demonstration, you were strict by 5")

@@ -7,16 +7,14 @@ import ../share/bidi { isolated }
 import ../share/section { Section }
 import ./contests { Details }
 import ./corrections
-import ./cup { Actor, Cup }
 import ./gala
 import ./heat
-import ./jury
 import ./main { play }
 import ./marking { SheetForm }
-import ./names { rename }
 import ./panel
 import ./people
 import ./rows { Title, UserName }
+import ./scene { Actor, Cup, seen_attempt }
 import ./students
 import ./stations { StationForm }
 import ./account
@@ -55,18 +53,18 @@ fn with_corrections() -> Cup {
   was = copy cup.chief.send(Server.stations.list(cup.id))[0].form
   retitling = Edit.of(was, StationForm { ..was, title: "الحقن" })
   _ = cup.chief.send(Server.stations.update(cup.id, cup.injection, retitling))
-  rename(cup.ann, "Ann\u{202e}")
+  cup.ann.rename("Ann\u{202e}")
   heat.open_stations(cup)
   cup.mark(cup.eve, cup.ann, cup.injection, 42)
   cup.mark(cup.eve, cup.bo, cup.injection, 60)
-  jury.correct(cup, cup.eve, cup.ann, SheetForm { mark: 42 }, SheetForm { mark: 24 })
-  jury.correct(cup, cup.eve, cup.bo, SheetForm { mark: 60 }, SheetForm { mark: 12 })
+  cup.correct(cup.eve, cup.ann, SheetForm { mark: 42 }, SheetForm { mark: 24 })
+  cup.correct(cup.eve, cup.bo, SheetForm { mark: 60 }, SheetForm { mark: 12 })
   cup
 }
 
 test "an Arabic title and a name with an override don't turn the log around" with test_tabs {
   play(() => {
-    lines = jury.log_lines(with_corrections())
+    lines = with_corrections().log_lines()
     expect lines.map(it => outline(it) else "turned around")
       == ["bo #2 at …: 60 → 12", "… #1 at …: 42 → 24"]
     expect lines.all(it => it.contains("الحقن")) and lines[1].contains("Ann")
@@ -106,7 +104,7 @@ test "a form's notice of a change on another device stays in order" with test_ta
     cup = heat.prepared()
     tab = cup.ann.client.open_tab("/account")
     tab.type("Name", "Annie")
-    rename(cup.ann, "Ann\u{202e}")
+    cup.ann.rename("Ann\u{202e}")
     wait(2s)
     tab.click("Save name")
     shown = tab.screen()
@@ -195,7 +193,7 @@ fn prepared_with(ending: Str) -> (Cup, Actor) {
   _ = cup.chief.send(Server.contests.update(cup.id, retitling))
   chief = Actor { client: cup.chief, id: "" }
   for i, person in [chief, cup.eve, cup.sam, lee, cup.ann, cup.bo, cup.cy] {
-    rename(person, name_of("{i}{ending}"))
+    person.rename(name_of("{i}{ending}"))
   }
 
   (cup, lee)
@@ -285,21 +283,23 @@ test "nothing that's typed moves what's beside it from the demonstration to the 
 // Logs one of each kind of entry, and leaves a step kept against Ann at the dressing.
 fn fill_log(cup: Cup, ending: Str) {
   reason = rows.Reason.of("r{ending}") else panic("it's short")
-  lapse = SheetForm { mark: 24, missed_steps: ["s{ending}"] }
+  ticked = SheetForm { mark: 24, missed_steps: ["s{ending}"] }
   (anns, bos) = (cup.turn(cup.ann, cup.dressing), cup.turn(cup.bo, cup.injection))
   for retakes in 0..2 {
-    cup.mark(cup.eve, cup.ann, cup.dressing, lapse.mark, lapse.missed_steps, retakes)
-    cup.chief.send(Server.corrections.strike_out(anns, cup.eve.seen_giving(lapse), reason, :retake))
+    cup.mark(cup.eve, cup.ann, cup.dressing, ticked.mark, ticked.missed_steps, retakes)
+    cup.chief.send(
+      Server.corrections.strike_out(anns, cup.eve.seen_giving(ticked), reason, :retake)
+    )
     if retakes > 0 { continue }
     kept = copy cup.chief.send(Server.standings.of_student(cup.id, cup.ann.id)).kept[0]
     cup.chief.send(Server.corrections.clear_kept_steps(anns, Seen.of(kept.revision), reason))
   }
 
   for examiner in [cup.eve, cup.sam] { cup.mark(examiner, cup.bo, cup.injection, 42) }
-  jury.correct(cup, cup.eve, cup.bo, SheetForm { mark: 42 }, lapse)
+  cup.correct(cup.eve, cup.bo, SheetForm { mark: 42 }, ticked)
   cup.chief.send(
     Server.corrections.strike_out(bos, cup.sam.seen_giving(SheetForm { mark: 42 }), reason)
   )
-  cup.chief.send(Server.corrections.accept(bos, jury.seen_attempt(cup.chief, bos), reason))
-  cup.chief.send(Server.corrections.order_retake(bos, jury.seen_attempt(cup.chief, bos), reason))
+  cup.chief.send(Server.corrections.accept(bos, seen_attempt(cup.chief, bos), reason))
+  cup.chief.send(Server.corrections.order_retake(bos, seen_attempt(cup.chief, bos), reason))
 }

@@ -3,14 +3,14 @@
 import calls { Edit, ExportCall, Seen }
 import server/scenarios
 import ./corrections
-import ./cup { Actor, Cup, at_demonstration }
-import ./jury
+import ./cup { at_demonstration, finish_demonstration }
 import ./main { play }
 import ./marking { SheetForm, Turn }
 import ./panel
 import ./progress
 import ./results { PrizeView }
 import ./rows { Grounds }
+import ./scene { Actor, Cup, seen_attempt }
 import ./standings { Line }
 
 table Judge | gap: Int {
@@ -237,12 +237,12 @@ fn is_accepted(cup: Cup, judges: [Actor], model: Model, step: Step) -> Bool {
     }
     :retake(pupil, skill) => {
       turn = turn_of(cup, pupil, skill)
-      seen = jury.seen_attempt(cup.chief, turn)
+      seen = seen_attempt(cup.chief, turn)
       cup.chief.post_call(Server.corrections.order_retake(turn, seen, "Again"))
     }
     :accept(pupil, skill) => {
       turn = turn_of(cup, pupil, skill)
-      seen = jury.seen_attempt(cup.chief, turn)
+      seen = seen_attempt(cup.chief, turn)
       cup.chief.post_call(Server.corrections.accept(turn, seen, "Called away"))
     }
     :clear(pupil, skill) => {
@@ -313,9 +313,9 @@ fn opened(jury_size: JurySize) -> (Cup, List<Actor>) {
   cup.chief.send(Server.panel.add(cup.id, [lee.id]))
   cup.post(lee, cup.injection)
   for judge in [cup.sam, lee] { cup.post(judge, cup.dressing) }
-  jury.set_examiners(cup, jury_size)
+  cup.set_examiners(jury_size)
   cup.mark_demonstration(lee, 30)
-  cup.finish_demonstration()
+  finish_demonstration(cup)
   cup.advance()
   judges: List<Actor> = [cup.eve, cup.sam, lee]
   (cup, judges)

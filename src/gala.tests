@@ -3,9 +3,9 @@
 // and 0. Adjusted, Ann has 86.5 and 70, Bo has 85 and 75, and Cy has 60 and 80.
 import ./account { signed_in }
 import ./contests { Details, details_of }
-import ./cup { Actor, Cup }
 import ./panel
 import ./rows { Title }
+import ./scene { Actor, Cup }
 import ./stations { StationForm }
 import ./students
 

@@ -2,7 +2,8 @@
 // the injection, has one safety step. Ann is number 1, Bo is number 2, and Cy hasn't entered.
 import calls { Edit, Seen }
 import ./contests { Details, details_of }
-import ./cup { Cup }
+import ./cup
+import ./scene { Cup }
 import ./stations { StationForm }
 import ./students
 

@@ -1,9 +1,10 @@
 import tasks
 import test_tabs { BrowserTab, css }
 import server/scenarios { wait }
-import ./cup { Actor, Cup, at_demonstration, at_stations }
+import ./cup { at_demonstration, at_stations }
 import ./main { play }
 import ./people
+import ./scene { Actor, Cup }
 
 with scenarios
 

@@ -1,9 +1,8 @@
 import calls { Edit }
 import test_tabs { css }
 import server/scenarios { TestClient, kill, start }
-import ./account
 import ./contests { details_of }
-import ./cup { Actor, Cup, at_demonstration, column, fully_marked }
+import ./cup { at_demonstration, finish_demonstration, fully_marked, mark_everyone }
 import ./corrections
 import ./demonstration
 import ./heat
@@ -13,15 +12,11 @@ import ./panel
 import ./people
 import ./progress
 import ./results
+import ./scene { Cup, column }
 import ./standings
 import ./students
 
 with scenarios
-
-pub fn rename(actor: Actor, name: UserName) {
-  was = UserName.of(actor.client.send(Server.account.me()).name) else panic("it was saved as one")
-  _ = actor.client.send(Server.account.rename(Edit.of(was, name)))
-}
 
 test "a winner's new name shows on their account and in a new contest, but not in the results"
     with test_tabs {
@@ -29,9 +24,9 @@ test "a winner's new name shows on their account and in a new contest, but not i
     cup = heat.at_stations()
     cup.mark(cup.eve, cup.ann, cup.injection, 80)
     cup.mark(cup.eve, cup.bo, cup.injection, 90)
-    rename(cup.bo, "ann")
+    cup.bo.rename("ann")
     cup.advance()
-    rename(cup.bo, "Zed")
+    cup.bo.rename("Zed")
     kill()
     start([])
 
@@ -84,17 +79,17 @@ fn expect_fixed_names(steps: [Step]) {
     dee = copy cup.chief.send(Server.people.outside(cup.id))[0]
     cup.chief.send(Server.students.add(cup.id, [dee.id]))
     cup.chief.send(Server.students.set_withdrawn(cup.id, dee.id, true))
-    cup.finish_demonstration()
+    finish_demonstration(cup)
     cup.advance()
-    cup.mark_everyone()
+    mark_everyone(cup)
     correcting = Edit.of<SheetForm?>(SheetForm { mark: 31 }, SheetForm { mark: 32 })
     _ = cup.eve.client.send(Server.marking.save(cup.turn(cup.bo, cup.dressing), correcting))
 
     for i, step in steps {
       before = replies(cup)
       match step {
-        :rename_student => rename(cup.bo, "Zed {i}")
-        :rename_examiner => rename(cup.eve, "Zed {i}")
+        :rename_student => cup.bo.rename("Zed {i}")
+        :rename_examiner => cup.eve.rename("Zed {i}")
         :invite_again => cup.chief.send(Server.people.invite("Zed {i}", dee.email, :student))
         :release => _ = cup.chief.post_call(Server.progress.advance(cup.id, cup.decision()))
       }

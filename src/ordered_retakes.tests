@@ -2,12 +2,12 @@
 import tasks
 import test_tabs { BrowserTab, css }
 import server/scenarios { wait }
-import ./cup { Actor, Cup }
 import ./heat
-import ./jury { lapse, log_lines, places, retaking }
+import ./jury
 import ./main { play }
 import ./marking { SheetForm }
 import ./progress
+import ./scene { Actor, Cup, lapse }
 import ./standings
 
 with scenarios
@@ -18,37 +18,37 @@ test "only a chief orders a retake, which takes both marks and keeps the step" w
   play(() => {
     cup = jury.after_anns_lapse()
     for person in [cup.sam, cup.eve, cup.ann, Actor("carl", :chief)] {
-      expect person.client.send(retaking(cup, cup.ann)) fails e and e.kind is :forbidden
+      expect person.client.send(cup.retaking(cup.ann)) fails e and e.kind is :forbidden
     }
 
     office = cup.open(cup.chief, "/standings/{cup.ann.id}")
     office.click("Order a retake")
     expect office.count(css("dialog .alert")) == 0
     office.click("Order the retake")
-    expect places(cup) == ["1 bo 62 65", "2 ann 83 86"]
+    expect cup.places() == ["1 bo 62 65", "2 ann 83 86"]
     office.type("Reason", "The dummy broke")
     office.click("Order the retake")
-    expect places(cup) == ["1 bo 62 65", "0 ann 0 0"] and not office.is_visible("Order the retake")
+    expect cup.places() == ["1 bo 62 65", "0 ann 0 0"] and not office.is_visible("Order the retake")
     expect cup.open(cup.ann.client).is_visible("Stations done: 0 of 1")
-    expect log_lines(cup) == [
+    expect cup.log_lines() == [
       "ann #1 at Injection: eve's 90 (missed: Checks identity), sam's 76 → retake ordered (The dummy broke)",
     ]
 
     cup.mark(cup.eve, cup.ann, cup.injection, 94, retakes: 1)
     cup.mark(cup.sam, cup.ann, cup.injection, 80, retakes: 1)
-    expect places(cup) == ["1 bo 62 65", "2 ann 87 90"] and office.is_visible(earlier)
+    expect cup.places() == ["1 bo 62 65", "2 ann 87 90"] and office.is_visible(earlier)
     office.click("Clear these steps")
     office.type("Reason", "It was the dummy's fault")
     office.click("Clear")
-    expect places(cup) == ["1 ann 87 90", "2 bo 62 65"]
+    expect cup.places() == ["1 ann 87 90", "2 bo 62 65"]
   })
 }
 
 test "a step that both examiners ticked is kept once, and a safe retake keeps none" {
   play(() => {
     cup = jury.after_anns_lapse()
-    jury.correct(cup, cup.sam, cup.ann, SheetForm { mark: 76 }, lapse)
-    for student in [cup.ann, cup.bo] { cup.chief.send(retaking(cup, student)) }
+    cup.correct(cup.sam, cup.ann, SheetForm { mark: 76 }, lapse)
+    for student in [cup.ann, cup.bo] { cup.chief.send(cup.retaking(student)) }
     listed = cup.chief.send(Server.standings.list(cup.id)).students
     expect listed.map(it => it.kept.map(line => line.miss.steps.join("; ")))
       == [["Checks identity"], []]
@@ -58,14 +58,14 @@ test "a step that both examiners ticked is kept once, and a safe retake keeps no
 test "a retake isn't ordered unseen, or twice" with test_tabs {
   play(() => {
     (cup, _) = jury.at_stations()
-    before_any_mark = retaking(cup, cup.ann)
+    before_any_mark = cup.retaking(cup.ann)
     cup.mark(cup.eve, cup.ann, cup.injection, 90)
     expect cup.chief.send(before_any_mark) fails e and e.code == "changed_elsewhere"
 
-    unmarked = retaking(cup, cup.bo)
+    unmarked = cup.retaking(cup.bo)
     cup.chief.send(unmarked)
     expect cup.chief.send(unmarked) fails e and e.code == "changed_elsewhere"
-    expect log_lines(cup) == ["bo #2 at Injection: no marks → retake ordered (The dummy broke)"]
+    expect cup.log_lines() == ["bo #2 at Injection: no marks → retake ordered (The dummy broke)"]
   })
 }
 
@@ -74,14 +74,14 @@ test "where one examiner marks, a retake is still a strike-out" with test_tabs {
     cup = heat.at_stations()
     cup.mark(cup.eve, cup.ann, cup.injection, 90)
     expect not cup.open(cup.chief, "/standings/{cup.ann.id}").is_visible("Order a retake")
-    expect cup.chief.send(retaking(cup, cup.ann)) fails e and e.message.contains("strike out")
+    expect cup.chief.send(cup.retaking(cup.ann)) fails e and e.message.contains("strike out")
   })
 }
 
 test "a retake and the release can't both go through at once" {
   play(() => {
     cup = jury.after_anns_lapse()
-    both = [retaking(cup, cup.ann), Server.progress.advance(cup.id, cup.decision())]
+    both = [cup.retaking(cup.ann), Server.progress.advance(cup.id, cup.decision())]
     replies = simulate(only: [], () => tasks.map_index(2, i => cup.chief.post_call(both[i])))
     expect replies.count(reply => reply.status() == 200) == 1
     expect replies.all(reply => reply.status() < 500)
@@ -144,7 +144,7 @@ test "such a sheet doesn't come back as the new attempt's" with test_tabs {
     phone = begin_sheet(cup, cup.sam)
     is_away = each(true, false)
     if is_away { phone.click(css("a.back")) }
-    cup.chief.send(retaking(cup, cup.ann))
+    cup.chief.send(cup.retaking(cup.ann))
     wait(2s)
     if is_away { phone.click(css(".queue li:first-child a")) } else { phone.reload() }
     expect_fresh_sheet_is_saved(cup, phone)
@@ -155,7 +155,7 @@ test "a correction that was begun before the retake is refused too" with test_ta
   play(() => {
     cup = jury.after_anns_lapse()
     phone = begin_sheet(cup, cup.sam)
-    cup.chief.send(retaking(cup, cup.ann))
+    cup.chief.send(cup.retaking(cup.ann))
     wait(5s)
     for _ in 0..3 { phone.click("Save mark") }
     expect phone.is_visible("Start a fresh sheet") and anns_marks(cup).is_empty()
@@ -168,7 +168,7 @@ test "a sheet for a retake keeps its ticks through a reload" with test_tabs {
   play(() => {
     (cup, _) = jury.at_stations()
     phone = cup.open(cup.sam.client, "/marking/{cup.injection}/{cup.ann.id}")
-    cup.chief.send(retaking(cup, cup.ann))
+    cup.chief.send(cup.retaking(cup.ann))
     wait(2s)
     phone.click("Start a fresh sheet")
     phone.click("Checks identity")
@@ -183,7 +183,7 @@ test "of a mark and a retake that are sent at once, only one goes through" {
   play(() => {
     (cup, _) = jury.at_stations()
     cup.mark(cup.eve, cup.ann, cup.injection, 90)
-    ordering = retaking(cup, cup.ann)
+    ordering = cup.retaking(cup.ann)
     replies = simulate(only: [], () => tasks.map_index(2, i => {
       if i == 0 {
         cup.chief.post_call(ordering)

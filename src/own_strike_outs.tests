@@ -2,10 +2,10 @@
 import test_tabs { BrowserTab, css }
 import server/scenarios { wait }
 import ./corrections
-import ./cup { Cup }
-import ./jury { lapse, log_lines, places }
+import ./jury
 import ./main { play }
 import ./rows { ExaminerCount }
+import ./scene { Cup, lapse }
 import ./standings
 
 with scenarios
@@ -46,7 +46,7 @@ test "a strike-out waits until a tick is saved or discarded" with test_tabs {
     phone.click("Checks identity")
     phone.click("Strike out this mark")
     expect phone.is_visible(save_first) and phone.count(css("dialog form")) == 0
-    expect places(cup) == ["1 ann 90 86", "2 bo 60 56"] and log_lines(cup).is_empty()
+    expect cup.places() == ["1 ann 90 86", "2 bo 60 56"] and cup.log_lines().is_empty()
 
     phone.click("Back to the sheet")
     phone.click(if is_saved { "Save mark" } else { "Discard changes" })
@@ -56,10 +56,10 @@ test "a strike-out waits until a tick is saved or discarded" with test_tabs {
     phone.type("Mark, out of 100", "94")
     phone.click("Save mark")
     if is_saved {
-      expect places(cup) == ["1 bo 60 56", "2 ann 94 90"]
+      expect cup.places() == ["1 bo 60 56", "2 ann 94 90"]
       expect kept_against_ann(cup) == ["Checks identity"]
     } else {
-      expect places(cup) == ["1 ann 94 90", "2 bo 60 56"]
+      expect cup.places() == ["1 ann 94 90", "2 bo 60 56"]
     }
   })
 }
@@ -81,12 +81,12 @@ test "where two mark, a ticked mark isn't struck out to make way for a retake" w
     phone = anns_sheet(cup)
     strike_out(phone, "Retake")
     expect phone.is_visible("A chief examiner must order a retake here, so this mark stays.")
-    expect places(cup) == ["1 bo 60 63", "2 ann 83 86"] and log_lines(cup).is_empty()
+    expect cup.places() == ["1 bo 60 63", "2 ann 83 86"] and cup.log_lines().is_empty()
 
-    cup.chief.send(jury.retaking(cup, cup.ann))
+    cup.chief.send(cup.retaking(cup.ann))
     cup.mark(cup.eve, cup.ann, cup.injection, 94, retakes: 1)
     cup.mark(cup.sam, cup.ann, cup.injection, 80, retakes: 1)
-    expect places(cup) == ["1 bo 60 63", "2 ann 87 90"]
+    expect cup.places() == ["1 bo 60 63", "2 ann 87 90"]
     expect kept_against_ann(cup) == ["Checks identity"]
   })
 }
@@ -95,12 +95,12 @@ test "there, Wrong student takes only that mark and its tick" with test_tabs {
   play(() => {
     cup = with_shared_lapse()
     strike_out(anns_sheet(cup), "Wrong student")
-    expect log_lines(cup) == [
+    expect cup.log_lines() == [
       "ann #1 at Injection: eve's 90 (missed: Checks identity) → struck out as “Wrong student” (The dummy broke)",
     ]
 
     cup.mark(cup.eve, cup.ann, cup.injection, 94)
-    expect places(cup) == ["1 ann 85 88", "2 bo 60 63"]
+    expect cup.places() == ["1 ann 85 88", "2 bo 60 63"]
   })
 }
 
@@ -110,7 +110,7 @@ test "there, a chief isn't asked to choose, and nor is an examiner with no tick"
     phone = cup.open(cup.sam.client, "/marking/{cup.injection}/{cup.ann.id}")
     strike_out(phone, "Retake")
     strike_out(cup.open(cup.chief, "/standings/{cup.ann.id}"), "Retake")
-    expect log_lines(cup) == [
+    expect cup.log_lines() == [
       "ann #1 at Injection: eve's 90 (missed: Checks identity) → struck out (The dummy broke)",
       "ann #1 at Injection: sam's 76 → struck out (The dummy broke)",
     ]

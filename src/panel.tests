@@ -1,9 +1,10 @@
 import calls { Seen }
 import test_tabs { css }
 import server/scenarios
-import ./cup { Actor, prepared }
+import ./cup { prepared }
 import ./main { play }
 import ./contests
+import ./scene { Actor }
 
 with scenarios
 

@@ -1,14 +1,15 @@
 import tasks
-import test_tabs { open_tab }
+import test_tabs
 import server/scenarios { TestClient, anonymous, checkpoint }
 import ./account { joined, mailed_code, signed_in }
-import ./cup { at_demonstration, column, prepared }
+import ./cup { at_demonstration, finish_demonstration, mark_everyone, prepared }
 import ./main { play }
 import ./people
 import ./reset
 import ../share/roles { Role }
 import ./panel { Post }
 import ./demonstration
+import ./scene { column }
 import ./students
 import ./results
 
@@ -185,9 +186,9 @@ test "a cancelled student holds up the release until the chief withdraws them"
   play(() => {
     (cup, (id, _)) = (at_demonstration(), invite_only("dee", :student))
     cup.chief.send(Server.students.add(cup.id, [id]))
-    cup.finish_demonstration()
+    finish_demonstration(cup)
     cup.advance()
-    cup.mark_everyone()
+    mark_everyone(cup)
     cup.chief.send(Server.people.withdraw(id))
     expect cup.open(cup.chief).is_visible("Waiting for dee #4")
     expect cup.advance() fails e and e.message.contains("Finish marking at Injection (3 of 4)")

@@ -1,14 +1,12 @@
 import test_tabs { BrowserTab, css }
 import server/scenarios { TestClient, kill, start, wait }
 import ./corrections
-import ./cup { Actor, Cup }
 import ./gala
-import ./jury
 import ./main { play }
 import ./marking { SheetForm }
-import ./names { rename }
 import ./results
 import ./rows { Title, UserName }
+import ./scene { Actor, Cup, lapse, seen_attempt }
 import ./students
 
 with scenarios
@@ -20,9 +18,7 @@ fn sent_to(client: TestClient, cup: Cup) -> List<Text> {
 }
 
 // Eve corrects her 90 for Ann at the injection, to say that Ann missed its step.
-fn tick_anns_step(cup: Cup) {
-  jury.correct(cup, cup.eve, cup.ann, SheetForm { mark: 90 }, jury.lapse)
-}
+fn tick_anns_step(cup: Cup) { cup.correct(cup.eve, cup.ann, SheetForm { mark: 90 }, lapse) }
 
 test "prizes are sent only after the release, and only to those in the contest" {
   play(() => {
@@ -46,7 +42,7 @@ test "a student who missed a safety step doesn't win over one who missed none" {
     tick_anns_step(cup)
     is_retaken = each(false, true)
     if is_retaken {
-      cup.chief.send(jury.retaking(cup, cup.ann))
+      cup.chief.send(cup.retaking(cup.ann))
       for examiner in [cup.eve, cup.sam] {
         cup.mark(examiner, cup.ann, cup.injection, 100, retakes: 1)
       }
@@ -60,7 +56,7 @@ test "a student who missed a safety step doesn't win over one who missed none" {
 test "a step that was missed at one station counts against the prize at another" {
   play(() => {
     (cup, _) = gala.fully_marked()
-    jury.correct(cup, cup.eve, cup.cy, SheetForm { mark: 64 }, jury.lapse)
+    cup.correct(cup.eve, cup.cy, SheetForm { mark: 64 }, lapse)
     cup.advance()
     expect sent_to(cup.chief, cup) == ["Injection: ann #1", "Dressing: bo #2"]
   })
@@ -70,7 +66,7 @@ test "the marks decide if every competing student missed a step" {
   play(() => {
     (cup, _) = gala.fully_marked()
     tick_anns_step(cup)
-    jury.correct(cup, cup.eve, cup.bo, SheetForm { mark: 88 }, SheetForm { ..jury.lapse, mark: 88 })
+    cup.correct(cup.eve, cup.bo, SheetForm { mark: 88 }, SheetForm { ..lapse, mark: 88 })
     cup.chief.send(Server.students.set_withdrawn(cup.id, cup.cy.id, true))
     cup.advance()
     expect sent_to(cup.chief, cup) == ["Injection: ann #1", "Dressing: bo #2"]
@@ -81,7 +77,7 @@ test "half a mark decides a prize" {
   play(() => {
     (cup, lee) = gala.fully_marked()
     (mark, winner) = each((88, "ann #1"), (90, "bo #2"))
-    jury.correct(cup, lee, cup.bo, SheetForm { mark: 86 }, SheetForm { mark })
+    cup.correct(lee, cup.bo, SheetForm { mark: 86 }, SheetForm { mark })
     cup.advance()
     expect sent_to(cup.chief, cup)[0] == "Injection: {winner}"
   })
@@ -108,7 +104,7 @@ test "everyone in the contest sees the best at each station, as soon as it's rel
     cup.advance()
     wait(2s)
 
-    expect jury.places(cup) == ["1 bo 162 160", "2 ann 157.5 156.5", "3 cy 132 140"]
+    expect cup.places() == ["1 bo 162 160", "2 ann 157.5 156.5", "3 cy 132 140"]
     for tab in tabs {
       expect tab.texts(css("main section h2"))
         == ["The first three places", "Best at each station", "How the marking works"]
@@ -126,7 +122,7 @@ test "everyone in the contest sees the best at each station, as soon as it's rel
 test "students who tie share a prize, and are listed by number" with test_tabs {
   play(() => {
     (cup, lee) = gala.fully_marked()
-    jury.correct(cup, lee, cup.bo, SheetForm { mark: 86 }, SheetForm { mark: 89 })
+    cup.correct(lee, cup.bo, SheetForm { mark: 86 }, SheetForm { mark: 89 })
     cup.advance()
     for student in [cup.ann, cup.bo] {
       tab = cup.open(student.client)
@@ -155,13 +151,11 @@ test "an accepted performance can win, and one student can win several" with tes
     cup.chief.send(
       Server.corrections.strike_out(turn, lee.seen_giving(SheetForm { mark: 60 }), "A slip")
     )
-    jury.correct(cup, cup.eve, cup.cy, SheetForm { mark: 64 }, SheetForm { mark: 95 })
-    cup.chief.send(
-      Server.corrections.accept(turn, jury.seen_attempt(cup.chief, turn), "Called away")
-    )
+    cup.correct(cup.eve, cup.cy, SheetForm { mark: 64 }, SheetForm { mark: 95 })
+    cup.chief.send(Server.corrections.accept(turn, seen_attempt(cup.chief, turn), "Called away"))
     cup.advance()
     tab = cup.open(cup.cy.client)
-    expect jury.places(cup)[0] == "1 cy 165 171"
+    expect cup.places()[0] == "1 cy 165 171"
     expect listed(tab) == ["Injection", "cy #3", "Dressing", "cy #3"]
     expect cards_that_won(tab) == ["Injection", "Dressing"]
   })
@@ -171,7 +165,7 @@ test "a prize keeps its winner's name through a rename and a restart" with test_
   play(() => {
     (cup, _) = gala.fully_marked()
     cup.advance()
-    rename(cup.ann, "Zoe")
+    cup.ann.rename("Zoe")
     kill()
     start([])
     tab = cup.open(cup.ann.client)
@@ -186,7 +180,7 @@ test "the longest title and name fit a phone" with test_tabs {
     title = Title.of("W".repeat(100)) else panic("it has the most that's allowed")
     name = UserName.of("M".repeat(100)) else panic("it has the most that's allowed")
     (cup, lee) = gala.prepared(first_station: title)
-    rename(cup.ann, name)
+    cup.ann.rename(name)
     gala.open_and_mark(cup, lee)
     cup.advance()
     for client in [cup.chief, cup.ann.client] {

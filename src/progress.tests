@@ -3,12 +3,13 @@ import test_tabs { css }
 import server/scenarios { wait }
 import ./account
 import ./contests { Details, details_of }
-import ./cup { Actor, Cup, at_demonstration, at_stations, prepared }
+import ./cup { at_demonstration, at_stations, finish_demonstration, prepared }
 import ./demonstration
 import ./jury
 import ./main { play }
 import ./people
 import ./rows { Mark, UserName }
+import ./scene { Actor, Cup }
 import ./stations { StationForm, StationView }
 
 with scenarios
@@ -33,7 +34,7 @@ test "the demonstration opens once every station has an examiner" with test_tabs
 test "the stations don't open while one has only an examiner who can't mark" with test_tabs {
   play(() => {
     cup = at_demonstration()
-    cup.finish_demonstration()
+    finish_demonstration(cup)
     tab = cup.open(cup.chief)
     cup.chief.send(
       each(
@@ -71,9 +72,9 @@ test "a station takes 1 to 5 examiners, and needs that many before it opens" wit
     tab.click("Overview")
     expect tab.is_visible("Waiting for Injection (3 of 4 examiners)")
 
-    jury.set_examiners(cup, 3)
+    cup.set_examiners(3)
     cup.advance()
-    expect jury.set_examiners(cup, 2) fails e and e.message.contains("opened")
+    expect cup.set_examiners(2) fails e and e.message.contains("opened")
   })
 }
 
@@ -106,7 +107,7 @@ test "a second press from a screen that's out of date doesn't skip a stage" {
 test "the stations don't open if a safety step went while the chief was confirming" with test_tabs {
   play(() => {
     cup = at_demonstration()
-    cup.finish_demonstration()
+    finish_demonstration(cup)
     tab = cup.open(cup.chief)
     tab.click("Open the stations")
     dressing = copy cup.chief.send(Server.stations.list(cup.id))[1].form
@@ -236,7 +237,7 @@ fn expect_opens_only_as_seen(meddlings: [Meddling]) {
     cup.chief.send(Server.panel.add(cup.id, [ida.id]))
     cup.mark_demonstration(ida, 30)
     cup.chief.send(Server.panel.remove(cup.id, ida.id))
-    cup.finish_demonstration()
+    finish_demonstration(cup)
     (seen, opening) = (what_opening_fixes(cup), Server.progress.advance(cup.id, cup.decision()))
     for meddling in meddlings { meddle(cup, ida, meddling) }
     if what_opening_fixes(cup) == seen {

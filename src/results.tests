@@ -2,9 +2,10 @@ import calls { Edit }
 import tasks
 import test_tabs { css }
 import server/scenarios { kill, start, wait }
-import ./cup { Actor, Cup, at_stations, fully_marked }
+import ./cup { at_stations, fully_marked }
 import ./main { play }
 import ./marking { SheetForm }
+import ./scene { Actor, Cup }
 import ./students
 import ./progress
 import ./corrections

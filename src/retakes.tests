@@ -2,21 +2,19 @@ import calls { Edit, Seen }
 import tasks
 import test_tabs { css }
 import server/scenarios { kill, start, wait }
-import ../share/points
 import ./corrections
-import ./cup { Actor, Cup, at_demonstration }
+import ./cup { at_demonstration, finish_demonstration }
 import ./heat
 import ./main { play }
 import ./marking { SheetForm }
 import ./progress
 import ./rows { Grounds }
+import ./scene { Actor, Cup, lapse }
 import ./standings
 import ./stations { StationForm }
 import ./students
 
 with scenarios
-
-const lapse = SheetForm { mark: 90, missed_steps: ["Checks identity"] }
 
 // Eve has given Ann 90 with the step missed, and Bo 60.
 fn after_anns_lapse() -> Cup {
@@ -24,13 +22,6 @@ fn after_anns_lapse() -> Cup {
   cup.mark(cup.eve, cup.ann, cup.injection, lapse.mark, lapse.missed_steps)
   cup.mark(cup.eve, cup.bo, cup.injection, 60)
   cup
-}
-
-fn places(cup: Cup) -> List<Text> {
-  cup.chief.send(Server.standings.list(cup.id)).students.map(it => {
-    total = it.lines.sum(line => line.score.averages?.adjusted else 0)
-    "{it.place else 0} {it.student.name} {points.shown(total)}"
-  })
 }
 
 fn strike_out(cup: Cup, examiner: Actor, sheet: SheetForm, grounds: Grounds?) {
@@ -46,7 +37,7 @@ test "a missed step isn't struck out unless someone says why" {
     for client in [cup.eve.client, cup.chief] {
       reply = client.post_call(striking)
       _ = cup.sam.client.post_call(cup.marking(cup.ann, cup.injection, 80))
-      expect places(cup) == ["1 bo 56", "2 ann 86"] and reply.status() == 400
+      expect cup.places() == ["1 bo 60 56", "2 ann 90 86"] and reply.status() == 400
     }
   })
 }
@@ -63,13 +54,18 @@ test "an examiner chooses why, and only a retake keeps the step against the stud
     expect not tab.is_checked("Retake") and not tab.is_checked("Wrong student")
     tab.type("Reason", "The dummy broke")
     tab.click("Strike out")
-    expect places(cup) == ["1 bo 56", "2 ann 86"]
+    expect cup.places() == ["1 bo 60 56", "2 ann 90 86"]
 
     tab.click(choice)
     tab.click("Strike out")
     cup.mark(cup.sam, cup.ann, cup.injection, 80, retakes: if choice == "Retake" { 1 } else { 0 })
-    expect places(cup)
-      == if choice == "Retake" { ["1 bo 56", "2 ann 90"] } else { ["1 ann 90", "2 bo 56"] }
+    expect cup.places()
+      == if choice == "Retake" {
+        ["1 bo 60 56", "2 ann 80 90"]
+      } else {
+        ["1 ann 80 90", "2 bo 60 56"]
+      }
+
     expect cup.open(cup.chief, "/standings").texts(css(".corrections li p")) == [
       "ann #1 at Injection: 90 (missed: Checks identity) → struck out as “{choice}” (The dummy broke)",
     ]
@@ -85,7 +81,7 @@ test "a kept step stays, whatever is marked or struck out later" {
     grounds = each(Grounds.wrong_student, Grounds.retake)
     strike_out(cup, cup.sam, second, grounds)
     cup.mark(cup.sam, cup.ann, cup.injection, 80, retakes: if grounds is :retake { 2 } else { 1 })
-    expect places(cup) == ["1 bo 56", "2 ann 90"]
+    expect cup.places() == ["1 bo 60 56", "2 ann 80 90"]
   })
 }
 
@@ -138,7 +134,7 @@ test "steps with the same words at two stations count as two" with test_tabs {
     dressing = copy cup.chief.send(Server.stations.list(cup.id))[1].form
     same = Edit.of(dressing, StationForm { ..dressing, safety_steps: "Checks identity" })
     _ = cup.chief.send(Server.stations.update(cup.id, cup.dressing, same))
-    cup.finish_demonstration()
+    finish_demonstration(cup)
     cup.advance()
     for station in [cup.injection, cup.dressing] {
       cup.mark(cup.eve, cup.ann, station, 40, lapse.missed_steps)
@@ -169,10 +165,10 @@ test "only a chief clears a kept step, and the log has the retake and the cleari
     tab = cup.open(cup.chief, "/standings/{cup.ann.id}")
     tab.click("Clear these steps")
     tab.click("Clear")
-    expect places(cup) == ["1 bo 56", "2 ann 90"]
+    expect cup.places() == ["1 bo 60 56", "2 ann 80 90"]
     tab.type("Reason", "Ticked by mistake")
     tab.click("Clear")
-    expect places(cup) == ["1 ann 90", "2 bo 56"] and not tab.is_visible(earlier)
+    expect cup.places() == ["1 ann 80 90", "2 bo 60 56"] and not tab.is_visible(earlier)
 
     tab.click("Standings")
     expect tab.texts(css(".corrections li p")) == [
@@ -217,6 +213,6 @@ test "a kept step lasts through a restart, and can't be cleared after the releas
     kill()
     start([])
     expect cup.chief.send(clearing(cup)) fails e and e.message.contains("released")
-    expect places(cup) == ["1 bo 56", "2 ann 90"]
+    expect cup.places() == ["1 bo 60 56", "2 ann 80 90"]
   })
 }

@@ -1,9 +1,10 @@
 import test_tabs { css }
 import server/scenarios { wait }
-import ./cup { Actor, at_stations, column, fully_marked }
+import ./cup { at_stations, fully_marked }
 import ./main { play }
 import ./people
 import ./contests
+import ./scene { Actor, column }
 
 with scenarios
 

@@ -4,11 +4,12 @@ import test_tabs { css }
 import server/scenarios
 import ../share/section { Section }
 import ./corrections
-import ./cup { Actor, Cup, at_demonstration, prepared }
+import ./cup { at_demonstration, finish_demonstration, mark_everyone, prepared }
 import ./heat
 import ./main { play }
 import ./marking { SheetForm }
 import ./rows { UserName }
+import ./scene { Actor, Cup }
 
 with scenarios
 
@@ -82,9 +83,9 @@ test "students who enter at the same moment get different numbers" {
 fn fully_marked_with_bo_as(name: UserName) -> Cup {
   cup = at_demonstration()
   _ = cup.bo.client.send(Server.account.rename(Edit.of<UserName>("bo", name)))
-  cup.finish_demonstration()
+  finish_demonstration(cup)
   cup.advance()
-  cup.mark_everyone()
+  mark_everyone(cup)
   cup
 }
 

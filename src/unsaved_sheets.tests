@@ -1,10 +1,10 @@
 // A station's queue lists the sheets that have unsaved changes on this device.
 import test_tabs { BrowserTab, css }
 import server/scenarios { wait }
-import ./cup { Actor, Cup, at_stations }
+import ./cup { at_stations }
 import ./heat
-import ./jury { places }
 import ./main { play }
+import ./scene { Actor, Cup }
 
 with scenarios
 
@@ -43,7 +43,7 @@ test "a tick that couldn't be saved is listed until it's saved or discarded" wit
     phone.set_network(:ok)
     wait(5m)
     phone.reload()
-    expect not_saved(phone) == ["1", "ann"] and places(cup) == ["1 ann 90 86", "2 bo 60 56"]
+    expect not_saved(phone) == ["1", "ann"] and cup.places() == ["1 ann 90 86", "2 bo 60 56"]
     expect not_saved(cup.open(cup.sam.client, "/marking/{cup.injection}")).is_empty()
 
     phone.click(css(".unsaved a"))
@@ -51,7 +51,7 @@ test "a tick that couldn't be saved is listed until it's saved or discarded" wit
     phone.click(ending)
     if ending != "Save mark" { phone.click(css("a.back")) }
     expect phone.is_visible("Marked (2)") and not_saved(phone).is_empty()
-    expect places(cup)
+    expect cup.places()
       == if ending == "Save mark" {
         ["1 bo 60 56", "2 ann 90 86"]
       } else {

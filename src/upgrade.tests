@@ -12,10 +12,9 @@ import test_tabs { css }
 import server/scenarios { kill, start, wait }
 import ./account { signed_in }
 import ./contests
-import ./cup { Actor, Cup, column }
-import ./jury
 import ./main { play_on }
 import ./prizes
+import ./scene { Actor, Cup, column }
 import ./stations
 
 with scenarios
@@ -127,20 +126,20 @@ const unchosen = "ann #1 at Injection: 90 → struck out (The dummy broke)"
 test "a mark that followed a strike-out with no choice can be corrected and released"
     with test_tabs {
   after_upgrade(store_before_choices, "Spring Cup", cup => {
-    expect jury.log_lines(cup) == [unchosen]
+    expect cup.log_lines() == [unchosen]
     phone = cup.open(cup.eve.client, "/marking/{cup.injection}/{cup.ann.id}")
     phone.type("Mark, out of 100", "82")
     phone.click("Save mark")
     cup.advance()
-    expect jury.places(cup) == ["1 ann 82 78", "2 bo 60 56"]
-    expect jury.log_lines(cup) == ["ann #1 at Injection: 80 → 82", unchosen]
+    expect cup.places() == ["1 ann 82 78", "2 bo 60 56"]
+    expect cup.log_lines() == ["ann #1 at Injection: 80 → 82", unchosen]
     expect cup.open(cup.ann.client).is_visible("You came 1st of 2")
   })
 }
 
 test "a contest that was released after such a strike-out reads as it did" with test_tabs {
   after_upgrade(store_before_choices, "Plate", cup => {
-    expect jury.log_lines(cup) == [unchosen]
+    expect cup.log_lines() == [unchosen]
     tab = cup.open(cup.ann.client)
     expect tab.texts(css(".stats dd")) == ["76 of 100", "80 of 100", "0"]
     expect tab.texts(css(".podium b")) == ["ann", "bo"]

@@ -1,11 +1,10 @@
 // A student's number stays whole, with its "#", whatever name is beside it.
 import test_tabs { BrowserTab, css }
 import server/scenarios
-import ./cup { Cup }
 import ./heat
 import ./main { play }
-import ./names { rename }
 import ./rows { UserName }
+import ./scene { Cup }
 import ./students
 
 with scenarios
@@ -13,7 +12,7 @@ with scenarios
 // Bo is number 24 under this name, and Ann is number 23.
 fn at_stations_with(name: Str) -> Cup {
   cup = heat.prepared()
-  rename(cup.bo, UserName.of(name) else panic("it's a name"))
+  cup.bo.rename(UserName.of(name) else panic("it's a name"))
 
   // Whoever enters gets the next number after the highest.
   for _ in 0..11 {
