@@ -93,16 +93,15 @@ fn guess_true_mark(cup: Cup, guesser: Actor) {
 
 // `two_worlds` doesn't find the right arguments for these by itself.
 fn try_other_calls(cup: Cup, outsiders: [Actor]) {
-  easing = Edit.of(
-    StationForm { title: "Dressing", safety_steps: "Washes hands" },
-    StationForm { title: "Easy" },
-  )
+  station = copy cup.chief.send(Server.stations.list(cup.id)).last() else panic("it has one")
+  easing = Edit.of(station.form, StationForm { title: "Easy" })
   (anns_turn, unmarked) =
     (cup.turn(cup.ann, cup.injection), Seen.of(Attempt { retakes: 0, marks: [] }))
   for outsider in outsiders {
     _ = outsider.client.post_call(Server.people.withdraw(cup.eve.id))
     _ = outsider.client.post_call(Server.account.rename(Edit.of<UserName>("sam", "Sam")))
-    _ = outsider.client.post_call(Server.stations.update(cup.id, cup.dressing, easing))
+    _ = outsider.client.post_call(Server.stations.update(cup.id, station.id, easing))
+    _ = outsider.client.post_call(Server.stations.remove(cup.id, Seen.of(station)))
     _ = outsider.client.post_call(Server.marking.queue(cup.id, cup.injection))
     _ = outsider.client.post_call(Server.corrections.log(cup.id))
     _ = outsider.client.post_call(
@@ -330,8 +329,8 @@ test "nothing tells a student another's marks after the release" with scenarios 
   two_worlds.run(play, worlds => {
     cup = at_stations()
     cup.chief.send(Server.students.set_withdrawn(cup.id, cup.cy.id, true))
-    cup.mark(cup.eve, cup.ann, cup.dressing, 31)
-    cup.mark(cup.eve, cup.bo, cup.dressing, 30)
+    cup.mark(cup.eve, cup.ann, cup.dressing(), 31)
+    cup.mark(cup.eve, cup.bo, cup.dressing(), 30)
     cup.mark(cup.eve, cup.ann, cup.injection, 45)
 
     // Bo comes second and wins no prize either way.
@@ -353,7 +352,7 @@ test "nothing tells a prize before the release, or its winner's mark after it" w
   two_worlds.run(play, worlds => {
     cup = at_stations()
     cup.chief.send(Server.students.set_withdrawn(cup.id, cup.cy.id, true))
-    for student in [cup.ann, cup.bo] { cup.mark(cup.eve, student, cup.dressing, 30) }
+    for student in [cup.ann, cup.bo] { cup.mark(cup.eve, student, cup.dressing(), 30) }
     cup.mark(cup.eve, cup.ann, cup.injection, 30)
 
     // With 50 or 40 Bo is the best at the injection, and with 20 Ann is.

@@ -75,7 +75,7 @@ test "two marks are each adjusted and stopped, and then averaged" with test_tabs
 test "places go by exact averages, and not by the rounded ones" with test_tabs {
   play(() => {
     (cup, lee) = jury.at_stations(examiners: 3, has_dressing: true)
-    for station in [cup.injection, cup.dressing] {
+    for station in [cup.injection, cup.dressing()] {
       for student in [cup.ann, cup.bo] {
         cup.mark(cup.eve, student, station, 84)
         cup.mark(cup.sam, student, station, 70)
@@ -99,7 +99,7 @@ fn flags_in_row(office: BrowserTab, row: Int) -> List<Text> {
 
 test "one examiner's tick is a missed step, and a chief is told of disagreement" with test_tabs {
   play(() => {
-    cup = jury.after_anns_lapse()
+    cup = jury.with_disputed_lapse()
     office = cup.open(cup.chief, "/standings")
     expect cup.places() == ["1 bo 62 65", "2 ann 83 86"]
     expect office.texts(css("td .success, td .danger")) == ["Safe", "Missed 1"]
@@ -122,7 +122,7 @@ test "one examiner's tick is a missed step, and a chief is told of disagreement"
 test "a student who is withdrawn part way sees a mark that has no average" with test_tabs {
   play(() => {
     (cup, _) = jury.at_stations(has_dressing: true)
-    for station in [cup.injection, cup.dressing] {
+    for station in [cup.injection, cup.dressing()] {
       for examiner in [cup.eve, cup.sam] { cup.mark(examiner, cup.bo, station, 50) }
     }
 

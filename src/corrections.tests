@@ -31,7 +31,7 @@ test "a chief reads a student's marks, strikes one out, and sees each correction
     cup = fully_marked()
     cys = SheetForm { mark: 49, missed_steps: ["Washes hands"] }
     change = Edit.of<SheetForm?>(cys, SheetForm { mark: 44 })
-    _ = cup.eve.client.send(Server.marking.save(cup.turn(cup.cy, cup.dressing), change))
+    _ = cup.eve.client.send(Server.marking.save(cup.turn(cup.cy, cup.dressing()), change))
 
     tab = cup.open(cup.chief, "/standings")
     tab.click("bo")
@@ -147,7 +147,7 @@ test "a strike-out removes only its own mark and ticks, and the form says so" wi
 
 test "a strike-out there isn't a retake, or of a colleague's mark" {
   play(() => {
-    cup = jury.after_anns_lapse()
+    cup = jury.with_disputed_lapse()
     (turn, eves) = (cup.turn(cup.ann, cup.injection), cup.eve.seen_giving(lapse))
     for client in [cup.eve.client, cup.chief] {
       expect client.send(Server.corrections.strike_out(turn, eves, "Again", :retake)) fails e

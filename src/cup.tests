@@ -1,35 +1,16 @@
 // The contest that most scenes share. It's marked out of 50, and has two stations. Eve examines at
 // both, and Sam at the injection alone.
-import calls
-import server/scenarios
-import ./account { signed_in }
 import ./contests { details_of }
-import ./panel
-import ./scene { Actor, Cup }
+import ./scene { Cup }
 import ./stations { StationForm }
-import ./students
 
 pub fn prepared() -> Cup {
-  chief = signed_in("chief")
-  id = chief.send(Server.contests.start(details_of("Spring Cup")))
   injection = StationForm { title: "Injection", safety_steps: "Checks identity\nBins the needle" }
   dressing = StationForm { title: "Dressing", safety_steps: "Washes hands" }
-  cup = Cup {
-    id,
-    chief,
-    injection: chief.send(Server.stations.add(id, injection)),
-    dressing: chief.send(Server.stations.add(id, dressing)),
-    eve: Actor("eve", :examiner),
-    sam: Actor("sam", :examiner),
-    ann: Actor("ann"),
-    bo: Actor("bo"),
-    cy: Actor("cy"),
-  }
-
-  chief.send(Server.students.add(id, [cup.ann.id, cup.bo.id, cup.cy.id]))
-  chief.send(Server.panel.add(id, [cup.eve.id, cup.sam.id]))
-  cup.post(cup.eve, cup.injection)
-  cup.post(cup.eve, cup.dressing)
+  cup = Cup(details_of("Spring Cup"), injection, dressing)
+  cup.enter([cup.ann, cup.bo, cup.cy])
+  cup.add_to_panel([cup.eve, cup.sam])
+  cup.post_everywhere(cup.eve)
   cup.post(cup.sam, cup.injection)
   cup
 }
@@ -64,9 +45,9 @@ pub fn finish_demonstration(cup: Cup) {
 // mark that stops at the maximum, but missed a safety step.
 pub fn mark_everyone(cup: Cup) {
   cup.mark(cup.eve, cup.ann, cup.injection, 42)
-  cup.mark(cup.eve, cup.ann, cup.dressing, 33)
+  cup.mark(cup.eve, cup.ann, cup.dressing(), 33)
   cup.mark(cup.sam, cup.bo, cup.injection, 37)
-  cup.mark(cup.eve, cup.bo, cup.dressing, 31)
+  cup.mark(cup.eve, cup.bo, cup.dressing(), 31)
   cup.mark(cup.sam, cup.cy, cup.injection, 48)
-  cup.mark(cup.eve, cup.cy, cup.dressing, 49, missed: ["Washes hands"])
+  cup.mark(cup.eve, cup.cy, cup.dressing(), 49, missed: ["Washes hands"])
 }

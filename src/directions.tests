@@ -49,10 +49,7 @@ fn outline(line: Str) -> Text? {
 
 // Eve has corrected Ann's 42 to 24, and Bo's 60 to 12.
 fn with_corrections() -> Cup {
-  cup = heat.prepared()
-  was = copy cup.chief.send(Server.stations.list(cup.id))[0].form
-  retitling = Edit.of(was, StationForm { ..was, title: "الحقن" })
-  _ = cup.chief.send(Server.stations.update(cup.id, cup.injection, retitling))
+  cup = heat.prepared(StationForm { ..heat.injection, title: "الحقن" })
   cup.ann.rename("Ann\u{202e}")
   heat.open_stations(cup)
   cup.mark(cup.eve, cup.ann, cup.injection, 42)
@@ -269,9 +266,9 @@ test "nothing that's typed moves what's beside it from the demonstration to the 
       cup.chief.send(Server.students.set_withdrawn(cup.id, student.id, true))
     }
 
-    expect cup.mark(cup.eve, cup.bo, cup.dressing, 50) fails e and outline(e.message) is not none
-    cup.mark(cup.eve, cup.ann, cup.dressing, 50, retakes: 2)
-    expect cup.mark(cup.sam, cup.ann, cup.dressing, 50, retakes: 2) fails e
+    expect cup.mark(cup.eve, cup.bo, cup.dressing(), 50) fails e and outline(e.message) is not none
+    cup.mark(cup.eve, cup.ann, cup.dressing(), 50, retakes: 2)
+    expect cup.mark(cup.sam, cup.ann, cup.dressing(), 50, retakes: 2) fails e
       and outline(e.message) is not none
     cup.mark(cup.sam, cup.ann, cup.injection, 50)
     for person in [cup.ann, cup.eve] { look_at(cup.open(person.client), ending) }
@@ -284,9 +281,9 @@ test "nothing that's typed moves what's beside it from the demonstration to the 
 fn fill_log(cup: Cup, ending: Str) {
   reason = rows.Reason.of("r{ending}") else panic("it's short")
   ticked = SheetForm { mark: 24, missed_steps: ["s{ending}"] }
-  (anns, bos) = (cup.turn(cup.ann, cup.dressing), cup.turn(cup.bo, cup.injection))
+  (anns, bos) = (cup.turn(cup.ann, cup.dressing()), cup.turn(cup.bo, cup.injection))
   for retakes in 0..2 {
-    cup.mark(cup.eve, cup.ann, cup.dressing, ticked.mark, ticked.missed_steps, retakes)
+    cup.mark(cup.eve, cup.ann, cup.dressing(), ticked.mark, ticked.missed_steps, retakes)
     cup.chief.send(
       Server.corrections.strike_out(anns, cup.eve.seen_giving(ticked), reason, :retake)
     )

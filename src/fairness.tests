@@ -195,7 +195,7 @@ fn flags_of(marks: [Given]) -> (Bool, Bool) {
 fn actor_of(cup: Cup, pupil: Pupil) -> Actor { copy [cup.ann, cup.bo, cup.cy][Int(pupil)] }
 
 fn turn_of(cup: Cup, pupil: Pupil, skill: Skill) -> Turn {
-  cup.turn(actor_of(cup, pupil), if skill is :injection { cup.injection } else { cup.dressing })
+  cup.turn(actor_of(cup, pupil), if skill is :injection { cup.injection } else { cup.dressing() })
 }
 
 fn form_of(given: Given, skill: Skill) -> SheetForm {
@@ -312,7 +312,7 @@ fn opened(jury_size: JurySize) -> (Cup, List<Actor>) {
   (cup, lee) = (at_demonstration(), Actor("lee", :examiner))
   cup.chief.send(Server.panel.add(cup.id, [lee.id]))
   cup.post(lee, cup.injection)
-  for judge in [cup.sam, lee] { cup.post(judge, cup.dressing) }
+  for judge in [cup.sam, lee] { cup.post(judge, cup.dressing()) }
   cup.set_examiners(jury_size)
   cup.mark_demonstration(lee, 30)
   finish_demonstration(cup)

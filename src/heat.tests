@@ -1,55 +1,57 @@
-// The cup, cut down so that a scene's sums are plain. It's marked out of 100, and its one station,
-// the injection, has one safety step. Ann is number 1, Bo is number 2, and Cy hasn't entered.
-import calls { Edit, Seen }
+// A contest whose sums are plain. It's marked out of 100, and its one station, the injection, has
+// one safety step and takes one examiner. Ann is number 1, Bo is number 2, and Cy hasn't entered.
 import ./contests { Details, details_of }
-import ./cup
-import ./scene { Cup }
+import ./scene { Actor, Cup, lapse }
 import ./stations { StationForm }
-import ./students
 
-pub fn prepared() -> Cup {
-  heat = cup.prepared()
-  details = details_of("Spring Cup")
-  raising = Edit.of(details, Details { ..details, maximum: 100 })
-  _ = heat.chief.send(Server.contests.update(heat.id, raising))
+pub const injection = StationForm { title: "Injection", safety_steps: "Checks identity" }
 
-  [injection, dressing] = heat.chief.send(Server.stations.list(heat.id)) else panic("there are two")
-  easing =
-    Edit.of(injection.form, StationForm { title: "Injection", safety_steps: "Checks identity" })
-  _ = heat.chief.send(Server.stations.update(heat.id, injection.id, easing))
-  heat.chief.send(Server.stations.remove(heat.id, Seen.of(dressing)))
-  heat.cy.client.send(Server.students.leave(heat.id))
-  heat
+// Eve and Sam are posted at every station.
+pub fn prepared(first: StationForm = injection, second: StationForm? = none) -> Cup {
+  cup = Cup(Details { ..details_of("Spring Cup"), maximum: 100 }, first, second)
+  cup.enter([cup.ann, cup.bo])
+  cup.add_to_panel([cup.eve, cup.sam])
+  for examiner in [cup.eve, cup.sam] { cup.post_everywhere(examiner) }
+  cup
+}
+
+// Takes a contest that's being prepared as far as its true mark. Eve is generous by 4, Sam is
+// strict by 10, and Lee, who isn't on every panel, is spot on.
+pub fn hold_demonstration(cup: Cup, lee: Actor? = none) {
+  cup.advance()
+  cup.mark_demonstration(cup.eve, 74)
+  cup.mark_demonstration(cup.sam, 60)
+  if lee is some(examiner) { cup.mark_demonstration(examiner, 70) }
+  cup.set_true_mark(70)
+}
+
+pub fn open_stations(cup: Cup, lee: Actor? = none) {
+  hold_demonstration(cup, lee)
+  cup.advance()
 }
 
 pub fn at_demonstration() -> Cup {
-  heat = prepared()
-  heat.advance()
-  heat
-}
-
-// Eve is generous by 4, and Sam is strict by 10.
-fn finish_demonstration(heat: Cup) {
-  heat.mark_demonstration(heat.eve, 74)
-  heat.mark_demonstration(heat.sam, 60)
-  heat.set_true_mark(70)
+  cup = prepared()
+  cup.advance()
+  cup
 }
 
 pub fn with_true_mark() -> Cup {
-  heat = at_demonstration()
-  finish_demonstration(heat)
-  heat
-}
-
-// Takes a heat that's being prepared as far as its stations.
-pub fn open_stations(heat: Cup) {
-  heat.advance()
-  finish_demonstration(heat)
-  heat.advance()
+  cup = prepared()
+  hold_demonstration(cup)
+  cup
 }
 
 pub fn at_stations() -> Cup {
-  heat = prepared()
-  open_stations(heat)
-  heat
+  cup = prepared()
+  open_stations(cup)
+  cup
+}
+
+// Eve has given Ann 90 with the step missed, and Bo 60.
+pub fn with_lone_lapse() -> Cup {
+  cup = at_stations()
+  cup.mark(cup.eve, cup.ann, cup.injection, lapse.mark, lapse.missed_steps)
+  cup.mark(cup.eve, cup.bo, cup.injection, 60)
+  cup
 }

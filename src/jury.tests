@@ -1,47 +1,38 @@
 // The heat, with several examiners to a performance. Lee joins Eve and Sam at every station, and
-// their gaps are 0, +4 and −10.
-import calls
-import server/scenarios
+// is returned with the contest.
 import ./heat
-import ./panel
 import ./rows { ExaminerCount }
 import ./scene { Actor, Cup, lapse }
 import ./stations { StationForm }
 
-// Returns the contest, and Lee.
-pub fn prepared(examiners: ExaminerCount = 2, has_dressing: Bool = false) -> (Cup, Actor) {
-  var cup = heat.prepared()
-  lee = Actor("lee", :examiner)
-  cup.chief.send(Server.panel.add(cup.id, [lee.id]))
-  cup.post(lee, cup.injection)
-  cup.set_examiners(examiners)
-  if has_dressing {
-    dressing = StationForm { title: "Dressing", safety_steps: "Washes hands", examiners }
-    cup.dressing = cup.chief.send(Server.stations.add(cup.id, dressing))
-    for examiner in [cup.eve, cup.sam, lee] { cup.post(examiner, cup.dressing) }
-  }
+pub const dressing = StationForm { title: "Dressing", safety_steps: "Washes hands" }
 
+pub fn with_stations(first: StationForm, second: StationForm?) -> (Cup, Actor) {
+  (cup, lee) = (heat.prepared(first, second), Actor("lee", :examiner))
+  cup.add_to_panel([lee])
+  cup.post_everywhere(lee)
   (cup, lee)
 }
 
-pub fn with_true_mark(examiners: ExaminerCount = 2, has_dressing: Bool = false) -> (Cup, Actor) {
-  (cup, lee) = prepared(examiners, has_dressing)
-  cup.advance()
-  cup.mark_demonstration(cup.eve, 74)
-  cup.mark_demonstration(cup.sam, 60)
-  cup.mark_demonstration(lee, 70)
-  cup.set_true_mark(70)
+pub fn prepared(examiners: ExaminerCount = 2, has_dressing: Bool = false) -> (Cup, Actor) {
+  second = if has_dressing { some(StationForm { ..dressing, examiners }) } else { none }
+  with_stations(StationForm { ..heat.injection, examiners }, second)
+}
+
+pub fn with_true_mark() -> (Cup, Actor) {
+  (cup, lee) = prepared()
+  heat.hold_demonstration(cup, lee)
   (cup, lee)
 }
 
 pub fn at_stations(examiners: ExaminerCount = 2, has_dressing: Bool = false) -> (Cup, Actor) {
-  (cup, lee) = with_true_mark(examiners, has_dressing)
-  cup.advance()
+  (cup, lee) = prepared(examiners, has_dressing)
+  heat.open_stations(cup, lee)
   (cup, lee)
 }
 
-// Eve has given Ann 90 with the step missed, and Sam has given her 76. They've given Bo 64 and 60.
-pub fn after_anns_lapse() -> Cup {
+// Eve has given Ann 90 with the step missed, and Sam 76 with no tick. They've given Bo 64 and 60.
+pub fn with_disputed_lapse() -> Cup {
   (cup, _) = at_stations()
   cup.mark(cup.eve, cup.ann, cup.injection, lapse.mark, lapse.missed_steps)
   cup.mark(cup.sam, cup.ann, cup.injection, 76)

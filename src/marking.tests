@@ -15,14 +15,14 @@ fn own_sheet(cup: Cup, examiner: Actor) -> SheetForm? {
 test "only an examiner who is posted at a station marks there, or sees its queue" {
   play(() => {
     cup = at_stations()
-    marking = cup.marking(cup.ann, cup.dressing, 50)
+    marking = cup.marking(cup.ann, cup.dressing(), 50)
     for outsider in [cup.sam.client, cup.ann.client, cup.chief, Actor("ida", :examiner).client] {
       expect outsider.send(marking) fails e and e.kind is :forbidden
-      expect outsider.send(Server.marking.queue(cup.id, cup.dressing)) fails e
+      expect outsider.send(Server.marking.queue(cup.id, cup.dressing())) fails e
         and e.kind is :forbidden
     }
 
-    cup.post(cup.sam, cup.dressing)
+    cup.post(cup.sam, cup.dressing())
     _ = cup.sam.client.send(marking)
   })
 }
@@ -142,7 +142,7 @@ test "an examiner is told if a colleague marks the student whose sheet they have
 test "a student sees which of their own stations are done" with test_tabs {
   play(() => {
     cup = at_stations()
-    cup.mark(cup.eve, cup.ann, cup.dressing, 40)
+    cup.mark(cup.eve, cup.ann, cup.dressing(), 40)
     cup.mark(cup.eve, cup.bo, cup.injection, 40)
     tab = cup.open(cup.ann.client)
     expect tab.is_visible("Stations done: 1 of 2") and tab.texts(css(".done p")) == ["Dressing"]

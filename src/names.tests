@@ -83,7 +83,7 @@ fn expect_fixed_names(steps: [Step]) {
     cup.advance()
     mark_everyone(cup)
     correcting = Edit.of<SheetForm?>(SheetForm { mark: 31 }, SheetForm { mark: 32 })
-    _ = cup.eve.client.send(Server.marking.save(cup.turn(cup.bo, cup.dressing), correcting))
+    _ = cup.eve.client.send(Server.marking.save(cup.turn(cup.bo, cup.dressing()), correcting))
 
     for i, step in steps {
       before = replies(cup)

@@ -16,7 +16,7 @@ const earlier = "Missed on an earlier attempt: Checks identity"
 
 test "only a chief orders a retake, which takes both marks and keeps the step" with test_tabs {
   play(() => {
-    cup = jury.after_anns_lapse()
+    cup = jury.with_disputed_lapse()
     for person in [cup.sam, cup.eve, cup.ann, Actor("carl", :chief)] {
       expect person.client.send(cup.retaking(cup.ann)) fails e and e.kind is :forbidden
     }
@@ -46,7 +46,7 @@ test "only a chief orders a retake, which takes both marks and keeps the step" w
 
 test "a step that both examiners ticked is kept once, and a safe retake keeps none" {
   play(() => {
-    cup = jury.after_anns_lapse()
+    cup = jury.with_disputed_lapse()
     cup.correct(cup.sam, cup.ann, SheetForm { mark: 76 }, lapse)
     for student in [cup.ann, cup.bo] { cup.chief.send(cup.retaking(student)) }
     listed = cup.chief.send(Server.standings.list(cup.id)).students
@@ -80,7 +80,7 @@ test "where one examiner marks, a retake is still a strike-out" with test_tabs {
 
 test "a retake and the release can't both go through at once" {
   play(() => {
-    cup = jury.after_anns_lapse()
+    cup = jury.with_disputed_lapse()
     both = [cup.retaking(cup.ann), Server.progress.advance(cup.id, cup.decision())]
     replies = simulate(only: [], () => tasks.map_index(2, i => cup.chief.post_call(both[i])))
     expect replies.count(reply => reply.status() == 200) == 1
@@ -153,7 +153,7 @@ test "such a sheet doesn't come back as the new attempt's" with test_tabs {
 
 test "a correction that was begun before the retake is refused too" with test_tabs {
   play(() => {
-    cup = jury.after_anns_lapse()
+    cup = jury.with_disputed_lapse()
     phone = begin_sheet(cup, cup.sam)
     cup.chief.send(cup.retaking(cup.ann))
     wait(5s)

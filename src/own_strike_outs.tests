@@ -64,49 +64,41 @@ test "a strike-out waits until a tick is saved or discarded" with test_tabs {
   })
 }
 
-// Two mark. Eve has given Ann 90 with the step missed, and Sam has given her 76.
-fn with_shared_lapse() -> Cup {
-  cup = with_bo_marked(2)
-  cup.mark(cup.eve, cup.ann, cup.injection, lapse.mark, lapse.missed_steps)
-  cup.mark(cup.sam, cup.ann, cup.injection, 76)
-  cup
-}
-
 test "where two mark, a ticked mark isn't struck out to make way for a retake" with test_tabs {
   play(() => {
-    cup = with_shared_lapse()
+    cup = jury.with_disputed_lapse()
     (turn, seen) = (cup.turn(cup.ann, cup.injection), cup.eve.seen_giving(lapse))
     expect cup.eve.client.send(Server.corrections.strike_out(turn, seen, "Again")) fails e
       and e.message == "Choose Wrong student or Retake."
     phone = anns_sheet(cup)
     strike_out(phone, "Retake")
     expect phone.is_visible("A chief examiner must order a retake here, so this mark stays.")
-    expect cup.places() == ["1 bo 60 63", "2 ann 83 86"] and cup.log_lines().is_empty()
+    expect cup.places() == ["1 bo 62 65", "2 ann 83 86"] and cup.log_lines().is_empty()
 
     cup.chief.send(cup.retaking(cup.ann))
     cup.mark(cup.eve, cup.ann, cup.injection, 94, retakes: 1)
     cup.mark(cup.sam, cup.ann, cup.injection, 80, retakes: 1)
-    expect cup.places() == ["1 bo 60 63", "2 ann 87 90"]
+    expect cup.places() == ["1 bo 62 65", "2 ann 87 90"]
     expect kept_against_ann(cup) == ["Checks identity"]
   })
 }
 
 test "there, Wrong student takes only that mark and its tick" with test_tabs {
   play(() => {
-    cup = with_shared_lapse()
+    cup = jury.with_disputed_lapse()
     strike_out(anns_sheet(cup), "Wrong student")
     expect cup.log_lines() == [
       "ann #1 at Injection: eve's 90 (missed: Checks identity) → struck out as “Wrong student” (The dummy broke)",
     ]
 
     cup.mark(cup.eve, cup.ann, cup.injection, 94)
-    expect cup.places() == ["1 ann 85 88", "2 bo 60 63"]
+    expect cup.places() == ["1 ann 85 88", "2 bo 62 65"]
   })
 }
 
 test "there, a chief isn't asked to choose, and nor is an examiner with no tick" with test_tabs {
   play(() => {
-    cup = with_shared_lapse()
+    cup = jury.with_disputed_lapse()
     phone = cup.open(cup.sam.client, "/marking/{cup.injection}/{cup.ann.id}")
     strike_out(phone, "Retake")
     strike_out(cup.open(cup.chief, "/standings/{cup.ann.id}"), "Retake")

@@ -42,7 +42,7 @@ test "an examiner can't run the panel, even if they're a chief examiner elsewher
   play(() => {
     (cup, carl) = (prepared(), Actor("carl", :chief))
     cup.chief.send(Server.panel.add(cup.id, [carl.id]))
-    post = Post { contest_id: cup.id, examiner_id: carl.id, station_id: cup.dressing }
+    post = Post { contest_id: cup.id, examiner_id: carl.id, station_id: cup.dressing() }
     for call in [
       Server.contests.join_as_chief(cup.id),
       Server.panel.set_posted(post, true),

@@ -150,9 +150,9 @@ test "a cancelled examiner doesn't count as their station's examiner" with scena
   play(() => {
     (cup, (id, _)) = (prepared(), invite_only("ida", :examiner))
     cup.chief.send(Server.panel.add(cup.id, [id]))
-    post = Post { contest_id: cup.id, examiner_id: id, station_id: cup.dressing }
+    post = Post { contest_id: cup.id, examiner_id: id, station_id: cup.dressing() }
     cup.chief.send(Server.panel.set_posted(post, true))
-    cup.post(cup.eve, cup.dressing, is_posted: false)
+    cup.post(cup.eve, cup.dressing(), is_posted: false)
     cup.chief.send(Server.people.withdraw(id))
     expect cup.advance() fails e and e.message.contains("Post an examiner at every station")
   })

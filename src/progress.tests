@@ -5,25 +5,27 @@ import ./account
 import ./contests { Details, details_of }
 import ./cup { at_demonstration, at_stations, finish_demonstration, prepared }
 import ./demonstration
+import ./heat
 import ./jury
 import ./main { play }
 import ./people
 import ./rows { Mark, UserName }
 import ./scene { Actor, Cup }
 import ./stations { StationForm, StationView }
+import ./marking
 
 with scenarios
 
 test "the demonstration opens once every station has an examiner" with test_tabs {
   play(() => {
     cup = prepared()
-    cup.post(cup.eve, cup.dressing, is_posted: false)
+    cup.post(cup.eve, cup.dressing(), is_posted: false)
     tab = cup.open(cup.chief)
     expect tab.texts(css(".done p")) == ["Add the stations"]
     expect tab.is_visible("Waiting for Dressing") and not tab.is_visible("Open the demonstration")
     expect cup.advance() fails e and e.message.contains("Post an examiner at every station")
 
-    cup.post(cup.sam, cup.dressing)
+    cup.post(cup.sam, cup.dressing())
     wait(2s)
     tab.click("Open the demonstration")
     tab.click("Go ahead")
@@ -46,7 +48,7 @@ test "the stations don't open while one has only an examiner who can't mark" wit
     wait(3s)
     expect tab.is_visible("Waiting for Dressing (eve can't mark now)")
 
-    cup.post(cup.sam, cup.dressing)
+    cup.post(cup.sam, cup.dressing())
     cup.advance()
   })
 }
@@ -112,7 +114,7 @@ test "the stations don't open if a safety step went while the chief was confirmi
     tab.click("Open the stations")
     dressing = copy cup.chief.send(Server.stations.list(cup.id))[1].form
     easing = Edit.of(dressing, StationForm { ..dressing, safety_steps: "" })
-    _ = cup.chief.send(Server.stations.update(cup.id, cup.dressing, easing))
+    _ = cup.chief.send(Server.stations.update(cup.id, cup.dressing(), easing))
     wait(each(0s, 5s))
     tab.click("Go ahead")
     expect cup.decision().value.stage is :demonstration
@@ -155,6 +157,28 @@ test "once the stations open, they're fixed, and so are the panel and the entrie
     expect dee.client.send(Server.students.enter(cup.id)) fails e and e.message.contains("closed")
     expect cup.ann.client.send(Server.students.leave(cup.id)) fails e
       and e.message.contains("closed")
+  })
+}
+
+test "a contest is run as it was last prepared" {
+  play(() => {
+    (cup, saved) = (prepared(), details_of("Spring Cup"))
+    raising = Edit.of(saved, Details { ..saved, maximum: 100 })
+    _ = cup.chief.send(Server.contests.update(cup.id, raising))
+    dressing = copy cup.chief.send(Server.stations.list(cup.id))[1]
+    cup.chief.send(Server.stations.remove(cup.id, Seen.of(dressing)))
+    cup.set_examiners(2)
+    cup.cy.client.send(Server.students.leave(cup.id))
+
+    heat.open_stations(cup)
+    for examiner in [cup.eve, cup.sam] {
+      expect examiner.client.send(Server.marking.my_queues(cup.id)).size == 1
+      cup.mark(examiner, cup.ann, cup.injection, 80)
+      cup.mark(examiner, cup.bo, cup.injection, 60)
+    }
+
+    cup.advance()
+    expect cup.places() == ["1 ann 80 83", "2 bo 60 63"]
   })
 }
 
@@ -208,7 +232,7 @@ fn meddle(cup: Cup, ida: Actor, meddling: Meddling) {
     :add_examiner => cup.chief.post_call(Server.panel.add(cup.id, [ida.id]))
     :remove_examiner => cup.chief.post_call(Server.panel.remove(cup.id, cup.sam.id))
     :post_examiner => {
-      post = panel.Post { contest_id: cup.id, examiner_id: cup.sam.id, station_id: cup.dressing }
+      post = panel.Post { contest_id: cup.id, examiner_id: cup.sam.id, station_id: cup.dressing() }
       cup.chief.post_call(Server.panel.set_posted(post, true))
     }
     :rename_examiner =>

@@ -44,7 +44,7 @@ test "a student sees their raw and adjusted marks as soon as they're released" w
 test "results wait for every competing student, and a tie is shared" with test_tabs {
   play(() => {
     cup = at_stations()
-    for student in [cup.ann, cup.bo, cup.cy] { cup.mark(cup.eve, student, cup.dressing, 2) }
+    for student in [cup.ann, cup.bo, cup.cy] { cup.mark(cup.eve, student, cup.dressing(), 2) }
     cup.mark(cup.eve, cup.ann, cup.injection, 34)
     cup.mark(cup.sam, cup.bo, cup.injection, 25)
     expect cup.open(cup.chief).is_visible("Waiting for cy #3")
@@ -106,7 +106,7 @@ test "released results can't be changed, and last through a restart" {
     }
 
     expect cup.eve.client.send(raising_anns_mark(cup)) fails e and e.message.contains("released")
-    expect cup.post(cup.sam, cup.dressing) fails e and e.message.contains("released")
+    expect cup.post(cup.sam, cup.dressing()) fails e and e.message.contains("released")
     expect cup.advance() fails e and e.message.contains("released")
     kill()
     start([])

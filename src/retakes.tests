@@ -16,14 +16,6 @@ import ./students
 
 with scenarios
 
-// Eve has given Ann 90 with the step missed, and Bo 60.
-fn after_anns_lapse() -> Cup {
-  cup = heat.at_stations()
-  cup.mark(cup.eve, cup.ann, cup.injection, lapse.mark, lapse.missed_steps)
-  cup.mark(cup.eve, cup.bo, cup.injection, 60)
-  cup
-}
-
 fn strike_out(cup: Cup, examiner: Actor, sheet: SheetForm, grounds: Grounds?) {
   (turn, seen) = (cup.turn(cup.ann, cup.injection), examiner.seen_giving(sheet))
   examiner.client.send(Server.corrections.strike_out(turn, seen, "The dummy broke", grounds))
@@ -31,7 +23,7 @@ fn strike_out(cup: Cup, examiner: Actor, sheet: SheetForm, grounds: Grounds?) {
 
 test "a missed step isn't struck out unless someone says why" {
   play(() => {
-    cup = after_anns_lapse()
+    cup = heat.with_lone_lapse()
     (turn, seen) = (cup.turn(cup.ann, cup.injection), cup.eve.seen_giving(lapse))
     striking = Server.corrections.strike_out(turn, seen, "Retake")
     for client in [cup.eve.client, cup.chief] {
@@ -45,7 +37,7 @@ test "a missed step isn't struck out unless someone says why" {
 test "an examiner chooses why, and only a retake keeps the step against the student"
     with test_tabs {
   play(() => {
-    (cup, choice) = (after_anns_lapse(), each("Retake", "Wrong student"))
+    (cup, choice) = (heat.with_lone_lapse(), each("Retake", "Wrong student"))
     tab = cup.open(cup.eve.client, "/marking/{cup.injection}/{cup.ann.id}")
     tab.click("Strike out this mark")
     tab.click("Wrong student")
@@ -74,7 +66,7 @@ test "an examiner chooses why, and only a retake keeps the step against the stud
 
 test "a kept step stays, whatever is marked or struck out later" {
   play(() => {
-    cup = after_anns_lapse()
+    cup = heat.with_lone_lapse()
     strike_out(cup, cup.eve, lapse, :retake)
     second = SheetForm { mark: 70, missed_steps: each<List<Text>>([], ["Checks identity"]) }
     cup.mark(cup.sam, cup.ann, cup.injection, second.mark, second.missed_steps, retakes: 1)
@@ -90,7 +82,7 @@ const earlier = "Missed on an earlier attempt: Checks identity"
 test "a kept step shows as an earlier attempt's, and counts once if it's missed again"
     with test_tabs {
   play(() => {
-    (cup, is_missed_again) = (after_anns_lapse(), each(false, true))
+    (cup, is_missed_again) = (heat.with_lone_lapse(), each(false, true))
     strike_out(cup, cup.eve, lapse, :retake)
     office = cup.open(cup.chief, "/standings")
     expect office.texts(css("td .badge, .earlier")) == ["Safe", "Missed 1", "{earlier} (Injection)"]
@@ -120,7 +112,7 @@ test "a kept step shows as an earlier attempt's, and counts once if it's missed 
 
 test "a student who is withdrawn before their retake still sees the kept step" with test_tabs {
   play(() => {
-    cup = after_anns_lapse()
+    cup = heat.with_lone_lapse()
     strike_out(cup, cup.eve, lapse, :retake)
     cup.chief.send(Server.students.set_withdrawn(cup.id, cup.ann.id, true))
     cup.advance()
@@ -133,10 +125,10 @@ test "steps with the same words at two stations count as two" with test_tabs {
     cup = at_demonstration()
     dressing = copy cup.chief.send(Server.stations.list(cup.id))[1].form
     same = Edit.of(dressing, StationForm { ..dressing, safety_steps: "Checks identity" })
-    _ = cup.chief.send(Server.stations.update(cup.id, cup.dressing, same))
+    _ = cup.chief.send(Server.stations.update(cup.id, cup.dressing(), same))
     finish_demonstration(cup)
     cup.advance()
-    for station in [cup.injection, cup.dressing] {
+    for station in [cup.injection, cup.dressing()] {
       cup.mark(cup.eve, cup.ann, station, 40, lapse.missed_steps)
     }
 
@@ -155,7 +147,7 @@ fn clearing(cup: Cup) -> calls.ExportCall<()> {
 
 test "only a chief clears a kept step, and the log has the retake and the clearing" with test_tabs {
   play(() => {
-    cup = after_anns_lapse()
+    cup = heat.with_lone_lapse()
     strike_out(cup, cup.eve, lapse, :retake)
     cup.mark(cup.sam, cup.ann, cup.injection, 80, retakes: 1)
     for person in [cup.eve, cup.ann, Actor("carl", :chief)] {
@@ -182,7 +174,7 @@ test "only a chief clears a kept step, and the log has the retake and the cleari
 
 test "a late clearing leaves a step that has been missed again" {
   play(() => {
-    cup = after_anns_lapse()
+    cup = heat.with_lone_lapse()
     strike_out(cup, cup.eve, lapse, :retake)
     late = clearing(cup)
     if each(true, false) { cup.chief.send(late) }
@@ -194,7 +186,7 @@ test "a late clearing leaves a step that has been missed again" {
 
 test "a clearing and the release can't both go through at once" {
   play(() => {
-    cup = after_anns_lapse()
+    cup = heat.with_lone_lapse()
     strike_out(cup, cup.eve, lapse, :retake)
     cup.mark(cup.sam, cup.ann, cup.injection, 80, retakes: 1)
     both = [clearing(cup), Server.progress.advance(cup.id, cup.decision())]
@@ -206,7 +198,7 @@ test "a clearing and the release can't both go through at once" {
 
 test "a kept step lasts through a restart, and can't be cleared after the release" {
   play(() => {
-    cup = after_anns_lapse()
+    cup = heat.with_lone_lapse()
     strike_out(cup, cup.eve, lapse, :retake)
     cup.mark(cup.sam, cup.ann, cup.injection, 80, retakes: 1)
     cup.advance()

@@ -7,7 +7,8 @@ import test_tabs { BrowserTab, css }
 import server/scenarios { TestClient }
 import ../share/points { shown }
 import ../share/roles { Role }
-import ./account
+import ./account { signed_in }
+import ./contests { Details }
 import ./corrections { Attempt, GivenMark }
 import ./demonstration
 import ./marking { SheetForm, Turn }
@@ -17,6 +18,7 @@ import ./progress { Decision }
 import ./rows { AdjustedMark, ExaminerCount, Mark, UserName }
 import ./standings
 import ./stations { StationForm }
+import ./students
 
 pub data Actor { client: TestClient, id: Text }
 
@@ -30,12 +32,12 @@ pub fn Actor.rename(self, name: UserName) {
   _ = @client.send(Server.account.rename(Edit.of(was, name)))
 }
 
-// Eve and Sam are examiners, and Ann, Bo and Cy are students.
+// A contest. Eve and Sam have examiners' accounts, and Ann, Bo and Cy have students'.
 pub data Cup {
   id: Text,
   chief: TestClient,
   injection: Text,
-  dressing: Text,
+  dressing_id: Text?,  // Not every contest has this second station.
   eve: Actor,
   sam: Actor,
   ann: Actor,
@@ -43,7 +45,34 @@ pub data Cup {
   cy: Actor,
 }
 
+pub fn Cup.dressing(self) -> Text { copy @dressing_id else panic("this contest has no dressing") }
+
 // ## Running a contest
+
+// So far only its chief has a part in it.
+pub fn Cup.new(details: Details, injection: StationForm, dressing: StationForm?) -> Cup {
+  chief = signed_in("chief")
+  id = chief.send(Server.contests.start(details))
+  Cup {
+    id,
+    chief,
+    injection: chief.send(Server.stations.add(id, injection)),
+    dressing_id: dressing.map(it => chief.send(Server.stations.add(id, it))),
+    eve: Actor("eve", :examiner),
+    sam: Actor("sam", :examiner),
+    ann: Actor("ann"),
+    bo: Actor("bo"),
+    cy: Actor("cy"),
+  }
+}
+
+pub fn Cup.enter(self, entrants: [Actor]) {
+  @chief.send(Server.students.add(@id, entrants.map(it => copy it.id)))
+}
+
+pub fn Cup.add_to_panel(self, examiners: [Actor]) {
+  @chief.send(Server.panel.add(@id, examiners.map(it => copy it.id)))
+}
 
 pub fn Cup.set_examiners(self, examiners: ExaminerCount) {
   was = copy @chief.send(Server.stations.list(@id))[0].form
@@ -54,6 +83,11 @@ pub fn Cup.set_examiners(self, examiners: ExaminerCount) {
 pub fn Cup.post(self, examiner: Actor, station_id: Str, is_posted: Bool = true) {
   post = Post { contest_id: @id, examiner_id: examiner.id, station_id }
   @chief.send(Server.panel.set_posted(post, is_posted))
+}
+
+pub fn Cup.post_everywhere(self, examiner: Actor) {
+  @post(examiner, @injection)
+  if @dressing_id is some(station_id) { @post(examiner, station_id) }
 }
 
 pub fn Cup.decision(self) -> Seen<Decision> {

@@ -30,8 +30,8 @@ test "a student has no place until they're fully marked, or if they're withdrawn
     tab = cup.open(cup.chief, "/standings")
     expect column(tab, 1) == ["Not finished", "Not finished", "Not finished"]
     for student in [cup.ann, cup.bo, cup.cy] { cup.mark(cup.eve, student, cup.injection, 40) }
-    cup.mark(cup.eve, cup.bo, cup.dressing, 50)
-    cup.mark(cup.eve, cup.cy, cup.dressing, 3)
+    cup.mark(cup.eve, cup.bo, cup.dressing(), 50)
+    cup.mark(cup.eve, cup.cy, cup.dressing(), 3)
     cup.chief.send(Server.students.set_withdrawn(cup.id, cup.bo.id, true))
     wait(2s)
     expect tab.texts(css("td b")) == ["cy", "ann", "bo"]
@@ -68,9 +68,9 @@ test "a chief whose role is lowered reads no mark until it's given back" {
 test "the standings download as a spreadsheet" with test_tabs {
   play(() => {
     cup = at_stations()
-    cup.mark(cup.eve, cup.ann, cup.dressing, 33)
+    cup.mark(cup.eve, cup.ann, cup.dressing(), 33)
     cup.mark(cup.sam, cup.cy, cup.injection, 48, missed: ["Checks identity", "Bins the needle"])
-    cup.mark(cup.eve, cup.cy, cup.dressing, 49)
+    cup.mark(cup.eve, cup.cy, cup.dressing(), 49)
     cup.chief.send(Server.students.set_withdrawn(cup.id, cup.bo.id, true))
     tab = cup.open(cup.chief, "/standings")
     tab.click("Download")

@@ -76,7 +76,7 @@ data Sitting { pupil: Pupil, skill: Skill, presses_tick: Bool, leaving: Leaving 
 type Sittings = List<Sitting> where it.size <= 5
 
 fn queue_of(cup: Cup, skill: Skill) -> Text {
-  "/contests/{cup.id}/marking/{if skill is :injection { cup.injection } else { cup.dressing }}"
+  "/contests/{cup.id}/marking/{if skill is :injection { cup.injection } else { cup.dressing() }}"
 }
 
 fn sit(cup: Cup, edit phone: BrowserTab, sitting: Sitting) {
@@ -108,7 +108,7 @@ test "each queue lists just the sheets there that differ from what's saved" (sit
   play(() => {
     cup = at_stations()
     for student in [cup.ann, cup.bo] {
-      for station in [cup.injection, cup.dressing] { cup.mark(cup.eve, student, station, 40) }
+      for station in [cup.injection, cup.dressing()] { cup.mark(cup.eve, student, station, 40) }
     }
 
     var phone = cup.open(cup.eve.client), changed = Set<(Pupil, Skill)>()

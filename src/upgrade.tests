@@ -42,7 +42,7 @@ fn saved_cup(title: Str) -> Cup {
     id,
     chief,
     injection: station_ids[0],
-    dressing: station_ids.get(1) else "",
+    dressing_id: copy station_ids.get(1),
     eve: saved_actor("eve"),
     sam: saved_actor("sam"),
     ann: saved_actor("ann"),
