@@ -2,34 +2,23 @@
 import tasks
 import test_tabs { BrowserTab, css }
 import server/scenarios { kill, start, wait }
-import ./corrections
 import ./heat
 import ./main { play }
 import ./marking { SheetForm }
-import ./rows { Grounds }
-import ./scene { Actor, Cup }
+import ./scene { Cup }
 
 with scenarios
 
 const mark_field = "Mark, out of 100"
 const new_attempt = "There's been a retake. Mark only the new attempt."
 
-fn anns_sheet(cup: Cup, examiner: Actor) -> BrowserTab {
-  cup.open(examiner.client, "/marking/{cup.injection}/{cup.ann.id}")
-}
-
 // Eve has given Bo 60, and has typed 20 for Ann without saving it.
 fn with_eves_sheet() -> (Cup, BrowserTab) {
   cup = heat.at_stations()
   cup.mark(cup.eve, cup.bo, cup.injection, 60)
-  phone = anns_sheet(cup, cup.eve)
+  phone = cup.open_sheet(cup.eve, cup.ann)
   phone.type(mark_field, "20")
   (cup, phone)
-}
-
-fn strike_out_sams(cup: Cup, sheet: SheetForm, grounds: Grounds?) {
-  (turn, seen) = (cup.turn(cup.ann, cup.injection), cup.sam.seen_giving(sheet))
-  cup.chief.send(Server.corrections.strike_out(turn, seen, "The dummy broke", grounds))
 }
 
 test "a sheet from before a retake isn't saved as the retake's, and doesn't come back"
@@ -39,7 +28,7 @@ test "a sheet from before a retake isn't saved as the retake's, and doesn't come
     sams = SheetForm { mark: 90, missed_steps: each<List<Text>>([], ["Checks identity"]) }
     cup.mark(cup.sam, cup.ann, cup.injection, sams.mark, sams.missed_steps)
     wait(2s)
-    strike_out_sams(cup, sams, :retake)
+    cup.chief.send(cup.striking_out(cup.sam, cup.ann, sams, :retake))
     wait(2s)
     expect phone.value(mark_field) == "" and phone.has_text(css("form .alert"), new_attempt)
 
@@ -66,7 +55,7 @@ test "a strike-out there needs a choice even with no tick, and Wrong student giv
   play(() => {
     (cup, phone) = with_eves_sheet()
     cup.mark(cup.sam, cup.ann, cup.injection, 90)
-    expect strike_out_sams(cup, SheetForm { mark: 90 }, none) fails e
+    expect cup.chief.send(cup.striking_out(cup.sam, cup.ann, SheetForm { mark: 90 })) fails e
       and e.message == "Choose Wrong student or Retake."
     wait(2s)
     office = cup.open(cup.chief, "/standings/{cup.ann.id}")
@@ -87,7 +76,7 @@ test "a strike-out there needs a choice even with no tick, and Wrong student giv
 test "an examiner who strikes out their own mark has a fresh sheet at once" with test_tabs {
   play(() => {
     cup = heat.at_stations()
-    phone = anns_sheet(cup, cup.eve)
+    phone = cup.open_sheet(cup.eve, cup.ann)
     for choice in ["Retake", "Wrong student", "Retake"] {
       phone.type(mark_field, "90")
       phone.click("Save mark")
@@ -109,10 +98,10 @@ test "an old sheet that's sent along with the strike-out is refused, whichever c
   play(() => {
     cup = heat.at_stations()
     cup.mark(cup.sam, cup.ann, cup.injection, 90)
-    (turn, seen) = (cup.turn(cup.ann, cup.injection), cup.sam.seen_giving(SheetForm { mark: 90 }))
+    striking = cup.striking_out(cup.sam, cup.ann, SheetForm { mark: 90 }, :retake)
     replies = simulate(only: [], () => tasks.map_index(2, i => {
       if i == 0 {
-        cup.chief.post_call(Server.corrections.strike_out(turn, seen, "Again", :retake))
+        cup.chief.post_call(striking)
       } else {
         cup.eve.client.post_call(cup.marking(cup.ann, cup.injection, 20))
       }
@@ -132,26 +121,25 @@ test "no button saves an earlier attempt's sheet, wherever its examiner was" wit
     cup = heat.at_stations()
     marker = if is_correction { cup.eve } else { cup.sam }
     if is_correction { cup.mark(marker, cup.ann, cup.injection, 90) }
-    var phone = anns_sheet(cup, cup.eve)
+    var phone = cup.open_sheet(cup.eve, cup.ann)
     phone.type(mark_field, "20")
     match whereabouts {
       :at_sheet => {}
       :at_queue => phone.click(css("a.back"))
       :offline => phone.set_network(:offline)
       :tab_closed => phone.close()
-      :second_tab => phone = anns_sheet(cup, cup.eve)
+      :second_tab => phone = cup.open_sheet(cup.eve, cup.ann)
     }
 
     if not is_correction { cup.mark(marker, cup.ann, cup.injection, 90) }
     wait(2s)
-    (turn, seen) = (cup.turn(cup.ann, cup.injection), marker.seen_giving(SheetForm { mark: 90 }))
-    cup.chief.send(Server.corrections.strike_out(turn, seen, "The dummy broke", :retake))
+    cup.chief.send(cup.striking_out(marker, cup.ann, SheetForm { mark: 90 }, :retake))
     wait(2s)
     match whereabouts {
       :at_sheet | :second_tab => {}
       :at_queue => phone.back()
       :offline => phone.set_network(:ok)
-      :tab_closed => phone = anns_sheet(cup, cup.eve)
+      :tab_closed => phone = cup.open_sheet(cup.eve, cup.ann)
     }
 
     for _ in 0..3 {

@@ -55,7 +55,7 @@ test "a chief reads a student's marks, strikes one out, and sees each correction
 test "an examiner strikes out their own mark, and a colleague can then give one" with test_tabs {
   play(() => {
     cup = fully_marked()
-    tab = cup.open(cup.eve.client, "/marking/{cup.injection}/{cup.ann.id}")
+    tab = cup.open_sheet(cup.eve, cup.ann)
     tab.click("Strike out this mark")
     tab.click("Wrong student")
     tab.type("Reason", "That was Bo")
@@ -68,13 +68,10 @@ test "an examiner strikes out their own mark, and a colleague can then give one"
 test "a mark isn't struck out by its student, by a colleague, or unseen" {
   play(() => {
     cup = fully_marked()
-    turn = cup.turn(cup.ann, cup.injection)
-    striking =
-      Server.corrections.strike_out(turn, cup.eve.seen_giving(SheetForm { mark: 42 }), "Unfair")
+    striking = cup.striking_out(cup.eve, cup.ann, SheetForm { mark: 42 })
     expect cup.ann.client.send(striking) fails e and e.kind is :forbidden
     expect cup.sam.client.send(striking) fails e and e.kind is :not_found
-    stale =
-      Server.corrections.strike_out(turn, cup.eve.seen_giving(SheetForm { mark: 4 }), "Too low")
+    stale = cup.striking_out(cup.eve, cup.ann, SheetForm { mark: 4 })
     expect cup.chief.send(stale) fails e and e.code == "changed_elsewhere"
     expect cup.chief.send(Server.corrections.log(cup.id)).entries.is_empty()
     expect cup.eve.client.send(Server.corrections.log(cup.id)) fails e and e.kind is :forbidden
@@ -91,7 +88,7 @@ test "a late strike-out of one examiner's mark leaves a colleague's equal mark" 
     office.set_network(:late_request(10s))
     office.click("Strike out")
 
-    phone = cup.open(cup.sam.client, "/marking/{cup.injection}/{cup.bo.id}")
+    phone = cup.open_sheet(cup.sam, cup.bo)
     phone.click("Strike out this mark")
     phone.click("Wrong student")
     phone.type("Reason", "I'm his tutor")
@@ -108,8 +105,7 @@ test "an examiner who has been moved can't strike out a mark until they're poste
     cup = heat.at_stations()
     cup.mark(cup.eve, cup.ann, cup.injection, 80)
     cup.post(cup.eve, cup.injection, is_posted: false)
-    (turn, seen) = (cup.turn(cup.ann, cup.injection), cup.eve.seen_giving(SheetForm { mark: 80 }))
-    striking = Server.corrections.strike_out(turn, seen, "The dummy broke", :retake)
+    striking = cup.striking_out(cup.eve, cup.ann, SheetForm { mark: 80 }, :retake)
     expect cup.eve.client.send(striking) fails e and e.kind is :forbidden
     expect raw_marks(cup, cup.ann) == [80] and logged(cup).is_empty()
 
@@ -126,7 +122,7 @@ test "a strike-out removes only its own mark and ticks, and the form says so" wi
     (cup, lee) = jury.at_stations()
     cup.mark(cup.eve, cup.bo, cup.injection, 80, missed: ["Checks identity"])
     cup.mark(cup.sam, cup.bo, cup.injection, 70)
-    phone = cup.open(cup.eve.client, "/marking/{cup.injection}/{cup.bo.id}")
+    phone = cup.open_sheet(cup.eve, cup.bo)
     phone.click("Strike out this mark")
     expect phone.has_text(css("dialog"), "This removes only this mark and its ticks")
     expect phone.has_text(css("dialog"), "A retake needs a chief examiner.")
@@ -148,17 +144,16 @@ test "a strike-out removes only its own mark and ticks, and the form says so" wi
 test "a strike-out there isn't a retake, or of a colleague's mark" {
   play(() => {
     cup = jury.with_disputed_lapse()
-    (turn, eves) = (cup.turn(cup.ann, cup.injection), cup.eve.seen_giving(lapse))
     for client in [cup.eve.client, cup.chief] {
-      expect client.send(Server.corrections.strike_out(turn, eves, "Again", :retake)) fails e
+      expect client.send(cup.striking_out(cup.eve, cup.ann, lapse, :retake)) fails e
         and e.kind is :forbidden
     }
 
-    expect cup.sam.client.send(Server.corrections.strike_out(turn, eves, "Unfair")) fails e
+    expect cup.sam.client.send(cup.striking_out(cup.eve, cup.ann, lapse)) fails e
       and e.code == "changed_elsewhere"
     expect raw_marks(cup, cup.ann) == [90, 76] and logged(cup).is_empty()
 
-    sams = Server.corrections.strike_out(turn, cup.sam.seen_giving(SheetForm { mark: 76 }), "Why")
+    sams = cup.striking_out(cup.sam, cup.ann, SheetForm { mark: 76 })
     cup.chief.send(sams)
     expect cup.chief.send(sams) fails e and e.code == "changed_elsewhere"
     expect raw_marks(cup, cup.ann) == [90]
@@ -180,10 +175,7 @@ test "the standings come with the newest corrections, and the chief can reach th
   set_time_limit(2m)
   play(() => {
     cup = fully_marked()
-    seen = cup.sam.seen_giving(SheetForm { mark: 37 })
-    cup.chief.send(
-      Server.corrections.strike_out(cup.turn(cup.bo, cup.injection), seen, "First", :retake)
-    )
+    cup.chief.send(cup.striking_out(cup.sam, cup.bo, SheetForm { mark: 37 }, :retake, "First"))
     for _ in 0..25 { waver(cup) }
     tab = cup.open(cup.chief, "/standings")
     expect tab.count(css(".corrections li")) == 50
@@ -204,8 +196,7 @@ fn fidget(cup: Cup, open_contest_id: Text, kind: Fidget) {
   match kind {
     :waver => waver(cup)
     :strike_out => {
-      (turn, seen) = (cup.turn(cup.bo, cup.injection), cup.sam.seen_giving(SheetForm { mark: 37 }))
-      cup.sam.client.send(Server.corrections.strike_out(turn, seen, "Again", :wrong_student))
+      cup.sam.client.send(cup.striking_out(cup.sam, cup.bo, SheetForm { mark: 37 }, :wrong_student))
       cup.mark(cup.sam, cup.bo, cup.injection, 37)
     }
     :enter_and_leave => {

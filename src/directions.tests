@@ -242,7 +242,7 @@ test "nothing that's typed moves what's beside it from the demonstration to the 
     expect_refusal_in_order(cup.chief, Server.panel.add(cup.id, [lee.id]))
     cup.advance()
 
-    phone = cup.open(cup.eve.client, "/marking/{cup.injection}/{cup.ann.id}")
+    phone = cup.open_sheet(cup.eve, cup.ann)
     phone.click(css(".tick input"))
     phone.type("Mark, out of 100", "42")
     phone.type("Feedback for the student", "f{ending}")

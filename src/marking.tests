@@ -132,7 +132,7 @@ test "an examiner is told if a colleague marks the student whose sheet they have
     with test_tabs {
   play(() => {
     cup = at_stations()
-    tab = cup.open(cup.eve.client, "/marking/{cup.injection}/{cup.ann.id}")
+    tab = cup.open_sheet(cup.eve, cup.ann)
     cup.mark(cup.sam, cup.ann, cup.injection, 12)
     wait(2s)
     expect tab.is_visible("Already marked") and not tab.is_visible("Save mark")
@@ -152,7 +152,7 @@ test "a student sees which of their own stations are done" with test_tabs {
 test "a ticked step isn't lost if the chief moves its examiner away and back" with test_tabs {
   play(() => {
     cup = at_stations()
-    tab = cup.open(cup.eve.client, "/marking/{cup.injection}/{cup.ann.id}")
+    tab = cup.open_sheet(cup.eve, cup.ann)
     tab.click("Bins the needle")
     for is_posted in [false, true] {
       cup.post(cup.eve, cup.injection, is_posted)
@@ -184,11 +184,9 @@ fn interrupt(cup: Cup, tab: BrowserTab, interruption: Interruption) {
       (:demoted, false) => cup.chief.send(Server.people.set_role(cup.eve.id, :student))
       (:demoted, true) => cup.chief.send(Server.people.set_role(cup.eve.id, :examiner))
       (:marked_by_mistake, false) => cup.mark(cup.sam, cup.ann, cup.injection, 12)
-      (:marked_by_mistake, true) => {
-        (turn, seen) =
-          (cup.turn(cup.ann, cup.injection), cup.sam.seen_giving(SheetForm { mark: 12 }))
-        cup.sam.client.send(Server.corrections.strike_out(turn, seen, "A slip", :wrong_student))
-      }
+      (:marked_by_mistake, true) => cup.sam.client.send(
+        cup.striking_out(cup.sam, cup.ann, SheetForm { mark: 12 }, :wrong_student)
+      )
       (:reload, _) => tab.reload()
       (:look_at_queue, false) => tab.click(css("a.back"))
       (:look_at_queue, true) => tab.click(css(".queue li:first-child a"))
@@ -205,7 +203,7 @@ test "a sheet is saved as it was filled in, whatever comes between" (interruptio
   set_time_limit(5m)
   play(() => {
     cup = at_stations()
-    tab = cup.open(cup.eve.client, "/marking/{cup.injection}/{cup.ann.id}")
+    tab = cup.open_sheet(cup.eve, cup.ann)
     tab.click("Bins the needle")
     tab.type("Mark, out of 50", "40")
     tab.type("Feedback for the student", "Gentle")
@@ -219,7 +217,7 @@ test "a sheet is saved as it was filled in, whatever comes between" (interruptio
 test "a kept tick doesn't turn up for another student, or in a retake" with test_tabs {
   play(() => {
     cup = at_stations()
-    tab = cup.open(cup.eve.client, "/marking/{cup.injection}/{cup.ann.id}")
+    tab = cup.open_sheet(cup.eve, cup.ann)
     anns_sheet = tab.address()
     tab.click("Bins the needle")
     tab.click(css("a.back"))

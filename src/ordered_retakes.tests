@@ -7,12 +7,10 @@ import ./jury
 import ./main { play }
 import ./marking { SheetForm }
 import ./progress
-import ./scene { Actor, Cup, lapse }
+import ./scene { Actor, Cup, kept_lapse, lapse }
 import ./standings
 
 with scenarios
-
-const earlier = "Missed on an earlier attempt: Checks identity"
 
 test "only a chief orders a retake, which takes both marks and keeps the step" with test_tabs {
   play(() => {
@@ -36,7 +34,7 @@ test "only a chief orders a retake, which takes both marks and keeps the step" w
 
     cup.mark(cup.eve, cup.ann, cup.injection, 94, retakes: 1)
     cup.mark(cup.sam, cup.ann, cup.injection, 80, retakes: 1)
-    expect cup.places() == ["1 bo 62 65", "2 ann 87 90"] and office.is_visible(earlier)
+    expect cup.places() == ["1 bo 62 65", "2 ann 87 90"] and office.is_visible(kept_lapse)
     office.click("Clear these steps")
     office.type("Reason", "It was the dummy's fault")
     office.click("Clear")
@@ -98,7 +96,7 @@ fn anns_marks(cup: Cup) -> List<Text> {
 }
 
 fn begin_sheet(cup: Cup, examiner: Actor) -> BrowserTab {
-  phone = cup.open(examiner.client, "/marking/{cup.injection}/{cup.ann.id}")
+  phone = cup.open_sheet(examiner, cup.ann)
   phone.click("Checks identity")
   phone.type("Mark, out of 100", "77")
   phone
@@ -167,7 +165,7 @@ test "a correction that was begun before the retake is refused too" with test_ta
 test "a sheet for a retake keeps its ticks through a reload" with test_tabs {
   play(() => {
     (cup, _) = jury.at_stations()
-    phone = cup.open(cup.sam.client, "/marking/{cup.injection}/{cup.ann.id}")
+    phone = cup.open_sheet(cup.sam, cup.ann)
     cup.chief.send(cup.retaking(cup.ann))
     wait(2s)
     phone.click("Start a fresh sheet")

@@ -1,11 +1,10 @@
 // An examiner's own strike-out never drops their tick, unless they chose that.
 import test_tabs { BrowserTab, css }
 import server/scenarios { wait }
-import ./corrections
 import ./jury
 import ./main { play }
 import ./rows { ExaminerCount }
-import ./scene { Cup, lapse }
+import ./scene { Cup, lapse, press_strike_out }
 import ./standings
 
 with scenarios
@@ -18,31 +17,13 @@ fn with_bo_marked(examiners: ExaminerCount) -> Cup {
   cup
 }
 
-fn anns_sheet(cup: Cup) -> BrowserTab {
-  cup.open(cup.eve.client, "/marking/{cup.injection}/{cup.ann.id}")
-}
-
-// Goes as far as the page allows. A choice that isn't offered isn't made.
-fn strike_out(phone: BrowserTab, choice: Str) {
-  phone.click("Strike out this mark")
-  if not phone.is_visible("Reason") { return }
-  if phone.is_visible(choice) { phone.click(choice) }
-  phone.type("Reason", "The dummy broke")
-  phone.click("Strike out")
-}
-
-fn kept_against_ann(cup: Cup) -> List<Text> {
-  kept = cup.chief.send(Server.standings.of_student(cup.id, cup.ann.id)).kept
-  kept.flat_map(it => copy it.miss.steps)
-}
-
 const save_first = "Save or discard your changes first"
 
 test "a strike-out waits until a tick is saved or discarded" with test_tabs {
   play(() => {
     (cup, is_saved) = (with_bo_marked(1), each(true, false))
     cup.mark(cup.eve, cup.ann, cup.injection, 90)
-    phone = anns_sheet(cup)
+    phone = cup.open_sheet(cup.eve, cup.ann)
     phone.click("Checks identity")
     phone.click("Strike out this mark")
     expect phone.is_visible(save_first) and phone.count(css("dialog form")) == 0
@@ -51,13 +32,13 @@ test "a strike-out waits until a tick is saved or discarded" with test_tabs {
     phone.click("Back to the sheet")
     phone.click(if is_saved { "Save mark" } else { "Discard changes" })
     if is_saved { phone.back() }
-    strike_out(phone, "Retake")
+    press_strike_out(phone, "Retake")
     expect phone.value("Mark, out of 100") == "" and not phone.is_checked("Checks identity")
     phone.type("Mark, out of 100", "94")
     phone.click("Save mark")
     if is_saved {
       expect cup.places() == ["1 bo 60 56", "2 ann 94 90"]
-      expect kept_against_ann(cup) == ["Checks identity"]
+      expect cup.kept_against(cup.ann) == ["Checks identity"]
     } else {
       expect cup.places() == ["1 ann 94 90", "2 bo 60 56"]
     }
@@ -67,11 +48,10 @@ test "a strike-out waits until a tick is saved or discarded" with test_tabs {
 test "where two mark, a ticked mark isn't struck out to make way for a retake" with test_tabs {
   play(() => {
     cup = jury.with_disputed_lapse()
-    (turn, seen) = (cup.turn(cup.ann, cup.injection), cup.eve.seen_giving(lapse))
-    expect cup.eve.client.send(Server.corrections.strike_out(turn, seen, "Again")) fails e
+    expect cup.eve.client.send(cup.striking_out(cup.eve, cup.ann, lapse)) fails e
       and e.message == "Choose Wrong student or Retake."
-    phone = anns_sheet(cup)
-    strike_out(phone, "Retake")
+    phone = cup.open_sheet(cup.eve, cup.ann)
+    press_strike_out(phone, "Retake")
     expect phone.is_visible("A chief examiner must order a retake here, so this mark stays.")
     expect cup.places() == ["1 bo 62 65", "2 ann 83 86"] and cup.log_lines().is_empty()
 
@@ -79,14 +59,14 @@ test "where two mark, a ticked mark isn't struck out to make way for a retake" w
     cup.mark(cup.eve, cup.ann, cup.injection, 94, retakes: 1)
     cup.mark(cup.sam, cup.ann, cup.injection, 80, retakes: 1)
     expect cup.places() == ["1 bo 62 65", "2 ann 87 90"]
-    expect kept_against_ann(cup) == ["Checks identity"]
+    expect cup.kept_against(cup.ann) == ["Checks identity"]
   })
 }
 
 test "there, Wrong student takes only that mark and its tick" with test_tabs {
   play(() => {
     cup = jury.with_disputed_lapse()
-    strike_out(anns_sheet(cup), "Wrong student")
+    press_strike_out(cup.open_sheet(cup.eve, cup.ann), "Wrong student")
     expect cup.log_lines() == [
       "ann #1 at Injection: eve's 90 (missed: Checks identity) → struck out as “Wrong student” (The dummy broke)",
     ]
@@ -99,9 +79,9 @@ test "there, Wrong student takes only that mark and its tick" with test_tabs {
 test "there, a chief isn't asked to choose, and nor is an examiner with no tick" with test_tabs {
   play(() => {
     cup = jury.with_disputed_lapse()
-    phone = cup.open(cup.sam.client, "/marking/{cup.injection}/{cup.ann.id}")
-    strike_out(phone, "Retake")
-    strike_out(cup.open(cup.chief, "/standings/{cup.ann.id}"), "Retake")
+    phone = cup.open_sheet(cup.sam, cup.ann)
+    press_strike_out(phone, "Retake")
+    press_strike_out(cup.open(cup.chief, "/standings/{cup.ann.id}"), "Retake")
     expect cup.log_lines() == [
       "ann #1 at Injection: eve's 90 (missed: Checks identity) → struck out (The dummy broke)",
       "ann #1 at Injection: sam's 76 → struck out (The dummy broke)",
@@ -141,7 +121,7 @@ fn take_detour(cup: Cup, edit phone: BrowserTab, detour: Detour) {
       phone.click(css("a.back"))
       phone.back()
     }
-    :second_tab => phone = anns_sheet(cup)
+    :second_tab => phone = cup.open_sheet(cup.eve, cup.ann)
     :new_mark => phone.type("Mark, out of 100", "91")
   }
 }
@@ -150,8 +130,8 @@ fn take_detour(cup: Cup, edit phone: BrowserTab, detour: Detour) {
 fn has_tick(cup: Cup) -> Bool {
   line = copy cup.chief.send(Server.standings.of_student(cup.id, cup.ann.id)).lines[0]
   if line.score.marks.any(it => not it.missed_steps.is_empty()) { return true }
-  if not kept_against_ann(cup).is_empty() { return true }
-  phone = anns_sheet(cup)
+  if not cup.kept_against(cup.ann).is_empty() { return true }
+  phone = cup.open_sheet(cup.eve, cup.ann)
   phone.is_visible("Strike out this mark")
     and (phone.is_checked("Checks identity")
       or phone.is_visible(css("form dd", text: "Checks identity")))
@@ -165,10 +145,10 @@ test "an examiner who never says Wrong student never loses a tick by a strike-ou
   play(() => {
     cup = with_bo_marked(if is_shared { 2 } else { 1 })
     cup.mark(cup.eve, cup.ann, cup.injection, 90)
-    var phone = anns_sheet(cup)
+    var phone = cup.open_sheet(cup.eve, cup.ann)
     phone.click("Checks identity")
     for detour in detours { take_detour(cup, edit phone, detour) }
-    strike_out(phone, "Retake")
+    press_strike_out(phone, "Retake")
     wait(1m)
     expect has_tick(cup)
   })
@@ -178,9 +158,9 @@ test "no step can be ticked while a strike-out is on its way" with test_tabs {
   play(() => {
     cup = with_bo_marked(1)
     cup.mark(cup.eve, cup.ann, cup.injection, 90)
-    phone = anns_sheet(cup)
+    phone = cup.open_sheet(cup.eve, cup.ann)
     phone.set_network(:late_request(10s))
-    strike_out(phone, "Retake")
+    press_strike_out(phone, "Retake")
     phone.press("escape")
     expect phone.is_disabled("Checks identity")
     wait(20s)

@@ -148,9 +148,7 @@ test "an accepted performance can win, and one student can win several" with tes
   play(() => {
     (cup, lee) = gala.fully_marked()
     turn = cup.turn(cup.cy, cup.injection)
-    cup.chief.send(
-      Server.corrections.strike_out(turn, lee.seen_giving(SheetForm { mark: 60 }), "A slip")
-    )
+    cup.chief.send(cup.striking_out(lee, cup.cy, SheetForm { mark: 60 }))
     cup.correct(cup.eve, cup.cy, SheetForm { mark: 64 }, SheetForm { mark: 95 })
     cup.chief.send(Server.corrections.accept(turn, seen_attempt(cup.chief, turn), "Called away"))
     cup.advance()

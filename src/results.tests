@@ -8,7 +8,6 @@ import ./marking { SheetForm }
 import ./scene { Actor, Cup }
 import ./students
 import ./progress
-import ./corrections
 
 with scenarios
 
@@ -98,9 +97,7 @@ test "released results can't be changed, and last through a restart" {
     cup = fully_marked()
     cup.advance()
     released = seen_by(cup, cup.ann)
-    turn = cup.turn(cup.ann, cup.injection)
-    striking =
-      Server.corrections.strike_out(turn, cup.eve.seen_giving(SheetForm { mark: 42 }), "Too late")
+    striking = cup.striking_out(cup.eve, cup.ann, SheetForm { mark: 42 })
     for call in [striking, Server.students.set_withdrawn(cup.id, cup.bo.id, true)] {
       expect cup.chief.send(call) fails e and e.message.contains("released")
     }

@@ -9,23 +9,17 @@ import ./main { play }
 import ./marking { SheetForm }
 import ./progress
 import ./rows { Grounds }
-import ./scene { Actor, Cup, lapse }
+import ./scene { Actor, Cup, kept_lapse, lapse }
 import ./standings
 import ./stations { StationForm }
 import ./students
 
 with scenarios
 
-fn strike_out(cup: Cup, examiner: Actor, sheet: SheetForm, grounds: Grounds?) {
-  (turn, seen) = (cup.turn(cup.ann, cup.injection), examiner.seen_giving(sheet))
-  examiner.client.send(Server.corrections.strike_out(turn, seen, "The dummy broke", grounds))
-}
-
 test "a missed step isn't struck out unless someone says why" {
   play(() => {
     cup = heat.with_lone_lapse()
-    (turn, seen) = (cup.turn(cup.ann, cup.injection), cup.eve.seen_giving(lapse))
-    striking = Server.corrections.strike_out(turn, seen, "Retake")
+    striking = cup.striking_out(cup.eve, cup.ann, lapse, reason: "Retake")
     for client in [cup.eve.client, cup.chief] {
       reply = client.post_call(striking)
       _ = cup.sam.client.post_call(cup.marking(cup.ann, cup.injection, 80))
@@ -38,7 +32,7 @@ test "an examiner chooses why, and only a retake keeps the step against the stud
     with test_tabs {
   play(() => {
     (cup, choice) = (heat.with_lone_lapse(), each("Retake", "Wrong student"))
-    tab = cup.open(cup.eve.client, "/marking/{cup.injection}/{cup.ann.id}")
+    tab = cup.open_sheet(cup.eve, cup.ann)
     tab.click("Strike out this mark")
     tab.click("Wrong student")
     tab.click("Cancel")
@@ -67,25 +61,24 @@ test "an examiner chooses why, and only a retake keeps the step against the stud
 test "a kept step stays, whatever is marked or struck out later" {
   play(() => {
     cup = heat.with_lone_lapse()
-    strike_out(cup, cup.eve, lapse, :retake)
+    cup.eve.client.send(cup.striking_out(cup.eve, cup.ann, lapse, :retake))
     second = SheetForm { mark: 70, missed_steps: each<List<Text>>([], ["Checks identity"]) }
     cup.mark(cup.sam, cup.ann, cup.injection, second.mark, second.missed_steps, retakes: 1)
     grounds = each(Grounds.wrong_student, Grounds.retake)
-    strike_out(cup, cup.sam, second, grounds)
+    cup.sam.client.send(cup.striking_out(cup.sam, cup.ann, second, grounds))
     cup.mark(cup.sam, cup.ann, cup.injection, 80, retakes: if grounds is :retake { 2 } else { 1 })
     expect cup.places() == ["1 bo 60 56", "2 ann 80 90"]
   })
 }
 
-const earlier = "Missed on an earlier attempt: Checks identity"
-
 test "a kept step shows as an earlier attempt's, and counts once if it's missed again"
     with test_tabs {
   play(() => {
     (cup, is_missed_again) = (heat.with_lone_lapse(), each(false, true))
-    strike_out(cup, cup.eve, lapse, :retake)
+    cup.eve.client.send(cup.striking_out(cup.eve, cup.ann, lapse, :retake))
     office = cup.open(cup.chief, "/standings")
-    expect office.texts(css("td .badge, .earlier")) == ["Safe", "Missed 1", "{earlier} (Injection)"]
+    expect office.texts(css("td .badge, .earlier"))
+      == ["Safe", "Missed 1", "{kept_lapse} (Injection)"]
 
     cup.mark(
       cup.sam,
@@ -97,7 +90,8 @@ test "a kept step shows as an earlier attempt's, and counts once if it's missed 
     )
     cup.advance()
     wait(2s)
-    expect office.texts(css("td .badge, .earlier")) == ["Safe", "Missed 1", "{earlier} (Injection)"]
+    expect office.texts(css("td .badge, .earlier"))
+      == ["Safe", "Missed 1", "{kept_lapse} (Injection)"]
     office.click("Download")
     expect office.downloads()[0].text().replace("\"", "").lines()[2] == "2,1,ann,1,80,90,80,90"
 
@@ -105,7 +99,7 @@ test "a kept step shows as an earlier attempt's, and counts once if it's missed 
     expect tab.is_visible("You came 2nd of 2")
     expect tab.is_visible("You missed a safety step, so you rank below everyone who missed none.")
     expect tab.texts(css(".stats dd")) == ["90 of 100", "80 of 100", "1"]
-    expect tab.texts(css(".badge")) == ["Missed 1"] and tab.is_visible(earlier)
+    expect tab.texts(css(".badge")) == ["Missed 1"] and tab.is_visible(kept_lapse)
     expect tab.is_visible("Missed: Checks identity") == is_missed_again
   })
 }
@@ -113,10 +107,10 @@ test "a kept step shows as an earlier attempt's, and counts once if it's missed 
 test "a student who is withdrawn before their retake still sees the kept step" with test_tabs {
   play(() => {
     cup = heat.with_lone_lapse()
-    strike_out(cup, cup.eve, lapse, :retake)
+    cup.eve.client.send(cup.striking_out(cup.eve, cup.ann, lapse, :retake))
     cup.chief.send(Server.students.set_withdrawn(cup.id, cup.ann.id, true))
     cup.advance()
-    expect cup.open(cup.ann.client).is_visible(earlier)
+    expect cup.open(cup.ann.client).is_visible(kept_lapse)
   })
 }
 
@@ -132,7 +126,9 @@ test "steps with the same words at two stations count as two" with test_tabs {
       cup.mark(cup.eve, cup.ann, station, 40, lapse.missed_steps)
     }
 
-    strike_out(cup, cup.eve, SheetForm { ..lapse, mark: 40 }, :retake)
+    cup.eve.client.send(
+      cup.striking_out(cup.eve, cup.ann, SheetForm { ..lapse, mark: 40 }, :retake)
+    )
     expect cup.open(cup.chief, "/standings").texts(css("td .badge")) == ["Missed 2"]
   })
 }
@@ -148,7 +144,7 @@ fn clearing(cup: Cup) -> calls.ExportCall<()> {
 test "only a chief clears a kept step, and the log has the retake and the clearing" with test_tabs {
   play(() => {
     cup = heat.with_lone_lapse()
-    strike_out(cup, cup.eve, lapse, :retake)
+    cup.eve.client.send(cup.striking_out(cup.eve, cup.ann, lapse, :retake))
     cup.mark(cup.sam, cup.ann, cup.injection, 80, retakes: 1)
     for person in [cup.eve, cup.ann, Actor("carl", :chief)] {
       expect person.client.send(clearing(cup)) fails e and e.kind is :forbidden
@@ -160,7 +156,7 @@ test "only a chief clears a kept step, and the log has the retake and the cleari
     expect cup.places() == ["1 bo 60 56", "2 ann 80 90"]
     tab.type("Reason", "Ticked by mistake")
     tab.click("Clear")
-    expect cup.places() == ["1 ann 80 90", "2 bo 60 56"] and not tab.is_visible(earlier)
+    expect cup.places() == ["1 ann 80 90", "2 bo 60 56"] and not tab.is_visible(kept_lapse)
 
     tab.click("Standings")
     expect tab.texts(css(".corrections li p")) == [
@@ -175,11 +171,11 @@ test "only a chief clears a kept step, and the log has the retake and the cleari
 test "a late clearing leaves a step that has been missed again" {
   play(() => {
     cup = heat.with_lone_lapse()
-    strike_out(cup, cup.eve, lapse, :retake)
+    cup.eve.client.send(cup.striking_out(cup.eve, cup.ann, lapse, :retake))
     late = clearing(cup)
     if each(true, false) { cup.chief.send(late) }
     cup.mark(cup.sam, cup.ann, cup.injection, lapse.mark, lapse.missed_steps, retakes: 1)
-    strike_out(cup, cup.sam, lapse, :retake)
+    cup.sam.client.send(cup.striking_out(cup.sam, cup.ann, lapse, :retake))
     expect cup.chief.send(late) fails e and e.code == "changed_elsewhere"
   })
 }
@@ -187,7 +183,7 @@ test "a late clearing leaves a step that has been missed again" {
 test "a clearing and the release can't both go through at once" {
   play(() => {
     cup = heat.with_lone_lapse()
-    strike_out(cup, cup.eve, lapse, :retake)
+    cup.eve.client.send(cup.striking_out(cup.eve, cup.ann, lapse, :retake))
     cup.mark(cup.sam, cup.ann, cup.injection, 80, retakes: 1)
     both = [clearing(cup), Server.progress.advance(cup.id, cup.decision())]
     replies = simulate(only: [], () => tasks.map_index(2, i => cup.chief.post_call(both[i])))
@@ -199,7 +195,7 @@ test "a clearing and the release can't both go through at once" {
 test "a kept step lasts through a restart, and can't be cleared after the release" {
   play(() => {
     cup = heat.with_lone_lapse()
-    strike_out(cup, cup.eve, lapse, :retake)
+    cup.eve.client.send(cup.striking_out(cup.eve, cup.ann, lapse, :retake))
     cup.mark(cup.sam, cup.ann, cup.injection, 80, retakes: 1)
     cup.advance()
     kill()

@@ -15,7 +15,7 @@ import ./marking { SheetForm, Turn }
 import ./panel { Post }
 import ./people { invited }
 import ./progress { Decision }
-import ./rows { AdjustedMark, ExaminerCount, Mark, UserName }
+import ./rows { AdjustedMark, ExaminerCount, Grounds, Mark, Reason, UserName }
 import ./standings
 import ./stations { StationForm }
 import ./students
@@ -108,6 +108,9 @@ pub fn Cup.set_true_mark(self, mark: Mark) {
 
 pub const lapse = SheetForm { mark: 90, missed_steps: ["Checks identity"] }
 
+// How the screens show its step after a retake.
+pub const kept_lapse = "Missed on an earlier attempt: Checks identity"
+
 pub fn Cup.turn(self, student: Actor, station_id: Str) -> Turn {
   Turn { contest_id: @id, student_id: student.id, station_id }
 }
@@ -163,6 +166,28 @@ pub fn Cup.correct(self, examiner: Actor, student: Actor, was: SheetForm, now: S
   _ = examiner.client.send(Server.marking.save(@turn(student, @injection), change))
 }
 
+// Whoever sends this has seen that sheet as the examiner's.
+pub fn Cup.striking_out(
+  self,
+  examiner: Actor,
+  student: Actor,
+  sheet: SheetForm,
+  grounds: Grounds? = none,
+  reason: Reason = "The dummy broke",
+) -> ExportCall<()> {
+  turn = @turn(student, @injection)
+  Server.corrections.strike_out(turn, examiner.seen_giving(sheet), reason, grounds)
+}
+
+// Goes as far as the page allows. A choice that isn't offered isn't made.
+pub fn press_strike_out(tab: BrowserTab, choice: Str) {
+  tab.click("Strike out this mark")
+  if not tab.is_visible("Reason") { return }
+  if tab.is_visible(choice) { tab.click(choice) }
+  tab.type("Reason", "The dummy broke")
+  tab.click("Strike out")
+}
+
 pub fn Cup.retaking(self, student: Actor) -> ExportCall<()> {
   turn = @turn(student, @injection)
   Server.corrections.order_retake(turn, seen_attempt(@chief, turn), "The dummy broke")
@@ -174,6 +199,11 @@ pub fn Cup.open(self, client: TestClient, path: Str = "") -> BrowserTab {
   client.open_tab("/contests/{@id}{path}")
 }
 
+// At the injection.
+pub fn Cup.open_sheet(self, examiner: Actor, student: Actor) -> BrowserTab {
+  @open(examiner.client, "/marking/{@injection}/{student.id}")
+}
+
 // Each student's place, name, raw total and adjusted total, best first. No place is 0.
 pub fn Cup.places(self) -> List<Text> {
   @chief.send(Server.standings.list(@id)).students.map(it => {
@@ -181,6 +211,11 @@ pub fn Cup.places(self) -> List<Text> {
     (raw, adjusted) = (averages.sum(one => one.raw), averages.sum(one => one.adjusted))
     "{it.place else 0} {it.student.name} {shown(raw)} {shown(adjusted)}"
   })
+}
+
+pub fn Cup.kept_against(self, student: Actor) -> List<Text> {
+  kept = @chief.send(Server.standings.of_student(@id, student.id)).kept
+  kept.flat_map(it => copy it.miss.steps)
 }
 
 // As the chief's screen has them, with the newest first.

@@ -3,7 +3,6 @@ import tasks
 import test_tabs { css }
 import server/scenarios
 import ../share/section { Section }
-import ./corrections
 import ./cup { at_demonstration, finish_demonstration, mark_everyone, prepared }
 import ./heat
 import ./main { play }
@@ -92,10 +91,7 @@ fn fully_marked_with_bo_as(name: UserName) -> Cup {
 test "a chief can tell which of two namesakes was struck out, and is awaited" with test_tabs {
   play(() => {
     cup = fully_marked_with_bo_as("ann")
-    seen = cup.sam.seen_giving(SheetForm { mark: 37 })
-    cup.sam.client.send(
-      Server.corrections.strike_out(cup.turn(cup.bo, cup.injection), seen, "Ill", :retake)
-    )
+    cup.sam.client.send(cup.striking_out(cup.sam, cup.bo, SheetForm { mark: 37 }, :retake, "Ill"))
     expect cup.open(cup.chief).is_visible("Waiting for ann #2")
     expect cup.open(cup.chief, "/standings").texts(css(".corrections li p"))
       == ["ann #2 at Injection: 37 → struck out as “Retake” (Ill)"]
@@ -107,10 +103,7 @@ test "no screen of a chief's has a line or a button that names a student without
   set_time_limit(2m)
   play(() => {
     cup = fully_marked_with_bo_as("Zed")
-    seen = cup.sam.seen_giving(SheetForm { mark: 37 })
-    cup.sam.client.send(
-      Server.corrections.strike_out(cup.turn(cup.bo, cup.injection), seen, "Ill", :retake)
-    )
+    cup.sam.client.send(cup.striking_out(cup.sam, cup.bo, SheetForm { mark: 37 }, :retake, "Ill"))
     paths: List<Text> = [""]
     for path in paths + Section.all.map(section => "/{section.name}") {
       tab = cup.open(cup.chief, path)

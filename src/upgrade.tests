@@ -127,7 +127,7 @@ test "a mark that followed a strike-out with no choice can be corrected and rele
     with test_tabs {
   after_upgrade(store_before_choices, "Spring Cup", cup => {
     expect cup.log_lines() == [unchosen]
-    phone = cup.open(cup.eve.client, "/marking/{cup.injection}/{cup.ann.id}")
+    phone = cup.open_sheet(cup.eve, cup.ann)
     phone.type("Mark, out of 100", "82")
     phone.click("Save mark")
     cup.advance()
