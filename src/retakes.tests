@@ -16,48 +16,6 @@ import ./students
 
 with scenarios
 
-test "a missed step isn't struck out unless someone says why" {
-  play(() => {
-    cup = heat.with_lone_lapse()
-    striking = cup.striking_out(cup.eve, cup.ann, lapse, reason: "Retake")
-    for client in [cup.eve.client, cup.chief] {
-      reply = client.post_call(striking)
-      _ = cup.sam.client.post_call(cup.marking(cup.ann, cup.injection, 80))
-      expect cup.places() == ["1 bo 60 56", "2 ann 90 86"] and reply.status() == 400
-    }
-  })
-}
-
-test "an examiner chooses why, and only a retake keeps the step against the student"
-    with test_tabs {
-  play(() => {
-    (cup, choice) = (heat.with_lone_lapse(), each("Retake", "Wrong student"))
-    tab = cup.open_sheet(cup.eve, cup.ann)
-    tab.click("Strike out this mark")
-    tab.click("Wrong student")
-    tab.click("Cancel")
-    tab.click("Strike out this mark")
-    expect not tab.is_checked("Retake") and not tab.is_checked("Wrong student")
-    tab.type("Reason", "The dummy broke")
-    tab.click("Strike out")
-    expect cup.places() == ["1 bo 60 56", "2 ann 90 86"]
-
-    tab.click(choice)
-    tab.click("Strike out")
-    cup.mark(cup.sam, cup.ann, cup.injection, 80, retakes: if choice == "Retake" { 1 } else { 0 })
-    expect cup.places()
-      == if choice == "Retake" {
-        ["1 bo 60 56", "2 ann 80 90"]
-      } else {
-        ["1 ann 80 90", "2 bo 60 56"]
-      }
-
-    expect cup.open(cup.chief, "/standings").texts(css(".corrections li p")) == [
-      "ann #1 at Injection: 90 (missed: Checks identity) → struck out as “{choice}” (The dummy broke)",
-    ]
-  })
-}
-
 test "a kept step stays, whatever is marked or struck out later" {
   play(() => {
     cup = heat.with_lone_lapse()

@@ -1,10 +1,10 @@
-// An examiner's own strike-out never drops their tick, unless they chose that.
+// An examiner's own strike-out never drops a tick that they haven't saved, unless they chose that.
 import test_tabs { BrowserTab, css }
 import server/scenarios { wait }
 import ./jury
 import ./main { play }
 import ./rows { ExaminerCount }
-import ./scene { Cup, lapse, press_strike_out }
+import ./scene { Cup, press_strike_out }
 import ./standings
 
 with scenarios
@@ -42,50 +42,6 @@ test "a strike-out waits until a tick is saved or discarded" with test_tabs {
     } else {
       expect cup.places() == ["1 ann 94 90", "2 bo 60 56"]
     }
-  })
-}
-
-test "where two mark, a ticked mark isn't struck out to make way for a retake" with test_tabs {
-  play(() => {
-    cup = jury.with_disputed_lapse()
-    expect cup.eve.client.send(cup.striking_out(cup.eve, cup.ann, lapse)) fails e
-      and e.message == "Choose Wrong student or Retake."
-    phone = cup.open_sheet(cup.eve, cup.ann)
-    press_strike_out(phone, "Retake")
-    expect phone.is_visible("A chief examiner must order a retake here, so this mark stays.")
-    expect cup.places() == ["1 bo 62 65", "2 ann 83 86"] and cup.log_lines().is_empty()
-
-    cup.chief.send(cup.retaking(cup.ann))
-    cup.mark(cup.eve, cup.ann, cup.injection, 94, retakes: 1)
-    cup.mark(cup.sam, cup.ann, cup.injection, 80, retakes: 1)
-    expect cup.places() == ["1 bo 62 65", "2 ann 87 90"]
-    expect cup.kept_against(cup.ann) == ["Checks identity"]
-  })
-}
-
-test "there, Wrong student takes only that mark and its tick" with test_tabs {
-  play(() => {
-    cup = jury.with_disputed_lapse()
-    press_strike_out(cup.open_sheet(cup.eve, cup.ann), "Wrong student")
-    expect cup.log_lines() == [
-      "ann #1 at Injection: eve's 90 (missed: Checks identity) → struck out as “Wrong student” (The dummy broke)",
-    ]
-
-    cup.mark(cup.eve, cup.ann, cup.injection, 94)
-    expect cup.places() == ["1 ann 85 88", "2 bo 62 65"]
-  })
-}
-
-test "there, a chief isn't asked to choose, and nor is an examiner with no tick" with test_tabs {
-  play(() => {
-    cup = jury.with_disputed_lapse()
-    phone = cup.open_sheet(cup.sam, cup.ann)
-    press_strike_out(phone, "Retake")
-    press_strike_out(cup.open(cup.chief, "/standings/{cup.ann.id}"), "Retake")
-    expect cup.log_lines() == [
-      "ann #1 at Injection: eve's 90 (missed: Checks identity) → struck out (The dummy broke)",
-      "ann #1 at Injection: sam's 76 → struck out (The dummy broke)",
-    ]
   })
 }
 

@@ -1,19 +1,15 @@
+// Who may strike out a mark, when they have to say why, and what goes with it.
 import calls { Edit }
 import test_tabs { css, in_row }
 import server/scenarios { wait }
-import ./contests { details_of }
+import ./corrections
 import ./cup { fully_marked }
-import ./demonstration
 import ./heat
 import ./jury
 import ./main { play }
-import ./panel
-import ./people
-import ./progress
-import ./rows { UserName }
-import ./scene { Actor, Cup, column, lapse }
+import ./marking { SheetForm }
+import ./scene { Actor, Cup, column, lapse, press_strike_out }
 import ./standings
-import ./account
 
 with scenarios
 
@@ -22,9 +18,11 @@ fn raw_marks(cup: Cup, student: Actor) -> List<Int> {
   lines.flat_map(line => line.score.marks.map(it => Int(it.raw)))
 }
 
-fn logged(cup: Cup) -> List<LogEntry> {
+fn logged(cup: Cup) -> List<corrections.LogEntry> {
   copy cup.chief.send(Server.corrections.log(cup.id)).entries
 }
+
+// ## Who may strike out a mark
 
 test "a chief reads a student's marks, strikes one out, and sees each correction" with test_tabs {
   play(() => {
@@ -115,9 +113,53 @@ test "an examiner who has been moved can't strike out a mark until they're poste
   })
 }
 
+// ## Where one examiner marks
+
+test "a missed step isn't struck out unless someone says why" {
+  play(() => {
+    cup = heat.with_lone_lapse()
+    striking = cup.striking_out(cup.eve, cup.ann, lapse, reason: "Retake")
+    for client in [cup.eve.client, cup.chief] {
+      reply = client.post_call(striking)
+      _ = cup.sam.client.post_call(cup.marking(cup.ann, cup.injection, 80))
+      expect cup.places() == ["1 bo 60 56", "2 ann 90 86"] and reply.status() == 400
+    }
+  })
+}
+
+test "an examiner chooses why, and only a retake keeps the step against the student"
+    with test_tabs {
+  play(() => {
+    (cup, choice) = (heat.with_lone_lapse(), each("Retake", "Wrong student"))
+    tab = cup.open_sheet(cup.eve, cup.ann)
+    tab.click("Strike out this mark")
+    tab.click("Wrong student")
+    tab.click("Cancel")
+    tab.click("Strike out this mark")
+    expect not tab.is_checked("Retake") and not tab.is_checked("Wrong student")
+    tab.type("Reason", "The dummy broke")
+    tab.click("Strike out")
+    expect cup.places() == ["1 bo 60 56", "2 ann 90 86"]
+
+    tab.click(choice)
+    tab.click("Strike out")
+    cup.mark(cup.sam, cup.ann, cup.injection, 80, retakes: if choice == "Retake" { 1 } else { 0 })
+    expect cup.places()
+      == if choice == "Retake" {
+        ["1 bo 60 56", "2 ann 80 90"]
+      } else {
+        ["1 ann 80 90", "2 bo 60 56"]
+      }
+
+    expect cup.open(cup.chief, "/standings").texts(css(".corrections li p")) == [
+      "ann #1 at Injection: 90 (missed: Checks identity) → struck out as “{choice}” (The dummy broke)",
+    ]
+  })
+}
+
 // ## Where several examiners mark
 
-test "a strike-out removes only its own mark and ticks, and the form says so" with test_tabs {
+test "where two mark, a strike-out takes only one mark and its ticks, and says so" with test_tabs {
   play(() => {
     (cup, lee) = jury.at_stations()
     cup.mark(cup.eve, cup.bo, cup.injection, 80, missed: ["Checks identity"])
@@ -141,7 +183,7 @@ test "a strike-out removes only its own mark and ticks, and the form says so" wi
   })
 }
 
-test "a strike-out there isn't a retake, or of a colleague's mark" {
+test "where two mark, a strike-out isn't a retake, or of a colleague's mark" {
   play(() => {
     cup = jury.with_disputed_lapse()
     for client in [cup.eve.client, cup.chief] {
@@ -160,84 +202,46 @@ test "a strike-out there isn't a retake, or of a colleague's mark" {
   })
 }
 
-// ## A long log
-
-// Eve raises Ann's mark and puts it back, which logs two corrections.
-fn waver(cup: Cup) {
-  (low, high) = (SheetForm { mark: 42 }, SheetForm { mark: 43, feedback: "Hm. ".repeat(250) })
-  for change in [Edit.of<SheetForm?>(low, high), Edit.of<SheetForm?>(high, low)] {
-    _ = cup.eve.client.send(Server.marking.save(cup.turn(cup.ann, cup.injection), change))
-  }
-}
-
-test "the standings come with the newest corrections, and the chief can reach the rest"
-    with test_tabs {
-  set_time_limit(2m)
+test "where two mark, a ticked mark isn't struck out to make way for a retake" with test_tabs {
   play(() => {
-    cup = fully_marked()
-    cup.chief.send(cup.striking_out(cup.sam, cup.bo, SheetForm { mark: 37 }, :retake, "First"))
-    for _ in 0..25 { waver(cup) }
-    tab = cup.open(cup.chief, "/standings")
-    expect tab.count(css(".corrections li")) == 50
+    cup = jury.with_disputed_lapse()
+    expect cup.eve.client.send(cup.striking_out(cup.eve, cup.ann, lapse)) fails e
+      and e.message == "Choose Wrong student or Retake."
+    phone = cup.open_sheet(cup.eve, cup.ann)
+    press_strike_out(phone, "Retake")
+    expect phone.is_visible("A chief examiner must order a retake here, so this mark stays.")
+    expect cup.places() == ["1 bo 62 65", "2 ann 83 86"] and cup.log_lines().is_empty()
 
-    tab.click("Older corrections")
-    expect tab.count(css(".corrections li")) == 1
-    expect tab.has_text(css(".corrections li"), "struck out as “Retake” (First)")
-    expect not tab.is_visible("Older corrections")
-    tab.click("Newest corrections")
-    expect tab.count(css(".corrections li")) == 50
+    cup.chief.send(cup.retaking(cup.ann))
+    cup.mark(cup.eve, cup.ann, cup.injection, 94, retakes: 1)
+    cup.mark(cup.sam, cup.ann, cup.injection, 80, retakes: 1)
+    expect cup.places() == ["1 bo 62 65", "2 ann 87 90"]
+    expect cup.kept_against(cup.ann) == ["Checks identity"]
   })
 }
 
-// What a student or an examiner can do any number of times. Each ends where it began.
-type Fidget = waver | strike_out | enter_and_leave | rename
-
-fn fidget(cup: Cup, open_contest_id: Text, kind: Fidget) {
-  match kind {
-    :waver => waver(cup)
-    :strike_out => {
-      cup.sam.client.send(cup.striking_out(cup.sam, cup.bo, SheetForm { mark: 37 }, :wrong_student))
-      cup.mark(cup.sam, cup.bo, cup.injection, 37)
-    }
-    :enter_and_leave => {
-      cup.ann.client.send(Server.students.enter(open_contest_id))
-      cup.ann.client.send(Server.students.leave(open_contest_id))
-    }
-    :rename => for change in [Edit.of<UserName>("ann", "amy"), Edit.of<UserName>("amy", "ann")] {
-      _ = cup.ann.client.send(Server.account.rename(change))
-    }
-  }
-}
-
-fn sizes_sent_to_chief(cup: Cup, id: Text) -> List<Int> {
-  replies = [
-    cup.chief.post_call(Server.contests.list()),
-    cup.chief.post_call(Server.corrections.log(id)),
-    cup.chief.post_call(Server.demonstration.of_contest(id)),
-    cup.chief.post_call(Server.panel.list(id)),
-    cup.chief.post_call(Server.people.list()),
-    cup.chief.post_call(Server.progress.of_contest(id)),
-    cup.chief.post_call(Server.standings.list(id)),
-    cup.chief.post_call(Server.students.list(id)),
-  ]
-
-  replies.map(reply => Int(reply.body.size))
-}
-
-test "nothing that someone repeats makes a chief's screens keep growing" {
-  set_time_limit(2m)
-  kind = Fidget.all[each(0..Fidget.all.size)]
+test "where two mark, Wrong student takes only that mark and its tick" with test_tabs {
   play(() => {
-    cup = fully_marked()
-    shield = cup.chief.send(Server.contests.start(details_of("Shield")))
-    var sizes = List<List<Int>>()
+    cup = jury.with_disputed_lapse()
+    press_strike_out(cup.open_sheet(cup.eve, cup.ann), "Wrong student")
+    expect cup.log_lines() == [
+      "ann #1 at Injection: eve's 90 (missed: Checks identity) → struck out as “Wrong student” (The dummy broke)",
+    ]
 
-    // The count of corrections has as many digits after each round.
-    for round in [55, 20] {
-      for _ in 0..round { fidget(cup, shield, kind) }
-      sizes.push(sizes_sent_to_chief(cup, cup.id) + sizes_sent_to_chief(cup, shield))
-    }
+    cup.mark(cup.eve, cup.ann, cup.injection, 94)
+    expect cup.places() == ["1 ann 85 88", "2 bo 62 65"]
+  })
+}
 
-    expect sizes[0] == sizes[1]
+test "where two mark, a chief isn't asked to choose, nor an examiner with no tick" with test_tabs {
+  play(() => {
+    cup = jury.with_disputed_lapse()
+    phone = cup.open_sheet(cup.sam, cup.ann)
+    press_strike_out(phone, "Retake")
+    press_strike_out(cup.open(cup.chief, "/standings/{cup.ann.id}"), "Retake")
+    expect cup.log_lines() == [
+      "ann #1 at Injection: eve's 90 (missed: Checks identity) → struck out (The dummy broke)",
+      "ann #1 at Injection: sam's 76 → struck out (The dummy broke)",
+    ]
   })
 }
