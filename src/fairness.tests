@@ -342,7 +342,8 @@ test "the server agrees with a plain model" (first_round: [Given; 6], later: Ste
 data Attempt { is_lapse: Bool, striker: Striker, grounds: Grounds?, is_cleared: Bool }
 type Attempts = List<Attempt> where it.size <= 4
 
-test "it agrees through one student's attempts at one station" (attempts: Attempts) with scenarios {
+test "the model agrees through one student's attempts at one station" (attempts: Attempts)
+    with scenarios {
   set_time_limit(5m)
   (fair, best) = (
     Given { judge: :eve, grade: :fair, is_lapse: false },
@@ -380,7 +381,7 @@ fn to_ann(event: Event) -> Step {
   }
 }
 
-test "it agrees where several examiners mark" (
+test "the model agrees where several examiners mark" (
   is_trio: Bool,
   first_round: [Given; 6],
   others: [Given; 9],

@@ -106,7 +106,7 @@ test "once the stations open, no new name changes any reply about the contest" (
   expect_fixed_names(steps)
 }
 
-test "that's so for each way to a new name, before the release and after it" {
+test "no way to a new name changes a reply, before the release or after it" {
   step = each(Step.rename_student, Step.rename_examiner, Step.invite_again)
   expect_fixed_names(if each(true, false) { [step, :release, step] } else { [:release, step] })
 }

@@ -277,6 +277,6 @@ test "the stations open just if what that fixes is as it was" (meddlings: Meddli
   expect_opens_only_as_seen(meddlings)
 }
 
-test "that's so after each single change" {
+test "after any one change, the stations open just if what that fixes is as it was" {
   expect_opens_only_as_seen([Meddling.all[each(0..Meddling.all.size)]])
 }

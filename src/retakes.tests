@@ -1,164 +1,88 @@
-import calls { Edit, Seen }
+// A chief orders a retake where several examiners mark. Where one does, it's a kind of strike-out,
+// which strike_outs.tests has.
 import tasks
 import test_tabs { css }
-import server/scenarios { kill, start, wait }
-import ./corrections
-import ./cup { at_demonstration, finish_demonstration }
+import server/scenarios
 import ./heat
+import ./jury
 import ./main { play }
 import ./marking { SheetForm }
 import ./progress
-import ./rows { Grounds }
-import ./scene { Actor, Cup, kept_lapse, lapse }
+import ./scene { Actor, kept_lapse, lapse }
 import ./standings
-import ./stations { StationForm }
-import ./students
 
 with scenarios
 
-test "a kept step stays, whatever is marked or struck out later" {
+test "only a chief orders a retake, which takes both marks and keeps the step" with test_tabs {
   play(() => {
-    cup = heat.with_lone_lapse()
-    cup.eve.client.send(cup.striking_out(cup.eve, cup.ann, lapse, :retake))
-    second = SheetForm { mark: 70, missed_steps: each<List<Text>>([], ["Checks identity"]) }
-    cup.mark(cup.sam, cup.ann, cup.injection, second.mark, second.missed_steps, retakes: 1)
-    grounds = each(Grounds.wrong_student, Grounds.retake)
-    cup.sam.client.send(cup.striking_out(cup.sam, cup.ann, second, grounds))
-    cup.mark(cup.sam, cup.ann, cup.injection, 80, retakes: if grounds is :retake { 2 } else { 1 })
-    expect cup.places() == ["1 bo 60 56", "2 ann 80 90"]
-  })
-}
-
-test "a kept step shows as an earlier attempt's, and counts once if it's missed again"
-    with test_tabs {
-  play(() => {
-    (cup, is_missed_again) = (heat.with_lone_lapse(), each(false, true))
-    cup.eve.client.send(cup.striking_out(cup.eve, cup.ann, lapse, :retake))
-    office = cup.open(cup.chief, "/standings")
-    expect office.texts(css("td .badge, .earlier"))
-      == ["Safe", "Missed 1", "{kept_lapse} (Injection)"]
-
-    cup.mark(
-      cup.sam,
-      cup.ann,
-      cup.injection,
-      80,
-      if is_missed_again { lapse.missed_steps } else { [] },
-      retakes: 1,
-    )
-    cup.advance()
-    wait(2s)
-    expect office.texts(css("td .badge, .earlier"))
-      == ["Safe", "Missed 1", "{kept_lapse} (Injection)"]
-    office.click("Download")
-    expect office.downloads()[0].text().replace("\"", "").lines()[2] == "2,1,ann,1,80,90,80,90"
-
-    tab = cup.open(cup.ann.client)
-    expect tab.is_visible("You came 2nd of 2")
-    expect tab.is_visible("You missed a safety step, so you rank below everyone who missed none.")
-    expect tab.texts(css(".stats dd")) == ["90 of 100", "80 of 100", "1"]
-    expect tab.texts(css(".badge")) == ["Missed 1"] and tab.is_visible(kept_lapse)
-    expect tab.is_visible("Missed: Checks identity") == is_missed_again
-  })
-}
-
-test "a student who is withdrawn before their retake still sees the kept step" with test_tabs {
-  play(() => {
-    cup = heat.with_lone_lapse()
-    cup.eve.client.send(cup.striking_out(cup.eve, cup.ann, lapse, :retake))
-    cup.chief.send(Server.students.set_withdrawn(cup.id, cup.ann.id, true))
-    cup.advance()
-    expect cup.open(cup.ann.client).is_visible(kept_lapse)
-  })
-}
-
-test "steps with the same words at two stations count as two" with test_tabs {
-  play(() => {
-    cup = at_demonstration()
-    dressing = copy cup.chief.send(Server.stations.list(cup.id))[1].form
-    same = Edit.of(dressing, StationForm { ..dressing, safety_steps: "Checks identity" })
-    _ = cup.chief.send(Server.stations.update(cup.id, cup.dressing(), same))
-    finish_demonstration(cup)
-    cup.advance()
-    for station in [cup.injection, cup.dressing()] {
-      cup.mark(cup.eve, cup.ann, station, 40, lapse.missed_steps)
+    cup = jury.with_disputed_lapse()
+    for person in [cup.sam, cup.eve, cup.ann, Actor("carl", :chief)] {
+      expect person.client.send(cup.retaking(cup.ann)) fails e and e.kind is :forbidden
     }
 
-    cup.eve.client.send(
-      cup.striking_out(cup.eve, cup.ann, SheetForm { ..lapse, mark: 40 }, :retake)
-    )
-    expect cup.open(cup.chief, "/standings").texts(css("td .badge")) == ["Missed 2"]
-  })
-}
-
-// ## Clearing
-
-fn clearing(cup: Cup) -> calls.ExportCall<()> {
-  line = copy cup.chief.send(Server.standings.of_student(cup.id, cup.ann.id)).kept[0]
-  turn = cup.turn(cup.ann, cup.injection)
-  Server.corrections.clear_kept_steps(turn, Seen.of(line.revision), "A slip")
-}
-
-test "only a chief clears a kept step, and the log has the retake and the clearing" with test_tabs {
-  play(() => {
-    cup = heat.with_lone_lapse()
-    cup.eve.client.send(cup.striking_out(cup.eve, cup.ann, lapse, :retake))
-    cup.mark(cup.sam, cup.ann, cup.injection, 80, retakes: 1)
-    for person in [cup.eve, cup.ann, Actor("carl", :chief)] {
-      expect person.client.send(clearing(cup)) fails e and e.kind is :forbidden
-    }
-
-    tab = cup.open(cup.chief, "/standings/{cup.ann.id}")
-    tab.click("Clear these steps")
-    tab.click("Clear")
-    expect cup.places() == ["1 bo 60 56", "2 ann 80 90"]
-    tab.type("Reason", "Ticked by mistake")
-    tab.click("Clear")
-    expect cup.places() == ["1 ann 80 90", "2 bo 60 56"] and not tab.is_visible(kept_lapse)
-
-    tab.click("Standings")
-    expect tab.texts(css(".corrections li p")) == [
-      "ann #1 at Injection: missed on an earlier attempt: Checks identity → cleared (Ticked by mistake)",
-      "ann #1 at Injection: 90 (missed: Checks identity) → struck out as “Retake” (The dummy broke)",
+    office = cup.open(cup.chief, "/standings/{cup.ann.id}")
+    office.click("Order a retake")
+    expect office.count(css("dialog .alert")) == 0
+    office.click("Order the retake")
+    expect cup.places() == ["1 bo 62 65", "2 ann 83 86"]
+    office.type("Reason", "The dummy broke")
+    office.click("Order the retake")
+    expect cup.places() == ["1 bo 62 65", "0 ann 0 0"] and not office.is_visible("Order the retake")
+    expect cup.open(cup.ann.client).is_visible("Stations done: 0 of 1")
+    expect cup.log_lines() == [
+      "ann #1 at Injection: eve's 90 (missed: Checks identity), sam's 76 → retake ordered (The dummy broke)",
     ]
-    authors = tab.texts(css(".corrections li small")).map(it => Text(it.cut(',').0))
-    expect authors == ["Chief Examiner", "eve"]
-  })
-}
 
-test "a late clearing leaves a step that has been missed again" {
-  play(() => {
-    cup = heat.with_lone_lapse()
-    cup.eve.client.send(cup.striking_out(cup.eve, cup.ann, lapse, :retake))
-    late = clearing(cup)
-    if each(true, false) { cup.chief.send(late) }
-    cup.mark(cup.sam, cup.ann, cup.injection, lapse.mark, lapse.missed_steps, retakes: 1)
-    cup.sam.client.send(cup.striking_out(cup.sam, cup.ann, lapse, :retake))
-    expect cup.chief.send(late) fails e and e.code == "changed_elsewhere"
-  })
-}
-
-test "a clearing and the release can't both go through at once" {
-  play(() => {
-    cup = heat.with_lone_lapse()
-    cup.eve.client.send(cup.striking_out(cup.eve, cup.ann, lapse, :retake))
+    cup.mark(cup.eve, cup.ann, cup.injection, 94, retakes: 1)
     cup.mark(cup.sam, cup.ann, cup.injection, 80, retakes: 1)
-    both = [clearing(cup), Server.progress.advance(cup.id, cup.decision())]
+    expect cup.places() == ["1 bo 62 65", "2 ann 87 90"] and office.is_visible(kept_lapse)
+    office.click("Clear these steps")
+    office.type("Reason", "It was the dummy's fault")
+    office.click("Clear")
+    expect cup.places() == ["1 ann 87 90", "2 bo 62 65"]
+  })
+}
+
+test "a step that both examiners ticked is kept once, and a safe retake keeps none" {
+  play(() => {
+    cup = jury.with_disputed_lapse()
+    cup.correct(cup.sam, cup.ann, SheetForm { mark: 76 }, lapse)
+    for student in [cup.ann, cup.bo] { cup.chief.send(cup.retaking(student)) }
+    listed = cup.chief.send(Server.standings.list(cup.id)).students
+    expect listed.map(it => it.kept.map(line => line.miss.steps.join("; ")))
+      == [["Checks identity"], []]
+  })
+}
+
+test "a retake isn't ordered unseen, or twice" with test_tabs {
+  play(() => {
+    (cup, _) = jury.at_stations()
+    before_any_mark = cup.retaking(cup.ann)
+    cup.mark(cup.eve, cup.ann, cup.injection, 90)
+    expect cup.chief.send(before_any_mark) fails e and e.code == "changed_elsewhere"
+
+    unmarked = cup.retaking(cup.bo)
+    cup.chief.send(unmarked)
+    expect cup.chief.send(unmarked) fails e and e.code == "changed_elsewhere"
+    expect cup.log_lines() == ["bo #2 at Injection: no marks → retake ordered (The dummy broke)"]
+  })
+}
+
+test "where one examiner marks, a retake is still a strike-out" with test_tabs {
+  play(() => {
+    cup = heat.at_stations()
+    cup.mark(cup.eve, cup.ann, cup.injection, 90)
+    expect not cup.open(cup.chief, "/standings/{cup.ann.id}").is_visible("Order a retake")
+    expect cup.chief.send(cup.retaking(cup.ann)) fails e and e.message.contains("strike out")
+  })
+}
+
+test "a retake and the release can't both go through at once" {
+  play(() => {
+    cup = jury.with_disputed_lapse()
+    both = [cup.retaking(cup.ann), Server.progress.advance(cup.id, cup.decision())]
     replies = simulate(only: [], () => tasks.map_index(2, i => cup.chief.post_call(both[i])))
     expect replies.count(reply => reply.status() == 200) == 1
     expect replies.all(reply => reply.status() < 500)
-  })
-}
-
-test "a kept step lasts through a restart, and can't be cleared after the release" {
-  play(() => {
-    cup = heat.with_lone_lapse()
-    cup.eve.client.send(cup.striking_out(cup.eve, cup.ann, lapse, :retake))
-    cup.mark(cup.sam, cup.ann, cup.injection, 80, retakes: 1)
-    cup.advance()
-    kill()
-    start([])
-    expect cup.chief.send(clearing(cup)) fails e and e.message.contains("released")
-    expect cup.places() == ["1 bo 60 56", "2 ann 80 90"]
   })
 }

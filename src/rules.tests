@@ -497,7 +497,7 @@ test "where several examiners mark, a strike-out takes one mark, and keeps no st
   expect (broken is none) == (not is_retake and not takes_both)
 }
 
-test "there, an examiner's own tick only goes if they say that it's the wrong student" {
+test "where several examiners mark, an examiner's own tick only goes as the wrong student's" {
   (user_id, is_chosen) = (each("eve", "cleo"), each(false, true))
   lapse = Sheet { ..sheet_of(40), missed_steps: ["A"] }
   var before = with_sams_mark(2)

@@ -1,15 +1,20 @@
-// Two attempts never mix where one examiner marks. ordered_retakes.tests has the other stations.
+// Two attempts never mix, so a sheet that was begun before a retake is never saved after it.
 import tasks
 import test_tabs { BrowserTab, css }
 import server/scenarios { kill, start, wait }
 import ./heat
+import ./jury
 import ./main { play }
 import ./marking { SheetForm }
-import ./scene { Cup }
+import ./scene { Actor, Cup }
+import ./standings
 
 with scenarios
 
 const mark_field = "Mark, out of 100"
+
+// ## Where one examiner marks
+
 const new_attempt = "There's been a retake. Mark only the new attempt."
 
 // Eve has given Bo 60, and has typed 20 for Ann without saving it.
@@ -50,7 +55,7 @@ test "a sheet from before a retake isn't saved as the retake's, and doesn't come
   })
 }
 
-test "a strike-out there needs a choice even with no tick, and Wrong student gives a sheet back"
+test "striking out a lone mark needs a choice, and Wrong student gives a sheet back"
     with test_tabs {
   play(() => {
     (cup, phone) = with_eves_sheet()
@@ -94,7 +99,7 @@ test "an examiner who strikes out their own mark has a fresh sheet at once" with
   })
 }
 
-test "an old sheet that's sent along with the strike-out is refused, whichever comes first" {
+test "an old sheet that's sent along with a Retake is refused, whichever comes first" {
   play(() => {
     cup = heat.at_stations()
     cup.mark(cup.sam, cup.ann, cup.injection, 90)
@@ -148,5 +153,114 @@ test "no button saves an earlier attempt's sheet, wherever its examiner was" wit
       wait(1m)
       expect cup.places()[0] == "0 ann 0 0" and phone.has_text(css("main"), "retake")
     }
+  })
+}
+
+// ## Where several examiners mark
+
+const refusal = "A chief examiner ordered a retake after you began this sheet. Start a fresh one."
+
+fn anns_marks(cup: Cup) -> List<Text> {
+  marks = copy cup.chief.send(Server.standings.of_student(cup.id, cup.ann.id)).lines[0].score.marks
+  marks.map(it => "{it.raw} missed {it.missed_steps.size}")
+}
+
+fn begin_sheet(cup: Cup, examiner: Actor) -> BrowserTab {
+  phone = cup.open_sheet(examiner, cup.ann)
+  phone.click("Checks identity")
+  phone.type(mark_field, "77")
+  phone
+}
+
+fn expect_fresh_sheet_is_saved(cup: Cup, phone: BrowserTab) {
+  expect phone.has_text(css("form .alert"), "Mark only the new attempt.")
+  expect phone.value(mark_field) == "" and not phone.is_checked("Checks identity")
+  phone.type(mark_field, "80")
+  phone.click("Save mark")
+  expect anns_marks(cup) == ["80 missed 0"]
+}
+
+test "the chief is warned of a missing mark, whose sheet is then refused" with test_tabs {
+  play(() => {
+    (cup, _) = jury.at_stations()
+    cup.mark(cup.eve, cup.ann, cup.injection, 90)
+    phone = begin_sheet(cup, cup.sam)
+    office = cup.open(cup.chief, "/standings/{cup.ann.id}")
+    office.click("Order a retake")
+    expect office.has_text(css("dialog .alert"), "1 mark is still missing.")
+    office.type("Reason", "The dummy broke")
+    office.click("Order the retake")
+
+    wait(each(0s, 5s))
+    for _ in 0..2 {
+      phone.click("Save mark")
+      expect phone.is_visible(refusal) and anns_marks(cup).is_empty()
+      wait(2s)
+    }
+
+    phone.click("Start a fresh sheet")
+    if each(false, true) { phone.reload() }
+    expect not phone.screen().contains("77")
+    expect_fresh_sheet_is_saved(cup, phone)
+  })
+}
+
+test "a sheet from before an ordered retake doesn't come back as the new attempt's" with test_tabs {
+  play(() => {
+    (cup, _) = jury.at_stations()
+    if each(true, false) { cup.mark(cup.sam, cup.ann, cup.injection, 70) }
+    phone = begin_sheet(cup, cup.sam)
+    is_away = each(true, false)
+    if is_away { phone.click(css("a.back")) }
+    cup.chief.send(cup.retaking(cup.ann))
+    wait(2s)
+    if is_away { phone.click(css(".queue li:first-child a")) } else { phone.reload() }
+    expect_fresh_sheet_is_saved(cup, phone)
+  })
+}
+
+test "a correction that was begun before an ordered retake is refused" with test_tabs {
+  play(() => {
+    cup = jury.with_disputed_lapse()
+    phone = begin_sheet(cup, cup.sam)
+    cup.chief.send(cup.retaking(cup.ann))
+    wait(5s)
+    for _ in 0..3 { phone.click("Save mark") }
+    expect phone.is_visible("Start a fresh sheet") and anns_marks(cup).is_empty()
+    phone.click("Start a fresh sheet")
+    expect_fresh_sheet_is_saved(cup, phone)
+  })
+}
+
+test "a sheet for a retake keeps its ticks through a reload" with test_tabs {
+  play(() => {
+    (cup, _) = jury.at_stations()
+    phone = cup.open_sheet(cup.sam, cup.ann)
+    cup.chief.send(cup.retaking(cup.ann))
+    wait(2s)
+    phone.click("Start a fresh sheet")
+    phone.click("Checks identity")
+    phone.type(mark_field, "77")
+    phone.reload()
+    phone.click("Save mark")
+    expect anns_marks(cup) == ["77 missed 1"]
+  })
+}
+
+test "of a mark and a retake that are sent at once, only one goes through" {
+  play(() => {
+    (cup, _) = jury.at_stations()
+    cup.mark(cup.eve, cup.ann, cup.injection, 90)
+    ordering = cup.retaking(cup.ann)
+    replies = simulate(only: [], () => tasks.map_index(2, i => {
+      if i == 0 {
+        cup.chief.post_call(ordering)
+      } else {
+        cup.sam.client.post_call(cup.marking(cup.ann, cup.injection, 77))
+      }
+    }))
+
+    expect replies.count(reply => reply.status() == 200) == 1
+    expect anns_marks(cup).size == if replies[0].status() == 200 { 0 } else { 2 }
   })
 }
