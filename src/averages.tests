@@ -136,6 +136,21 @@ test "a student who is withdrawn part way sees a mark that has no average" with 
   })
 }
 
+test "a withdrawn student's averages stay in the spreadsheet, and a lone mark isn't there"
+    with test_tabs {
+  play(() => {
+    (cup, lee) = jury.at_stations()
+    cup.mark(cup.eve, cup.ann, cup.injection, lapse.mark, lapse.missed_steps)
+    cup.mark(cup.sam, cup.ann, cup.injection, 77)
+    expect cup.open_sheet(lee, cup.ann)
+      .is_visible("Other examiners have given all of this student's marks here.")
+    cup.mark(cup.eve, cup.bo, cup.injection, 60)
+    cup.chief.send(Server.students.set_withdrawn(cup.id, cup.ann.id, true))
+    expect downloaded(cup.open(cup.chief, "/standings"))
+      == ["Withdrawn,1,ann,1,83.5,86.5,83.5,86.5", ",2,bo,0,0,0,,"]
+  })
+}
+
 test "of three examiners who mark a student at once, two are accepted" {
   play(() => {
     (cup, lee) = jury.at_stations()

@@ -45,6 +45,21 @@ test "a strike-out waits until a tick is saved or discarded" with test_tabs {
   })
 }
 
+test "a strike-out's dialog gives way if another tab ticks a step meanwhile" with test_tabs {
+  play(() => {
+    cup = with_bo_marked(1)
+    cup.mark(cup.eve, cup.ann, cup.injection, 90)
+    (phone, other) = (cup.open_sheet(cup.eve, cup.ann), cup.open_sheet(cup.eve, cup.ann))
+    phone.click("Strike out this mark")
+    other.click("Checks identity")
+    wait(2s)
+    expect phone.is_visible(save_first) and phone.count(css("dialog form")) == 0
+    other.click("Discard changes")
+    wait(2s)
+    expect phone.is_visible("Strike out this mark of 90?")
+  })
+}
+
 // ## Wherever the tick is
 
 // What can come between a tick and a strike-out.

@@ -8,11 +8,15 @@
 // store_before_choices/ is from the last version that struck out a lone examiner's mark with no
 // choice. It has the contest of heat.tests twice: the Plate is released, and the Spring Cup isn't.
 // In each, Eve gave Bo 60, and gave Ann 90, struck that out and gave her 80.
+//
+// sheets_on_a_device.jsonl is what the first page that listed unsaved sheets left in Eve's browser,
+// with words for the ids. She had typed 7 for Bo's retake, and 20 and a tick for Ann.
 import test_tabs { css }
 import server/scenarios { kill, start, wait }
 import ./account { signed_in }
 import ./contests
-import ./main { play_on }
+import ./jury
+import ./main { play, play_on }
 import ./prizes
 import ./scene { Actor, Cup, column }
 import ./stations
@@ -22,6 +26,7 @@ with scenarios
 const old_store = embed "old_store/"
 const store_before_prizes = embed "store_before_prizes/"
 const store_before_choices = embed "store_before_choices/"
+const sheets_on_a_device: Str = embed "sheets_on_a_device.jsonl"
 
 fn after_upgrade(folder: [(Str, [u8])], title: Str, scene: fn(Cup)) {
   paths = folder.map(((name, _)) => "data/{name}")
@@ -144,5 +149,29 @@ test "a contest that was released after such a strike-out reads as it did" with 
     expect tab.texts(css(".stats dd")) == ["76 of 100", "80 of 100", "0"]
     expect tab.texts(css(".podium b")) == ["ann", "bo"]
     expect prizes.listed(tab) == ["Injection", "ann #1"]
+  })
+}
+
+test "the unsaved sheets that an earlier page left are listed, and can be saved" with test_tabs {
+  play(() => {
+    (cup, _) = jury.at_stations()
+    cup.chief.send(cup.retaking(cup.bo))
+    phone = cup.open(cup.eve.client, "/marking/{cup.injection}")
+    left = sheets_on_a_device.replace("CONTEST", cup.id).replace("STATION", cup.injection)
+    for sheet in left.replace("ANN", cup.ann.id).replace("BO", cup.bo.id).lines() {
+      id = sheet.split('"').list()[3]
+      phone.store(:unsent, "stet-draft/{id}", sheet)
+    }
+
+    phone.reload()
+    expect phone.texts(css(".unsaved b")) == ["ann", "bo"]
+    for _ in 0..2 {
+      phone.click(css(".unsaved li:first-child a"))
+      phone.click("Save mark")
+    }
+
+    phone.click("Marked (2)")
+    expect phone.texts(css(".queue .badge, .queue strong")) == ["Missed 1", "20", "Safe", "7"]
+    expect not phone.is_visible("Not saved")
   })
 }
