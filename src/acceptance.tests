@@ -6,9 +6,9 @@ import server/scenarios { kill, start, wait }
 import ./corrections
 import ./jury
 import ./main { play }
-import ./marking { SheetForm }
 import ./progress
 import ./scene { Actor, Cup, column, seen_attempt }
+import ./turns { SheetForm }
 
 with scenarios
 

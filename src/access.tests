@@ -8,7 +8,7 @@ import ./contests { details_of }
 import ./cup { at_demonstration, at_stations }
 import ./jury
 import ./main { play }
-import ./marking { SheetForm, Turn }
+import ./marking
 import ./panel { Post }
 import ./people { invited }
 import ./rows { ExaminerCount, Mark, UserName }
@@ -19,6 +19,7 @@ import ./students
 import ./progress { Decision }
 import ./standings
 import ./corrections { Attempt, GivenMark }
+import ./turns { SheetForm, Turn }
 
 // This fails if a user can see or change what's another's, or use what's only for chiefs. It finds
 // each export by itself, and the list has what the app is meant to share.

@@ -4,9 +4,9 @@ import test_tabs { BrowserTab, css }
 import server/scenarios { kill, start, wait }
 import ./jury
 import ./main { play }
-import ./marking { SheetForm }
 import ./scene { column, lapse }
 import ./students
+import ./turns { SheetForm }
 
 with scenarios
 

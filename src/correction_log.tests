@@ -8,7 +8,7 @@ import ./corrections
 import ./cup { fully_marked }
 import ./demonstration
 import ./main { play }
-import ./marking { SheetForm }
+import ./marking
 import ./panel
 import ./people
 import ./progress

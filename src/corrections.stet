@@ -1,85 +1,19 @@
-// Striking out a mark, ordering a retake, clearing the steps that one kept, accepting a performance
-// that lacks marks, and the log of them all.
+// Striking out a mark, ordering a retake, clearing the steps that one kept, and accepting a
+// performance that lacks marks. Each is written in the log, which a chief can ask for.
 import calls { Seen }
 import server/backend { Tx, User }
-import server/private_rows { Private }
-import ../share/naming
 import ../share/striking
 import ./access { Viewer }
-import ./marking { SheetForm, Turn }
+import ./correction_log { LogPage }
+import ./marking
 import ./names
 import ./performance { Performance }
-import ./rows { Correction, Grounds, Outcome, Reason, Sheet, SignedSheet }
+import ./rows { Grounds, Outcome, Reason, SignedSheet }
 import ./rules
 import ./state { State }
 import ./stations
 import ./students
-
-pub data LogEntry {
-  key id: Text,
-  at: Moment,
-  author: Text,
-  student: Text,
-  station: Text,
-  examiner: Text?,  // Whose mark it was, where several examiners mark.
-  outcome: LoggedOutcome,
-}
-
-pub type LoggedOutcome =
-  | changed(was: SheetForm, now: SheetForm)
-  | struck_out(was: SheetForm, grounds: Grounds?, reason: Text)
-  | cleared(steps: List<Text>, reason: Text)
-  | retaken(marks: List<LoggedMark>, reason: Text)
-  | accepted(mark_count: Int, examiners: Int, reason: Text)
-
-pub data LoggedMark { examiner: Text, sheet: SheetForm }
-
-// The newest comes first. `older` is the cursor for the next page, if there is one.
-pub data LogPage { entries: List<LogEntry>, older: Text? }
-
-// An examiner can make the log as long as they like, and nobody can shorten it.
-const page_size = 50
-
-export query log(user: User, db: State, contest_id: Text, cursor: Text = "") -> LogPage {
-  chief = access.viewer(db, user, contest_id)
-  chief.check_is_chief()
-  page = db.corrections.all().under(contest_id).reversed().page(cursor, page_size, (key, _) => {
-    access.correction(db, chief, key.1).map(it => shown(db, contest_id, key.1, it))
-  })
-
-  LogPage { entries: page.items, older: page.next }
-}
-
-fn shown(db: State, contest_id: Str, id: Str, correction: Correction) -> LogEntry {
-  student = students.find(db, contest_id, correction.student_id)
-  station = stations.find(db, contest_id, correction.station_id)
-  examiner_id = if station.examiners > 1 { copy correction.examiner_id } else { none }
-  LogEntry {
-    id,
-    at: correction.at,
-    author: names.in_contest(db, contest_id, correction.author_id),
-    student: naming.student(student.name, student.number),
-    station: station.title,
-    examiner: examiner_id.map(it => names.in_contest(db, contest_id, it)),
-    outcome: match (correction.was, correction.outcome) {
-      (_, :cleared(steps, reason)) => :cleared(steps, reason)
-      (_, :retaken(marks, reason)) =>
-        :retaken(marks.map(it => shown_mark(db, contest_id, it)), reason)
-      (_, :accepted(mark_count, reason)) => :accepted(mark_count, station.examiners, reason)
-      (some(was), :changed_to(now)) => :changed(SheetForm(was), SheetForm(now))
-      (some(was), :struck_out(reason)) => :struck_out(SheetForm(was), none, reason)
-      (some(was), :struck_out_for(grounds, reason)) => :struck_out(SheetForm(was), grounds, reason)
-      (none, _) => panic("a change to one mark is logged with it")
-    },
-  }
-}
-
-fn shown_mark(db: State, contest_id: Str, mark: SignedSheet) -> LoggedMark {
-  LoggedMark {
-    examiner: names.in_contest(db, contest_id, mark.examiner_id),
-    sheet: SheetForm(mark.sheet),
-  }
-}
+import ./turns { SheetForm, Turn }
 
 // A colleague's retake may come to the same mark, so whoever strikes one out says whose it was.
 pub data GivenMark { examiner_id: Text, sheet: SheetForm }
@@ -161,7 +95,7 @@ export mutation strike_out(
     :struck_out(reason)
   }
 
-  record(edit db, edit tx, turn, outcome, examiner_id, sheet)
+  correction_log.record(edit db, edit tx, turn, outcome, examiner_id, sheet)
   prove rules.is_newly_logged(old db, db, contest_id, student_id, station_id)
 }
 
@@ -230,7 +164,7 @@ export mutation order_retake(
     was_kept.has(step) or any it in marks { it.sheet.missed_steps.has(step) }
   }
 
-  record(edit db, edit tx, turn, :retaken(marks, reason))
+  correction_log.record(edit db, edit tx, turn, :retaken(marks, reason))
 }
 
 // For when an examiner has been called away.
@@ -259,7 +193,7 @@ export mutation accept(
     is_accepted: true,
   })
 
-  record(edit db, edit tx, turn, :accepted(performance.sheets.size, reason))
+  correction_log.record(edit db, edit tx, turn, :accepted(performance.sheets.size, reason))
 }
 
 // `seen` is the revision of the kept steps that the chief was shown.
@@ -277,27 +211,11 @@ export mutation clear_kept_steps(
     else fail calls.not_found("No steps are kept against that student here.")
   seen.check_unchanged(kept.revision)
   db.kept_steps.remove((contest_id, student_id, station_id))
-  record(edit db, edit tx, turn, :cleared(kept.steps, reason))
+  correction_log.record(edit db, edit tx, turn, :cleared(kept.steps, reason))
 }
 
-pub fn record(
-  edit db: State,
-  edit tx: Tx,
-  turn: Turn,
-  outcome: Outcome,
-  examiner_id: Text? = none,
-  was: Sheet? = none,
-) {
-  Turn { contest_id, student_id, station_id } = turn
-  correction = Correction {
-    at: tx.now,
-    author_id: tx.user_id,
-    student_id,
-    station_id,
-    examiner_id,
-    was,
-    outcome,
-  }
-
-  db.corrections.insert((contest_id, tx.new_id()), Private(contest_id, correction))
+export query log(user: User, db: State, contest_id: Text, cursor: Text = "") -> LogPage {
+  chief = access.viewer(db, user, contest_id)
+  chief.check_is_chief()
+  correction_log.page(db, chief, cursor)
 }

@@ -10,7 +10,6 @@ import ./corrections
 import ./gala
 import ./heat
 import ./main { play }
-import ./marking { SheetForm }
 import ./panel
 import ./people
 import ./rows { Title, UserName }
@@ -19,6 +18,7 @@ import ./students
 import ./stations { StationForm }
 import ./account
 import ./standings
+import ./turns { SheetForm }
 
 with scenarios
 

@@ -5,13 +5,14 @@ import server/scenarios
 import ./corrections
 import ./cup { at_demonstration, finish_demonstration }
 import ./main { play }
-import ./marking { SheetForm, Turn }
+import ./marking
 import ./panel
 import ./progress
 import ./results { PrizeView }
 import ./rows { Grounds }
 import ./scene { Actor, Cup, seen_attempt }
 import ./standings { Line }
+import ./turns { SheetForm, Turn }
 
 table Judge | gap: Int {
   eve       | 4

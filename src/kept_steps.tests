@@ -7,13 +7,13 @@ import ./corrections
 import ./cup { at_demonstration, finish_demonstration }
 import ./heat
 import ./main { play }
-import ./marking { SheetForm }
 import ./progress
 import ./rows { Grounds }
 import ./scene { Actor, Cup, kept_lapse, lapse }
 import ./standings
 import ./stations { StationForm }
 import ./students
+import ./turns { SheetForm }
 
 with scenarios
 

@@ -4,23 +4,14 @@ import server/backend { Tx, User }
 import server/private_rows { Private }
 import ../share/bidi { isolated }
 import ./access { Viewer }
-import ./corrections
+import ./correction_log
 import ./panel
-import ./rows { Mark, Paragraph, Sheet, Station }
+import ./rows { Mark, Sheet, Station }
 import ./rules
 import ./state { State }
 import ./stations
 import ./students { Student }
-
-// One student's go at one station.
-pub data Turn { contest_id: Text, student_id: Text, station_id: Text }
-
-pub data SheetForm { mark: Mark, missed_steps: List<Text> = [], feedback: Paragraph = "" }
-
-pub fn SheetForm.new(sheet: Sheet) -> SheetForm {
-  Sheet { mark, missed_steps, feedback } = sheet
-  SheetForm { mark, missed_steps, feedback }
-}
+import ./turns { SheetForm, Turn }
 
 // An examiner learns how many have marked a student, but not what a colleague gave. `is_marked`
 // says that the student is no longer waiting for this examiner.
@@ -152,7 +143,7 @@ export mutation save(
   prove if saved is none or saved == sheet { rules.keeps_marks(old_row, new_row) }
 
   if saved is some(was) and was != sheet {
-    corrections.record(edit db, edit tx, turn, :changed_to(sheet), examiner.id, was)
+    correction_log.record(edit db, edit tx, turn, :changed_to(sheet), examiner.id, was)
   }
 
   SheetForm(sheet)

@@ -7,7 +7,7 @@ import ./corrections
 import ./demonstration
 import ./heat
 import ./main { play }
-import ./marking { SheetForm }
+import ./marking
 import ./panel
 import ./people
 import ./progress
@@ -15,6 +15,7 @@ import ./results
 import ./scene { Cup, column }
 import ./standings
 import ./students
+import ./turns { SheetForm }
 
 with scenarios
 

@@ -3,11 +3,11 @@ import server/scenarios { TestClient, kill, start, wait }
 import ./corrections
 import ./gala
 import ./main { play }
-import ./marking { SheetForm }
 import ./results
 import ./rows { Title, UserName }
 import ./scene { Actor, Cup, lapse, seen_attempt }
 import ./students
+import ./turns { SheetForm }
 
 with scenarios
 

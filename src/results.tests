@@ -4,10 +4,11 @@ import test_tabs { css }
 import server/scenarios { kill, start, wait }
 import ./cup { at_stations, fully_marked }
 import ./main { play }
-import ./marking { SheetForm }
+import ./marking
 import ./scene { Actor, Cup }
 import ./students
 import ./progress
+import ./turns { SheetForm }
 
 with scenarios
 

@@ -6,10 +6,10 @@ import server/scenarios
 import ./heat
 import ./jury
 import ./main { play }
-import ./marking { SheetForm }
 import ./progress
 import ./scene { Actor, kept_lapse, lapse }
 import ./standings
+import ./turns { SheetForm }
 
 with scenarios
 

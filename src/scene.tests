@@ -11,7 +11,7 @@ import ./account { signed_in }
 import ./contests { Details }
 import ./corrections { Attempt, GivenMark }
 import ./demonstration
-import ./marking { SheetForm, Turn }
+import ./marking
 import ./panel { Post }
 import ./people { invited }
 import ./progress { Decision }
@@ -19,6 +19,7 @@ import ./rows { AdjustedMark, ExaminerCount, Grounds, Mark, Reason, UserName }
 import ./standings
 import ./stations { StationForm }
 import ./students
+import ./turns { SheetForm, Turn }
 
 pub data Actor { client: TestClient, id: Text }
 

@@ -5,9 +5,9 @@ import server/scenarios { kill, start, wait }
 import ./heat
 import ./jury
 import ./main { play }
-import ./marking { SheetForm }
 import ./scene { Actor, Cup }
 import ./standings
+import ./turns { SheetForm }
 
 with scenarios
 

@@ -2,14 +2,16 @@
 import calls { Edit }
 import test_tabs { css, in_row }
 import server/scenarios { wait }
+import ./correction_log { LogEntry }
 import ./corrections
 import ./cup { fully_marked }
 import ./heat
 import ./jury
 import ./main { play }
-import ./marking { SheetForm }
+import ./marking
 import ./scene { Actor, Cup, column, lapse, press_strike_out }
 import ./standings
+import ./turns { SheetForm }
 
 with scenarios
 
@@ -18,7 +20,7 @@ fn raw_marks(cup: Cup, student: Actor) -> List<Int> {
   lines.flat_map(line => line.score.marks.map(it => Int(it.raw)))
 }
 
-fn logged(cup: Cup) -> List<corrections.LogEntry> {
+fn logged(cup: Cup) -> List<LogEntry> {
   copy cup.chief.send(Server.corrections.log(cup.id)).entries
 }
 

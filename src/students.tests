@@ -6,9 +6,9 @@ import ../share/section { Section }
 import ./cup { at_demonstration, finish_demonstration, mark_everyone, prepared }
 import ./heat
 import ./main { play }
-import ./marking { SheetForm }
 import ./rows { UserName }
 import ./scene { Actor, Cup }
+import ./turns { SheetForm }
 
 with scenarios
 

@@ -5,10 +5,11 @@ import locale
 import widgets/dialog
 import ../../share/bidi { isolated }
 import ../../share/striking
-import ../../src/corrections { Attempt, GivenMark, LogPage, LoggedOutcome }
-import ../../src/marking { SheetForm, Turn }
+import ../../src/correction_log { LogPage, LoggedOutcome }
+import ../../src/corrections { Attempt, GivenMark }
 import ../../src/rows { AdjustedMark, Grounds }
 import ../../src/standings { KeptLine, Line }
+import ../../src/turns { SheetForm, Turn }
 import ./layout { Field }
 import ./safety { MissedSteps, steps_in_line }
 

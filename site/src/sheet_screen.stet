@@ -9,7 +9,8 @@ import ../../share/bidi { isolated }
 import ../../src/account
 import ../../src/contests
 import ../../src/corrections
-import ../../src/marking { Candidate, Turn }
+import ../../src/marking { Candidate }
+import ../../src/turns { Turn }
 import ./correcting { StrikeOut }
 import ./layout { BackLink, Field, Shell }
 import ./notice { Notice }

@@ -2,8 +2,8 @@
 // performance, or clear their kept steps.
 import ../../share/bidi { isolated }
 import ../../src/contests
-import ../../src/marking { Turn }
 import ../../src/standings
+import ../../src/turns { Turn }
 import ./contest_frame { ContestFrame }
 import ./correcting { AcceptPerformance, ClearKeptSteps, OrderRetake, StrikeOut, sheet_of }
 import ./score_card { Alerts, EarlierMissCard, ScoreCard, Totals, has_alerts }
