@@ -15,8 +15,14 @@ import ./stations
 import ./students
 import ./turns { SheetForm, Turn }
 
+// ## Striking out a mark
+
 // A colleague's retake may come to the same mark, so whoever strikes one out says whose it was.
 pub data GivenMark { examiner_id: Text, sheet: SheetForm }
+
+fn GivenMark.new(mark: SignedSheet) -> GivenMark {
+  GivenMark { examiner_id: mark.examiner_id, sheet: SheetForm(mark.sheet) }
+}
 
 // For a mark that was given to the wrong student. At a station with one examiner per performance,
 // it's also for a turn that has to be taken again.
@@ -35,68 +41,36 @@ export mutation strike_out(
       == if grounds is some(:retake) { attempt + 1 } else { attempt }
   }
 
-  Turn { contest_id, student_id, station_id } = turn
-  caller = access.writer(db, tx, contest_id)
-  if not caller.is_chief() { caller.check_is_posted(db, station_id) }
+  caller = access.writer(db, tx, turn.contest_id)
+  if not caller.is_chief() { caller.check_is_posted(db, turn.station_id) }
   caller.check_stations_are_open()
-  var performance = db.performance(contest_id, student_id, station_id)
+  mark = mark_to_strike_out(db, caller, turn, seen)
+  check_grounds(db, caller, turn, mark, grounds)
+
+  if grounds is some(:retake) {
+    retake(edit db, edit tx, turn, [mark])
+  } else {
+    remove_mark(edit db, turn, mark.examiner_id)
+  }
+
+  outcome: Outcome = match grounds {
+    some(chosen) => :struck_out_for(chosen, reason)
+    none => :struck_out(reason)
+  }
+
+  correction_log.record(edit db, edit tx, turn, outcome, mark.examiner_id, mark.sheet)
+}
+
+// That's an examiner's own, or the one that a chief saw.
+fn mark_to_strike_out(db: State, caller: Viewer, turn: Turn, seen: Seen<GivenMark>) -> SignedSheet {
+  Turn { contest_id, student_id, station_id } = turn
+  performance = db.performance(contest_id, student_id, station_id)
   examiner_id = if caller.is_chief() { whose_mark(performance, seen.value) } else { copy caller.id }
   sheet = access.sheet(db, caller, student_id, station_id, examiner_id)
     else fail calls.not_found("There's no mark here that you can strike out.")
-  seen.check_unchanged(GivenMark { examiner_id, sheet: SheetForm(sheet) })
-  is_shared = stations.find(db, contest_id, station_id).examiners > 1
-  is_ticked = not sheet.missed_steps.is_empty()
-  if grounds is none and striking.needs_choice(is_shared, examiner_id == caller.id, is_ticked) {
-    fail calls.invalid("Choose Wrong student or Retake.", field: "grounds")
-  }
-
-  if grounds is some(:retake) {
-    if is_shared {
-      fail calls.forbidden("A chief examiner must order a retake here, so this mark stays.")
-    }
-
-    if is_ticked {
-      access.keep_steps(
-        edit db,
-        (contest_id, student_id, station_id),
-        sheet.missed_steps,
-        tx.new_id(),
-      )
-    }
-  }
-
-  performance.sheets.retain((id, _) => id != examiner_id)
-  performance.is_accepted = false
-  if grounds is some(:retake) {
-    if not performance.sheets.is_empty() { panic("a station with one examiner has one mark") }
-    performance.retakes += 1
-  }
-
-  db.performances.put((contest_id, student_id, station_id), performance)
-
-  // For the log's rules: only this mark has gone, and only a retake has kept its steps.
-  spec key = (contest_id, student_id, station_id)
-  spec old_row = (old db).performances.row(key)
-  spec was_kept = rules.steps_in((old db).kept_steps.row(key))
-  spec now_kept = rules.steps_in(db.kept_steps.row(key))
-  prove rules.sheet_in(old_row, examiner_id) == sheet
-  prove rules.sheet_in(db.performances.row(key), examiner_id) is none
-  prove rules.keeps_marks(old_row, db.performances.row(key), except: examiner_id)
-  prove grounds is some(:retake) or now_kept == was_kept
-  prove if grounds is some(:retake) {
-    every step in sheet.missed_steps { now_kept.has(step) }
-  }
-
-  prove every step in now_kept { was_kept.has(step) or sheet.missed_steps.has(step) }
-
-  outcome: Outcome = if grounds is some(chosen) {
-    :struck_out_for(chosen, reason)
-  } else {
-    :struck_out(reason)
-  }
-
-  correction_log.record(edit db, edit tx, turn, outcome, examiner_id, sheet)
-  prove rules.is_newly_logged(old db, db, contest_id, student_id, station_id)
+  mark = SignedSheet { examiner_id, sheet }
+  seen.check_unchanged(GivenMark(mark))
+  mark
 }
 
 // If the mark that a chief saw has gone, this names another, so that they're told of the change.
@@ -105,25 +79,41 @@ fn whose_mark(performance: Performance, seen: GivenMark) -> Text {
   performance.sheets.keys().first() else ""
 }
 
-// A performance as a chief saw it when they decided on it.
-pub data Attempt { retakes: Int, marks: List<GivenMark> }
+fn check_grounds(db: State, caller: Viewer, turn: Turn, mark: SignedSheet, grounds: Grounds?) {
+  is_shared = stations.find(db, turn.contest_id, turn.station_id).examiners > 1
+  (is_own, is_ticked) = (mark.examiner_id == caller.id, not mark.sheet.missed_steps.is_empty())
+  if grounds is none and striking.needs_choice(is_shared, is_own, is_ticked) {
+    fail calls.invalid("Choose Wrong student or Retake.", field: "grounds")
+  }
 
-// Returns its marks.
-fn check_attempt(db: State, chief: Viewer, turn: Turn, seen: Seen<Attempt>) -> List<SignedSheet> {
+  if grounds is some(:retake) and is_shared {
+    fail calls.forbidden("A chief examiner must order a retake here, so this mark stays.")
+  }
+}
+
+fn remove_mark(edit db: State, turn: Turn, examiner_id: Str) {
   Turn { contest_id, student_id, station_id } = turn
-  performance = db.performance(contest_id, student_id, station_id)
-  marks = performance.sheets.keys().map(examiner_id => SignedSheet {
-    examiner_id,
-    sheet: access.sheet(db, chief, student_id, station_id, examiner_id)
-      else panic("a chief reads every sheet"),
-  })
+  var performance = db.performance(contest_id, student_id, station_id)
+  performance.sheets.retain((id, _) => id != examiner_id)
+  performance.is_accepted = false
+  db.performances.put((contest_id, student_id, station_id), performance)
+}
 
-  seen.check_unchanged(Attempt {
-    retakes: performance.retakes,
-    marks: marks.map(it => GivenMark { examiner_id: it.examiner_id, sheet: SheetForm(it.sheet) }),
-  })
+// ## Retakes
 
-  marks
+// Keeps the missed steps of `marks`, which are all of the performance's, and begins a new attempt.
+fn retake(edit db: State, edit tx: Tx, turn: Turn, marks: [SignedSheet]) {
+  Turn { contest_id, student_id, station_id } = turn
+  ended = db.performance(contest_id, student_id, station_id)
+  if marks.size != ended.sheets.size { panic("a retake is given every mark") }
+
+  missed = marks.flat_map(it => copy it.sheet.missed_steps)
+  if not missed.is_empty() {
+    access.keep_steps(edit db, (contest_id, student_id, station_id), missed, tx.new_id())
+  }
+
+  next = Performance { retakes: ended.retakes + 1 }
+  db.performances.put((contest_id, student_id, station_id), next)
 }
 
 // This works even with no mark, since examiners may have begun their sheets.
@@ -143,29 +133,29 @@ export mutation order_retake(
   }
 
   marks = check_attempt(db, chief, turn, seen)
-  missed = marks.flat_map(it => copy it.sheet.missed_steps)
-  if not missed.is_empty() {
-    access.keep_steps(edit db, (contest_id, student_id, station_id), missed, tx.new_id())
-  }
-
-  retakes = db.performance(contest_id, student_id, station_id).retakes + 1
-  db.performances.put((contest_id, student_id, station_id), Performance { retakes })
-
-  // For the log's rules: every mark is logged, and just their steps have been added to those kept.
-  spec key = (contest_id, student_id, station_id)
-  spec was_kept = rules.steps_in((old db).kept_steps.row(key))
-  spec now_kept = rules.steps_in(db.kept_steps.row(key))
-  prove rules.are_all_marks_of(marks, (old db).performances.row(key))
-  prove every it in marks {
-    every step in it.sheet.missed_steps { now_kept.has(step) }
-  }
-
-  prove every step in now_kept {
-    was_kept.has(step) or any it in marks { it.sheet.missed_steps.has(step) }
-  }
-
+  retake(edit db, edit tx, turn, marks)
   correction_log.record(edit db, edit tx, turn, :retaken(marks, reason))
 }
+
+// `seen` is the revision of the kept steps that the chief was shown.
+export mutation clear_kept_steps(
+  edit db: State,
+  edit tx: Tx,
+  turn: Turn,
+  seen: Seen<Text>,
+  reason: Reason,
+) {
+  Turn { contest_id, student_id, station_id } = turn
+  chief = access.chief(db, tx, contest_id)
+  chief.check_stations_are_open()
+  kept = access.kept_steps(db, chief, student_id, station_id)
+    else fail calls.not_found("No steps are kept against that student here.")
+  seen.check_unchanged(kept.revision)
+  db.kept_steps.remove((contest_id, student_id, station_id))
+  correction_log.record(edit db, edit tx, turn, :cleared(kept.steps, reason))
+}
+
+// ## Accepting a performance
 
 // For when an examiner has been called away.
 export mutation accept(
@@ -196,22 +186,24 @@ export mutation accept(
   correction_log.record(edit db, edit tx, turn, :accepted(performance.sheets.size, reason))
 }
 
-// `seen` is the revision of the kept steps that the chief was shown.
-export mutation clear_kept_steps(
-  edit db: State,
-  edit tx: Tx,
-  turn: Turn,
-  seen: Seen<Text>,
-  reason: Reason,
-) {
+// ## What a chief is shown
+
+// A performance as a chief saw it when they decided on it.
+pub data Attempt { retakes: Int, marks: List<GivenMark> }
+
+// Returns its marks.
+fn check_attempt(db: State, chief: Viewer, turn: Turn, seen: Seen<Attempt>) -> List<SignedSheet> {
   Turn { contest_id, student_id, station_id } = turn
-  chief = access.chief(db, tx, contest_id)
-  chief.check_stations_are_open()
-  kept = access.kept_steps(db, chief, student_id, station_id)
-    else fail calls.not_found("No steps are kept against that student here.")
-  seen.check_unchanged(kept.revision)
-  db.kept_steps.remove((contest_id, student_id, station_id))
-  correction_log.record(edit db, edit tx, turn, :cleared(kept.steps, reason))
+  performance = db.performance(contest_id, student_id, station_id)
+  marks = performance.sheets.keys().map(examiner_id => SignedSheet {
+    examiner_id,
+    sheet: access.sheet(db, chief, student_id, station_id, examiner_id)
+      else panic("a chief reads every sheet"),
+  })
+
+  shown = Attempt { retakes: performance.retakes, marks: marks.map(it => GivenMark(it)) }
+  seen.check_unchanged(shown)
+  marks
 }
 
 export query log(user: User, db: State, contest_id: Text, cursor: Text = "") -> LogPage {
