@@ -431,55 +431,95 @@ pub fn log_says_what_happened(before: State, after: State, tx: Tx) -> Bool {
   after.corrections.all_changes(before.corrections, ((contest_id, _), _, row) => {
     logged = unseal(row) else return true
     key: (Text, Text, Text) = (contest_id, logged.student_id, logged.station_id)
-    (old_row, new_row) = (before.performances.get(key), after.performances.get(key))
-    examiner_id = logged.examiner_id else ""
-    (was, now) = (sheet_in(old_row, examiner_id), sheet_in(new_row, examiner_id))
-    (was_kept, now_kept) =
-      (steps_in(before.kept_steps.get(key)), steps_in(after.kept_steps.get(key)))
-    missed: List<Text> = copy was?.missed_steps else []
-    is_shared = number_at(before, contest_id, logged.station_id) > 1
-    has_outcome = match logged.outcome {
-      :changed_to(sheet) => now == sheet and now != was and now_kept == was_kept
-      // With no choice, a mark only goes where several mark, and a tick never by its examiner's
-      // hand.
-      :struck_out(_) => now is none
-        and is_shared
-        and (missed.is_empty() or examiner_id != tx.user_id)
-        and now_kept == was_kept
-      :struck_out_for(:wrong_student, _) => now is none and now_kept == was_kept
-      :struck_out_for(:retake, _) => now is none
-        and not is_shared
-        and missed.all(step => now_kept.has(step))
-        and now_kept.all(step => was_kept.has(step) or missed.has(step))
-      :cleared(steps, _) =>
-        new_row == old_row and steps == was_kept and after.kept_steps.get(key) is none
-      :accepted(count, _) =>
-        count == mark_count(new_row) and keeps_marks(old_row, new_row) and now_kept == was_kept
-      :retaken(marks, _) => is_shared
-        and are_all_marks_of(marks, old_row)
-        and marks.all(it => it.sheet.missed_steps.all(step => now_kept.has(step)))
-        and now_kept.all(
-          step => was_kept.has(step) or marks.any(it => it.sheet.missed_steps.has(step))
-        )
-    }
-
-    is_retaken = retakes_of(new_row) != retakes_of(old_row)
-    is_newly_accepted = is_accepted(new_row) and not is_accepted(old_row)
-    has_old_mark = if logged.outcome is :cleared(_, _) | :retaken(_, _) | :accepted(_, _) {
-      logged.was is none
-    } else {
-      was is not none
-        and was == logged.was
-        and keeps_marks(old_row, new_row, except: logged.examiner_id)
-    }
-
     logged.author_id == tx.user_id
       and logged.at == tx.now
-      and has_old_mark
-      and has_outcome
-      and is_retaken == (logged.outcome is :retaken(_, _) | :struck_out_for(:retake, _))
-      and is_newly_accepted == (logged.outcome is :accepted(_, _))
+      and is_true_of(logged, Effect(before, after, key))
   })
+}
+
+// What each kind of entry promises. Only one that's about a single mark has a `was`.
+fn is_true_of(logged: Correction, effect: Effect) -> Bool {
+  match (logged.outcome, logged.was) {
+    (:changed_to(sheet), some(was)) =>
+      effect.replaces(logged.examiner_id, was, sheet) and sheet != was and effect.is_only_to_marks()
+
+    // With no choice, a mark only goes where several mark, and a tick never by its examiner's hand.
+    (:struck_out(_), some(was)) => effect.replaces(logged.examiner_id, was, none)
+      and effect.is_only_to_marks()
+      and effect.is_shared
+      and (was.missed_steps.is_empty() or logged.examiner_id != logged.author_id)
+
+    (:struck_out_for(:wrong_student, _), some(was)) =>
+      effect.replaces(logged.examiner_id, was, none) and effect.is_only_to_marks()
+
+    (:struck_out_for(:retake, _), some(was)) => effect.replaces(logged.examiner_id, was, none)
+      and effect.is_retake_of([was])
+      and not effect.is_shared
+
+    (:retaken(marks, _), none) => are_all_marks_of(marks, effect.old_row)
+      and effect.is_retake_of(marks.map(it => copy it.sheet))
+      and effect.is_shared
+
+    (:accepted(count, _), none) => effect.accepts()
+      and count == mark_count(effect.new_row)
+      and keeps_marks(effect.old_row, effect.new_row)
+      and effect.leaves_attempt_and_steps()
+
+    (:cleared(steps, _), none) => steps == steps_in(effect.old_kept)
+      and effect.new_kept is none
+      and effect.new_row == effect.old_row
+
+    else => false
+  }
+}
+
+// What a change did to one performance, and to the steps that are kept against its student there.
+data Effect {
+  old_row: Performance?,
+  new_row: Performance?,
+  old_kept: Private<KeptSteps>?,
+  new_kept: Private<KeptSteps>?,
+  is_shared: Bool,  // Several examiners mark there.
+}
+
+fn Effect.new(before: State, after: State, key: (Text, Text, Text)) -> Effect {
+  Effect {
+    old_row: before.performances.get(key),
+    new_row: after.performances.get(key),
+    old_kept: before.kept_steps.get(key),
+    new_kept: after.kept_steps.get(key),
+    is_shared: number_at(before, key.0, key.2) > 1,
+  }
+}
+
+// That examiner's mark went from `was` to `now`, and their colleagues' marks stayed.
+fn Effect.replaces(self, examiner_id: Text?, was: Sheet, now: Sheet?) -> Bool {
+  // Earlier versions didn't log whose mark it was, but a new entry has to.
+  id = examiner_id else return false
+  sheet_in(@old_row, id) == was
+    and sheet_in(@new_row, id) == now
+    and keeps_marks(@old_row, @new_row, except: id)
+}
+
+fn Effect.accepts(self) -> Bool { is_accepted(@new_row) and not is_accepted(@old_row) }
+
+fn Effect.begins_attempt(self) -> Bool { retakes_of(@new_row) != retakes_of(@old_row) }
+
+fn Effect.leaves_attempt_and_steps(self) -> Bool {
+  not @begins_attempt() and steps_in(@new_kept) == steps_in(@old_kept)
+}
+
+// It may also have cancelled an acceptance.
+fn Effect.is_only_to_marks(self) -> Bool { @leaves_attempt_and_steps() and not @accepts() }
+
+// A new attempt began, and those sheets' missed steps are kept, with no others that weren't
+// already.
+fn Effect.is_retake_of(self, sheets: [Sheet]) -> Bool {
+  (was_kept, now_kept) = (steps_in(@old_kept), steps_in(@new_kept))
+  @begins_attempt()
+    and not @accepts()
+    and sheets.all(it => it.missed_steps.all(step => now_kept.has(step)))
+    and now_kept.all(step => was_kept.has(step) or sheets.any(it => it.missed_steps.has(step)))
 }
 
 pub fn are_all_marks_of(marks: [SignedSheet], row: Performance?) -> Bool {
