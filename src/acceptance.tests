@@ -7,14 +7,14 @@ import ./corrections
 import ./jury
 import ./main { play }
 import ./progress
-import ./scene { Actor, Cup, column, seen_attempt }
+import ./scene { Actor, Cup, column, seen_performance }
 import ./turns { SheetForm }
 
 with scenarios
 
 fn accepting(cup: Cup, student: Actor) -> ExportCall<()> {
   turn = cup.turn(student, cup.injection)
-  Server.corrections.accept(turn, seen_attempt(cup.chief, turn), "Sam was called away")
+  Server.corrections.accept(turn, seen_performance(cup.chief, turn), "Sam was called away")
 }
 
 // Ann has both of her marks, and Bo has Eve's 92.

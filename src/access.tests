@@ -12,13 +12,13 @@ import ./marking
 import ./panel { Post }
 import ./people { invited }
 import ./rows { ExaminerCount, Mark, UserName }
-import ./scene { Actor, Cup, lapse, seen_attempt }
+import ./scene { Actor, Cup, lapse, seen_performance }
 import ./stations { StationForm }
 import ./demonstration
 import ./students
 import ./progress { Decision }
 import ./standings
-import ./corrections { Attempt, GivenMark }
+import ./corrections { GivenMark, ShownPerformance }
 import ./turns { SheetForm, Turn }
 
 // This fails if a user can see or change what's another's, or use what's only for chiefs. It finds
@@ -54,8 +54,8 @@ test "no outsider sets the true mark, marks, accepts a performance or orders a r
 }
 
 // The tests above let a `:shared` route send anything. This one plays a scene twice, changing only
-// a secret, and fails if any route then sends an outsider something different. Copy it for each
-// thing that your app hides, such as a private title or a bid.
+// a secret, and fails if any route then sends an outsider something different. Each secret that
+// the app keeps, such as the true mark or a kept step, has a test like it below.
 test "only a chief can tell what someone's email address is" with scenarios {
   set_time_limit(5m)
   two_worlds.run(play, worlds => {
@@ -97,7 +97,7 @@ fn try_other_calls(cup: Cup, outsiders: [Actor]) {
   station = copy cup.chief.send(Server.stations.list(cup.id)).last() else panic("it has one")
   easing = Edit.of(station.form, StationForm { title: "Easy" })
   (anns_turn, unmarked) =
-    (cup.turn(cup.ann, cup.injection), Seen.of(Attempt { retakes: 0, marks: [] }))
+    (cup.turn(cup.ann, cup.injection), Seen.of(ShownPerformance { retakes: 0, marks: [] }))
   for outsider in outsiders {
     _ = outsider.client.post_call(Server.people.withdraw(cup.eve.id))
     _ = outsider.client.post_call(Server.account.rename(Edit.of<UserName>("sam", "Sam")))
@@ -232,7 +232,7 @@ test "nothing tells a student of a kept step or a retake before the release" wit
       cup.ann,
       cup.injection,
       40,
-      retakes: seen_attempt(cup.chief, turn).value.retakes,
+      retakes: seen_performance(cup.chief, turn).value.retakes,
     )
     try_other_calls(cup, [cup.ann])
   })
@@ -250,7 +250,7 @@ test "an examiner is told of a retake, but not whether it kept a step" with scen
     )
 
     turn = cup.turn(cup.ann, cup.injection)
-    seen = Seen.of(seen_attempt(cup.chief, turn).value.marks[0])
+    seen = Seen.of(seen_performance(cup.chief, turn).value.marks[0])
     cup.chief.send(Server.corrections.strike_out(turn, seen, "Again", :retake))
     _ = cup.eve.client.post_call(cup.marking(cup.ann, cup.injection, 20))
     cup.mark(cup.eve, cup.ann, cup.injection, 40, retakes: 1)
@@ -311,7 +311,11 @@ test "nothing tells an examiner the mark, ticks or feedback of a colleague besid
     sams = cup.sam.seen_giving(SheetForm { mark: 70 })
     _ = cup.sam.client.post_call(Server.corrections.strike_out(turn, sams, "A slip"))
     if ending is not :one_mark { cup.mark(cup.sam, cup.ann, cup.injection, 77) }
-    guess = Attempt { retakes: 0, marks: [GivenMark { examiner_id: cup.eve.id, sheet: plain }] }
+    guess = ShownPerformance {
+      retakes: 0,
+      marks: [GivenMark { examiner_id: cup.eve.id, sheet: plain }],
+    }
+
     for guesser in [cup.sam.client, lee.client] {
       _ = guesser.post_call(Server.marking.save(turn, Edit.of<SheetForm?>(plain, plain)))
       _ = guesser.post_call(Server.corrections.strike_out(turn, cup.eve.seen_giving(plain), "Why"))
@@ -404,7 +408,7 @@ fn set_up_until(finale: Finale, name: Str) -> Customer {
   sheet = SheetForm { mark: 40, feedback: "Well done, {name}" }
   _ = examiners[0].client.send(Server.marking.save(turn, Edit.of<SheetForm?>(none, sheet)))
   if finale is :mark { return customer }
-  seen = seen_attempt(chief, turn)
+  seen = seen_performance(chief, turn)
   if finale is :acceptance {
     chief.send(Server.corrections.accept(turn, seen, "Called away"))
   } else {

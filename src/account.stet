@@ -5,10 +5,8 @@ import ../share/joining { anyone_may_join }
 import ../share/roles { Role }
 import ./account_mail
 import ./names
-import ./rows
+import ./rows { UserName }
 import ./state { database, State }
-
-pub type UserName = rows.UserName
 
 // For someone who is in a contest, use `names.in_contest`.
 pub fn name_of(db: State, user_id: Str) -> Text { db.names.get(user_id) else "" }

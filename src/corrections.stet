@@ -121,7 +121,7 @@ export mutation order_retake(
   edit db: State,
   edit tx: Tx,
   turn: Turn,
-  seen: Seen<Attempt>,
+  seen: Seen<ShownPerformance>,
   reason: Reason,
 ) {
   Turn { contest_id, student_id, station_id } = turn
@@ -132,7 +132,7 @@ export mutation order_retake(
     fail calls.invalid("For a retake at this station, strike out its mark.")
   }
 
-  marks = check_attempt(db, chief, turn, seen)
+  marks = check_performance(db, chief, turn, seen)
   retake(edit db, edit tx, turn, marks)
   correction_log.record(edit db, edit tx, turn, :retaken(marks, reason))
 }
@@ -162,13 +162,13 @@ export mutation accept(
   edit db: State,
   edit tx: Tx,
   turn: Turn,
-  seen: Seen<Attempt>,
+  seen: Seen<ShownPerformance>,
   reason: Reason,
 ) {
   Turn { contest_id, student_id, station_id } = turn
   chief = access.chief(db, tx, contest_id)
   chief.check_stations_are_open()
-  _ = check_attempt(db, chief, turn, seen)
+  _ = check_performance(db, chief, turn, seen)
   performance = db.performance(contest_id, student_id, station_id)
   if performance.sheets.is_empty() {
     fail calls.invalid("That performance has no mark to accept.")
@@ -189,10 +189,15 @@ export mutation accept(
 // ## What a chief is shown
 
 // A performance as a chief saw it when they decided on it.
-pub data Attempt { retakes: Int, marks: List<GivenMark> }
+pub data ShownPerformance { retakes: Int, marks: List<GivenMark> }
 
 // Returns its marks.
-fn check_attempt(db: State, chief: Viewer, turn: Turn, seen: Seen<Attempt>) -> List<SignedSheet> {
+fn check_performance(
+  db: State,
+  chief: Viewer,
+  turn: Turn,
+  seen: Seen<ShownPerformance>,
+) -> List<SignedSheet> {
   Turn { contest_id, student_id, station_id } = turn
   performance = db.performance(contest_id, student_id, station_id)
   marks = performance.sheets.keys().map(examiner_id => SignedSheet {
@@ -201,7 +206,7 @@ fn check_attempt(db: State, chief: Viewer, turn: Turn, seen: Seen<Attempt>) -> L
       else panic("a chief reads every sheet"),
   })
 
-  shown = Attempt { retakes: performance.retakes, marks: marks.map(it => GivenMark(it)) }
+  shown = ShownPerformance { retakes: performance.retakes, marks: marks.map(it => GivenMark(it)) }
   seen.check_unchanged(shown)
   marks
 }

@@ -13,7 +13,7 @@ import ./main { play }
 import ./panel
 import ./people
 import ./rows { Title, UserName }
-import ./scene { Actor, Cup, seen_attempt }
+import ./scene { Actor, Cup, seen_performance }
 import ./students
 import ./stations { StationForm }
 import ./account
@@ -297,6 +297,6 @@ fn fill_log(cup: Cup, ending: Str) {
   cup.chief.send(
     Server.corrections.strike_out(bos, cup.sam.seen_giving(SheetForm { mark: 42 }), reason)
   )
-  cup.chief.send(Server.corrections.accept(bos, seen_attempt(cup.chief, bos), reason))
-  cup.chief.send(Server.corrections.order_retake(bos, seen_attempt(cup.chief, bos), reason))
+  cup.chief.send(Server.corrections.accept(bos, seen_performance(cup.chief, bos), reason))
+  cup.chief.send(Server.corrections.order_retake(bos, seen_performance(cup.chief, bos), reason))
 }

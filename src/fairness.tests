@@ -10,7 +10,7 @@ import ./panel
 import ./progress
 import ./results { PrizeView }
 import ./rows { Grounds }
-import ./scene { Actor, Cup, seen_attempt }
+import ./scene { Actor, Cup, seen_performance }
 import ./standings { Line }
 import ./turns { SheetForm, Turn }
 
@@ -238,12 +238,12 @@ fn is_accepted(cup: Cup, judges: [Actor], model: Model, step: Step) -> Bool {
     }
     :retake(pupil, skill) => {
       turn = turn_of(cup, pupil, skill)
-      seen = seen_attempt(cup.chief, turn)
+      seen = seen_performance(cup.chief, turn)
       cup.chief.post_call(Server.corrections.order_retake(turn, seen, "Again"))
     }
     :accept(pupil, skill) => {
       turn = turn_of(cup, pupil, skill)
-      seen = seen_attempt(cup.chief, turn)
+      seen = seen_performance(cup.chief, turn)
       cup.chief.post_call(Server.corrections.accept(turn, seen, "Called away"))
     }
     :clear(pupil, skill) => {

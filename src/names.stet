@@ -2,7 +2,8 @@
 //
 // A name is only copied when its account is about to get another. So that also serves the contests
 // whose stations an earlier version opened.
-import ./account { UserName }
+import ./account
+import ./rows { UserName }
 import ./state { State }
 
 pub fn in_contest(db: State, contest_id: Str, user_id: Str) -> Text {

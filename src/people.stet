@@ -10,9 +10,10 @@ import server/members
 import server/password_reset
 import ../share/bidi { isolated }
 import ../share/roles { Role }
-import ./account { UserName }
+import ./account
 import ./account_mail
 import ./names
+import ./rows { UserName }
 import ./state { database, State }
 
 // If the role went to whoever joined first, a stranger could take over a new server. If no chief

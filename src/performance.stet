@@ -10,7 +10,8 @@ pub data Performance {
   // A chief has let it count with fewer marks than its station takes.
   is_accepted: Bool = false,
 
-  // How many there have been. A sheet is for the attempt that it was begun in.
+  // How many there have been, which also numbers the present attempt, from 0. A sheet is for the
+  // attempt that it was begun in.
   retakes: Int = 0,
 } where sheets.size <= 5
 

@@ -71,13 +71,13 @@ fn change(edit db: State, id: Str, secret: Secret) {
 }
 
 // Whether a query ends in the same way before and after the secret changes.
-fn is_kept<T: Owned, E>(
+fn is_hidden<T: Owned, E>(
   edit db: State,
   user: User,
   id: Str,
   secret: Secret,
   ask: fn(State) -> T fails E,
-) -> Kept fails nothing {
+) -> Hidden fails nothing {
   spec is_known = may_know(db, user, id, secret)
   before = outcome(() => ask(db))
   change(edit db, id, secret)
@@ -85,7 +85,7 @@ fn is_kept<T: Owned, E>(
   proof_only(is_known or identical(before, after))
 }
 
-pub type Kept = ProofOnly<Bool>
+pub type Hidden = ProofOnly<Bool>
 type Outcome<T, E> = replied(T) | refused(E)
 
 fn outcome<T, E>(ask: fn() -> T fails E) -> Outcome<T, E> {
@@ -95,82 +95,82 @@ fn outcome<T, E>(ask: fn() -> T fails E) -> Outcome<T, E> {
 // ## The queries
 // One proof for them all is too long, so each has its own. Add one for each new query.
 
-pub fn kept_by_contest(edit db: State, user: User, id: Text, secret: Secret) -> Kept {
+pub fn hidden_by_contest(edit db: State, user: User, id: Text, secret: Secret) -> Hidden {
   claim result
 
-  is_kept(edit db, user, id, secret, it => contests.one(user, it, id))
+  is_hidden(edit db, user, id, secret, it => contests.one(user, it, id))
 }
 
-pub fn kept_by_log(edit db: State, user: User, id: Text, cursor: Text, secret: Secret) -> Kept {
+pub fn hidden_by_log(edit db: State, user: User, id: Text, cursor: Text, secret: Secret) -> Hidden {
   claim result
 
-  is_kept(edit db, user, id, secret, it => corrections.log(user, it, id, cursor))
+  is_hidden(edit db, user, id, secret, it => corrections.log(user, it, id, cursor))
 }
 
-pub fn kept_by_demonstration(edit db: State, user: User, id: Text, secret: Secret) -> Kept {
+pub fn hidden_by_demonstration(edit db: State, user: User, id: Text, secret: Secret) -> Hidden {
   claim result
 
-  is_kept(edit db, user, id, secret, it => demonstration.of_contest(user, it, id))
+  is_hidden(edit db, user, id, secret, it => demonstration.of_contest(user, it, id))
 }
 
-pub fn kept_by_queues(edit db: State, user: User, id: Text, secret: Secret) -> Kept {
+pub fn hidden_by_queues(edit db: State, user: User, id: Text, secret: Secret) -> Hidden {
   claim result
 
   // The prover can't compare two runs that read sheets in a nested `map`. So `my_queues` has a
   // claim of its own about whose sheets it shows, and access.tests covers the rest.
   if secret is :sheet(_, _, _, _) { return proof_only(true) }
-  is_kept(edit db, user, id, secret, it => marking.my_queues(user, it, id))
+  is_hidden(edit db, user, id, secret, it => marking.my_queues(user, it, id))
 }
 
-pub fn kept_by_queue(
+pub fn hidden_by_queue(
   edit db: State,
   user: User,
   id: Text,
   station_id: Text,
   secret: Secret,
-) -> Kept {
+) -> Hidden {
   claim result
 
-  is_kept(edit db, user, id, secret, it => marking.queue(user, it, id, station_id))
+  is_hidden(edit db, user, id, secret, it => marking.queue(user, it, id, station_id))
 }
 
-pub fn kept_by_round(edit db: State, user: User, id: Text, secret: Secret) -> Kept {
+pub fn hidden_by_round(edit db: State, user: User, id: Text, secret: Secret) -> Hidden {
   claim result
 
-  is_kept(edit db, user, id, secret, it => marking.my_round(user, it, id))
+  is_hidden(edit db, user, id, secret, it => marking.my_round(user, it, id))
 }
 
-pub fn kept_by_panel(edit db: State, user: User, id: Text, secret: Secret) -> Kept {
+pub fn hidden_by_panel(edit db: State, user: User, id: Text, secret: Secret) -> Hidden {
   claim result
 
-  is_kept(edit db, user, id, secret, it => panel.list(user, it, id))
+  is_hidden(edit db, user, id, secret, it => panel.list(user, it, id))
 }
 
-pub fn kept_by_progress(
+pub fn hidden_by_progress(
   edit db: State,
   accounts: Members,
   user: User,
   id: Text,
   secret: Secret,
-) -> Kept {
+) -> Hidden {
   claim result
 
   // The proof for a chief is too long, so the next two each take half of what they're sent.
   if is_chief(db, user, id) { return proof_only(true) }
-  is_kept(edit db, user, id, secret, it => progress.shown_to(user, it, accounts, id))
+  is_hidden(edit db, user, id, secret, it => progress.shown_to(user, it, accounts, id))
 }
 
-pub fn kept_by_todos(
+pub fn hidden_by_todos(
   edit db: State,
   accounts: Members,
   user: User,
   id: Text,
   secret: Secret,
-) -> Kept {
+) -> Hidden {
   claim result
 
   if not is_chief(db, user, id) { return proof_only(true) }
-  is_kept(
+  is_hidden(
     edit db,
     user,
     id,
@@ -179,17 +179,17 @@ pub fn kept_by_todos(
   )
 }
 
-pub fn kept_by_decision(edit db: State, user: User, id: Text, secret: Secret) -> Kept {
+pub fn hidden_by_decision(edit db: State, user: User, id: Text, secret: Secret) -> Hidden {
   claim result
 
   if not is_chief(db, user, id) { return proof_only(true) }
-  is_kept(edit db, user, id, secret, it => progress.decision(it, access.viewer(it, user, id)))
+  is_hidden(edit db, user, id, secret, it => progress.decision(it, access.viewer(it, user, id)))
 }
 
-pub fn kept_by_results(edit db: State, user: User, id: Text, secret: Secret) -> Kept {
+pub fn hidden_by_results(edit db: State, user: User, id: Text, secret: Secret) -> Hidden {
   claim result
 
-  is_kept(edit db, user, id, secret, it => results.of_contest(user, it, id))
+  is_hidden(edit db, user, id, secret, it => results.of_contest(user, it, id))
 }
 
 // The prover can't compare two runs of a chief's standings. But those have a gap only in a mark,
@@ -199,40 +199,40 @@ pub proof fn standings_begin_empty(lines: [Line], db: State, id: Str, student_id
   claim (every line in lines { line.score.marks.is_empty() }) or rules.is_demonstration_over(db, id)
 }
 
-pub fn kept_by_standings(edit db: State, user: User, id: Text, secret: Secret) -> Kept {
+pub fn hidden_by_standings(edit db: State, user: User, id: Text, secret: Secret) -> Hidden {
   claim result
 
   if is_chief(db, user, id) { return proof_only(true) }
-  is_kept(edit db, user, id, secret, it => standings.list(user, it, id))
+  is_hidden(edit db, user, id, secret, it => standings.list(user, it, id))
 }
 
-pub fn kept_by_standing(
+pub fn hidden_by_standing(
   edit db: State,
   user: User,
   id: Text,
   student_id: Text,
   secret: Secret,
-) -> Kept {
+) -> Hidden {
   claim result
 
   if is_chief(db, user, id) { return proof_only(true) }
-  is_kept(edit db, user, id, secret, it => standings.of_student(user, it, id, student_id))
+  is_hidden(edit db, user, id, secret, it => standings.of_student(user, it, id, student_id))
 }
 
-pub fn kept_by_stations(edit db: State, user: User, id: Text, secret: Secret) -> Kept {
+pub fn hidden_by_stations(edit db: State, user: User, id: Text, secret: Secret) -> Hidden {
   claim result
 
-  is_kept(edit db, user, id, secret, it => stations.list(user, it, id))
+  is_hidden(edit db, user, id, secret, it => stations.list(user, it, id))
 }
 
-pub fn kept_by_students(
+pub fn hidden_by_students(
   edit db: State,
   accounts: Members,
   user: User,
   id: Text,
   secret: Secret,
-) -> Kept {
+) -> Hidden {
   claim result
 
-  is_kept(edit db, user, id, secret, it => students.shown_to(user, it, accounts, id))
+  is_hidden(edit db, user, id, secret, it => students.shown_to(user, it, accounts, id))
 }

@@ -5,7 +5,7 @@ import ./gala
 import ./main { play }
 import ./results
 import ./rows { Title, UserName }
-import ./scene { Actor, Cup, lapse, seen_attempt }
+import ./scene { Actor, Cup, lapse, seen_performance }
 import ./students
 import ./turns { SheetForm }
 
@@ -150,7 +150,9 @@ test "an accepted performance can win, and one student can win several" with tes
     turn = cup.turn(cup.cy, cup.injection)
     cup.chief.send(cup.striking_out(lee, cup.cy, SheetForm { mark: 60 }))
     cup.correct(cup.eve, cup.cy, SheetForm { mark: 64 }, SheetForm { mark: 95 })
-    cup.chief.send(Server.corrections.accept(turn, seen_attempt(cup.chief, turn), "Called away"))
+    cup.chief.send(
+      Server.corrections.accept(turn, seen_performance(cup.chief, turn), "Called away")
+    )
     cup.advance()
     tab = cup.open(cup.cy.client)
     expect cup.places()[0] == "1 cy 165 171"

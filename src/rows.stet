@@ -53,7 +53,8 @@ pub data Station {
 // What an examiner enters for one student at one station. The mark is raw.
 pub data Sheet { mark: Mark, missed_steps: List<Text>, feedback: Paragraph }
 
-// Why a mark that has missed steps is struck out.
+// Why a mark is struck out. `:wrong_student` takes its missed steps with it, and `:retake` keeps
+// them and begins a new attempt. share/striking.stet says when there has to be a choice.
 pub type Grounds = wrong_student | retake
 
 // The steps that a student missed at one station before a retake. Each retake gives a new
@@ -64,9 +65,13 @@ pub data SignedSheet { examiner_id: Text, sheet: Sheet }
 
 pub type Outcome =
   | changed_to(Sheet)
+  // No choice was made, which is only allowed where several examiners mark. Earlier versions also
+  // saved this where one does.
   | struck_out(Reason)
+  // A choice was made. Where one examiner marks, this is how a retake is saved.
   | struck_out_for(Grounds, Reason)
   | cleared(steps: List<Text>, reason: Reason)
+  // A chief ordered a retake, where several examiners mark.
   | retaken(marks: List<SignedSheet>, reason: Reason)
   | accepted(mark_count: Int, reason: Reason)
 

@@ -9,7 +9,7 @@ import ../share/points { shown }
 import ../share/roles { Role }
 import ./account { signed_in }
 import ./contests { Details }
-import ./corrections { Attempt, GivenMark }
+import ./corrections { GivenMark, ShownPerformance }
 import ./demonstration
 import ./marking
 import ./panel { Post }
@@ -146,7 +146,7 @@ pub fn Actor.seen_giving(self, sheet: SheetForm) -> Seen<GivenMark> {
 }
 
 // The performance as the chief's screen now shows it.
-pub fn seen_attempt(chief: TestClient, turn: Turn) -> Seen<Attempt> {
+pub fn seen_performance(chief: TestClient, turn: Turn) -> Seen<ShownPerformance> {
   lines = chief.send(Server.standings.of_student(turn.contest_id, turn.student_id)).lines
   line = lines.first_where(it => it.station_id == turn.station_id) else panic("each has a line")
   marks = List.filled_by(line.markers.size, i => {
@@ -157,7 +157,7 @@ pub fn seen_attempt(chief: TestClient, turn: Turn) -> Seen<Attempt> {
     }
   })
 
-  Seen.of(Attempt { retakes: line.retakes, marks })
+  Seen.of(ShownPerformance { retakes: line.retakes, marks })
 }
 
 // ## Corrections, which are all at the injection
@@ -191,7 +191,7 @@ pub fn press_strike_out(tab: BrowserTab, choice: Str) {
 
 pub fn Cup.retaking(self, student: Actor) -> ExportCall<()> {
   turn = @turn(student, @injection)
-  Server.corrections.order_retake(turn, seen_attempt(@chief, turn), "The dummy broke")
+  Server.corrections.order_retake(turn, seen_performance(@chief, turn), "The dummy broke")
 }
 
 // ## Reading what came of it

@@ -1,6 +1,8 @@
-// old_store/ is the data folder of a scene that ran on the last version with one examiner per
-// performance. It has the Spring Cup of cup.tests, released, and the Shield, whose stations are
-// open. There Ann has retaken the injection after missing its step, and Bo hasn't been marked.
+// Each store_before_… is the data folder of a scene that ran on an earlier version.
+//
+// store_before_several_examiners/ is from the last version with one examiner per performance. It
+// has the Spring Cup of cup.tests, released, and the Shield, whose stations are open. There Ann has
+// retaken the injection after missing its step, and Bo hasn't been marked.
 //
 // store_before_prizes/ is from the last version without prizes. It has the contest of gala.tests
 // twice: the Gala is released, and the Second Gala is fully marked.
@@ -23,7 +25,7 @@ import ./stations
 
 with scenarios
 
-const old_store = embed "old_store/"
+const store_before_several_examiners = embed "store_before_several_examiners/"
 const store_before_prizes = embed "store_before_prizes/"
 const store_before_choices = embed "store_before_choices/"
 const sheets_on_a_device: Str = embed "sheets_on_a_device.jsonl"
@@ -62,7 +64,7 @@ fn saved_actor(name: Str) -> Actor {
 }
 
 test "a contest that an earlier version released reads as it did" with test_tabs {
-  after_upgrade(old_store, "Spring Cup", cup => {
+  after_upgrade(store_before_several_examiners, "Spring Cup", cup => {
     office = cup.open(cup.chief, "/standings")
     expect office.texts(css("td b")) == ["bo", "ann", "cy"]
     expect column(office, 4) == ["37 → 42", "42 → 38", "48 → 50"]
@@ -85,7 +87,7 @@ test "a contest that an earlier version released reads as it did" with test_tabs
 }
 
 test "a contest that an earlier version opened can be finished and released" with test_tabs {
-  after_upgrade(old_store, "Shield", cup => {
+  after_upgrade(store_before_several_examiners, "Shield", cup => {
     office = cup.open(cup.chief, "/standings")
     expect column(office, 1) == ["1", "Not finished"] and column(office, 4) == ["40 → 45", ""]
     expect office.texts(css(".earlier, .corrections li p")) == [

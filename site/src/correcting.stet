@@ -6,7 +6,7 @@ import widgets/dialog
 import ../../share/bidi { isolated }
 import ../../share/striking
 import ../../src/correction_log { LogPage, LoggedOutcome }
-import ../../src/corrections { Attempt, GivenMark }
+import ../../src/corrections { GivenMark, ShownPerformance }
 import ../../src/rows { AdjustedMark, Grounds }
 import ../../src/standings { KeptLine, Line }
 import ../../src/turns { SheetForm, Turn }
@@ -117,17 +117,17 @@ pub fn sheet_of(mark: AdjustedMark) -> SheetForm {
   SheetForm { mark: mark.raw, missed_steps: mark.missed_steps, feedback: mark.feedback }
 }
 
-fn attempt_in(line: Line) -> Attempt {
+fn performance_in(line: Line) -> ShownPerformance {
   marks = List.filled_by(line.markers.size, i => GivenMark {
     examiner_id: line.markers[i].id,
     sheet: sheet_of(line.score.marks[i]),
   })
 
-  Attempt { retakes: line.retakes, marks }
+  ShownPerformance { retakes: line.retakes, marks }
 }
 
 pub view OrderRetake(turn: Turn, line: Line) {
-  live decision = calls.deciding_on(attempt_in(line))
+  live decision = calls.deciding_on(performance_in(line))
   live missing = line.examiners - line.markers.size
   var is_asking = false
 
@@ -162,7 +162,7 @@ pub view OrderRetake(turn: Turn, line: Line) {
 }
 
 pub view AcceptPerformance(turn: Turn, line: Line) {
-  live decision = calls.deciding_on(attempt_in(line))
+  live decision = calls.deciding_on(performance_in(line))
   var is_asking = false
 
   <button class="small" on.click={@is_asking = true}>"Accept with fewer marks"</button>
