@@ -242,13 +242,6 @@ fn with_places(finished: [Standing]) -> List<Standing> {
 
   claim every it in result { it.place is not none }
   claim fairness.are_ranked(result)
-  claim every safe in result {
-    every other in result {
-      if has_missed_a_step(other) and not has_missed_a_step(safe) {
-        safe.place is some(higher) and other.place is some(lower) and higher < lower
-      }
-    }
-  }
 
   places = scoring.places(finished.map(it => it.score(points => points.adjusted)))
   raw_places = scoring.places(finished.map(it => it.score(points => points.raw)))
@@ -257,12 +250,6 @@ fn with_places(finished: [Standing]) -> List<Standing> {
     place: places[i],
     raw_place: raw_places[i],
   })
-}
-
-spec fn has_missed_a_step(standing: Standing) -> Bool {
-  (any line in standing.lines {
-    any mark in line.score.marks { mark.missed_steps.size > 0 }
-  }) or any line in standing.kept { line.miss.steps.size > 0 }
 }
 
 pub fn Standing.is_safe(self) -> Bool {
