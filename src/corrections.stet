@@ -59,6 +59,7 @@ export mutation strike_out(
   }
 
   correction_log.record(edit db, edit tx, turn, outcome, mark.examiner_id, mark.sheet)
+  prove rules.is_newly_logged(old db, db, turn.contest_id, turn.student_id, turn.station_id)
 }
 
 // That's an examiner's own, or the one that a chief saw.
@@ -68,6 +69,9 @@ fn mark_to_strike_out(db: State, caller: Viewer, turn: Turn, seen: Seen<GivenMar
   examiner_id = if caller.is_chief() { whose_mark(performance, seen.value) } else { copy caller.id }
   sheet = access.sheet(db, caller, student_id, station_id, examiner_id)
     else fail calls.not_found("There's no mark here that you can strike out.")
+  spec saved = db.performances.row((caller.contest_id, student_id, station_id))
+  prove rules.sheet_in(saved, examiner_id) == sheet  // For the log's rules.
+
   mark = SignedSheet { examiner_id, sheet }
   seen.check_unchanged(GivenMark(mark))
   mark
@@ -97,6 +101,12 @@ fn remove_mark(edit db: State, turn: Turn, examiner_id: Str) {
   performance.sheets.retain((id, _) => id != examiner_id)
   performance.is_accepted = false
   db.performances.put((contest_id, student_id, station_id), performance)
+
+  // For the log's rules: only this mark has gone.
+  spec old_row = (old db).performances.row((contest_id, student_id, station_id))
+  spec new_row = db.performances.row((contest_id, student_id, station_id))
+  prove rules.sheet_in(new_row, examiner_id) is none
+  prove rules.keeps_marks(old_row, new_row, except: examiner_id)
 }
 
 // ## Retakes
@@ -114,6 +124,17 @@ fn retake(edit db: State, edit tx: Tx, turn: Turn, marks: [SignedSheet]) {
 
   next = Performance { retakes: ended.retakes + 1 }
   db.performances.put((contest_id, student_id, station_id), next)
+
+  // For the log's rules: just those marks' steps have been added to the ones that are kept.
+  spec was_kept = rules.steps_in((old db).kept_steps.row((contest_id, student_id, station_id)))
+  spec now_kept = rules.steps_in(db.kept_steps.row((contest_id, student_id, station_id)))
+  prove every it in marks {
+    every step in it.sheet.missed_steps { now_kept.has(step) }
+  }
+
+  prove every step in now_kept {
+    was_kept.has(step) or any it in marks { it.sheet.missed_steps.has(step) }
+  }
 }
 
 // This works even with no mark, since examiners may have begun their sheets.
@@ -133,6 +154,7 @@ export mutation order_retake(
   }
 
   marks = check_performance(db, chief, turn, seen)
+  prove rules.are_all_marks_of(marks, db.performances.row((contest_id, student_id, station_id)))
   retake(edit db, edit tx, turn, marks)
   correction_log.record(edit db, edit tx, turn, :retaken(marks, reason))
 }

@@ -144,6 +144,7 @@ export mutation save(
 
   if saved is some(was) and was != sheet {
     correction_log.record(edit db, edit tx, turn, :changed_to(sheet), examiner.id, was)
+    prove rules.is_newly_logged(old db, db, contest_id, student_id, station_id)
   }
 
   SheetForm(sheet)

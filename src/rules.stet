@@ -437,35 +437,35 @@ pub fn log_says_what_happened(before: State, after: State, tx: Tx) -> Bool {
   })
 }
 
-// What each kind of entry promises. Only one that's about a single mark has a `was`.
+// What each kind of entry promises. One that's about a single mark says whose it was and what it
+// was, though earlier versions didn't say whose.
 fn is_true_of(logged: Correction, effect: Effect) -> Bool {
-  match (logged.outcome, logged.was) {
-    (:changed_to(sheet), some(was)) =>
-      effect.replaces(logged.examiner_id, was, sheet) and sheet != was and effect.is_only_to_marks()
+  match (logged.outcome, logged.examiner_id, logged.was) {
+    (:changed_to(sheet), some(id), some(was)) =>
+      effect.replaces(id, was, sheet) and sheet != was and effect.is_only_to_marks()
 
     // With no choice, a mark only goes where several mark, and a tick never by its examiner's hand.
-    (:struck_out(_), some(was)) => effect.replaces(logged.examiner_id, was, none)
+    (:struck_out(_), some(id), some(was)) => effect.replaces(id, was, none)
       and effect.is_only_to_marks()
       and effect.is_shared
-      and (was.missed_steps.is_empty() or logged.examiner_id != logged.author_id)
+      and (was.missed_steps.is_empty() or id != logged.author_id)
 
-    (:struck_out_for(:wrong_student, _), some(was)) =>
-      effect.replaces(logged.examiner_id, was, none) and effect.is_only_to_marks()
+    (:struck_out_for(:wrong_student, _), some(id), some(was)) =>
+      effect.replaces(id, was, none) and effect.is_only_to_marks()
 
-    (:struck_out_for(:retake, _), some(was)) => effect.replaces(logged.examiner_id, was, none)
-      and effect.is_retake_of([was])
+    (:struck_out_for(:retake, _), some(id), some(was)) => effect.replaces(id, was, none)
+      and effect.is_retake_of([SignedSheet { examiner_id: id, sheet: was }])
       and not effect.is_shared
 
-    (:retaken(marks, _), none) => are_all_marks_of(marks, effect.old_row)
-      and effect.is_retake_of(marks.map(it => copy it.sheet))
-      and effect.is_shared
+    (:retaken(marks, _), _, none) =>
+      are_all_marks_of(marks, effect.old_row) and effect.is_retake_of(marks) and effect.is_shared
 
-    (:accepted(count, _), none) => effect.accepts()
+    (:accepted(count, _), _, none) => effect.accepts()
       and count == mark_count(effect.new_row)
       and keeps_marks(effect.old_row, effect.new_row)
       and effect.leaves_attempt_and_steps()
 
-    (:cleared(steps, _), none) => steps == steps_in(effect.old_kept)
+    (:cleared(steps, _), _, none) => steps == steps_in(effect.old_kept)
       and effect.new_kept is none
       and effect.new_row == effect.old_row
 
@@ -493,12 +493,10 @@ fn Effect.new(before: State, after: State, key: (Text, Text, Text)) -> Effect {
 }
 
 // That examiner's mark went from `was` to `now`, and their colleagues' marks stayed.
-fn Effect.replaces(self, examiner_id: Text?, was: Sheet, now: Sheet?) -> Bool {
-  // Earlier versions didn't log whose mark it was, but a new entry has to.
-  id = examiner_id else return false
-  sheet_in(@old_row, id) == was
-    and sheet_in(@new_row, id) == now
-    and keeps_marks(@old_row, @new_row, except: id)
+fn Effect.replaces(self, examiner_id: Str, was: Sheet, now: Sheet?) -> Bool {
+  sheet_in(@old_row, examiner_id) == was
+    and sheet_in(@new_row, examiner_id) == now
+    and keeps_marks(@old_row, @new_row, except: examiner_id)
 }
 
 fn Effect.accepts(self) -> Bool { is_accepted(@new_row) and not is_accepted(@old_row) }
@@ -512,14 +510,13 @@ fn Effect.leaves_attempt_and_steps(self) -> Bool {
 // It may also have cancelled an acceptance.
 fn Effect.is_only_to_marks(self) -> Bool { @leaves_attempt_and_steps() and not @accepts() }
 
-// A new attempt began, and those sheets' missed steps are kept, with no others that weren't
-// already.
-fn Effect.is_retake_of(self, sheets: [Sheet]) -> Bool {
+// A new attempt began. Those marks' missed steps are all kept, and no other step is newly kept.
+fn Effect.is_retake_of(self, marks: [SignedSheet]) -> Bool {
   (was_kept, now_kept) = (steps_in(@old_kept), steps_in(@new_kept))
   @begins_attempt()
     and not @accepts()
-    and sheets.all(it => it.missed_steps.all(step => now_kept.has(step)))
-    and now_kept.all(step => was_kept.has(step) or sheets.any(it => it.missed_steps.has(step)))
+    and marks.all(it => it.sheet.missed_steps.all(step => now_kept.has(step)))
+    and now_kept.all(step => was_kept.has(step) or marks.any(it => it.sheet.missed_steps.has(step)))
 }
 
 pub fn are_all_marks_of(marks: [SignedSheet], row: Performance?) -> Bool {
