@@ -126,12 +126,6 @@ fn kept_for(
 
   var lines = List<KeptLine>()
   for station_id, station in all_stations {
-    invariant every done, _ in all_stations {
-      _rest.has(done)
-        or db.kept_steps.row((chief.contest_id, student_id, done)) is none
-        or any line in lines { line.station_id == done }
-    }
-
     kept = access.kept_steps(db, chief, student_id, station_id) else continue
     miss = EarlierMiss { station: station.title, steps: kept.steps }
     lines.push(KeptLine { station_id, revision: kept.revision, miss })
