@@ -6,6 +6,7 @@ import ../../src/contests { ContestView }
 import ../../src/demonstration
 import ../../src/marking
 import ../../src/rows { Mark }
+import ./addresses
 import ./gaps { leaning, signed }
 import ./layout { Field }
 import ./notice { Notice }
@@ -49,7 +50,7 @@ view MyStations(id: Text) {
         marked = queue.candidates.count(it => it.is_marked)
         <li class="card stack link-card">
           <span class="eyebrow spread">"Your station"<Icon name={icons.arrow_right}/></span>
-          <h2><a href="/contests/{id}/marking/{queue.station_id}">{queue.title}</a></h2>
+          <h2><a href={addresses.queue(id, queue.station_id)}>{queue.title}</a></h2>
           <progress aria-label="Marked" value={marked} max={queue.candidates.size}></progress>
           <p class="muted">"{marked} of {queue.candidates.size} marked"</p>
         </li>

@@ -1,11 +1,14 @@
 // An examiner's station, where they pick the student who is in front of them.
-import drafts
 import icons { Icon }
 import text_search
 import widgets/tabs
 import ../../src/marking { Candidate }
+import ../../src/students { Student }
+import ../../src/turns { Turn }
+import ./addresses
 import ./layout { BackLink, Shell }
 import ./safety { SafetyBadge }
+import ./unsaved_sheets
 
 type Group = waiting | marked
 
@@ -17,10 +20,8 @@ view QueueScreen(id: Text, station_id: Text) at "/contests/{id}/marking/{station
   live shown = @queue.candidates.filter(
     it => it.is_marked == (@group is :marked) and matches(it, @search.trim())
   )
-  live draft_paths = Set.of(drafts.on_other_screens().map(it => copy it.path))
-  live unsaved = @queue.candidates.filter(
-    it => @draft_paths.has("/contests/{id}/marking/{station_id}/{it.student.id}")
-  )
+  live unsaved_ids = unsaved_sheets.students_at(id, station_id)
+  live unsaved = @queue.candidates.filter(it => @unsaved_ids.has(it.student.id))
 
   <title>{@queue.title}</title>
   <div class="stack clipboard">
@@ -36,13 +37,7 @@ view QueueScreen(id: Text, station_id: Text) at "/contests/{id}/marking/{station
         </hgroup>
         <ul>
           for candidate in @unsaved key candidate.student.id {
-            <li>
-              <a href="/contests/{id}/marking/{station_id}/{candidate.student.id}">
-                <span class="bib">"{candidate.student.number}"</span>
-                <span class="who"><b>{candidate.student.name}</b></span>
-                <Icon name={icons.chevron_right}/>
-              </a>
-            </li>
+            <SheetLink contest_id={id} station_id={station_id} student={candidate.student}/>
           }
         </ul>
       </div>
@@ -77,11 +72,12 @@ view QueueScreen(id: Text, station_id: Text) at "/contests/{id}/marking/{station
       }
       <ul class="queue">
         for candidate in @shown key candidate.student.id {
-          <li>
-            <a href="/contests/{id}/marking/{station_id}/{candidate.student.id}">
-              <CandidateRow candidate={candidate} examiners={@queue.examiners}/>
-            </a>
-          </li>
+          <CandidateRow
+            contest_id={id}
+            station_id={station_id}
+            candidate={candidate}
+            examiners={@queue.examiners}
+          />
         }
       </ul>
     </tabs.Panel>
@@ -93,19 +89,36 @@ fn matches(candidate: Candidate, search: Str) -> Bool {
     or text_search.contains(candidate.student.name, search)
 }
 
-view CandidateRow(candidate: Candidate, examiners: Int) {
-  <span class="bib">"{candidate.student.number}"</span>
-  <span class="who">
-    <b>{candidate.student.name}</b>
-    if examiners > 1 {
-      <small class="muted">"{candidate.mark_count} of {examiners} marked"</small>
+view CandidateRow(contest_id: Text, station_id: Text, candidate: Candidate, examiners: Int) {
+  <SheetLink contest_id={contest_id} station_id={station_id} student={candidate.student}>
+    view note() {
+      if examiners > 1 {
+        <small class="muted">"{candidate.mark_count} of {examiners} marked"</small>
+      }
     }
-  </span>
-  if candidate.my_sheet is some(sheet) {
-    <SafetyBadge missed={sheet.missed_steps.size}/>
-    <strong class="number">"{sheet.mark}"</strong>
-  } else if candidate.is_marked and examiners == 1 {
-    <small class="muted">"By a colleague"</small>
-  }
-  <Icon name={icons.chevron_right}/>
+    if candidate.my_sheet is some(sheet) {
+      <SafetyBadge missed={sheet.missed_steps.size}/>
+      <strong class="number">"{sheet.mark}"</strong>
+    } else if candidate.is_marked and examiners == 1 {
+      <small class="muted">"By a colleague"</small>
+    }
+  </SheetLink>
+}
+
+// `note` goes below the student's name, and its children go after it.
+view SheetLink(
+  contest_id: Text,
+  station_id: Text,
+  student: Student,
+  note: view(),
+  children: view(),
+) {
+  <li>
+    <a href={addresses.sheet(Turn { contest_id, student_id: student.id, station_id })}>
+      <span class="bib">"{student.number}"</span>
+      <span class="who"><b>{student.name}</b>note()</span>
+      children()
+      <Icon name={icons.chevron_right}/>
+    </a>
+  </li>
 }

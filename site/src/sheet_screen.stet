@@ -1,7 +1,6 @@
 // The mark sheet that an examiner fills in for one student, often on a phone.
 import drafts
 import editing { Draft }
-import form_state
 import icons
 import router
 import widgets/toasts
@@ -11,9 +10,11 @@ import ../../src/contests
 import ../../src/corrections
 import ../../src/marking { Candidate }
 import ../../src/turns { Turn }
+import ./addresses
 import ./correcting { StrikeOut }
 import ./layout { BackLink, Field, Shell }
 import ./notice { Notice }
+import ./unsaved_sheets
 
 view SheetScreen(
   id: Text,
@@ -24,26 +25,12 @@ view SheetScreen(
   live contest = await Server.contests.one(id)
   live me = await Server.account.me()
   live turn = Turn { contest_id: id, student_id, station_id }
-  live path = "/contests/{id}/marking/{station_id}/{student_id}"
   live found = copy @queue.candidates.first_where(it => it.student.id == student_id)
-
-  // Each of the examiner's own strike-outs gives them a fresh sheet.
-  var strike_outs = 0
-
-  // The layout would quote an earlier attempt's sheet below this one's, as if it were to be copied.
-  live outdated = drafts.all.filter(
-    it => it.path == @path and not it.has_form and is_from_before(it, @found?.retakes else 0)
-  )
-
-  task discard_outdated {
-    restart on @outdated
-
-    for draft in @outdated { drafts.discard(draft) }
-  }
+  live unsaved = unsaved_sheets.of_turn(@turn, @found?.retakes else 0)
 
   <title>"Mark sheet"</title>
   <div class="stack clipboard">
-    <BackLink href="/contests/{id}/marking/{station_id}">{@queue.title}</BackLink>
+    <BackLink href={addresses.queue(id, station_id)}>{@queue.title}</BackLink>
     if @found is some(candidate) {
       <hgroup>
         <span class="eyebrow">"Number {candidate.student.number}"</span>
@@ -67,7 +54,7 @@ view SheetScreen(
         />
       } else {
         <MarkSheet
-          key={@strike_outs}
+          key={@unsaved.sheet_key}
           turn={@turn}
           candidate={candidate}
           steps={@queue.safety_steps}
@@ -82,11 +69,8 @@ view SheetScreen(
             sheet={sheet}
             is_shared={@queue.examiners > 1}
             is_own
-            // A draft may also be in another tab.
-            has_changes={
-              form_state.is_dirty("mark-sheet") or drafts.exists(draft_name(candidate.retakes))
-            }
-            on.struck_out={@strike_outs += 1}
+            has_changes={@unsaved.has_changes}
+            on.struck_out={@unsaved.start_afresh()}
           />
         }
       }
@@ -94,19 +78,6 @@ view SheetScreen(
       <p class="empty">"That student isn't competing."</p>
     }
   </div>
-}
-
-// Each attempt has its own name, so that an earlier one's sheet isn't brought back.
-fn draft_name(retakes: Int) -> Text {
-  if retakes == 0 { "mark sheet" } else { "mark sheet for retake {retakes}" }
-}
-
-fn is_from_before(draft: drafts.Summary, retakes: Int) -> Bool {
-  for earlier in 0..retakes {
-    if draft.place.ends_with(draft_name(earlier)) { return true }
-  }
-
-  false
 }
 
 view MarkSheet(
@@ -131,14 +102,14 @@ view MarkSheet(
   }
 
   <form
-    id="mark-sheet"
+    id={unsaved_sheets.form_id}
     class="card"
     edits={edit @draft}
     key={(turn.student_id, @retakes)}
     on.submit={
       await Server.marking.save(turn, form, retakes: @retakes)
       toasts.show("{isolated(candidate.student.name)}'s mark is saved.", kind: :success)
-      router.push("/contests/{turn.contest_id}/marking/{turn.station_id}")
+      router.push(addresses.queue(turn.contest_id, turn.station_id))
     }
   >
     if @retakes != candidate.retakes {
@@ -185,10 +156,10 @@ view MarkSheet(
       </label>
     </div>
     // By itself, the page keeps only the text of a form that's taken away, and not its ticks.
-    <drafts.Autosave name={draft_name(@retakes)}/>
+    <drafts.Autosave name={unsaved_sheets.draft_name(@retakes)}/>
     if is_open {
       <button class="primary">"Save mark"</button>
-      if form_state.is_dirty("mark-sheet") {
+      if unsaved_sheets.is_form_edited() {
         <div>
           <button type="button" class="small" on.click={form.reset()}>"Discard changes"</button>
         </div>
