@@ -1,9 +1,11 @@
 // An acceptance, a retake, a clearing and a strike-out each ask for a reason in the same way.
 import test_tabs { BrowserTab, css }
 import server/scenarios { wait }
+import ./corrections
 import ./jury
 import ./main { play }
 import ./scene { Cup, lapse }
+import ./turns { SheetForm }
 
 with scenarios
 
@@ -43,5 +45,31 @@ test "each of a chief's corrections needs a reason of up to 200 characters, or c
     cup.mark(cup.eve, cup.ann, cup.injection, 94, retakes: 1)
     wait(2s)
     expect_needs_reason(cup, office, "Strike out this mark", "Strike out")
+  })
+}
+
+test "a chief presses again if a mark has changed, before their dialog opened or since"
+    with test_tabs {
+  set_time_limit(2m)
+  (opener, confirmer) = each(
+    ("Accept with fewer marks", "Accept"),
+    ("Order a retake", "Order the retake"),
+    ("Strike out this mark", "Strike out"),
+  )
+
+  play(() => {
+    ((cup, _), is_open_first) = (jury.at_stations(), each(false, true))
+    cup.mark(cup.eve, cup.ann, cup.injection, 90)
+    office = cup.open(cup.chief, "/standings/{cup.ann.id}")
+    if is_open_first { office.click(opener) }
+    cup.correct(cup.eve, cup.ann, SheetForm { mark: 90 }, lapse)
+    wait(2s)
+    if not is_open_first { office.click(opener) }
+    office.type("Reason", "The dummy broke")
+    for entries in [1, 2] {
+      office.click(confirmer)
+      expect cup.chief.send(Server.corrections.log(cup.id)).entries.size == entries
+      wait(2s)
+    }
   })
 }
