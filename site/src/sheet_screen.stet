@@ -7,13 +7,13 @@ import widgets/toasts
 import ../../share/bidi { isolated }
 import ../../src/account
 import ../../src/contests
-import ../../src/corrections
+import ../../src/corrections { GivenMark }
 import ../../src/marking { Candidate }
 import ../../src/turns { Turn }
 import ./addresses
-import ./correcting { StrikeOut }
 import ./layout { BackLink, Field, Shell }
 import ./notice { Notice }
+import ./strike_outs { OwnStrikeOut }
 import ./unsaved_sheets
 
 view SheetScreen(
@@ -63,12 +63,10 @@ view SheetScreen(
           is_shared={@queue.examiners > 1}
         />
         if candidate.my_sheet is some(sheet) and @contest.stage is :stations {
-          <StrikeOut
+          <OwnStrikeOut
             turn={@turn}
-            examiner_id={@me.id}
-            sheet={sheet}
+            mark={GivenMark { examiner_id: @me.id, sheet }}
             is_shared={@queue.examiners > 1}
-            is_own
             has_changes={@unsaved.has_changes}
             on.struck_out={@unsaved.start_afresh()}
           />

@@ -9,8 +9,8 @@ import ../../src/contests
 import ../../src/corrections
 import ../../src/standings { Heading, Line, Standing }
 import ./contest_frame { ContestFrame }
-import ./correcting { CorrectionLog }
 import ./layout { StudentNumber }
+import ./log_view { CorrectionLog }
 import ./safety { SafetyBadge, count_missed_in, steps_in_line }
 import ./score_card { Alerts, has_alerts, total_of }
 import ./spreadsheet

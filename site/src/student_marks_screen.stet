@@ -2,11 +2,13 @@
 // performance, or clear their kept steps.
 import ../../share/bidi { isolated }
 import ../../src/contests
+import ../../src/corrections { GivenMark }
 import ../../src/standings
 import ../../src/turns { Turn }
 import ./contest_frame { ContestFrame }
-import ./correcting { AcceptPerformance, ClearKeptSteps, OrderRetake, StrikeOut, sheet_of }
+import ./correcting { AcceptPerformance, ClearKeptSteps, OrderRetake, sheet_of }
 import ./score_card { Alerts, EarlierMissCard, ScoreCard, Totals, has_alerts }
+import ./strike_outs { ChiefsStrikeOut }
 
 view StudentMarksScreen(
   id: Text,
@@ -44,11 +46,10 @@ view StudentMarksScreen(
           mark = line.score.marks.get(i) else return
           <small class="muted">"Marked by {isolated(marker.name)}"</small>
           if @is_open {
-            <StrikeOut
+            <ChiefsStrikeOut
               key={marker.id}
               turn={turn}
-              examiner_id={marker.id}
-              sheet={sheet_of(mark)}
+              mark={GivenMark { examiner_id: marker.id, sheet: sheet_of(mark) }}
               is_shared={line.examiners > 1}
             />
           }
