@@ -3,6 +3,7 @@ import tasks
 import test_tabs { css }
 import server/scenarios { kill, start, wait }
 import ./cup { at_stations, fully_marked }
+import ./heat
 import ./main { play }
 import ./marking
 import ./scene { Actor, Cup }
@@ -38,6 +39,20 @@ test "a student sees their raw and adjusted marks as soon as they're released" w
       "On the demonstration, this examiner was generous by 4.",
     ]
     expect tab.texts(css(".podium .place, .podium b")) == ["1st", "bo", "2nd", "ann", "3rd", "cy"]
+  })
+}
+
+test "the small contest in README.md ends as it says" with test_tabs {
+  play(() => {
+    cup = heat.prepared()
+    cup.enter([cup.cy])
+    heat.open_stations(cup)
+    cup.mark(cup.eve, cup.ann, cup.injection, 80)
+    cup.mark(cup.eve, cup.cy, cup.injection, 95, missed: ["Checks identity"])
+    cup.mark(cup.sam, cup.bo, cup.injection, 72)
+    cup.advance()
+    expect cup.places() == ["1 bo 72 82", "2 ann 80 76", "3 cy 95 91"]
+    expect cup.open(cup.ann.client).is_visible("You came 2nd of 3")
   })
 }
 
