@@ -5,8 +5,6 @@ import server/backend { Tx, User }
 import ../share/striking
 import ./access { Viewer }
 import ./correction_log { LogPage }
-import ./marking
-import ./names
 import ./performance { Performance }
 import ./rows { Grounds, Outcome, Reason, SignedSheet }
 import ./rules
