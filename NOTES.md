@@ -50,6 +50,7 @@ Nobody is shown or sent more than that. So an examiner never gets a colleague's 
 - A step is missed if any one examiner ticked it, or if it's kept.
 - Anyone who missed a step ranks below everyone who missed none, whatever their points. Otherwise, a higher exact total of adjusted marks ranks higher.
 - Each station's prize goes to the highest exact average of adjusted marks there, and a tie shares it. Safety comes first here too, so nobody who missed a step, at any station, wins while a competing student missed none. A withdrawn student wins no prize.
+- Nobody is shown or sent a prize before the release. After it, only those with a part in the contest are, and with no marks.
 
 ### The screens
 - Whatever anyone types, the marks, numbers and the app's own words beside it are drawn whole and in their usual order. Right-to-left text still reads right to left, and is saved as it was typed.
